@@ -1,0 +1,74 @@
+// Coupling: how parties that meet at a merge become one train.
+import ./party { Party }
+import ./pod { Pod, Tick }
+
+// `party` numbers the parties in the order that they joined.
+pub data Rider { pod: Pod, party: Size }
+
+// A train runs on as if its first pod had come to the link at `departs` and never stopped. So the
+// pod in each seat has to lose the time between when it's due and `departs + seat`.
+pub type Train {
+  pub readonly link: Size,
+  pub readonly patience: Size,
+  pub readonly riders: List<Rider>,
+  pub readonly departs: Tick,
+  pub readonly party_count: Size,
+}
+  // Every pod is taking the train's link.
+  claim every rider in @riders { rider.pod.course.link == @link }
+  // No pod has to hurry, or to wait past its patience.
+  claim every seat, rider in @riders {
+    rider.pod.can_wait(@departs + seat - rider.pod.due, @patience)
+  }
+  // One pod doesn't wait at all. It's the partner that the others are waiting for.
+  claim any seat, rider in @riders { rider.pod.due == @departs + seat }
+  // Once parties have joined, the pods that turn off soonest are at the back.
+  claim @party_count == 1 or is_in_exit_order(@riders)
+
+pub spec fn is_in_exit_order(riders: [Rider]) -> Bool {
+  every seat in 1..riders.size {
+    riders[seat - 1].pod.course.exit_order <= riders[seat].pod.course.exit_order
+  }
+}
+
+// A party by itself goes straight through.
+pub fn Train.of(party: Party, patience: Size) -> Train {
+  claim result.pods() == party.pods
+  claim result.link == party.link and result.patience == patience and result.departs == party.due
+
+  riders = party.pods.map(pod => Rider { pod, party: 0 })
+  Train { link: party.link, patience, riders, departs: party.due, party_count: 1 }
+}
+
+pub spec fn Train.pods(self) -> [Pod] { @riders.map(rider => rider.pod) }
+
+// How long the pod in a seat stands still.
+pub fn Train.wait_at(self, seat: Size) -> Size { @departs + seat - @riders[seat].pod.due }
+
+// Slots a party's pods in among the train's, unless that would keep anyone waiting too long.
+pub fn Train.couple(edit self, party: Party) -> Bool {
+  claim if result { is_permutation(@pods(), (old self).pods() + party.pods) }
+  claim if result { is_in_exit_order(@riders) } else { identical(self, old self) }
+  claim @link == old @link and @patience == old @patience
+
+  if party.link != @link { return false }
+  var riders = @riders + party.pods.map(pod => Rider { pod, party: @party_count })
+  riders.sort_by(rider => rider.pod.course.exit_order)
+  departs = earliest_departure(riders)
+  for seat, rider in riders {
+    if departs + seat - rider.pod.due > rider.pod.allowance(@patience) { return false }
+  }
+
+  (@riders, @departs) = (riders, departs)
+  @party_count += 1
+  true
+}
+
+fn earliest_departure(riders: [Rider]) -> Tick {
+  claim every seat, rider in riders { rider.pod.due <= result + seat }
+  claim any seat, rider in riders { rider.pod.due == result + seat }
+
+  var departs = riders[0].pod.due
+  for seat, rider in riders { departs = max(departs, rider.pod.due - seat) }
+  departs
+}
