@@ -45,6 +45,35 @@ pub spec fn Train.pods(self) -> [Pod] { @riders.map(rider => rider.pod) }
 // How long the pod in a seat stands still.
 pub fn Train.wait_at(self, seat: Size) -> Size { @departs + seat - @riders[seat].pod.due }
 
+pub fn Train.is_nonstop(self) -> Bool {
+  claim result == every seat, rider in @riders { rider.pod.due == @departs + seat }
+
+  for seat in 0..@riders.size {
+    if @wait_at(seat) > 0 { return false }
+  }
+
+  true
+}
+
+// When the first of its pods comes to the link.
+pub fn Train.first_due(self) -> Tick {
+  claim every rider in @riders { result <= rider.pod.due }
+
+  var first = @departs
+  for rider in @riders { first = min(first, rider.pod.due) }
+  first
+}
+
+// Lists every seat, one party at a time, in the order that the party's pods come in.
+pub fn Train.seats_by_party(self) -> List<Int> {
+  claim every seat in result { 0 <= seat < @riders.size }
+  claim every seat in 0..@riders.size { result.has(seat) }
+
+  var seats = List.filled_by(@riders.size, seat => seat)
+  seats.sort_by(seat => (@riders[seat].party, @riders[seat].pod.due))
+  seats
+}
+
 // Slots a party's pods in among the train's, unless that would keep anyone waiting too long.
 pub fn Train.couple(edit self, party: Party) -> Bool {
   claim if result { is_permutation(@pods(), (old self).pods() + party.pods) }

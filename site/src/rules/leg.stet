@@ -1,0 +1,28 @@
+// Where a pod is, from one end of a link to the other.
+import ./pod { Pod }
+
+// `pod` is the pod as it comes to the link. It rolls along `entry_lane` as far as the cell `berth`,
+// and slides into its train's `lane`. It stands there for `wait` ticks, and then rolls on.
+pub data Leg { pod: Pod, entry_lane: Size, lane: Size, berth: Size, wait: Size }
+
+pub spec fn Leg.lane_at(self, tick: Int) -> Int {
+  if tick - @pod.due < @berth { @entry_lane } else { @lane }
+}
+
+pub spec fn Leg.cell_at(self, tick: Int) -> Int {
+  age = tick - @pod.due
+  if age < @berth { age } else { max(@berth, age - @wait) }
+}
+
+// Two pods on one link are never in the same place at the same time.
+pub spec fn never_meet(a: Leg, b: Leg) -> Bool {
+  every tick: Int {
+    a.lane_at(tick) != b.lane_at(tick) or a.cell_at(tick) != b.cell_at(tick)
+  }
+}
+
+pub spec fn none_meet(legs: [Leg]) -> Bool {
+  every later in 0..legs.size {
+    every earlier in 0..later { never_meet(legs[earlier], legs[later]) }
+  }
+}
