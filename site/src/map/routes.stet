@@ -1,0 +1,134 @@
+// The best way from every link to every junction.
+import ../rules/pod { Course }
+import ./arc { angle_between }
+import ./web { Web, opposite }
+
+// Costs are in cells. A turn costs this much for each square radian, which keeps routes flowing.
+const turn_cost: F32 = 22
+const closed_cost = 100_000
+
+// An exit order has a digit for each of the next nine junctions. It's 0 for the straightest way on,
+// more for each sharper turn, and highest for getting off. So sorting a train by it leaves the pods
+// that turn off first at the back, and those that share a route side by side.
+const digit_count = 8
+const first_digit = 16_777_216
+const gets_off = digit_count - 1
+
+// A turn onto a link from the link `from`. `rank` is how many ways on from there are straighter.
+data Turn { from: Size, cost: Int, rank: Int }
+
+// The ways to one junction. Each list has an item for each link, and `links_left` is 0 if there's
+// no way from that link.
+data Signposts { next: List<u32> = [], exit_order: List<u32> = [], links_left: List<u32> = [] }
+
+// `turns` has the turns onto each link. `stale` has the junctions whose signposts are older than
+// the web. Those still lead there, since no link is ever removed.
+pub type Routes {
+  turns: List<List<Turn>> = [],
+  signposts: List<Signposts> = [],
+  stale: List<Size> = [],
+}
+
+pub fn Routes.of(web: Web) -> Routes {
+  var routes = Routes {}
+  routes.notice_change(web)
+  routes.refresh(web, web.junctions.size)
+  routes
+}
+
+pub fn Routes.notice_change(edit self, web: Web) {
+  @turns = list_turns(web)
+  @signposts.grow_to(web.junctions.size, Signposts {})
+
+  // Those that were already stale go first, or a long run of changes would never get to them.
+  others = List<Size>.filled_by(web.junctions.size, k => k).filter(k => not @stale.has(k))
+  @stale = others + @stale
+}
+
+// Updates the ways to a few junctions, since doing them all at once would stall the picture.
+pub fn Routes.refresh(edit self, web: Web, junction_count: Size) {
+  for _ in 0..junction_count {
+    junction = @stale.pop() else return
+    @signposts[junction] = search(web, @turns, junction)
+  }
+}
+
+// The course of a pod that takes this link next, or none if it can't get there that way.
+pub fn Routes.course_along(self, link: Size, destination: Size) -> Course? {
+  signposts = @signposts[destination]
+  links_left = try signposts.links_left.get(link)
+  if links_left == 0 { return none }
+  Course { link, exit_order: signposts.exit_order[link], links_left }
+}
+
+// The course from the far end of this link, or none if the trip ends there.
+pub fn Routes.course_after(self, link: Size, destination: Size) -> Course? {
+  signposts = @signposts[destination]
+  if signposts.links_left[link] <= 1 { return none }
+  @course_along(signposts.next[link], destination)
+}
+
+// All of the links from this one to the destination. It's empty if there's no way.
+pub fn Routes.path(self, link: Size, destination: Size) -> List<Size> {
+  var links = List<Size>(), ahead = @course_along(link, destination)
+  while ahead is some(course) {
+    links.push(course.link)
+    ahead = @course_after(course.link, destination)
+  }
+
+  links
+}
+
+fn list_turns(web: Web) -> List<List<Turn>> {
+  var turns = List.filled(web.links.size, List<Turn>())
+  for from, link in web.links {
+    exits = web.junctions[link.to].exits.sorted_by(exit => turn_angle(web, from, exit))
+    for rank, exit in exits {
+      cost = (turn_angle(web, from, exit).powi(2) * turn_cost).to_int_clamped(0, closed_cost)
+      turns[exit].push(Turn { from, cost, rank: min(rank, gets_off - 1) })
+    }
+  }
+
+  turns
+}
+
+fn turn_angle(web: Web, from: Size, onto: Size) -> F32 {
+  before = web.links[from].arc
+  angle_between(before.heading_at(before.length), web.links[onto].arc.heading_at(0)).abs()
+}
+
+// `cost` is from the far end of the link to the destination.
+data Lead { link: Size, cost: Int }
+
+fn is_cheaper(a: Lead, b: Lead) -> Bool { a.cost < b.cost }
+
+// This is Dijkstra's search, run backward from the destination.
+fn search(web: Web, turns: [List<Turn>], destination: Size) -> Signposts {
+  zeros = List.filled(web.links.size, u32(0))
+  var found = Signposts { next: zeros, exit_order: zeros, links_left: zeros }
+  var costs = List.filled(web.links.size, closed_cost * closed_cost), leads = Heap<Lead>()
+  for link in web.junctions[destination].exits.map(opposite) {
+    (costs[link], found.links_left[link], found.exit_order[link]) = (0, 1, gets_off * first_digit)
+    leads.push(Lead { link, cost: 0 }, is_cheaper)
+  }
+
+  while leads.pop(is_cheaper) is some(lead) {
+    if lead.cost > costs[lead.link] { continue }
+    link = web.links[lead.link]
+    for turn in turns[lead.link] {
+      cost = lead.cost + turn.cost + (if link.is_open { link.cells } else { closed_cost })
+      if cost >= costs[turn.from] { continue }
+      costs[turn.from] = cost
+      found.point(turn, lead.link)
+      leads.push(Lead { link: turn.from, cost }, is_cheaper)
+    }
+  }
+
+  found
+}
+
+fn Signposts.point(edit self, turn: Turn, onto: Size) {
+  @next[turn.from] = u32(onto)
+  @exit_order[turn.from] = u32(turn.rank * first_digit) + @exit_order[onto] / digit_count
+  @links_left[turn.from] = @links_left[onto] + 1
+}

@@ -1,0 +1,47 @@
+// The web of guideways. Each guideway is a pair of links, one for each direction.
+import shading { Vec2 }
+import ./arc { Arc }
+
+// Every junction is also a station. `exits` has the links that start there.
+pub data Junction { at: Vec2, exits: List<Size> = [] }
+
+pub data Link { from: Size, to: Size, arc: Arc, cells: Size, is_open: Bool = true }
+
+// An erased guideway is closed and not removed, so a pod that has no other way can still use it.
+pub type Web { pub readonly junctions: List<Junction> = [], pub readonly links: List<Link> = [] }
+
+pub fn Web.new() -> Web { Web {} }
+
+// The link that runs the other way along the same guideway.
+pub fn opposite(link: Size) -> Size { link ^ 1 }
+
+pub fn Web.add_junction(edit self, at: Vec2) -> Size {
+  @junctions.push(Junction { at })
+  @junctions.size - 1
+}
+
+// Builds a guideway that bends through `via`, unless the junctions already have one between them.
+pub fn Web.connect(edit self, from: Size, via: Vec2, to: Size) {
+  if from == to or @are_connected(from, to) { return }
+  arc = Arc.through(@junctions[from].at, via, @junctions[to].at)
+  @add_link(from, to, arc)
+  @add_link(to, from, arc.reversed())
+}
+
+fn Web.add_link(edit self, from: Size, to: Size, arc: Arc) {
+  @junctions[from].exits.push(@links.size)
+  @links.push(Link { from, to, arc, cells: arc.length.round().to_int_clamped(1, 1_000_000) })
+}
+
+pub fn Web.close(edit self, link: Size) {
+  @links[link].is_open = false
+  @links[opposite(link)].is_open = false
+}
+
+pub fn Web.are_connected(self, from: Size, to: Size) -> Bool {
+  @junctions[from].exits.any(link => @links[link].is_open and @links[link].to == to)
+}
+
+pub fn Web.is_served(self, junction: Size) -> Bool {
+  @junctions[junction].exits.any(link => @links[link].is_open)
+}
