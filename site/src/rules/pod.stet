@@ -52,8 +52,11 @@ pub fn Pod.ride(edit self, length: Size, wait: Size, patience: Size) {
   @due += wait + length
 }
 
-// How many of these pods have this id and are going to this place. If that stays the same for every
-// id and place, then no pod was lost, doubled or sent somewhere else.
-pub spec fn tally(pods: [Pod], id: Int, destination: Int) -> Int {
-  pods.count(pod => pod.id == id and pod.destination == destination)
+// Which pod it is, and where it's going.
+pub data Ticket { id: Size, destination: Size }
+
+// How many of these pods hold this ticket. If that stays the same for every ticket, then no pod was
+// lost, doubled or sent somewhere else.
+pub spec fn tally(pods: [Pod], ticket: Ticket) -> Int {
+  pods.count(pod => pod.id == ticket.id and pod.destination == ticket.destination)
 }

@@ -1,0 +1,60 @@
+// A train's run along one link. The picture is drawn from these alone.
+import ./leg { Leg }
+import ./pod { Pod, Ticket, tally }
+import ./track { Track }
+import ./train { Train }
+
+// The legs go from the front of the train to the back. `is_new` says that it coupled on this link.
+pub type Run {
+  pub readonly link: Size,
+  pub readonly legs: List<Leg>,
+  pub readonly patience: Size,
+  pub readonly is_new: Bool,
+}
+  // A pod stands still only if its total for the trip stays within its patience.
+  claim every leg in @legs { leg.wait == 0 or leg.pod.waited + leg.wait <= @patience }
+  // It waits only for a partner, which takes the same link and doesn't have to stop for anyone.
+  claim every leg in @legs { leg.pod.course.link == @link }
+  claim any partner in @legs { partner.wait == 0 }
+  // They all leave together, nose to tail in one lane.
+  claim every seat, leg in @legs {
+    leg.lane == @legs[0].lane and leg.pod.due + leg.wait == @legs[0].pod.due + @legs[0].wait + seat
+  }
+  // Pods that have just coupled are in the order that they'll leave, with the first at the back.
+  claim not @is_new or every seat in 1..@legs.size {
+    @legs[seat - 1].pod.course.exit_order <= @legs[seat].pod.course.exit_order
+  }
+
+pub fn Run.new(train: Train, edit track: Track) -> Run {
+  claim result.pods() == train.pods()
+  claim result.link == train.link and result.patience == train.patience
+  claim track.history == old track.history + result.legs
+
+  Run {
+    link: train.link,
+    legs: track.carry(train),
+    patience: train.patience,
+    is_new: train.party_count > 1,
+  }
+}
+
+pub spec fn Run.pods(self) -> [Pod] { @legs.map(leg => leg.pod) }
+
+// The pods as they come to the far end of a link that's this long.
+pub fn Run.finish(self, length: Size) -> List<Pod> {
+  claim every ticket: Ticket { tally(result, ticket) == tally(@pods(), ticket) }
+  claim result.size == @legs.size
+  claim every seat, leg in @legs {
+    result[seat].waited == leg.pod.waited + leg.wait
+      and result[seat].due == leg.pod.due + leg.wait + length
+  }
+
+  var pods = List<Pod>()
+  for leg in @legs {
+    var pod = leg.pod
+    pod.ride(length, leg.wait, @patience)
+    pods.push(pod)
+  }
+
+  pods
+}

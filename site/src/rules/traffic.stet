@@ -1,0 +1,152 @@
+// All of the pods, as they pass from merge to merge. Work is only done when a party comes to one.
+import ../map/routes { Routes }
+import ../map/web { Web }
+import ./leg { Leg }
+import ./merge { Merge }
+import ./party { Party, split }
+import ./pod { Course, Pod, Tick, Ticket, tally }
+import ./run { Run }
+import ./track { Track, last_berth }
+
+pub const fleet_size = 50_000
+pub const longest_train = 64
+
+// A trip is announced this long before it starts, so that a passing train can wait for it.
+pub const boarding_ticks = 45
+
+// There's a merge and a track for each link, and a destination for each pod that has been built.
+// A pod goes to the depot as it sets out on its last link, and is free once it's due.
+pub type Traffic {
+  pub readonly now: Tick = 0,
+  pub readonly destinations: List<Size> = [],
+  merges: List<Merge> = [],
+  tracks: List<Track> = [],
+  depot: Heap<Pod> = Heap(),
+}
+  claim @destinations.size <= fleet_size
+  // Each pod is there exactly once, and is bound for the place that it was released for.
+  claim every ticket: Ticket {
+    census(@merges, @depot, ticket) == Int(@destinations.get(ticket.id) == ticket.destination)
+  }
+
+spec fn census(merges: [Merge], depot: Heap<Pod>, ticket: Ticket) -> Int {
+  merges.sum(merge => merge.tally(ticket)) + tally(depot.items(), ticket)
+}
+
+fn is_sooner(a: Pod, b: Pod) -> Bool { a.due < b.due }
+
+pub fn Traffic.new() -> Traffic { Traffic {} }
+
+pub fn Traffic.can_release(self) -> Bool { @has_free_pod() or @destinations.size < fleet_size }
+
+fn Traffic.has_free_pod(self) -> Bool { @depot.peek() is some(pod) and pod.due <= @now }
+
+// Starts a trip with a free pod, or else with a new one. It does nothing if the whole fleet is out.
+pub fn Traffic.release(edit self, course: Course, destination: Size) {
+  // Only a pod that has finished its trip is given another destination.
+  claim every id, before in old @destinations {
+    @destinations[id] == before
+      or any pod in (old @depot).items() { pod.id == id and pod.due <= @now }
+  }
+
+  if not @can_release() { return }
+  var id = @destinations.size
+  if @has_free_pod() {
+    free = take_soonest(edit @depot)
+    spec used = Ticket { id: free.id, destination: free.destination }
+    prove census(@merges, old @depot, used) >= 1
+    prove @destinations.get(free.id) == free.destination
+    id = free.id
+    @destinations[id] = destination
+  } else {
+    @destinations.push(destination)
+  }
+
+  announce(edit @merges, Party.of(Pod(id, destination, course, @now + boarding_ticks)))
+}
+
+fn take_soonest(edit depot: Heap<Pod>) -> Pod {
+  claim (old depot).peek() == result and (old depot).items().has(result)
+  claim every ticket: Ticket {
+    tally(depot.items(), ticket) + tally([result], ticket) == tally((old depot).items(), ticket)
+  }
+
+  depot.pop(is_sooner) else panic("the depot is empty")
+}
+
+// Every leg that has been run on a link. Its track sees to it that no two of them meet.
+pub spec fn Traffic.history(self, link: Size) -> [Leg] {
+  if link < @tracks.size { @tracks[link].history } else { [] }
+}
+
+spec fn legs_on(link: Size, runs: [Run]) -> [Leg] {
+  runs.flat_map(run => if run.link == link { run.legs } else { [] })
+}
+
+// Moves on by one tick, and returns the runs that were settled in it.
+pub fn Traffic.step(edit self, web: Web, routes: Routes, patience: Size) -> List<Run> {
+  claim @destinations == old @destinations
+  claim every run in result { run.patience == patience }
+  claim every link: Size {
+    @history(link) == (old self).history(link) + legs_on(link, result)
+  }
+
+  @now += 1
+  @tracks.grow_to(@merges.size, Track())
+  var runs = List<Run>()
+  for link in 0..@tracks.size {
+    while @merges[link].is_due(@now) {
+      length = web.links[link].cells
+      train = @merges[link].form_train(patience, min(length - last_berth, longest_train))
+      run = Run(train, edit @tracks[train.link])
+      send_on(edit @merges, edit @depot, run.finish(length), routes)
+      runs.push(run)
+    }
+  }
+
+  runs
+}
+
+// Passes each pod to the merge that it comes to next, or to the depot if its trip ends here.
+fn send_on(edit merges: List<Merge>, edit depot: Heap<Pod>, pods: [Pod], routes: Routes) {
+  claim every ticket: Ticket {
+    census(merges, depot, ticket) == census(old merges, old depot, ticket) + tally(pods, ticket)
+  }
+
+  var onward = List<Pod>()
+  for done, arrival in pods {
+    invariant every ticket: Ticket {
+      tally(onward, ticket) + tally(depot.items(), ticket)
+        == tally((old depot).items(), ticket) + tally(pods[..done], ticket)
+    }
+
+    var pod = arrival
+    if routes.course_after(pod.course.link, pod.destination) is some(course) {
+      pod.course = course
+      onward.push(pod)
+    } else {
+      depot.push(pod, is_sooner)
+    }
+  }
+
+  parties = split(onward)
+  for done, party in parties {
+    invariant every ticket: Ticket {
+      census(merges, depot, ticket)
+        == census(old merges, depot, ticket)
+          + tally(parties[..done].flat_map(sent => sent.pods), ticket)
+    }
+
+    announce(edit merges, party)
+  }
+}
+
+fn announce(edit merges: List<Merge>, take party: Party) {
+  claim every ticket: Ticket {
+    merges.sum(merge => merge.tally(ticket))
+      == (old merges).sum(merge => merge.tally(ticket)) + tally(party.pods, ticket)
+  }
+
+  while merges.size <= party.link { merges.push(Merge()) }
+  merges[party.link].announce(party)
+}
