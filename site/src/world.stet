@@ -1,5 +1,6 @@
 // The whole world, apart from its picture.
 import ./demand { Demand }
+import ./fleet { Fleet }
 import ./map/routes { Routes }
 import ./map/web { Web }
 import ./rules/traffic { Traffic }
@@ -11,6 +12,7 @@ pub type World {
   pub readonly web: Web,
   pub readonly routes: Routes,
   pub readonly traffic: Traffic = Traffic(),
+  pub readonly fleet: Fleet = Fleet(),
   pub patience: Size,
   demand: Demand = Demand(1),
 }
@@ -19,7 +21,9 @@ pub fn World.new(take web: Web, patience: Size) -> World {
   World { routes: Routes.of(web), web, patience }
 }
 
-pub fn World.step(edit self) {
+// Moves on by one tick, and returns the pods that came to a new link.
+pub fn World.step(edit self) -> ignorable List<Size> {
   @demand.release_pods(edit @traffic, @web, @routes)
-  _ = @traffic.step(@web, @routes, @patience)
+  for run in @traffic.step(@web, @routes, @patience) { @fleet.schedule(run, @web) }
+  @fleet.advance(@traffic.now)
 }

@@ -1,0 +1,21 @@
+import ./map/samples { merge_and_fork }
+import ./rules/samples as rule_samples { sample_party }
+import ./rules/track { Track }
+import ./rules/train { Train }
+
+test "each pod is counted from when it comes to its link until it has arrived" {
+  var train = Train.of(sample_party(0, 10, [1, 2, 3]), 60), track = Track(), fleet = Fleet()
+  expect train.couple(sample_party(3, 33, [4]))
+  fleet.schedule(Run(train, edit track), merge_and_fork())
+
+  for now in 0..33 { _ = fleet.advance(now) }
+  expect fleet.totals.pods == 3
+  expect fleet.advance(33) == [3]
+  expect fleet.totals.typical_train() == 4 and fleet.totals.average_wait() == 15
+  expect fleet.totals.drag_saved().to_fixed(3) == "0.525"
+
+  for now in 34..133 + turn_cells { _ = fleet.advance(now) }
+  expect fleet.totals.pods == 1
+  _ = fleet.advance(133 + turn_cells)
+  expect fleet.totals == Totals {} and fleet.rides.all(ride => ride is none)
+}
