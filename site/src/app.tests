@@ -1,6 +1,67 @@
-import test_tabs { css, open_blank_tab, open_tab, wait }
+import shading { Rgb, Vec2, vec2, vec3 }
+import test_tabs { BrowserTab, TestColor, css, open_blank_tab, open_tab, wait }
+import ./camera { Camera }
+import ./map/layouts { Layout }
+import ./picture/districts { district_color }
+import ./picture/motion { Instant, Motion }
+import ./stage { head_start_ticks }
+import ./world { World, ticks_per_second }
 
 with test_tabs
+
+const first_view = Camera { window: vec2(900, 600) }
+
+// Drawing is slow without a real GPU, so it's off until `draw_frame`.
+fn open_world() -> BrowserTab {
+  tab = open_blank_tab()
+  tab.add_gpu()
+  tab.resize(900, 600)
+  tab.set_frame_rate(5)
+  tab.visit("/")
+  tab.set_gpu_drawing(false)
+  wait(900ms)
+  tab
+}
+
+fn draw_frame(tab: BrowserTab) {
+  tab.set_gpu_drawing(true)
+  wait(400ms)
+  tab.set_gpu_drawing(false)
+}
+
+fn run_for(edit world: World, time: Duration) {
+  for _ in 0..time.ms() * ticks_per_second / 1000 { world.step() }
+}
+
+// The color at a place in the world, as long as the camera hasn't moved.
+fn color_of(tab: BrowserTab, place: Vec2) -> TestColor {
+  spot = place * first_view.zoom + first_view.window / 2
+  tab.color_at(css("canvas"), F64(spot.x), F64(spot.y))
+}
+
+// Whether a pixel is brightly lit in about this hue.
+fn shows(color: TestColor, expected: Rgb) -> Bool {
+  (seen, hue) = (vec3(F32(color.r), F32(color.g), F32(color.b)), expected.to_srgb())
+  seen.length() > 170
+    and seen.normalize_or_zero().dot(vec3(hue.r, hue.g, hue.b).normalize_or_zero()) > 0.98
+}
+
+// Takes 50 pods that are in view, and counts those that the page shows in the right place and
+// color. From this far, some are always hidden by their neighbors.
+fn pods_seen(tab: BrowserTab, world: World) -> Int {
+  var tried = 0, seen = 0
+  for ride in world.fleet.rides.filter_map(it => it) {
+    at = Motion.of(ride, world.web).pose(Instant(world.traffic.now)).at
+    if not first_view.lens(900).shows(at, -5) { continue }
+    seen += Int(
+      shows(color_of(tab, at), district_color(world.web.junctions[ride.leg.pod.destination].at))
+    )
+    tried += 1
+    if tried == 50 { break }
+  }
+
+  seen
+}
 
 test "a browser with no GPU is told so" {
   tab = open_tab("/")
@@ -8,15 +69,22 @@ test "a browser with no GPU is told so" {
   expect tab.is_visible("This page needs WebGPU.")
 }
 
-test "guideways stand out from the ground" {
-  set_time_limit(120s)
-  tab = open_blank_tab()
-  tab.add_gpu()
-  tab.resize(400, 300)
-  tab.visit("/")
-  wait(50ms)
-  link = Layout.metropolis.build().links.min_by(it => it.arc.middle.length().to_int_clamped())
-    else panic("no links")
-  (x, y) = (200 + 2 * F64(link.arc.middle.x), 150 + 2 * F64(link.arc.middle.y))
-  expect tab.color_at(css("canvas"), x, y).b > tab.color_at(css("canvas"), x, y + 40).b + 8
+test "it opens with pods on the guideways, and draws them again after losing the GPU" {
+  set_time_limit(180s)
+  tab = open_world()
+  draw_frame(tab)
+
+  // The world's chances come from a fixed seed, so this one matches the page's.
+  var world = World(Layout.eddies.build(), 20 * ticks_per_second)
+  for _ in 0..head_start_ticks { world.step() }
+  run_for(edit world, 1300ms)
+  expect pods_seen(tab, world) >= 25
+  expect color_of(tab, vec2(60, 100)).b < 60
+
+  tab.lose_gpu(missing_for: 1s)
+  wait(3s)
+  draw_frame(tab)
+  expect pods_seen(tab, world) < 15
+  run_for(edit world, 3400ms)
+  expect pods_seen(tab, world) >= 25
 }

@@ -8,29 +8,41 @@ import ./rules/traffic { Traffic }
 
 // In the long run a link is promised at most one pod for each `ticks_per_pod`, though its promises
 // may get `backlog_ticks` ahead of that.
-const ticks_per_pod = 2
-const backlog_ticks = 120
+const ticks_per_pod = 1.6
+const backlog_ticks = 120.0
 
 // In each tick, one trip is asked for on each this many links.
-const links_per_request = 8
+const links_per_request = 4
 
-// `promised_until` says when each link will have carried all of the pods that it's been promised.
-pub type Demand { rng: random.Rng, promised_until: List<Tick> = [] }
+// A trip is booked this long before it starts, so that a train that's forming knows to wait for it.
+const notice_ticks = 200
+
+// `promised_until` is when a link will have carried all of the pods that it's been promised.
+data Load { opened: Tick, promised_until: F64 = 0 }
+
+pub type Demand { rng: random.Rng, loads: List<Load> = [] }
 
 pub fn Demand.new(seed: Int) -> Demand { Demand { rng: random.new(seed) } }
 
 pub fn Demand.release_pods(edit self, edit traffic: Traffic, web: Web, routes: Routes) {
-  @promised_until.grow_to(web.links.size, 0)
+  @loads.grow_to(web.links.size, Load { opened: traffic.now })
   for _ in 0..(web.links.size + @rng.below(links_per_request)) / links_per_request {
-    if not traffic.can_release() { return }
+    if not traffic.can_release(traffic.now + notice_ticks) { return }
     origin = @rng.below(web.junctions.size)
     destination = @rng.below(web.junctions.size)
     if origin == destination { continue }
     course = first_course(web, routes, origin, destination) else continue
-    if @promise(web, routes.path(course.link, destination), traffic.now) {
-      traffic.release(course, destination)
+    start = @start_time(course.link, traffic.now)
+    if traffic.can_release(start)
+        and @promise(web, routes.path(course.link, destination), traffic.now) {
+      traffic.release(course, destination, start)
     }
   }
+}
+
+// A new link takes trips at short notice, so that pods appear on it as soon as it's drawn.
+fn Demand.start_time(self, link: Size, now: Tick) -> Tick {
+  now + min(1 + (now - @loads[link].opened) / 2, notice_ticks)
 }
 
 fn first_course(web: Web, routes: Routes, origin: Size, destination: Size) -> Course? {
@@ -44,7 +56,7 @@ fn first_course(web: Web, routes: Routes, origin: Size, destination: Size) -> Co
 fn Demand.promise(edit self, web: Web, path: [Size], now: Tick) -> Bool {
   var reached = now
   for link in path {
-    if not web.links[link].is_open or @promised_until[link] > reached + backlog_ticks {
+    if not web.links[link].is_open or @loads[link].promised_until > F64(reached) + backlog_ticks {
       return false
     }
 
@@ -52,7 +64,7 @@ fn Demand.promise(edit self, web: Web, path: [Size], now: Tick) -> Bool {
   }
 
   for link in path {
-    @promised_until[link] = max(@promised_until[link], now) + ticks_per_pod
+    @loads[link].promised_until = max(@loads[link].promised_until, F64(now)) + ticks_per_pod
   }
 
   true

@@ -15,7 +15,7 @@ fn legs_after(web: Web, ticks: Int) -> List<Leg> {
 test "a small web gets only the pods that it has room for" {
   legs = legs_after(merge_and_fork(), 2000)
   on_trunk = legs.count(leg => leg.pod.course.link == 4)
-  expect 200 < on_trunk < (2000 + 100 + backlog_ticks) / ticks_per_pod
+  expect 200 < F64(on_trunk) < (2100 + backlog_ticks) / ticks_per_pod
   expect legs.all(leg => leg.pod.id < 1000)
 }
 

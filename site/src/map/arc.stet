@@ -3,7 +3,7 @@
 import shading { Vec2, clamp, direction }
 
 // No arc turns through more than twice this many radians.
-const sharpest_bend: F32 = 0.9
+const sharpest_bend: F32 = 2.5
 
 // `heading` is the direction at the middle. `curvature` is in radians for each cell, and is
 // positive for a turn to the right.
@@ -14,7 +14,11 @@ pub fn angle_between(from: Vec2, to: Vec2) -> F32 { from.cross(to).atan2(from.do
 
 // The arc passes through `via`, unless it would have to bend too sharply.
 pub fn Arc.through(start: Vec2, via: Vec2, end: Vec2) -> Arc {
-  bend = clamp(angle_between(via - start, end - via), -sharpest_bend, sharpest_bend)
+  Arc.bent(start, end, clamp(angle_between(via - start, end - via), -sharpest_bend, sharpest_bend))
+}
+
+// The arc turns through `bend` radians on each side of its middle.
+pub fn Arc.bent(start: Vec2, end: Vec2, bend: F32) -> Arc {
   chord = end - start
   length = max(chord.length() / chord_ratio(bend), 1)
   Arc {
@@ -25,10 +29,9 @@ pub fn Arc.through(start: Vec2, via: Vec2, end: Vec2) -> Arc {
   }
 }
 
-// This is sin(angle) / angle, as a series so that it works for a straight line too.
+// How long a chord is, compared with an arc that turns through twice this angle.
 fn chord_ratio(angle: F32) -> F32 {
-  square = angle * angle
-  1 - square / 6 * (1 - square / 20 * (1 - square / 42))
+  if angle.abs() < 0.1 { 1 - angle * angle / 6 } else { angle.sin() / angle }
 }
 
 pub fn Arc.reversed(self) -> Arc {

@@ -2,15 +2,17 @@
 import math { tau }
 import random
 import shading { Vec2, direction, noise, sqrt, vec2 }
+import ./eddies as circles { eddies }
 import ./web { Web }
 
 // Junctions are about this many cells apart.
-pub const spacing: F32 = 120
+pub const spacing: F32 = 165
 
 // Every layout fits within this distance of the origin, across and down.
-pub const half_size: Vec2 = vec2(2300, 1750)
+pub const half_size: Vec2 = vec2(2150, 1550)
 
 pub table Layout | label: Str {
+  eddies         | "Eddies"
   metropolis     | "Metropolis"
   cobweb         | "Cobweb"
   sunflower      | "Sunflower"
@@ -20,6 +22,7 @@ pub table Layout | label: Str {
 
 pub fn Layout.build(self) -> Web {
   match self {
+    :eddies => eddies()
     :metropolis => join_neighbors(scattered_places(), meander)
     :cobweb => cobweb()
     :sunflower => join_neighbors(sunflower_places(), place => place)
@@ -29,12 +32,12 @@ pub fn Layout.build(self) -> Web {
 }
 
 fn is_in_town(place: Vec2) -> Bool {
-  (place / vec2(2200, 1450)).length() < 0.85 + noise(place / 700) * 0.2
+  (place / vec2(1950, 1250)).length() < 0.85 + noise(place / 700) * 0.2
 }
 
 // Pushes the ground about, so that straight lines become gentle curves.
 fn meander(place: Vec2) -> Vec2 {
-  place + (vec2(noise(place / 260), noise(place / 260 + 40)) - 0.5) * 110
+  place + (vec2(noise(place / 300), noise(place / 300 + 40)) - 0.5) * 130
 }
 
 fn scattered_places() -> List<Vec2> {
@@ -52,7 +55,7 @@ fn scattered_places() -> List<Vec2> {
 
 fn sunflower_places() -> List<Vec2> {
   golden_angle: F32 = 2.3999632
-  List.filled_by(560, k => direction(F32(k) * golden_angle) * (sqrt(F32(k) + 0.5) * spacing * 0.58))
+  List.filled_by(200, k => direction(F32(k) * golden_angle) * (sqrt(F32(k) + 0.5) * spacing * 0.58))
 }
 
 fn honeycomb_places() -> List<Vec2> {
@@ -92,13 +95,13 @@ fn lies_between(start: Vec2, third: Vec2, end: Vec2) -> Bool {
 // Rings that sag between spokes. The spokes double in number wherever there's room for more.
 fn cobweb() -> Web {
   var web = Web(), inner = List<Size>(), spokes = 6
-  for ring in 1..=14 {
+  for ring in 1..=8 {
     radius = F32(ring) * spacing
     if radius * F32(tau) / F32(spokes) > spacing * 1.6 { spokes *= 2 }
     step = F32(tau) / F32(spokes)
     outer = List.filled_by(spokes, k => web.add_junction(direction(F32(k) * step) * radius))
     for k, junction in outer {
-      sag = direction((F32(k) + 0.5) * step) * (radius - 14)
+      sag = direction((F32(k) + 0.5) * step) * (radius - 22)
       web.connect(junction, sag, outer[(k + 1) % spokes])
     }
 

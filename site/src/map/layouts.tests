@@ -2,10 +2,10 @@ import ./routes { Routes }
 
 test "every junction of a ready-made web is on the map, and can be reached" {
   set_time_limit(120s)
-  layout = each(Layout.metropolis, Layout.cobweb, Layout.sunflower, Layout.honeycomb)
+  layout = each(Layout.all.filter(it => it != :blank))
   web = layout.build()
   routes = Routes.of(web)
-  expect web.junctions.size > 400
+  expect web.junctions.size > 150
   for id, junction in web.junctions {
     expect junction.at.x.abs() < half_size.x and junction.at.y.abs() < half_size.y
     expect not routes.path(0, id).is_empty()

@@ -4,7 +4,7 @@ import ./arc { angle_between }
 import ./web { Web, opposite }
 
 // Costs are in cells. A turn costs this much for each square radian, which keeps routes flowing.
-const turn_cost: F32 = 22
+const turn_cost: F32 = 40
 const closed_cost = 100_000
 
 // An exit order has a digit for each of the next nine junctions. It's 0 for the straightest way on,
@@ -19,7 +19,7 @@ data Turn { from: Size, cost: Int, rank: Int }
 
 // The ways to one junction. Each list has an item for each link, and `links_left` is 0 if there's
 // no way from that link.
-data Signposts { next: List<u32> = [], exit_order: List<u32> = [], links_left: List<u32> = [] }
+data Signposts { next: List<u32>, exit_order: List<u32>, links_left: List<u32> }
 
 // `turns` has the turns onto each link. `stale` has the junctions whose signposts are older than
 // the web. Those still lead there, since no link is ever removed.
@@ -38,7 +38,7 @@ pub fn Routes.of(web: Web) -> Routes {
 
 pub fn Routes.notice_change(edit self, web: Web) {
   @turns = list_turns(web)
-  @signposts.grow_to(web.junctions.size, Signposts {})
+  @signposts.grow_to(web.junctions.size, Signposts.blank(0))
 
   // Those that were already stale go first, or a long run of changes would never get to them.
   others = List<Size>.filled_by(web.junctions.size, k => k).filter(k => not @stale.has(k))
@@ -104,8 +104,7 @@ fn is_cheaper(a: Lead, b: Lead) -> Bool { a.cost < b.cost }
 
 // This is Dijkstra's search, run backward from the destination.
 fn search(web: Web, turns: [List<Turn>], destination: Size) -> Signposts {
-  zeros = List.filled(web.links.size, u32(0))
-  var found = Signposts { next: zeros, exit_order: zeros, links_left: zeros }
+  var found = Signposts.blank(web.links.size)
   var costs = List.filled(web.links.size, closed_cost * closed_cost), leads = Heap<Lead>()
   for link in web.junctions[destination].exits.map(opposite) {
     (costs[link], found.links_left[link], found.exit_order[link]) = (0, 1, gets_off * first_digit)
@@ -125,6 +124,14 @@ fn search(web: Web, turns: [List<Turn>], destination: Size) -> Signposts {
   }
 
   found
+}
+
+fn Signposts.blank(link_count: Size) -> Signposts {
+  Signposts {
+    next: List.filled(link_count, 0),
+    exit_order: List.filled(link_count, 0),
+    links_left: List.filled(link_count, 0),
+  }
 }
 
 fn Signposts.point(edit self, turn: Turn, onto: Size) {

@@ -2,6 +2,9 @@
 import shading { Vec2 }
 import ./arc { Arc }
 
+// Two guideways between the same junctions have to be this many cells apart at their middles.
+const least_gap: F32 = 30
+
 // Every junction is also a station. `exits` has the links that start there.
 pub data Junction { at: Vec2, exits: List<Size> = [] }
 
@@ -20,10 +23,10 @@ pub fn Web.add_junction(edit self, at: Vec2) -> Size {
   @junctions.size - 1
 }
 
-// Builds a guideway that bends through `via`, unless the junctions already have one between them.
+// Builds a guideway that bends through `via`, unless there's already one much like it.
 pub fn Web.connect(edit self, from: Size, via: Vec2, to: Size) {
-  if from == to or @are_connected(from, to) { return }
   arc = Arc.through(@junctions[from].at, via, @junctions[to].at)
+  if from == to or @has_guideway(from, arc.middle, to) { return }
   @add_link(from, to, arc)
   @add_link(to, from, arc.reversed())
 }
@@ -38,8 +41,11 @@ pub fn Web.close(edit self, link: Size) {
   @links[opposite(link)].is_open = false
 }
 
-pub fn Web.are_connected(self, from: Size, to: Size) -> Bool {
-  @junctions[from].exits.any(link => @links[link].is_open and @links[link].to == to)
+fn Web.has_guideway(self, from: Size, near: Vec2, to: Size) -> Bool {
+  @junctions[from].exits.any(exit => {
+    link = @links[exit]
+    link.is_open and link.to == to and (link.arc.middle - near).length() < least_gap
+  })
 }
 
 pub fn Web.is_served(self, junction: Size) -> Bool {

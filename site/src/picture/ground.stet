@@ -14,7 +14,7 @@ const night = rgb(0.0018, 0.0032, 0.009)
 const lamplight = rgb(1, 0.72, 0.42)
 
 // How far from a station the city reaches, in cells.
-const walking_distance: F32 = 190
+const walking_distance: F32 = 260
 const block_size: F32 = 9
 
 const charted = Camera2d { top_left: (half_size + 250) * -1, size: (half_size + 250) * 2 }
@@ -38,7 +38,7 @@ pub fn chart_city(web: Web) -> Texture {
         place => Quad.square(place, walking_distance),
         (pixel, place) => {
           nearness = smoothstep(walking_distance, 0, (pixel.position_2d() - place).length())
-          district_color(place).with_alpha(nearness * 0.4)
+          district_color(place).with_alpha(nearness * 0.36)
         },
       )
     },
@@ -62,7 +62,7 @@ fn hash(at: Vec2) -> F32 { fract(sin(at.dot(vec2(0.129, 0.783))) * 437.585) }
 
 // Blocks of dim roofs, of which a few have a lamp.
 fn buildings(place: Vec2, light: Rgb, density: F32, lens: Lens) -> Rgb {
-  bent = place + vec2(sin(place.y / 170), sin(place.x / 210)) * 45
+  bent = place + vec2(sin(place.y / 170), sin(place.x / 210)) * 22
   grid = bent.rotate(direction(0.4)) / block_size
   block = grid.map(floor)
   inside = (grid - block - 0.5) * block_size

@@ -8,12 +8,12 @@ import ./districts { district_color }
 import ./lens { Lens }
 import ./path { lane_offset, lane_width, turn_point, turn_reach }
 
-const deck = rgb(0.009, 0.012, 0.024)
+const deck = rgb(0.005, 0.008, 0.019)
 const rail = rgb(0.04, 0.055, 0.1)
 
-// The deck shows three lanes each way. A pod in a further one rides just off its edge.
-const half_width = lane_offset(2.6)
-const slices = 12
+// The deck shows four lanes each way. A pod in a further one rides just off its edge.
+const half_width = lane_offset(3.6)
+const slices = 40
 
 // A strip of deck. A turn leads from `arc` to `onto`, and any other strip lies along `arc`.
 data Strip { arc: Arc, onto: Arc, is_turn: Bool }

@@ -1,10 +1,11 @@
 // Where a lane lies on the ground. The guideways and the pods on them are both placed by this.
 import shading { Vec2 }
+import ../fleet { turn_cells }
 import ../map/arc { Arc }
 
 // A turn begins this many cells before a junction, and ends as many after it.
-pub const turn_reach: F32 = 18
-pub const lane_width: F32 = 1.7
+pub const turn_reach = F32(turn_cells)
+pub const lane_width: F32 = 1.5
 
 // How far to the right of a guideway's center line a lane is.
 pub fn lane_offset(lane: F32) -> F32 { (lane + 0.6) * lane_width }

@@ -26,7 +26,7 @@ pub fn Merge.announce(edit self, take party: Party) {
 
 pub fn Merge.is_due(self, now: Tick) -> Bool { @parties.size > 0 and @parties[0].due <= now }
 
-// Makes a train of the first party, and of each later one that fits and that all can wait for.
+// Makes a train of the first party, and adds each later one that all can wait for, until it's full.
 pub fn Merge.form_train(edit self, patience: Size, most_pods: Int) -> Train {
   claim result.patience == patience
   claim every ticket: Ticket {
@@ -40,8 +40,8 @@ pub fn Merge.form_train(edit self, patience: Size, most_pods: Int) -> Train {
       @tally(ticket) + tally(train.pods(), ticket) == (old self).tally(ticket)
     }
 
-    fits = train.riders.size + @parties[next].pods.size <= most_pods
-    if fits and train.couple(@parties[next]) { @parties.remove(next) } else { next += 1 }
+    if train.riders.size + @parties[next].pods.size > most_pods { break }
+    if train.couple(@parties[next]) { @parties.remove(next) } else { next += 1 }
   }
 
   train

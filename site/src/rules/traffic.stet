@@ -9,13 +9,13 @@ import ./run { Run }
 import ./track { Track, last_berth }
 
 pub const fleet_size = 50_000
-pub const longest_train = 64
+pub const longest_train = 160
 
-// A trip is announced this long before it starts, so that a passing train can wait for it.
-pub const boarding_ticks = 45
+// A pod spends at least this long in the depot between trips.
+pub const turnaround_ticks = 20
 
 // There's a merge and a track for each link, and a destination for each pod that has been built.
-// A pod goes to the depot as it sets out on its last link, and is free once it's due.
+// A pod is listed in the depot once its last run is settled, and is due there when that ends.
 pub type Traffic {
   pub readonly now: Tick = 0,
   pub readonly destinations: List<Size> = [],
@@ -37,21 +37,26 @@ fn is_sooner(a: Pod, b: Pod) -> Bool { a.due < b.due }
 
 pub fn Traffic.new() -> Traffic { Traffic {} }
 
-pub fn Traffic.can_release(self) -> Bool { @has_free_pod() or @destinations.size < fleet_size }
+pub fn Traffic.can_release(self, start: Tick) -> Bool {
+  @has_free_pod(start) or @destinations.size < fleet_size
+}
 
-fn Traffic.has_free_pod(self) -> Bool { @depot.peek() is some(pod) and pod.due <= @now }
+fn Traffic.has_free_pod(self, start: Tick) -> Bool {
+  @depot.peek() is some(pod) and pod.due + turnaround_ticks <= start
+}
 
-// Starts a trip with a free pod, or else with a new one. It does nothing if the whole fleet is out.
-pub fn Traffic.release(edit self, course: Course, destination: Size) {
-  // Only a pod that has finished its trip is given another destination.
+// Books a trip for a pod that will be free by `start`, or else for a new one. It does nothing if
+// the whole fleet is busy.
+pub fn Traffic.release(edit self, course: Course, destination: Size, start: Tick) {
+  // Only a pod that will have finished its trip is given another destination.
   claim every id, before in old @destinations {
     @destinations[id] == before
-      or any pod in (old @depot).items() { pod.id == id and pod.due <= @now }
+      or any pod in (old @depot).items() { pod.id == id and pod.due < start }
   }
 
-  if not @can_release() { return }
+  if not @can_release(start) { return }
   var id = @destinations.size
-  if @has_free_pod() {
+  if @has_free_pod(start) {
     free = take_soonest(edit @depot)
     spec used = Ticket { id: free.id, destination: free.destination }
     prove census(@merges, old @depot, used) >= 1
@@ -62,7 +67,7 @@ pub fn Traffic.release(edit self, course: Course, destination: Size) {
     @destinations.push(destination)
   }
 
-  announce(edit @merges, Party.of(Pod(id, destination, course, @now + boarding_ticks)))
+  announce(edit @merges, Party.of(Pod(id, destination, course, start)))
 }
 
 fn take_soonest(edit depot: Heap<Pod>) -> Pod {
@@ -97,7 +102,9 @@ pub fn Traffic.step(edit self, web: Web, routes: Routes, patience: Size) -> List
   for link in 0..@tracks.size {
     while @merges[link].is_due(@now) {
       length = web.links[link].cells
-      train = @merges[link].form_train(patience, min(length - last_berth, longest_train))
+
+      // A standing train has to be clear of the junctions at both ends.
+      train = @merges[link].form_train(patience, min(length - 2 * last_berth, longest_train))
       run = Run(train, edit @tracks[train.link])
       send_on(edit @merges, edit @depot, run.finish(length), routes)
       runs.push(run)

@@ -12,7 +12,7 @@ fn trunk_runs(trips: [Trip], patience: Size) -> List<Run> {
   for tick in 0..1000 {
     for trip in trips.filter(trip => trip.tick == tick) {
       course = routes.course_along(trip.link, trip.destination) else panic("no way")
-      traffic.release(course, trip.destination)
+      traffic.release(course, trip.destination, tick + 1)
     }
 
     runs.append(traffic.step(web, routes, patience))
@@ -32,7 +32,7 @@ const three_trips: List<Trip> = [
 ]
 
 test "patient pods from two branches share the trunk, with the first to leave at the back" {
-  expect ids_and_waits(trunk_runs(three_trips, 40)) == [[(2, 0), (0, 31), (1, 1)]]
+  expect ids_and_waits(trunk_runs(three_trips, 40)) == [[(2, 0), (0, 31), (1, 22)]]
 }
 
 test "less patient pods wait only for a near partner, and those with no patience for none" {
@@ -44,8 +44,8 @@ test "a pod with no partner on the way doesn't wait, however patient it is" {
   expect ids_and_waits(trunk_runs(three_trips[..1], 900)) == [[(0, 0)]]
 }
 
-test "a pod starts another trip only once it has arrived" {
-  arrival = boarding_ticks + 100 + 200
+test "a pod starts another trip only once it has arrived and turned around" {
+  arrival = 100 + 200 + turnaround_ticks
   early = each(0, 1)
   trips = [
     Trip { tick: 0, link: 0, destination: 3 },
