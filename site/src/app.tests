@@ -88,3 +88,36 @@ test "it opens with pods on the guideways, and draws them again after losing the
   run_for(edit world, 3400ms)
   expect pods_seen(tab, world) >= 25
 }
+
+fn readings(tab: BrowserTab) -> List<Text> { tab.texts(css(".panel dd")) }
+
+test "the dial turns trains into sparks, and the panel says what that costs" {
+  set_time_limit(180s)
+  tab = open_world()
+  expect tab.texts(css(".dial strong")) == ["20 s"]
+  expect readings(tab) == ["42,045", "50", "68%", "4.8 s"]
+
+  tab.type("Patience", "0")
+  tab.click("Fast forward")
+  wait(1s)
+  expect tab.has_text(css(".hint"), "Hurrying")
+  wait(14s)
+  expect not tab.screen().contains("Hurrying")
+  expect readings(tab)[1..] == ["2", "15%", "0.0 s"]
+
+  tab.click("Pause")
+  paused = readings(tab)
+  wait(3s)
+  expect readings(tab) == paused
+}
+
+test "the dial turns by hand, but not across the gap at its bottom" {
+  tab = open_tab("/")
+  tab.resize(900, 600)
+  tab.point_at(css(".dial svg"), 0, -45)
+  tab.pointer_down()
+  expect tab.texts(css(".dial strong")) == ["6 s"]
+  for (x, y) in [(45.0, 0.0), (10.0, 45.0), (-10.0, 45.0)] { tab.point_at(css(".dial svg"), x, y) }
+
+  expect tab.texts(css(".dial strong")) == ["30 s"]
+}

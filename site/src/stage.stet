@@ -4,15 +4,27 @@ import gpu
 import graphics
 import shading { vec2 }
 import ./camera { Camera }
+import ./fleet { Totals }
 import ./map/layouts { Layout }
 import ./picture/motion { Instant }
 import ./picture/scene { Scene }
+import ./settings
 import ./world { World, ticks_per_second }
 
 // The world has run this long before its first frame, so that it opens with trains on it.
 pub const head_start_ticks = 1100
 
+// A change takes about a trip's time to show, so the world then hurries through this many ticks.
+const settling_ticks = 1200.0
+const most_hurried_ticks_per_second = 240.0
+
+// The fleet's totals are noted this often, and this many are kept.
+const ticks_per_reading = 15
+pub const history_size = 120
+
 pub var has_gpu: Bool? = none
+pub var is_hurrying = false
+pub var history: List<Totals> = []
 
 // A browser may take its GPU away, as after a long sleep, and then have none for a while.
 task find_gpu {
@@ -29,11 +41,11 @@ task find_gpu {
 
 // `unspent` is how much of the next tick has passed. The world outlasts a lost GPU, but its scene
 // doesn't.
-type Stage { world: World, scene: Scene? = none, unspent: F64 = 0 }
+type Stage { layout: Layout, world: World, scene: Scene? = none, unspent: F64 = 0, ticks_to_hurry: F64 = 0 }
 
 pub fn play(canvas: HTMLCanvasElement) {
   await until @has_gpu == true
-  var stage = Stage { world: World(Layout.eddies.build(), 20 * ticks_per_second) }
+  var stage = Stage(settings.layout)
   stage.advance(head_start_ticks)
   var last_frame = await Window.next_frame()
   loop {
@@ -42,9 +54,40 @@ pub fn play(canvas: HTMLCanvasElement) {
     // A hidden tab gets no frames, so the gap is limited.
     seconds = min(now - last_frame, 250) / 1000
     last_frame = now
-    stage.advance(seconds * ticks_per_second)
+    stage.follow_settings()
+    hurried_ticks = stage.hurry(seconds)
+    stage.advance(seconds * ticks_per_second * settings.pace.speed + hurried_ticks)
     if @has_gpu == true { stage.draw(canvas) } else { stage.scene = none }
   }
+}
+
+fn Stage.new(layout: Layout) -> Stage {
+  @history.clear()
+  Stage { layout, world: World(layout.build(), settings.patience) }
+}
+
+fn Stage.follow_settings(edit self) {
+  if @layout == settings.layout and @world.patience == settings.patience { return }
+  if @layout != settings.layout { self = Stage(settings.layout) }
+  @world.patience = settings.patience
+  if not @world.web.links.is_empty() { @ticks_to_hurry = settling_ticks }
+}
+
+// The extra ticks for this frame, which tail off gently. Someone who has slowed the world down
+// doesn't want it hurried.
+fn Stage.hurry(edit self, seconds: F64) -> F64 {
+  if settings.pace.speed < 1 or @ticks_to_hurry < 1 { @ticks_to_hurry = 0 }
+  ticks = min(@ticks_to_hurry * 1.5, most_hurried_ticks_per_second) * seconds
+  @ticks_to_hurry -= ticks
+  show_hurry(@ticks_to_hurry > 10)
+  ticks
+}
+
+fn show_hurry(is_shown: Bool) { @is_hurrying = is_shown }
+
+fn note_totals(totals: Totals) {
+  if @history.size == history_size { @history.remove(0) }
+  @history.push(totals)
 }
 
 fn Stage.advance(edit self, ticks: F64) {
@@ -52,6 +95,7 @@ fn Stage.advance(edit self, ticks: F64) {
   while @unspent >= 1 {
     moved = @world.step()
     if edit @scene is some(scene) { scene.pods.notice(moved) }
+    if @world.traffic.now % ticks_per_reading == 0 { note_totals(@world.fleet.totals) }
     @unspent -= 1
   }
 }

@@ -7,6 +7,8 @@ import ./rules/traffic { Traffic }
 
 pub const ticks_per_second = 30
 
+pub fn seconds_in(ticks: F64) -> F64 { ticks / ticks_per_second }
+
 // `patience` is the dial, in ticks.
 pub type World {
   pub readonly web: Web,

@@ -49,8 +49,11 @@ pub fn chart_city(web: Web) -> Texture {
 pub fn draw(edit pass: RenderPass, city: Texture, lens: Lens) {
   pass.fill(pixel => {
     place = pixel.position_2d()
-    light = city.sample((place - charted.top_left) / charted.size).rgb()
-    density = saturate((light.r + light.g + light.b) * 0.7)
+    shed = city.sample((place - charted.top_left) / charted.size).rgb()
+    density = saturate((shed.r + shed.g + shed.b) * 0.7)
+
+    // Dim reds and yellows look like mud, so the light is cooled.
+    light = shed * rgb(0.45, 0.65, 1) + rgb(0, 0.1, 0.5) * density
     night
       + light * 0.003
       + buildings(place, light, density, lens)

@@ -1,0 +1,25 @@
+// What the viewer has chosen.
+import ./map/layouts { Layout }
+import ./world { ticks_per_second }
+
+// The dial's settings, in seconds. They're closest at the low end, where a little goes a long way.
+pub const notches: List<F64> = [0, 0.2, 0.5, 1, 2, 3, 4, 6, 8, 10, 12, 15, 20, 25, 30]
+
+pub table Pace | speed: F64 {
+  paused | 0
+  slow | 0.3
+  normal | 1
+  fast | 3
+}
+
+pub var notch = 12
+pub var layout = Layout.eddies
+pub var pace = Pace.normal
+
+pub live patience: Size = (notches[@notch] * ticks_per_second).round().to_int_clamped(0, 1_000_000)
+
+pub fn turn_dial(to: Int) { @notch = to.clamp(0, notches.size - 1) }
+
+pub fn choose_layout(chosen: Layout) { @layout = chosen }
+
+pub fn choose_pace(chosen: Pace) { @pace = chosen }

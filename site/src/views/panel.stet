@@ -1,0 +1,46 @@
+// The title, the dial, and what the dial is doing to the fleet.
+import ../fleet { Totals }
+import ../stage
+import ../world { seconds_in }
+import ./dial { Dial }
+
+pub view Panel() {
+  live latest = stage.history.last() else Totals {}
+
+  <section class="panel glass">
+    <header>
+      <h1>"Trains That Make Themselves"</h1>
+      <p>"Each pod wears the color of where it's going. Give them patience, and they'll wait for company."</p>
+    </header>
+    <Dial/>
+    <dl class="readings">
+      <Reading label="Pods out" figure={@latest.pods.with_commas()} past={stage.history.map(it => F64(it.pods))}/>
+      <Reading label="Typical train" figure={@latest.typical_train().to_fixed(0)} past={stage.history.map(it => it.typical_train())}/>
+      <Reading label="Drag saved" figure="{(@latest.drag_saved() * 100).to_fixed(0)}%" past={stage.history.map(it => it.drag_saved())}/>
+      <Reading label="Wait so far" figure="{seconds_in(@latest.average_wait()).to_fixed(1)} s" past={stage.history.map(it => it.average_wait())}/>
+    </dl>
+  </section>
+}
+
+view Reading(label: Str, figure: Str, past: [F64]) {
+  <div>
+    <dt>{label}</dt>
+    <dd>
+      <svg viewBox="0 -1 {stage.history_size} 32" preserveAspectRatio="none" aria-hidden="true">
+        <polyline points={sparkline(past)}/>
+      </svg>
+      <b>{figure}</b>
+    </dd>
+  </div>
+}
+
+// The latest value is at the right, and the highest at the top.
+fn sparkline(values: [F64]) -> Text {
+  var highest = 0.01, points = ""
+  for value in values { highest = max(highest, value) }
+  for k, value in values {
+    points.add("{stage.history_size - values.size + k},{(30 - 30 * value / highest).to_fixed(1)} ")
+  }
+
+  points
+}
