@@ -1,21 +1,14 @@
 // The pods. The GPU is told of each one once for each link, and works out the rest itself.
 import gpu
 import graphics { Blend, RenderPass }
-import shading { Rgb, Rgba, Vec2, black, exp, mix, rgb, saturate, smoothstep, vec2, white }
+import shading { Rgb, Rgba, Vec2, sin, vec2 }
 import ../rules/traffic { fleet_size }
 import ../world { World }
+import ./figure { Figure }
 import ./lens { Lens }
 import ./motion { Instant, Motion, Pose }
 
-// The air that a leading pod pushes aside is drawn as a spark of this color.
-const ember = rgb(1, 0.62, 0.25)
-
-// A pod's glow fades out at this many times its radius.
-const glow_reach: F32 = 7
-
 data Sprite { motion: Motion, color: Rgb }
-
-data Figure { pose: Pose, color: Rgb }
 
 // Each Buffer has an item for each pod. A pod has a figure only while it's in the picture.
 // `changed` has the pods whose sprites are out of date.
@@ -58,25 +51,25 @@ pub fn Pods.move(edit self, world: World, colors: [Rgb], now: Instant, lens: Len
     figure = none
     sprite = @sprites.items()[id] else return
     pose = sprite.motion.pose(now)
-    if pose.presence > 0 and lens.shows(pose.at, 12) {
-      figure = Figure { pose, color: sprite.color }
-    }
+    if pose.presence == 0 or not lens.shows(pose.at, 12) { return }
+    twinkle = 0.5 + 0.5 * sin(F32(u32(id) % 97) + pose.at.dot(vec2(0.17, 0.13)))
+    figure = Figure(pose, sprite.color, twinkle, lens)
   })
 }
 
 pub fn Pods.draw(self, edit pass: RenderPass, lens: Lens) {
-  @draw_figures(edit pass, lens, :screen, glow_reach, (figure, offset) => figure.glow(offset, lens))
-  @draw_figures(edit pass, lens, :alpha, 1, (figure, offset) => figure.body(offset, lens))
+  @draw_figures(edit pass, lens, :screen, it => it.glow_size(), (it, offset) => it.glow(offset))
+  @draw_figures(edit pass, lens, :alpha, it => it.body_size(), (it, offset) => it.body(offset, lens))
 }
 
-// Draws a square around each pod, `reach` times its radius. `color` is given a pixel's offset from
-// the pod, in cells ahead and to the right.
+// Draws a square around each pod. They're all one instance, since a GPU that's run in software is
+// many times slower with an instance for each.
 fn Pods.draw_figures(
   self,
   edit pass: RenderPass,
   lens: Lens,
   blend: Blend,
-  reach: F32,
+  size: pure fn(Figure) -> F32,
   color: pure fn(Figure, Vec2) -> Rgba,
 ) {
   pass.draw(
@@ -86,51 +79,10 @@ fn Pods.draw_figures(
     blend,
     (vertex, _) => {
       (id, corner) = (u32(vertex) / 6, u32(vertex) % 3 + u32(vertex) / 3 % 2)
-      pose = (try @figures.items()[id]).pose
-      offset = (vec2(F32(corner % 2), F32(corner / 2)) * 2 - 1)
-        * (max(radius(pose, lens), 0.6) * reach + lens.pixel)
-      (lens.camera.project(pose.at + offset.rotate(pose.heading)), (id, offset))
+      figure = try @figures.items()[id]
+      offset = (vec2(F32(corner % 2), F32(corner / 2)) * 2 - 1) * (size(figure) + lens.pixel)
+      (lens.camera.project(figure.at + offset.rotate(figure.heading)), (id, offset))
     },
     (_, (id, offset), _) => color(try @figures.items()[id], offset),
-  )
-}
-
-// From far away a pod is drawn larger than life, and the more so in a long train.
-fn radius(pose: Pose, lens: Lens) -> F32 {
-  bulk = smoothstep(1, 14, pose.stance.train_size)
-  max(0.42, (lens.dot * 0.9).pow(0.6) * mix(0.8, 1.45, bulk)) * mix(0.4, 1, pose.presence)
-}
-
-fn Figure.glow(self, offset: Vec2, lens: Lens) -> Rgba {
-  at = offset / max(radius(@pose, lens), 0.6)
-  halo = exp(-at.length() * 0.5) * min(1 / radius(@pose, lens), 1.6) * (0.06 + @pose.flash * 0.06)
-  spread = 0.5 + max(-at.x, 0) * 0.05
-  wake = exp(-(at.y / spread).powi(2)) * smoothstep(2.2, 0.6, at.x) * exp(min(at.x, 0) * 0.5)
-  spark = (wake * 0.5 + exp(-at.length()) * 0.2) * @pose.stance.lead * @pose.speed
-  (
-    (@color * halo + ember * spark) * (smoothstep(glow_reach, 2, at.length()) * @pose.presence)
-  ).with_alpha(0)
-}
-
-fn Figure.body(self, offset: Vec2, lens: Lens) -> Rgba {
-  half_width = radius(@pose, lens)
-  half = vec2(max(0.47, lens.pixel * 0.5 + half_width * 0.5), half_width)
-  rounding = min(half.x, half.y) * 0.7
-  distance = (offset.abs() - half + rounding).max(Vec2.zero()).length() - rounding
-
-  // A pod dims while it waits. From close by it has a rounded roof and a dark windshield.
-  lit = (@color * mix(0.6, 1, @pose.speed)).mix(
-    white,
-    @pose.flash * 0.12 + @pose.stance.lead * @pose.speed * 0.35,
-  )
-  windshield = lens.cover(
-    max(
-      ((offset + vec2(0.25, 0)).length() - 0.47).abs() - 0.07,
-      max(offset.y.abs() - 0.27, -offset.x),
-    )
-  )
-  shade = saturate(1.1 - (offset.y / half_width).powi(2) * 0.7) * (1 - windshield * 0.85)
-  (lit * mix(1, shade, smoothstep(0.3, 0.12, lens.pixel))).with_alpha(
-    lens.cover(distance) * @pose.presence
   )
 }
