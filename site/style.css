@@ -37,6 +37,8 @@ canvas { position: fixed; inset: 0; width: 100%; height: 100%; touch-action: non
 .readings svg { width: 68px; height: 16px; }
 .readings polyline { fill: none; stroke: #6f9fe8; stroke-width: 1.2; vector-effect: non-scaling-stroke; }
 
+.zoom { position: fixed; right: 8px; bottom: 8px; }
+
 main > footer { position: fixed; inset: auto 8px 16px; display: grid; gap: 8px; justify-items: center; pointer-events: none; }
 .hint { margin: 0; padding: 4px 12px; font-size: 12px; text-align: center; color: #c3cce6; }
 .toolbar { display: flex; flex-wrap: wrap; gap: 8px; align-items: center; justify-content: center; padding: 8px; pointer-events: auto; }
@@ -52,4 +54,5 @@ main > footer { position: fixed; inset: auto 8px 16px; display: grid; gap: 8px; 
   .dial small { font-size: 10px; }
   .readings { gap: 1px; }
   main > footer { bottom: 8px; }
+  .zoom { bottom: 150px; }
 }

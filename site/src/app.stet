@@ -1,7 +1,11 @@
 // The page.
 import browser
+import extra/zoomable/buttons { Buttons }
 import widgets/tooltips { Tooltips }
+import ./camera { closest_zoom }
+import ./hand
 import ./stage
+import ./viewpoint
 import ./views/panel { Panel }
 import ./views/toolbar { Toolbar }
 
@@ -11,8 +15,20 @@ view Page() {
       role="img"
       aria-label="Pods on a web of guideways at night"
       on.mount={await stage.play(element)}
+      on.pointerdown={hand.press(event)}
+      on.pointermove={hand.move(event)}
+      on.pointerup={hand.lift(event)}
+      on.pointercancel={hand.cancel(event)}
+      on.wheel={hand.turn_wheel(event)}
     ></canvas>
     <Panel/>
+    <div class="zoom">
+      <Buttons
+        can_zoom_in={viewpoint.goal.zoom < closest_zoom}
+        can_zoom_out={viewpoint.goal.zoom > viewpoint.goal.farthest_zoom()}
+        on.zoom={viewpoint.zoom_by(value)}
+      />
+    </div>
     <footer>
       if stage.is_hurrying {
         <p class="hint glass">"Hurrying ahead while the pods settle…"</p>

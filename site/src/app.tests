@@ -1,4 +1,4 @@
-import shading { Rgb, Vec2, vec2, vec3 }
+import shading { Rgb, Vec2, direction, vec2, vec3 }
 import test_tabs { BrowserTab, TestColor, css, open_blank_tab, open_tab, wait }
 import ./camera { Camera }
 import ./map/layouts { Layout }
@@ -27,6 +27,15 @@ fn draw_frame(tab: BrowserTab) {
   tab.set_gpu_drawing(true)
   wait(400ms)
   tab.set_gpu_drawing(false)
+}
+
+fn drag(tab: BrowserTab, spots: [Vec2]) {
+  for k, spot in spots {
+    tab.point_at(css("canvas"), F64(spot.x), F64(spot.y))
+    if k == 0 { tab.pointer_down() }
+  }
+
+  tab.pointer_up()
 }
 
 fn run_for(edit world: World, time: Duration) {
@@ -87,6 +96,24 @@ test "it opens with pods on the guideways, and draws them again after losing the
   expect pods_seen(tab, world) < 15
   run_for(edit world, 3400ms)
   expect pods_seen(tab, world) >= 25
+}
+
+// Whether a station's ring is drawn around a spot in the window, at a zoom of 12.
+fn has_ring(tab: BrowserTab, center: Vec2, color: Rgb) -> Bool {
+  spots = List.filled_by(8, k => center + direction(F32(k)) * (2.6 * 12))
+  spots.count(spot => shows(tab.color_at(css("canvas"), F64(spot.x), F64(spot.y)), color)) >= 3
+}
+
+test "zooming in and dragging moves a station with the pointer" {
+  set_time_limit(180s)
+  tab = open_world()
+  tab.click("Pause")
+  for _ in 0..3 { tab.click("Zoom in") }
+  wait(2s)
+  drag(tab, [vec2(500, 200), vec2(550, 150), vec2(700, 100)])
+  draw_frame(tab)
+  expect has_ring(tab, vec2(650, 200), district_color(Vec2.zero()))
+  expect not has_ring(tab, vec2(450, 300), district_color(Vec2.zero()))
 }
 
 fn readings(tab: BrowserTab) -> List<Text> { tab.texts(css(".panel dd")) }

@@ -6,10 +6,10 @@ import ./world { ticks_per_second }
 pub const notches: List<F64> = [0, 0.2, 0.5, 1, 2, 3, 4, 6, 8, 10, 12, 15, 20, 25, 30]
 
 pub table Pace | speed: F64 {
-  paused | 0
-  slow | 0.3
-  normal | 1
-  fast | 3
+  paused       | 0
+  slow         | 0.3
+  normal       | 1
+  fast         | 3
 }
 
 pub var notch = 12

@@ -2,13 +2,12 @@
 import browser
 import gpu
 import graphics
-import shading { vec2 }
-import ./camera { Camera }
 import ./fleet { Totals }
 import ./map/layouts { Layout }
 import ./picture/motion { Instant }
 import ./picture/scene { Scene }
 import ./settings
+import ./viewpoint
 import ./world { World, ticks_per_second }
 
 // The world has run this long before its first frame, so that it opens with trains on it.
@@ -41,7 +40,13 @@ task find_gpu {
 
 // `unspent` is how much of the next tick has passed. The world outlasts a lost GPU, but its scene
 // doesn't.
-type Stage { layout: Layout, world: World, scene: Scene? = none, unspent: F64 = 0, ticks_to_hurry: F64 = 0 }
+type Stage {
+  layout: Layout,
+  world: World,
+  scene: Scene? = none,
+  unspent: F64 = 0,
+  ticks_to_hurry: F64 = 0,
+}
 
 pub fn play(canvas: HTMLCanvasElement) {
   await until @has_gpu == true
@@ -57,6 +62,8 @@ pub fn play(canvas: HTMLCanvasElement) {
     stage.follow_settings()
     hurried_ticks = stage.hurry(seconds)
     stage.advance(seconds * ticks_per_second * settings.pace.speed + hurried_ticks)
+    viewpoint.resize(canvas.client_width, canvas.client_height)
+    viewpoint.glide(seconds)
     if @has_gpu == true { stage.draw(canvas) } else { stage.scene = none }
   }
 }
@@ -68,7 +75,11 @@ fn Stage.new(layout: Layout) -> Stage {
 
 fn Stage.follow_settings(edit self) {
   if @layout == settings.layout and @world.patience == settings.patience { return }
-  if @layout != settings.layout { self = Stage(settings.layout) }
+  if @layout != settings.layout {
+    self = Stage(settings.layout)
+    viewpoint.zoom_by(0)
+  }
+
   @world.patience = settings.patience
   if not @world.web.links.is_empty() { @ticks_to_hurry = settling_ticks }
 }
@@ -104,8 +115,7 @@ fn Stage.now(self) -> Instant { Instant(@world.traffic.now, F32(@unspent)) }
 
 fn Stage.draw(edit self, canvas: HTMLCanvasElement) {
   graphics.resize_to_display(canvas)
-  lens =
-    Camera { window: vec2(F32(canvas.client_width), F32(canvas.client_height)) }.lens(canvas.width)
+  lens = viewpoint.camera.lens(canvas.width)
   now = @now()
   if @scene is none { @scene = Scene.of(@world) }
   if edit @scene is some(scene) { scene.draw(canvas, @world, now, lens) }

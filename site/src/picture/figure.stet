@@ -9,7 +9,15 @@ const glow_reach: F32 = 7
 const ember = rgb(1, 0.55, 0.18)
 
 // `spark` is how brightly the pod burns as it pushes the air aside, which only a leader does.
-pub data Figure { at: Vec2, heading: Vec2, color: Rgb, radius: F32, halo: F32, spark: F32, presence: F32 }
+pub data Figure {
+  at: Vec2,
+  heading: Vec2,
+  color: Rgb,
+  radius: F32,
+  halo: F32,
+  spark: F32,
+  presence: F32,
+}
 
 // `twinkle` goes from 0 to 1.
 pub fn Figure.new(pose: Pose, color: Rgb, twinkle: F32, lens: Lens) -> Figure {

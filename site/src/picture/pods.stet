@@ -59,7 +59,13 @@ pub fn Pods.move(edit self, world: World, colors: [Rgb], now: Instant, lens: Len
 
 pub fn Pods.draw(self, edit pass: RenderPass, lens: Lens) {
   @draw_figures(edit pass, lens, :screen, it => it.glow_size(), (it, offset) => it.glow(offset))
-  @draw_figures(edit pass, lens, :alpha, it => it.body_size(), (it, offset) => it.body(offset, lens))
+  @draw_figures(
+    edit pass,
+    lens,
+    :alpha,
+    it => it.body_size(),
+    (it, offset) => it.body(offset, lens),
+  )
 }
 
 // Draws a square around each pod. They're all one instance, since a GPU that's run in software is

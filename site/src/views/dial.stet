@@ -24,7 +24,10 @@ pub view Dial() {
     <svg
       viewBox="-50 -50 100 100"
       aria-hidden="true"
-      on.pointerdown={@is_held = true; settings.turn_dial(notch_under(event))}
+      on.pointerdown={
+        @is_held = true
+        settings.turn_dial(notch_under(event))
+      }
       on.pointermove={drag(event)}
       on.pointerup={@is_held = false}
       on.pointercancel={@is_held = false}
@@ -33,7 +36,11 @@ pub view Dial() {
       for notch in 0..notches.size {
         length = 2.5 + F64(notch) * 0.85
         <rect
-          x={-length / 2} y="-47" width={length} height="4" rx="2"
+          x={-length / 2}
+          y="-47"
+          width={length}
+          height="4"
+          rx="2"
           transform="rotate({degrees_at(notch)})"
           fill="hsl({400 - notch * 17} 95% 66%)"
           class.unlit={notch > settings.notch}

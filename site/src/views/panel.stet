@@ -10,14 +10,32 @@ pub view Panel() {
   <section class="panel glass">
     <header>
       <h1>"Trains That Make Themselves"</h1>
-      <p>"Each pod wears the color of where it's going. Give them patience, and they'll wait for company."</p>
+      <p>
+        "Each pod wears the color of where it's going. Give them patience, and they'll wait for company."
+      </p>
     </header>
     <Dial/>
     <dl class="readings">
-      <Reading label="Pods out" figure={@latest.pods.with_commas()} past={stage.history.map(it => F64(it.pods))}/>
-      <Reading label="Typical train" figure={@latest.typical_train().to_fixed(0)} past={stage.history.map(it => it.typical_train())}/>
-      <Reading label="Drag saved" figure="{(@latest.drag_saved() * 100).to_fixed(0)}%" past={stage.history.map(it => it.drag_saved())}/>
-      <Reading label="Wait so far" figure="{seconds_in(@latest.average_wait()).to_fixed(1)} s" past={stage.history.map(it => it.average_wait())}/>
+      <Reading
+        label="Pods out"
+        figure={@latest.pods.with_commas()}
+        past={stage.history.map(it => F64(it.pods))}
+      />
+      <Reading
+        label="Typical train"
+        figure={@latest.typical_train().to_fixed(0)}
+        past={stage.history.map(it => it.typical_train())}
+      />
+      <Reading
+        label="Drag saved"
+        figure="{(@latest.drag_saved() * 100).to_fixed(0)}%"
+        past={stage.history.map(it => it.drag_saved())}
+      />
+      <Reading
+        label="Wait so far"
+        figure="{seconds_in(@latest.average_wait()).to_fixed(1)} s"
+        past={stage.history.map(it => it.average_wait())}
+      />
     </dl>
   </section>
 }

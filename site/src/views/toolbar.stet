@@ -5,9 +5,9 @@ import ../settings { Pace }
 
 table pace_look(pace: Pace) -> (Str, Drawing) {
   :paused => ("Pause", icons.pause)
-  :slow => ("Slow motion", icons.snail)
+  :slow   => ("Slow motion", icons.snail)
   :normal => ("Play", icons.play)
-  :fast => ("Fast forward", icons.fast_forward)
+  :fast   => ("Fast forward", icons.fast_forward)
 }
 
 pub view Toolbar() {
@@ -20,7 +20,12 @@ pub view Toolbar() {
     <div class="segmented" role="group" aria-label="Pace">
       for pace in Pace.all {
         (label, icon) = pace_look(pace)
-        <button aria-label={label} data-tip={label} aria-pressed={settings.pace == pace} on.click={settings.choose_pace(pace)}>
+        <button
+          aria-label={label}
+          data-tip={label}
+          aria-pressed={settings.pace == pace}
+          on.click={settings.choose_pace(pace)}
+        >
           <Icon name={icon}/>
         </button>
       }
