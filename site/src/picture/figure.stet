@@ -1,5 +1,5 @@
 // What one pod looks like. Each `offset` is a pixel's, in cells ahead of the pod and to its right.
-import shading { Rgb, Rgba, Vec2, exp, mix, rgb, saturate, smoothstep, vec2, white }
+import shading { Rgb, Rgba, Vec2, clamp, exp, mix, rgb, saturate, smoothstep, vec2, white }
 import ./lens { Lens }
 import ./motion { Pose }
 
@@ -23,15 +23,19 @@ pub data Figure {
 pub fn Figure.new(pose: Pose, color: Rgb, twinkle: F32, lens: Lens) -> Figure {
   // From far away a pod is drawn larger than life, and the more so in a long train.
   bulk = smoothstep(1, 14, pose.stance.train_size)
-  radius = max(0.44, lens.dot.pow(0.6) * mix(0.55, 1.4, bulk))
+  glint = twinkle.powi(8)
+  radius = max(0.44, lens.dot.pow(0.6) * mix(0.55 + glint * 0.25, 1.4, bulk))
+
+  // Lone pods would blur into a solid line from there, so they fade between glints.
+  fading = smoothstep(0.4, 2.5, lens.dot) * (1 - bulk) * (1 - glint.powi(4))
   Figure {
     at: pose.at,
     heading: pose.heading,
     color: (color * mix(0.6, 1, pose.speed)).mix(white, pose.flash * 0.12),
     radius: radius * mix(0.4, 1, pose.presence),
-    halo: min(1 / radius, 1.6) * mix(0.025, 0.07, bulk) * (1 + pose.flash),
-    spark: pose.stance.lead * pose.speed * mix(0.3, 1.5, twinkle.powi(4)) * min(1 / lens.dot, 1),
-    presence: pose.presence,
+    halo: clamp(1 / radius, 0.5, 1.6) * mix(0.025, 0.07, bulk) * (1 + pose.flash),
+    spark: pose.stance.lead * pose.speed * mix(0.3, 1.5, glint) * min(1 / lens.dot, 1),
+    presence: pose.presence * (1 - fading * 0.96),
   }
 }
 

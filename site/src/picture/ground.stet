@@ -1,14 +1,13 @@
 // The city at night, which grows up wherever there are guideways.
 import gpu
-import graphics { Fragment, RenderPass, Sampler, Texture }
+import graphics { Frame, RenderPass, Texture }
 import shading {
   Camera2d, Quad, Rgb, Vec2, black, direction, floor, fract, noise, rgb, saturate, sin, smoothstep,
   vec2,
 }
 import ../map/layouts { half_size }
-import ../map/web { Web }
-import ./districts { district_color }
 import ./lens { Lens }
+import ./stations { Station }
 
 const night = rgb(0.0018, 0.0032, 0.009)
 const lamplight = rgb(1, 0.72, 0.42)
@@ -17,33 +16,22 @@ const lamplight = rgb(1, 0.72, 0.42)
 const walking_distance: F32 = 260
 const block_size: F32 = 9
 
-const charted = Camera2d { top_left: (half_size + 250) * -1, size: (half_size + 250) * 2 }
+const charted = Camera2d { top_left: (half_size + 300) * -1, size: (half_size + 300) * 2 }
 
 // A small map of the light that the stations shed on the ground.
-pub fn chart_city(web: Web) -> Texture {
-  var places = List<Vec2>()
-  for id, junction in web.junctions {
-    if web.is_served(id) { places.push(junction.at) }
-  }
-
-  graphics.create_texture_by_drawing(
-    512,
-    384,
-    black.opaque(),
-    (edit pass) => {
-      pass.camera = charted
-      pass.draw_quads(
-        gpu.Buffer.of(places),
-        :add,
-        place => Quad.square(place, walking_distance),
-        (pixel, place) => {
-          nearness = smoothstep(walking_distance, 0, (pixel.position_2d() - place).length())
-          district_color(place).with_alpha(nearness * 0.36)
-        },
-      )
-    },
-    sampler: Sampler { repeats: false, mipmaps: false },
-  )
+pub fn chart_city(edit frame: Frame, stations: gpu.Buffer<Station>) -> Texture {
+  frame.render_to_texture(256, 192, black.opaque(), (edit pass) => {
+    pass.camera = charted
+    pass.draw_quads(
+      stations,
+      :add,
+      station => Quad.square(station.at, walking_distance),
+      (pixel, station) => {
+        nearness = smoothstep(walking_distance, 0, (pixel.position_2d() - station.at).length())
+        station.color.with_alpha(nearness * 0.36)
+      },
+    )
+  })
 }
 
 pub fn draw(edit pass: RenderPass, city: Texture, lens: Lens) {
@@ -55,7 +43,7 @@ pub fn draw(edit pass: RenderPass, city: Texture, lens: Lens) {
     // Dim reds and yellows look like mud, so the light is cooled.
     light = shed * rgb(0.45, 0.65, 1) + rgb(0, 0.1, 0.5) * density
     night
-      + light * 0.003
+      + light * (0.003 + min(lens.dot, 3) * 0.002)
       + buildings(place, light, density, lens)
       + survey_marks(place, lens) * (1 - density)
   })
@@ -82,5 +70,5 @@ fn buildings(place: Vec2, light: Rgb, density: F32, lens: Lens) -> Rgb {
 // Faint dots on empty land, which give a sense of scale to someone who's drawing there.
 fn survey_marks(place: Vec2, lens: Lens) -> Rgb {
   offset = ((place / 60).map(fract) - 0.5) * 60
-  night * (6 * lens.cover(offset.length() - lens.dot))
+  night * (min(8 / lens.dot, 6) * lens.cover(offset.length() - lens.dot))
 }

@@ -1,10 +1,9 @@
-// The guideways, the curves that join them, and the stations.
+// The guideways, and the curves that join them.
 import gpu
 import graphics { RenderPass }
-import shading { Quad, Rgb, Rgba, Vec2, exp, fract, mix, rgb, smoothstep }
+import shading { Rgba, Vec2, fract, mix, rgb, smoothstep }
 import ../map/arc { Arc }
 import ../map/web { Web, opposite }
-import ./districts { district_color }
 import ./lens { Lens }
 import ./path { lane_offset, lane_width, turn_point, turn_reach }
 
@@ -18,12 +17,10 @@ const slices = 40
 // A strip of deck. A turn leads from `arc` to `onto`, and any other strip lies along `arc`.
 data Strip { arc: Arc, onto: Arc, is_turn: Bool }
 
-data Station { at: Vec2, color: Rgb }
-
-pub type Guideways { strips: gpu.Buffer<Strip>, stations: gpu.Buffer<Station> }
+pub type Guideways { strips: gpu.Buffer<Strip> }
 
 pub fn Guideways.of(web: Web) -> Guideways {
-  var strips = List<Strip>(), stations = List<Station>()
+  var strips = List<Strip>()
   for id, link in web.links {
     if not link.is_open { continue }
     if id < opposite(id) {
@@ -36,13 +33,7 @@ pub fn Guideways.of(web: Web) -> Guideways {
     }
   }
 
-  for id, junction in web.junctions {
-    if web.is_served(id) {
-      stations.push(Station { at: junction.at, color: district_color(junction.at) })
-    }
-  }
-
-  Guideways { strips: gpu.Buffer.of(strips), stations: gpu.Buffer.of(stations) }
+  Guideways { strips: gpu.Buffer.of(strips) }
 }
 
 // `along` goes from 0 to 1.
@@ -60,15 +51,6 @@ pub fn Guideways.draw(self, edit pass: RenderPass, lens: Lens) {
   @draw_strips(edit pass, lens, aside => rail.with_alpha(lens.cover(aside - curb)))
   @draw_strips(edit pass, lens, aside => deck.with_alpha(lens.cover(aside - half_width)))
   if lens.pixel < 0.4 { @draw_strips(edit pass, lens, aside => rails(aside, lens)) }
-  pass.draw_quads(
-    @stations,
-    :add,
-    station => Quad.square(station.at, turn_reach),
-    (pixel, station) => {
-      distance = (pixel.position_2d() - station.at).length()
-      station.color.with_alpha(lens.line(distance - 2.6, 0.5) * 0.4 + exp(-distance / 3) * 0.08)
-    },
-  )
 }
 
 // `color` is given how far a pixel is from the center line.

@@ -1,0 +1,33 @@
+// The stations, where pods come out of the ground and go back into it.
+import gpu
+import graphics { RenderPass }
+import shading { Quad, Rgb, Vec2, exp }
+import ../map/web { Web }
+import ./districts { district_color }
+import ./lens { Lens }
+
+pub data Station { at: Vec2, color: Rgb }
+
+// A junction has a station for as long as an open guideway leads there.
+pub fn list(web: Web) -> gpu.Buffer<Station> {
+  var stations = List<Station>()
+  for id, junction in web.junctions {
+    if web.is_served(id) {
+      stations.push(Station { at: junction.at, color: district_color(junction.at) })
+    }
+  }
+
+  gpu.Buffer.of(stations)
+}
+
+pub fn draw(edit pass: RenderPass, stations: gpu.Buffer<Station>, lens: Lens) {
+  pass.draw_quads(
+    stations,
+    :add,
+    station => Quad.square(station.at, 30),
+    (pixel, station) => {
+      distance = (pixel.position_2d() - station.at).length()
+      station.color.with_alpha(lens.line(distance - 2.6, 0.5) * 0.45 + exp(-distance / 4.5) * 0.08)
+    },
+  )
+}
