@@ -51,3 +51,26 @@ fn Web.has_guideway(self, from: Size, near: Vec2, to: Size) -> Bool {
 pub fn Web.is_served(self, junction: Size) -> Bool {
   @junctions[junction].exits.any(link => @links[link].is_open)
 }
+
+pub fn Web.junction_near(self, place: Vec2, within: F32) -> Size? {
+  closest(@junctions.size, within, id => (@junctions[id].at - place).length())
+}
+
+// One link of the closest open guideway.
+pub fn Web.link_near(self, place: Vec2, within: F32) -> Size? {
+  closest(@links.size, within, id => {
+    link = @links[id]
+    could_be_near = (link.arc.middle - place).length() < link.arc.length / 2 + within
+    if link.is_open and could_be_near { link.arc.distance_to(place) } else { none }
+  })
+}
+
+// Which of `count` things is closest, if any is closer than `within`.
+pub fn closest(count: Size, within: F32, distance_to: fn(Size) -> F32?) -> Size? {
+  var found: Size? = none, least = within
+  for id in 0..count {
+    if distance_to(id) is some(distance) and distance < least { (found, least) = (id, distance) }
+  }
+
+  found
+}
