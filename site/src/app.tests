@@ -38,8 +38,13 @@ fn drag(tab: BrowserTab, spots: [Vec2]) {
   tab.pointer_up()
 }
 
-fn run_for(edit world: World, time: Duration) {
-  for _ in 0..time.ms() * ticks_per_second / 1000 { world.step() }
+fn ticks_in(time: Duration) -> Int { time.ms() * ticks_per_second / 1000 }
+
+// Trips come from a fixed seed, so this matches the page's world that many ticks after it opens.
+fn twin_world(ticks: Int) -> World {
+  var world = World(Layout.eddies.build(), 20 * ticks_per_second)
+  for _ in 0..head_start_ticks + ticks { world.step() }
+  world
 }
 
 // The color at a place in the world, as long as the camera hasn't moved.
@@ -83,10 +88,7 @@ test "it opens with pods on the guideways, and draws them again after losing the
   tab = open_world()
   draw_frame(tab)
 
-  // The world's chances come from a fixed seed, so this one matches the page's.
-  var world = World(Layout.eddies.build(), 20 * ticks_per_second)
-  for _ in 0..head_start_ticks { world.step() }
-  run_for(edit world, 1300ms)
+  var world = twin_world(ticks_in(1300ms))
   expect pods_seen(tab, world) >= 25
   expect color_of(tab, vec2(60, 100)).b < 60
 
@@ -94,7 +96,7 @@ test "it opens with pods on the guideways, and draws them again after losing the
   wait(3s)
   draw_frame(tab)
   expect pods_seen(tab, world) < 15
-  run_for(edit world, 3400ms)
+  for _ in 0..ticks_in(3400ms) { world.step() }
   expect pods_seen(tab, world) >= 25
 }
 
@@ -122,7 +124,17 @@ test "the dial turns trains into sparks, and the panel says what that costs" {
   set_time_limit(180s)
   tab = open_world()
   expect tab.texts(css(".dial strong")) == ["20 s"]
-  expect readings(tab) == ["42,045", "50", "68%", "4.8 s"]
+
+  // The last reading was taken 14 ticks ago.
+  rides = twin_world(25).fleet.rides.filter_map(it => it)
+  count = F64(rides.size)
+  expect readings(tab) == [
+    rides.size.with_commas(),
+    (F64(rides.sum(it => it.train_size)) / count).to_fixed(0),
+    "{(70 * F64(rides.count(it => it.seat > 0)) / count).to_fixed(0)}%",
+    "{(F64(rides.sum(it => it.leg.pod.waited + it.leg.wait)) / count / 30).to_fixed(1)} s",
+  ]
+  expect rides.count(it => it.train_size >= 30) > rides.size / 2
 
   tab.type("Patience", "0")
   tab.click("Fast forward")

@@ -8,7 +8,7 @@ import ./rules/traffic { Traffic }
 
 // In the long run a link is promised at most one pod for each `ticks_per_pod`, though its promises
 // may get `backlog_ticks` ahead of that.
-const ticks_per_pod = 1.6
+const ticks_per_pod = 1.45
 const backlog_ticks = 120.0
 
 // In each tick, one trip is asked for on each this many links.

@@ -28,9 +28,11 @@ pub data Totals { pods: Int = 0, followers: Int = 0, train_sizes: Int = 0, waite
 
 data Changes { starting: List<Ride> = [], ending: List<Size> = [] }
 
-// `rides` has an item for each pod, which is none while it's in the depot.
+// `rides` has an item for each pod, which is none while it's in the depot. `clear_from` has one for
+// each link, and says when the last pod that's been booked on it will have left.
 pub type Fleet {
   pub readonly rides: List<Ride?> = [],
+  pub readonly clear_from: List<Tick> = [],
   pub readonly totals: Totals = Totals {},
   calendar: Map<Tick, Changes> = Map(),
 }
@@ -40,10 +42,12 @@ pub fn Fleet.new() -> Fleet { Fleet {} }
 pub fn Ride.is_last(self) -> Bool { @leg.pod.course.links_left == 1 }
 
 pub fn Fleet.schedule(edit self, run: Run, web: Web) {
+  @clear_from.grow_to(web.links.size, 0)
   for seat, leg in run.legs {
     ride = Ride { leg, seat, train_size: run.legs.size, is_new_train: run.is_new }
+    arrival = leg.pod.due + leg.wait + web.links[run.link].cells + turn_cells
+    @clear_from[run.link] = max(@clear_from[run.link], arrival)
     if ride.is_last() {
-      arrival = leg.pod.due + leg.wait + web.links[run.link].cells + turn_cells
       @calendar.get_or_insert(arrival, Changes {}).ending.push(leg.pod.id)
     }
 

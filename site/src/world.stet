@@ -1,11 +1,22 @@
 // The whole world, apart from its picture.
+import shading { Vec2 }
 import ./demand { Demand }
 import ./fleet { Fleet }
 import ./map/routes { Routes }
-import ./map/web { Web }
+import ./map/sketch
+import ./map/web { Web, opposite }
 import ./rules/traffic { Traffic }
 
 pub const ticks_per_second = 30
+
+// Routes take memory for each pair of a link and a junction, so a web can't grow forever.
+const most_links = 4000
+
+// After the web changes, about this many links are searched for new routes in each tick.
+const rerouting_budget = 3000
+
+// An erased guideway is closing while it still has pods on it.
+pub type Upkeep = open | closing | gone
 
 pub fn seconds_in(ticks: F64) -> F64 { ticks / ticks_per_second }
 
@@ -25,7 +36,28 @@ pub fn World.new(take web: Web, patience: Size) -> World {
 
 // Moves on by one tick, and returns the pods that came to a new link.
 pub fn World.step(edit self) -> ignorable List<Size> {
+  @routes.refresh(@web, 1 + rerouting_budget / max(@web.links.size, 1))
   @demand.release_pods(edit @traffic, @web, @routes)
   for run in @traffic.step(@web, @routes, @patience) { @fleet.schedule(run, @web) }
   @fleet.advance(@traffic.now)
+}
+
+pub fn World.is_full(self) -> Bool { @web.links.size >= most_links }
+
+pub fn World.draw(edit self, stroke: [Vec2]) {
+  if @is_full() { return }
+  sketch.draw(edit @web, stroke)
+  @routes.notice_change(@web)
+}
+
+pub fn World.erase(edit self, stroke: [Vec2], radius: F32) {
+  if sketch.erase(edit @web, stroke, radius) { @routes.notice_change(@web) }
+}
+
+pub fn World.upkeep(self, link: Size) -> Upkeep {
+  if @web.links[link].is_open { return :open }
+  is_busy = [link, opposite(link)].any(
+    it => @fleet.clear_from.get(it) is some(tick) and tick > @traffic.now
+  )
+  if is_busy { :closing } else { :gone }
 }

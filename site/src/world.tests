@@ -1,0 +1,93 @@
+import shading { vec2 }
+import ./map/layouts { Layout }
+import ./map/samples { merge_and_fork }
+import ./rules/leg { Leg }
+import ./rules/traffic { fleet_size }
+
+// What someone who watches one pod, tick by tick, has seen of its trip.
+data Sighting { destination: Size, link: Size, cell: Int = 0, stood: Int = 0 }
+
+// Checks the rules from outside, by moving each pod a cell at a time.
+type Watcher { world: World, seen: Map<Int, Sighting> = Map(), most_patience: Size = 0 }
+
+fn Watcher.watch(edit self, ticks: Int) {
+  @most_patience = max(@most_patience, @world.patience)
+  for _ in 0..ticks {
+    @world.step()
+    var taken = Set<(Int, Int, Int)>()
+    for id, ride in @world.fleet.rides {
+      leg = ride?.leg else continue
+      sighting = follow(edit @seen, leg, @world) else continue
+      expect sighting.destination == leg.pod.destination and sighting.stood <= @most_patience
+      lane = if sighting.cell < leg.berth { leg.entry_lane } else { leg.lane }
+      expect taken.add((sighting.link, lane, sighting.cell))
+    }
+
+    expect taken.size == @seen.size
+  }
+}
+
+// Moves a pod on by a tick. It returns none once the pod has arrived.
+fn follow(edit seen: Map<Int, Sighting>, leg: Leg, world: World) -> Sighting? {
+  (pod, age) = (leg.pod, world.traffic.now - leg.pod.due)
+  if not seen.has(pod.id) {
+    if age > 0 { return none }
+    seen[pod.id] = Sighting { destination: pod.destination, link: pod.course.link }
+    return seen[pod.id]
+  }
+
+  edit sighting = seen[pod.id]
+  if leg.berth < age <= leg.berth + leg.wait { sighting.stood += 1 } else { sighting.cell += 1 }
+  link = world.web.links[sighting.link]
+  if sighting.cell < link.cells { return sighting }
+  if link.to == sighting.destination {
+    seen.swap_remove(pod.id)
+    return none
+  }
+
+  expect age == 0
+    and world.web.links[pod.course.link].from == link.to
+    and pod.waited == sighting.stood
+  (sighting.link, sighting.cell) = (pod.course.link, 0)
+  sighting
+}
+
+type Meddling = turn_dial(u8) | draw(i8, i8, i8, i8) | erase(i8, i8)
+
+fn place(x: i8, y: i8) -> Vec2 { vec2(F32(x) * 2 + 100, F32(y)) }
+
+test "whatever the viewer does, every pod keeps the rules and arrives" (steps: [Meddling; 5]) {
+  set_time_limit(120s)
+  var watcher = Watcher { world: World(merge_and_fork(), 40) }
+  for step in steps {
+    watcher.watch(50)
+    match step {
+      :turn_dial(patience) => watcher.world.patience = patience
+      :draw(a, b, c, d) => watcher.world.draw([place(a, b), place(c, d)])
+      :erase(x, y) => watcher.world.erase([place(x, y)], 50)
+    }
+  }
+
+  // With everything erased no trip can start, and those that have started still end.
+  watcher.watch(50)
+  watcher.world.erase([Vec2.zero()], 10_000)
+  watcher.watch(3000)
+  expect watcher.world.traffic.destinations.size > 0
+  expect watcher.seen.is_empty() and watcher.world.fleet.totals.pods == 0
+}
+
+test "an erased guideway lasts until its pods have left it" {
+  var world = World(merge_and_fork(), 0)
+  for _ in 0..200 { world.step() }
+  world.erase([vec2(100, 0)], 5)
+  expect world.upkeep(4) == :closing and world.upkeep(0) == :open
+  for _ in 0..600 { world.step() }
+  expect world.upkeep(4) == :gone
+}
+
+test "the whole fleet goes out, and no more" {
+  set_time_limit(300s)
+  var world = World(Layout.eddies.build(), 60)
+  for _ in 0..1500 { world.step() }
+  expect world.traffic.destinations.size == fleet_size and world.fleet.totals.pods > 47_000
+}
