@@ -4,7 +4,8 @@
 
 :root { --font-size: 14px; --radius: 10px; }
 html, body { height: 100%; overflow: hidden; background: #060a18; }
-canvas { position: fixed; inset: 0; width: 100%; height: 100%; touch-action: none; }
+canvas { position: fixed; inset: 0; width: 100%; height: 100%; touch-action: none; cursor: crosshair; }
+canvas.tool-look { cursor: grab; }
 
 .glass {
   border: 1px solid #ffffff1a;
@@ -42,7 +43,9 @@ canvas { position: fixed; inset: 0; width: 100%; height: 100%; touch-action: non
 main > footer { position: fixed; inset: auto 8px 16px; display: grid; gap: 8px; justify-items: center; pointer-events: none; }
 .hint { margin: 0; padding: 4px 12px; font-size: 12px; text-align: center; color: #c3cce6; }
 .toolbar { display: flex; flex-wrap: wrap; gap: 8px; align-items: center; justify-content: center; padding: 8px; pointer-events: auto; }
-.toolbar select { width: auto; }
+.toolbar select { width: auto; border-color: #ffffff26; background-color: transparent; }
+.toolbar .segmented { background: #ffffff0f; }
+.toolbar [aria-pressed="true"] { color: white; background: #2c4a8c; }
 
 @media (max-width: 700px), (max-height: 520px) {
   .panel { top: 8px; left: 8px; grid-template-columns: auto auto; align-items: center; gap: 4px 14px; width: auto; padding: 8px 12px; }

@@ -1,9 +1,11 @@
 // The page.
 import browser
 import extra/zoomable/buttons { Buttons }
+import widgets/toasts { ToastList }
 import widgets/tooltips { Tooltips }
 import ./camera { closest_zoom }
 import ./hand
+import ./settings
 import ./stage
 import ./viewpoint
 import ./views/panel { Panel }
@@ -12,6 +14,7 @@ import ./views/toolbar { Toolbar }
 view Page() {
   <main class="dark">
     <canvas
+      class="tool-{settings.tool.name}"
       role="img"
       aria-label="Pods on a web of guideways at night"
       on.mount={await stage.play(element)}
@@ -19,6 +22,7 @@ view Page() {
       on.pointermove={hand.move(event)}
       on.pointerup={hand.lift(event)}
       on.pointercancel={hand.cancel(event)}
+      on.contextmenu={event.prevent_default()}
       on.wheel={hand.turn_wheel(event)}
     ></canvas>
     <Panel/>
@@ -30,14 +34,19 @@ view Page() {
       />
     </div>
     <footer>
-      if stage.is_hurrying {
-        <p class="hint glass">"Hurrying ahead while the pods settle…"</p>
-      }
+      <p class="hint glass">
+        if stage.is_hurrying {
+          "Hurrying ahead while the pods settle…"
+        } else {
+          {settings.tool.hint}
+        }
+      </p>
       <Toolbar/>
     </footer>
     if stage.has_gpu == false {
       <p class="notice glass" role="alert">"This page needs WebGPU."</p>
     }
+    <ToastList/>
     <Tooltips/>
   </main>
 }

@@ -2,7 +2,9 @@ import shading { Rgb, Vec2, direction, vec2, vec3 }
 import test_tabs { BrowserTab, TestColor, css, open_blank_tab, open_tab, wait }
 import ./camera { Camera }
 import ./map/layouts { Layout }
+import ./overlay
 import ./picture/districts { district_color }
+import ./picture/guideways
 import ./picture/motion { Instant, Motion }
 import ./stage { head_start_ticks }
 import ./world { World, ticks_per_second }
@@ -159,4 +161,42 @@ test "the dial turns by hand, but not across the gap at its bottom" {
   for (x, y) in [(45.0, 0.0), (10.0, 45.0), (-10.0, 45.0)] { tab.point_at(css(".dial svg"), x, y) }
 
   expect tab.texts(css(".dial strong")) == ["30 s"]
+}
+
+fn pods_out(tab: BrowserTab) -> Int {
+  readings(tab)[0].replace(",", "").to_int() else panic("not a number")
+}
+
+// The most blue that there is in a short column of pixels, which is enough to find a thin curb.
+fn bluest_near(tab: BrowserTab, x: F64, y: F64) -> Int {
+  List.filled_by(5, k => tab.color_at(css("canvas"), x, y + F64(k - 2)).b).max() else 0
+}
+
+test "pods come to a guideway that's drawn, and leave one that's erased" {
+  set_time_limit(180s)
+  tab = open_world()
+  tab.type("Web", "Blank")
+  tab.click("Pause")
+  wait(2s)
+  tab.point_at(css("canvas"), 400, 200)
+  tab.pointer_down()
+  tab.point_at(css("canvas"), 640, 200)
+  draw_frame(tab)
+  expect shows(tab.color_at(css("canvas"), 520, 200), overlay.pencil_color)
+
+  curb = 200 + F64(guideways.half_width)
+  ground = bluest_near(tab, 520, curb)
+  tab.pointer_up()
+  draw_frame(tab)
+  expect bluest_near(tab, 520, curb) > ground + 20 and pods_out(tab) == 0
+
+  tab.click("Fast forward")
+  wait(1s)
+  expect pods_out(tab) > 5
+
+  tab.click("Erase")
+  drag(tab, [vec2(520, 150), vec2(520, 250)])
+  wait(6s)
+  draw_frame(tab)
+  expect bluest_near(tab, 520, curb) == ground and pods_out(tab) == 0
 }

@@ -12,6 +12,13 @@ pub table Pace | speed: F64 {
   fast         | 3
 }
 
+pub table Tool | label: Str | hint: Str {
+  look         | "Look"     | "Drag to look around, and scroll or pinch to zoom."
+  draw         | "Draw"     | "Drag to draw a guideway. It joins any that it crosses."
+  erase        | "Erase"    | "Drag over guideways to close them. Their pods will still get home."
+}
+
+pub var tool = Tool.look
 pub var notch = 12
 pub var layout = Layout.eddies
 pub var pace = Pace.normal
@@ -20,6 +27,11 @@ pub live patience: Size = (notches[@notch] * ticks_per_second).round().to_int_cl
 
 pub fn turn_dial(to: Int) { @notch = to.clamp(0, notches.size - 1) }
 
-pub fn choose_layout(chosen: Layout) { @layout = chosen }
+pub fn choose_tool(chosen: Tool) { @tool = chosen }
+
+pub fn choose_layout(chosen: Layout) {
+  @layout = chosen
+  @tool = if chosen is :blank { :draw } else { :look }
+}
 
 pub fn choose_pace(chosen: Pace) { @pace = chosen }

@@ -2,8 +2,11 @@
 import browser
 import gpu
 import graphics
+import widgets/toasts
 import ./fleet { Totals }
+import ./hand { Request }
 import ./map/layouts { Layout }
+import ./overlay
 import ./picture/motion { Instant }
 import ./picture/scene { Scene }
 import ./settings
@@ -16,6 +19,8 @@ pub const head_start_ticks = 1100
 // A change takes about a trip's time to show, so the world then hurries through this many ticks.
 const settling_ticks = 1200.0
 const most_hurried_ticks_per_second = 240.0
+
+pub const drawing_zoom: F32 = 1
 
 // The fleet's totals are noted this often, and this many are kept.
 const ticks_per_reading = 15
@@ -60,6 +65,7 @@ pub fn play(canvas: HTMLCanvasElement) {
     seconds = min(now - last_frame, 250) / 1000
     last_frame = now
     stage.follow_settings()
+    for request in hand.take_requests() { stage.carry_out(request) }
     hurried_ticks = stage.hurry(seconds)
     stage.advance(seconds * ticks_per_second * settings.pace.speed + hurried_ticks)
     viewpoint.resize(canvas.client_width, canvas.client_height)
@@ -78,10 +84,20 @@ fn Stage.follow_settings(edit self) {
   if @layout != settings.layout {
     self = Stage(settings.layout)
     viewpoint.zoom_by(0)
+    if @layout is :blank { viewpoint.zoom_to(drawing_zoom) }
   }
 
   @world.patience = settings.patience
   if not @world.web.links.is_empty() { @ticks_to_hurry = settling_ticks }
+}
+
+fn Stage.carry_out(edit self, request: Request) {
+  match request {
+    :draw(_) if @world.is_full() =>
+      toasts.show("This map is full. Choose another web to start again.")
+    :draw(stroke) => @world.draw(stroke)
+    :erase(from, to, radius) => @world.erase([from, to], radius)
+  }
 }
 
 // The extra ticks for this frame, which tail off gently. Someone who has slowed the world down
@@ -118,5 +134,8 @@ fn Stage.draw(edit self, canvas: HTMLCanvasElement) {
   lens = viewpoint.camera.lens(canvas.width)
   now = @now()
   if @scene is none { @scene = Scene.of(@world) }
-  if edit @scene is some(scene) { scene.draw(canvas, @world, now, lens) }
+  if edit @scene is some(scene) {
+    scene.update(@world, now, lens)
+    scene.draw(canvas, lens, overlay.of_hand())
+  }
 }

@@ -1,6 +1,5 @@
 // The best way from every link to every junction.
 import ../rules/pod { Course }
-import ./arc { angle_between }
 import ./web { Web, opposite }
 
 // Costs are in cells. A turn costs this much for each square radian, which keeps routes flowing.
@@ -82,19 +81,14 @@ pub fn Routes.path(self, link: Size, destination: Size) -> List<Size> {
 fn list_turns(web: Web) -> List<List<Turn>> {
   var turns = List.filled(web.links.size, List<Turn>())
   for from, link in web.links {
-    exits = web.junctions[link.to].exits.sorted_by(exit => turn_angle(web, from, exit))
+    exits = web.junctions[link.to].exits.sorted_by(exit => web.turn_angle(from, exit))
     for rank, exit in exits {
-      cost = (turn_angle(web, from, exit).powi(2) * turn_cost).to_int_clamped(0, closed_cost)
+      cost = (web.turn_angle(from, exit).powi(2) * turn_cost).to_int_clamped(0, closed_cost)
       turns[exit].push(Turn { from, cost, rank: min(rank, gets_off - 1) })
     }
   }
 
   turns
-}
-
-fn turn_angle(web: Web, from: Size, onto: Size) -> F32 {
-  before = web.links[from].arc
-  angle_between(before.heading_at(before.length), web.links[onto].arc.heading_at(0)).abs()
 }
 
 // `cost` is from the far end of the link to the destination.

@@ -1,6 +1,6 @@
 // The web of guideways. Each guideway is a pair of links, one for each direction.
 import shading { Vec2 }
-import ./arc { Arc }
+import ./arc { Arc, angle_between }
 
 // Two guideways between the same junctions have to be this many cells apart at their middles.
 const least_gap: F32 = 30
@@ -50,6 +50,12 @@ fn Web.has_guideway(self, from: Size, near: Vec2, to: Size) -> Bool {
 
 pub fn Web.is_served(self, junction: Size) -> Bool {
   @junctions[junction].exits.any(link => @links[link].is_open)
+}
+
+// How sharply a pod turns from one link onto the next, in radians.
+pub fn Web.turn_angle(self, from: Size, onto: Size) -> F32 {
+  before = @links[from].arc
+  angle_between(before.heading_at(before.length), @links[onto].arc.heading_at(0)).abs()
 }
 
 pub fn Web.junction_near(self, place: Vec2, within: F32) -> Size? {

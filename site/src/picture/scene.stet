@@ -3,41 +3,59 @@ import browser
 import gpu
 import graphics { Frame }
 import shading { Rgb, black }
-import ../world { World }
+import ../map/web { Web }
+import ../world { Upkeep, World }
 import ./districts { district_color }
 import ./ground
 import ./guideways { Guideways }
 import ./lens { Lens }
+import ./marks { Mark }
 import ./motion { Instant }
 import ./pods { Pods }
 import ./stations { Station }
 
-// `colors` has each junction's color.
-pub type Scene {
+// The parts that change only with the web. `upkeep` has each link's, and `colors` each junction's.
+type Scenery {
+  upkeep: List<Upkeep>,
+  colors: List<Rgb>,
   stations: gpu.Buffer<Station>,
   guideways: Guideways,
-  colors: List<Rgb>,
-  pub pods: Pods,
 }
 
+pub type Scene { scenery: Scenery, pub pods: Pods }
+
 pub fn Scene.of(world: World) -> Scene {
-  Scene {
-    stations: stations.list(world.web),
-    guideways: Guideways.of(world.web),
-    colors: world.web.junctions.map(junction => district_color(junction.at)),
-    pods: Pods.of(world),
+  Scene { scenery: Scenery.of(world.web, upkeep_of(world)), pods: Pods.of(world) }
+}
+
+fn upkeep_of(world: World) -> List<Upkeep> {
+  List.filled_by(world.web.links.size, link => world.upkeep(link))
+}
+
+fn Scenery.of(web: Web, upkeep: List<Upkeep>) -> Scenery {
+  Scenery {
+    upkeep,
+    colors: web.junctions.map(junction => district_color(junction.at)),
+    stations: stations.list(web),
+    guideways: Guideways.of(web, upkeep),
   }
 }
 
-pub fn Scene.draw(edit self, canvas: HTMLCanvasElement, world: World, now: Instant, lens: Lens) {
-  @pods.move(world, @colors, now, lens)
+pub fn Scene.update(edit self, world: World, now: Instant, lens: Lens) {
+  upkeep = upkeep_of(world)
+  if upkeep != @scenery.upkeep { @scenery = Scenery.of(world.web, upkeep) }
+  @pods.move(world, @scenery.colors, now, lens)
+}
+
+pub fn Scene.draw(self, canvas: HTMLCanvasElement, lens: Lens, overlay: [Mark]) {
   var frame = Frame.new(canvas)
-  city = ground.chart_city(edit frame, @stations)
+  city = ground.chart_city(edit frame, @scenery.stations)
   frame.render_to_screen(black, (edit pass) => {
     pass.camera = lens.camera
     ground.draw(edit pass, city, lens)
-    @guideways.draw(edit pass, lens)
-    stations.draw(edit pass, @stations, lens)
+    @scenery.guideways.draw(edit pass, lens)
+    stations.draw(edit pass, @scenery.stations, lens)
+    marks.draw(edit pass, overlay, lens)
     @pods.draw(edit pass, lens)
   })
 }

@@ -1,7 +1,13 @@
 // The controls along the bottom of the window.
 import icons { Drawing, Icon }
 import ../map/layouts { Layout }
-import ../settings { Pace }
+import ../settings { Pace, Tool }
+
+table tool_icon(tool: Tool) -> Drawing {
+  :look  => icons.hand
+  :draw  => icons.pencil
+  :erase => icons.eraser
+}
 
 table pace_look(pace: Pace) -> (Str, Drawing) {
   :paused => ("Pause", icons.pause)
@@ -12,6 +18,13 @@ table pace_look(pace: Pace) -> (Str, Drawing) {
 
 pub view Toolbar() {
   <div class="toolbar glass">
+    <div class="segmented" role="group" aria-label="Tool">
+      for tool in Tool.all {
+        <button aria-pressed={settings.tool == tool} on.click={settings.choose_tool(tool)}>
+          <Icon name={tool_icon(tool)}/>{tool.label}
+        </button>
+      }
+    </div>
     <select aria-label="Web" value={settings.layout} on.change={settings.choose_layout(value)}>
       for layout in Layout.all {
         <option value={layout.name}>{layout.label}</option>
