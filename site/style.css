@@ -38,6 +38,14 @@ canvas.tool-look { cursor: grab; }
 .readings svg { width: 68px; height: 16px; }
 .readings polyline { fill: none; stroke: #6f9fe8; stroke-width: 1.2; vector-effect: non-scaling-stroke; }
 
+.pod-card { position: fixed; top: 16px; right: 16px; width: 250px; padding: 8px 16px 12px; font-variant-numeric: tabular-nums; }
+.pod-card header { display: flex; align-items: center; justify-content: space-between; margin-right: -8px; }
+.pod-card h2 { margin: 0; font-size: 16px; }
+.pod-card p { margin: 0; font-size: 13px; }
+.pod-card progress { display: block; width: 100%; margin: 10px 0 4px; }
+
+.toasts { --toasts-inset: 16px 16px auto auto; }
+
 .zoom { position: fixed; right: 8px; bottom: 8px; }
 
 main > footer { position: fixed; inset: auto 8px 16px; display: grid; gap: 8px; justify-items: center; pointer-events: none; }
@@ -58,4 +66,5 @@ main > footer { position: fixed; inset: auto 8px 16px; display: grid; gap: 8px; 
   .readings { gap: 1px; }
   main > footer { bottom: 8px; }
   .zoom { bottom: 150px; }
+  .pod-card { top: auto; right: auto; bottom: 162px; left: 8px; width: 232px; }
 }

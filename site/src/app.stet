@@ -5,10 +5,12 @@ import widgets/toasts { ToastList }
 import widgets/tooltips { Tooltips }
 import ./camera { closest_zoom }
 import ./hand
+import ./ride_along
 import ./settings
 import ./stage
 import ./viewpoint
 import ./views/panel { Panel }
+import ./views/pod_card { PodCard }
 import ./views/toolbar { Toolbar }
 
 view Page() {
@@ -26,6 +28,7 @@ view Page() {
       on.wheel={hand.turn_wheel(event)}
     ></canvas>
     <Panel/>
+    if ride_along.passenger is some(passenger) { <PodCard passenger={passenger}/> }
     <div class="zoom">
       <Buttons
         can_zoom_in={viewpoint.goal.zoom < closest_zoom}

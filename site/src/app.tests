@@ -1,11 +1,13 @@
 import shading { Rgb, Vec2, direction, vec2, vec3 }
 import test_tabs { BrowserTab, TestColor, css, open_blank_tab, open_tab, wait }
 import ./camera { Camera }
+import ./fleet { Ride }
+import ./hand
 import ./map/layouts { Layout }
-import ./overlay
 import ./picture/districts { district_color }
 import ./picture/guideways
-import ./picture/motion { Instant, Motion }
+import ./picture/motion { Instant, Motion, Pose }
+import ./ride_along
 import ./stage { head_start_ticks }
 import ./world { World, ticks_per_second }
 
@@ -49,9 +51,15 @@ fn twin_world(ticks: Int) -> World {
   world
 }
 
-// The color at a place in the world, as long as the camera hasn't moved.
+fn pose_of(ride: Ride, world: World) -> Pose {
+  Motion.of(ride, world.web).pose(Instant(world.traffic.now))
+}
+
+// Where a place in the world is in the window, as long as the camera hasn't moved.
+fn spot_of(place: Vec2) -> Vec2 { place * first_view.zoom + first_view.window / 2 }
+
 fn color_of(tab: BrowserTab, place: Vec2) -> TestColor {
-  spot = place * first_view.zoom + first_view.window / 2
+  spot = spot_of(place)
   tab.color_at(css("canvas"), F64(spot.x), F64(spot.y))
 }
 
@@ -67,7 +75,7 @@ fn shows(color: TestColor, expected: Rgb) -> Bool {
 fn pods_seen(tab: BrowserTab, world: World) -> Int {
   var tried = 0, seen = 0
   for ride in world.fleet.rides.filter_map(it => it) {
-    at = Motion.of(ride, world.web).pose(Instant(world.traffic.now)).at
+    at = pose_of(ride, world).at
     if not first_view.lens(900).shows(at, -5) { continue }
     seen += Int(
       shows(color_of(tab, at), district_color(world.web.junctions[ride.leg.pod.destination].at))
@@ -182,7 +190,7 @@ test "pods come to a guideway that's drawn, and leave one that's erased" {
   tab.pointer_down()
   tab.point_at(css("canvas"), 640, 200)
   draw_frame(tab)
-  expect shows(tab.color_at(css("canvas"), 520, 200), overlay.pencil_color)
+  expect shows(tab.color_at(css("canvas"), 520, 200), hand.pencil_color)
 
   curb = 200 + F64(guideways.half_width)
   ground = bluest_near(tab, 520, curb)
@@ -199,4 +207,34 @@ test "pods come to a guideway that's drawn, and leave one that's erased" {
   wait(6s)
   draw_frame(tab)
   expect bluest_near(tab, 520, curb) == ground and pods_out(tab) == 0
+}
+
+test "a tap follows a pod to the end of its trip" {
+  set_time_limit(240s)
+  tab = open_world()
+  tab.click("Pause")
+  world = twin_world(ticks_in(900ms))
+  ride = world.fleet.rides.filter_map(it => it).first_where(it => {
+    pose = pose_of(it, world)
+    is_under_way = world.traffic.now > it.leg.pod.due + it.leg.berth + it.leg.wait + 40
+    it.is_last() and it.seat > 0 and is_under_way and pose.presence == 1 and pose.at.length() < 100
+  }) else panic("no pod is about to arrive")
+
+  spot = spot_of(pose_of(ride, world).at)
+  drag(tab, [spot])
+  wait(2s)
+  draw_frame(tab)
+  waited = (F64(ride.leg.pod.waited + ride.leg.wait) / 30).to_fixed(1)
+  expect tab.texts(css(".pod-card h2, .pod-card p")) == [
+    "Pod {(ride.leg.pod.id + 1).with_commas()}",
+    "Number {ride.seat + 1} in a train of {ride.train_size}",
+    "1 junction to go",
+    "Waited {waited} s of 20 s",
+  ]
+  expect shows(tab.color_at(css("canvas"), 450 + F64(ride_along.ring_radius), 300), shading.white)
+
+  tab.click("Fast forward")
+  wait(3s)
+  expect tab.is_visible("Your pod has arrived. It waited {waited} s in all.")
+  expect tab.count(css(".pod-card")) == 0
 }

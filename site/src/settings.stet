@@ -13,7 +13,7 @@ pub table Pace | speed: F64 {
 }
 
 pub table Tool | label: Str | hint: Str {
-  look         | "Look"     | "Drag to look around, and scroll or pinch to zoom."
+  look         | "Look"     | "Tap a pod to ride along. Drag to move, and scroll or pinch to zoom."
   draw         | "Draw"     | "Drag to draw a guideway. It joins any that it crosses."
   erase        | "Erase"    | "Drag over guideways to close them. Their pods will still get home."
 }

@@ -6,9 +6,9 @@ import widgets/toasts
 import ./fleet { Totals }
 import ./hand { Request }
 import ./map/layouts { Layout }
-import ./overlay
 import ./picture/motion { Instant }
 import ./picture/scene { Scene }
+import ./ride_along
 import ./settings
 import ./viewpoint
 import ./world { World, ticks_per_second }
@@ -69,6 +69,7 @@ pub fn play(canvas: HTMLCanvasElement) {
     hurried_ticks = stage.hurry(seconds)
     stage.advance(seconds * ticks_per_second * settings.pace.speed + hurried_ticks)
     viewpoint.resize(canvas.client_width, canvas.client_height)
+    ride_along.keep_up(stage.world, stage.now())
     viewpoint.glide(seconds)
     if @has_gpu == true { stage.draw(canvas) } else { stage.scene = none }
   }
@@ -76,6 +77,7 @@ pub fn play(canvas: HTMLCanvasElement) {
 
 fn Stage.new(layout: Layout) -> Stage {
   @history.clear()
+  ride_along.get_off()
   Stage { layout, world: World(layout.build(), settings.patience) }
 }
 
@@ -93,6 +95,7 @@ fn Stage.follow_settings(edit self) {
 
 fn Stage.carry_out(edit self, request: Request) {
   match request {
+    :pick(place) => ride_along.board_near(place, @world, @now())
     :draw(_) if @world.is_full() =>
       toasts.show("This map is full. Choose another web to start again.")
     :draw(stroke) => @world.draw(stroke)
@@ -123,6 +126,7 @@ fn Stage.advance(edit self, ticks: F64) {
     moved = @world.step()
     if edit @scene is some(scene) { scene.pods.notice(moved) }
     if @world.traffic.now % ticks_per_reading == 0 { note_totals(@world.fleet.totals) }
+    ride_along.notice_arrival(@world)
     @unspent -= 1
   }
 }
@@ -136,6 +140,6 @@ fn Stage.draw(edit self, canvas: HTMLCanvasElement) {
   if @scene is none { @scene = Scene.of(@world) }
   if edit @scene is some(scene) {
     scene.update(@world, now, lens)
-    scene.draw(canvas, lens, overlay.of_hand())
+    scene.draw(canvas, lens, hand.overlay() + ride_along.overlay(@world))
   }
 }

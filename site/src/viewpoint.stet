@@ -13,6 +13,12 @@ pub fn move(gesture: Motion) {
 
 pub fn look_at(center: Vec2) { @goal.center = center }
 
+// Moves with something that's being looked at, so that the camera doesn't trail behind it.
+pub fn track(from: Vec2, to: Vec2) {
+  @camera.center += to - from
+  look_at(to)
+}
+
 pub fn zoom_to(zoom: F32) { @goal.zoom = zoom }
 
 // A factor of 0 shows the whole map.

@@ -55,7 +55,7 @@ pub fn Scene.draw(self, canvas: HTMLCanvasElement, lens: Lens, overlay: [Mark]) 
     ground.draw(edit pass, city, lens)
     @scenery.guideways.draw(edit pass, lens)
     stations.draw(edit pass, @scenery.stations, lens)
-    marks.draw(edit pass, overlay, lens)
     @pods.draw(edit pass, lens)
+    marks.draw(edit pass, overlay, lens)
   })
 }

@@ -1,0 +1,80 @@
+// Riding along with one pod, which the camera follows until its trip ends.
+import shading { Vec2, rgb, white }
+import widgets/toasts
+import ./fleet { Ride, turn_cells }
+import ./map/web { closest }
+import ./picture/marks { Mark }
+import ./picture/motion { Instant, Motion }
+import ./viewpoint
+import ./world { World, seconds_in }
+
+pub const riding_zoom: F32 = 6
+pub const ring_radius: F32 = 11
+const route_color = rgb(0.16, 0.24, 0.45)
+
+// A tap picks a pod that's within this many CSS pixels.
+const finger_reach: F32 = 40
+
+// `waited` is how many ticks the pod has stood still so far.
+pub data Passenger { ride: Ride, at: Vec2, waited: Int, is_waiting: Bool }
+
+pub var passenger: Passenger? = none
+
+fn Passenger.find(world: World, id: Size, now: Instant) -> Passenger? {
+  ride = try world.fleet.rides[id]
+  leg = ride.leg
+  since_stopping = world.traffic.now - turn_cells - leg.pod.due - leg.berth
+  Passenger {
+    ride,
+    at: Motion.of(ride, world.web).pose(now).at,
+    waited: leg.pod.waited + since_stopping.clamp(0, leg.wait),
+    is_waiting: 0 <= since_stopping < leg.wait,
+  }
+}
+
+pub fn board_near(place: Vec2, world: World, now: Instant) {
+  nearest = closest(world.fleet.rides.size, finger_reach / viewpoint.camera.zoom, id => {
+    (Motion.of(try world.fleet.rides[id], world.web).pose(now).at - place).length()
+  })
+
+  @passenger = if nearest is some(id) { Passenger.find(world, id, now) } else { none }
+  boarded = @passenger else return
+  viewpoint.look_at(boarded.at)
+  viewpoint.zoom_to(max(viewpoint.goal.zoom, riding_zoom))
+}
+
+pub fn get_off() { @passenger = none }
+
+// Call this after every tick, since a pod may set out on another trip before the next frame.
+pub fn notice_arrival(world: World) {
+  leg = @passenger?.ride.leg else return
+  if world.fleet.rides[leg.pod.id] is not none { return }
+  waited = seconds_in(F64(leg.pod.waited + leg.wait))
+  toasts.show("Your pod has arrived. It waited {waited.to_fixed(1)} s in all.")
+  get_off()
+}
+
+pub fn keep_up(world: World, now: Instant) {
+  before = @passenger else return
+  @passenger = Passenger.find(world, before.ride.leg.pod.id, now)
+  if @passenger is some(moved) { viewpoint.track(before.at, moved.at) }
+}
+
+// A ring round the pod, and a line along the rest of its route.
+pub fn overlay(world: World) -> List<Mark> {
+  followed = @passenger else return []
+  pod = followed.ride.leg.pod
+  var shown: List<Mark> = [
+    marks.ring(followed.at, max(ring_radius / viewpoint.camera.zoom, 1), white),
+    marks.ring(world.web.junctions[pod.destination].at, 14, route_color),
+  ]
+
+  for link in world.routes.path(pod.course.link, pod.destination) {
+    arc = world.web.links[link].arc
+    shown.append(
+      marks.line(List.filled_by(25, k => arc.point(arc.length * F32(k) / 24)), route_color)
+    )
+  }
+
+  shown
+}
