@@ -238,3 +238,27 @@ test "a tap follows a pod to the end of its trip" {
   expect tab.is_visible("Your pod has arrived. It waited {waited} s in all.")
   expect tab.count(css(".pod-card")) == 0
 }
+
+test "a crowd's station lights up, and its pods are white" {
+  set_time_limit(180s)
+  tab = open_world()
+  tab.type("Patience", "14")
+  tab.type("Web", "Blank")
+  wait(2s)
+  drag(tab, [vec2(400, 200), vec2(640, 200)])
+  tab.click("Crowd")
+  drag(tab, [vec2(650, 210)])
+  wait(3s)
+  draw_frame(tab)
+  expect tab.color_at(css("canvas"), 645, 200).g > 120
+
+  // Pods keep to the right, so those that are bound for the festival are on the lower side.
+  expect white_spots(tab, 201) >= 10 and white_spots(tab, 195) == 0
+}
+
+// Counts the white pixels in a band along the guideway that the test above draws.
+fn white_spots(tab: BrowserTab, top: Int) -> Int {
+  List
+    .filled_by(80, k => tab.color_at(css("canvas"), F64(440 + 2 * k), F64(top + k % 4)))
+    .count(color => min(color.r, min(color.g, color.b)) > 190)
+}

@@ -14,13 +14,16 @@ const backlog_ticks = 120.0
 // In each tick, one trip is asked for on each this many links.
 const links_per_request = 4
 
+const festival_share = 0.4
+
 // A trip is booked this long before it starts, so that a train that's forming knows to wait for it.
 const notice_ticks = 200
 
 // `promised_until` is when a link will have carried all of the pods that it's been promised.
 data Load { opened: Tick, promised_until: F64 = 0 }
 
-pub type Demand { rng: random.Rng, loads: List<Load> = [] }
+// `festival` is a junction that a crowd wants to go to.
+pub type Demand { rng: random.Rng, loads: List<Load> = [], pub festival: Size? = none }
 
 pub fn Demand.new(seed: Int) -> Demand { Demand { rng: random.new(seed) } }
 
@@ -29,7 +32,7 @@ pub fn Demand.release_pods(edit self, edit traffic: Traffic, web: Web, routes: R
   for _ in 0..(web.links.size + @rng.below(links_per_request)) / links_per_request {
     if not traffic.can_release(traffic.now + notice_ticks) { return }
     origin = @rng.below(web.junctions.size)
-    destination = @rng.below(web.junctions.size)
+    destination = @choose_destination(web)
     if origin == destination { continue }
     course = first_course(web, routes, origin, destination) else continue
     start = @start_time(course.link, traffic.now)
@@ -38,6 +41,11 @@ pub fn Demand.release_pods(edit self, edit traffic: Traffic, web: Web, routes: R
       traffic.release(course, destination, start)
     }
   }
+}
+
+fn Demand.choose_destination(edit self, web: Web) -> Size {
+  if @festival is some(junction) and @rng.chance(festival_share) { return junction }
+  @rng.below(web.junctions.size)
 }
 
 // A new link takes trips at short notice, so that pods appear on it as soon as it's drawn.

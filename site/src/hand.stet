@@ -15,6 +15,7 @@ const eraser_radius: F32 = 16
 // Something for the stage to do to the world before its next frame.
 pub type Request =
   | pick(place: Vec2)
+  | gather(place: Vec2)
   | draw(stroke: List<Vec2>)
   | erase(from: Vec2, to: Vec2, radius: F32)
 
@@ -58,6 +59,7 @@ fn extend_stroke(place: Vec2) {
 pub fn lift(event: PointerEvent) {
   is_tap = @pointers.lift(event)
   if is_tap and settings.tool is :look { @requests.push(:pick(place_of(event))) }
+  if is_tap and settings.tool is :crowd { @requests.push(:gather(place_of(event))) }
   finished = @stroke.take()
   if settings.tool is :draw and not finished.is_empty() { @requests.push(:draw(finished)) }
 }

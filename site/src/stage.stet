@@ -96,6 +96,10 @@ fn Stage.follow_settings(edit self) {
 fn Stage.carry_out(edit self, request: Request) {
   match request {
     :pick(place) => ride_along.board_near(place, @world, @now())
+    :gather(place) => {
+      @world.toggle_festival(place)
+      @ticks_to_hurry = settling_ticks
+    }
     :draw(_) if @world.is_full() =>
       toasts.show("This map is full. Choose another web to start again.")
     :draw(stroke) => @world.draw(stroke)
@@ -139,7 +143,6 @@ fn Stage.draw(edit self, canvas: HTMLCanvasElement) {
   now = @now()
   if @scene is none { @scene = Scene.of(@world) }
   if edit @scene is some(scene) {
-    scene.update(@world, now, lens)
-    scene.draw(canvas, lens, hand.overlay() + ride_along.overlay(@world))
+    scene.draw(canvas, @world, now, lens, hand.overlay() + ride_along.overlay(@world))
   }
 }

@@ -4,7 +4,7 @@ import ./demand { Demand }
 import ./fleet { Fleet }
 import ./map/routes { Routes }
 import ./map/sketch
-import ./map/web { Web, opposite }
+import ./map/web { Web, closest, opposite }
 import ./rules/traffic { Traffic }
 
 pub const ticks_per_second = 30
@@ -27,7 +27,7 @@ pub type World {
   pub readonly traffic: Traffic = Traffic(),
   pub readonly fleet: Fleet = Fleet(),
   pub patience: Size,
-  demand: Demand = Demand(1),
+  pub readonly demand: Demand = Demand(1),
 }
 
 pub fn World.new(take web: Web, patience: Size) -> World {
@@ -52,6 +52,19 @@ pub fn World.draw(edit self, stroke: [Vec2]) {
 
 pub fn World.erase(edit self, stroke: [Vec2], radius: F32) {
   if sketch.erase(edit @web, stroke, radius) { @routes.notice_change(@web) }
+}
+
+// Starts a festival at the closest station, or ends the one that's there.
+pub fn World.toggle_festival(edit self, place: Vec2) {
+  station = closest(@web.junctions.size, 1e6, id => {
+    if @web.is_served(id) or @demand.festival == id {
+      (@web.junctions[id].at - place).length()
+    } else {
+      none
+    }
+  })
+
+  @demand.festival = if station == @demand.festival { none } else { station }
 }
 
 pub fn World.upkeep(self, link: Size) -> Upkeep {

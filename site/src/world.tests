@@ -91,3 +91,14 @@ test "the whole fleet goes out, and no more" {
   for _ in 0..1500 { world.step() }
   expect world.traffic.destinations.size == fleet_size and world.fleet.totals.pods > 47_000
 }
+
+test "a festival draws more than its share of trips, until it's ended" {
+  var world = World(merge_and_fork(), 0)
+  world.toggle_festival(vec2(310, -20))
+  for _ in 0..100 { world.step() }
+  trips = world.traffic.destinations
+  expect trips.count(it => it == 4) > 2 * trips.count(it => it == 5)
+
+  world.toggle_festival(vec2(300, 0))
+  expect world.demand.festival is none
+}

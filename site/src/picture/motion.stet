@@ -17,6 +17,9 @@ pub fn Instant.new(tick: Tick, fraction: F32 = 0) -> Instant {
   Instant { tick: u32.wrap(tick), fraction }
 }
 
+// How far it is through a cycle of this many ticks, from 0 to 1.
+pub fn Instant.phase(self, ticks: u32) -> F32 { (F32(@tick % ticks) + @fraction) / F32(ticks) }
+
 // How a pod is placed on a link. `lead` is 1 at the front of a train, and otherwise 0.
 pub data Stance { lane: F32, lead: F32, train_size: F32 }
 pub Stance is vector

@@ -1,7 +1,7 @@
 // The pods. The GPU is told of each one once for each link, and works out the rest itself.
 import gpu
 import graphics { Blend, RenderPass }
-import shading { Rgb, Rgba, Vec2, sin, vec2 }
+import shading { Rgb, Rgba, Vec2, sin, vec2, white }
 import ../rules/traffic { fleet_size }
 import ../world { World }
 import ./figure { Figure }
@@ -29,11 +29,10 @@ fn Pods.send_changes(edit self, world: World, colors: [Rgb]) {
   var news = List<Sprite>(), places = List.filled(fleet_size, i32(-1))
   for id in @changed.take() {
     ride = world.fleet.rides[id] else continue
+    destination = ride.leg.pod.destination
+    color = if world.demand.festival == destination { white } else { colors[destination] }
     places[id] = i32(news.size)
-    news.push(Sprite {
-      motion: Motion.of(ride, world.web),
-      color: colors[ride.leg.pod.destination],
-    })
+    news.push(Sprite { motion: Motion.of(ride, world.web), color })
   }
 
   if news.is_empty() { return }

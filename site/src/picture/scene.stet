@@ -41,13 +41,21 @@ fn Scenery.of(web: Web, upkeep: List<Upkeep>) -> Scenery {
   }
 }
 
-pub fn Scene.update(edit self, world: World, now: Instant, lens: Lens) {
+fn Scene.update(edit self, world: World, now: Instant, lens: Lens) {
   upkeep = upkeep_of(world)
   if upkeep != @scenery.upkeep { @scenery = Scenery.of(world.web, upkeep) }
   @pods.move(world, @scenery.colors, now, lens)
 }
 
-pub fn Scene.draw(self, canvas: HTMLCanvasElement, lens: Lens, overlay: [Mark]) {
+pub fn Scene.draw(
+  edit self,
+  canvas: HTMLCanvasElement,
+  world: World,
+  now: Instant,
+  lens: Lens,
+  overlay: [Mark],
+) {
+  @update(world, now, lens)
   var frame = Frame.new(canvas)
   city = ground.chart_city(edit frame, @scenery.stations)
   frame.render_to_screen(black, (edit pass) => {
@@ -55,6 +63,10 @@ pub fn Scene.draw(self, canvas: HTMLCanvasElement, lens: Lens, overlay: [Mark]) 
     ground.draw(edit pass, city, lens)
     @scenery.guideways.draw(edit pass, lens)
     stations.draw(edit pass, @scenery.stations, lens)
+    if world.demand.festival is some(junction) {
+      stations.draw_festival(edit pass, world.web.junctions[junction].at, now.phase(64), lens)
+    }
+
     @pods.draw(edit pass, lens)
     marks.draw(edit pass, overlay, lens)
   })

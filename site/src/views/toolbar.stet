@@ -7,6 +7,7 @@ table tool_icon(tool: Tool) -> Drawing {
   :look  => icons.hand
   :draw  => icons.pencil
   :erase => icons.eraser
+  :crowd => icons.party_popper
 }
 
 table pace_look(pace: Pace) -> (Str, Drawing) {
