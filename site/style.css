@@ -55,6 +55,10 @@ main > footer { position: fixed; inset: auto 8px 16px; display: grid; gap: 8px; 
 .toolbar .segmented { background: #ffffff0f; }
 .toolbar [aria-pressed="true"] { color: white; background: #2c4a8c; }
 
+@media (max-width: 900px) {
+  .zoom { bottom: 72px; }
+}
+
 @media (max-width: 700px), (max-height: 520px) {
   .panel { top: 8px; left: 8px; grid-template-columns: auto auto; align-items: center; gap: 4px 14px; width: auto; padding: 8px 12px; }
   .panel header { grid-column: span 2; }
@@ -65,6 +69,8 @@ main > footer { position: fixed; inset: auto 8px 16px; display: grid; gap: 8px; 
   .dial small { font-size: 10px; }
   .readings { gap: 1px; }
   main > footer { bottom: 8px; }
+  .toolbar { gap: 6px; padding: 6px; }
+  .toolbar .segmented button { padding-inline: 8px; }
   .zoom { bottom: 150px; }
   .pod-card { top: auto; right: auto; bottom: 162px; left: 8px; width: 232px; }
 }

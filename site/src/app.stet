@@ -9,16 +9,19 @@ import ./ride_along
 import ./settings
 import ./stage
 import ./viewpoint
+import ./views/help
 import ./views/panel { Panel }
 import ./views/pod_card { PodCard }
 import ./views/toolbar { Toolbar }
 
 view Page() {
-  <main class="dark">
+  <main class="dark" on.keydown={help.press_key(event)}>
     <canvas
       class="tool-{settings.tool.name}"
       role="img"
       aria-label="Pods on a web of guideways at night"
+      tabindex="0"
+      on.keydown={hand.press_key(event)}
       on.mount={await stage.play(element)}
       on.pointerdown={hand.press(event)}
       on.pointermove={hand.move(event)}

@@ -262,3 +262,24 @@ fn white_spots(tab: BrowserTab, top: Int) -> Int {
     .filled_by(80, k => tab.color_at(css("canvas"), F64(440 + 2 * k), F64(top + k % 4)))
     .count(color => min(color.r, min(color.g, color.b)) > 190)
 }
+
+test "the keys turn the dial, change the tool and open the help" {
+  tab = open_tab("/")
+  tab.press("[")
+  tab.press("d")
+  expect tab.texts(css(".dial strong")) == ["15 s"]
+  expect tab.is_visible("Drag to draw a guideway. It joins any that it crosses.")
+
+  tab.press("?")
+  expect tab.is_visible("Pause or play")
+  tab.click("Close")
+  expect not tab.is_visible("Pause or play")
+}
+
+test "the controls fit on a phone, and leave room for the world" {
+  tab = open_tab("/")
+  tab.resize(360, 740)
+  (panel, toolbar) = (tab.bounding_box(css(".panel")), tab.bounding_box(css(".toolbar")))
+  expect panel.x + panel.width <= 360 and toolbar.x >= 0 and toolbar.x + toolbar.width <= 360
+  expect toolbar.y - (panel.y + panel.height) > 440
+}

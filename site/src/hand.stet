@@ -80,3 +80,11 @@ pub fn overlay() -> List<Mark> {
   if settings.tool is :erase { return [marks.ring(tip, @eraser_reach, eraser_color)] }
   marks.line(@stroke, pencil_color)
 }
+
+// The arrows pan, and + and - zoom, while the canvas has the focus.
+pub fn press_key(event: KeyEvent) {
+  window = viewpoint.camera.window.to_f64()
+  gesture = gestures.key(event, window.x, window.y) else return
+  event.prevent_default()
+  viewpoint.move(gesture)
+}

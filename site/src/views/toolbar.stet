@@ -2,6 +2,7 @@
 import icons { Drawing, Icon }
 import ../map/layouts { Layout }
 import ../settings { Pace, Tool }
+import ./help { Help }
 
 table tool_icon(tool: Tool) -> Drawing {
   :look  => icons.hand
@@ -44,5 +45,6 @@ pub view Toolbar() {
         </button>
       }
     </div>
+    <Help/>
   </div>
 }

@@ -1,0 +1,63 @@
+// The keyboard's shortcuts, and a dialog that explains them and the picture.
+import icons { Icon }
+import widgets/dialog { Dialog }
+import widgets/shortcuts { Command, Listener, Sheet }
+import ../ride_along
+import ../settings { Tool }
+
+type Action = use_tool(Tool) | turn_dial(Int) | pause | get_off | explain
+
+const commands: List<Command<Action>> = [
+  Command { id: :turn_dial(-1), label: "Less patience", keys: "[" },
+  Command { id: :turn_dial(1), label: "More patience", keys: "]" },
+  Command { id: :use_tool(:look), label: "Look around", keys: "l" },
+  Command { id: :use_tool(:draw), label: "Draw guideways", keys: "d" },
+  Command { id: :use_tool(:erase), label: "Erase guideways", keys: "e" },
+  Command { id: :use_tool(:crowd), label: "Call a crowd", keys: "c" },
+  Command { id: :pause, label: "Pause or play", keys: "p" },
+  Command { id: :get_off, label: "Stop following a pod", keys: "escape" },
+  Command { id: :explain, label: "Show this", keys: "?" },
+]
+
+var listener = Listener()
+var is_open = false
+
+pub fn press_key(event: KeyEvent) {
+  chosen = @listener.press(event, commands) else return
+  match chosen {
+    :use_tool(tool) => settings.choose_tool(tool)
+    :turn_dial(notches) => settings.turn_dial(settings.notch + notches)
+    :pause => settings.choose_pace(if settings.pace is :paused { :normal } else { :paused })
+    :get_off => ride_along.get_off()
+    :explain => @is_open = true
+  }
+}
+
+pub view Help() {
+  <button
+    class="ghost icon"
+    aria-label="How it works"
+    data-tip="How it works"
+    on.click={@is_open = true}
+  >
+    <Icon name={icons.info}/>
+  </button>
+  if @is_open {
+    <Dialog aria-label="About this world" on.close={@is_open = false}>
+      <h2>"About this world"</h2>
+      <p>
+        "A pod that breaks the wind burns like a spark. One that rides behind another meets 70% less "
+        "drag. So just past a merge, a pod may dim and wait for others that it knows are coming its way."
+      </p>
+      <p>
+        "Each slides into its own place in the train, with those that turn off first at the back. "
+        "That sorts them into stripes, and lets the train peel apart at a fork."
+      </p>
+      <p>
+        "Patience is the most that a pod will wait in a whole trip. Zoom in on a junction in slow motion to see a train zip together."
+      </p>
+      <Sheet commands={commands}/>
+      <footer><button on.click={@is_open = false}>"Close"</button></footer>
+    </Dialog>
+  }
+}
