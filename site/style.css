@@ -44,6 +44,8 @@ canvas.tool-look { cursor: grab; }
 .pod-card p { margin: 0; font-size: 13px; }
 .pod-card progress { display: block; width: 100%; margin: 10px 0 4px; }
 
+dialog, .toast, option { background: #111933; }
+dialog p { color: inherit; }
 .toasts { --toasts-inset: 16px 16px auto auto; }
 
 .zoom { position: fixed; right: 8px; bottom: 8px; }
@@ -55,7 +57,7 @@ main > footer { position: fixed; inset: auto 8px 16px; display: grid; gap: 8px; 
 .toolbar .segmented { background: #ffffff0f; }
 .toolbar [aria-pressed="true"] { color: white; background: #2c4a8c; }
 
-@media (max-width: 900px) {
+@media (max-width: 960px) {
   .zoom { bottom: 72px; }
 }
 

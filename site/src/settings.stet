@@ -13,7 +13,7 @@ pub table Pace | speed: F64 {
 }
 
 pub table Tool | label: Str | hint: Str {
-  look         | "Look"     | "Tap a pod to ride along. Drag to move, and scroll or pinch to zoom."
+  look         | "Look"     | "Tap a pod to ride along, or drag and zoom to explore."
   draw         | "Draw"     | "Drag to draw a guideway. It joins any that it crosses."
   erase        | "Erase"    | "Drag over guideways to close them. Their pods will still get home."
   crowd        | "Crowd"    | "Tap a station to send a crowd there in white pods. Tap it again to stop."

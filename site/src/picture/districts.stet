@@ -2,7 +2,7 @@
 // A pod has the color of the district that it's going to.
 import shading { Rgb, Vec2, floor, modulo, noise, srgb, vec2 }
 
-const district_width: F32 = 560
+const district_width: F32 = 520
 
 const palette: [Rgb; 7] = [
   srgb(0xff5a6e),
@@ -15,7 +15,8 @@ const palette: [Rgb; 7] = [
 ]
 
 pub fn district_color(place: Vec2) -> Rgb {
-  at = place / district_width + (noise(place / 240) - 0.5) * 0.25
+  // Three districts meet near the origin, so even a small web there has several colors.
+  at = place / district_width + vec2(0.5, 0.25) + (noise(place / 240) - 0.5) * 0.25
 
   // A hexagonal grid's centers lie on two rectangular grids.
   period = vec2(1, 1.732)
