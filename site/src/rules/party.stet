@@ -13,14 +13,17 @@ pub fn Party.of(pod: Pod) -> Party {
 }
 
 // Whether a pod is right behind this party, and going the same way.
-pub fn Party.is_followed_by(self, pod: Pod) -> Bool {
+fn Party.is_followed_by(self, pod: Pod) -> Bool {
   pod.course.link == @link and pod.due == @due + @pods.size
 }
 
 // Cuts a line of pods wherever two neighbors part ways or have a gap between them.
 pub fn split(pods: [Pod]) -> List<Party> {
   claim result.flat_map(party => party.pods) == pods
-  claim every k in 1..result.size { not result[k - 1].is_followed_by(result[k].pods[0]) }
+  claim every k in 1..result.size {
+    result[k].link != result[k - 1].link
+      or result[k].due != result[k - 1].due + result[k - 1].pods.size
+  }
 
   var parties = List<Party>()
   var current = Party.of(pods.first() else return [])
