@@ -4,10 +4,14 @@ import ./map/web { Web }
 import ./rules/leg { Leg }
 import ./rules/pod { Tick }
 import ./rules/run { Run }
+import ./rules/traffic { turnaround_ticks }
 
 // A pod starts to turn this many cells before a junction. So the picture runs this many ticks
 // behind the traffic, which by then has settled where the pod goes next.
 pub const turn_cells = 18
+
+// A pod's last ride has to leave the picture before its next trip starts.
+expect turn_cells < turnaround_ticks
 
 // A pod in another's slipstream meets this share of the drag that it would meet alone.
 const slipstream_drag = 0.3

@@ -42,6 +42,13 @@ test "the eraser closes just the guideways that it passes over" {
   expect open_guideways(web) == 3 and web.link_near(vec2(-60, 0), 10) is none
 }
 
+test "a junction that's been erased doesn't pull a later stroke toward it" {
+  var web = crossroads()
+  expect erase(edit web, [vec2(0, 0)], 500)
+  draw(edit web, [vec2(50, 10), vec2(50, 200)])
+  expect web.link_near(vec2(50, 10), 1) is not none
+}
+
 test "no scribble makes a guideway that's too short for its turns" (strokes: [[(i8, i8); 4]; 4]) {
   var web = Web()
   for stroke in strokes {

@@ -58,8 +58,12 @@ pub fn Web.turn_angle(self, from: Size, onto: Size) -> F32 {
   angle_between(before.heading_at(before.length), @links[onto].arc.heading_at(0)).abs()
 }
 
+// The closest junction, apart from those whose guideways have all been erased.
 pub fn Web.junction_near(self, place: Vec2, within: F32) -> Size? {
-  closest(@junctions.size, within, id => (@junctions[id].at - place).length())
+  closest(@junctions.size, within, id => {
+    is_standing = @junctions[id].exits.is_empty() or @is_served(id)
+    if is_standing { (@junctions[id].at - place).length() } else { none }
+  })
 }
 
 // One link of the closest open guideway.

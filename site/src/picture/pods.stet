@@ -7,8 +7,15 @@ import ../world { World }
 import ./figure { Figure }
 import ./lens { Lens }
 import ./motion { Instant, Motion, Pose }
+import ../fleet
 
 data Sprite { motion: Motion, color: Rgb }
+
+fn Sprite.of(ride: fleet.Ride, world: World, colors: [Rgb]) -> Sprite {
+  destination = ride.leg.pod.destination
+  color = if world.demand.festival == destination { white } else { colors[destination] }
+  Sprite { motion: Motion.of(ride, world.web), color }
+}
 
 // Each Buffer has an item for each pod. A pod has a figure only while it's in the picture.
 // `changed` has the pods whose sprites are out of date.
@@ -26,16 +33,12 @@ pub fn Pods.notice(edit self, ids: [Size]) { @changed.extend(ids) }
 
 // A loop on the GPU writes only its own item, so each pod looks up whether there's news of it.
 fn Pods.send_changes(edit self, world: World, colors: [Rgb]) {
-  var news = List<Sprite>(), places = List.filled(fleet_size, i32(-1))
+  var news = List<Sprite?>(), places = List.filled(fleet_size, i32(-1))
   for id in @changed.take() {
-    ride = world.fleet.rides[id] else continue
-    destination = ride.leg.pod.destination
-    color = if world.demand.festival == destination { white } else { colors[destination] }
     places[id] = i32(news.size)
-    news.push(Sprite { motion: Motion.of(ride, world.web), color })
+    news.push(world.fleet.rides[id].map(ride => Sprite.of(ride, world, colors)))
   }
 
-  if news.is_empty() { return }
   (sent, sent_places) = (gpu.Buffer.of(news), gpu.Buffer.of(places))
   @sprites.each((id, edit sprite) => {
     place = sent_places.items()[id]

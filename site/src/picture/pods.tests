@@ -1,0 +1,22 @@
+import shading { Camera2d }
+import ../map/samples { merge_and_fork }
+
+const wide_lens = Lens {
+  camera: Camera2d { top_left: vec2(-1e5, -1e5), size: vec2(2e5, 2e5) },
+  pixel: 1,
+  dot: 1,
+}
+
+fn figures_after(edit pods: Pods, edit world: World, ticks: Int) -> Int {
+  for _ in 0..ticks { pods.notice(world.step()) }
+  pods.move(world, List.filled(6, white), Instant(world.traffic.now), wide_lens)
+  pods.figures.items().count(figure => figure is not none)
+}
+
+test "a pod that runs its whole last link between two frames leaves the picture" {
+  var world = World(merge_and_fork(), 0)
+  var pods = Pods.of(world)
+  expect figures_after(edit pods, edit world, 100) > 0
+  world.erase([Vec2.zero()], 1000)
+  expect figures_after(edit pods, edit world, 1000) == 0
+}
