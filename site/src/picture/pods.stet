@@ -7,11 +7,11 @@ import ../world { World }
 import ./figure { Figure }
 import ./lens { Lens }
 import ./motion { Instant, Motion, Pose }
-import ../fleet
+import ../fleet { Ride }
 
 data Sprite { motion: Motion, color: Rgb }
 
-fn Sprite.of(ride: fleet.Ride, world: World, colors: [Rgb]) -> Sprite {
+fn Sprite.of(ride: Ride, world: World, colors: [Rgb]) -> Sprite {
   destination = ride.leg.pod.destination
   color = if world.demand.festival == destination { white } else { colors[destination] }
   Sprite { motion: Motion.of(ride, world.web), color }

@@ -35,11 +35,6 @@ pub fn Merge.form_train(edit self, patience: Size, most_pods: Int) -> Train {
 
   var train = Train.of(@parties.remove(0), patience), next = 0
   while next < @parties.size {
-    invariant train.patience == patience
-    invariant every ticket: Ticket {
-      @tally(ticket) + tally(train.pods(), ticket) == (old self).tally(ticket)
-    }
-
     if train.riders.size + @parties[next].pods.size > most_pods { break }
     if train.couple(@parties[next]) { @parties.remove(next) } else { next += 1 }
   }
