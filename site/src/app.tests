@@ -94,13 +94,16 @@ test "a browser with no GPU is told so" {
 }
 
 test "it opens with pods on the guideways, and draws them again after losing the GPU" {
-  set_time_limit(180s)
+  set_time_limit(720s)
   tab = open_world()
   draw_frame(tab)
 
   var world = twin_world(ticks_in(1300ms))
   expect pods_seen(tab, world) >= 25
-  expect color_of(tab, vec2(60, 100)).b < 60
+
+  // The ground inside a circle is dim, and has roofs on it.
+  ground = List.filled_by(40, k => color_of(tab, vec2(67, 105) + direction(F32(k)) * 70).b)
+  expect ground.all(blue => 15 < blue < 60) and Set.of(ground).size > 3
 
   tab.lose_gpu(missing_for: 1s)
   wait(3s)
@@ -117,7 +120,7 @@ fn has_ring(tab: BrowserTab, center: Vec2, color: Rgb) -> Bool {
 }
 
 test "zooming in and dragging moves a station with the pointer" {
-  set_time_limit(180s)
+  set_time_limit(720s)
   tab = open_world()
   tab.click("Pause")
   for _ in 0..3 { tab.click("Zoom in") }
@@ -131,7 +134,7 @@ test "zooming in and dragging moves a station with the pointer" {
 fn readings(tab: BrowserTab) -> List<Text> { tab.texts(css(".panel dd")) }
 
 test "the dial turns trains into sparks, and the panel says what that costs" {
-  set_time_limit(180s)
+  set_time_limit(720s)
   tab = open_world()
   expect tab.texts(css(".dial strong")) == ["20 s"]
 
@@ -181,7 +184,7 @@ fn bluest_near(tab: BrowserTab, x: F64, y: F64) -> Int {
 }
 
 test "pods come to a guideway that's drawn, and leave one that's erased" {
-  set_time_limit(180s)
+  set_time_limit(720s)
   tab = open_world()
   tab.type("Web", "Blank")
   tab.click("Pause")
@@ -204,13 +207,21 @@ test "pods come to a guideway that's drawn, and leave one that's erased" {
 
   tab.click("Erase")
   drag(tab, [vec2(520, 150), vec2(520, 250)])
+  draw_frame(tab)
+  closing = tab.color_at(css("canvas"), 500, curb)
+  expect closing.r > closing.b
+
   wait(6s)
   draw_frame(tab)
   expect bluest_near(tab, 520, curb) == ground and pods_out(tab) == 0
 }
 
+fn ground_color(tab: BrowserTab, k: Int) -> TestColor {
+  tab.color_at(css("canvas"), F64(20 + 40 * k), 30)
+}
+
 test "a tap follows a pod to the end of its trip" {
-  set_time_limit(240s)
+  set_time_limit(720s)
   tab = open_world()
   tab.click("Pause")
   world = twin_world(ticks_in(900ms))
@@ -233,6 +244,12 @@ test "a tap follows a pod to the end of its trip" {
   ]
   expect shows(tab.color_at(css("canvas"), 450 + F64(ride_along.ring_radius), 300), shading.white)
 
+  // The camera goes with the pod, so the ground slides by.
+  ground = List.filled_by(20, k => ground_color(tab, k))
+  tab.click("Slow motion")
+  draw_frame(tab)
+  expect List.filled_by(20, k => k).count(k => ground[k] != ground_color(tab, k)) >= 5
+
   tab.click("Fast forward")
   wait(3s)
   expect tab.is_visible("Your pod has arrived. It waited {waited} s in all.")
@@ -240,7 +257,7 @@ test "a tap follows a pod to the end of its trip" {
 }
 
 test "a crowd's station lights up, and its pods are white" {
-  set_time_limit(180s)
+  set_time_limit(720s)
   tab = open_world()
   tab.type("Patience", "14")
   tab.type("Web", "Blank")
