@@ -1,5 +1,8 @@
 import shading { direction, vec2 }
+import ./inspection { guideways_of, networks, unjoined_crossings }
+import ./layouts { Layout }
 import ./routes { Routes }
+import ./web { Link }
 
 fn open_guideways(web: Web) -> Int { web.links.count(link => link.is_open) / 2 }
 
@@ -59,4 +62,62 @@ test "no scribble makes a guideway that's too short for its turns" (strokes: [[(
     expect F32(link.cells) >= shortest_guideway
     expect (link.arc.point(link.arc.length) - web.junctions[link.to].at).length() < 0.1
   }
+}
+
+// The place under a pixel of a 1280 by 800 window, in the view that each web opens with.
+fn on_blank(x: F32, y: F32) -> Vec2 { vec2(x - 640, y - 400) }
+
+fn on_eddies(x: F32, y: F32) -> Vec2 { on_blank(x, y) / 1.5 }
+
+// The guideways that run where none did before, which leaves out the halves of one that was cut.
+fn additions(web: Web, before: Web) -> List<Link> {
+  guideways_of(web, before.links.size).filter(it => before.link_near(it.arc.middle, 0.5) is none)
+}
+
+// The links that a pod takes from the dead end near one place to the station near another.
+fn trip(web: Web, from: Vec2, to: Vec2) -> List<Link> {
+  origin = web.junction_near(from, 5) else panic("no station to start at")
+  destination = web.junction_near(to, 5) else panic("no station to end at")
+  exit = web.junctions[origin].exits.first_where(it => web.links[it].is_open) else panic("no exit")
+  Routes.of(web).path(exit, destination).map(link => web.links[link])
+}
+
+test "a line across Eddies joins the rings that it runs through" {
+  eddies = Layout.eddies.build()
+  var web = copy eddies
+  draw(edit web, [on_eddies(340, 280), on_eddies(1180, 280)])
+  expect unjoined_crossings(web) == []
+
+  for crossing in [on_eddies(418, 289), on_eddies(994, 277)] {
+    ring = eddies.links[eddies.link_near(crossing, 2) else panic("no ring")].arc
+    ends = additions(web, eddies).flat_map(it => [it.from, it.to]).map(it => web.junctions[it].at)
+    expect ends.any(end => ring.distance_to(end) < 0.1 and (end - crossing).length() < 60)
+  }
+}
+
+test "a line across Eddies spans its large ring" {
+  eddies = Layout.eddies.build()
+  var web = copy eddies
+  draw(edit web, [on_eddies(340, 490), on_eddies(1180, 490)])
+  expect unjoined_crossings(web) == []
+  expect additions(web, eddies).any(it => it.arc.distance_to(on_eddies(740, 490)) < 15)
+}
+
+test "a stroke that starts just short of a guideway joins it" {
+  var web = Web()
+  draw(edit web, [on_blank(270, 610), on_blank(530, 250)])
+  draw(edit web, [on_blank(390, 360), on_blank(1010, 680)])
+  expect unjoined_crossings(web) == [] and networks(web).all(it => it == 0)
+  expect not trip(web, on_blank(270, 610), on_blank(1010, 680)).is_empty()
+}
+
+test "a stroke that loops over itself joins itself, and pods turn there" {
+  var web = Web()
+  corners = [(350, 500), (1100, 500), (1100, 150), (700, 150), (700, 680)]
+  draw(edit web, corners.map(((x, y)) => on_blank(F32(x), F32(y))))
+  expect unjoined_crossings(web) == []
+
+  crossing = web.junction_near(on_blank(700, 500), 5) else panic("no junction")
+  links = trip(web, on_blank(350, 500), on_blank(700, 680))
+  expect links.any(link => link.to == crossing) and links.sum(link => link.cells) < 540
 }
