@@ -48,7 +48,7 @@ pub fn unjoined_crossings(web: Web, first: Size = 0) -> List<Vec2> {
   found
 }
 
-// A number for each junction, which is the same for those that open guideways connect.
+// For each junction, the first one that open guideways connect it to.
 pub fn networks(web: Web) -> List<Int> {
   var numbers = List.filled_by(web.junctions.size, k => k), is_settled = false
   while not is_settled {

@@ -1,3 +1,4 @@
+import ./inspection { unjoined_crossings }
 import ./routes { Routes }
 
 test "every junction of a ready-made web is on the map, and can be reached" {
@@ -10,4 +11,8 @@ test "every junction of a ready-made web is on the map, and can be reached" {
     expect junction.at.x.abs() < half_size.x and junction.at.y.abs() < half_size.y
     expect not routes.path(0, id).is_empty()
   }
+}
+
+test "the guideways of a ready-made web cross only at junctions" {
+  expect unjoined_crossings(each(Layout.all).build()) == []
 }

@@ -1,3 +1,4 @@
+import random
 import shading { direction, vec2 }
 import ./inspection { guideways_of, networks, unjoined_crossings }
 import ./layouts { Layout }
@@ -120,4 +121,49 @@ test "a stroke that loops over itself joins itself, and pods turn there" {
   crossing = web.junction_near(on_blank(700, 500), 5) else panic("no junction")
   links = trip(web, on_blank(350, 500), on_blank(700, 680))
   expect links.any(link => link.to == crossing) and links.sum(link => link.cells) < 540
+}
+
+// Strokes are crowded into this many cells around the middle of the map, so that they often cross
+// near a junction, another crossing or their own ends.
+const playground: F32 = 350
+
+fn random_place(edit rng: random.Rng) -> Vec2 {
+  (x, y) = rng.float32_pair()
+  (vec2(x, y) * 2 - 1) * playground
+}
+
+// A straight line, a zigzag, or a curve that wanders and loops.
+fn random_stroke(edit rng: random.Rng) -> List<Vec2> {
+  var stroke: List<Vec2> = [random_place(edit rng)]
+  match rng.below(3) {
+    0 => stroke.push(random_place(edit rng))
+    1 => for _ in 0..4 { stroke.push(random_place(edit rng)) }
+    else => {
+      var heading = F32(rng.below(360)), curl: F32 = 0
+      for k in 0..rng.below(100) {
+        if k % 20 == 0 { curl = F32(rng.float() - 0.5) * 0.6 }
+        heading += curl
+        stroke.push(stroke[k] + direction(heading) * 10)
+      }
+    }
+  }
+
+  stroke
+}
+
+test "whatever is drawn or erased, guideways cross only at junctions, and stay connected" (
+  layout: Layout,
+  seed: u32,
+) {
+  set_time_limit(120s)
+  var web = layout.build(), rng = random.new(seed)
+  for _ in 0..10 {
+    if rng.chance(0.3) { _ = erase(edit web, [random_place(edit rng)], 40) }
+    before = copy web
+    draw(edit web, random_stroke(edit rng))
+    expect unjoined_crossings(web, before.links.size) == []
+
+    now = networks(web)
+    for junction, network in networks(before) { expect now[junction] == now[network] }
+  }
 }
