@@ -76,6 +76,26 @@ test "whatever the viewer does, every pod keeps the rules and arrives" (steps: [
   expect watcher.seen.is_empty() and watcher.world.fleet.totals.pods == 0
 }
 
+test "pods turn onto a stroke that's drawn across their guideway, and arrive" {
+  set_time_limit(120s)
+  (origin, far_end) = (vec2(-370, 210), vec2(370, 280))
+  var watcher = Watcher { world: World(Layout.blank.build(), 40) }
+  watcher.world.draw([origin, vec2(-110, -150)])
+  watcher.watch(100)
+  watcher.world.draw([vec2(-250, -40), far_end])
+  watcher.watch(400)
+
+  web = copy watcher.world.web
+  expect watcher.seen.any((_, it) => {
+    web.links[it.link].from == web.junction_near(origin, 5)
+      and it.destination == web.junction_near(far_end, 5)
+  })
+
+  watcher.world.erase([Vec2.zero()], 10_000)
+  watcher.watch(3000)
+  expect watcher.seen.is_empty()
+}
+
 test "an erased guideway lasts until its pods have left it" {
   var world = World(merge_and_fork(), 0)
   for _ in 0..200 { world.step() }

@@ -2,30 +2,94 @@
 import shading { Vec2, clamp }
 import ./arc { Arc, angle_between }
 import ./layouts { half_size }
+import ./survey { Survey, hair, leeway, reach, shortest_guideway }
 import ./web { Web }
 
-// These are all in cells. A stroke is traced in short steps, and meets whatever is within `reach`.
+// These are all in cells. A stroke is traced in short steps.
 const step: F32 = 4
-const reach: F32 = 22
 const tolerance: F32 = 9
 const longest_guideway: F32 = 280
-pub const shortest_guideway: F32 = 50
 
-pub fn draw(edit web: Web, stroke: [Vec2]) {
+// A position is an index into a stroke's points. At a crossing the stroke is on a guideway, and at
+// both ends of a loop it's in one place.
+data Crossing { position: Int, guideway: Arc }
+data Loop { start: Int, end: Int }
+
+// A site that a stroke was taken through, on the way to its stop at `position`.
+data Visit { position: Int, site: Vec2 }
+
+// Returns false if there was no room for some piece of the stroke, which is then left out.
+pub fn draw(edit web: Web, stroke: [Vec2]) -> ignorable Bool {
   points = trace_evenly(stroke.map(place => place.max(half_size * -1).min(half_size)))
-  if F32(points.size) * step < shortest_guideway + 2 * step { return }
+  length = F32(points.size) * step
+  is_tap = length < reach
+  if length < shortest_guideway + 2 * step { return is_tap or is_covered(web, points, tolerance) }
 
-  // `stops` has the positions in `points` of the places that need a junction.
+  (crossings, loops) = (crossings_of(web, points), loops_in(points))
+  wanted = meetings(web, points)
+    + crossings.map(it => it.position)
+    + loops.flat_map(it => [it.start, it.end])
+    + hairpins(points)
+
+  // `stops` has the positions of the places that need a junction.
   var stops: List<Int> = [0]
-  for meeting in meetings(web, points) { add_stops(edit stops, points, meeting) }
-  add_stops(edit stops, points, points.size - 1)
-
-  junctions = stops.map(stop => junction_at(edit web, points[stop]))
-  for k in 1..stops.size {
-    (from, to) = (junctions[k - 1], junctions[k])
-    bend = bend_of(points[stops[k - 1]..=stops[k]])
-    web.connect(from, Arc.bent(web.junctions[from].at, web.junctions[to].at, bend).middle, to)
+  for position in wanted.sorted() + [points.size - 1] {
+    if position != stops.last() { add_stops(edit stops, points, position) }
   }
+
+  (visits, is_unbroken) = build(edit web, points, stops)
+  is_unbroken
+    and is_covered(web, points, leeway)
+    and crossings.all(it => visits.any(visit => it.guideway.distance_to(visit.site) < hair))
+    and not loops.any(it => has_collapsed(web, points, visits, it.start, it.end))
+    and not has_collapsed(web, points, visits, 0, points.size - 1)
+}
+
+// Builds from stop to stop, so each stretch meets the stroke's earlier ones like any other
+// guideway. Also says whether there was a way along every stretch.
+fn build(edit web: Web, points: [Vec2], stops: [Int]) -> (List<Visit>, Bool) {
+  start = Survey.of(web, points[..1], 0).goals()[0]
+  var visits: List<Visit> = [Visit { position: 0, site: start }], is_unbroken = true
+  for k in 1..stops.size {
+    (position, line) = (stops[k], points[stops[k - 1]..=stops[k]])
+    ground = Survey.of(web, line, bend_of(line))
+    (here, goal) = (visits[visits.size - 1].site, ground.goals()[0])
+
+    // A short stub at the start would take the room that the first crossing needs.
+    is_loose_end = k == 1 and web.link_near(here, hair) is none
+    if is_loose_end and (goal - here).length() < shortest_guideway {
+      visits[0].site = goal
+    } else if ground.find_way(here) is some(way) {
+      for span in way.spans {
+        (from, to) = (junction_at(edit web, span.from), junction_at(edit web, span.to))
+        web.connect(from, span.via, to)
+      }
+
+      visits.append(way.sites[1..].map(site => Visit { position, site }))
+    } else {
+      is_unbroken = false
+      visits.push(Visit { position, site: goal })
+    }
+  }
+
+  (visits, is_unbroken)
+}
+
+// Whether part of a stroke was too small to get away from one site, and so has no guideway.
+fn has_collapsed(web: Web, points: [Vec2], visits: [Visit], start: Int, end: Int) -> Bool {
+  not visits.any(visit => start < visit.position <= end)
+    and not is_covered(web, points[start..=end], tolerance)
+}
+
+// Whether there's an open guideway near every point.
+fn is_covered(web: Web, points: [Vec2], within: F32) -> Bool {
+  var position = 0
+  while points.get(position) is some(point) {
+    link = web.link_near(point, within) else return false
+    position += steps_to_skip(within - web.links[link].arc.distance_to(point))
+  }
+
+  true
 }
 
 // Closes each guideway that comes within `radius` of a stroke, and says whether there were any.
@@ -54,7 +118,53 @@ fn trace_evenly(stroke: [Vec2]) -> List<Vec2> {
   points
 }
 
-// The positions at which a stroke passes a junction or crosses a guideway, in order.
+// Where a stroke crosses its own earlier part. A wobble of the hand doesn't count.
+fn loops_in(points: [Vec2]) -> List<Loop> {
+  var loops = List<Loop>()
+  for end in 1..points.size {
+    var start = 1
+    while F32(end - start) * step > shortest_guideway {
+      if steps_cross(points[start - 1], points[start], points[end - 1], points[end]) {
+        loops.push(Loop { start, end })
+      }
+
+      start += steps_to_skip((points[start] - points[end]).length())
+    }
+  }
+
+  loops
+}
+
+// Whether the step from a to b crosses the one from c to d, and doesn't just run along it.
+fn steps_cross(a: Vec2, b: Vec2, c: Vec2, d: Vec2) -> Bool {
+  (b - a).cross(d - c).abs() > hair
+    and ((b - a).cross(c - a) < 0) != ((b - a).cross(d - a) < 0)
+    and ((d - c).cross(a - c) < 0) != ((d - c).cross(b - c) < 0)
+}
+
+fn crossings_of(web: Web, points: [Vec2]) -> List<Crossing> {
+  web.links.filter(link => link.is_open and link.from < link.to).flat_map(link => {
+    touches(link.arc, points).map(position => Crossing { position, guideway: link.arc })
+  })
+}
+
+// The positions at which a stroke crosses or touches one guideway.
+fn touches(guideway: Arc, points: [Vec2]) -> List<Int> {
+  var positions = List<Int>(), distances = List<F32?>(), position = 0
+  while position < points.size {
+    distance = guideway.distance_to(points[position])
+    positions.push(position)
+    distances.push(if distance < step { distance } else { none })
+    position += steps_to_skip(distance)
+  }
+
+  closest_approaches(distances).map(k => positions[k])
+}
+
+// How far on to look next, when nothing can happen to a stroke for this many cells.
+fn steps_to_skip(distance: F32) -> Int { max((distance / step).to_int_clamped() - 2, 1) }
+
+// The positions at which a stroke comes closest to the web, each time that it's within reach.
 fn meetings(web: Web, points: [Vec2]) -> List<Int> {
   from_junctions = points.map(point => {
     web.junction_near(point, reach).map(it => (web.junctions[it].at - point).length())
@@ -64,7 +174,16 @@ fn meetings(web: Web, points: [Vec2]) -> List<Int> {
     web.link_near(point, reach).map(it => web.links[it].arc.distance_to(point))
   })
 
-  (closest_approaches(from_junctions) + closest_approaches(from_links)).sorted()
+  closest_approaches(from_junctions) + closest_approaches(from_links)
+}
+
+// The positions at which a stroke doubles back. An arc would cut such a corner off.
+fn hairpins(points: [Vec2]) -> List<Int> {
+  leg = (shortest_guideway / step).to_int_clamped()
+  closest_approaches(List.filled_by(points.size, position => {
+    width = (try points.get(position + leg) - try points.get(position - leg)).length()
+    if width < shortest_guideway { some(width) } else { none }
+  }))
 }
 
 // The position of the least distance in each unbroken run of them.
@@ -107,12 +226,11 @@ fn bend_of(points: [Vec2]) -> F32 {
   clamp(angle_between(middle - points[0], points[points.size - 1] - middle), -1.6, 1.6)
 }
 
-// Finds a junction near a place, or else builds one, cutting in two any guideway that's there.
-fn junction_at(edit web: Web, place: Vec2) -> Size {
-  crossed = web.link_near(place, reach)
-  at = crossed.map(it => web.links[it].arc.point(web.links[it].arc.nearest(place))) else place
-  if web.junction_near(at, shortest_guideway) is some(found) { return found }
+// Finds the junction at a site, or else builds one, cutting in two any guideway that's there.
+fn junction_at(edit web: Web, at: Vec2) -> Size {
+  if web.junction_near(at, hair) is some(found) { return found }
 
+  crossed = web.link_near(at, hair)
   junction = web.add_junction(at)
   if crossed is some(id) {
     link = copy web.links[id]

@@ -1,6 +1,6 @@
 import random
 import shading { direction, vec2 }
-import ./inspection { guideways_of, networks, unjoined_crossings }
+import ./inspection { guideways_of, networks, outline, unjoined_crossings }
 import ./layouts { Layout }
 import ./routes { Routes }
 import ./web { Link }
@@ -86,7 +86,7 @@ fn trip(web: Web, from: Vec2, to: Vec2) -> List<Link> {
 test "a line across Eddies joins the rings that it runs through" {
   eddies = Layout.eddies.build()
   var web = copy eddies
-  draw(edit web, [on_eddies(340, 280), on_eddies(1180, 280)])
+  expect draw(edit web, [on_eddies(340, 280), on_eddies(1180, 280)])
   expect unjoined_crossings(web) == []
 
   for crossing in [on_eddies(418, 289), on_eddies(994, 277)] {
@@ -94,20 +94,24 @@ test "a line across Eddies joins the rings that it runs through" {
     ends = additions(web, eddies).flat_map(it => [it.from, it.to]).map(it => web.junctions[it].at)
     expect ends.any(end => ring.distance_to(end) < 0.1 and (end - crossing).length() < 60)
   }
+
+  for inside in [on_eddies(560, 280), on_eddies(850, 280)] {
+    expect additions(web, eddies).any(it => it.arc.distance_to(inside) < 15)
+  }
 }
 
 test "a line across Eddies spans its large ring" {
   eddies = Layout.eddies.build()
   var web = copy eddies
-  draw(edit web, [on_eddies(340, 490), on_eddies(1180, 490)])
+  expect draw(edit web, [on_eddies(340, 490), on_eddies(1180, 490)])
   expect unjoined_crossings(web) == []
   expect additions(web, eddies).any(it => it.arc.distance_to(on_eddies(740, 490)) < 15)
 }
 
 test "a stroke that starts just short of a guideway joins it" {
   var web = Web()
-  draw(edit web, [on_blank(270, 610), on_blank(530, 250)])
-  draw(edit web, [on_blank(390, 360), on_blank(1010, 680)])
+  expect draw(edit web, [on_blank(270, 610), on_blank(530, 250)])
+  expect draw(edit web, [on_blank(390, 360), on_blank(1010, 680)])
   expect unjoined_crossings(web) == [] and networks(web).all(it => it == 0)
   expect not trip(web, on_blank(270, 610), on_blank(1010, 680)).is_empty()
 }
@@ -115,12 +119,89 @@ test "a stroke that starts just short of a guideway joins it" {
 test "a stroke that loops over itself joins itself, and pods turn there" {
   var web = Web()
   corners = [(350, 500), (1100, 500), (1100, 150), (700, 150), (700, 680)]
-  draw(edit web, corners.map(((x, y)) => on_blank(F32(x), F32(y))))
+  expect draw(edit web, corners.map(((x, y)) => on_blank(F32(x), F32(y))))
   expect unjoined_crossings(web) == []
 
   crossing = web.junction_near(on_blank(700, 500), 5) else panic("no junction")
   links = trip(web, on_blank(350, 500), on_blank(700, 680))
   expect links.any(link => link.to == crossing) and links.sum(link => link.cells) < 540
+}
+
+test "a plain crossroads is built whole, and drawing it again adds nothing" {
+  var web = Web()
+  across = [on_blank(520, 400), on_blank(760, 400)]
+  expect draw(edit web, across) and draw(edit web, [on_blank(660, 300), on_blank(660, 500)])
+  expect open_guideways(web) == 4 and arms_near(web, on_blank(660, 400), 1) == 4
+
+  before = copy web
+  expect draw(edit web, across) and web == before
+}
+
+// How many open guideways meet at the junction that's closest to a place.
+fn arms_near(web: Web, place: Vec2, within: F32) -> Int {
+  junction = web.junction_near(place, within) else return 0
+  web.junctions[junction].exits.count(link => web.links[link].is_open)
+}
+
+test "lines that cross at any angle are joined" {
+  var web = Web()
+  degrees = each(5, 8, 15, 30, 60, 90, 150, 172)
+  slant = direction(F32(degrees) / 57.3) * 300
+  expect draw(edit web, [vec2(-400, 0), vec2(600, 0)]) and draw(edit web, [slant * -1, slant])
+  expect unjoined_crossings(web) == [] and networks(web).all(it => it == 0)
+  expect arms_near(web, slant, 5) == 1 and arms_near(web, slant * -1, 5) == 1
+
+  // A shallower one passes close to the next station, and bends to that.
+  if 30 <= degrees <= 150 { expect arms_near(web, Vec2.zero(), 5) == 4 }
+}
+
+test "a stroke joins each of several guideways that run close together" {
+  var web = Web()
+  for end in [vec2(138, 0), vec2(96, 30), vec2(138, 60)] {
+    expect draw(edit web, [vec2(-end.x, end.y), end])
+  }
+
+  expect Set.of(networks(web)).size == 3
+  expect draw(edit web, [vec2(0, -200), vec2(0, 200)])
+  expect unjoined_crossings(web) == [] and networks(web).all(it => it == 0)
+}
+
+test "a short stub past a crossing is dropped, at either end of the stroke" {
+  var web = Web()
+  draw(edit web, [vec2(-120, 0), vec2(120, 0)])
+  (far, near) = (vec2(0, -200), vec2(0, F32(each(5, 30, 45))))
+  expect draw(edit web, each([far, near], [near, far]))
+  expect open_guideways(web) == 3 and arms_near(web, Vec2.zero(), 1) == 3
+}
+
+test "a piece that has no room to join a guideway is left out, and the rest is built" {
+  var web = Web()
+  draw(edit web, [vec2(-140, 0), vec2(140, 0)])
+  for x in -90..=90 by 60 { expect draw(edit web, [vec2(F32(x), 30), vec2(F32(x), 130)]) }
+
+  expect not draw(edit web, [vec2(0, -400), vec2(0, 300)])
+  expect unjoined_crossings(web) == []
+  expect [vec2(0, -300), vec2(0, 290)].all(place => web.link_near(place, 5) is not none)
+
+  // This one gets as far as a station beside the guideway, which isn't the same as joining it.
+  expect not draw(edit web, [vec2(-60, 300), vec2(-60, -10)])
+}
+
+test "a loop or a stroke that's too small is left out, but a tap is nothing" {
+  var web = Web()
+  expect draw(edit web, [vec2(0, 0), vec2(5, 0)]) and draw(edit web, [])
+  expect not draw(edit web, [vec2(0, 0), vec2(40, 0)])
+  expect not draw(edit web, List.filled_by(63, k => direction(F32(k) / 10) * 18))
+  expect web == Web()
+
+  expect not draw(edit web, [vec2(-200, 0), vec2(25, 0), vec2(25, -25), vec2(0, -25), vec2(0, 200)])
+  expect open_guideways(web) == 2 and arms_near(web, Vec2.zero(), 5) == 2
+}
+
+test "a stroke that doubles back is built out to its tip" {
+  var web = Web()
+  expect draw(edit web, [vec2(-400, 0), vec2(0, 0), vec2(F32(each(-150, -220, -300)), 30)])
+  expect web.junction_near(Vec2.zero(), 10) is not none and unjoined_crossings(web) == []
 }
 
 // Strokes are crowded into this many cells around the middle of the map, so that they often cross
@@ -166,4 +247,40 @@ test "whatever is drawn or erased, guideways cross only at junctions, and stay c
     now = networks(web)
     for junction, network in networks(before) { expect now[junction] == now[network] }
   }
+}
+
+test "junctions stay 50 cells apart, and a stroke and its guideways within 75" (seed: u32) {
+  set_time_limit(120s)
+  var web = Web(), rng = random.new(seed)
+  for _ in 0..10 {
+    (before, stroke) = (copy web, random_stroke(edit rng))
+    is_whole = draw(edit web, stroke)
+    line = trace_evenly(stroke)
+    for place in additions(web, before).flat_map(outline) {
+      expect line.any(it => (it - place).length() < 75)
+    }
+
+    is_tap = stroke.all(it => (it - stroke[0]).length() < 25)
+    if is_whole and not is_tap { expect line.all(it => web.link_near(it, 75) is not none) }
+  }
+
+  for id, junction in web.junctions {
+    expect web.is_served(id)
+    expect web.junctions[..id].all(it => (it.at - junction.at).length().round() >= 50)
+  }
+}
+
+test "a straight stroke on a ready-made web is nearly always built whole" {
+  set_time_limit(120s)
+  ready_made = each(Layout.all).build()
+  var rng = random.new(1), whole = 0
+  for _ in 0..100 {
+    var web = copy ready_made
+    start = random_place(edit rng)
+    end = start + direction(F32(rng.below(360))) * F32(100 + rng.below(600))
+    whole += Int(draw(edit web, [start, end]))
+    expect unjoined_crossings(web, ready_made.links.size) == []
+  }
+
+  expect whole >= 98
 }

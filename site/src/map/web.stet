@@ -3,7 +3,7 @@ import shading { Vec2 }
 import ./arc { Arc, angle_between }
 
 // Two guideways between the same junctions have to be this many cells apart at their middles.
-const least_gap: F32 = 30
+pub const least_gap: F32 = 30
 
 // Every junction is also a station. `exits` has the links that start there.
 pub data Junction { at: Vec2, exits: List<Size> = [] }
