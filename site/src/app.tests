@@ -216,6 +216,32 @@ test "pods come to a guideway that's drawn, and leave one that's erased" {
   expect bluest_near(tab, 520, curb) == ground and pods_out(tab) == 0
 }
 
+test "a stroke is joined where it crosses, and the page says when a piece is left out" {
+  set_time_limit(720s)
+  notice = "A piece of your line was left out, as there's no room for its junctions."
+  tab = open_world()
+  tab.type("Web", "Blank")
+  tab.click("Pause")
+  wait(2s)
+  across = [vec2(400, 200), vec2(640, 200)]
+  drag(tab, across)
+  draw_frame(tab)
+  deck = bluest_near(tab, 520, 200)
+
+  // The crossing is close to the stroke's start, and its station lights up the deck.
+  drag(tab, [vec2(520, 160), vec2(520, 300)])
+  drag(tab, across)
+  draw_frame(tab)
+  expect bluest_near(tab, 520, 200) > deck + 30 and not tab.is_visible(notice)
+
+  // This stroke's loop is too small to build.
+  ground = bluest_near(tab, 450, 350 + F64(guideways.half_width))
+  drag(tab, [vec2(400, 350), vec2(625, 350), vec2(625, 325), vec2(600, 325), vec2(600, 450)])
+  draw_frame(tab)
+  expect tab.is_visible(notice)
+  expect bluest_near(tab, 450, 350 + F64(guideways.half_width)) > ground + 20
+}
+
 fn ground_color(tab: BrowserTab, k: Int) -> TestColor {
   tab.color_at(css("canvas"), F64(20 + 40 * k), 30)
 }

@@ -102,7 +102,9 @@ fn Stage.carry_out(edit self, request: Request) {
     }
     :draw(_) if @world.is_full() =>
       toasts.show("This map is full. Choose another web to start again.")
-    :draw(stroke) => @world.draw(stroke)
+    :draw(stroke) => if not @world.draw(stroke) {
+      toasts.show("A piece of your line was left out, as there's no room for its junctions.")
+    }
     :erase(from, to, radius) => @world.erase([from, to], radius)
   }
 }

@@ -44,10 +44,12 @@ pub fn World.step(edit self) -> ignorable List<Size> {
 
 pub fn World.is_full(self) -> Bool { @web.links.size >= most_links }
 
-pub fn World.draw(edit self, stroke: [Vec2]) {
-  if @is_full() { return }
-  sketch.draw(edit @web, stroke)
+// Returns false if any of the stroke was left out.
+pub fn World.draw(edit self, stroke: [Vec2]) -> ignorable Bool {
+  if @is_full() { return false }
+  is_whole = sketch.draw(edit @web, stroke)
   @routes.notice_change(@web)
+  is_whole
 }
 
 pub fn World.erase(edit self, stroke: [Vec2], radius: F32) {
