@@ -104,7 +104,10 @@ pub fn Survey.find_way(self, start: Vec2) -> Way? {
     }
 
     // One step is usually enough, so the stones aren't looked for until it isn't.
-    if way.sites.size == 1 { unvisited = @stepping_stones().filter(it => distance(it, start) >= hair) }
+    if way.sites.size == 1 {
+      unvisited = @stepping_stones().filter(it => distance(it, start) >= hair)
+    }
+
     for site in unvisited.take() {
       if @extend(way, site) is some(further) { ways.push(further) } else { unvisited.push(site) }
     }
