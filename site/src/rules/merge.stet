@@ -36,6 +36,7 @@ pub fn Merge.form_train(edit self, patience: Size, most_pods: Int) -> Train {
   var train = Train.of(@parties.remove(0), patience), next = 0
   while next < @parties.size {
     if train.riders.size + @parties[next].pods.size > most_pods { break }
+    if train.leaves_before(@parties[next].due) { break }
     if train.couple(@parties[next]) { @parties.remove(next) } else { next += 1 }
   }
 

@@ -93,6 +93,11 @@ pub fn Train.couple(edit self, party: Party) -> Bool {
   true
 }
 
+// Whether some pod can't wait for a party that's due this late, even if it all sits at the back.
+pub fn Train.leaves_before(self, due: Tick) -> Bool {
+  @riders.any(rider => due - @riders.size - rider.pod.due > rider.pod.allowance(@patience))
+}
+
 fn earliest_departure(riders: [Rider]) -> Tick {
   claim every seat, rider in riders { rider.pod.due <= result + seat }
   claim any seat, rider in riders { rider.pod.due == result + seat }
