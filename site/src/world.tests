@@ -1,6 +1,8 @@
-import shading { vec2 }
+import random
+import shading { direction, vec2 }
 import ./map/layouts { Layout }
 import ./map/samples { merge_and_fork }
+import ./outings { Outings }
 import ./rules/leg { Leg }
 import ./rules/traffic { fleet_size }
 
@@ -121,4 +123,57 @@ test "a festival draws more than its share of trips, until it's ended" {
 
   world.toggle_festival(vec2(300, 0))
   expect world.demand.festival is none
+}
+
+fn run_for(edit world: World, edit outings: Outings, ticks: Int) {
+  for _ in 0..ticks {
+    for id in world.step() {
+      outings.note_ride(world.fleet.rides[id] else panic("no ride"))
+    }
+  }
+}
+
+// Lets every pod arrive, and then expects many trains, none of them out of order.
+fn expect_order(edit world: World, edit outings: Outings) {
+  world.erase([Vec2.zero()], 10_000)
+  outings.note_change(world.traffic.now)
+  run_for(edit world, edit outings, 300)
+  while world.fleet.totals.pods > 0 { run_for(edit world, edit outings, 100) }
+  (trains, wrong) = outings.judge(world)
+  expect trains > 100 and wrong == 0
+}
+
+test "pods for different exits of a big hub aren't mixed together" {
+  spokes = each(8, 10, 16)
+  var world = World(Layout.blank.build(), 4 * ticks_per_second), outings = Outings()
+  for k in 0..spokes {
+    world.draw([Vec2.zero(), direction(6.2832 * F32(k) / F32(spokes)) * 400])
+  }
+
+  expect world.web.junctions[0].exits.size == spokes
+  run_for(edit world, edit outings, 2000)
+  expect_order(edit world, edit outings)
+}
+
+test "pods that leave a long line many stations from now are in order too" {
+  var world = World(Layout.blank.build(), 30 * ticks_per_second), outings = Outings()
+  world.draw([vec2(-2100, 0), vec2(2100, 0)])
+  expect world.web.junctions.size > 15
+  run_for(edit world, edit outings, 5000)
+  expect_order(edit world, edit outings)
+}
+
+test "trains are in order on a web that's drawn on and erased under them" {
+  var world = World(Layout.blank.build(), 4 * ticks_per_second)
+  var outings = Outings()
+  var rng = random.new(each(1, 2, 3))
+  for _ in 0..20 {
+    ends = List.filled_by(3, _ => vec2(F32(rng.below(700)), F32(rng.below(700))))
+    world.draw(ends[..2])
+    world.erase(ends[2..], 30)
+    outings.note_change(world.traffic.now)
+    run_for(edit world, edit outings, 200)
+  }
+
+  expect_order(edit world, edit outings)
 }

@@ -6,24 +6,19 @@ import ./web { Web, opposite }
 const turn_cost: F32 = 40
 const closed_cost = 100_000
 
-// An exit order has a digit for each of the next nine junctions. It's 0 for the straightest way on,
-// more for each sharper turn, and highest for getting off. So sorting a train by it leaves the pods
-// that turn off first at the back, and those that share a route side by side.
-const digit_count = 8
-const first_digit = 16_777_216
-const gets_off = digit_count - 1
-
-// A turn onto a link from the link `from`. `rank` is how many ways on from there are straighter.
-data Turn { from: Size, cost: Int, rank: Int }
+// A turn onto a link from the link `from`.
+data Turn { from: Size, cost: Int }
 
 // The ways to one junction. Each list has an item for each link, and `links_left` is 0 if there's
 // no way from that link.
-data Signposts { next: List<u32>, exit_order: List<u32>, links_left: List<u32> }
+data Signposts { next: List<u32>, links_left: List<u32> }
 
-// `turns` has the turns onto each link. `stale` has the junctions whose signposts are older than
-// the web. Those still lead there, since no link is ever removed.
+// `turns` has the turns onto each link, and `forks` the ways on from it, straightest first. `stale`
+// has the junctions whose signposts are older than the web. Those still lead there, since no link
+// is ever removed.
 pub type Routes {
   turns: List<List<Turn>> = [],
+  forks: List<List<Size>> = [],
   signposts: List<Signposts> = [],
   stale: List<Size> = [],
 }
@@ -37,6 +32,10 @@ pub fn Routes.of(web: Web) -> Routes {
 
 pub fn Routes.notice_change(edit self, web: Web) {
   @turns = list_turns(web)
+  @forks = List.filled_by(web.links.size, link => {
+    web.junctions[web.links[link].to].exits.sorted_by(exit => web.turn_angle(link, exit))
+  })
+
   @signposts.grow_to(web.junctions.size, Signposts.blank(0))
 
   // Those that were already stale go first, or a long run of changes would never get to them.
@@ -52,19 +51,30 @@ pub fn Routes.refresh(edit self, web: Web, junction_count: Size) {
   }
 }
 
+// How many links there are to go, counting this one. It's 0 if there's no way from it.
+pub fn Routes.links_left(self, link: Size, destination: Size) -> Size {
+  @signposts.get(destination)?.links_left.get(link) else 0
+}
+
+// The link that a pod takes after this one, or none if it gets off.
+pub fn Routes.exit(self, link: Size, destination: Size) -> Size? {
+  if @links_left(link, destination) <= 1 { return none }
+  Size(@signposts[destination].next[link])
+}
+
+// How many ways on from a link are straighter than this one.
+pub fn Routes.turn_rank(self, link: Size, exit: Size) -> Int { @forks.get(link)?.find(exit) else 0 }
+
 // The course of a pod that takes this link next, or none if it can't get there that way.
 pub fn Routes.course_along(self, link: Size, destination: Size) -> Course? {
-  signposts = @signposts[destination]
-  links_left = try signposts.links_left.get(link)
+  links_left = @links_left(link, destination)
   if links_left == 0 { return none }
-  Course { link, exit_order: signposts.exit_order[link], links_left }
+  Course { link, links_left }
 }
 
 // The course from the far end of this link, or none if the trip ends there.
 pub fn Routes.course_after(self, link: Size, destination: Size) -> Course? {
-  signposts = @signposts[destination]
-  if signposts.links_left[link] <= 1 { return none }
-  @course_along(signposts.next[link], destination)
+  @course_along(try @exit(link, destination), destination)
 }
 
 // All of the links from this one to the destination. It's empty if there's no way.
@@ -81,10 +91,9 @@ pub fn Routes.path(self, link: Size, destination: Size) -> List<Size> {
 fn list_turns(web: Web) -> List<List<Turn>> {
   var turns = List.filled(web.links.size, List<Turn>())
   for from, link in web.links {
-    exits = web.junctions[link.to].exits.sorted_by(exit => web.turn_angle(from, exit))
-    for rank, exit in exits {
+    for exit in web.junctions[link.to].exits {
       cost = (web.turn_angle(from, exit).powi(2) * turn_cost).to_int_clamped(0, closed_cost)
-      turns[exit].push(Turn { from, cost, rank: min(rank, gets_off - 1) })
+      turns[exit].push(Turn { from, cost })
     }
   }
 
@@ -101,7 +110,7 @@ fn search(web: Web, turns: [List<Turn>], destination: Size) -> Signposts {
   var found = Signposts.blank(web.links.size)
   var costs = List.filled(web.links.size, closed_cost * closed_cost), leads = Heap<Lead>()
   for link in web.junctions[destination].exits.map(opposite) {
-    (costs[link], found.links_left[link], found.exit_order[link]) = (0, 1, gets_off * first_digit)
+    (costs[link], found.links_left[link]) = (0, 1)
     leads.push(Lead { link, cost: 0 }, is_cheaper)
   }
 
@@ -121,15 +130,10 @@ fn search(web: Web, turns: [List<Turn>], destination: Size) -> Signposts {
 }
 
 fn Signposts.blank(link_count: Size) -> Signposts {
-  Signposts {
-    next: List.filled(link_count, 0),
-    exit_order: List.filled(link_count, 0),
-    links_left: List.filled(link_count, 0),
-  }
+  Signposts { next: List.filled(link_count, 0), links_left: List.filled(link_count, 0) }
 }
 
 fn Signposts.point(edit self, turn: Turn, onto: Size) {
   @next[turn.from] = u32(onto)
-  @exit_order[turn.from] = u32(turn.rank * first_digit) + @exit_order[onto] / digit_count
   @links_left[turn.from] = @links_left[onto] + 1
 }

@@ -8,13 +8,6 @@ test "a route follows the links to its destination" {
   expect routes.course_along(0, 5)?.links_left == 3
 }
 
-test "going straight on sorts before turning off, and that before getting off" {
-  routes = Routes.of(merge_and_fork())
-  destinations: List<Size> = [2, 3, 4, 5]
-  order = destinations.sorted_by(to => routes.course_along(0, to)?.exit_order else panic("no way"))
-  expect order == [4, 5, 3, 2]
-}
-
 test "there's no route between two islands" {
   web = sample_web([vec2(0, 0), vec2(90, 0), vec2(0, 90), vec2(90, 90)], [(0, 1), (2, 3)])
   expect Routes.of(web).path(0, 3).is_empty()

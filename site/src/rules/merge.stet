@@ -1,5 +1,6 @@
 // Who waits for whom at the start of a link. A merge knows which parties are on their way, so a pod
 // never lingers in the mere hope of company.
+import ../map/routes { Routes }
 import ./party { Party }
 import ./pod { Tick, Ticket, tally }
 import ./train { Train }
@@ -27,7 +28,7 @@ pub fn Merge.announce(edit self, take party: Party) {
 pub fn Merge.is_due(self, now: Tick) -> Bool { @parties.size > 0 and @parties[0].due <= now }
 
 // Makes a train of the first party, and adds each later one that all can wait for, until it's full.
-pub fn Merge.form_train(edit self, patience: Size, most_pods: Int) -> Train {
+pub fn Merge.form_train(edit self, routes: Routes, patience: Size, most_pods: Int) -> Train {
   claim result.patience == patience
   claim every ticket: Ticket {
     @tally(ticket) + tally(result.pods(), ticket) == (old self).tally(ticket)
@@ -37,7 +38,7 @@ pub fn Merge.form_train(edit self, patience: Size, most_pods: Int) -> Train {
   while next < @parties.size {
     if train.riders.size + @parties[next].pods.size > most_pods { break }
     if train.leaves_before(@parties[next].due) { break }
-    if train.couple(@parties[next]) { @parties.remove(next) } else { next += 1 }
+    if train.couple(@parties[next], routes) { @parties.remove(next) } else { next += 1 }
   }
 
   train

@@ -1,5 +1,5 @@
 import ./pod { Pod }
-import ./samples { sample_party }
+import ./samples { line_routes, sample_party }
 
 type ExitOrder = Int where 0 <= it < 4
 type Ticks = Size where it < 16
@@ -29,12 +29,12 @@ test "each party joins if there's a time to leave that suits everyone, until the
   parties.sort_by(party => party.due)
   var seated = copy parties[0].pods
   for party in parties[1..] {
-    wanted = (seated + party.pods).sorted_by(pod => pod.course.exit_order)
+    wanted = (seated + party.pods).sorted_by(pod => -pod.destination)
     if wanted.size > most_pods { break }
     if first_fair_departure(wanted, patience) is not none { seated = wanted }
   }
 
-  train = merge.form_train(patience, most_pods)
+  train = merge.form_train(line_routes(), patience, most_pods)
   expect train.riders.map(rider => rider.pod) == seated
   expect train.departs == first_fair_departure(seated, patience)
 }

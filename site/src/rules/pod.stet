@@ -4,8 +4,8 @@
 pub type Tick = Int
 
 // What lies ahead of a pod. `link` is the next one that it takes, and `links_left` counts that one
-// too. A pod with a higher `exit_order` turns off sooner.
-pub data Course { link: Size, exit_order: Int, links_left: Size }
+// too.
+pub data Course { link: Size, links_left: Size }
 
 // `due` is when the pod gets to the start of its next link, and `waited` is how long it has stood
 // still on this trip. `patience` is where the dial was when it last agreed to wait. No method

@@ -1,4 +1,4 @@
-fn pod_with(links_left: Size) -> Pod { Pod(1, 7, Course { link: 0, exit_order: 0, links_left }, 0) }
+fn pod_with(links_left: Size) -> Pod { Pod(1, 7, Course { link: 0, links_left }, 0) }
 
 test "a pod spreads its patience over the merges ahead" {
   expect pod_with(10).allowance(100) == 20

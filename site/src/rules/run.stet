@@ -20,10 +20,6 @@ pub type Run {
   claim every seat, leg in @legs {
     leg.lane == @legs[0].lane and leg.pod.due + leg.wait == @legs[0].pod.due + @legs[0].wait + seat
   }
-  // Pods that have just coupled are in the order that they'll leave, with the first at the back.
-  claim not @is_new or every seat in 1..@legs.size {
-    @legs[seat - 1].pod.course.exit_order <= @legs[seat].pod.course.exit_order
-  }
 
 pub fn Run.new(train: Train, edit track: Track) -> Run {
   claim result.pods() == train.pods()

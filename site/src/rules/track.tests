@@ -1,4 +1,4 @@
-import ./samples { sample_party }
+import ./samples { line_routes, sample_party }
 
 fn lanes_of(legs: [Leg]) -> List<(Int, Int)> {
   legs.map(leg => (Int(leg.entry_lane), Int(leg.lane)))
@@ -18,8 +18,8 @@ test "trains share a lane unless they'd be too close" {
 
 test "pods roll up beside a forming train, and each slides into its own berth" {
   var train = Train.of(sample_party(0, 100, [1, 3]), 60)
-  expect train.couple(sample_party(10, 101, [2, 4]))
-  expect train.couple(sample_party(20, 130, [0]))
+  expect train.couple(sample_party(10, 101, [2, 4]), line_routes())
+  expect train.couple(sample_party(20, 130, [0]), line_routes())
 
   var track = Track()
   legs = track.carry(train)

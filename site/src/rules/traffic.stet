@@ -106,7 +106,8 @@ pub fn Traffic.step(edit self, web: Web, routes: Routes, patience: Size) -> List
       length = web.links[link].cells
 
       // A standing train has to be clear of the junctions at both ends.
-      train = @merges[link].form_train(patience, min(length - 2 * last_berth, longest_train))
+      train =
+        @merges[link].form_train(routes, patience, min(length - 2 * last_berth, longest_train))
       run = Run(train, edit @tracks[train.link])
       send_on(edit @merges, edit @depot, run.finish(length), routes)
       runs.push(run)

@@ -1,4 +1,6 @@
 // Coupling: how parties that meet at a merge become one train.
+import ../map/routes { Routes }
+import ./order { rides_ahead }
 import ./party { Party }
 import ./pod { Pod, Tick }
 
@@ -22,14 +24,6 @@ pub type Train {
   }
   // One pod doesn't wait at all. It's the partner that the others are waiting for.
   claim any seat, rider in @riders { rider.pod.due == @departs + seat }
-  // Once parties have joined, the pods that turn off soonest are at the back.
-  claim @party_count == 1 or is_in_exit_order(@riders)
-
-pub spec fn is_in_exit_order(riders: [Rider]) -> Bool {
-  every seat in 1..riders.size {
-    riders[seat - 1].pod.course.exit_order <= riders[seat].pod.course.exit_order
-  }
-}
 
 // A party by itself goes straight through.
 pub fn Train.of(party: Party, patience: Size) -> Train {
@@ -75,14 +69,14 @@ pub fn Train.seats_by_party(self) -> List<Int> {
 }
 
 // Slots a party's pods in among the train's, unless that would keep anyone waiting too long.
-pub fn Train.couple(edit self, party: Party) -> Bool {
+pub fn Train.couple(edit self, party: Party, routes: Routes) -> Bool {
   claim if result { is_permutation(@pods(), (old self).pods() + party.pods) }
-  claim if result { is_in_exit_order(@riders) } else { identical(self, old self) }
+  claim result or identical(self, old self)
   claim @link == old @link and @patience == old @patience
 
   if party.link != @link { return false }
   var riders = @riders + party.pods.map(pod => Rider { pod, party: @party_count })
-  riders.sort_by(rider => rider.pod.course.exit_order)
+  riders.sort_with((a, b) => rides_ahead(routes, @link, a.pod.destination, b.pod.destination))
   departs = earliest_departure(riders)
   for seat, rider in riders {
     if departs + seat - rider.pod.due > rider.pod.allowance(@patience) { return false }

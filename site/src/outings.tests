@@ -1,0 +1,86 @@
+// Notes where pods really go, and judges each train's order by that, without asking the routes.
+import ./fleet { Ride }
+import ./map/web { Web }
+import ./rules/pod { Tick }
+import ./world { World }
+
+// The links that a pod has taken on one trip, each with the tick at which it came to it.
+type Outing = List<(Size, Tick)>
+
+// A pod's place in a new train. The train's link is the one at `stage` in the pod's outing.
+data Seat { number: Size, outing: Size, stage: Size }
+
+// A train is known by its link, its lane and when it departs. `changes` has the ticks at which the
+// web changed.
+pub type Outings {
+  all: List<Outing> = [],
+  latest: Map<Size, Size> = Map(),
+  trains: Map<(Size, Size, Tick), List<Seat>> = Map(),
+  changes: List<Tick> = [],
+}
+
+pub fn Outings.new() -> Outings { Outings {} }
+
+pub fn Outings.note_change(edit self, now: Tick) { @changes.push(now) }
+
+pub fn Outings.note_ride(edit self, ride: Ride) {
+  (leg, pod) = (ride.leg, ride.leg.pod)
+  if ride.before is none {
+    @latest[pod.id] = @all.size
+    @all.push([])
+  }
+
+  outing = @latest[pod.id]
+  if ride.is_new_train {
+    train = (pod.course.link, leg.lane, pod.due + leg.wait - ride.seat)
+    @trains.get_or_insert(train, [])
+      .push(Seat { number: ride.seat, outing, stage: @all[outing].size })
+  }
+
+  @all[outing].push((pod.course.link, pod.due))
+}
+
+// How many trains have coupled, and how many of them weren't in the order that their pods left in.
+// Every pod has to have arrived.
+pub fn Outings.judge(self, world: World) -> (Int, Int) {
+  wrong = @trains.count((train, seats) => {
+    // After a change, new routes are found for at least one junction in each tick. And a train is
+    // made up when its first pod comes to the link.
+    formed = seats.map(seat => @all[seat.outing][seat.stage].1).min() else panic("an empty train")
+    rerouted = @changes.first_where(tick => tick + world.web.junctions.size >= formed)
+    not @peels(seats.sorted_by(seat => seat.number), train.0, 1, rerouted, world.web)
+  })
+
+  (@trains.size, wrong)
+}
+
+// Whether these pods, which all take `link`, part in order at its end and at each junction after.
+// That's judged at a train's first junction whatever happens, and then until the routes change.
+fn Outings.peels(self, seats: [Seat], link: Size, depth: Size, rerouted: Tick?, web: Web) -> Bool {
+  if seats.size == 1 { return true }
+  if depth > 1 and rerouted is some(tick) {
+    if seats.any(seat => @all[seat.outing][seat.stage + depth - 1].1 >= tick) { return true }
+  }
+
+  exits = seats.map(seat => @all[seat.outing].get(seat.stage + depth)?.0)
+  var start = 0
+  for end in 1..=exits.size {
+    if end < exits.size and exits[end] == exits[start] { continue }
+    if exits[end..].has(exits[start]) { return false }
+    if end < exits.size and sharpness(web, link, exits[end]) < sharpness(web, link, exits[start]) {
+      return false
+    }
+
+    if exits[start] is some(exit)
+        and not @peels(seats[start..end], exit, depth + 1, rerouted, web) {
+      return false
+    }
+
+    start = end
+  }
+
+  true
+}
+
+// Getting off counts as sharper than any turn.
+fn sharpness(web: Web, link: Size, exit: Size?) -> F32 { web.turn_angle(link, exit else return 4) }
