@@ -7,11 +7,14 @@ const turn_cost: F32 = 40
 const closed_cost = 100_000
 
 // A turn onto a link from the link `from`.
-data Turn { from: Size, cost: Int }
+data Turn { from: Size, cost: Size }
 
 // The ways to one junction. Each list has an item for each link, and `links_left` is 0 if there's
 // no way from that link.
-data Signposts { next: List<u32>, links_left: List<u32> }
+type Signposts { next: List<u32>, links_left: List<u32> }
+  claim @next.size == @links_left.size
+  // Each link on a way brings a pod one closer to its end, so no way goes round in a circle.
+  claim every link, left in @links_left { left <= 1 or @links_left.get(@next[link]) == left - 1 }
 
 // `turns` has the turns onto each link, and `forks` the ways on from it, straightest first. `stale`
 // has the junctions whose signposts are older than the web. Those still lead there, since no link
@@ -36,7 +39,7 @@ pub fn Routes.notice_change(edit self, web: Web) {
     web.junctions[web.links[link].to].exits.sorted_by(exit => web.turn_angle(link, exit))
   })
 
-  @signposts.grow_to(web.junctions.size, Signposts.blank(0))
+  @signposts.grow_to(web.junctions.size, Signposts { next: [], links_left: [] })
 
   // Those that were already stale go first, or a long run of changes would never get to them.
   others = List<Size>.filled_by(web.junctions.size, k => k).filter(k => not @stale.has(k))
@@ -58,6 +61,11 @@ pub fn Routes.links_left(self, link: Size, destination: Size) -> Size {
 
 // The link that a pod takes after this one, or none if it gets off.
 pub fn Routes.exit(self, link: Size, destination: Size) -> Size? {
+  claim (result is none) == (@links_left(link, destination) <= 1)
+  claim if result is some(next) {
+    @links_left(next, destination) == @links_left(link, destination) - 1
+  }
+
   if @links_left(link, destination) <= 1 { return none }
   Size(@signposts[destination].next[link])
 }
@@ -107,33 +115,52 @@ fn is_cheaper(a: Lead, b: Lead) -> Bool { a.cost < b.cost }
 
 // This is Dijkstra's search, run backward from the destination.
 fn search(web: Web, turns: [List<Turn>], destination: Size) -> Signposts {
-  var found = Signposts.blank(web.links.size)
+  var next = List<u32>.filled(web.links.size, 0), links_left = List<u32>.filled(web.links.size, 0)
   var costs = List.filled(web.links.size, closed_cost * closed_cost), leads = Heap<Lead>()
   for link in web.junctions[destination].exits.map(opposite) {
-    (costs[link], found.links_left[link]) = (0, 1)
+    invariant is_frontier(leads, links_left, costs, 0)
+    invariant every left in links_left { left <= 1 }
+
+    (costs[link], links_left[link]) = (0, 1)
     leads.push(Lead { link, cost: 0 }, is_cheaper)
   }
 
+  // A way only leads onto a link whose cost has been reached, which no later lead can better.
+  spec var reached = 0
   while leads.pop(is_cheaper) is some(lead) {
+    invariant is_frontier(leads, links_left, costs, reached)
+      and counts_down(next, links_left, costs, reached)
+
+    spec reached = lead.cost
     if lead.cost > costs[lead.link] { continue }
     link = web.links[lead.link]
     for turn in turns[lead.link] {
+      invariant is_frontier(leads, links_left, costs, reached)
+        and counts_down(next, links_left, costs, reached)
+      invariant costs[lead.link] <= reached and links_left[lead.link] > 0
+
       cost = lead.cost + turn.cost + (if link.is_open { link.cells } else { closed_cost })
       if cost >= costs[turn.from] { continue }
       costs[turn.from] = cost
-      found.point(turn, lead.link)
+      next[turn.from] = u32(lead.link)
+      links_left[turn.from] = links_left[lead.link] + 1
       leads.push(Lead { link: turn.from, cost }, is_cheaper)
     }
   }
 
-  found
+  Signposts { next, links_left }
 }
 
-fn Signposts.blank(link_count: Size) -> Signposts {
-  Signposts { next: List.filled(link_count, 0), links_left: List.filled(link_count, 0) }
+spec fn is_frontier(leads: Heap<Lead>, links_left: [u32], costs: [Int], reached: Int) -> Bool {
+  is_heap(leads.items(), is_cheaper) and every lead in leads.items() {
+    lead.link < min(links_left.size, costs.size)
+      and links_left[lead.link] > 0
+      and lead.cost >= max(reached, costs[lead.link])
+  }
 }
 
-fn Signposts.point(edit self, turn: Turn, onto: Size) {
-  @next[turn.from] = u32(onto)
-  @links_left[turn.from] = @links_left[onto] + 1
+spec fn counts_down(next: [u32], links_left: [u32], costs: [Int], reached: Int) -> Bool {
+  next.size == links_left.size == costs.size and every link, left in links_left {
+    left <= 1 or (links_left.get(next[link]) == left - 1 and costs[next[link]] <= reached)
+  }
 }

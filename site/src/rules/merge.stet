@@ -1,6 +1,7 @@
 // Who waits for whom at the start of a link. A merge knows which parties are on their way, so a pod
 // never lingers in the mere hope of company.
 import ../map/routes { Routes }
+import ./order { is_in_leaving_order }
 import ./party { Party }
 import ./pod { Tick, Ticket, tally }
 import ./train { Train }
@@ -30,6 +31,7 @@ pub fn Merge.is_due(self, now: Tick) -> Bool { @parties.size > 0 and @parties[0]
 // Makes a train of the first party, and adds each later one that all can wait for, until it's full.
 pub fn Merge.form_train(edit self, routes: Routes, patience: Size, most_pods: Int) -> Train {
   claim result.patience == patience
+  claim result.party_count <= 1 or is_in_leaving_order(routes, result.link, result.pods())
   claim every ticket: Ticket {
     @tally(ticket) + tally(result.pods(), ticket) == (old self).tally(ticket)
   }

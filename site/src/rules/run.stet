@@ -20,10 +20,13 @@ pub type Run {
   claim every seat, leg in @legs {
     leg.lane == @legs[0].lane and leg.pod.due + leg.wait == @legs[0].pod.due + @legs[0].wait + seat
   }
+  // A run on which anyone waits counts as new, so whatever holds of new trains holds of it.
+  claim @is_new or every leg in @legs { leg.wait == 0 }
 
 pub fn Run.new(train: Train, edit track: Track) -> Run {
   claim result.pods() == train.pods()
   claim result.link == train.link and result.patience == train.patience
+  claim result.is_new == (train.party_count > 1)
   claim track.history == old track.history + result.legs
 
   Run {

@@ -3,6 +3,7 @@ import ../map/routes { Routes }
 import ../map/web { Web }
 import ./leg { Leg }
 import ./merge { Merge }
+import ./order { is_in_leaving_order }
 import ./party { Party, split }
 import ./pod { Course, Pod, Tick, Ticket, tally }
 import ./run { Run }
@@ -94,6 +95,10 @@ spec fn legs_on(link: Size, runs: [Run]) -> [Leg] {
 pub fn Traffic.step(edit self, web: Web, routes: Routes, patience: Size) -> List<Run> {
   claim @destinations == old @destinations
   claim every run in result { run.patience == patience }
+  claim every run in result {
+    not run.is_new or is_in_leaving_order(routes, run.link, run.pods())
+  }
+
   claim every link: Size {
     @history(link) == (old self).history(link) + legs_on(link, result)
   }

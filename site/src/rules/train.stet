@@ -1,6 +1,6 @@
 // Coupling: how parties that meet at a merge become one train.
 import ../map/routes { Routes }
-import ./order { rides_ahead }
+import ./order { belongs_ahead, has_a_place, is_in_leaving_order, is_one_sided, rides_ahead }
 import ./party { Party }
 import ./pod { Pod, Tick }
 
@@ -24,6 +24,9 @@ pub type Train {
   }
   // One pod doesn't wait at all. It's the partner that the others are waiting for.
   claim any seat, rider in @riders { rider.pod.due == @departs + seat }
+  // Nobody waits unless parties have joined.
+  claim @party_count >= 1
+  claim @party_count > 1 or every seat, rider in @riders { rider.pod.due == @departs + seat }
 
 // A party by itself goes straight through.
 pub fn Train.of(party: Party, patience: Size) -> Train {
@@ -71,12 +74,12 @@ pub fn Train.seats_by_party(self) -> List<Int> {
 // Slots a party's pods in among the train's, unless that would keep anyone waiting too long.
 pub fn Train.couple(edit self, party: Party, routes: Routes) -> Bool {
   claim if result { is_permutation(@pods(), (old self).pods() + party.pods) }
-  claim result or identical(self, old self)
+  claim if result { is_in_leaving_order(routes, @link, @pods()) } else { identical(self, old self) }
   claim @link == old @link and @patience == old @patience
 
   if party.link != @link { return false }
   var riders = @riders + party.pods.map(pod => Rider { pod, party: @party_count })
-  riders.sort_with((a, b) => rides_ahead(routes, @link, a.pod.destination, b.pod.destination))
+  seat_in_order(edit riders, routes, @link)
   departs = earliest_departure(riders)
   for seat, rider in riders {
     if departs + seat - rider.pod.due > rider.pod.allowance(@patience) { return false }
@@ -90,6 +93,25 @@ pub fn Train.couple(edit self, party: Party, routes: Routes) -> Bool {
 // Whether some pod can't wait for a party that's due this late, even if it all sits at the back.
 pub fn Train.leaves_before(self, due: Tick) -> Bool {
   @riders.any(rider => due - @riders.size - rider.pod.due > rider.pod.allowance(@patience))
+}
+
+fn seat_in_order(edit riders: List<Rider>, routes: Routes, link: Size) {
+  claim is_permutation(riders.map(rider => rider.pod), (old riders).map(rider => rider.pod))
+  claim is_in_leaving_order(routes, link, riders.map(rider => rider.pod))
+
+  prove every front in riders {
+    every third in riders {
+      every back in riders {
+        not belongs_ahead(routes, link, front.pod.destination, back.pod.destination)
+          or belongs_ahead(routes, link, front.pod.destination, third.pod.destination)
+          or belongs_ahead(routes, link, third.pod.destination, back.pod.destination)
+      }
+    }
+  } by {
+    has_a_place(routes, link, front.pod.destination, third.pod.destination, back.pod.destination)
+  }
+
+  riders.sort_with((a, b) => rides_ahead(routes, link, a.pod.destination, b.pod.destination))
 }
 
 fn earliest_departure(riders: [Rider]) -> Tick {
