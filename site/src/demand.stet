@@ -28,6 +28,8 @@ pub type Demand { rng: random.Rng, loads: List<Load> = [], pub festival: Size? =
 pub fn Demand.new(seed: Int) -> Demand { Demand { rng: random.new(seed) } }
 
 pub fn Demand.release_pods(edit self, edit traffic: Traffic, web: Web, routes: Routes) {
+  claim traffic.now == old traffic.now
+
   @loads.grow_to(web.links.size, Load { opened: traffic.now })
   for _ in 0..(web.links.size + @rng.below(links_per_request)) / links_per_request {
     if not traffic.can_release(traffic.now + notice_ticks) { return }
@@ -50,7 +52,8 @@ fn Demand.choose_destination(edit self, web: Web) -> Size {
 
 // A new link takes trips at short notice, so that pods appear on it as soon as it's drawn.
 fn Demand.start_time(self, link: Size, now: Tick) -> Tick {
-  now + min(1 + (now - @loads[link].opened) / 2, notice_ticks)
+  age: Size = now - @loads[link].opened
+  now + min(1 + age / 2, notice_ticks)
 }
 
 fn first_course(web: Web, routes: Routes, origin: Size, destination: Size) -> Course? {

@@ -1,6 +1,5 @@
 // What each pod is doing now. The traffic settles a run before all of its pods have got to the
 // link, so this holds each pod's part in it until its time comes.
-import ./map/web { Web }
 import ./rules/leg { Leg }
 import ./rules/pod { Tick }
 import ./rules/run { Run }
@@ -43,13 +42,13 @@ pub type Fleet {
 
 pub fn Fleet.new() -> Fleet { Fleet {} }
 
-pub fn Ride.is_last(self) -> Bool { @leg.pod.course.links_left == 1 }
+pub fn Ride.is_last(self) -> Bool { @leg.is_last() }
 
-pub fn Fleet.schedule(edit self, run: Run, web: Web) {
-  @clear_from.grow_to(web.links.size, 0)
+pub fn Fleet.schedule(edit self, run: Run) {
+  @clear_from.grow_to(run.link + 1, 0)
   for seat, leg in run.legs {
     ride = Ride { leg, seat, train_size: run.legs.size, is_new_train: run.is_new }
-    arrival = leg.pod.due + leg.wait + web.links[run.link].cells + turn_cells
+    arrival = leg.pod.due + leg.wait + leg.length + turn_cells
     @clear_from[run.link] = max(@clear_from[run.link], arrival)
     if ride.is_last() {
       @calendar.get_or_insert(arrival, Changes {}).ending.push(leg.pod.id)

@@ -1,4 +1,3 @@
-import ./map/samples { merge_and_fork }
 import ./rules/samples as rule_samples { line_routes, sample_party }
 import ./rules/track { Track }
 import ./rules/train { Train }
@@ -6,7 +5,7 @@ import ./rules/train { Train }
 test "each pod is counted from when it comes to its link until it has arrived" {
   var train = Train.of(sample_party(0, 10, [1, 2, 3]), 60), track = Track(), fleet = Fleet()
   expect train.couple(sample_party(3, 33, [4]), line_routes())
-  fleet.schedule(Run(train, edit track), merge_and_fork())
+  fleet.schedule(Run(train, edit track, 100))
 
   for now in 0..33 { _ = fleet.advance(now) }
   expect fleet.totals.pods == 3

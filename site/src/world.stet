@@ -38,7 +38,7 @@ pub fn World.new(take web: Web, patience: Size) -> World {
 pub fn World.step(edit self) -> ignorable List<Size> {
   @routes.refresh(@web, 1 + rerouting_budget / max(@web.links.size, 1))
   @demand.release_pods(edit @traffic, @web, @routes)
-  for run in @traffic.step(@web, @routes, @patience) { @fleet.schedule(run, @web) }
+  for run in @traffic.step(@web, @routes, @patience) { @fleet.schedule(run) }
   @fleet.advance(@traffic.now)
 }
 

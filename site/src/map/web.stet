@@ -8,7 +8,7 @@ pub const least_gap: F32 = 30
 // Every junction is also a station. `exits` has the links that start there.
 pub data Junction { at: Vec2, exits: List<Size> = [] }
 
-pub data Link { from: Size, to: Size, arc: Arc, cells: Size, is_open: Bool = true }
+pub data Link { from: Size, to: Size, arc: Arc, cells: Size, is_open: Bool = true } where cells > 0
 
 // An erased guideway is closed and not removed, so a pod that has no other way can still use it.
 pub type Web { pub readonly junctions: List<Junction> = [], pub readonly links: List<Link> = [] }

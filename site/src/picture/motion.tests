@@ -7,7 +7,7 @@ import ../fleet { turn_cells }
 // the origin.
 fn on_trunk() -> Motion {
   pod = Pod(0, 4, Course { link: 4, links_left: 2 }, 100)
-  leg = Leg { pod, entry_lane: 2, lane: 0, berth: 30, wait: 40 }
+  leg = Leg { pod, entry_lane: 2, lane: 0, berth: 30, wait: 40, length: 200 }
   before = Approach { link: 0, lane: 1, seat: 0, train_size: 1 }
   Motion.of(Ride { leg, seat: 1, train_size: 2, is_new_train: true, before }, merge_and_fork())
 }

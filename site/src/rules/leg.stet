@@ -2,8 +2,14 @@
 import ./pod { Pod }
 
 // `pod` is the pod as it comes to the link. It rolls along `entry_lane` as far as the cell `berth`,
-// and slides into its train's `lane`. It stands there for `wait` ticks, and then rolls on.
-pub data Leg { pod: Pod, entry_lane: Size, lane: Size, berth: Size, wait: Size }
+// and slides into its train's `lane`. It stands there for `wait` ticks, and then rolls on to the
+// end of the link, which is `length` cells long.
+pub data Leg { pod: Pod, entry_lane: Size, lane: Size, berth: Size, wait: Size, length: Size }
+
+pub fn Leg.is_last(self) -> Bool { @pod.course.links_left == 1 }
+
+// The tick at which the pod gets to the far end.
+pub spec fn Leg.end(self) -> Int { @pod.due + @wait + @length }
 
 pub spec fn Leg.lane_at(self, tick: Int) -> Int {
   if tick - @pod.due < @berth { @entry_lane } else { @lane }

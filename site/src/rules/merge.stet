@@ -7,9 +7,18 @@ import ./pod { Tick, Ticket, tally }
 import ./train { Train }
 
 // The parties that will take this link next, with the one that's due soonest first.
-pub type Merge { parties: List<Party> = [] }
+pub type Merge { pub readonly link: Size, parties: List<Party> = [] }
+  claim every party in @parties { party.link == @link }
+  claim every later in 0..@parties.size {
+    every earlier in 0..later { @parties[earlier].due <= @parties[later].due }
+  }
 
-pub fn Merge.new() -> Merge { Merge {} }
+pub fn Merge.new(link: Size) -> Merge { Merge { link } }
+
+// Whether every pod that's on its way gets here after this tick.
+pub spec fn Merge.is_after(self, tick: Int) -> Bool {
+  every party in @parties { party.due > tick }
+}
 
 pub spec fn Merge.tally(self, ticket: Ticket) -> Int {
   claim result >= 0
@@ -18,6 +27,12 @@ pub spec fn Merge.tally(self, ticket: Ticket) -> Int {
 }
 
 pub fn Merge.announce(edit self, take party: Party) {
+  proved require party.link == @link
+  claim @link == old @link
+  claim every tick: Tick {
+    @is_after(tick) == ((old self).is_after(tick) and party.due > tick)
+  }
+
   claim every ticket: Ticket {
     @tally(ticket) == (old self).tally(ticket) + tally(party.pods, ticket)
   }
@@ -26,11 +41,22 @@ pub fn Merge.announce(edit self, take party: Party) {
   @parties.insert(place, party)
 }
 
-pub fn Merge.is_due(self, now: Tick) -> Bool { @parties.size > 0 and @parties[0].due <= now }
+pub fn Merge.is_due(self, now: Tick) -> Bool {
+  claim result == not @is_after(now)
+
+  @parties.size > 0 and @parties[0].due <= now
+}
 
 // Makes a train of the first party, and adds each later one that all can wait for, until it's full.
 pub fn Merge.form_train(edit self, routes: Routes, patience: Size, most_pods: Int) -> Train {
-  claim result.patience == patience
+  claim result.patience == patience and result.link == @link == old @link
+  claim result.party_count == 1 or result.riders.size <= most_pods
+  claim every tick: Tick {
+    if (old self).is_after(tick) {
+      @is_after(tick) and every pod in result.pods() { pod.due > tick }
+    }
+  }
+
   claim result.party_count <= 1 or is_in_leaving_order(routes, result.link, result.pods())
   claim every ticket: Ticket {
     @tally(ticket) + tally(result.pods(), ticket) == (old self).tally(ticket)

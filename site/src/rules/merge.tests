@@ -20,7 +20,7 @@ test "each party joins if there's a time to leave that suits everyone, until the
   patience: Ticks,
 ) {
   most_pods = each(5, 100)
-  var merge = Merge(), parties = List<Party>()
+  var merge = Merge(0), parties = List<Party>()
   for k, arrival in arrivals {
     parties.push(sample_party(10 * k, arrival.due, [arrival.first] + arrival.others))
     merge.announce(parties[k])

@@ -1,7 +1,7 @@
 // A train's run along one link. The picture is drawn from these alone.
 import ./leg { Leg }
 import ./pod { Pod, Ticket, tally }
-import ./track { Track }
+import ./track { Track, last_berth }
 import ./train { Train }
 
 // The legs go from the front of the train to the back. `is_new` says that it coupled on this link.
@@ -20,10 +20,14 @@ pub type Run {
   claim every seat, leg in @legs {
     leg.lane == @legs[0].lane and leg.pod.due + leg.wait == @legs[0].pod.due + @legs[0].wait + seat
   }
+  // Each stands on the link, and so is in its last cell just before its leg ends.
+  claim every leg in @legs { leg.wait == 0 or leg.berth < leg.length }
   // A run on which anyone waits counts as new, so whatever holds of new trains holds of it.
   claim @is_new or every leg in @legs { leg.wait == 0 }
 
-pub fn Run.new(train: Train, edit track: Track) -> Run {
+pub fn Run.new(train: Train, edit track: Track, length: Size) -> Run {
+  proved require train.party_count == 1 or last_berth + train.riders.size <= length
+  claim every leg in result.legs { leg.length == length }
   claim result.pods() == train.pods()
   claim result.link == train.link and result.patience == train.patience
   claim result.is_new == (train.party_count > 1)
@@ -31,7 +35,7 @@ pub fn Run.new(train: Train, edit track: Track) -> Run {
 
   Run {
     link: train.link,
-    legs: track.carry(train),
+    legs: track.carry(train, length),
     patience: train.patience,
     is_new: train.party_count > 1,
   }
@@ -39,19 +43,18 @@ pub fn Run.new(train: Train, edit track: Track) -> Run {
 
 pub spec fn Run.pods(self) -> [Pod] { @legs.map(leg => leg.pod) }
 
-// The pods as they come to the far end of a link that's this long.
-pub fn Run.finish(self, length: Size) -> List<Pod> {
+// The pods as they come to the far end.
+pub fn Run.finish(self) -> List<Pod> {
   claim every ticket: Ticket { tally(result, ticket) == tally(@pods(), ticket) }
   claim result.size == @legs.size
   claim every seat, leg in @legs {
-    result[seat].waited == leg.pod.waited + leg.wait
-      and result[seat].due == leg.pod.due + leg.wait + length
+    result[seat].waited == leg.pod.waited + leg.wait and result[seat].due == leg.end()
   }
 
   var pods = List<Pod>()
   for leg in @legs {
     var pod = leg.pod
-    pod.ride(length, leg.wait, @patience)
+    pod.ride(leg.length, leg.wait, @patience)
     pods.push(pod)
   }
 

@@ -25,21 +25,23 @@ spec fn is_vacant(leg: Leg, lanes: Lanes) -> Bool {
 pub fn Track.new() -> Track { Track {} }
 
 // Returns a leg for each of the train's pods, from front to back.
-pub fn Track.carry(edit self, train: Train) -> List<Leg> {
+pub fn Track.carry(edit self, train: Train, length: Size) -> List<Leg> {
   claim @history == old @history + result
   claim result.size == train.riders.size
   claim every seat, leg in result {
     leg.pod == train.riders[seat].pod
       and leg.pod.due + leg.wait == train.departs + seat
       and leg.lane == result[0].lane
+      and leg.berth < last_berth + result.size
+      and leg.length == length
   }
 
-  legs = plan_legs(edit @lanes, train)
+  legs = plan_legs(edit @lanes, train, length)
   @history = proof_only(@history + legs)
   legs
 }
 
-fn plan_legs(edit lanes: Lanes, train: Train) -> List<Leg> {
+fn plan_legs(edit lanes: Lanes, train: Train, length: Size) -> List<Leg> {
   claim none_meet(result) and lanes.follows(old lanes)
   claim every leg in result { is_vacant(leg, old lanes) and is_reserved(leg, lanes) }
   claim result.size == train.riders.size
@@ -47,6 +49,8 @@ fn plan_legs(edit lanes: Lanes, train: Train) -> List<Leg> {
     leg.pod == train.riders[seat].pod
       and leg.pod.due + leg.wait == train.departs + seat
       and leg.lane == result[0].lane
+      and leg.berth < last_berth + result.size
+      and leg.length == length
   }
 
   size = train.riders.size
@@ -58,6 +62,7 @@ fn plan_legs(edit lanes: Lanes, train: Train) -> List<Leg> {
     lane,
     berth: last_berth + size - 1 - seat,
     wait: train.wait_at(seat),
+    length,
   })
 }
 

@@ -25,6 +25,8 @@ pub type Traffic {
   depot: Heap<Pod> = Heap(),
 }
   claim @destinations.size <= fleet_size
+  // No pod is left standing at a merge once its time has come.
+  claim are_numbered(@merges) and are_after(@merges, @now)
   // Each pod is there exactly once, and is bound for the place that it was released for.
   claim every ticket: Ticket {
     census(@merges, @depot, ticket) == Int(@destinations.get(ticket.id) == ticket.destination)
@@ -32,6 +34,21 @@ pub type Traffic {
 
 spec fn census(merges: [Merge], depot: Heap<Pod>, ticket: Ticket) -> Int {
   merges.sum(merge => merge.tally(ticket)) + tally(depot.items(), ticket)
+}
+
+spec fn are_after(merges: [Merge], tick: Int) -> Bool {
+  every merge in merges { merge.is_after(tick) }
+}
+
+spec fn are_numbered(merges: [Merge]) -> Bool {
+  every link, merge in merges { merge.link == link }
+}
+
+// Whatever was added to the merges is due after this tick.
+spec fn adds_after(before: [Merge], merges: [Merge], tick: Int) -> Bool {
+  merges.size >= before.size and every link, merge in merges {
+    merge.is_after(tick) or (link < before.size and not before[link].is_after(tick))
+  }
 }
 
 fn is_sooner(a: Pod, b: Pod) -> Bool { a.due < b.due }
@@ -49,6 +66,9 @@ fn Traffic.has_free_pod(self, start: Tick) -> Bool {
 // Books a trip for a pod that will be free by `start`, or else for a new one. It does nothing if
 // the whole fleet is busy.
 pub fn Traffic.release(edit self, course: Course, destination: Size, start: Tick) {
+  proved require start > @now
+  claim @now == old @now
+
   // Only a pod that will have finished its trip is given another destination.
   claim every id, before in old @destinations {
     @destinations[id] == before
@@ -91,14 +111,20 @@ spec fn legs_on(link: Size, runs: [Run]) -> [Leg] {
   runs.flat_map(run => if run.link == link { run.legs } else { [] })
 }
 
+// A run is settled before any of its pods has come to the link, and takes each the whole way. It
+// goes by the patience and the routes of the moment.
+spec fn suits(run: Run, now: Tick, web: Web, routes: Routes, patience: Size) -> Bool {
+  run.patience == patience
+    and (not run.is_new or is_in_leaving_order(routes, run.link, run.pods()))
+    and every leg in run.legs {
+      leg.pod.due >= now and leg.length == web.links.get(run.link)?.cells
+    }
+}
+
 // Moves on by one tick, and returns the runs that were settled in it.
 pub fn Traffic.step(edit self, web: Web, routes: Routes, patience: Size) -> List<Run> {
-  claim @destinations == old @destinations
-  claim every run in result { run.patience == patience }
-  claim every run in result {
-    not run.is_new or is_in_leaving_order(routes, run.link, run.pods())
-  }
-
+  claim @destinations == old @destinations and @now == old @now + 1
+  claim every run in result { suits(run, @now, web, routes, patience) }
   claim every link: Size {
     @history(link) == (old self).history(link) + legs_on(link, result)
   }
@@ -107,14 +133,24 @@ pub fn Traffic.step(edit self, web: Web, routes: Routes, patience: Size) -> List
   @tracks.grow_to(@merges.size, Track())
   var runs = List<Run>()
   for link in 0..@tracks.size {
+    invariant every run in runs { suits(run, @now, web, routes, patience) }
+    invariant every k: Size { @history(k) == (old self).history(k) + legs_on(k, runs) }
+    invariant are_numbered(@merges) and are_after(@merges, @now - 1)
+    invariant every k, merge in @merges { link <= k < @tracks.size or merge.is_after(@now) }
+
     while @merges[link].is_due(@now) {
+      invariant every run in runs { suits(run, @now, web, routes, patience) }
+      invariant every k: Size { @history(k) == (old self).history(k) + legs_on(k, runs) }
+      invariant are_numbered(@merges) and are_after(@merges, @now - 1)
+      invariant every k, merge in @merges { link <= k < @tracks.size or merge.is_after(@now) }
+
       length = web.links[link].cells
 
       // A standing train has to be clear of the junctions at both ends.
       train =
         @merges[link].form_train(routes, patience, min(length - 2 * last_berth, longest_train))
-      run = Run(train, edit @tracks[train.link])
-      send_on(edit @merges, edit @depot, run.finish(length), routes)
+      run = Run(train, edit @tracks[link], length)
+      send_on(edit @merges, edit @depot, run.finish(), routes)
       runs.push(run)
     }
   }
@@ -124,12 +160,22 @@ pub fn Traffic.step(edit self, web: Web, routes: Routes, patience: Size) -> List
 
 // Passes each pod to the merge that it comes to next, or to the depot if its trip ends here.
 fn send_on(edit merges: List<Merge>, edit depot: Heap<Pod>, pods: [Pod], routes: Routes) {
+  proved require are_numbered(merges)
+  claim are_numbered(merges)
+  claim every tick: Tick {
+    if every pod in pods { pod.due > tick } { adds_after(old merges, merges, tick) }
+  }
+
   claim every ticket: Ticket {
     census(merges, depot, ticket) == census(old merges, old depot, ticket) + tally(pods, ticket)
   }
 
   var onward = List<Pod>()
   for done, arrival in pods {
+    invariant every pod in onward {
+      any source in pods { source.due == pod.due }
+    }
+
     invariant every ticket: Ticket {
       tally(onward, ticket) + tally(depot.items(), ticket)
         == tally((old depot).items(), ticket) + tally(pods[..done], ticket)
@@ -145,7 +191,12 @@ fn send_on(edit merges: List<Merge>, edit depot: Heap<Pod>, pods: [Pod], routes:
   }
 
   parties = split(onward)
+  prove every party in parties { onward.has(party.pods[0]) }
   for done, party in parties {
+    invariant every tick: Tick {
+      if every pod in pods { pod.due > tick } { adds_after(old merges, merges, tick) }
+    }
+
     invariant every ticket: Ticket {
       census(merges, depot, ticket)
         == census(old merges, depot, ticket)
@@ -157,11 +208,14 @@ fn send_on(edit merges: List<Merge>, edit depot: Heap<Pod>, pods: [Pod], routes:
 }
 
 fn announce(edit merges: List<Merge>, take party: Party) {
+  proved require are_numbered(merges)
+  claim are_numbered(merges)
+  claim every tick: Tick { party.due <= tick or adds_after(old merges, merges, tick) }
   claim every ticket: Ticket {
     merges.sum(merge => merge.tally(ticket))
       == (old merges).sum(merge => merge.tally(ticket)) + tally(party.pods, ticket)
   }
 
-  while merges.size <= party.link { merges.push(Merge()) }
+  while merges.size <= party.link { merges.push(Merge(merges.size)) }
   merges[party.link].announce(party)
 }

@@ -75,6 +75,7 @@ pub fn Train.seats_by_party(self) -> List<Int> {
 pub fn Train.couple(edit self, party: Party, routes: Routes) -> Bool {
   claim if result { is_permutation(@pods(), (old self).pods() + party.pods) }
   claim if result { is_in_leaving_order(routes, @link, @pods()) } else { identical(self, old self) }
+  claim if result { @riders.size == old @riders.size + party.pods.size }
   claim @link == old @link and @patience == old @patience
 
   if party.link != @link { return false }
