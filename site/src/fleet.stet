@@ -3,7 +3,7 @@
 import ./rules/leg { Leg }
 import ./rules/pod { Tick }
 import ./rules/run { Run }
-import ./rules/traffic { turnaround_ticks }
+import ./rules/logbook { turnaround_ticks }
 
 // A pod starts to turn this many cells before a junction. So the picture runs this many ticks
 // behind the traffic, which by then has settled where the pod goes next.

@@ -3,7 +3,7 @@
 import ../map/routes { Routes }
 import ./order { is_in_leaving_order }
 import ./party { Party }
-import ./pod { Tick, Ticket, tally }
+import ./pod { Pod, Tick, tally }
 import ./train { Train }
 
 // The parties that will take this link next, with the one that's due soonest first.
@@ -20,10 +20,10 @@ pub spec fn Merge.is_after(self, tick: Int) -> Bool {
   every party in @parties { party.due > tick }
 }
 
-pub spec fn Merge.tally(self, ticket: Ticket) -> Int {
+pub spec fn Merge.tally(self, pod: Pod) -> Int {
   claim result >= 0
 
-  @parties.sum(party => tally(party.pods, ticket))
+  @parties.sum(party => tally(party.pods, pod))
 }
 
 pub fn Merge.announce(edit self, take party: Party) {
@@ -33,8 +33,8 @@ pub fn Merge.announce(edit self, take party: Party) {
     @is_after(tick) == ((old self).is_after(tick) and party.due > tick)
   }
 
-  claim every ticket: Ticket {
-    @tally(ticket) == (old self).tally(ticket) + tally(party.pods, ticket)
+  claim every pod: Pod {
+    @tally(pod) == (old self).tally(pod) + tally(party.pods, pod)
   }
 
   place = @parties.find_where(other => other.due > party.due) else @parties.size
@@ -58,8 +58,8 @@ pub fn Merge.form_train(edit self, routes: Routes, patience: Size, most_pods: In
   }
 
   claim result.party_count <= 1 or is_in_leaving_order(routes, result.link, result.pods())
-  claim every ticket: Ticket {
-    @tally(ticket) + tally(result.pods(), ticket) == (old self).tally(ticket)
+  claim every pod: Pod {
+    @tally(pod) + tally(result.pods(), pod) == (old self).tally(pod)
   }
 
   var train = Train.of(@parties.remove(0), patience), next = 0

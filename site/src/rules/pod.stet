@@ -41,7 +41,7 @@ pub fn Pod.allowance(self, patience: Size) -> Size {
 // Takes the pod to the far end of a link, on which it stands still for `wait` ticks.
 pub fn Pod.ride(edit self, length: Size, wait: Size, patience: Size) {
   proved require @can_wait(wait, patience)
-  claim @id == old @id and @destination == old @destination
+  claim @id == old @id and @destination == old @destination and @course == old @course
   claim @waited == old @waited + wait
 
   // A pod is never made late by anything that isn't counted as waiting.
@@ -52,11 +52,6 @@ pub fn Pod.ride(edit self, length: Size, wait: Size, patience: Size) {
   @due += wait + length
 }
 
-// Which pod it is, and where it's going.
-pub data Ticket { id: Size, destination: Size }
-
-// How many of these pods hold this ticket. If that stays the same for every ticket, then no pod was
-// lost, doubled or sent somewhere else.
-pub spec fn tally(pods: [Pod], ticket: Ticket) -> Int {
-  pods.count(pod => pod.id == ticket.id and pod.destination == ticket.destination)
-}
+// How many times a pod is among these, with the same destination, course, time and total wait. If
+// that stays the same for every pod, then none was lost, doubled or changed.
+pub spec fn tally(pods: [Pod], pod: Pod) -> Int { pods.count(other => other == pod) }

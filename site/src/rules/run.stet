@@ -1,6 +1,6 @@
 // A train's run along one link. The picture is drawn from these alone.
 import ./leg { Leg }
-import ./pod { Pod, Ticket, tally }
+import ./pod { Pod }
 import ./track { Track, last_berth }
 import ./train { Train }
 
@@ -45,10 +45,13 @@ pub spec fn Run.pods(self) -> [Pod] { @legs.map(leg => leg.pod) }
 
 // The pods as they come to the far end.
 pub fn Run.finish(self) -> List<Pod> {
-  claim every ticket: Ticket { tally(result, ticket) == tally(@pods(), ticket) }
   claim result.size == @legs.size
   claim every seat, leg in @legs {
-    result[seat].waited == leg.pod.waited + leg.wait and result[seat].due == leg.end()
+    result[seat].id == leg.pod.id
+      and result[seat].destination == leg.pod.destination
+      and result[seat].course == leg.pod.course
+      and result[seat].waited == leg.pod.waited + leg.wait
+      and result[seat].due == leg.end()
   }
 
   var pods = List<Pod>()

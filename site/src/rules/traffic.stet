@@ -2,24 +2,23 @@
 import ../map/routes { Routes }
 import ../map/web { Web }
 import ./leg { Leg }
+import ./logbook { Logbook, time_stood, turnaround_ticks }
 import ./merge { Merge }
 import ./order { is_in_leaving_order }
 import ./party { Party, split }
-import ./pod { Course, Pod, Tick, Ticket, tally }
+import ./pod { Course, Pod, Tick, tally }
 import ./run { Run }
 import ./track { Track, last_berth }
 
 pub const fleet_size = 50_000
 pub const longest_train = 160
 
-// A pod spends at least this long in the depot between trips.
-pub const turnaround_ticks = 20
-
 // There's a merge and a track for each link, and a destination for each pod that has been built.
 // A pod is listed in the depot once its last run is settled, and is due there when that ends.
 pub type Traffic {
   pub readonly now: Tick = 0,
   pub readonly destinations: List<Size> = [],
+  pub readonly logbook: Logbook = Logbook(),
   merges: List<Merge> = [],
   tracks: List<Track> = [],
   depot: Heap<Pod> = Heap(),
@@ -27,13 +26,29 @@ pub type Traffic {
   claim @destinations.size <= fleet_size
   // No pod is left standing at a merge once its time has come.
   claim are_numbered(@merges) and are_after(@merges, @now)
-  // Each pod is there exactly once, and is bound for the place that it was released for.
-  claim every ticket: Ticket {
-    census(@merges, @depot, ticket) == Int(@destinations.get(ticket.id) == ticket.destination)
-  }
+  // Each pod is there exactly once, just as the logbook has it, and is bound for the place that it
+  // was released for.
+  claim is_accounted_for(@merges, @depot, [], @logbook)
+  claim are_bound_for(@destinations, @logbook)
 
-spec fn census(merges: [Merge], depot: Heap<Pod>, ticket: Ticket) -> Int {
-  merges.sum(merge => merge.tally(ticket)) + tally(depot.items(), ticket)
+spec fn census(merges: [Merge], pod: Pod) -> Int { merges.sum(merge => merge.tally(pod)) }
+
+// `in_hand` has the pods that have left one merge, and haven't yet been passed to the next.
+spec fn is_accounted_for(
+  merges: [Merge],
+  depot: Heap<Pod>,
+  in_hand: [Pod],
+  logbook: Logbook,
+) -> Bool {
+  every pod: Pod {
+    census(merges, pod) + tally(in_hand, pod) == Int(logbook.lists(pod, false))
+      and tally(depot.items(), pod) == Int(logbook.lists(pod, true))
+  }
+}
+
+spec fn are_bound_for(destinations: [Size], logbook: Logbook) -> Bool {
+  logbook.statuses.size == destinations.size
+    and every id, status in logbook.statuses { status.pod.destination == destinations[id] }
 }
 
 spec fn are_after(merges: [Merge], tick: Int) -> Bool {
@@ -67,7 +82,10 @@ fn Traffic.has_free_pod(self, start: Tick) -> Bool {
 // the whole fleet is busy.
 pub fn Traffic.release(edit self, course: Course, destination: Size, start: Tick) {
   proved require start > @now
-  claim @now == old @now
+  claim @now == old @now and @logbook.legs == old @logbook.legs
+  claim if (old self).can_release(start) {
+    any id in 0..@destinations.size { @logbook.lists(Pod(id, destination, course, start), false) }
+  }
 
   // Only a pod that will have finished its trip is given another destination.
   claim every id, before in old @destinations {
@@ -79,24 +97,22 @@ pub fn Traffic.release(edit self, course: Course, destination: Size, start: Tick
   var id = @destinations.size
   if @has_free_pod(start) {
     free = take_soonest(edit @depot)
-
-    // The pod was counted under its old ticket, so its id is one that has a destination.
-    spec used = Ticket { id: free.id, destination: free.destination }
-    prove census(@merges, old @depot, used) >= 1
-
+    prove @logbook.lists(free, true)
     id = free.id
     @destinations[id] = destination
   } else {
     @destinations.push(destination)
   }
 
-  announce(edit @merges, Party.of(Pod(id, destination, course, start)))
+  pod = Pod(id, destination, course, start)
+  @logbook.note_trip(pod)
+  announce(edit @merges, Party.of(pod))
 }
 
 fn take_soonest(edit depot: Heap<Pod>) -> Pod {
   claim (old depot).peek() == result and (old depot).items().has(result)
-  claim every ticket: Ticket {
-    tally(depot.items(), ticket) + tally([result], ticket) == tally((old depot).items(), ticket)
+  claim every pod: Pod {
+    tally(depot.items(), pod) + tally([result], pod) == tally((old depot).items(), pod)
   }
 
   depot.pop(is_sooner) else panic("the depot is empty")
@@ -125,6 +141,15 @@ spec fn suits(run: Run, now: Tick, web: Web, routes: Routes, patience: Size) -> 
 pub fn Traffic.step(edit self, web: Web, routes: Routes, patience: Size) -> List<Run> {
   claim @destinations == old @destinations and @now == old @now + 1
   claim every run in result { suits(run, @now, web, routes, patience) }
+  claim @logbook.legs == old @logbook.legs + result.flat_map(run => run.legs)
+
+  // Counting every leg of its trip, no pod is made to wait longer than its patience.
+  claim every k, leg in @logbook.legs {
+    k < old @logbook.legs.size
+      or leg.wait == 0
+      or time_stood(@logbook.legs[..k], leg.pod.id) + leg.wait <= patience
+  }
+
   claim every link: Size {
     @history(link) == (old self).history(link) + legs_on(link, result)
   }
@@ -134,12 +159,18 @@ pub fn Traffic.step(edit self, web: Web, routes: Routes, patience: Size) -> List
   var runs = List<Run>()
   for link in 0..@tracks.size {
     invariant every run in runs { suits(run, @now, web, routes, patience) }
+    invariant @logbook.legs == old @logbook.legs + runs.flat_map(run => run.legs)
+    invariant is_accounted_for(@merges, @depot, [], @logbook)
+      and are_bound_for(@destinations, @logbook)
     invariant every k: Size { @history(k) == (old self).history(k) + legs_on(k, runs) }
     invariant are_numbered(@merges) and are_after(@merges, @now - 1)
     invariant every k, merge in @merges { link <= k < @tracks.size or merge.is_after(@now) }
 
     while @merges[link].is_due(@now) {
       invariant every run in runs { suits(run, @now, web, routes, patience) }
+      invariant @logbook.legs == old @logbook.legs + runs.flat_map(run => run.legs)
+      invariant is_accounted_for(@merges, @depot, [], @logbook)
+        and are_bound_for(@destinations, @logbook)
       invariant every k: Size { @history(k) == (old self).history(k) + legs_on(k, runs) }
       invariant are_numbered(@merges) and are_after(@merges, @now - 1)
       invariant every k, merge in @merges { link <= k < @tracks.size or merge.is_after(@now) }
@@ -150,7 +181,7 @@ pub fn Traffic.step(edit self, web: Web, routes: Routes, patience: Size) -> List
       train =
         @merges[link].form_train(routes, patience, min(length - 2 * last_berth, longest_train))
       run = Run(train, edit @tracks[link], length)
-      send_on(edit @merges, edit @depot, run.finish(), routes)
+      send_on(edit @merges, edit @depot, edit @logbook, run, routes)
       runs.push(run)
     }
   }
@@ -159,48 +190,71 @@ pub fn Traffic.step(edit self, web: Web, routes: Routes, patience: Size) -> List
 }
 
 // Passes each pod to the merge that it comes to next, or to the depot if its trip ends here.
-fn send_on(edit merges: List<Merge>, edit depot: Heap<Pod>, pods: [Pod], routes: Routes) {
+fn send_on(
+  edit merges: List<Merge>,
+  edit depot: Heap<Pod>,
+  edit logbook: Logbook,
+  run: Run,
+  routes: Routes,
+) {
+  proved require are_numbered(merges) and is_accounted_for(merges, depot, run.pods(), logbook)
+  claim are_numbered(merges) and is_accounted_for(merges, depot, [], logbook)
+  claim logbook.legs == old logbook.legs + run.legs and keeps_destinations(old logbook, logbook)
+  claim every tick: Tick {
+    if every leg in run.legs { leg.end() > tick } { adds_after(old merges, merges, tick) }
+  }
+
+  var onward = List<Pod>()
+  for seat, arrival in run.finish() {
+    invariant is_accounted_for(merges, depot, onward + run.pods()[seat..], logbook)
+    invariant logbook.legs == old logbook.legs + run.legs[..seat]
+      and keeps_destinations(old logbook, logbook)
+    invariant every pod in onward {
+      any leg in run.legs { leg.end() == pod.due }
+    }
+
+    leg = run.legs[seat]
+    prove tally(onward + run.pods()[seat..], leg.pod) >= 1
+    prove logbook.lists(leg.pod, false)
+    var pod = arrival
+    if not leg.is_last() {
+      pod.course = routes.course_after(run.link, pod.destination) else panic("a pod is stranded")
+    }
+
+    logbook.note_leg(leg, pod, routes)
+    if leg.is_last() { depot.push(pod, is_sooner) } else { onward.push(pod) }
+  }
+
+  announce_all(edit merges, onward)
+}
+
+spec fn keeps_destinations(before: Logbook, logbook: Logbook) -> Bool {
+  logbook.statuses.size == before.statuses.size and every id, status in logbook.statuses {
+    status.pod.destination == before.statuses[id].pod.destination
+  }
+}
+
+fn announce_all(edit merges: List<Merge>, pods: [Pod]) {
   proved require are_numbered(merges)
   claim are_numbered(merges)
+  claim every pod: Pod {
+    census(merges, pod) == census(old merges, pod) + tally(pods, pod)
+  }
+
   claim every tick: Tick {
     if every pod in pods { pod.due > tick } { adds_after(old merges, merges, tick) }
   }
 
-  claim every ticket: Ticket {
-    census(merges, depot, ticket) == census(old merges, old depot, ticket) + tally(pods, ticket)
-  }
-
-  var onward = List<Pod>()
-  for done, arrival in pods {
-    invariant every pod in onward {
-      any source in pods { source.due == pod.due }
-    }
-
-    invariant every ticket: Ticket {
-      tally(onward, ticket) + tally(depot.items(), ticket)
-        == tally((old depot).items(), ticket) + tally(pods[..done], ticket)
-    }
-
-    var pod = arrival
-    if routes.course_after(pod.course.link, pod.destination) is some(course) {
-      pod.course = course
-      onward.push(pod)
-    } else {
-      depot.push(pod, is_sooner)
-    }
-  }
-
-  parties = split(onward)
-  prove every party in parties { onward.has(party.pods[0]) }
+  parties = split(pods)
+  prove every party in parties { pods.has(party.pods[0]) }
   for done, party in parties {
     invariant every tick: Tick {
       if every pod in pods { pod.due > tick } { adds_after(old merges, merges, tick) }
     }
 
-    invariant every ticket: Ticket {
-      census(merges, depot, ticket)
-        == census(old merges, depot, ticket)
-          + tally(parties[..done].flat_map(sent => sent.pods), ticket)
+    invariant every pod: Pod {
+      census(merges, pod)
+        == census(old merges, pod) + tally(parties[..done].flat_map(sent => sent.pods), pod)
     }
 
     announce(edit merges, party)
@@ -211,9 +265,8 @@ fn announce(edit merges: List<Merge>, take party: Party) {
   proved require are_numbered(merges)
   claim are_numbered(merges)
   claim every tick: Tick { party.due <= tick or adds_after(old merges, merges, tick) }
-  claim every ticket: Ticket {
-    merges.sum(merge => merge.tally(ticket))
-      == (old merges).sum(merge => merge.tally(ticket)) + tally(party.pods, ticket)
+  claim every pod: Pod {
+    census(merges, pod) == census(old merges, pod) + tally(party.pods, pod)
   }
 
   while merges.size <= party.link { merges.push(Merge(merges.size)) }
