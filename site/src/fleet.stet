@@ -3,7 +3,7 @@
 import ./rules/leg { Leg }
 import ./rules/pod { Tick }
 import ./rules/run { Run }
-import ./rules/logbook { turnaround_ticks }
+import ./rules/logbook { are_run_in_turn, lead_on, turnaround_ticks }
 
 // A pod starts to turn this many cells before a junction. So the picture runs this many ticks
 // behind the traffic, which by then has settled where the pod goes next.
@@ -31,13 +31,83 @@ pub data Totals { pods: Int = 0, followers: Int = 0, train_sizes: Int = 0, waite
 
 data Changes { starting: List<Ride> = [], ending: List<Size> = [] }
 
+type Calendar = Map<Tick, Changes>
+
 // `rides` has an item for each pod, which is none while it's in the depot. `clear_from` has one for
-// each link, and says when the last pod that's been booked on it will have left.
+// each link, and says when the last pod that's been booked on it will have left. `runs` has every
+// run that was ever scheduled.
 pub type Fleet {
+  pub readonly now: Tick = 0,
   pub readonly rides: List<Ride?> = [],
   pub readonly clear_from: List<Tick> = [],
   pub readonly totals: Totals = Totals {},
-  calendar: Map<Tick, Changes> = Map(),
+  pub readonly runs: ProofOnly<List<Run>> = proof_only([]),
+  calendar: Calendar = Map(),
+}
+  // Each ride is its pod's part in one of the runs, and is under way.
+  claim every id, shown in @rides {
+    if shown is some(ride) {
+      ride.leg.pod.id == id and is_part_of(ride, @runs) and is_under_way(ride.leg, @now)
+    }
+  }
+  // No leg that's under way is left out.
+  claim every leg in legs_of(@runs) { not is_under_way(leg, @now) or is_shown(leg, @rides) }
+  // The panel's figures count each ride once.
+  claim adds_up(@totals, @rides)
+  claim every leg in legs_of(@runs) { is_cleared_for(leg, @clear_from) }
+  claim has_only(@calendar, @runs)
+  claim every leg in legs_of(@runs) { is_in_calendar(leg, @calendar, @now) }
+
+pub spec fn legs_of(runs: [Run]) -> [Leg] { runs.flat_map(run => run.legs) }
+
+pub spec fn is_part_of(ride: Ride, runs: [Run]) -> Bool {
+  any run in runs {
+    run.legs.get(ride.seat) == ride.leg
+      and ride.train_size == run.legs.size
+      and ride.is_new_train == run.is_new
+  }
+}
+
+// A trip's last leg is kept until the picture has caught up with its end.
+pub spec fn is_under_way(leg: Leg, now: Int) -> Bool {
+  leg.pod.due <= now < leg.end() + (if leg.is_last() { turn_cells } else { 0 })
+}
+
+spec fn is_shown(leg: Leg, rides: [Ride?]) -> Bool {
+  leg.pod.id < rides.size and rides[leg.pod.id]?.leg == leg
+}
+
+spec fn adds_up(totals: Totals, rides: [Ride?]) -> Bool {
+  totals.pods == rides.count(it => it is not none)
+    and totals.followers == rides.count(it => it is some(ride) and ride.seat > 0)
+    and totals.train_sizes == rides.sum(it => it?.train_size else 0)
+    and totals.waited
+      == rides.sum(it => if it is some(ride) { ride.leg.pod.waited + ride.leg.wait } else { 0 })
+}
+
+spec fn is_cleared_for(leg: Leg, clear_from: [Tick]) -> Bool {
+  clear_from.get(leg.pod.course.link) is some(tick) and tick >= leg.end() + turn_cells
+}
+
+spec fn has_only(calendar: Calendar, runs: [Run]) -> Bool {
+  every tick, changes in calendar {
+    (every ride in changes.starting { ride.leg.pod.due == tick and is_part_of(ride, runs) })
+      and every id in changes.ending {
+        any leg in legs_of(runs) {
+          leg.pod.id == id and leg.is_last() and leg.end() + turn_cells == tick
+        }
+      }
+  }
+}
+
+spec fn is_in_calendar(leg: Leg, calendar: Calendar, now: Int) -> Bool {
+  gone = leg.end() + turn_cells
+  (leg.pod.due <= now or any tick, changes in calendar {
+    tick == leg.pod.due and any ride in changes.starting { ride.leg == leg }
+  })
+    and (not leg.is_last()
+      or gone <= now
+      or any tick, changes in calendar { tick == gone and changes.ending.has(leg.pod.id) })
 }
 
 pub fn Fleet.new() -> Fleet { Fleet {} }
@@ -45,8 +115,17 @@ pub fn Fleet.new() -> Fleet { Fleet {} }
 pub fn Ride.is_last(self) -> Bool { @leg.is_last() }
 
 pub fn Fleet.schedule(edit self, run: Run) {
+  proved require every leg in run.legs { leg.pod.due > @now }
+  claim @runs == old @runs + [run] and @now == old @now
+
+  @runs = proof_only(@runs + [run])
   @clear_from.grow_to(run.link + 1, 0)
   for seat, leg in run.legs {
+    invariant has_only(@calendar, @runs) and run.link < @clear_from.size
+    invariant every booked in legs_of(old @runs) + run.legs[..seat] {
+      is_in_calendar(booked, @calendar, @now) and is_cleared_for(booked, @clear_from)
+    }
+
     ride = Ride { leg, seat, train_size: run.legs.size, is_new_train: run.is_new }
     arrival = leg.pod.due + leg.wait + leg.length + turn_cells
     @clear_from[run.link] = max(@clear_from[run.link], arrival)
@@ -58,33 +137,69 @@ pub fn Fleet.schedule(edit self, run: Run) {
   }
 }
 
-// Returns the pods that begin a ride in this tick.
-pub fn Fleet.advance(edit self, now: Tick) -> List<Size> {
-  Changes { starting, ending } = @calendar.swap_remove(now) else return []
-  for id in ending {
-    if @rides[id].take() is some(last) { @totals.add(last, -1) }
-  }
+// Moves on by one tick, and returns the pods that begin a ride in it.
+pub fn Fleet.advance(edit self) -> List<Size> {
+  proved require are_run_in_turn(legs_of(@runs)) and lead_on(legs_of(@runs), @now + 1)
+  claim @runs == old @runs and @now == old @now + 1
+  claim every leg in legs_of(@runs) { leg.pod.due != @now or result.has(leg.pod.id) }
 
-  started = starting.map(ride => ride.leg.pod.id)
-  for ride in take starting { @start(ride) }
-  started
+  @now += 1
+  changes = @calendar.swap_remove(@now) else Changes {}
+  end_rides(edit @rides, edit @totals, changes.ending)
+  start_rides(edit @rides, edit @totals, changes.starting)
+  changes.starting.map(ride => ride.leg.pod.id)
 }
 
-fn Fleet.start(edit self, take ride: Ride) {
-  id = ride.leg.pod.id
-  @rides.grow_to(id + 1, none)
-  if @rides[id] is some(last) {
-    @totals.add(last, -1)
-    ride.before = Approach {
-      link: last.leg.pod.course.link,
-      lane: last.leg.lane,
-      seat: last.seat,
-      train_size: last.train_size,
-    }
+fn end_rides(edit rides: List<Ride?>, edit totals: Totals, ids: [Size]) {
+  proved require adds_up(totals, rides)
+  claim adds_up(totals, rides) and rides.size == old rides.size
+  claim every id, shown in rides {
+    shown == if ids.has(id) { none } else { old rides[id] }
   }
 
-  @totals.add(ride, 1)
-  @rides[id] = ride
+  for id in ids {
+    if rides[id].take() is some(last) { totals.add(last, -1) }
+  }
+}
+
+fn start_rides(edit rides: List<Ride?>, edit totals: Totals, starting: [Ride]) {
+  proved require adds_up(totals, rides)
+  claim adds_up(totals, rides) and has_started(starting, old rides, rides)
+
+  for done, booked in starting {
+    invariant adds_up(totals, rides) and has_started(starting[..done], old rides, rides)
+
+    id = booked.leg.pod.id
+    rides.grow_to(id + 1, none)
+    var ride = booked
+    if rides[id] is some(last) {
+      totals.add(last, -1)
+      ride.before = Approach {
+        link: last.leg.pod.course.link,
+        lane: last.leg.lane,
+        seat: last.seat,
+        train_size: last.train_size,
+      }
+    }
+
+    totals.add(ride, 1)
+    rides[id] = ride
+  }
+}
+
+// Each pod that was to start a ride has one of them, and the other pods are as they were.
+spec fn has_started(starting: [Ride], before: [Ride?], rides: [Ride?]) -> Bool {
+  rides.size >= before.size
+    and (every ride in starting { ride.leg.pod.id < rides.size })
+    and every id, shown in rides {
+      if any ride in starting { ride.leg.pod.id == id } {
+        shown is some(it)
+          and it.leg.pod.id == id
+          and any ride in starting { it == Ride { ..ride, before: it.before } }
+      } else {
+        shown == if id < before.size { before[id] } else { none }
+      }
+    }
 }
 
 fn Totals.add(edit self, ride: Ride, sign: Int) {

@@ -7,14 +7,14 @@ test "each pod is counted from when it comes to its link until it has arrived" {
   expect train.couple(sample_party(3, 33, [4]), line_routes())
   fleet.schedule(Run(train, edit track, 100))
 
-  for now in 0..33 { _ = fleet.advance(now) }
+  for _ in 1..33 { _ = fleet.advance() }
   expect fleet.totals.pods == 3
-  expect fleet.advance(33) == [3]
+  expect fleet.advance() == [3]
   expect fleet.totals.typical_train() == 4 and fleet.totals.average_wait() == 15
   expect fleet.totals.drag_saved().to_fixed(3) == "0.525"
 
-  for now in 34..133 + turn_cells { _ = fleet.advance(now) }
+  for _ in 34..133 + turn_cells { _ = fleet.advance() }
   expect fleet.totals.pods == 1
-  _ = fleet.advance(133 + turn_cells)
+  _ = fleet.advance()
   expect fleet.totals == Totals {} and fleet.rides.all(ride => ride is none)
 }

@@ -1,11 +1,12 @@
 // The whole world, apart from its picture.
 import shading { Vec2 }
 import ./demand { Demand }
-import ./fleet { Fleet }
+import ./fleet { Fleet, legs_of }
 import ./map/routes { Routes }
 import ./map/sketch
 import ./map/web { Web, closest, opposite }
-import ./rules/traffic { Traffic }
+import ./rules/leg { never_meet }
+import ./rules/traffic { Traffic, no_pod_is_overdue, no_two_legs_meet, suits }
 
 pub const ticks_per_second = 30
 
@@ -29,6 +30,24 @@ pub type World {
   pub patience: Size,
   pub readonly demand: Demand = Demand(1),
 }
+  // The fleet has been told of every leg that the traffic has settled, and of no others.
+  claim @fleet.now == @traffic.now and legs_of(@fleet.runs) == @traffic.logbook.legs
+  // Drawing, erasing and calling a crowd leave every pod as it was.
+  claim every method except [step] {
+    identical(@traffic, old @traffic) and identical(@fleet, old @fleet)
+  }
+
+// No two of the rides that are drawn ever put their pods in one place.
+pub proof fn shown_pods_never_meet(world: World, one: Size, other: Size) {
+  require one < other < world.fleet.rides.size
+  claim if world.fleet.rides[one] is some(a) and world.fleet.rides[other] is some(b) {
+    a.leg.pod.course.link != b.leg.pod.course.link or never_meet(a.leg, b.leg)
+  }
+
+  if world.fleet.rides[one] is some(a) and world.fleet.rides[other] is some(b) {
+    no_two_legs_meet(world.traffic, a.leg, b.leg)
+  }
+}
 
 pub fn World.new(take web: Web, patience: Size) -> World {
   World { routes: Routes.of(web), web, patience }
@@ -36,10 +55,28 @@ pub fn World.new(take web: Web, patience: Size) -> World {
 
 // Moves on by one tick, and returns the pods that came to a new link.
 pub fn World.step(edit self) -> ignorable List<Size> {
+  claim @patience == old @patience
+
+  // Each new run keeps to this world's patience, and is in the order that its routes give.
+  claim every k, run in @fleet.runs {
+    if k < old @fleet.runs.size {
+      identical(run, old @fleet.runs[k])
+    } else {
+      suits(run, @traffic.now, @web, @routes, @patience)
+    }
+  }
+
   @routes.refresh(@web, 1 + rerouting_budget / max(@web.links.size, 1))
   @demand.release_pods(edit @traffic, @web, @routes)
-  for run in @traffic.step(@web, @routes, @patience) { @fleet.schedule(run) }
-  @fleet.advance(@traffic.now)
+  runs = @traffic.step(@web, @routes, @patience)
+  for done, run in runs {
+    invariant @fleet.now == old @fleet.now and @fleet.runs == old @fleet.runs + runs[..done]
+
+    @fleet.schedule(run)
+  }
+
+  proof no_pod_is_overdue(@traffic)
+  @fleet.advance()
 }
 
 pub fn World.is_full(self) -> Bool { @web.links.size >= most_links }
@@ -70,6 +107,11 @@ pub fn World.toggle_festival(edit self, place: Vec2) {
 }
 
 pub fn World.upkeep(self, link: Size) -> Upkeep {
+  // No pod is ever shown on a guideway that has gone.
+  claim if result == :gone {
+    every shown in @fleet.rides { shown?.leg.pod.course.link != link }
+  }
+
   if @web.links[link].is_open { return :open }
   is_busy = [link, opposite(link)].any(
     it => @fleet.clear_from.get(it) is some(tick) and tick > @traffic.now

@@ -5,6 +5,7 @@ import ./pod { Pod }
 // and slides into its train's `lane`. It stands there for `wait` ticks, and then rolls on to the
 // end of the link, which is `length` cells long.
 pub data Leg { pod: Pod, entry_lane: Size, lane: Size, berth: Size, wait: Size, length: Size }
+  where length > 0
 
 pub fn Leg.is_last(self) -> Bool { @pod.course.links_left == 1 }
 

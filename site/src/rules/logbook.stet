@@ -21,6 +21,21 @@ pub type Logbook {
   // No pod is on two links at once.
   claim are_run_in_turn(@legs)
   claim every leg in @legs { free_from(leg) <= @statuses[leg.pod.id].free_from() }
+  claim every leg in @legs {
+    status = @statuses[leg.pod.id]
+    leg.is_last()
+      or is_followed(leg, @legs)
+      or (not status.is_parked and status.pod.due == leg.end())
+  }
+
+spec fn is_followed(leg: Leg, legs: [Leg]) -> Bool {
+  any next in legs { next.pod.id == leg.pod.id and next.pod.due == leg.end() }
+}
+
+// Each leg that's over by `now` either ended a trip, or was followed at once by another.
+pub spec fn lead_on(legs: [Leg], now: Int) -> Bool {
+  every leg in legs { leg.end() > now or leg.is_last() or is_followed(leg, legs) }
+}
 
 // The first tick at which a leg's pod may start another.
 pub spec fn free_from(leg: Leg) -> Int {

@@ -1,8 +1,8 @@
 // All of the pods, as they pass from merge to merge. Work is only done when a party comes to one.
 import ../map/routes { Routes }
 import ../map/web { Web }
-import ./leg { Leg }
-import ./logbook { Logbook, time_stood, turnaround_ticks }
+import ./leg { Leg, never_meet }
+import ./logbook { Logbook, lead_on, time_stood, turnaround_ticks }
 import ./merge { Merge }
 import ./order { is_in_leaving_order }
 import ./party { Party, split }
@@ -30,6 +30,7 @@ pub type Traffic {
   // was released for.
   claim is_accounted_for(@merges, @depot, [], @logbook)
   claim are_bound_for(@destinations, @logbook)
+  claim are_on_tracks(@logbook.legs, @tracks)
 
 spec fn census(merges: [Merge], pod: Pod) -> Int { merges.sum(merge => merge.tally(pod)) }
 
@@ -49,6 +50,12 @@ spec fn is_accounted_for(
 spec fn are_bound_for(destinations: [Size], logbook: Logbook) -> Bool {
   logbook.statuses.size == destinations.size
     and every id, status in logbook.statuses { status.pod.destination == destinations[id] }
+}
+
+spec fn are_on_tracks(legs: [Leg], tracks: [Track]) -> Bool {
+  every leg in legs {
+    leg.pod.course.link < tracks.size and tracks[leg.pod.course.link].history.has(leg)
+  }
 }
 
 spec fn are_after(merges: [Merge], tick: Int) -> Bool {
@@ -118,6 +125,25 @@ fn take_soonest(edit depot: Heap<Pod>) -> Pod {
   depot.pop(is_sooner) else panic("the depot is empty")
 }
 
+// No pod vanishes between two links.
+pub proof fn no_pod_is_overdue(traffic: Traffic) {
+  claim lead_on(traffic.logbook.legs, traffic.now)
+
+  prove every status in traffic.logbook.statuses {
+    status.is_parked or status.pod.due > traffic.now
+  } by {
+    prove status.is_parked or census(traffic.merges, status.pod) == 1
+    prove every merge in traffic.merges {
+      status.pod.due > traffic.now or merge.tally(status.pod) == 0
+    }
+  }
+}
+
+pub proof fn no_two_legs_meet(traffic: Traffic, one: Leg, other: Leg) {
+  require traffic.logbook.legs.has(one) and traffic.logbook.legs.has(other) and one != other
+  claim one.pod.course.link != other.pod.course.link or never_meet(one, other)
+}
+
 // Every leg that has been run on a link. Its track sees to it that no two of them meet.
 pub spec fn Traffic.history(self, link: Size) -> [Leg] {
   if link < @tracks.size { @tracks[link].history } else { [] }
@@ -129,7 +155,7 @@ spec fn legs_on(link: Size, runs: [Run]) -> [Leg] {
 
 // A run is settled before any of its pods has come to the link, and takes each the whole way. It
 // goes by the patience and the routes of the moment.
-spec fn suits(run: Run, now: Tick, web: Web, routes: Routes, patience: Size) -> Bool {
+pub spec fn suits(run: Run, now: Tick, web: Web, routes: Routes, patience: Size) -> Bool {
   run.patience == patience
     and (not run.is_new or is_in_leaving_order(routes, run.link, run.pods()))
     and every leg in run.legs {
@@ -162,6 +188,7 @@ pub fn Traffic.step(edit self, web: Web, routes: Routes, patience: Size) -> List
     invariant @logbook.legs == old @logbook.legs + runs.flat_map(run => run.legs)
     invariant is_accounted_for(@merges, @depot, [], @logbook)
       and are_bound_for(@destinations, @logbook)
+    invariant are_on_tracks(@logbook.legs, @tracks)
     invariant every k: Size { @history(k) == (old self).history(k) + legs_on(k, runs) }
     invariant are_numbered(@merges) and are_after(@merges, @now - 1)
     invariant every k, merge in @merges { link <= k < @tracks.size or merge.is_after(@now) }
@@ -171,6 +198,7 @@ pub fn Traffic.step(edit self, web: Web, routes: Routes, patience: Size) -> List
       invariant @logbook.legs == old @logbook.legs + runs.flat_map(run => run.legs)
       invariant is_accounted_for(@merges, @depot, [], @logbook)
         and are_bound_for(@destinations, @logbook)
+      invariant are_on_tracks(@logbook.legs, @tracks)
       invariant every k: Size { @history(k) == (old self).history(k) + legs_on(k, runs) }
       invariant are_numbered(@merges) and are_after(@merges, @now - 1)
       invariant every k, merge in @merges { link <= k < @tracks.size or merge.is_after(@now) }
