@@ -13,6 +13,10 @@ import ./views/help
 import ./views/panel { Panel }
 import ./views/pod_card { PodCard }
 import ./views/toolbar { Toolbar }
+import ./world { World }
+
+// The world only moves on by way of the stage, which is proved to go by the dial.
+claim never uses World.step except [stage.Stage.tick]
 
 view Page() {
   <main class="dark" on.keydown={help.press_key(event)}>

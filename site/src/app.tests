@@ -13,6 +13,7 @@ import ./world { World, ticks_per_second }
 
 with test_tabs
 
+const first_patience = 20 * ticks_per_second
 const first_view = Camera { window: vec2(900, 600) }
 
 // Drawing is slow without a real GPU, so it's off until `draw_frame`.
@@ -46,8 +47,8 @@ fn ticks_in(time: Duration) -> Int { time.ms() * ticks_per_second / 1000 }
 
 // Trips come from a fixed seed, so this matches the page's world that many ticks after it opens.
 fn twin_world(ticks: Int) -> World {
-  var world = World(Layout.eddies.build(), 20 * ticks_per_second)
-  for _ in 0..head_start_ticks + ticks { world.step() }
+  var world = World(Layout.eddies.build())
+  for _ in 0..head_start_ticks + ticks { world.step(first_patience) }
   world
 }
 
@@ -109,7 +110,7 @@ test "it opens with pods on the guideways, and draws them again after losing the
   wait(3s)
   draw_frame(tab)
   expect pods_seen(tab, world) < 15
-  for _ in 0..ticks_in(3400ms) { world.step() }
+  for _ in 0..ticks_in(3400ms) { world.step(first_patience) }
   expect pods_seen(tab, world) >= 25
 }
 
@@ -161,6 +162,14 @@ test "the dial turns trains into sparks, and the panel says what that costs" {
   paused = readings(tab)
   wait(3s)
   expect readings(tab) == paused
+}
+
+test "each notch of the dial says how many seconds it gives" {
+  tab = open_tab("/")
+  for notch, seconds in "0 0.2 0.5 1 2 3 4 6 8 10 12 15 20 25 30".split(' ').list() {
+    tab.type("Patience", "{notch}")
+    expect tab.texts(css(".dial strong")) == ["{seconds} s"]
+  }
 }
 
 test "the dial turns by hand, but not across the gap at its bottom" {

@@ -3,7 +3,13 @@ import ./map/layouts { Layout }
 import ./world { ticks_per_second }
 
 // The dial's settings, in seconds. They're closest at the low end, where a little goes a long way.
-pub const notches: List<F64> = [0, 0.2, 0.5, 1, 2, 3, 4, 6, 8, 10, 12, 15, 20, 25, 30]
+const notch_seconds: List<F64> = [0, 0.2, 0.5, 1, 2, 3, 4, 6, 8, 10, 12, 15, 20, 25, 30]
+
+// The same, in ticks.
+pub const notches: List<Size> =
+  notch_seconds.map(seconds => (seconds * ticks_per_second).round().to_int_clamped(0, 1_000_000))
+
+pub type Notch = Int where 0 <= it < notches.size
 
 pub table Pace | speed: F64 {
   paused       | 0
@@ -20,11 +26,11 @@ pub table Tool | label: Str | hint: Str {
 }
 
 pub var tool = Tool.look
-pub var notch = 12
+pub var notch: Notch = 12
 pub var layout = Layout.eddies
 pub var pace = Pace.normal
 
-pub live patience: Size = (notches[@notch] * ticks_per_second).round().to_int_clamped(0, 1_000_000)
+pub live patience: Size = notches[@notch]
 
 pub fn turn_dial(to: Int) { @notch = to.clamp(0, notches.size - 1) }
 

@@ -43,10 +43,11 @@ task find_gpu {
   }
 }
 
-// `unspent` is how much of the next tick has passed. The world outlasts a lost GPU, but its scene
-// doesn't.
+// `notch` is where the dial was in the last frame, and `unspent` is how much of the next tick has
+// passed. The world outlasts a lost GPU, but its scene doesn't.
 type Stage {
   layout: Layout,
+  notch: settings.Notch,
   world: World,
   scene: Scene? = none,
   unspent: F64 = 0,
@@ -78,18 +79,18 @@ pub fn play(canvas: HTMLCanvasElement) {
 fn Stage.new(layout: Layout) -> Stage {
   @history.clear()
   ride_along.get_off()
-  Stage { layout, world: World(layout.build(), settings.patience) }
+  Stage { layout, notch: settings.notch, world: World(layout.build()) }
 }
 
 fn Stage.follow_settings(edit self) {
-  if @layout == settings.layout and @world.patience == settings.patience { return }
+  if @layout == settings.layout and @notch == settings.notch { return }
   if @layout != settings.layout {
     self = Stage(settings.layout)
     viewpoint.zoom_by(0)
     if @layout is :blank { viewpoint.zoom_to(drawing_zoom) }
   }
 
-  @world.patience = settings.patience
+  @notch = settings.notch
   if not @world.web.links.is_empty() { @ticks_to_hurry = settling_ticks }
 }
 
@@ -129,12 +130,21 @@ fn note_totals(totals: Totals) {
 fn Stage.advance(edit self, ticks: F64) {
   @unspent += ticks
   while @unspent >= 1 {
-    moved = @world.step()
-    if edit @scene is some(scene) { scene.pods.notice(moved) }
-    if @world.traffic.now % ticks_per_reading == 0 { note_totals(@world.fleet.totals) }
-    ride_along.notice_arrival(@world)
+    @tick()
     @unspent -= 1
   }
+}
+
+fn Stage.tick(edit self) {
+  // Every run that's settled goes by the patience that the dial is set to at that moment.
+  claim every k, run in @world.fleet.runs {
+    k < old @world.fleet.runs.size or run.patience == old settings.patience
+  }
+
+  moved = @world.step(settings.patience)
+  if edit @scene is some(scene) { scene.pods.notice(moved) }
+  if @world.traffic.now % ticks_per_reading == 0 { note_totals(@world.fleet.totals) }
+  ride_along.notice_arrival(@world)
 }
 
 fn Stage.now(self) -> Instant { Instant(@world.traffic.now, F32(@unspent)) }

@@ -21,13 +21,11 @@ pub type Upkeep = open | closing | gone
 
 pub fn seconds_in(ticks: F64) -> F64 { ticks / ticks_per_second }
 
-// `patience` is the dial, in ticks.
 pub type World {
   pub readonly web: Web,
   pub readonly routes: Routes,
   pub readonly traffic: Traffic = Traffic(),
   pub readonly fleet: Fleet = Fleet(),
-  pub patience: Size,
   pub readonly demand: Demand = Demand(1),
 }
   // The fleet has been told of every leg that the traffic has settled, and of no others.
@@ -49,26 +47,22 @@ pub proof fn shown_pods_never_meet(world: World, one: Size, other: Size) {
   }
 }
 
-pub fn World.new(take web: Web, patience: Size) -> World {
-  World { routes: Routes.of(web), web, patience }
-}
+pub fn World.new(take web: Web) -> World { World { routes: Routes.of(web), web } }
 
-// Moves on by one tick, and returns the pods that came to a new link.
-pub fn World.step(edit self) -> ignorable List<Size> {
-  claim @patience == old @patience
-
-  // Each new run keeps to this world's patience, and is in the order that its routes give.
+// Moves on by one tick, and returns the pods that came to a new link. `patience` is in ticks.
+pub fn World.step(edit self, patience: Size) -> ignorable List<Size> {
+  // Each new run keeps to that patience, and is in the order that its routes give.
   claim every k, run in @fleet.runs {
     if k < old @fleet.runs.size {
       identical(run, old @fleet.runs[k])
     } else {
-      suits(run, @traffic.now, @web, @routes, @patience)
+      suits(run, @traffic.now, @web, @routes, patience)
     }
   }
 
   @routes.refresh(@web, 1 + rerouting_budget / max(@web.links.size, 1))
   @demand.release_pods(edit @traffic, @web, @routes)
-  runs = @traffic.step(@web, @routes, @patience)
+  runs = @traffic.step(@web, @routes, patience)
   for done, run in runs {
     invariant @fleet.now == old @fleet.now and @fleet.runs == old @fleet.runs + runs[..done]
 

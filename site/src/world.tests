@@ -10,12 +10,17 @@ import ./rules/traffic { fleet_size }
 data Sighting { destination: Size, link: Size, cell: Int = 0, stood: Int = 0 }
 
 // Checks the rules from outside, by moving each pod a cell at a time.
-type Watcher { world: World, seen: Map<Int, Sighting> = Map(), most_patience: Size = 0 }
+type Watcher {
+  world: World,
+  patience: Size,
+  seen: Map<Int, Sighting> = Map(),
+  most_patience: Size = 0,
+}
 
 fn Watcher.watch(edit self, ticks: Int) {
-  @most_patience = max(@most_patience, @world.patience)
+  @most_patience = max(@most_patience, @patience)
   for _ in 0..ticks {
-    @world.step()
+    @world.step(@patience)
     var taken = Set<(Int, Int, Int)>()
     for id, ride in @world.fleet.rides {
       leg = ride?.leg else continue
@@ -60,11 +65,11 @@ fn place(x: i8, y: i8) -> Vec2 { vec2(F32(x) * 2 + 100, F32(y)) }
 
 test "whatever the viewer does, every pod keeps the rules and arrives" (steps: [Meddling; 5]) {
   set_time_limit(120s)
-  var watcher = Watcher { world: World(merge_and_fork(), 40) }
+  var watcher = Watcher { world: World(merge_and_fork()), patience: 40 }
   for step in steps {
     watcher.watch(50)
     match step {
-      :turn_dial(patience) => watcher.world.patience = patience
+      :turn_dial(patience) => watcher.patience = patience
       :draw(a, b, c, d) => watcher.world.draw([place(a, b), place(c, d)])
       :erase(x, y) => watcher.world.erase([place(x, y)], 50)
     }
@@ -81,7 +86,7 @@ test "whatever the viewer does, every pod keeps the rules and arrives" (steps: [
 test "pods turn onto a stroke that's drawn across their guideway, and arrive" {
   set_time_limit(120s)
   (origin, far_end) = (vec2(-370, 210), vec2(370, 280))
-  var watcher = Watcher { world: World(Layout.blank.build(), 40) }
+  var watcher = Watcher { world: World(Layout.blank.build()), patience: 40 }
   watcher.world.draw([origin, vec2(-110, -150)])
   watcher.watch(100)
   watcher.world.draw([vec2(-250, -40), far_end])
@@ -99,25 +104,25 @@ test "pods turn onto a stroke that's drawn across their guideway, and arrive" {
 }
 
 test "an erased guideway lasts until its pods have left it" {
-  var world = World(merge_and_fork(), 0)
-  for _ in 0..200 { world.step() }
+  var world = World(merge_and_fork())
+  for _ in 0..200 { world.step(0) }
   world.erase([vec2(100, 0)], 5)
   expect world.upkeep(4) == :closing and world.upkeep(0) == :open
-  for _ in 0..600 { world.step() }
+  for _ in 0..600 { world.step(0) }
   expect world.upkeep(4) == :gone
 }
 
 test "the whole fleet goes out, and no more" {
   set_time_limit(300s)
-  var world = World(Layout.eddies.build(), 60)
-  for _ in 0..1500 { world.step() }
+  var world = World(Layout.eddies.build())
+  for _ in 0..1500 { world.step(60) }
   expect world.traffic.destinations.size == fleet_size and world.fleet.totals.pods > 47_000
 }
 
 test "a festival draws more than its share of trips, until it's ended" {
-  var world = World(merge_and_fork(), 0)
+  var world = World(merge_and_fork())
   world.toggle_festival(vec2(310, -20))
-  for _ in 0..100 { world.step() }
+  for _ in 0..100 { world.step(0) }
   trips = world.traffic.destinations
   expect trips.count(it => it == 4) > 2 * trips.count(it => it == 5)
 
@@ -125,46 +130,46 @@ test "a festival draws more than its share of trips, until it's ended" {
   expect world.demand.festival is none
 }
 
-fn run_for(edit world: World, edit outings: Outings, ticks: Int) {
+fn run_for(edit world: World, edit outings: Outings, ticks: Int, patience: Size) {
   for _ in 0..ticks {
-    for id in world.step() {
+    for id in world.step(patience) {
       outings.note_ride(world.fleet.rides[id] else panic("no ride"))
     }
   }
 }
 
 // Lets every pod arrive, and then expects many trains, none of them out of order.
-fn expect_order(edit world: World, edit outings: Outings) {
+fn expect_order(edit world: World, edit outings: Outings, patience: Size) {
   world.erase([Vec2.zero()], 10_000)
   outings.note_change(world.traffic.now)
-  run_for(edit world, edit outings, 300)
-  while world.fleet.totals.pods > 0 { run_for(edit world, edit outings, 100) }
+  run_for(edit world, edit outings, 300, patience)
+  while world.fleet.totals.pods > 0 { run_for(edit world, edit outings, 100, patience) }
   (trains, wrong) = outings.judge(world)
   expect trains > 100 and wrong == 0
 }
 
 test "pods for different exits of a big hub aren't mixed together" {
   spokes = each(8, 10, 16)
-  var world = World(Layout.blank.build(), 4 * ticks_per_second), outings = Outings()
+  var world = World(Layout.blank.build()), outings = Outings()
   for k in 0..spokes {
     world.draw([Vec2.zero(), direction(6.2832 * F32(k) / F32(spokes)) * 400])
   }
 
   expect world.web.junctions[0].exits.size == spokes
-  run_for(edit world, edit outings, 2000)
-  expect_order(edit world, edit outings)
+  run_for(edit world, edit outings, 2000, 4 * ticks_per_second)
+  expect_order(edit world, edit outings, 4 * ticks_per_second)
 }
 
 test "pods that leave a long line many stations from now are in order too" {
-  var world = World(Layout.blank.build(), 30 * ticks_per_second), outings = Outings()
+  var world = World(Layout.blank.build()), outings = Outings()
   world.draw([vec2(-2100, 0), vec2(2100, 0)])
   expect world.web.junctions.size > 15
-  run_for(edit world, edit outings, 5000)
-  expect_order(edit world, edit outings)
+  run_for(edit world, edit outings, 5000, 30 * ticks_per_second)
+  expect_order(edit world, edit outings, 30 * ticks_per_second)
 }
 
 test "trains are in order on a web that's drawn on and erased under them" {
-  var world = World(Layout.blank.build(), 4 * ticks_per_second)
+  var world = World(Layout.blank.build())
   var outings = Outings()
   var rng = random.new(each(1, 2, 3))
   for _ in 0..20 {
@@ -172,8 +177,8 @@ test "trains are in order on a web that's drawn on and erased under them" {
     world.draw(ends[..2])
     world.erase(ends[2..], 30)
     outings.note_change(world.traffic.now)
-    run_for(edit world, edit outings, 200)
+    run_for(edit world, edit outings, 200, 4 * ticks_per_second)
   }
 
-  expect_order(edit world, edit outings)
+  expect_order(edit world, edit outings, 4 * ticks_per_second)
 }

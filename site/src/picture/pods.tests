@@ -8,13 +8,13 @@ const wide_lens = Lens {
 }
 
 fn figures_after(edit pods: Pods, edit world: World, ticks: Int) -> Int {
-  for _ in 0..ticks { pods.notice(world.step()) }
+  for _ in 0..ticks { pods.notice(world.step(0)) }
   pods.move(world, List.filled(6, white), Instant(world.traffic.now), wide_lens)
   pods.figures.items().count(figure => figure is not none)
 }
 
 test "a pod that runs its whole last link between two frames leaves the picture" {
-  var world = World(merge_and_fork(), 0)
+  var world = World(merge_and_fork())
   var pods = Pods.of(world)
   expect figures_after(edit pods, edit world, 100) > 0
   world.erase([Vec2.zero()], 1000)

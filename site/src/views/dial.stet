@@ -1,5 +1,6 @@
 // The dial that sets everyone's patience. A hidden slider works it from the keyboard.
 import ../settings { notches }
+import ../world { seconds_in }
 
 // The dial turns this many degrees each way from the top.
 const sweep = 135.0
@@ -13,6 +14,7 @@ fn notch_under(event: PointerEvent) -> Int {
 
 pub view Dial() {
   var is_held = false
+  live seconds = seconds_in(F64(settings.patience))
 
   // A drag across the gap at the bottom shouldn't flip the dial from one end to the other.
   fn drag(event: PointerEvent) {
@@ -49,12 +51,12 @@ pub view Dial() {
       <circle class="knob" r="37"/>
       <circle class="pointer" cy="-31" r="3" transform="rotate({degrees_at(settings.notch)})"/>
     </svg>
-    <p><strong>"{notches[settings.notch]} s"</strong><small>"patience"</small></p>
+    <p><strong>"{@seconds} s"</strong><small>"patience"</small></p>
     <input
       class="sr-only"
       type="range"
       aria-label="Patience"
-      aria-valuetext="{notches[settings.notch]} seconds"
+      aria-valuetext="{@seconds} seconds"
       min="0"
       max={notches.size - 1}
       value={settings.notch}
