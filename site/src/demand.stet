@@ -29,6 +29,7 @@ pub fn Demand.new(seed: Int) -> Demand { Demand { rng: random.new(seed) } }
 
 pub fn Demand.release_pods(edit self, edit traffic: Traffic, web: Web, routes: Routes) {
   claim traffic.now == old traffic.now and traffic.logbook.legs == old traffic.logbook.legs
+  claim if (old traffic.logbook).fits(web) and routes.fit(web) { traffic.logbook.fits(web) }
 
   @loads.grow_to(web.links.size, Load { opened: traffic.now })
   for _ in 0..(web.links.size + @rng.below(links_per_request)) / links_per_request {

@@ -30,6 +30,8 @@ pub type World {
 }
   // The fleet has been told of every leg that the traffic has settled, and of no others.
   claim @fleet.now == @traffic.now and legs_of(@fleet.runs) == @traffic.logbook.legs
+  // However the web has changed, pods keep to its links, and get off only at their destinations.
+  claim @routes.fit(@web) and @traffic.logbook.fits(@web)
   // Drawing, erasing and calling a crowd leave every pod as it was.
   claim every method except [step] {
     identical(@traffic, old @traffic) and identical(@fleet, old @fleet)

@@ -26,7 +26,29 @@ pub type Routes {
   stale: List<Size> = [],
 }
 
+// Every way goes from each link to one that adjoins it, and ends at its destination.
+pub spec fn Routes.fit(self, web: Web) -> Bool {
+  are_real(@turns, web) and every destination, signposts in @signposts {
+    lead_to(destination, signposts.next, signposts.links_left, web)
+  }
+}
+
+spec fn are_real(turns: [List<Turn>], web: Web) -> Bool {
+  every onto, turns_onto in turns {
+    every turn in turns_onto { web.adjoin(turn.from, onto) }
+  }
+}
+
+spec fn lead_to(destination: Size, next: [u32], links_left: [u32], web: Web) -> Bool {
+  next.size == links_left.size and every link, left in links_left {
+    left == 0
+      or if left == 1 { web.ends_at(link, destination) } else { web.adjoin(link, next[link]) }
+  }
+}
+
 pub fn Routes.of(web: Web) -> Routes {
+  claim result.fit(web)
+
   var routes = Routes {}
   routes.notice_change(web)
   routes.refresh(web, web.junctions.size)
@@ -34,6 +56,8 @@ pub fn Routes.of(web: Web) -> Routes {
 }
 
 pub fn Routes.notice_change(edit self, web: Web) {
+  claim if (old self).fit(web) { @fit(web) }
+
   @turns = list_turns(web)
   @forks = List.filled_by(web.links.size, link => {
     web.junctions[web.links[link].to].exits.sorted_by(exit => web.turn_angle(link, exit))
@@ -48,6 +72,8 @@ pub fn Routes.notice_change(edit self, web: Web) {
 
 // Updates the ways to a few junctions, since doing them all at once would stall the picture.
 pub fn Routes.refresh(edit self, web: Web, junction_count: Size) {
+  claim if (old self).fit(web) { @fit(web) }
+
   for _ in 0..junction_count {
     junction = @stale.pop() else return
     @signposts[junction] = search(web, @turns, junction)
@@ -97,6 +123,8 @@ pub fn Routes.path(self, link: Size, destination: Size) -> List<Size> {
 }
 
 fn list_turns(web: Web) -> List<List<Turn>> {
+  claim are_real(result, web)
+
   var turns = List.filled(web.links.size, List<Turn>())
   for from, link in web.links {
     for exit in web.junctions[link.to].exits {
@@ -115,6 +143,8 @@ fn is_cheaper(a: Lead, b: Lead) -> Bool { a.cost < b.cost }
 
 // This is Dijkstra's search, run backward from the destination.
 fn search(web: Web, turns: [List<Turn>], destination: Size) -> Signposts {
+  claim if are_real(turns, web) { lead_to(destination, result.next, result.links_left, web) }
+
   var next = List<u32>.filled(web.links.size, 0), links_left = List<u32>.filled(web.links.size, 0)
   var costs = List.filled(web.links.size, closed_cost * closed_cost), leads = Heap<Lead>()
   for link in web.junctions[destination].exits.map(opposite) {

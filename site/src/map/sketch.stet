@@ -20,6 +20,8 @@ data Visit { position: Int, site: Vec2 }
 
 // Returns false if there was no room for some piece of the stroke, which is then left out.
 pub fn draw(edit web: Web, stroke: [Vec2]) -> ignorable Bool {
+  claim web.extends(old web)
+
   points = trace_evenly(stroke.map(place => place.max(half_size * -1).min(half_size)))
   length = F32(points.size) * step
   is_tap = length < reach
@@ -94,6 +96,8 @@ fn is_covered(web: Web, points: [Vec2], within: F32) -> Bool {
 
 // Closes each guideway that comes within `radius` of a stroke, and says whether there were any.
 pub fn erase(edit web: Web, stroke: [Vec2], radius: F32) -> Bool {
+  claim web.extends(old web)
+
   var has_erased = false
   for point in trace_evenly(stroke) {
     while web.link_near(point, radius) is some(link) {

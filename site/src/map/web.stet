@@ -12,6 +12,27 @@ pub data Link { from: Size, to: Size, arc: Arc, cells: Size, is_open: Bool = tru
 
 // An erased guideway is closed and not removed, so a pod that has no other way can still use it.
 pub type Web { pub readonly junctions: List<Junction> = [], pub readonly links: List<Link> = [] }
+  claim @links.size % 2 == 0
+    and every id, link in @links { @links.get(opposite(id))?.to == link.from }
+  claim every id, junction in @junctions {
+    every exit in junction.exits { @links.get(exit)?.from == id }
+  }
+  claim every method { @extends(old self) }
+
+// No link has been removed, or moved to other junctions.
+pub spec fn Web.extends(self, before: Web) -> Bool {
+  @links.size >= before.links.size
+    and every id, link in before.links { @links[id].from == link.from and @links[id].to == link.to }
+}
+
+// Whether one link starts where another ends.
+pub spec fn Web.adjoin(self, link: Size, next: Size) -> Bool {
+  link < @links.size and next < @links.size and @links[link].to == @links[next].from
+}
+
+pub spec fn Web.ends_at(self, link: Size, junction: Size) -> Bool {
+  @links.get(link)?.to == junction
+}
 
 pub fn Web.new() -> Web { Web {} }
 
@@ -27,13 +48,13 @@ pub fn Web.add_junction(edit self, at: Vec2) -> Size {
 pub fn Web.connect(edit self, from: Size, via: Vec2, to: Size) {
   arc = Arc.through(@junctions[from].at, via, @junctions[to].at)
   if from == to or @has_guideway(from, arc.middle, to) { return }
-  @add_link(from, to, arc)
-  @add_link(to, from, arc.reversed())
+  @junctions[from].exits.push(@links.size)
+  @junctions[to].exits.push(@links.size + 1)
+  @links.extend([Link.along(from, to, arc), Link.along(to, from, arc.reversed())])
 }
 
-fn Web.add_link(edit self, from: Size, to: Size, arc: Arc) {
-  @junctions[from].exits.push(@links.size)
-  @links.push(Link { from, to, arc, cells: arc.length.round().to_int_clamped(1, 1_000_000) })
+fn Link.along(from: Size, to: Size, arc: Arc) -> Link {
+  Link { from, to, arc, cells: arc.length.round().to_int_clamped(1, 1_000_000) }
 }
 
 pub fn Web.close(edit self, link: Size) {

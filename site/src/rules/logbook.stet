@@ -1,8 +1,9 @@
 // Every leg that has been run, and what each pod is to do next. It's only there for the proofs,
 // which tie a pod's legs together with it, and it takes no time or memory.
 import ../map/routes { Routes }
+import ../map/web { Web }
 import ./leg { Leg }
-import ./pod { Pod }
+import ./pod { Course, Pod }
 
 // A pod spends at least this long in the depot between trips.
 pub const turnaround_ticks = 20
@@ -82,6 +83,25 @@ spec fn is_up_to_date(status: Status, legs: [Leg]) -> Bool {
   before.is_last() and status.pod.due == before.end() and time_stood(legs, status.pod.id) == 0
 }
 
+// Every pod has gone from each link to one that adjoins it, and got off only at its destination.
+// The link that it's to take next is like that too.
+pub spec fn Logbook.fits(self, web: Web) -> Bool {
+  opaque
+
+  (every k, leg in @legs { keeps_to(web, leg.pod, @legs[..k]) })
+    and every status in @statuses { status.is_parked or keeps_to(web, status.pod, @legs) }
+}
+
+spec fn keeps_to(web: Web, pod: Pod, legs: [Leg]) -> Bool {
+  if not ends_well(web, pod.course, pod.destination) { return false }
+  before = latest(legs, pod.id) else return true
+  before.is_last() or web.adjoin(before.pod.course.link, pod.course.link)
+}
+
+pub spec fn ends_well(web: Web, course: Course, destination: Size) -> Bool {
+  course.links_left != 1 or web.ends_at(course.link, destination)
+}
+
 pub fn Logbook.new() -> Logbook { Logbook {} }
 
 pub spec fn Logbook.lists(self, pod: Pod, is_parked: Bool) -> Bool {
@@ -97,6 +117,10 @@ pub fn Logbook.note_trip(edit self, pod: Pod) {
 
   claim @legs == old @legs and @statuses.size == max(old @statuses.size, pod.id + 1)
   claim @lists(pod, false)
+  claim every web: Web {
+    if (old self).fits(web) and ends_well(web, pod.course, pod.destination) { @fits(web) }
+  }
+
   claim every id, status in old @statuses { id == pod.id or @statuses[id] == status }
 
   proof has_no_past(@legs, pod.id)
@@ -109,9 +133,13 @@ pub fn Logbook.note_leg(edit self, leg: Leg, pod: Pod, routes: Routes) {
   proved require pod.id == leg.pod.id and pod.destination == leg.pod.destination
   proved require pod.due == leg.end() and pod.waited == leg.pod.waited + leg.wait
   proved require leg.is_last()
-    or pod.course.link == routes.exit(leg.pod.course.link, pod.destination)
+    or pod.course == routes.course_after(leg.pod.course.link, pod.destination)
   claim @legs == old @legs + [leg] and @statuses.size == old @statuses.size
   claim @lists(pod, leg.is_last())
+  claim every web: Web {
+    if (old self).fits(web) and routes.fit(web) { @fits(web) }
+  }
+
   claim every id, status in old @statuses { id == pod.id or @statuses[id] == status }
 
   @legs = proof_only(@legs + [leg])

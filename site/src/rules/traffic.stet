@@ -2,7 +2,7 @@
 import ../map/routes { Routes }
 import ../map/web { Web }
 import ./leg { Leg, never_meet }
-import ./logbook { Logbook, lead_on, time_stood, turnaround_ticks }
+import ./logbook { Logbook, ends_well, lead_on, time_stood, turnaround_ticks }
 import ./merge { Merge }
 import ./order { is_in_leaving_order }
 import ./party { Party, split }
@@ -90,6 +90,10 @@ fn Traffic.has_free_pod(self, start: Tick) -> Bool {
 pub fn Traffic.release(edit self, course: Course, destination: Size, start: Tick) {
   proved require start > @now
   claim @now == old @now and @logbook.legs == old @logbook.legs
+  claim every web: Web {
+    if (old @logbook).fits(web) and ends_well(web, course, destination) { @logbook.fits(web) }
+  }
+
   claim if (old self).can_release(start) {
     any id in 0..@destinations.size { @logbook.lists(Pod(id, destination, course, start), false) }
   }
@@ -166,6 +170,7 @@ pub spec fn suits(run: Run, now: Tick, web: Web, routes: Routes, patience: Size)
 // Moves on by one tick, and returns the runs that were settled in it.
 pub fn Traffic.step(edit self, web: Web, routes: Routes, patience: Size) -> List<Run> {
   claim @destinations == old @destinations and @now == old @now + 1
+  claim if (old @logbook).fits(web) and routes.fit(web) { @logbook.fits(web) }
   claim every run in result { suits(run, @now, web, routes, patience) }
   claim @logbook.legs == old @logbook.legs + result.flat_map(run => run.legs)
 
@@ -189,6 +194,7 @@ pub fn Traffic.step(edit self, web: Web, routes: Routes, patience: Size) -> List
     invariant is_accounted_for(@merges, @depot, [], @logbook)
       and are_bound_for(@destinations, @logbook)
     invariant are_on_tracks(@logbook.legs, @tracks)
+    invariant if (old @logbook).fits(web) and routes.fit(web) { @logbook.fits(web) }
     invariant every k: Size { @history(k) == (old self).history(k) + legs_on(k, runs) }
     invariant are_numbered(@merges) and are_after(@merges, @now - 1)
     invariant every k, merge in @merges { link <= k < @tracks.size or merge.is_after(@now) }
@@ -199,6 +205,7 @@ pub fn Traffic.step(edit self, web: Web, routes: Routes, patience: Size) -> List
       invariant is_accounted_for(@merges, @depot, [], @logbook)
         and are_bound_for(@destinations, @logbook)
       invariant are_on_tracks(@logbook.legs, @tracks)
+      invariant if (old @logbook).fits(web) and routes.fit(web) { @logbook.fits(web) }
       invariant every k: Size { @history(k) == (old self).history(k) + legs_on(k, runs) }
       invariant are_numbered(@merges) and are_after(@merges, @now - 1)
       invariant every k, merge in @merges { link <= k < @tracks.size or merge.is_after(@now) }
@@ -227,6 +234,10 @@ fn send_on(
 ) {
   proved require are_numbered(merges) and is_accounted_for(merges, depot, run.pods(), logbook)
   claim are_numbered(merges) and is_accounted_for(merges, depot, [], logbook)
+  claim every web: Web {
+    if (old logbook).fits(web) and routes.fit(web) { logbook.fits(web) }
+  }
+
   claim logbook.legs == old logbook.legs + run.legs and keeps_destinations(old logbook, logbook)
   claim every tick: Tick {
     if every leg in run.legs { leg.end() > tick } { adds_after(old merges, merges, tick) }
@@ -237,6 +248,10 @@ fn send_on(
     invariant is_accounted_for(merges, depot, onward + run.pods()[seat..], logbook)
     invariant logbook.legs == old logbook.legs + run.legs[..seat]
       and keeps_destinations(old logbook, logbook)
+    invariant every web: Web {
+      if (old logbook).fits(web) and routes.fit(web) { logbook.fits(web) }
+    }
+
     invariant every pod in onward {
       any leg in run.legs { leg.end() == pod.due }
     }
@@ -244,6 +259,10 @@ fn send_on(
     leg = run.legs[seat]
     prove tally(onward + run.pods()[seat..], leg.pod) >= 1
     prove logbook.lists(leg.pod, false)
+    prove every pod: Pod {
+      tally(run.pods()[seat..], pod) == Int(pod == leg.pod) + tally(run.pods()[seat + 1..], pod)
+    }
+
     var pod = arrival
     if not leg.is_last() {
       pod.course = routes.course_after(run.link, pod.destination) else panic("a pod is stranded")
