@@ -17,7 +17,7 @@ const links_per_request = 4
 const festival_share = 0.4
 
 // A trip is booked this long before it starts, so that a train that's forming knows to wait for it.
-const notice_ticks = 200
+pub const notice_ticks = 200
 
 // `promised_until` is when a link will have carried all of the pods that it's been promised.
 data Load { opened: Tick, promised_until: F64 = 0 }

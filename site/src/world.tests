@@ -1,106 +1,48 @@
 import random
 import shading { direction, vec2 }
 import ./map/layouts { Layout }
-import ./map/samples { merge_and_fork }
-import ./outings { Outings }
-import ./rules/leg { Leg }
+import ./map/samples { merge_and_fork, random_place, random_stroke }
 import ./rules/traffic { fleet_size }
+import ./watcher { Watcher }
 
-// What someone who watches one pod, tick by tick, has seen of its trip.
-data Sighting { destination: Size, link: Size, cell: Int = 0, stood: Int = 0 }
-
-// Checks the rules from outside, by moving each pod a cell at a time.
-type Watcher {
-  world: World,
-  patience: Size,
-  seen: Map<Int, Sighting> = Map(),
-  most_patience: Size = 0,
-}
-
-fn Watcher.watch(edit self, ticks: Int) {
-  @most_patience = max(@most_patience, @patience)
-  for _ in 0..ticks {
-    @world.step(@patience)
-    var taken = Set<(Int, Int, Int)>()
-    for id, ride in @world.fleet.rides {
-      leg = ride?.leg else continue
-      sighting = follow(edit @seen, leg, @world) else continue
-      expect sighting.destination == leg.pod.destination and sighting.stood <= @most_patience
-      lane = if sighting.cell < leg.berth { leg.entry_lane } else { leg.lane }
-      expect taken.add((sighting.link, lane, sighting.cell))
-    }
-
-    expect taken.size == @seen.size
-  }
-}
-
-// Moves a pod on by a tick. It returns none once the pod has arrived.
-fn follow(edit seen: Map<Int, Sighting>, leg: Leg, world: World) -> Sighting? {
-  (pod, age) = (leg.pod, world.traffic.now - leg.pod.due)
-  if not seen.has(pod.id) {
-    if age > 0 { return none }
-    seen[pod.id] = Sighting { destination: pod.destination, link: pod.course.link }
-    return seen[pod.id]
-  }
-
-  edit sighting = seen[pod.id]
-  if leg.berth < age <= leg.berth + leg.wait { sighting.stood += 1 } else { sighting.cell += 1 }
-  link = world.web.links[sighting.link]
-  if sighting.cell < link.cells { return sighting }
-  if link.to == sighting.destination {
-    seen.swap_remove(pod.id)
-    return none
-  }
-
-  expect age == 0
-    and world.web.links[pod.course.link].from == link.to
-    and pod.waited == sighting.stood
-  (sighting.link, sighting.cell) = (pod.course.link, 0)
-  sighting
-}
-
-type Meddling = turn_dial(u8) | draw(i8, i8, i8, i8) | erase(i8, i8)
+type Meddling = turn_dial(u8) | draw(i8, i8, i8, i8) | erase(i8, i8) | call_crowd(i8, i8)
 
 fn place(x: i8, y: i8) -> Vec2 { vec2(F32(x) * 2 + 100, F32(y)) }
 
 test "whatever the viewer does, every pod keeps the rules and arrives" (steps: [Meddling; 5]) {
   set_time_limit(120s)
-  var watcher = Watcher { world: World(merge_and_fork()), patience: 40 }
+  var watcher = Watcher(World(merge_and_fork()), 40)
   for step in steps {
     watcher.watch(50)
     match step {
       :turn_dial(patience) => watcher.patience = patience
-      :draw(a, b, c, d) => watcher.world.draw([place(a, b), place(c, d)])
-      :erase(x, y) => watcher.world.erase([place(x, y)], 50)
+      :draw(a, b, c, d) => watcher.draw([place(a, b), place(c, d)])
+      :erase(x, y) => watcher.erase(place(x, y), 50)
+      :call_crowd(x, y) => watcher.call_crowd(place(x, y))
     }
   }
 
-  // With everything erased no trip can start, and those that have started still end.
   watcher.watch(50)
-  watcher.world.erase([Vec2.zero()], 10_000)
-  watcher.watch(3000)
+  watcher.finish(within: 3000)
   expect watcher.world.traffic.destinations.size > 0
-  expect watcher.seen.is_empty() and watcher.world.fleet.totals.pods == 0
 }
 
 test "pods turn onto a stroke that's drawn across their guideway, and arrive" {
   set_time_limit(120s)
   (origin, far_end) = (vec2(-370, 210), vec2(370, 280))
-  var watcher = Watcher { world: World(Layout.blank.build()), patience: 40 }
-  watcher.world.draw([origin, vec2(-110, -150)])
+  var watcher = Watcher(World(Layout.blank.build()), 40)
+  watcher.draw([origin, vec2(-110, -150)])
   watcher.watch(100)
-  watcher.world.draw([vec2(-250, -40), far_end])
+  watcher.draw([vec2(-250, -40), far_end])
   watcher.watch(400)
 
   web = copy watcher.world.web
-  expect watcher.seen.any((_, it) => {
+  expect watcher.seen.filter_map(it => it).any(it => {
     web.links[it.link].from == web.junction_near(origin, 5)
       and it.destination == web.junction_near(far_end, 5)
   })
 
-  watcher.world.erase([Vec2.zero()], 10_000)
-  watcher.watch(3000)
-  expect watcher.seen.is_empty()
+  watcher.finish(within: 3000)
 }
 
 test "an erased guideway lasts until its pods have left it" {
@@ -130,55 +72,81 @@ test "a festival draws more than its share of trips, until it's ended" {
   expect world.demand.festival is none
 }
 
-fn run_for(edit world: World, edit outings: Outings, ticks: Int, patience: Size) {
-  for _ in 0..ticks {
-    for id in world.step(patience) {
-      outings.note_ride(world.fleet.rides[id] else panic("no ride"))
-    }
-  }
-}
-
-// Lets every pod arrive, and then expects many trains, none of them out of order.
-fn expect_order(edit world: World, edit outings: Outings, patience: Size) {
-  world.erase([Vec2.zero()], 10_000)
-  outings.note_change(world.traffic.now)
-  run_for(edit world, edit outings, 300, patience)
-  while world.fleet.totals.pods > 0 { run_for(edit world, edit outings, 100, patience) }
-  (trains, wrong) = outings.judge(world)
-  expect trains > 100 and wrong == 0
-}
-
 test "pods for different exits of a big hub aren't mixed together" {
+  set_time_limit(120s)
   spokes = each(8, 10, 16)
-  var world = World(Layout.blank.build()), outings = Outings()
+  var watcher = Watcher(World(Layout.blank.build()), 4 * ticks_per_second)
   for k in 0..spokes {
-    world.draw([Vec2.zero(), direction(6.2832 * F32(k) / F32(spokes)) * 400])
+    watcher.draw([Vec2.zero(), direction(6.2832 * F32(k) / F32(spokes)) * 400])
   }
 
-  expect world.web.junctions[0].exits.size == spokes
-  run_for(edit world, edit outings, 2000, 4 * ticks_per_second)
-  expect_order(edit world, edit outings, 4 * ticks_per_second)
+  expect watcher.world.web.junctions[0].exits.size == spokes
+  watcher.watch(2000)
+  expect watcher.finish(within: 2000) > 100
 }
 
 test "pods that leave a long line many stations from now are in order too" {
-  var world = World(Layout.blank.build()), outings = Outings()
-  world.draw([vec2(-2100, 0), vec2(2100, 0)])
-  expect world.web.junctions.size > 15
-  run_for(edit world, edit outings, 5000, 30 * ticks_per_second)
-  expect_order(edit world, edit outings, 30 * ticks_per_second)
+  set_time_limit(120s)
+  var watcher = Watcher(World(Layout.blank.build()), 30 * ticks_per_second)
+  watcher.draw([vec2(-2100, 0), vec2(2100, 0)])
+  expect watcher.world.web.junctions.size > 15
+  watcher.watch(5000)
+  expect watcher.finish(within: 6000) > 100
 }
 
 test "trains are in order on a web that's drawn on and erased under them" {
-  var world = World(Layout.blank.build())
-  var outings = Outings()
+  set_time_limit(120s)
+  var watcher = Watcher(World(Layout.blank.build()), 4 * ticks_per_second)
   var rng = random.new(each(1, 2, 3))
   for _ in 0..20 {
     ends = List.filled_by(3, _ => vec2(F32(rng.below(700)), F32(rng.below(700))))
-    world.draw(ends[..2])
-    world.erase(ends[2..], 30)
-    outings.note_change(world.traffic.now)
-    run_for(edit world, edit outings, 200, 4 * ticks_per_second)
+    watcher.draw(ends[..2])
+    watcher.erase(ends[2], 30)
+    watcher.watch(200)
   }
 
-  expect_order(edit world, edit outings, 4 * ticks_per_second)
+  expect watcher.finish(within: 6000) > 100
+}
+
+// Draws a line, a zigzag or a curl, erases a little, and may turn the dial or move the crowd.
+fn meddle(edit watcher: Watcher, edit rng: random.Rng) {
+  watcher.draw(random_stroke(edit rng))
+  watcher.erase(random_place(edit rng), 30)
+  if rng.chance(0.5) { watcher.patience = rng.below(31) * rng.below(31) }
+  if rng.chance(0.3) { watcher.call_crowd(random_place(edit rng)) }
+}
+
+// Calls a crowd, meddles this many times at uneven intervals, and lets every pod arrive. Returns
+// how many trains coupled.
+fn play(edit watcher: Watcher, edit rng: random.Rng, rounds: Int) -> Int {
+  watcher.call_crowd(random_place(edit rng))
+  expect watcher.world.demand.festival is not none
+  for _ in 0..rounds {
+    watcher.watch(1 + rng.below(150))
+    meddle(edit watcher, edit rng)
+  }
+
+  watcher.finish(within: 8000)
+}
+
+test "every pod keeps the rules on a web of scribbles, with a crowd" {
+  set_time_limit(300s)
+  var watcher = Watcher(World(Layout.blank.build()), 60), rng = random.new(each(0..20))
+  for _ in 0..3 { watcher.draw(random_stroke(edit rng)) }
+  expect play(edit watcher, edit rng, rounds: 8) > 100
+}
+
+test "every pod keeps the rules on each ready-made web, under the pencil and with a crowd" {
+  set_time_limit(600s)
+  layout = each(Layout.all.filter(it => it is not :blank | :eddies))
+  var watcher = Watcher(World(layout.build()), 10 * ticks_per_second), rng = random.new(Int(layout))
+  expect play(edit watcher, edit rng, rounds: 4) > 1000
+}
+
+test "the whole fleet keeps the rules on Eddies, under the pencil and with a crowd" {
+  set_time_limit(600s)
+  var watcher = Watcher(World(Layout.eddies.build()), 20 * ticks_per_second), rng = random.new(1)
+  watcher.watch(1200)
+  expect watcher.world.traffic.destinations.size == fleet_size
+  expect play(edit watcher, edit rng, rounds: 4) > 10_000
 }

@@ -1,5 +1,6 @@
-// Small webs for tests.
-import shading { Vec2, vec2 }
+// Small webs and random strokes for tests.
+import random
+import shading { Vec2, direction, vec2 }
 import ./web { Web }
 
 // The guideways are straight, and the nth runs forward along link 2n.
@@ -20,4 +21,32 @@ pub fn merge_and_fork() -> Web {
     [vec2(-80, -60), vec2(-80, 60), vec2(0, 0), vec2(200, 0), vec2(300, 0), vec2(280, 60)],
     [(0, 2), (1, 2), (2, 3), (3, 4), (3, 5)],
   )
+}
+
+// Strokes are crowded into this many cells around the middle of the map, so that they often cross
+// near a junction, another crossing or their own ends.
+const playground: F32 = 350
+
+pub fn random_place(edit rng: random.Rng) -> Vec2 {
+  (x, y) = rng.float32_pair()
+  (vec2(x, y) * 2 - 1) * playground
+}
+
+// A straight line, a zigzag, or a curve that wanders and loops.
+pub fn random_stroke(edit rng: random.Rng) -> List<Vec2> {
+  var stroke: List<Vec2> = [random_place(edit rng)]
+  match rng.below(3) {
+    0 => stroke.push(random_place(edit rng))
+    1 => for _ in 0..4 { stroke.push(random_place(edit rng)) }
+    else => {
+      var heading = F32(rng.below(360)), curl: F32 = 0
+      for k in 0..rng.below(100) {
+        if k % 20 == 0 { curl = F32(rng.float() - 0.5) * 0.6 }
+        heading += curl
+        stroke.push(stroke[k] + direction(heading) * 10)
+      }
+    }
+  }
+
+  stroke
 }

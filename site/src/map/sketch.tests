@@ -3,6 +3,7 @@ import shading { direction, vec2 }
 import ./inspection { guideways_of, networks, outline, unjoined_crossings }
 import ./layouts { Layout }
 import ./routes { Routes }
+import ./samples { random_place, random_stroke }
 import ./web { Link }
 
 fn open_guideways(web: Web) -> Int { web.links.count(link => link.is_open) / 2 }
@@ -202,34 +203,6 @@ test "a stroke that doubles back is built out to its tip" {
   var web = Web()
   expect draw(edit web, [vec2(-400, 0), vec2(0, 0), vec2(F32(each(-150, -220, -300)), 30)])
   expect web.junction_near(Vec2.zero(), 10) is not none and unjoined_crossings(web) == []
-}
-
-// Strokes are crowded into this many cells around the middle of the map, so that they often cross
-// near a junction, another crossing or their own ends.
-const playground: F32 = 350
-
-fn random_place(edit rng: random.Rng) -> Vec2 {
-  (x, y) = rng.float32_pair()
-  (vec2(x, y) * 2 - 1) * playground
-}
-
-// A straight line, a zigzag, or a curve that wanders and loops.
-fn random_stroke(edit rng: random.Rng) -> List<Vec2> {
-  var stroke: List<Vec2> = [random_place(edit rng)]
-  match rng.below(3) {
-    0 => stroke.push(random_place(edit rng))
-    1 => for _ in 0..4 { stroke.push(random_place(edit rng)) }
-    else => {
-      var heading = F32(rng.below(360)), curl: F32 = 0
-      for k in 0..rng.below(100) {
-        if k % 20 == 0 { curl = F32(rng.float() - 0.5) * 0.6 }
-        heading += curl
-        stroke.push(stroke[k] + direction(heading) * 10)
-      }
-    }
-  }
-
-  stroke
 }
 
 test "whatever is drawn or erased, guideways cross only at junctions, and stay connected" (
