@@ -59,7 +59,9 @@ fn Watcher.look(edit self) {
       expect sighting.destination == leg.pod.destination and sighting.stood <= @most_patience
       lane = if sighting.cell < leg.berth { leg.entry_lane } else { leg.lane }
       edit lanes = @last_taken[sighting.link]
-      while lanes.size <= lane { lanes.push(List.filled(@world.web.links[sighting.link].cells, 0)) }
+      while lanes.size <= lane {
+        lanes.push(List.filled(@world.web.links[sighting.link].cells, 0))
+      }
 
       expect replace(edit lanes[lane][sighting.cell], now) < now
       if leg.wait > 0 and now == leg.pod.due + leg.berth + leg.wait {
@@ -87,7 +89,9 @@ fn follow(edit seen: Sighting?, ride: Ride, world: World) {
       return
     }
 
-    expect age == 0 and world.web.links[pod.course.link].from == link.to and pod.waited == sighting.stood
+    expect age == 0
+      and world.web.links[pod.course.link].from == link.to
+      and pod.waited == sighting.stood
     expect_no_jump(sighting.ride, ride, world)
     (sighting.link, sighting.cell, sighting.ride) = (pod.course.link, 0, ride)
   } else if age == 0 {

@@ -1,6 +1,6 @@
 // Coupling: how parties that meet at a merge become one train.
 import ../map/routes { Routes }
-import ./order { belongs_ahead, has_a_place, is_in_leaving_order, is_one_sided, rides_ahead }
+import ./order { belongs_ahead, has_a_place, is_in_leaving_order, rides_ahead }
 import ./party { Party }
 import ./pod { Pod, Tick }
 
@@ -37,7 +37,7 @@ pub fn Train.of(party: Party, patience: Size) -> Train {
   Train { link: party.link, patience, riders, departs: party.due, party_count: 1 }
 }
 
-pub spec fn Train.pods(self) -> [Pod] { @riders.map(rider => rider.pod) }
+pub spec fn Train.pods(self) -> [Pod] { pods_of(@riders) }
 
 // How long the pod in a seat stands still.
 pub fn Train.wait_at(self, seat: Size) -> Size { @departs + seat - @riders[seat].pod.due }
@@ -73,14 +73,17 @@ pub fn Train.seats_by_party(self) -> List<Int> {
 
 // Slots a party's pods in among the train's, unless that would keep anyone waiting too long.
 pub fn Train.couple(edit self, party: Party, routes: Routes) -> Bool {
+  proved require @party_count == 1 or is_in_leaving_order(routes, @link, @pods())
   claim if result { is_permutation(@pods(), (old self).pods() + party.pods) }
   claim if result { is_in_leaving_order(routes, @link, @pods()) } else { identical(self, old self) }
   claim if result { @riders.size == old @riders.size + party.pods.size }
   claim @link == old @link and @patience == old @patience
 
   if party.link != @link { return false }
-  var riders = @riders + party.pods.map(pod => Rider { pod, party: @party_count })
-  seat_in_order(edit riders, routes, @link)
+  var riders = if @party_count == 1 { seat_in_order([], @riders, routes, @link) } else { @riders }
+  joining = party.pods.map(pod => Rider { pod, party: @party_count })
+  prove is_permutation(pods_of(riders), @pods()) and pods_of(joining) == party.pods
+  riders = seat_in_order(riders, joining, routes, @link)
   departs = earliest_departure(riders)
   for seat, rider in riders {
     if departs + seat - rider.pod.due > rider.pod.allowance(@patience) { return false }
@@ -96,23 +99,52 @@ pub fn Train.leaves_before(self, due: Tick) -> Bool {
   @riders.any(rider => due - @riders.size - rider.pod.due > rider.pod.allowance(@patience))
 }
 
-fn seat_in_order(edit riders: List<Rider>, routes: Routes, link: Size) {
-  claim is_permutation(riders.map(rider => rider.pod), (old riders).map(rider => rider.pod))
-  claim is_in_leaving_order(routes, link, riders.map(rider => rider.pod))
+spec fn pods_of(riders: [Rider]) -> [Pod] { riders.map(rider => rider.pod) }
 
-  prove every front in riders {
-    every third in riders {
-      every back in riders {
-        not belongs_ahead(routes, link, front.pod.destination, back.pod.destination)
-          or belongs_ahead(routes, link, front.pod.destination, third.pod.destination)
-          or belongs_ahead(routes, link, third.pod.destination, back.pod.destination)
-      }
-    }
-  } by {
-    has_a_place(routes, link, front.pod.destination, third.pod.destination, back.pod.destination)
+fn seat_in_order(
+  take riders: List<Rider>,
+  joining: [Rider],
+  routes: Routes,
+  link: Size,
+) -> List<Rider> {
+  proved require is_in_leaving_order(routes, link, pods_of(riders))
+  claim is_in_leaving_order(routes, link, pods_of(result))
+  claim is_permutation(pods_of(result), pods_of(old riders) + pods_of(joining))
+
+  for done, rider in joining {
+    invariant is_in_leaving_order(routes, link, pods_of(riders))
+    invariant is_permutation(pods_of(riders), pods_of(old riders) + pods_of(joining[..done]))
+
+    slot_in(edit riders, rider, routes, link)
   }
 
-  riders.sort_with((a, b) => rides_ahead(routes, link, a.pod.destination, b.pod.destination))
+  riders
+}
+
+// Seats a pod behind all of those that it doesn't belong ahead of.
+fn slot_in(edit riders: List<Rider>, take rider: Rider, routes: Routes, link: Size) {
+  proved require is_in_leaving_order(routes, link, pods_of(riders))
+  claim is_in_leaving_order(routes, link, pods_of(riders))
+  claim is_permutation(pods_of(riders), pods_of(old riders) + [rider.pod])
+
+  bound_for = rider.pod.destination
+  seat =
+    riders.partition_point(other => not rides_ahead(routes, link, bound_for, other.pod.destination))
+  prove every k, other in riders {
+    if k < seat {
+      not belongs_ahead(routes, link, bound_for, other.pod.destination)
+    } else {
+      belongs_ahead(routes, link, bound_for, other.pod.destination)
+    }
+  } by {
+    if k < seat {
+      has_a_place(routes, link, bound_for, riders[seat - 1].pod.destination, other.pod.destination)
+    } else {
+      has_a_place(routes, link, bound_for, other.pod.destination, riders[seat].pod.destination)
+    }
+  }
+
+  riders.insert(seat, rider)
 }
 
 fn earliest_departure(riders: [Rider]) -> Tick {
