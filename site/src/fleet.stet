@@ -1,9 +1,11 @@
 // What each pod is doing now. The traffic settles a run before all of its pods have got to the
 // link, so this holds each pod's part in it until its time comes.
 import ./rules/leg { Leg }
+import ./rules/logbook { are_run_in_turn, lead_on, turnaround_ticks }
 import ./rules/pod { Tick }
 import ./rules/run { Run }
-import ./rules/logbook { are_run_in_turn, lead_on, turnaround_ticks }
+
+part proofs/fleet
 
 // A pod starts to turn this many cells before a junction. So the picture runs this many ticks
 // behind the traffic, which by then has settled where the pod goes next.
@@ -54,7 +56,9 @@ pub type Fleet {
   claim every leg in legs_of(@runs) { not is_under_way(leg, @now) or is_shown(leg, @rides) }
   // The panel's figures count each ride once.
   claim adds_up(@totals, @rides)
+  // No link counts as clear before its pods have left it.
   claim every leg in legs_of(@runs) { is_cleared_for(leg, @clear_from) }
+  // The calendar has each start and end that's still to come, and nothing else.
   claim has_only(@calendar, @runs)
   claim every leg in legs_of(@runs) { is_in_calendar(leg, @calendar, @now) }
 
@@ -87,27 +91,6 @@ spec fn adds_up(totals: Totals, rides: [Ride?]) -> Bool {
 
 spec fn is_cleared_for(leg: Leg, clear_from: [Tick]) -> Bool {
   clear_from.get(leg.pod.course.link) is some(tick) and tick >= leg.end() + turn_cells
-}
-
-spec fn has_only(calendar: Calendar, runs: [Run]) -> Bool {
-  every tick, changes in calendar {
-    (every ride in changes.starting { ride.leg.pod.due == tick and is_part_of(ride, runs) })
-      and every id in changes.ending {
-        any leg in legs_of(runs) {
-          leg.pod.id == id and leg.is_last() and leg.end() + turn_cells == tick
-        }
-      }
-  }
-}
-
-spec fn is_in_calendar(leg: Leg, calendar: Calendar, now: Int) -> Bool {
-  gone = leg.end() + turn_cells
-  (leg.pod.due <= now or any tick, changes in calendar {
-    tick == leg.pod.due and any ride in changes.starting { ride.leg == leg }
-  })
-    and (not leg.is_last()
-      or gone <= now
-      or any tick, changes in calendar { tick == gone and changes.ending.has(leg.pod.id) })
 }
 
 pub fn Fleet.new() -> Fleet { Fleet {} }
@@ -185,21 +168,6 @@ fn start_rides(edit rides: List<Ride?>, edit totals: Totals, starting: [Ride]) {
     totals.add(ride, 1)
     rides[id] = ride
   }
-}
-
-// Each pod that was to start a ride has one of them, and the other pods are as they were.
-spec fn has_started(starting: [Ride], before: [Ride?], rides: [Ride?]) -> Bool {
-  rides.size >= before.size
-    and (every ride in starting { ride.leg.pod.id < rides.size })
-    and every id, shown in rides {
-      if any ride in starting { ride.leg.pod.id == id } {
-        shown is some(it)
-          and it.leg.pod.id == id
-          and any ride in starting { it == Ride { ..ride, before: it.before } }
-      } else {
-        shown == if id < before.size { before[id] } else { none }
-      }
-    }
 }
 
 fn Totals.add(edit self, ride: Ride, sign: Int) {

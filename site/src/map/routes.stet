@@ -148,9 +148,6 @@ fn search(web: Web, turns: [List<Turn>], destination: Size) -> Signposts {
   var next = List<u32>.filled(web.links.size, 0), links_left = List<u32>.filled(web.links.size, 0)
   var costs = List.filled(web.links.size, closed_cost * closed_cost), leads = Heap<Lead>()
   for link in web.junctions[destination].exits.map(opposite) {
-    invariant is_frontier(leads, links_left, costs, 0)
-    invariant every left in links_left { left <= 1 }
-
     (costs[link], links_left[link]) = (0, 1)
     leads.push(Lead { link, cost: 0 }, is_cheaper)
   }

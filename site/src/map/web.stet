@@ -12,6 +12,7 @@ pub data Link { from: Size, to: Size, arc: Arc, cells: Size, is_open: Bool = tru
 
 // An erased guideway is closed and not removed, so a pod that has no other way can still use it.
 pub type Web { pub readonly junctions: List<Junction> = [], pub readonly links: List<Link> = [] }
+  // Opposite links join the same junctions, and a junction's exits start at it.
   claim @links.size % 2 == 0
     and every id, link in @links { @links.get(opposite(id))?.to == link.from }
   claim every id, junction in @junctions {

@@ -1,9 +1,11 @@
 // Every leg that has been run, and what each pod is to do next. It's only there for the proofs,
-// which tie a pod's legs together with it, and it takes no time or memory.
+// which tie a pod's legs together with it, and its lists are never built.
 import ../map/routes { Routes }
 import ../map/web { Web }
 import ./leg { Leg }
 import ./pod { Course, Pod }
+
+part proofs/logbook
 
 // A pod spends at least this long in the depot between trips.
 pub const turnaround_ticks = 20
@@ -17,11 +19,13 @@ pub type Logbook {
   pub readonly statuses: ProofOnly<List<Status>> = proof_only([]),
 }
   claim every leg in @legs { leg.pod.id < @statuses.size }
+  // Each leg carries on from the pod's earlier ones, and so will its next.
   claim every k, leg in @legs { picks_up(leg.pod, @legs[..k]) }
   claim every id, status in @statuses { status.pod.id == id and is_up_to_date(status, @legs) }
   // No pod is on two links at once.
   claim are_run_in_turn(@legs)
   claim every leg in @legs { free_from(leg) <= @statuses[leg.pod.id].free_from() }
+  // A trip never stops short: each leg but its last has been followed, or is about to be.
   claim every leg in @legs {
     status = @statuses[leg.pod.id]
     leg.is_last()
@@ -41,10 +45,6 @@ pub spec fn lead_on(legs: [Leg], now: Int) -> Bool {
 // The first tick at which a leg's pod may start another.
 pub spec fn free_from(leg: Leg) -> Int {
   leg.end() + (if leg.is_last() { turnaround_ticks } else { 0 })
-}
-
-spec fn Status.free_from(self) -> Int {
-  @pod.due + (if @is_parked { turnaround_ticks } else { 0 })
 }
 
 pub spec fn are_run_in_turn(legs: [Leg]) -> Bool {
@@ -75,12 +75,6 @@ pub spec fn picks_up(pod: Pod, legs: [Leg]) -> Bool {
   before = latest(legs, pod.id) else return true
   if before.is_last() { return pod.due >= free_from(before) }
   pod.due == before.end() and pod.destination == before.pod.destination
-}
-
-spec fn is_up_to_date(status: Status, legs: [Leg]) -> Bool {
-  if not status.is_parked { return picks_up(status.pod, legs) }
-  before = latest(legs, status.pod.id) else return false
-  before.is_last() and status.pod.due == before.end() and time_stood(legs, status.pod.id) == 0
 }
 
 // Every pod has gone from each link to one that adjoins it, and got off only at its destination.
@@ -144,19 +138,4 @@ pub fn Logbook.note_leg(edit self, leg: Leg, pod: Pod, routes: Routes) {
 
   @legs = proof_only(@legs + [leg])
   @statuses = proof_only(with_status(@statuses, Status { pod, is_parked: leg.is_last() }))
-}
-
-spec fn with_status(statuses: [Status], status: Status) -> [Status] {
-  id = status.pod.id
-  if id < statuses.size {
-    statuses[..id] + [status] + statuses[id + 1..]
-  } else {
-    statuses + [status]
-  }
-}
-
-proof fn has_no_past(legs: [Leg], id: Size) {
-  claim if every leg in legs { leg.pod.id != id } {
-    latest(legs, id) is none and time_stood(legs, id) == 0
-  }
 }

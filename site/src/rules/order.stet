@@ -27,10 +27,10 @@ pub fn rides_ahead(routes: Routes, link: Size, one: Size, other: Size) -> Bool {
   claim never panics
   claim terminates
 
-  proof is_one_sided(routes, link, one, other)
   if one == other { return false }
   var here = link
   loop {
+    // The two have taken the same links so far, so it all depends on what they do from here.
     invariant belongs_ahead(routes, here, one, other) == belongs_ahead(routes, link, one, other)
     decreases routes.links_left(here, one)
 

@@ -10,6 +10,8 @@ import ./pod { Course, Pod, Tick, tally }
 import ./run { Run }
 import ./track { Track, last_berth }
 
+part proofs/traffic
+
 pub const fleet_size = 50_000
 pub const longest_train = 160
 
@@ -52,25 +54,8 @@ spec fn are_bound_for(destinations: [Size], logbook: Logbook) -> Bool {
     and every id, status in logbook.statuses { status.pod.destination == destinations[id] }
 }
 
-spec fn are_on_tracks(legs: [Leg], tracks: [Track]) -> Bool {
-  every leg in legs {
-    leg.pod.course.link < tracks.size and tracks[leg.pod.course.link].history.has(leg)
-  }
-}
-
 spec fn are_after(merges: [Merge], tick: Int) -> Bool {
   every merge in merges { merge.is_after(tick) }
-}
-
-spec fn are_numbered(merges: [Merge]) -> Bool {
-  every link, merge in merges { merge.link == link }
-}
-
-// Whatever was added to the merges is due after this tick.
-spec fn adds_after(before: [Merge], merges: [Merge], tick: Int) -> Bool {
-  merges.size >= before.size and every link, merge in merges {
-    merge.is_after(tick) or (link < before.size and not before[link].is_after(tick))
-  }
 }
 
 fn is_sooner(a: Pod, b: Pod) -> Bool { a.due < b.due }
@@ -129,25 +114,6 @@ fn take_soonest(edit depot: Heap<Pod>) -> Pod {
   depot.pop(is_sooner) else panic("the depot is empty")
 }
 
-// No pod vanishes between two links.
-pub proof fn no_pod_is_overdue(traffic: Traffic) {
-  claim lead_on(traffic.logbook.legs, traffic.now)
-
-  prove every status in traffic.logbook.statuses {
-    status.is_parked or status.pod.due > traffic.now
-  } by {
-    prove status.is_parked or census(traffic.merges, status.pod) == 1
-    prove every merge in traffic.merges {
-      status.pod.due > traffic.now or merge.tally(status.pod) == 0
-    }
-  }
-}
-
-pub proof fn no_two_legs_meet(traffic: Traffic, one: Leg, other: Leg) {
-  require traffic.logbook.legs.has(one) and traffic.logbook.legs.has(other) and one != other
-  claim one.pod.course.link != other.pod.course.link or never_meet(one, other)
-}
-
 // Every leg that has been run on a link. Its track sees to it that no two of them meet.
 pub spec fn Traffic.history(self, link: Size) -> [Leg] {
   if link < @tracks.size { @tracks[link].history } else { [] }
@@ -187,8 +153,8 @@ pub fn Traffic.step(edit self, web: Web, routes: Routes, patience: Size) -> List
 
   @now += 1
   @tracks.grow_to(@merges.size, Track())
-  var runs = List<Run>()
-  for link in 0..@tracks.size {
+  var runs = List<Run>(), link: Size = 0
+  while link < @tracks.size {
     invariant every run in runs { suits(run, @now, web, routes, patience) }
     invariant @logbook.legs == old @logbook.legs + runs.flat_map(run => run.legs)
     invariant is_accounted_for(@merges, @depot, [], @logbook)
@@ -199,26 +165,18 @@ pub fn Traffic.step(edit self, web: Web, routes: Routes, patience: Size) -> List
     invariant are_numbered(@merges) and are_after(@merges, @now - 1)
     invariant every k, merge in @merges { link <= k < @tracks.size or merge.is_after(@now) }
 
-    while @merges[link].is_due(@now) {
-      invariant every run in runs { suits(run, @now, web, routes, patience) }
-      invariant @logbook.legs == old @logbook.legs + runs.flat_map(run => run.legs)
-      invariant is_accounted_for(@merges, @depot, [], @logbook)
-        and are_bound_for(@destinations, @logbook)
-      invariant are_on_tracks(@logbook.legs, @tracks)
-      invariant if (old @logbook).fits(web) and routes.fit(web) { @logbook.fits(web) }
-      invariant every k: Size { @history(k) == (old self).history(k) + legs_on(k, runs) }
-      invariant are_numbered(@merges) and are_after(@merges, @now - 1)
-      invariant every k, merge in @merges { link <= k < @tracks.size or merge.is_after(@now) }
-
-      length = web.links[link].cells
-
-      // A standing train has to be clear of the junctions at both ends.
-      train =
-        @merges[link].form_train(routes, patience, min(length - 2 * last_berth, longest_train))
-      run = Run(train, edit @tracks[link], length)
-      send_on(edit @merges, edit @depot, edit @logbook, run, routes)
-      runs.push(run)
+    if not @merges[link].is_due(@now) {
+      link += 1
+      continue
     }
+
+    length = web.links[link].cells
+
+    // A standing train has to be clear of the junctions at both ends.
+    train = @merges[link].form_train(routes, patience, min(length - 2 * last_berth, longest_train))
+    run = Run(train, edit @tracks[link], length)
+    send_on(edit @merges, edit @depot, edit @logbook, run, routes)
+    runs.push(run)
   }
 
   runs
@@ -275,12 +233,6 @@ fn send_on(
   announce_all(edit merges, onward)
 }
 
-spec fn keeps_destinations(before: Logbook, logbook: Logbook) -> Bool {
-  logbook.statuses.size == before.statuses.size and every id, status in logbook.statuses {
-    status.pod.destination == before.statuses[id].pod.destination
-  }
-}
-
 fn announce_all(edit merges: List<Merge>, pods: [Pod]) {
   proved require are_numbered(merges)
   claim are_numbered(merges)
@@ -295,10 +247,6 @@ fn announce_all(edit merges: List<Merge>, pods: [Pod]) {
   parties = split(pods)
   prove every party in parties { pods.has(party.pods[0]) }
   for done, party in parties {
-    invariant every tick: Tick {
-      if every pod in pods { pod.due > tick } { adds_after(old merges, merges, tick) }
-    }
-
     invariant every pod: Pod {
       census(merges, pod)
         == census(old merges, pod) + tally(parties[..done].flat_map(sent => sent.pods), pod)
