@@ -108,6 +108,9 @@ pub fn Routes.course_along(self, link: Size, destination: Size) -> Course? {
 
 // The course from the far end of this link, or none if the trip ends there.
 pub fn Routes.course_after(self, link: Size, destination: Size) -> Course? {
+  // Pods go the way that their train was sorted by.
+  claim result?.link == @exit(link, destination)
+
   @course_along(try @exit(link, destination), destination)
 }
 
