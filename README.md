@@ -25,29 +25,37 @@ These get no message: a tap, which draws nothing; a stub at either end of the li
 ## The rules
 Each guideway is a pair of one-way links, measured in cells that are one pod long. In each tick a pod moves one cell or stands still. A link opens another lane whenever it needs one, so there are no traffic jams, and all standing still counts as waiting.
 
-These are **proved**, in site/src/rules:
-- **A pod never waits longer in total than its patience.** It's only given a wait that keeps its total within the dial's setting. Turning the dial down doesn't cancel a wait that's already agreed, and a pod that's over the new setting agrees to no more.
+These are **proved**, whatever is drawn, erased or dialed:
+- **A pod never waits longer in total than its patience.** It's only given a wait if that and all of its earlier waits on this trip add up to no more than the dial's setting at that moment. Turning the dial down doesn't cancel a wait that's already agreed, and a pod that's over the new setting agrees to no more. Nothing else delays a pod: it starts each link in the tick that it ends the last.
 - **It waits only for a partner that shares its next link.** All of a train's pods take the same link and leave nose to tail in one lane, and one of them doesn't wait at all.
-- **No pod is lost, doubled or sent somewhere else.** Every pod that's been released is held exactly once, with the destination that it was given. It gets another only for a trip that starts after this one ends.
-- **No two pods are in one place.** No two on a link ever have the same lane and cell in the same tick.
-- **Pods that couple are sorted** by the number that says how soon each turns off.
+- **No pod is lost, doubled or sent somewhere else.** Every pod that's been released is held exactly once, with the destination that it was given. It goes from each link to one that adjoins it, and gets off only at that destination. It gets another only for a trip that starts after this one ends.
+- **No two pods are in one place.** No two on a link ever have the same lane and cell in the same tick, and no pod is on two links at once.
+- **Joining pods slot into order by where they'll leave.** Wherever the routes of two of them part, the one that gets off, or whose turn ranks as sharper, is behind. So pods for different exits aren't mixed, at a hub of any size and however far ahead it is. This goes by the routes as they are when the train forms, and pods do follow those at the next junction. If the web is changed after that, or its routes were still catching up with a change, a pod may be rerouted further on and leave from the middle.
+- **The picture and the panel read the same pods.** The list that they're made from has just the pods that are on their way, each with the link, lanes, wait and seat that these rules are about. The panel's totals count each of those once.
+
+These are **checked as it runs**, and would stop the world:
+- That a pod that isn't on its last link has a way on, after the routes have changed.
+- That indexes and sums are in range, wherever that isn't proved.
 
 These are **only tested**:
-- That pods do couple when they can, and that the number they're sorted by puts the first to leave at the back.
-- That a pod goes from each link to one that adjoins it, takes its total wait with it, and gets to its destination even if its guideways are erased. A test follows every pod cell by cell while the web and the dial change at random.
+- That pods do couple when they can. A merge is compared with a plain model.
+- That turns are ranked by how sharp they really are, which is floating-point geometry. Tests note where pods go at hubs of up to 16 spokes, along a long line and on changing webs, and judge each new train by that.
+- That trips start, and that every pod arrives in the end, even if its guideways are erased. Tests follow every pod cell by cell, and check the rules from outside, while curved strokes, the eraser, the dial and a crowd change things at random. They do that with the whole fleet on Eddies, and with part of it on each other ready-made web and on webs of scribbles.
+- That each notch of the dial is the number of seconds that it shows.
 - The rules for drawing, and that drawing never cuts off two stations that were connected. Tests draw and erase at random on every web, and look for crossings by a method of their own. Of 100 straight strokes on each web, tried one at a time, at least 98 have to be built whole.
-- The routes, the erasing, the panel's figures and the picture. The page's tests look for pods, guideways, stations, the pencil's line, a followed pod's ring and a crowd.
+- That routes are good ones, the erasing, turning the totals into the panel's figures, and turning the list of pods into the picture. The page's tests look for pods, guideways, stations, the pencil's line, a followed pod's ring and a crowd.
 
-The proofs are about lanes and cells, and not pixels. The picture eases each stop and lane change, and draws pods larger than life from far away. So pods can be drawn over each other where they cross a lane or a junction, and for some seconds on a guideway that a new stroke has just cut in two. The figure of 70% less drag for a follower is made up. The page has only been run on a software GPU.
+The proofs are about lanes and cells, and not pixels. The picture eases each stop and lane change, and draws pods larger than life from far away. So pods can be drawn over each other where they cross a lane or a junction, and for some seconds on a guideway that a new stroke has just cut in two. The proof about the dial relies on Stet's experimental model of a page. The figure of 70% less drag for a follower is made up. The page has only been run on a software GPU.
 
 ## The code
 It's all in site/src.
 
 | | |
 |-|-|
-| rules/ | Pods, coupling, splitting and lanes, in whole numbers. Start with traffic.stet. |
+| rules/ | Pods, coupling, splitting and lanes, in whole numbers. Start with traffic.stet. logbook.stet ties each pod's links together for the proofs. |
 | map/ | The web, its routes, the ready-made layouts, and strokes. sketch.stet divides a stroke into stretches, and survey.stet finds room for each. |
-| world.stet | Steps those together with the demand for trips, and keeps each pod's present ride. |
+| world.stet | Steps those together with the demand for trips. |
+| fleet.stet | Keeps each pod's present ride, for the picture and the panel. |
 | picture/ | The shaders. The GPU hears of a pod once for each link, and moves it from there. |
 | stage.stet | Runs the world and draws each frame. |
 | app.stet, views/ | The page and its controls. |
