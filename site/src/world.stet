@@ -53,6 +53,9 @@ pub fn World.new(take web: Web) -> World { World { routes: Routes.of(web), web }
 
 // Moves on by one tick, and returns the pods that came to a new link. `patience` is in ticks.
 pub fn World.step(edit self, patience: Size) -> ignorable List<Size> {
+  claim @traffic.now == old @traffic.now + 1
+  claim every leg in legs_of(@fleet.runs) { leg.pod.due != @traffic.now or result.has(leg.pod.id) }
+
   // Each new run keeps to that patience, and is in the order that its routes give.
   claim every k, run in @fleet.runs {
     if k < old @fleet.runs.size {

@@ -83,6 +83,9 @@ pub spec fn Logbook.fits(self, web: Web) -> Bool {
   opaque
 
   (every k, leg in @legs { keeps_to(web, leg.pod, @legs[..k]) })
+    and (every leg in @legs {
+      not leg.is_last() or web.ends_at(leg.pod.course.link, leg.pod.destination)
+    })
     and every status in @statuses { status.is_parked or keeps_to(web, status.pod, @legs) }
 }
 
