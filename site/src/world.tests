@@ -150,3 +150,25 @@ test "the whole fleet keeps the rules on Eddies, under the pencil and with a cro
   expect watcher.world.traffic.destinations.size == fleet_size
   expect play(edit watcher, edit rng, rounds: 4) > 10_000
 }
+
+test "a line that's drawn where Eddies was erased fills with pods" {
+  set_time_limit(120s)
+  var world = World(Layout.eddies.build())
+  world.erase([Vec2.zero()], 10_000)
+  world.draw([vec2(-300, 0), vec2(300, 0)])
+  for _ in 0..1000 { world.step(60) }
+  expect world.fleet.totals.pods > 400
+}
+
+test "a line that's drawn beyond Eddies gets pods within seconds, though the fleet is busy" {
+  set_time_limit(300s)
+  var world = World(Layout.eddies.build())
+  for _ in 0..1500 { world.step(60) }
+  expect world.traffic.destinations.size == fleet_size
+
+  first_link = world.web.links.size
+  world.draw([vec2(1500, 1450), vec2(2100, 1450)])
+  for _ in 0..10 * ticks_per_second { world.step(60) }
+  expect world.fleet.rides.filter_map(it => it).count(it => it.leg.pod.course.link >= first_link)
+    > 20
+}
