@@ -1,9 +1,12 @@
-import ./map/samples { merge_and_fork }
+import shading { vec2 }
+import ./map/samples { merge_and_fork, random_stroke }
+import ./map/sketch
 import ./rules/leg { Leg }
 
-fn legs_after(web: Web, ticks: Int) -> List<Leg> {
+fn legs_after(web: Web, ticks: Int, festival: Size? = none) -> List<Leg> {
   routes = Routes.of(web)
   var traffic = Traffic(), demand = Demand(1), legs = List<Leg>()
+  demand.festival = festival
   for _ in 0..ticks {
     demand.release_pods(edit traffic, web, routes)
     for run in traffic.step(web, routes, 0) { legs.extend(run.legs) }
@@ -27,3 +30,26 @@ test "no trip starts if it would need a closed guideway" {
 }
 
 test "a blank web gets no pods" { expect legs_after(Web(), 100).is_empty() }
+
+// A short line along the top of the map, clear of any random stroke.
+data Elsewhere { is_erased: Bool, has_crowd: Bool }
+
+test "a web gets as many pods as on a blank map, whatever else stands or stood elsewhere" (
+  seed: u32,
+  others: [Elsewhere; 8],
+) {
+  set_time_limit(120s)
+  var alone = Web(), rng = random.new(seed)
+  while alone.links.is_empty() { sketch.draw(edit alone, random_stroke(edit rng)) }
+
+  var web = copy alone, festival: Size? = none
+  for k, other in others {
+    start = vec2(F32(k) * 300 - 1200, -1500)
+    if other.has_crowd { festival = web.junctions.size }
+    expect sketch.draw(edit web, [start, start + vec2(100, 0)])
+    if other.is_erased { expect sketch.erase(edit web, [start], 5) }
+  }
+
+  legs = legs_after(web, 600, festival).count(leg => leg.pod.course.link < alone.links.size)
+  expect F64(legs) > 0.7 * F64(legs_after(alone, 600).size)
+}
