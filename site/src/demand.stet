@@ -1,6 +1,7 @@
 // Who wants to go where. A trip starts only if its route has room for it, so a small web gets a
 // small share of the fleet, and a bottleneck doesn't sprout dozens of lanes.
 import random
+import ./map/networks { Network }
 import ./map/routes { Routes }
 import ./map/web { Web }
 import ./rules/pod { Course, Tick }
@@ -11,7 +12,7 @@ import ./rules/traffic { Traffic }
 const ticks_per_pod = 1.45
 const backlog_ticks = 120.0
 
-// In each tick, one trip is asked for on each this many links.
+// In each tick, one trip is asked for on each this many open links.
 const links_per_request = 4
 
 const festival_share = 0.4
@@ -32,29 +33,46 @@ pub fn Demand.release_pods(edit self, edit traffic: Traffic, web: Web, routes: R
   claim if (old traffic.logbook).fits(web) and routes.fit(web) { traffic.logbook.fits(web) }
 
   @loads.grow_to(web.links.size, Load { opened: traffic.now })
-  for _ in 0..(web.links.size + @rng.below(links_per_request)) / links_per_request {
+  open_links = routes.networks.sum(network => network.link_count)
+  for _ in 0..(open_links + @rng.below(links_per_request)) / links_per_request {
     if not traffic.can_release(traffic.now + notice_ticks) { return }
-    origin = @rng.below(web.junctions.size)
-    destination = @choose_destination(web)
+    stations = routes.networks[choose_network(edit @rng, routes.networks, open_links)].stations
+    origin = stations[@rng.below(stations.size)]
+    destination = @choose_destination(stations)
     if origin == destination { continue }
     course = first_course(web, routes, origin, destination) else continue
-    start = @start_time(course.link, traffic.now)
-    if traffic.can_release(start)
-        and @promise(web, routes.path(course.link, destination), traffic.now) {
-      traffic.release(course, destination, start)
+    if @promise(web, routes.path(course.link, destination), traffic.now) {
+      traffic.release(course, destination, @start_time(course.link, traffic))
     }
   }
 }
 
-fn Demand.choose_destination(edit self, web: Web) -> Size {
-  if @festival is some(junction) and @rng.chance(festival_share) { return junction }
-  @rng.below(web.junctions.size)
+// Each network is asked for trips in proportion to its links.
+fn choose_network(edit rng: random.Rng, networks: [Network], open_links: Int) -> Size {
+  if networks.size == 1 { return 0 }
+  var left = rng.below(open_links)
+  for id, network in networks {
+    if left < network.link_count { return id }
+    left -= network.link_count
+  }
+
+  panic("there aren't that many open links")
 }
 
-// A new link takes trips at short notice, so that pods appear on it as soon as it's drawn.
-fn Demand.start_time(self, link: Size, now: Tick) -> Tick {
-  age: Size = now - @loads[link].opened
-  now + min(1 + age / 2, notice_ticks)
+fn Demand.choose_destination(edit self, stations: [Size]) -> Size {
+  if @festival is some(junction) and @rng.chance(festival_share) and stations.has(junction) {
+    return junction
+  }
+
+  stations[@rng.below(stations.size)]
+}
+
+// A new link takes trips at short notice, so that pods appear on it as soon as it's drawn. But
+// a busy fleet has no pod free that soon.
+fn Demand.start_time(self, link: Size, traffic: Traffic) -> Tick {
+  age: Size = traffic.now - @loads[link].opened
+  soon = traffic.now + min(1 + age / 2, notice_ticks)
+  if traffic.can_release(soon) { soon } else { traffic.now + notice_ticks }
 }
 
 fn first_course(web: Web, routes: Routes, origin: Size, destination: Size) -> Course? {

@@ -1,5 +1,6 @@
 // The best way from every link to every junction.
 import ../rules/pod { Course }
+import ./networks { Network, networks_of }
 import ./web { Web, opposite }
 
 // Costs are in cells. A turn costs this much for each square radian, which keeps routes flowing.
@@ -20,6 +21,7 @@ type Signposts { next: List<u32>, links_left: List<u32> }
 // has the junctions whose signposts are older than the web. Those still lead there, since no link
 // is ever removed.
 pub type Routes {
+  pub readonly networks: List<Network> = [],
   turns: List<List<Turn>> = [],
   forks: List<List<Size>> = [],
   signposts: List<Signposts> = [],
@@ -58,6 +60,7 @@ pub fn Routes.of(web: Web) -> Routes {
 pub fn Routes.notice_change(edit self, web: Web) {
   claim if (old self).fit(web) { @fit(web) }
 
+  @networks = networks_of(web)
   @turns = list_turns(web)
   @forks = List.filled_by(web.links.size, link => {
     web.junctions[web.links[link].to].exits.sorted_by(exit => web.turn_angle(link, exit))
