@@ -47,6 +47,11 @@ test "the eraser closes just the guideways that it passes over" {
   expect open_guideways(web) == 3 and web.link_near(vec2(-60, 0), 10) is none
 }
 
+test "a quick stroke of the eraser works from close up, where it's less than a cell wide" {
+  var web = crossroads()
+  expect erase(edit web, [vec2(-60, -2), vec2(-60, 10)], 0.7)
+}
+
 test "a junction that's been erased doesn't pull a later stroke toward it" {
   var web = crossroads()
   expect erase(edit web, [vec2(0, 0)], 500)
