@@ -52,6 +52,25 @@ test "a quick stroke of the eraser works from close up, where it's less than a c
   expect erase(edit web, [vec2(-60, -2), vec2(-60, 10)], 0.7)
 }
 
+test "an eraser of any size closes each guideway that it reaches, and no other" (
+  from: (i8, i8),
+  to: (i8, i8),
+) {
+  var web = crossroads()
+  radius = each(F32(0.7), 3, 16, 80)
+  stroke = [from, to].map(((x, y)) => vec2(F32(x) / 9 + 10, F32(y) / 9))
+  line = List.filled_by(1001, k => stroke[0].mix(stroke[1], F32(k) / 1000))
+  before = guideways_of(web)
+  _ = erase(edit web, stroke, radius)
+  for guideway in before {
+    if guideways_of(web).has(guideway) {
+      expect line.all(place => guideway.arc.distance_to(place) > 0.95 * radius)
+    } else {
+      expect line.any(place => guideway.arc.distance_to(place) < 1.05 * radius)
+    }
+  }
+}
+
 test "a junction that's been erased doesn't pull a later stroke toward it" {
   var web = crossroads()
   expect erase(edit web, [vec2(0, 0)], 500)
