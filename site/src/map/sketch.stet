@@ -99,7 +99,7 @@ pub fn erase(edit web: Web, stroke: [Vec2], radius: F32) -> Bool {
   claim web.extends(old web)
 
   var has_erased = false
-  for point in trace_evenly(stroke) {
+  for point in sweep(stroke, radius / 2) {
     while web.link_near(point, radius) is some(link) {
       web.close(link)
       has_erased = true
@@ -107,6 +107,18 @@ pub fn erase(edit web: Web, stroke: [Vec2], radius: F32) -> Bool {
   }
 
   has_erased
+}
+
+// Each point of a stroke, with enough between them that none is more than `gap` from the next.
+fn sweep(stroke: [Vec2], gap: F32) -> List<Vec2> {
+  var points: List<Vec2> = [stroke.first() else return []]
+  for k in 1..stroke.size {
+    (from, to) = (stroke[k - 1], stroke[k])
+    count = ((to - from).length() / gap).ceil().to_int_clamped()
+    for done in 1..=count { points.push(from.mix(to, F32(done) / F32(count))) }
+  }
+
+  points
 }
 
 fn trace_evenly(stroke: [Vec2]) -> List<Vec2> {
