@@ -281,3 +281,18 @@ test "a straight stroke on a ready-made web is nearly always built whole" {
 
   expect whole >= 98
 }
+
+test "a line that comes within 18 cells of an uncrowded web joins it" {
+  set_time_limit(120s)
+  var web = Web(), rng = random.new(each(0..100))
+  while web.links.is_empty() { draw(edit web, random_stroke(edit rng)) }
+  (before, guideways) = (copy web, guideways_of(web))
+  arc = guideways[rng.below(guideways.size)].arc
+  near = arc.point(arc.length * F32(rng.float()), F32(rng.float() * 2 - 1) * 18)
+
+  // The line starts there, ends there or has a corner there.
+  (one, other) = (random_place(edit rng), random_place(edit rng))
+  if draw(edit web, each([near, one], [one, near], [one, near, other])) {
+    expect networks(web).all(network => network < before.junctions.size)
+  }
+}
