@@ -4,7 +4,8 @@ import gpu
 import graphics
 import widgets/toasts
 import ./fleet { Totals }
-import ./hand { Request }
+import ./grip { Request }
+import ./hand
 import ./map/layouts { Layout }
 import ./picture/motion { Instant }
 import ./picture/scene { Scene }

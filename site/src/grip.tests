@@ -1,0 +1,32 @@
+import shading { vec2 }
+
+// In this view a place in the world is at the same spot in the window.
+const plain_view = Camera { center: vec2(400, 300), zoom: 1, window: vec2(800, 600) }
+
+fn at(x: F64, y: F64, id: Int = 1, button: Int = 0) -> PointerEvent {
+  PointerEvent { x, y, id, button }
+}
+
+// What comes of pressing at the first of these spots, moving through the rest, and lifting.
+fn drag(tool: Tool, spots: [PointerEvent], camera: Camera = plain_view) -> List<Request> {
+  var grip = Grip()
+  grip.press(spots[0], tool, camera)
+  for spot in spots[1..] { _ = grip.move(spot, tool, camera) }
+  grip.lift(spots[spots.size - 1], tool, camera)
+  grip.requests
+}
+
+test "a tap picks a pod, calls a crowd or erases" {
+  place = vec2(10, 20)
+  expect drag(:look, [at(10, 20)]) == [:pick(place)]
+  expect drag(:crowd, [at(10, 20)]) == [:gather(place)]
+  expect drag(:erase, [at(10, 20)]) == [:erase(place, place, 16)]
+}
+
+test "a drag draws or erases, and with any other tool asks for nothing" {
+  spots = [at(10, 20), at(90, 20), at(90, 70)]
+  expect drag(:draw, spots) == [:draw([vec2(10, 20), vec2(90, 20), vec2(90, 70)])]
+  expect drag(:erase, spots).has(:erase(vec2(10, 20), vec2(90, 20), 16))
+  expect drag(:erase, spots).last() == some(:erase(vec2(90, 20), vec2(90, 70), 16))
+  expect drag(each(Tool.look, Tool.crowd), spots) == []
+}
