@@ -30,3 +30,25 @@ test "a drag draws or erases, and with any other tool asks for nothing" {
   expect drag(:erase, spots).last() == some(:erase(vec2(90, 20), vec2(90, 70), 16))
   expect drag(each(Tool.look, Tool.crowd), spots) == []
 }
+
+test "pinching to zoom with the eraser chosen erases nothing" {
+  var grip = Grip()
+  grip.press(at(100, 100), :erase, plain_view)
+  grip.press(at(200, 100, id: 2), :erase, plain_view)
+  expect grip.move(at(300, 100, id: 2), :erase, plain_view) is not none
+  grip.lift(at(300, 100, id: 2), :erase, plain_view)
+  grip.lift(at(100, 100), :erase, plain_view)
+  expect grip.requests == []
+}
+
+test "a click of the right button calls no crowd" {
+  expect drag(:crowd, [at(10, 20, button: 2)]) == []
+}
+
+test "the eraser's path isn't built, if the pencil is chosen before it's lifted" {
+  var grip = Grip()
+  grip.press(at(100, 100), :erase, plain_view)
+  _ = grip.move(at(400, 100), :erase, plain_view)
+  grip.lift(at(400, 100), :draw, plain_view)
+  expect grip.requests.all(it => it is :erase(..))
+}
