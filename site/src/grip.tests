@@ -52,3 +52,44 @@ test "the eraser's path isn't built, if the pencil is chosen before it's lifted"
   grip.lift(at(400, 100), :draw, plain_view)
   expect grip.requests.all(it => it is :erase(..))
 }
+
+type Finger = Int where 0 <= it < 2
+type Touch = press_or_lift(Finger, is_main_button: Bool) | slide(Finger, i8, i8) | choose(Tool)
+
+table tool_for(request: Request) -> Tool {
+  :pick(_)   => :look
+  :gather(_) => :crowd
+  :draw(_)   => :draw
+  :erase(..) => :erase
+}
+
+test "only a drag or a tap of one pointer's main button uses a tool, and the one it began with" (
+  first_tool: Tool,
+  touches: List<Touch>,
+) {
+  var grip = Grip(), tool = first_tool, in_use: Tool? = none
+  var down: List<PointerEvent?> = [none, none]
+  for touch in touches {
+    match touch {
+      :choose(chosen) => tool = chosen
+      :slide(finger, x, y) => if down[finger] is not none {
+        event = at(F64(x), F64(y), finger)
+        down[finger] = event
+        _ = grip.move(event, tool, plain_view)
+      }
+      :press_or_lift(finger, is_main_button) => if down[finger].take() is some(event) {
+        grip.lift(event, tool, plain_view)
+      } else {
+        event = at(0, 0, finger, button: if is_main_button { 0 } else { 2 })
+        in_use = if is_main_button and down.all(it => it is none) { tool } else { none }
+        down[finger] = event
+        grip.press(event, tool, plain_view)
+
+        // It's too soon to tell this from the start of a pinch.
+        expect grip.requests == []
+      }
+    }
+
+    expect grip.requests.take().all(request => tool_for(request) == in_use)
+  }
+}
