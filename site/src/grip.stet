@@ -14,10 +14,12 @@ pub type Request =
   | draw(stroke: List<Vec2>)
   | erase(from: Vec2, to: Vec2, radius: F32)
 
-// `stroke` is where the pencil or the eraser has been since it was put down, in the world.
+// Where a tool has been in the world since it was put down. Until it's dragged, that's one point.
+pub data Stroke { tool: Tool, points: List<Vec2> }
+
 pub type Grip {
   pointers: Pointers = Pointers(),
-  pub readonly stroke: List<Vec2> = [],
+  pub readonly stroke: Stroke? = none,
   pub requests: List<Request> = [],
 }
 
@@ -25,40 +27,44 @@ pub fn Grip.new() -> Grip { Grip {} }
 
 pub fn eraser_reach(camera: Camera) -> F32 { eraser_radius / camera.zoom }
 
-// Whatever the tool, a second finger or another button moves the camera.
+// Whatever the tool, a second finger or another button moves the camera. So a press does nothing
+// until it turns out to be a drag or a tap.
 pub fn Grip.press(edit self, event: PointerEvent, tool: Tool, camera: Camera) {
   @pointers.press(event)
-  @stroke.clear()
-  if tool is :draw | :erase and @pointers.count() == 1 and event.button == 0 {
-    @extend_stroke(camera.place_under(event.x, event.y), tool, camera)
+  @stroke = if @pointers.count() == 1 and event.button == 0 {
+    Stroke { tool, points: [camera.place_under(event.x, event.y)] }
+  } else {
+    none
   }
 }
 
-// Returns how to move the camera, unless the pointer is using a tool.
-pub fn Grip.move(edit self, event: PointerEvent, tool: Tool, camera: Camera) -> Motion? {
+// Returns how to move the camera, unless the pointer is drawing or erasing.
+pub fn Grip.move(edit self, event: PointerEvent, camera: Camera) -> Motion? {
   gesture = try @pointers.move(event)
-  if @stroke.is_empty() { return gesture }
-  @extend_stroke(camera.place_under(event.x, event.y), tool, camera)
-  none
-}
-
-fn Grip.extend_stroke(edit self, place: Vec2, tool: Tool, camera: Camera) {
-  if tool is :erase {
-    @requests.push(:erase(@stroke.last() else place, place, eraser_reach(camera)))
+  if edit @stroke is some(stroke) and stroke.tool is :draw | :erase {
+    (from, to) = (stroke.tip(), camera.place_under(event.x, event.y))
+    if stroke.tool is :erase { @requests.push(:erase(from, to, eraser_reach(camera))) }
+    stroke.points.push(to)
+    return none
   }
 
-  @stroke.push(place)
+  gesture
 }
 
-pub fn Grip.lift(edit self, event: PointerEvent, tool: Tool, camera: Camera) {
+pub fn Grip.lift(edit self, event: PointerEvent, camera: Camera) {
   (is_tap, place) = (@pointers.lift(event), camera.place_under(event.x, event.y))
-  if is_tap and tool is :look { @requests.push(:pick(place)) }
-  if is_tap and tool is :crowd { @requests.push(:gather(place)) }
-  finished = @stroke.take()
-  if tool is :draw and not finished.is_empty() { @requests.push(:draw(finished)) }
+  stroke = @stroke.take() else return
+  match stroke.tool {
+    :draw => @requests.push(:draw(stroke.points))
+    :look => if is_tap { @requests.push(:pick(place)) }
+    :crowd => if is_tap { @requests.push(:gather(place)) }
+    :erase => if is_tap { @requests.push(:erase(place, place, eraser_reach(camera))) }
+  }
 }
 
 pub fn Grip.cancel(edit self, event: PointerEvent) {
   @pointers.cancel(event)
-  @stroke.clear()
+  @stroke = none
 }
+
+pub fn Stroke.tip(self) -> Vec2 { @points[@points.size - 1] }

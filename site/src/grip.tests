@@ -11,8 +11,8 @@ fn at(x: F64, y: F64, id: Int = 1, button: Int = 0) -> PointerEvent {
 fn drag(tool: Tool, spots: [PointerEvent], camera: Camera = plain_view) -> List<Request> {
   var grip = Grip()
   grip.press(spots[0], tool, camera)
-  for spot in spots[1..] { _ = grip.move(spot, tool, camera) }
-  grip.lift(spots[spots.size - 1], tool, camera)
+  for spot in spots[1..] { _ = grip.move(spot, camera) }
+  grip.lift(spots[spots.size - 1], camera)
   grip.requests
 }
 
@@ -26,8 +26,8 @@ test "a tap picks a pod, calls a crowd or erases" {
 test "a drag draws or erases, and with any other tool asks for nothing" {
   spots = [at(10, 20), at(90, 20), at(90, 70)]
   expect drag(:draw, spots) == [:draw([vec2(10, 20), vec2(90, 20), vec2(90, 70)])]
-  expect drag(:erase, spots).has(:erase(vec2(10, 20), vec2(90, 20), 16))
-  expect drag(:erase, spots).last() == some(:erase(vec2(90, 20), vec2(90, 70), 16))
+  expect drag(:erase, spots)
+    == [:erase(vec2(10, 20), vec2(90, 20), 16), :erase(vec2(90, 20), vec2(90, 70), 16)]
   expect drag(each(Tool.look, Tool.crowd), spots) == []
 }
 
@@ -35,22 +35,14 @@ test "pinching to zoom with the eraser chosen erases nothing" {
   var grip = Grip()
   grip.press(at(100, 100), :erase, plain_view)
   grip.press(at(200, 100, id: 2), :erase, plain_view)
-  expect grip.move(at(300, 100, id: 2), :erase, plain_view) is not none
-  grip.lift(at(300, 100, id: 2), :erase, plain_view)
-  grip.lift(at(100, 100), :erase, plain_view)
+  expect grip.move(at(300, 100, id: 2), plain_view) is not none
+  grip.lift(at(300, 100, id: 2), plain_view)
+  grip.lift(at(100, 100), plain_view)
   expect grip.requests == []
 }
 
 test "a click of the right button calls no crowd" {
   expect drag(:crowd, [at(10, 20, button: 2)]) == []
-}
-
-test "the eraser's path isn't built, if the pencil is chosen before it's lifted" {
-  var grip = Grip()
-  grip.press(at(100, 100), :erase, plain_view)
-  _ = grip.move(at(400, 100), :erase, plain_view)
-  grip.lift(at(400, 100), :draw, plain_view)
-  expect grip.requests.all(it => it is :erase(..))
 }
 
 type Finger = Int where 0 <= it < 2
@@ -75,10 +67,10 @@ test "only a drag or a tap of one pointer's main button uses a tool, and the one
       :slide(finger, x, y) => if down[finger] is not none {
         event = at(F64(x), F64(y), finger)
         down[finger] = event
-        _ = grip.move(event, tool, plain_view)
+        _ = grip.move(event, plain_view)
       }
       :press_or_lift(finger, is_main_button) => if down[finger].take() is some(event) {
-        grip.lift(event, tool, plain_view)
+        grip.lift(event, plain_view)
       } else {
         event = at(0, 0, finger, button: if is_main_button { 0 } else { 2 })
         in_use = if is_main_button and down.all(it => it is none) { tool } else { none }

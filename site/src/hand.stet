@@ -16,16 +16,16 @@ pub fn take_requests() -> List<Request> { @grip.requests.take() }
 
 pub fn press(event: PointerEvent) {
   @grip.press(event, settings.tool, viewpoint.camera)
-  if not @grip.stroke.is_empty() { ride_along.get_off() }
+  if @grip.stroke?.tool is some(:draw | :erase) { ride_along.get_off() }
 }
 
 pub fn move(event: PointerEvent) {
-  gesture = @grip.move(event, settings.tool, viewpoint.camera) else return
+  gesture = @grip.move(event, viewpoint.camera) else return
   if gesture.pointer_count == 1 { ride_along.get_off() }
   viewpoint.move(gesture)
 }
 
-pub fn lift(event: PointerEvent) { @grip.lift(event, settings.tool, viewpoint.camera) }
+pub fn lift(event: PointerEvent) { @grip.lift(event, viewpoint.camera) }
 
 pub fn cancel(event: PointerEvent) { @grip.cancel(event) }
 
@@ -36,12 +36,12 @@ pub fn turn_wheel(event: PointerEvent) {
 
 // The pencil's line, or the eraser's ring.
 pub fn overlay() -> List<Mark> {
-  tip = @grip.stroke.last() else return []
-  if settings.tool is :erase {
-    return [marks.ring(tip, eraser_reach(viewpoint.camera), eraser_color)]
+  stroke = @grip.stroke else return []
+  match stroke.tool {
+    :draw => marks.line(stroke.points, pencil_color)
+    :erase => [marks.ring(stroke.tip(), eraser_reach(viewpoint.camera), eraser_color)]
+    :look | :crowd => []
   }
-
-  marks.line(@grip.stroke, pencil_color)
 }
 
 // The arrows pan, and + and - zoom, while the canvas has the focus.
