@@ -1,4 +1,8 @@
 import shading { vec2 }
+import ./camera { closest_zoom }
+import ./map/samples { sample_web }
+import ./map/sketch
+import ./map/web { Web }
 
 // In this view a place in the world is at the same spot in the window.
 const plain_view = Camera { center: vec2(400, 300), zoom: 1, window: vec2(800, 600) }
@@ -84,4 +88,29 @@ test "only a drag or a tap of one pointer's main button uses a tool, and the one
 
     expect grip.requests.take().all(request => tool_for(request) == in_use)
   }
+}
+
+// Carries out a drag. Returns false if the page would say that a piece of the line was left out.
+fn drag_on(edit web: Web, tool: Tool, spots: [PointerEvent], zoom: F32) -> Bool {
+  var is_whole = true
+  for request in drag(tool, spots, Camera { zoom, window: vec2(800, 600) }) {
+    if request is :draw(stroke) { is_whole = sketch.draw(edit web, stroke) }
+    if request is :erase(from, to, radius) { _ = sketch.erase(edit web, [from, to], radius) }
+  }
+
+  is_whole
+}
+
+// It runs across the middle of the window.
+fn one_guideway() -> Web { sample_web([vec2(-100, 0), vec2(100, 0)], [(0, 1)]) }
+
+test "from close up, a line across half the window is too small to build, and the page is told" {
+  var web = Web()
+  expect not drag_on(edit web, :draw, [at(200, 300), at(600, 300)], closest_zoom)
+}
+
+test "from close up, a drag along a guideway's inner lane erases it" {
+  var web = one_guideway()
+  _ = drag_on(edit web, :erase, [at(200, 322), at(600, 322)], closest_zoom)
+  expect not web.links[0].is_open
 }
