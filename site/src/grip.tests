@@ -3,6 +3,7 @@ import ./camera { closest_zoom }
 import ./map/samples { sample_web }
 import ./map/sketch
 import ./map/web { Web }
+import ./picture/guideways { half_width }
 
 // In this view a place in the world is at the same spot in the window.
 const plain_view = Camera { center: vec2(400, 300), zoom: 1, window: vec2(800, 600) }
@@ -112,5 +113,26 @@ test "from close up, a line across half the window is too small to build, and th
 test "from close up, a drag along a guideway's inner lane erases it" {
   var web = one_guideway()
   _ = drag_on(edit web, :erase, [at(200, 322), at(600, 322)], closest_zoom)
+  expect not web.links[0].is_open
+}
+
+const zooms: List<F32> = [0.2, 0.5, 1, 2, 6, 12, closest_zoom]
+
+test "at any zoom, a drag of the pencil is built or reported, and a tap is neither" (length: u8) {
+  zoom = each(zooms)
+  var web = Web()
+  expect drag_on(edit web, :draw, [at(200, 300), at(201, 301)], zoom) and web == Web()
+
+  is_whole = drag_on(edit web, :draw, [at(200, 300), at(220 + 2 * F64(length), 300)], zoom)
+  expect is_whole == not web.links.is_empty()
+}
+
+test "at any zoom, the eraser works anywhere on a guideway's deck, and not far beside it" {
+  (zoom, share) = (each(zooms), each(-0.99, -0.5, 0.0, 0.2, 0.99))
+  edge = F64(half_width * zoom)
+  var web = one_guideway()
+  _ = drag_on(edit web, :erase, [at(400, 300 + edge + 17)], zoom)
+  expect web.links[0].is_open
+  _ = drag_on(edit web, :erase, [at(400, 300 + edge * share)], zoom)
   expect not web.links[0].is_open
 }
