@@ -2,6 +2,7 @@
 import shading { Vec2 }
 import extra/gestures { Motion, Pointers }
 import ./camera as cameras { Camera }
+import ./picture/guideways { half_width }
 import ./settings { Tool }
 
 // This is in CSS pixels.
@@ -25,7 +26,8 @@ pub type Grip {
 
 pub fn Grip.new() -> Grip { Grip {} }
 
-pub fn eraser_reach(camera: Camera) -> F32 { eraser_radius / camera.zoom }
+// From close up it grows, so as to reach a guideway's center line from anywhere on its deck.
+pub fn eraser_reach(camera: Camera) -> F32 { max(eraser_radius / camera.zoom, half_width) }
 
 // Whatever the tool, a second finger or another button moves the camera. So a press does nothing
 // until it turns out to be a drag or a tap.
@@ -55,7 +57,7 @@ pub fn Grip.lift(edit self, event: PointerEvent, camera: Camera) {
   (is_tap, place) = (@pointers.lift(event), camera.place_under(event.x, event.y))
   stroke = @stroke.take() else return
   match stroke.tool {
-    :draw => @requests.push(:draw(stroke.points))
+    :draw => if not is_tap { @requests.push(:draw(stroke.points)) }
     :look => if is_tap { @requests.push(:pick(place)) }
     :crowd => if is_tap { @requests.push(:gather(place)) }
     :erase => if is_tap { @requests.push(:erase(place, place, eraser_reach(camera))) }

@@ -24,8 +24,7 @@ pub fn draw(edit web: Web, stroke: [Vec2]) -> ignorable Bool {
 
   points = trace_evenly(stroke.map(place => place.max(half_size * -1).min(half_size)))
   length = F32(points.size) * step
-  is_tap = length < reach
-  if length < shortest_guideway + 2 * step { return is_tap or is_covered(web, points, tolerance) }
+  if length < shortest_guideway + 2 * step { return is_covered(web, points, tolerance) }
 
   (crossings, loops) = (crossings_of(web, points), loops_in(points))
   wanted = meetings(web, points)

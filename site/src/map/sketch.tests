@@ -33,7 +33,7 @@ test "a guideway follows a curved stroke, and a loop closes" {
   expect web.junctions.all(junction => junction.exits.size == 2)
 }
 
-test "a tap draws nothing, and nor does going over a guideway again" {
+test "a speck draws nothing, and nor does going over a guideway again" {
   var web = crossroads()
   draw(edit web, [vec2(500, 500), vec2(510, 500)])
   draw(edit web, [vec2(-120, 3), vec2(120, 2)])
@@ -212,9 +212,9 @@ test "a piece that has no room to join a guideway is left out, and the rest is b
   expect not draw(edit web, [vec2(-60, 300), vec2(-60, -10)])
 }
 
-test "a loop or a stroke that's too small is left out, but a tap is nothing" {
+test "a loop or a stroke that's too small is left out" {
   var web = Web()
-  expect draw(edit web, [vec2(0, 0), vec2(5, 0)]) and draw(edit web, [])
+  expect not draw(edit web, [vec2(0, 0), vec2(5, 0)]) and draw(edit web, [])
   expect not draw(edit web, [vec2(0, 0), vec2(40, 0)])
   expect not draw(edit web, List.filled_by(63, k => direction(F32(k) / 10) * 18))
   expect web == Web()
@@ -257,8 +257,7 @@ test "junctions stay 50 cells apart, and a stroke and its guideways within 75" (
       expect line.any(it => (it - place).length() < 75)
     }
 
-    is_tap = stroke.all(it => (it - stroke[0]).length() < 25)
-    if is_whole and not is_tap { expect line.all(it => web.link_near(it, 75) is not none) }
+    if is_whole { expect line.all(it => web.link_near(it, 75) is not none) }
   }
 
   for id, junction in web.junctions {
