@@ -251,6 +251,44 @@ test "a stroke is joined where it crosses, and the page says when a piece is lef
   expect bluest_near(tab, 450, 350 + F64(guideways.half_width)) > ground + 20
 }
 
+test "a web that's been drawn on isn't thrown away without asking" {
+  set_time_limit(720s)
+  question = "Throw away your changes?"
+  tab = open_world()
+  tab.type("Web", "Blank")
+  wait(2s)
+  expect not tab.is_visible(question)
+  drag(tab, [vec2(400, 200), vec2(640, 200)])
+  wait(1s)
+
+  // The eraser's key is also how this list jumps to Eddies.
+  tab.press_in("Web", "e")
+  expect tab.is_visible(question)
+  tab.click("Keep them")
+  wait(1s)
+  expect tab.value("Web") == "blank" and 0 < pods_out(tab) < 500
+
+  tab.click("Pause")
+  tab.type("Web", "Cobweb")
+  tab.click("Throw away")
+  wait(1s)
+  expect tab.value("Web") == "cobweb" and pods_out(tab) == 0
+
+  // There's nothing to lose until something has been erased.
+  tab.click("Erase")
+  drag(tab, [vec2(850, 100)])
+  wait(1s)
+  tab.type("Web", "Sunflower")
+  wait(1s)
+  expect tab.value("Web") == "sunflower" and not tab.is_visible(question)
+
+  tab.click("Erase")
+  drag(tab, [vec2(400, 300), vec2(500, 300)])
+  wait(1s)
+  tab.reload()
+  expect tab.browser_messages() == ["Leave site?"]
+}
+
 fn ground_color(tab: BrowserTab, k: Int) -> TestColor {
   tab.color_at(css("canvas"), F64(20 + 40 * k), 30)
 }
