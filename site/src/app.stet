@@ -1,6 +1,7 @@
 // The page.
 import browser
 import extra/zoomable/buttons { Buttons }
+import widgets/dialog
 import widgets/toasts { ToastList }
 import widgets/tooltips { Tooltips }
 import ./camera { closest_zoom }
@@ -17,6 +18,11 @@ import ./world { World }
 
 // The world only moves on by way of the stage, which is proved to go by the dial.
 claim never uses World.step except [stage.Stage.tick]
+
+// The web is replaced only if there's nothing to lose, or the viewer has agreed.
+claim before settings.choose_layout(_) {
+  stage.has_changes() returned false or dialog.confirm returned true
+}
 
 view Page() {
   <main class="dark" on.keydown={help.press_key(event)}>

@@ -30,6 +30,10 @@ pub const history_size = 120
 pub var has_gpu: Bool? = none
 pub var is_hurrying = false
 pub var history: List<Totals> = []
+var is_edited = false
+
+// Whether the web has changes of the viewer's, which would be lost with it.
+pub fn has_changes() -> Bool { @is_edited }
 
 // A browser may take its GPU away, as after a long sleep, and then have none for a while.
 task find_gpu {
@@ -68,6 +72,7 @@ pub fn play(canvas: HTMLCanvasElement) {
     last_frame = now
     stage.follow_settings()
     for request in hand.take_requests() { stage.carry_out(request) }
+    @is_edited = stage.world.is_edited
     hurried_ticks = stage.hurry(seconds)
     stage.advance(seconds * ticks_per_second * settings.pace.speed + hurried_ticks)
     viewpoint.resize(canvas.client_width, canvas.client_height)

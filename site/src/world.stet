@@ -21,12 +21,14 @@ pub type Upkeep = open | closing | gone
 
 pub fn seconds_in(ticks: F64) -> F64 { ticks / ticks_per_second }
 
+// `is_edited` says that the viewer has drawn on the web, or erased some of it.
 pub type World {
   pub readonly web: Web,
   pub readonly routes: Routes,
   pub readonly traffic: Traffic = Traffic(),
   pub readonly fleet: Fleet = Fleet(),
   pub readonly demand: Demand = Demand(1),
+  pub readonly is_edited: Bool = false,
 }
   // The fleet has been told of every leg that the traffic has settled, and of no others.
   claim @fleet.now == @traffic.now and legs_of(@fleet.runs) == @traffic.logbook.legs
@@ -35,6 +37,10 @@ pub type World {
   // Drawing, erasing and calling a crowd leave every pod as it was.
   claim every method except [step] {
     identical(@traffic, old @traffic) and identical(@fleet, old @fleet)
+  }
+  // No change to the web goes unnoted, and none is forgotten.
+  claim every method {
+    @is_edited or (identical(@web, old @web) and not old @is_edited)
   }
 
 // No two of the rides that are drawn ever put their pods in one place.
@@ -85,11 +91,14 @@ pub fn World.draw(edit self, stroke: [Vec2]) -> ignorable Bool {
   if @is_full() { return false }
   is_whole = sketch.draw(edit @web, stroke)
   @routes.notice_change(@web)
+  @is_edited = true
   is_whole
 }
 
 pub fn World.erase(edit self, stroke: [Vec2], radius: F32) {
-  if sketch.erase(edit @web, stroke, radius) { @routes.notice_change(@web) }
+  if not sketch.erase(edit @web, stroke, radius) { return }
+  @routes.notice_change(@web)
+  @is_edited = true
 }
 
 // Starts a festival at the closest station, or ends the one that's there.

@@ -96,6 +96,7 @@ fn is_covered(web: Web, points: [Vec2], within: F32) -> Bool {
 // Closes each guideway that comes within `radius` of a stroke, and says whether there were any.
 pub fn erase(edit web: Web, stroke: [Vec2], radius: F32) -> Bool {
   claim web.extends(old web)
+  claim result or identical(web, old web)
 
   var has_erased = false
   for point in sweep(stroke, radius / 2) {

@@ -7,7 +7,7 @@ import ../settings { Tool }
 
 type Action = use_tool(Tool) | turn_dial(Int) | pause | get_off | explain
 
-const commands: List<Command<Action>> = [
+live commands: List<Command<Action>> = [
   Command { id: :turn_dial(-1), label: "Less patience", keys: "[" },
   Command { id: :turn_dial(1), label: "More patience", keys: "]" },
   Command { id: :use_tool(:look), label: "Look around", keys: "l" },
@@ -23,7 +23,7 @@ var listener = Listener()
 var is_open = false
 
 pub fn press_key(event: KeyEvent) {
-  chosen = @listener.press(event, commands) else return
+  chosen = @listener.press(event, @commands) else return
   match chosen {
     :use_tool(tool) => settings.choose_tool(tool)
     :turn_dial(notches) => settings.turn_dial(settings.notch + notches)
@@ -56,7 +56,7 @@ pub view Help() {
       <p>
         "Patience is the most that a pod will wait in a whole trip. Zoom in on a junction in slow motion to see a train zip together."
       </p>
-      <Sheet commands={commands}/>
+      <Sheet commands={@commands}/>
       <footer><button on.click={@is_open = false}>"Close"</button></footer>
     </Dialog>
   }
