@@ -62,6 +62,7 @@ view Page() {
     if stage.has_gpu == false {
       <p class="notice glass" role="alert">"This page needs WebGPU."</p>
     }
+    <dialog.ConfirmDialog/>
     <ToastList/>
     <Tooltips/>
   </main>

@@ -2,6 +2,7 @@
 import browser
 import gpu
 import graphics
+import router
 import widgets/toasts
 import ./fleet { Totals }
 import ./grip { Request }
@@ -34,6 +35,12 @@ var is_edited = false
 
 // Whether the web has changes of the viewer's, which would be lost with it.
 pub fn has_changes() -> Bool { @is_edited }
+
+task guard_changes {
+  run while @is_edited
+
+  await router.ask_before_leaving("Leave, and lose what you've drawn?")
+}
 
 // A browser may take its GPU away, as after a long sleep, and then have none for a while.
 task find_gpu {

@@ -1,7 +1,9 @@
 // The controls along the bottom of the window.
 import icons { Drawing, Icon }
+import widgets/dialog
 import ../map/layouts { Layout }
 import ../settings { Pace, Tool }
+import ../stage
 import ./help { Help }
 
 table tool_icon(tool: Tool) -> Drawing {
@@ -18,6 +20,23 @@ table pace_look(pace: Pace) -> (Str, Drawing) {
   :fast   => ("Fast forward", icons.fast_forward)
 }
 
+action change_web(layout: Layout) {
+  skip if running
+
+  if stage.has_changes() {
+    is_agreed = await dialog.confirm(
+      "Throw away your changes?",
+      detail: "What you've drawn and erased will be lost if you go to {layout.label}.",
+      accept: "Throw away",
+      decline: "Keep them",
+      is_destructive: true,
+    )
+    if not is_agreed { return }
+  }
+
+  settings.choose_layout(layout)
+}
+
 pub view Toolbar() {
   <div class="toolbar glass">
     <div class="segmented" role="group" aria-label="Tool">
@@ -27,7 +46,7 @@ pub view Toolbar() {
         </button>
       }
     </div>
-    <select aria-label="Web" value={settings.layout} on.change={settings.choose_layout(value)}>
+    <select aria-label="Web" value={settings.layout} on.change={change_web(value)}>
       for layout in Layout.all {
         <option value={layout.name}>{layout.label}</option>
       }
