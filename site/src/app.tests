@@ -132,6 +132,31 @@ test "zooming in and dragging moves a station with the pointer" {
   expect not has_ring(tab, vec2(450, 300), district_color(Vec2.zero()))
 }
 
+test "Show all shows the whole web, even if it's pressed before the GPU has started" {
+  set_time_limit(720s)
+  tab = open_blank_tab()
+  tab.add_gpu()
+  tab.resize(900, 600)
+  tab.set_frame_rate(5)
+  tab.lose_gpu(missing_for: 1s)
+  tab.visit("/")
+  tab.set_gpu_drawing(false)
+  tab.click("Pause")
+  tab.click("Show all")
+  wait(5s)
+  draw_frame(tab)
+
+  // Eddies reaches about 280 pixels to the right of the middle.
+  expect lit_spots(tab, 600) >= 3 and lit_spots(tab, 770) == 0
+}
+
+// Counts the bright pixels in a row of 40 spots, which starts at `left`, halfway down the window.
+fn lit_spots(tab: BrowserTab, left: Int) -> Int {
+  List
+    .filled_by(40, k => tab.color_at(css("canvas"), F64(left + 3 * k), 300))
+    .count(color => color.r + color.g + color.b > 200)
+}
+
 fn readings(tab: BrowserTab) -> List<Text> { tab.texts(css(".panel dd")) }
 
 test "the dial turns trains into sparks, and the panel says what that costs" {
