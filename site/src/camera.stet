@@ -14,6 +14,8 @@ pub fn Camera.farthest_zoom(self) -> F32 {
   min(@window.x / half_size.x, @window.y / half_size.y) / 2
 }
 
+pub fn Camera.resize(edit self, window: Vec2) { @window = window }
+
 // The place in the world that's drawn at a spot in the window.
 pub fn Camera.place_under(self, x: F64, y: F64) -> Vec2 {
   @center + (vec2(F32(x), F32(y)) - @window / 2) / @zoom

@@ -28,8 +28,9 @@ pub fn zoom_by(factor: F64) {
 }
 
 pub fn resize(width: Int, height: Int) {
-  @camera.window = vec2(F32(max(width, 1)), F32(max(height, 1)))
-  @goal.window = @camera.window
+  window = vec2(F32(max(width, 1)), F32(max(height, 1)))
+  @camera.resize(window)
+  @goal.resize(window)
 }
 
 pub fn glide(seconds: F64) {
