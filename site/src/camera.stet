@@ -14,7 +14,10 @@ pub fn Camera.farthest_zoom(self) -> F32 {
   min(@window.x / half_size.x, @window.y / half_size.y) / 2
 }
 
-pub fn Camera.resize(edit self, window: Vec2) { @window = window }
+pub fn Camera.resize(edit self, window: Vec2) {
+  @window = window
+  @zoom = max(@zoom, @farthest_zoom())
+}
 
 // The place in the world that's drawn at a spot in the window.
 pub fn Camera.place_under(self, x: F64, y: F64) -> Vec2 {
