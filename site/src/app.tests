@@ -391,6 +391,20 @@ test "the keys turn the dial, change the tool and open the help" {
   expect not tab.is_visible("Pause or play")
 }
 
+fn press_keys(tab: BrowserTab, keys: Str) {
+  for key in keys.split(' ') { tab.press_in(css("canvas"), key) }
+}
+
+test "a guideway can be drawn with the keys alone" {
+  set_time_limit(720s)
+  tab = open_world()
+  tab.type("Web", "Blank")
+  wait(3s)
+  press_keys(tab, "d enter right right right enter")
+  wait(2s)
+  expect pods_out(tab) > 5
+}
+
 test "the controls fit on a phone, and leave room for the world" {
   tab = open_tab("/")
   tab.resize(360, 740)
