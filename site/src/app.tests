@@ -8,6 +8,7 @@ import ./picture/districts { district_color }
 import ./picture/guideways
 import ./picture/motion { Instant, Motion, Pose }
 import ./ride_along
+import ./settings { Tool }
 import ./stage { head_start_ticks }
 import ./world { World, ticks_per_second }
 
@@ -403,6 +404,47 @@ test "a guideway can be drawn with the keys alone" {
   press_keys(tab, "d enter right right right enter")
   wait(2s)
   expect pods_out(tab) > 5
+}
+
+test "every tool can be used with the keys alone" {
+  set_time_limit(720s)
+  tab = open_world()
+  tab.type("Patience", "0")
+  tab.type("Web", "Blank")
+  wait(3s)
+  drag(tab, [vec2(330, 300), vec2(570, 300)])
+
+  // An arrow moves the view by a tenth of the window.
+  for tool in Tool.all.reversed() {
+    tab.click(tool.label)
+    match tool {
+      :crowd => {
+        press_keys(tab, "right enter left")
+        draw_frame(tab)
+        expect tab.color_at(css("canvas"), 575, 300).g > 120
+      }
+      :erase => {
+        expect pods_out(tab) > 0
+        press_keys(tab, "up enter down down enter up")
+        wait(20s)
+        expect pods_out(tab) == 0
+      }
+      :draw => {
+        // Escape gives up a line, and so does choosing another tool.
+        press_keys(tab, "enter left escape enter left l d enter escape")
+        wait(2s)
+        expect pods_out(tab) == 0
+        press_keys(tab, "enter right right right down enter left")
+        wait(8s)
+        expect pods_out(tab) > 5
+      }
+      :look => {
+        press_keys(tab, "enter")
+        wait(200ms)
+        expect tab.count(css(".pod-card")) == 1
+      }
+    }
+  }
 }
 
 test "the controls fit on a phone, and leave room for the world" {
