@@ -7,6 +7,10 @@ html, body { height: 100%; overflow: hidden; background: #060a18; }
 canvas { position: fixed; inset: 0; width: 100%; height: 100%; touch-action: none; cursor: crosshair; }
 canvas.tool-look { cursor: grab; }
 
+.crosshair { position: fixed; inset: 0; display: none; width: 25px; height: 25px; margin: auto; pointer-events: none; }
+.crosshair { background: linear-gradient(white 0 0) center / 1px 100% no-repeat, linear-gradient(white 0 0) center / 100% 1px no-repeat; }
+canvas:focus-visible + .crosshair { display: block; }
+
 .glass {
   border: 1px solid #ffffff1a;
   border-radius: 16px;

@@ -40,6 +40,7 @@ view Page() {
       on.contextmenu={event.prevent_default()}
       on.wheel={hand.turn_wheel(event)}
     ></canvas>
+    <div class="crosshair"></div>
     <Panel/>
     if ride_along.passenger is some(passenger) { <PodCard passenger={passenger}/> }
     <div class="zoom">
@@ -51,7 +52,9 @@ view Page() {
     </div>
     <footer>
       <p class="hint glass">
-        if stage.is_hurrying {
+        if hand.is_anchored {
+          "Move with the arrows and press Enter again, or Escape to give up."
+        } else if stage.is_hurrying {
           "Hurrying ahead while the pods settle…"
         } else {
           {settings.tool.hint}

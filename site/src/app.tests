@@ -387,23 +387,13 @@ test "the keys turn the dial, change the tool and open the help" {
   expect tab.is_visible("Drag to draw a guideway. It joins any that it crosses.")
 
   tab.press("?")
-  expect tab.is_visible("Pause or play")
+  expect tab.is_visible("Pause or play") and tab.is_focused(css("dialog h2"))
   tab.click("Close")
   expect not tab.is_visible("Pause or play")
 }
 
 fn press_keys(tab: BrowserTab, keys: Str) {
   for key in keys.split(' ') { tab.press_in(css("canvas"), key) }
-}
-
-test "a guideway can be drawn with the keys alone" {
-  set_time_limit(720s)
-  tab = open_world()
-  tab.type("Web", "Blank")
-  wait(3s)
-  press_keys(tab, "d enter right right right enter")
-  wait(2s)
-  expect pods_out(tab) > 5
 }
 
 test "every tool can be used with the keys alone" {

@@ -1,4 +1,4 @@
-// Turns the presses, moves and lifts of the pointers into things to do to the world.
+// Turns what the pointers and the Enter key do into things to do to the world.
 import shading { Vec2 }
 import extra/gestures { Motion, Pointers }
 import ./camera as cameras { Camera }
@@ -18,9 +18,11 @@ pub type Request =
 // Where a tool has been in the world since it was put down. Until it's dragged, that's one point.
 pub data Stroke { tool: Tool, points: List<Vec2> }
 
+// `anchor` is where a straight line starts, if one has been begun from the keyboard.
 pub type Grip {
   pointers: Pointers = Pointers(),
   pub readonly stroke: Stroke? = none,
+  pub anchor: Vec2? = none,
   pub requests: List<Request> = [],
 }
 
@@ -33,6 +35,7 @@ pub fn eraser_reach(camera: Camera) -> F32 { max(eraser_radius / camera.zoom, ha
 // until it turns out to be a drag or a tap.
 pub fn Grip.press(edit self, event: PointerEvent, tool: Tool, camera: Camera) {
   @pointers.press(event)
+  @anchor = none
   @stroke = if @pointers.count() == 1 and event.button == 0 {
     Stroke { tool, points: [camera.place_under(event.x, event.y)] }
   } else {
@@ -67,6 +70,19 @@ pub fn Grip.lift(edit self, event: PointerEvent, camera: Camera) {
 pub fn Grip.cancel(edit self, event: PointerEvent) {
   @pointers.cancel(event)
   @stroke = none
+}
+
+// Uses a tool in the middle of the view. The pencil and the eraser take one press for each end of
+// a straight line.
+pub fn Grip.press_enter(edit self, tool: Tool, camera: Camera) {
+  place = camera.center
+  match (tool, @anchor.take()) {
+    (:look, _) => @requests.push(:pick(place))
+    (:crowd, _) => @requests.push(:gather(place))
+    (:draw, some(start)) => @requests.push(:draw([start, place]))
+    (:erase, some(start)) => @requests.push(:erase(start, place, eraser_reach(camera)))
+    (_, none) => @anchor = place
+  }
 }
 
 pub fn Stroke.tip(self) -> Vec2 { @points[@points.size - 1] }

@@ -1,6 +1,6 @@
-// What the pointer and the fingers do on the canvas.
+// What the pointer, the fingers and the keys do on the canvas.
 import shading { rgb }
-import extra/gestures
+import extra/gestures { Motion }
 import ./grip as grips { Grip, Request, eraser_reach }
 import ./picture/marks { Mark }
 import ./ride_along
@@ -10,7 +10,18 @@ import ./viewpoint
 pub const pencil_color = rgb(0.5, 0.8, 1)
 const eraser_color = rgb(1, 0.2, 0.2)
 
+// With Shift, an arrow moves the view this share of its usual step.
+const fine_step = 0.1
+
 var grip = Grip()
+
+pub live is_anchored = @grip.anchor is not none
+
+task give_up_line {
+  restart on settings.tool, settings.layout
+
+  @grip.anchor = none
+}
 
 pub fn take_requests() -> List<Request> { @grip.requests.take() }
 
@@ -34,8 +45,13 @@ pub fn turn_wheel(event: PointerEvent) {
   viewpoint.move(gestures.wheel(event, always_zooms: true))
 }
 
-// The pencil's line, or the eraser's ring.
+// The pencil's line, the eraser's ring, or a line that's been begun from the keyboard.
 pub fn overlay() -> List<Mark> {
+  if @grip.anchor is some(start) {
+    color = if settings.tool is :erase { eraser_color } else { pencil_color }
+    return marks.line([start, viewpoint.camera.center], color)
+  }
+
   stroke = @grip.stroke else return []
   match stroke.tool {
     :draw => marks.line(stroke.points, pencil_color)
@@ -44,10 +60,18 @@ pub fn overlay() -> List<Mark> {
   }
 }
 
-// The arrows pan, and + and - zoom, while the canvas has the focus.
+// While the canvas has the focus, the arrows pan, + and - zoom, and Enter uses the tool.
 pub fn press_key(event: KeyEvent) {
+  if event.key == "Escape" { @grip.anchor = none }
+  if event.key == "Enter" and not event.repeat {
+    @grip.press_enter(settings.tool, viewpoint.camera)
+    if @is_anchored { ride_along.get_off() }
+  }
+
   window = viewpoint.camera.window.to_f64()
   gesture = gestures.key(event, window.x, window.y) else return
   event.prevent_default()
-  viewpoint.move(gesture)
+  if gesture.scale == 1 { ride_along.get_off() }
+  share = if event.shift { fine_step } else { 1.0 }
+  viewpoint.move(Motion { ..gesture, dx: gesture.dx * share, dy: gesture.dy * share })
 }

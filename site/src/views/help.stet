@@ -44,7 +44,8 @@ pub view Help() {
   </button>
   if @is_open {
     <Dialog aria-label="About this world" on.close={@is_open = false}>
-      <h2>"About this world"</h2>
+      // The focus would start on Close, and scroll past the top in a short window.
+      <h2 tabindex="-1" autofocus>"About this world"</h2>
       <p>
         "A pod that breaks the wind burns like a spark. One that rides behind another meets 70% less "
         "drag. So just past a merge, a pod may dim and wait for others that it knows are coming its way."
@@ -55,6 +56,10 @@ pub view Help() {
       </p>
       <p>
         "Patience is the most that a pod will wait in a whole trip. Zoom in on a junction in slow motion to see a train zip together."
+      </p>
+      <p>
+        "With the map in focus, the arrows move it, in small steps with Shift, and + and - zoom. "
+        "Enter uses the tool at the crosshair. To draw or erase, press it at each end of a line."
       </p>
       <Sheet commands={@commands}/>
       <footer><button on.click={@is_open = false}>"Close"</button></footer>
