@@ -50,3 +50,19 @@ pub fn random_stroke(edit rng: random.Rng) -> List<Vec2> {
 
   stroke
 }
+
+// A grid of five lines each way that fills Blank's opening view, and has 70 guideways.
+pub fn small_grid() -> List<List<Vec2>> {
+  List.filled_by(5, k => line_across(F32(k) * 140 - 280, 500))
+    + List.filled_by(5, k => line_down(F32(k) * 200 - 400, 350))
+}
+
+// A grid of 41 lines each way across the whole map, which would have over 3,000 guideways.
+pub fn huge_grid() -> List<List<Vec2>> {
+  List.filled_by(41, k => line_across(F32(k) * 75 - 1500, 2150))
+    + List.filled_by(41, k => line_down(F32(k) * 105 - 2100, 1550))
+}
+
+fn line_across(y: F32, reach: F32) -> List<Vec2> { [vec2(-reach, y), vec2(reach, y)] }
+
+fn line_down(x: F32, reach: F32) -> List<Vec2> { [vec2(x, -reach), vec2(x, reach)] }

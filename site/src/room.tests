@@ -1,0 +1,43 @@
+// How much a map holds, and how erasing makes room on it.
+import shading { Vec2, vec2 }
+import ./map/inspection { guideways_of }
+import ./map/layouts { Layout }
+import ./map/samples { huge_grid, small_grid }
+import ./watcher { Watcher }
+import ./world { World, ticks_per_second }
+
+const patience = 20 * ticks_per_second
+
+fn open_guideways(world: World) -> Int { guideways_of(world.web).size }
+
+test "a grid can be drawn and erased 100 times, and every pod arrives" {
+  set_time_limit(600s)
+  var watcher = Watcher(World(Layout.blank.build()), 2 * ticks_per_second)
+  for _ in 0..100 {
+    for line in small_grid() { watcher.draw(line) }
+    expect open_guideways(watcher.world) == 70
+    watcher.watch(40)
+    watcher.erase(Vec2.zero(), 1000)
+  }
+
+  expect watcher.finish(within: 3000) > 1000
+}
+
+test "the huge grid stops at the limit, and erasing a corner makes room while its pods leave" {
+  set_time_limit(600s)
+  var world = World(Layout.blank.build())
+  for line in huge_grid() { world.draw(line) }
+  full = open_guideways(world)
+  expect 1997 < full <= 2000
+
+  for _ in 0..1400 { world.step(patience) }
+  world.erase([vec2(-2150, -1550)], 720)
+  erased = open_guideways(world)
+  expect erased <= full - 100
+  expect world.fleet.rides.any(
+    it => it is some(ride) and world.upkeep(ride.leg.pod.course.link) == :closing
+  )
+
+  expect world.draw([vec2(-2100, -1400), vec2(-1800, -1400)])
+  expect open_guideways(world) == erased + 2
+}
