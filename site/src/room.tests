@@ -1,8 +1,11 @@
 // How much a map holds, and how erasing makes room on it.
+import random
 import shading { Vec2, vec2 }
+import ./demand { notice_ticks }
+import ./fleet { turn_cells }
 import ./map/inspection { guideways_of }
 import ./map/layouts { Layout }
-import ./map/samples { huge_grid, small_grid }
+import ./map/samples { huge_grid, random_stroke, small_grid }
 import ./watcher { Watcher }
 import ./world { World, ticks_per_second }
 
@@ -21,6 +24,37 @@ test "a grid can be drawn and erased 100 times, and every pod arrives" {
   }
 
   expect watcher.finish(within: 3000) > 1000
+}
+
+test "whatever was drawn and erased before, a drawing is built alike, and the world is no larger" (
+  seed: u32,
+) {
+  set_time_limit(300s)
+  var world = World(Layout.blank.build()), rng = random.new(seed), links = 0, junctions = 0
+  for _ in 0..40 {
+    var alone = World(Layout.blank.build())
+    for _ in 0..1 + rng.below(4) {
+      stroke = random_stroke(edit rng)
+      expect world.draw(stroke) == alone.draw(stroke)
+    }
+
+    expect open_guideways(world) == open_guideways(alone)
+
+    // The work of a tick or a frame goes by these lists. They may also hold the last drawing.
+    links = max(links, alone.web.links.size)
+    junctions = max(junctions, alone.web.junctions.size)
+    expect world.web.links.size <= 2 * links and world.web.junctions.size <= 2 * junctions
+
+    for _ in 0..rng.below(20) { world.step(0) }
+    world.erase([Vec2.zero()], 10_000)
+    let_pods_get_home(edit world)
+  }
+}
+
+fn let_pods_get_home(edit world: World) {
+  for _ in 0..notice_ticks { world.step(patience) }
+  while world.fleet.totals.pods > 0 { world.step(patience) }
+  for _ in 0..turn_cells { world.step(patience) }
 }
 
 test "the huge grid stops at the limit, and erasing a corner makes room while its pods leave" {

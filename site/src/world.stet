@@ -4,7 +4,7 @@ import ./demand { Demand }
 import ./fleet { Fleet, legs_of }
 import ./map/routes { Routes }
 import ./map/sketch
-import ./map/web { Web, closest, opposite }
+import ./map/web { Web, closest, most_guideways, opposite }
 import ./rules/leg { never_meet }
 import ./rules/traffic { Traffic, no_pod_is_overdue, no_two_legs_meet, suits }
 
@@ -34,6 +34,7 @@ pub type World {
   claim @fleet.now == @traffic.now and legs_of(@fleet.runs) == @traffic.logbook.legs
   // However the web has changed, pods keep to its links, and get off only at their destinations.
   claim @routes.fit(@web) and @traffic.logbook.fits(@web)
+  claim @web.open_guideways() <= most_guideways
   // Drawing, erasing and calling a crowd leave every pod as it was.
   claim every method except [step] {
     identical(@traffic, old @traffic) and identical(@fleet, old @fleet)
@@ -55,7 +56,11 @@ pub proof fn shown_pods_never_meet(world: World, one: Size, other: Size) {
   }
 }
 
-pub fn World.new(take web: Web) -> World { World { routes: Routes.of(web), web } }
+pub fn World.new(take web: Web) -> World {
+  require web.open_guideways() <= most_guideways
+
+  World { routes: Routes.of(web), web }
+}
 
 // Moves on by one tick, and returns the pods that came to a new link. `patience` is in ticks.
 pub fn World.step(edit self, patience: Size) -> ignorable List<Size> {

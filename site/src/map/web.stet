@@ -5,6 +5,9 @@ import ./arc { Arc, angle_between }
 // Two guideways between the same junctions have to be this many cells apart at their middles.
 pub const least_gap: F32 = 30
 
+// Routes take memory for each pair of a link and a junction, so only this many can be open.
+pub const most_guideways = 2000
+
 // Every junction is also a station. `exits` has the links that start there.
 pub data Junction { at: Vec2, exits: List<Size> = [] }
 
@@ -69,6 +72,8 @@ fn Web.has_guideway(self, from: Size, near: Vec2, to: Size) -> Bool {
     link.is_open and link.to == to and (link.arc.middle - near).length() < least_gap
   })
 }
+
+pub fn Web.open_guideways(self) -> Int { @links.count(link => link.is_open) / 2 }
 
 pub fn Web.is_served(self, junction: Size) -> Bool {
   @junctions[junction].exits.any(link => @links[link].is_open)
