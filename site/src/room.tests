@@ -7,7 +7,7 @@ import ./map/inspection { guideways_of }
 import ./map/layouts { Layout }
 import ./map/samples { huge_grid, random_stroke, small_grid }
 import ./watcher { Watcher }
-import ./world { World, ticks_per_second }
+import ./world { Outcome, World, ticks_per_second }
 
 const patience = 20 * ticks_per_second
 
@@ -60,7 +60,9 @@ fn let_pods_get_home(edit world: World) {
 test "the huge grid stops at the limit, and erasing a corner makes room while its pods leave" {
   set_time_limit(600s)
   var world = World(Layout.blank.build())
-  for line in huge_grid() { world.draw(line) }
+  var outcomes = List<Outcome>()
+  for line in huge_grid() { outcomes.push(world.draw(line)) }
+  expect outcomes.last() == :map_full and not outcomes.has(:piece_left_out)
   full = open_guideways(world)
   expect 1997 < full <= 2000
 
@@ -72,6 +74,27 @@ test "the huge grid stops at the limit, and erasing a corner makes room while it
     it => it is some(ride) and world.upkeep(ride.leg.pod.course.link) == :closing
   )
 
-  expect world.draw([vec2(-2100, -1400), vec2(-1800, -1400)])
+  expect world.draw([vec2(-2100, -1400), vec2(-1800, -1400)]) == :whole
   expect open_guideways(world) == erased + 2
+}
+
+test "with room for ten more guideways, a long scribble is built from its start" {
+  set_time_limit(300s)
+  var world = World(Layout.blank.build())
+  for line in huge_grid() { world.draw(line) }
+
+  var x: F32 = -2100
+  while open_guideways(world) > 1990 {
+    world.erase([vec2(x, -1500)], 5)
+    x += 105
+  }
+
+  // The grid stopped short of the right edge, where it has only its lines across.
+  scribble =
+    List.filled_by(151, k => vec2(F32(2000 - k * 8 - k % 2 * 250), F32(k % 2 * 150 - 1462)))
+  expect [scribble[0], scribble[150]].all(end => world.web.link_near(end, 10) is none)
+  expect world.draw(scribble) == :map_full
+  expect 1997 < open_guideways(world) <= 2000
+  expect world.web.link_near(scribble[0], 10) is not none
+  expect world.web.link_near(scribble[150], 10) is none
 }

@@ -114,10 +114,11 @@ fn Stage.carry_out(edit self, request: Request) {
       @world.toggle_festival(place)
       @ticks_to_hurry = settling_ticks
     }
-    :draw(_) if @world.is_full() =>
-      toasts.show("This map is full. Choose another web to start again.")
-    :draw(stroke) => if not @world.draw(stroke) {
-      toasts.show("A piece of your line was left out, as there's no room for its junctions.")
+    :draw(stroke) => match @world.draw(stroke) {
+      :whole => {}
+      :piece_left_out =>
+        toasts.show("A piece of your line was left out, as there's no room for its junctions.")
+      :map_full => toasts.show("This map is full. Erase some guideways to make room.")
     }
     :erase(from, to, radius) => @world.erase([from, to], radius)
   }

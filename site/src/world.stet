@@ -10,14 +10,15 @@ import ./rules/traffic { Traffic, no_pod_is_overdue, no_two_legs_meet, suits }
 
 pub const ticks_per_second = 30
 
-// Routes take memory for each pair of a link and a junction, so a web can't grow forever.
-const most_links = 4000
-
 // After the web changes, about this many links are searched for new routes in each tick.
 const rerouting_budget = 3000
 
 // An erased guideway is closing while it still has pods on it.
 pub type Upkeep = open | closing | gone
+
+// How much of a stroke was built: all of it, all but some piece that had no room for its junctions,
+// or as much of its start as the map had room for.
+pub type Outcome = whole | piece_left_out | map_full
 
 pub fn seconds_in(ticks: F64) -> F64 { ticks / ticks_per_second }
 
@@ -89,15 +90,12 @@ pub fn World.step(edit self, patience: Size) -> ignorable List<Size> {
   @fleet.advance()
 }
 
-pub fn World.is_full(self) -> Bool { @web.links.size >= most_links }
-
-// Returns false if any of the stroke was left out.
-pub fn World.draw(edit self, stroke: [Vec2]) -> ignorable Bool {
-  if @is_full() { return false }
-  is_whole = sketch.draw(edit @web, stroke)
+pub fn World.draw(edit self, stroke: [Vec2]) -> ignorable Outcome {
+  outcome: Outcome = (if sketch.draw(edit @web, stroke) { :whole } else { :piece_left_out })
+    catch sketch.MapFull(_) { :map_full }
   @routes.notice_change(@web)
   @is_edited = true
-  is_whole
+  outcome
 }
 
 pub fn World.erase(edit self, stroke: [Vec2], radius: F32) {

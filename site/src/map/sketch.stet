@@ -2,8 +2,8 @@
 import shading { Vec2, clamp }
 import ./arc { Arc, angle_between }
 import ./layouts { half_size }
-import ./survey { Survey, hair, leeway, reach, shortest_guideway }
-import ./web { Web }
+import ./survey { Span, Survey, hair, leeway, reach, shortest_guideway }
+import ./web { Web, most_guideways }
 
 // These are all in cells. A stroke is traced in short steps.
 const step: F32 = 4
@@ -18,9 +18,13 @@ data Loop { start: Int, end: Int }
 // A site that a stroke was taken through, on the way to its stop at `position`.
 data Visit { position: Int, site: Vec2 }
 
-// Returns false if there was no room for some piece of the stroke, which is then left out.
-pub fn draw(edit web: Web, stroke: [Vec2]) -> ignorable Bool {
+// The stroke has been built from its start, up to a piece that would take the map over its limit.
+pub data MapFull {}
+
+// Returns false if some piece of the stroke had no room for its junctions, and so was left out.
+pub fn draw(edit web: Web, stroke: [Vec2], limit: Int = most_guideways) -> ignorable Bool {
   claim web.extends(old web)
+  claim if (old web).open_guideways() <= limit { web.open_guideways() <= limit }
 
   points = trace_evenly(stroke.map(place => place.max(half_size * -1).min(half_size)))
   length = F32(points.size) * step
@@ -38,7 +42,7 @@ pub fn draw(edit web: Web, stroke: [Vec2]) -> ignorable Bool {
     if position != stops.last() { add_stops(edit stops, points, position) }
   }
 
-  (visits, is_unbroken) = build(edit web, points, stops)
+  (visits, is_unbroken) = build(edit web, points, stops, limit)
   is_unbroken
     and is_covered(web, points, leeway)
     and crossings.all(it => visits.any(visit => it.guideway.distance_to(visit.site) < hair))
@@ -48,7 +52,7 @@ pub fn draw(edit web: Web, stroke: [Vec2]) -> ignorable Bool {
 
 // Builds from stop to stop, so each stretch meets the stroke's earlier ones like any other
 // guideway. Also says whether there was a way along every stretch.
-fn build(edit web: Web, points: [Vec2], stops: [Int]) -> (List<Visit>, Bool) {
+fn build(edit web: Web, points: [Vec2], stops: [Int], limit: Int) -> (List<Visit>, Bool) {
   start = Survey.of(web, points[..1], 0).goals()[0]
   var visits: List<Visit> = [Visit { position: 0, site: start }], is_unbroken = true
   for k in 1..stops.size {
@@ -61,11 +65,7 @@ fn build(edit web: Web, points: [Vec2], stops: [Int]) -> (List<Visit>, Bool) {
     if is_loose_end and (goal - here).length() < shortest_guideway {
       visits[0].site = goal
     } else if ground.find_way(here) is some(way) {
-      for span in way.spans {
-        (from, to) = (junction_at(edit web, span.from), junction_at(edit web, span.to))
-        web.connect(from, span.via, to)
-      }
-
+      for span in way.spans { add_span(edit web, span, limit) }
       visits.append(way.sites[1..].map(site => Visit { position, site }))
     } else {
       is_unbroken = false
@@ -74,6 +74,15 @@ fn build(edit web: Web, points: [Vec2], stops: [Int]) -> (List<Visit>, Bool) {
   }
 
   (visits, is_unbroken)
+}
+
+// A span adds a guideway, and another for each one that it cuts in two. It's all built, or none is.
+fn add_span(edit web: Web, span: Span, limit: Int) {
+  var larger = web
+  (from, to) = (junction_at(edit larger, span.from), junction_at(edit larger, span.to))
+  larger.connect(from, span.via, to)
+  if larger.open_guideways() > limit { fail MapFull {} }
+  web = larger
 }
 
 // Whether part of a stroke was too small to get away from one site, and so has no guideway.
@@ -97,6 +106,7 @@ fn is_covered(web: Web, points: [Vec2], within: F32) -> Bool {
 pub fn erase(edit web: Web, stroke: [Vec2], radius: F32) -> Bool {
   claim web.extends(old web)
   claim result or identical(web, old web)
+  claim web.open_guideways() <= (old web).open_guideways()
 
   var has_erased = false
   for point in sweep(stroke, radius / 2) {

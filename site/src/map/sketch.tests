@@ -295,3 +295,26 @@ test "a line that comes within 18 cells of an uncrowded web joins it" {
     expect networks(web).all(network => network < before.junctions.size)
   }
 }
+
+test "a stroke is cut short only if it would go over the limit, and its start is built" (
+  seed: u32,
+) {
+  set_time_limit(120s)
+  var before = Web(), rng = random.new(seed)
+  for _ in 0..4 { draw(edit before, random_stroke(edit rng)) }
+  _ = erase(edit before, [random_place(edit rng)], 100)
+
+  stroke = random_stroke(edit rng)
+  var whole = copy before
+  is_whole = draw(edit whole, stroke)
+  for limit in open_guideways(before)..open_guideways(whole) {
+    var web = copy before
+    expect draw(edit web, stroke, limit: limit) fails MapFull {}
+
+    // The next piece would have been a guideway, and at most two that it cut in two.
+    expect limit - 3 < open_guideways(web) <= limit
+    expect web.links.map(it => it.arc) == whole.links[..web.links.size].map(it => it.arc)
+  }
+
+  expect draw(edit before, stroke, limit: open_guideways(whole)) == is_whole and before == whole
+}
