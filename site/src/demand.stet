@@ -2,7 +2,7 @@
 // small share of the fleet, and a bottleneck doesn't sprout dozens of lanes.
 import random
 import ./map/networks { Network }
-import ./map/routes { Routes }
+import ./map/routes { Routes, leads_to_a_junction }
 import ./map/web { Web }
 import ./rules/pod { Course, Tick }
 import ./rules/traffic { Traffic }
@@ -30,7 +30,9 @@ pub fn Demand.new(seed: Int) -> Demand { Demand { rng: random.new(seed) } }
 
 pub fn Demand.release_pods(edit self, edit traffic: Traffic, web: Web, routes: Routes) {
   claim traffic.now == old traffic.now and traffic.logbook.legs == old traffic.logbook.legs
-  claim if (old traffic.logbook).fits(web) and routes.fit(web) { traffic.logbook.fits(web) }
+  claim if (old traffic.logbook).fits(web, traffic.now) and routes.fit(web) {
+    traffic.logbook.fits(web, traffic.now)
+  }
 
   @loads.grow_to(web.links.size, Load { opened: traffic.now })
   open_links = routes.networks.sum(network => network.link_count)
@@ -42,8 +44,16 @@ pub fn Demand.release_pods(edit self, edit traffic: Traffic, web: Web, routes: R
     if origin == destination { continue }
     course = first_course(web, routes, origin, destination) else continue
     if @promise(web, routes.path(course.link, destination), traffic.now) {
+      proof leads_to_a_junction(routes, web, course.link, destination)
       traffic.release(course, destination, @start_time(course.link, traffic))
     }
+  }
+}
+
+// The links that are built next start with no promises, though they may have old numbers.
+pub fn Demand.forget_spare_links(edit self, web: Web, now: Tick) {
+  for link, edit load in @loads {
+    if web.links[link].condition is :spare { load = Load { opened: now } }
   }
 }
 
@@ -77,7 +87,7 @@ fn Demand.start_time(self, link: Size, traffic: Traffic) -> Tick {
 
 fn first_course(web: Web, routes: Routes, origin: Size, destination: Size) -> Course? {
   web.junctions[origin].exits
-    .filter(link => web.links[link].is_open)
+    .filter(link => web.links[link].is_open())
     .filter_map(link => routes.course_along(link, destination))
     .min_by(course => course.links_left)
 }
@@ -86,7 +96,7 @@ fn first_course(web: Web, routes: Routes, origin: Size, destination: Size) -> Co
 fn Demand.promise(edit self, web: Web, path: [Size], now: Tick) -> Bool {
   var reached = now
   for link in path {
-    if not web.links[link].is_open or @loads[link].promised_until > F64(reached) + backlog_ticks {
+    if not web.links[link].is_open() or @loads[link].promised_until > F64(reached) + backlog_ticks {
       return false
     }
 

@@ -113,7 +113,7 @@ test "from close up, a line across half the window is too small to build, and th
 test "from close up, a drag along a guideway's inner lane erases it" {
   var web = one_guideway()
   _ = drag_on(edit web, :erase, [at(200, 322), at(600, 322)], closest_zoom)
-  expect not web.links[0].is_open
+  expect not web.links[0].is_open()
 }
 
 const zooms: List<F32> = [0.2, 0.5, 1, 2, 6, 12, closest_zoom]
@@ -132,7 +132,7 @@ test "at any zoom, the eraser works anywhere on a guideway's deck, and not far b
   edge = F64(half_width * zoom)
   var web = one_guideway()
   _ = drag_on(edit web, :erase, [at(400, 300 + edge + 17)], zoom)
-  expect web.links[0].is_open
+  expect web.links[0].is_open()
   _ = drag_on(edit web, :erase, [at(400, 300 + edge * share)], zoom)
-  expect not web.links[0].is_open
+  expect not web.links[0].is_open()
 }

@@ -2,12 +2,22 @@
 import shading { Vec2 }
 import ./demand { notice_ticks }
 import ./fleet { Ride }
+import ./map/arc { Arc }
 import ./outings { Outings }
 import ./picture/motion { Instant, Motion }
 import ./world { World }
 
-// What someone who watches one pod, tick by tick, has seen of its trip.
-pub data Sighting { destination: Size, link: Size, cell: Int = 0, stood: Int = 0, ride: Ride }
+// What someone who watches one pod, tick by tick, has seen of its trip. `goal` is where its
+// destination was when it set out, and `arc` is where its link was when it came to it.
+pub data Sighting {
+  destination: Size,
+  goal: Vec2,
+  link: Size,
+  arc: Arc,
+  cell: Int = 0,
+  stood: Int = 0,
+  ride: Ride,
+}
 
 // `seen` has an item for each pod. `last_taken` has the latest tick at which a pod was in each cell
 // of each lane of each link.
@@ -39,7 +49,7 @@ pub fn Watcher.watch(edit self, ticks: Int) {
   @last_taken.grow_to(@world.web.links.size, [])
   for _ in 0..ticks {
     for id in @world.step(@patience) {
-      @outings.note_ride(@world.fleet.rides[id] else panic("no ride"))
+      @outings.note_ride(@world.fleet.rides[id] else panic("no ride"), @world.web)
     }
 
     @look()
@@ -59,10 +69,8 @@ fn Watcher.look(edit self) {
       expect sighting.destination == leg.pod.destination and sighting.stood <= @most_patience
       lane = if sighting.cell < leg.berth { leg.entry_lane } else { leg.lane }
       edit lanes = @last_taken[sighting.link]
-      while lanes.size <= lane {
-        lanes.push(List.filled(@world.web.links[sighting.link].cells, 0))
-      }
-
+      lanes.grow_to(lane + 1, [])
+      lanes[lane].grow_to(@world.web.links[sighting.link].cells, 0)
       expect replace(edit lanes[lane][sighting.cell], now) < now
       if leg.wait > 0 and now == leg.pod.due + leg.berth + leg.wait {
         setting_off.push((sighting.link, lane, sighting.cell))
@@ -84,7 +92,9 @@ fn follow(edit seen: Sighting?, ride: Ride, world: World) {
     if leg.berth < age <= leg.berth + leg.wait { sighting.stood += 1 } else { sighting.cell += 1 }
     link = world.web.links[sighting.link]
     if sighting.cell < link.cells { return }
+    expect link.is_standing() and link.arc == sighting.arc
     if link.to == sighting.destination {
+      expect world.web.junctions[link.to].at == sighting.goal
       seen = none
       return
     }
@@ -94,8 +104,15 @@ fn follow(edit seen: Sighting?, ride: Ride, world: World) {
       and pod.waited == sighting.stood
     expect_no_jump(sighting.ride, ride, world)
     (sighting.link, sighting.cell, sighting.ride) = (pod.course.link, 0, ride)
+    sighting.arc = world.web.links[pod.course.link].arc
   } else if age == 0 {
-    seen = Sighting { destination: pod.destination, link: pod.course.link, ride }
+    seen = Sighting {
+      destination: pod.destination,
+      goal: world.web.junctions[pod.destination].at,
+      link: pod.course.link,
+      arc: world.web.links[pod.course.link].arc,
+      ride,
+    }
   }
 }
 

@@ -5,6 +5,7 @@ import ./fleet { Fleet, legs_of }
 import ./map/routes { Routes }
 import ./map/sketch
 import ./map/web { Web, closest, most_guideways, opposite }
+import ./room { make_room, spares_pods }
 import ./rules/leg { never_meet }
 import ./rules/traffic { Traffic, no_pod_is_overdue, no_two_legs_meet, suits }
 
@@ -34,12 +35,14 @@ pub type World {
   // The fleet has been told of every leg that the traffic has settled, and of no others.
   claim @fleet.now == @traffic.now and legs_of(@fleet.runs) == @traffic.logbook.legs
   // However the web has changed, pods keep to its links, and get off only at their destinations.
-  claim @routes.fit(@web) and @traffic.logbook.fits(@web)
+  claim @routes.fit(@web) and @traffic.logbook.fits(@web, @traffic.now)
   claim @web.open_guideways() <= most_guideways
   // Drawing, erasing and calling a crowd leave every pod as it was.
   claim every method except [step] {
     identical(@traffic, old @traffic) and identical(@fleet, old @fleet)
   }
+  // Nor does anything move or go that a pod is on, is booked to take next, or is bound for.
+  claim every method { spares_pods(old @web, @web, old @traffic) }
   // No change to the web goes unnoted, and none is forgotten.
   claim every method {
     @is_edited or (identical(@web, old @web) and not old @is_edited)
@@ -77,7 +80,7 @@ pub fn World.step(edit self, patience: Size) -> ignorable List<Size> {
     }
   }
 
-  @routes.refresh(@web, 1 + rerouting_budget / max(@web.links.size, 1))
+  @routes.refresh(@web, 1 + rerouting_budget / max(@routes.link_count, 1))
   @demand.release_pods(edit @traffic, @web, @routes)
   runs = @traffic.step(@web, @routes, patience)
   for done, run in runs {
@@ -91,8 +94,16 @@ pub fn World.step(edit self, patience: Size) -> ignorable List<Size> {
 }
 
 pub fn World.draw(edit self, stroke: [Vec2]) -> ignorable Outcome {
-  outcome: Outcome = (if sketch.draw(edit @web, stroke) { :whole } else { :piece_left_out })
-    catch sketch.MapFull(_) { :map_full }
+  make_room(edit @web, @routes, @traffic, @fleet, @demand.festival)
+  @demand.forget_spare_links(@web, @traffic.now)
+  outcome: Outcome = (if sketch.draw(edit @web, stroke) {
+    :whole
+  } else {
+    :piece_left_out
+  }) catch sketch.MapFull(_) {
+    :map_full
+  }
+
   @routes.notice_change(@web)
   @is_edited = true
   outcome
@@ -123,7 +134,7 @@ pub fn World.upkeep(self, link: Size) -> Upkeep {
     every shown in @fleet.rides { shown?.leg.pod.course.link != link }
   }
 
-  if @web.links[link].is_open { return :open }
+  if @web.links[link].is_open() { return :open }
   is_busy = [link, opposite(link)].any(
     it => @fleet.clear_from.get(it) is some(tick) and tick > @traffic.now
   )

@@ -4,7 +4,7 @@ import ./web { Link, Web }
 
 // One link of each open guideway, leaving out the links before `first`.
 pub fn guideways_of(web: Web, first: Size = 0) -> List<Link> {
-  web.links[first..].filter(link => link.is_open and link.from < link.to)
+  web.links[first..].filter(link => link.is_open() and link.from < link.to)
 }
 
 // Points along a link, about five cells apart.
@@ -54,7 +54,7 @@ pub fn networks(web: Web) -> List<Int> {
   while not is_settled {
     is_settled = true
     for link in web.links {
-      if link.is_open and numbers[link.from] < numbers[link.to] {
+      if link.is_open() and numbers[link.from] < numbers[link.to] {
         (numbers[link.to], is_settled) = (numbers[link.from], false)
       }
     }

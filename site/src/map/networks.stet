@@ -19,7 +19,7 @@ fn explore(web: Web, start: Size, edit is_found: [Bool]) -> Network {
   var network = Network {}, reached: List<Size> = [start]
   while reached.pop() is some(station) {
     if replace(edit is_found[station], true) { continue }
-    exits = web.junctions[station].exits.filter(exit => web.links[exit].is_open)
+    exits = web.junctions[station].exits.filter(exit => web.links[exit].is_open())
     network.stations.push(station)
     network.link_count += exits.size
     reached.append(exits.map(exit => web.links[exit].to))

@@ -18,10 +18,11 @@ type Signposts { next: List<u32>, links_left: List<u32> }
   claim every link, left in @links_left { left <= 1 or @links_left.get(@next[link]) == left - 1 }
 
 // `turns` has the turns onto each link, and `forks` the ways on from it, straightest first. `stale`
-// has the junctions whose signposts are older than the web. Those still lead there, since no link
-// is ever removed.
+// has the junctions whose signposts are older than the web. Those still lead there, since a link
+// isn't freed while they mention it. `link_count` is how many links a search may go through.
 pub type Routes {
   pub readonly networks: List<Network> = [],
+  pub readonly link_count: Size = 0,
   turns: List<List<Turn>> = [],
   forks: List<List<Size>> = [],
   signposts: List<Signposts> = [],
@@ -29,8 +30,10 @@ pub type Routes {
 }
 
 // Every way goes from each link to one that adjoins it, and ends at its destination.
-pub spec fn Routes.fit(self, web: Web) -> Bool {
-  are_real(@turns, web) and every destination, signposts in @signposts {
+pub spec fn Routes.fit(self, web: Web) -> Bool { are_real(@turns, web) and @signposts_fit(web) }
+
+pub spec fn Routes.signposts_fit(self, web: Web) -> Bool {
+  every destination, signposts in @signposts {
     lead_to(destination, signposts.next, signposts.links_left, web)
   }
 }
@@ -58,19 +61,35 @@ pub fn Routes.of(web: Web) -> Routes {
 }
 
 pub fn Routes.notice_change(edit self, web: Web) {
-  claim if (old self).fit(web) { @fit(web) }
+  claim if (old self).signposts_fit(web) { @fit(web) }
 
   @networks = networks_of(web)
+  @link_count = web.links.count(link => link.is_standing())
   @turns = list_turns(web)
   @forks = List.filled_by(web.links.size, link => {
     web.junctions[web.links[link].to].exits.sorted_by(exit => web.turn_angle(link, exit))
   })
 
-  @signposts.grow_to(web.junctions.size, Signposts { next: [], links_left: [] })
+  no_ways = Signposts { next: [], links_left: [] }
+  @signposts.grow_to(web.junctions.size, no_ways)
+  @stale.retain(id => not web.junctions[id].exits.is_empty())
+  var others = List<Size>()
+  for id, junction in web.junctions {
+    if junction.exits.is_empty() {
+      @signposts[id] = no_ways
+    } else if not @stale.has(id) {
+      others.push(id)
+    }
+  }
 
-  // Those that were already stale go first, or a long run of changes would never get to them.
-  others = List<Size>.filled_by(web.junctions.size, k => k).filter(k => not @stale.has(k))
-  @stale = others + @stale
+  // Those that were already stale go first, or a long run of changes would never get to them. New
+  // junctions are next.
+  @stale = others.sorted_by(id => @signposts[id].next.is_empty()) + @stale
+}
+
+// Whether there's a way from this link to any junction.
+pub fn Routes.mention(self, link: Size) -> Bool {
+  @signposts.any(it => it.links_left.get(link) is some(left) and left > 0)
 }
 
 // Updates the ways to a few junctions, since doing them all at once would stall the picture.
@@ -97,6 +116,18 @@ pub fn Routes.exit(self, link: Size, destination: Size) -> Size? {
 
   if @links_left(link, destination) <= 1 { return none }
   Size(@signposts[destination].next[link])
+}
+
+pub proof fn leads_to_a_junction(routes: Routes, web: Web, link: Size, destination: Size) {
+  claim if routes.fit(web) and routes.links_left(link, destination) > 0 {
+    web.has_junction(destination)
+  }
+
+  decreases routes.links_left(link, destination)
+
+  if routes.exit(link, destination) is some(exit) {
+    leads_to_a_junction(routes, web, exit, destination)
+  }
 }
 
 // How many ways on from a link are straighter than this one.
@@ -133,6 +164,7 @@ fn list_turns(web: Web) -> List<List<Turn>> {
 
   var turns = List.filled(web.links.size, List<Turn>())
   for from, link in web.links {
+    if not link.is_standing() { continue }
     for exit in web.junctions[link.to].exits {
       cost = (web.turn_angle(from, exit).powi(2) * turn_cost).to_int_clamped(0, closed_cost)
       turns[exit].push(Turn { from, cost })
@@ -172,7 +204,7 @@ fn search(web: Web, turns: [List<Turn>], destination: Size) -> Signposts {
         and counts_down(next, links_left, costs, reached)
       invariant costs[lead.link] <= reached and links_left[lead.link] > 0
 
-      cost = lead.cost + turn.cost + (if link.is_open { link.cells } else { closed_cost })
+      cost = lead.cost + turn.cost + (if link.is_open() { link.cells } else { closed_cost })
       if cost >= costs[turn.from] { continue }
       costs[turn.from] = cost
       next[turn.from] = u32(lead.link)

@@ -169,7 +169,7 @@ fn steps_cross(a: Vec2, b: Vec2, c: Vec2, d: Vec2) -> Bool {
 }
 
 fn crossings_of(web: Web, points: [Vec2]) -> List<Crossing> {
-  web.links.filter(link => link.is_open and link.from < link.to).flat_map(link => {
+  web.links.filter(link => link.is_open() and link.from < link.to).flat_map(link => {
     touches(link.arc, points).map(position => Crossing { position, guideway: link.arc })
   })
 }

@@ -6,7 +6,7 @@ import ./routes { Routes }
 import ./samples { random_place, random_stroke }
 import ./web { Link }
 
-fn open_guideways(web: Web) -> Int { web.links.count(link => link.is_open) / 2 }
+fn open_guideways(web: Web) -> Int { web.links.count(link => link.is_open()) / 2 }
 
 fn crossroads() -> Web {
   var web = Web()
@@ -104,7 +104,8 @@ fn additions(web: Web, before: Web) -> List<Link> {
 fn trip(web: Web, from: Vec2, to: Vec2) -> List<Link> {
   origin = web.junction_near(from, 5) else panic("no station to start at")
   destination = web.junction_near(to, 5) else panic("no station to end at")
-  exit = web.junctions[origin].exits.first_where(it => web.links[it].is_open) else panic("no exit")
+  exit =
+    web.junctions[origin].exits.first_where(it => web.links[it].is_open()) else panic("no exit")
   Routes.of(web).path(exit, destination).map(link => web.links[link])
 }
 
@@ -165,7 +166,7 @@ test "a plain crossroads is built whole, and drawing it again adds nothing" {
 // How many open guideways meet at the junction that's closest to a place.
 fn arms_near(web: Web, place: Vec2, within: F32) -> Int {
   junction = web.junction_near(place, within) else return 0
-  web.junctions[junction].exits.count(link => web.links[link].is_open)
+  web.junctions[junction].exits.count(link => web.links[link].is_open())
 }
 
 test "lines that cross at any angle are joined" {

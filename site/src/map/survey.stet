@@ -46,7 +46,7 @@ pub fn Survey.of(web: Web, line: [Vec2], bend: F32) -> Survey {
   var guideways = List<Arc>(), junctions = List<Vec2>()
   for link in web.links {
     is_near = distance(link.arc.middle, center) < radius + link.arc.length / 2
-    if link.is_open and link.from < link.to and is_near { guideways.push(link.arc) }
+    if link.is_open() and link.from < link.to and is_near { guideways.push(link.arc) }
   }
 
   for id, junction in web.junctions {

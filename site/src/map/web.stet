@@ -8,53 +8,113 @@ pub const least_gap: F32 = 30
 // Routes take memory for each pair of a link and a junction, so only this many can be open.
 pub const most_guideways = 2000
 
-// Every junction is also a station. `exits` has the links that start there.
-pub data Junction { at: Vec2, exits: List<Size> = [] }
+// Every junction is also a station. `exits` has the links that start there. A spare one is no
+// longer on the map, and its number goes to the next that's built.
+pub data Junction { at: Vec2, exits: List<Size> = [], is_spare: Bool = false }
 
-pub data Link { from: Size, to: Size, arc: Arc, cells: Size, is_open: Bool = true } where cells > 0
+// An erased guideway is `closed`, and a pod that has no other way can still use it. Once none needs
+// it, it's `removed` from its junctions. Once the routes have forgotten it too, it's `spare`.
+pub type Condition = open | closed | removed | spare
 
-// An erased guideway is closed and not removed, so a pod that has no other way can still use it.
+pub data Link { from: Size, to: Size, arc: Arc, cells: Size, condition: Condition = :open }
+  where cells > 0
+
+pub fn Link.is_open(self) -> Bool { @condition is :open }
+
+// Whether the link is among its junction's exits.
+pub fn Link.is_standing(self) -> Bool { @condition is :open | :closed }
+
 pub type Web { pub readonly junctions: List<Junction> = [], pub readonly links: List<Link> = [] }
   // Opposite links join the same junctions, and a junction's exits start at it.
-  claim @links.size % 2 == 0
-    and every id, link in @links { @links.get(opposite(id))?.to == link.from }
-  claim every id, junction in @junctions {
-    every exit in junction.exits { @links.get(exit)?.from == id }
+  claim @links.size % 2 == 0 and every id, link in @links {
+    @links.get(opposite(id)) is some(back)
+      and back.to == link.from
+      and back.condition == link.condition
   }
-  claim every method { @extends(old self) }
+  claim every id, junction in @junctions {
+    every exit in junction.exits {
+      @links.get(exit) is some(link) and link.from == id and link.is_standing()
+    }
+  }
+  // A junction lasts as long as its links do.
+  claim every link in @links { link.condition is :spare or @has_junction(link.to) }
+  claim every method except [free_guideway, free_junction] { @extends(old self) }
 
-// No link has been removed, or moved to other junctions.
+pub spec fn Web.has_link(self, link: Size) -> Bool {
+  link < @links.size and @links[link].condition is not :spare
+}
+
+pub spec fn Web.has_junction(self, junction: Size) -> Bool {
+  junction < @junctions.size and not @junctions[junction].is_spare
+}
+
+// If there was such a link before, it's still there, and hasn't moved.
+pub spec fn Web.keeps_link(self, before: Web, link: Size) -> Bool {
+  not before.has_link(link)
+    or (@has_link(link)
+      and identical(@links[link], Link { ..before.links[link], condition: @links[link].condition }))
+}
+
+pub spec fn Web.keeps_junction(self, before: Web, junction: Size) -> Bool {
+  not before.has_junction(junction)
+    or (@has_junction(junction)
+      and identical(@junctions[junction].at, before.junctions[junction].at))
+}
+
 pub spec fn Web.extends(self, before: Web) -> Bool {
-  @links.size >= before.links.size
-    and every id, link in before.links { @links[id].from == link.from and @links[id].to == link.to }
+  (every link in 0..before.links.size { @keeps_link(before, link) })
+    and every junction in 0..before.junctions.size { @keeps_junction(before, junction) }
 }
 
 // Whether one link starts where another ends.
 pub spec fn Web.adjoin(self, link: Size, next: Size) -> Bool {
-  link < @links.size and next < @links.size and @links[link].to == @links[next].from
+  @has_link(link) and @has_link(next) and @links[link].to == @links[next].from
 }
 
 pub spec fn Web.ends_at(self, link: Size, junction: Size) -> Bool {
-  @links.get(link)?.to == junction
+  @has_link(link) and @links[link].to == junction
 }
 
 pub fn Web.new() -> Web { Web {} }
 
 // The link that runs the other way along the same guideway.
-pub fn opposite(link: Size) -> Size { link ^ 1 }
+pub fn opposite(link: Size) -> Size {
+  claim result == if link % 2 == 0 { link + 1 } else { link - 1 }
+
+  link ^ 1
+}
 
 pub fn Web.add_junction(edit self, at: Vec2) -> Size {
-  @junctions.push(Junction { at })
-  @junctions.size - 1
+  claim @has_junction(result) and identical(@links, old @links)
+
+  id = @junctions.find_where(it => it.is_spare) else @junctions.size
+  if id < @junctions.size {
+    @junctions[id] = Junction { at }
+  } else {
+    @junctions.push(Junction { at })
+  }
+
+  id
 }
 
 // Builds a guideway that bends through `via`, unless there's already one much like it.
 pub fn Web.connect(edit self, from: Size, via: Vec2, to: Size) {
+  require not @junctions[from].is_spare and not @junctions[to].is_spare
+
   arc = Arc.through(@junctions[from].at, via, @junctions[to].at)
   if from == to or @has_guideway(from, arc.middle, to) { return }
-  @junctions[from].exits.push(@links.size)
-  @junctions[to].exits.push(@links.size + 1)
-  @links.extend([Link.along(from, to, arc), Link.along(to, from, arc.reversed())])
+  (forward, back) = (Link.along(from, to, arc), Link.along(to, from, arc.reversed()))
+  id = @links.find_where(it => it.condition is :spare) else @links.size
+  prove id % 2 == 0 and opposite(id) == id + 1
+  if id < @links.size {
+    @links[id] = forward
+    @links[opposite(id)] = back
+  } else {
+    @links.extend([forward, back])
+  }
+
+  @junctions[from].exits.push(id)
+  @junctions[to].exits.push(opposite(id))
 }
 
 fn Link.along(from: Size, to: Size, arc: Arc) -> Link {
@@ -62,21 +122,57 @@ fn Link.along(from: Size, to: Size, arc: Arc) -> Link {
 }
 
 pub fn Web.close(edit self, link: Size) {
-  @links[link].is_open = false
-  @links[opposite(link)].is_open = false
+  require @links[link].is_open()
+  claim @open_guideways() <= (old self).open_guideways()
+
+  set_condition(edit @links, link, :closed)
+}
+
+pub fn Web.remove(edit self, link: Size) {
+  require @links[link].condition is :closed
+  claim @open_guideways() == (old self).open_guideways()
+  claim @links[link].condition is :removed
+
+  @junctions[@links[link].from].exits.retain(exit => exit != link)
+  @junctions[@links[link].to].exits.retain(exit => exit != opposite(link))
+  set_condition(edit @links, link, :removed)
+}
+
+pub fn Web.free_guideway(edit self, link: Size) {
+  require @links[link].condition is :removed
+  claim @open_guideways() == (old self).open_guideways() and identical(@junctions, old @junctions)
+  claim every other: Size {
+    other == link or other == opposite(link) or @keeps_link(old self, other)
+  }
+
+  set_condition(edit @links, link, :spare)
+}
+
+fn set_condition(edit links: List<Link>, link: Size, condition: Condition) {
+  links[link].condition = condition
+  links[opposite(link)].condition = condition
+}
+
+// This does nothing while a link still leads there.
+pub fn Web.free_junction(edit self, junction: Size) {
+  claim identical(@links, old @links)
+  claim every other: Size { other == junction or @keeps_junction(old self, other) }
+
+  if @links.any(link => link.to == junction and link.condition is not :spare) { return }
+  @junctions[junction].is_spare = true
 }
 
 fn Web.has_guideway(self, from: Size, near: Vec2, to: Size) -> Bool {
   @junctions[from].exits.any(exit => {
     link = @links[exit]
-    link.is_open and link.to == to and (link.arc.middle - near).length() < least_gap
+    link.is_open() and link.to == to and (link.arc.middle - near).length() < least_gap
   })
 }
 
-pub fn Web.open_guideways(self) -> Int { @links.count(link => link.is_open) / 2 }
+pub fn Web.open_guideways(self) -> Int { @links.count(link => link.is_open()) / 2 }
 
 pub fn Web.is_served(self, junction: Size) -> Bool {
-  @junctions[junction].exits.any(link => @links[link].is_open)
+  @junctions[junction].exits.any(link => @links[link].is_open())
 }
 
 // How sharply a pod turns from one link onto the next, in radians.
@@ -88,8 +184,7 @@ pub fn Web.turn_angle(self, from: Size, onto: Size) -> F32 {
 // The closest junction, apart from those whose guideways have all been erased.
 pub fn Web.junction_near(self, place: Vec2, within: F32) -> Size? {
   closest(@junctions.size, within, id => {
-    is_standing = @junctions[id].exits.is_empty() or @is_served(id)
-    if is_standing { (@junctions[id].at - place).length() } else { none }
+    if @is_served(id) { (@junctions[id].at - place).length() } else { none }
   })
 }
 
@@ -98,7 +193,7 @@ pub fn Web.link_near(self, place: Vec2, within: F32) -> Size? {
   closest(@links.size, within, id => {
     link = @links[id]
     could_be_near = (link.arc.middle - place).length() < link.arc.length / 2 + within
-    if link.is_open and could_be_near { link.arc.distance_to(place) } else { none }
+    if link.is_open() and could_be_near { link.arc.distance_to(place) } else { none }
   })
 }
 

@@ -27,7 +27,7 @@ pub type Guideways { open: gpu.Buffer<Strip>, closing: gpu.Buffer<Strip> }
 pub fn Guideways.of(web: Web, upkeep: [Upkeep]) -> Guideways {
   var open = List<Strip>(), closing = List<Strip>()
   for id, link in web.links {
-    if link.is_open { open.append(far_end(web, id)) }
+    if link.is_open() { open.append(far_end(web, id)) }
     if id > opposite(id) { continue }
     strip = Strip { arc: link.arc, start: turn_reach, end: link.arc.length - turn_reach }
     match upkeep[id] {
@@ -45,7 +45,7 @@ pub fn Guideways.of(web: Web, upkeep: [Upkeep]) -> Guideways {
 fn far_end(web: Web, id: Size) -> List<Strip> {
   arc = web.links[id].arc
   exits = web.junctions[web.links[id].to].exits.filter(
-    exit => web.links[exit].is_open and web.turn_angle(id, exit) < hairpin
+    exit => web.links[exit].is_open() and web.turn_angle(id, exit) < hairpin
   )
   if exits.is_empty() {
     return [Strip { arc, start: arc.length - turn_reach, end: arc.length + half_width }]

@@ -3,7 +3,7 @@ import browser
 import gpu
 import graphics { Frame }
 import shading { Rgb, black }
-import ../map/web { Web }
+import ../map/web { Link, Web }
 import ../world { Upkeep, World }
 import ./districts { district_color }
 import ./ground
@@ -16,6 +16,7 @@ import ./stations { Station }
 
 // The parts that change only with the web. `upkeep` has each link's, and `colors` each junction's.
 type Scenery {
+  links: List<Link>,
   upkeep: List<Upkeep>,
   colors: List<Rgb>,
   stations: gpu.Buffer<Station>,
@@ -34,6 +35,7 @@ fn upkeep_of(world: World) -> List<Upkeep> {
 
 fn Scenery.of(web: Web, upkeep: List<Upkeep>) -> Scenery {
   Scenery {
+    links: web.links,
     upkeep,
     colors: web.junctions.map(junction => district_color(junction.at)),
     stations: stations.list(web),
@@ -43,7 +45,10 @@ fn Scenery.of(web: Web, upkeep: List<Upkeep>) -> Scenery {
 
 fn Scene.update(edit self, world: World, now: Instant, lens: Lens) {
   upkeep = upkeep_of(world)
-  if upkeep != @scenery.upkeep { @scenery = Scenery.of(world.web, upkeep) }
+  if upkeep != @scenery.upkeep or world.web.links != @scenery.links {
+    @scenery = Scenery.of(world.web, upkeep)
+  }
+
   @pods.move(world, @scenery.colors, now, lens)
 }
 

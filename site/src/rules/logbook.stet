@@ -57,6 +57,8 @@ pub spec fn are_run_in_turn(legs: [Leg]) -> Bool {
 
 // The last of a pod's legs.
 pub spec fn latest(legs: [Leg], id: Size) -> Leg? {
+  claim if result is some(found) { legs.has(found) }
+
   leg = legs.last() else return none
   if leg.pod.id == id { leg } else { latest(legs[..legs.size - 1], id) }
 }
@@ -77,16 +79,19 @@ pub spec fn picks_up(pod: Pod, legs: [Leg]) -> Bool {
   pod.due == before.end() and pod.destination == before.pod.destination
 }
 
-// Every pod has gone from each link to one that adjoins it, and got off only at its destination.
-// The link that it's to take next is like that too.
-pub spec fn Logbook.fits(self, web: Web) -> Bool {
+// Every pod goes from each link to one that adjoins it, and gets off only at its destination. That
+// goes for all that it does from `now` on, since a link that it has left may have been freed.
+pub spec fn Logbook.fits(self, web: Web, now: Int) -> Bool {
   opaque
 
-  (every k, leg in @legs { keeps_to(web, leg.pod, @legs[..k]) })
+  (every k, leg in @legs { leg.pod.due < now or keeps_to(web, leg.pod, @legs[..k]) })
     and (every leg in @legs {
-      not leg.is_last() or web.ends_at(leg.pod.course.link, leg.pod.destination)
+      leg.end() < now or not leg.is_last() or web.ends_at(leg.pod.course.link, leg.pod.destination)
     })
-    and every status in @statuses { status.is_parked or keeps_to(web, status.pod, @legs) }
+    and every status in @statuses {
+      status.is_parked
+        or (keeps_to(web, status.pod, @legs) and web.has_junction(status.pod.destination))
+    }
 }
 
 spec fn keeps_to(web: Web, pod: Pod, legs: [Leg]) -> Bool {
@@ -95,7 +100,11 @@ spec fn keeps_to(web: Web, pod: Pod, legs: [Leg]) -> Bool {
   before.is_last() or web.adjoin(before.pod.course.link, pod.course.link)
 }
 
-pub spec fn ends_well(web: Web, course: Course, destination: Size) -> Bool {
+pub spec fn starts_well(web: Web, course: Course, destination: Size) -> Bool {
+  ends_well(web, course, destination) and web.has_junction(destination)
+}
+
+spec fn ends_well(web: Web, course: Course, destination: Size) -> Bool {
   course.links_left != 1 or web.ends_at(course.link, destination)
 }
 
@@ -114,8 +123,10 @@ pub fn Logbook.note_trip(edit self, pod: Pod) {
 
   claim @legs == old @legs and @statuses.size == max(old @statuses.size, pod.id + 1)
   claim @lists(pod, false)
-  claim every web: Web {
-    if (old self).fits(web) and ends_well(web, pod.course, pod.destination) { @fits(web) }
+  claim every web: Web, now: Int {
+    if (old self).fits(web, now) and starts_well(web, pod.course, pod.destination) {
+      @fits(web, now)
+    }
   }
 
   claim every id, status in old @statuses { id == pod.id or @statuses[id] == status }
@@ -133,8 +144,8 @@ pub fn Logbook.note_leg(edit self, leg: Leg, pod: Pod, routes: Routes) {
     or pod.course == routes.course_after(leg.pod.course.link, pod.destination)
   claim @legs == old @legs + [leg] and @statuses.size == old @statuses.size
   claim @lists(pod, leg.is_last())
-  claim every web: Web {
-    if (old self).fits(web) and routes.fit(web) { @fits(web) }
+  claim every web: Web, now: Int {
+    if (old self).fits(web, now) and routes.fit(web) { @fits(web, now) }
   }
 
   claim every id, status in old @statuses { id == pod.id or @statuses[id] == status }

@@ -26,6 +26,12 @@ pub spec fn Merge.tally(self, pod: Pod) -> Int {
   @parties.sum(party => tally(party.pods, pod))
 }
 
+pub fn Merge.pods(self) -> List<Pod> {
+  claim every pod: Pod { tally(result, pod) == @tally(pod) }
+
+  @parties.flat_map(party => party.pods)
+}
+
 pub fn Merge.announce(edit self, take party: Party) {
   proved require party.link == @link
   claim @link == old @link

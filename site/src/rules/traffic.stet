@@ -2,7 +2,7 @@
 import ../map/routes { Routes }
 import ../map/web { Web }
 import ./leg { Leg, never_meet }
-import ./logbook { Logbook, ends_well, lead_on, time_stood, turnaround_ticks }
+import ./logbook { Logbook, lead_on, starts_well, time_stood, turnaround_ticks }
 import ./merge { Merge }
 import ./order { is_in_leaving_order }
 import ./party { Party, split }
@@ -76,7 +76,9 @@ pub fn Traffic.release(edit self, course: Course, destination: Size, start: Tick
   proved require start > @now
   claim @now == old @now and @logbook.legs == old @logbook.legs
   claim every web: Web {
-    if (old @logbook).fits(web) and ends_well(web, course, destination) { @logbook.fits(web) }
+    if (old @logbook).fits(web, old @now) and starts_well(web, course, destination) {
+      @logbook.fits(web, @now)
+    }
   }
 
   claim if (old self).can_release(start) {
@@ -114,6 +116,13 @@ fn take_soonest(edit depot: Heap<Pod>) -> Pod {
   depot.pop(is_sooner) else panic("the depot is empty")
 }
 
+// The pods that have a leg still to be settled, each as it will come to that link.
+pub fn Traffic.expected_pods(self) -> List<Pod> {
+  claim every status in @logbook.statuses { status.is_parked or result.has(status.pod) }
+
+  @merges.flat_map(merge => merge.pods())
+}
+
 // Every leg that has been run on a link. Its track sees to it that no two of them meet.
 pub spec fn Traffic.history(self, link: Size) -> [Leg] {
   if link < @tracks.size { @tracks[link].history } else { [] }
@@ -136,7 +145,7 @@ pub spec fn suits(run: Run, now: Tick, web: Web, routes: Routes, patience: Size)
 // Moves on by one tick, and returns the runs that were settled in it.
 pub fn Traffic.step(edit self, web: Web, routes: Routes, patience: Size) -> List<Run> {
   claim @destinations == old @destinations and @now == old @now + 1
-  claim if (old @logbook).fits(web) and routes.fit(web) { @logbook.fits(web) }
+  claim if (old @logbook).fits(web, old @now) and routes.fit(web) { @logbook.fits(web, @now) }
   claim every run in result { suits(run, @now, web, routes, patience) }
   claim @logbook.legs == old @logbook.legs + result.flat_map(run => run.legs)
 
@@ -160,7 +169,7 @@ pub fn Traffic.step(edit self, web: Web, routes: Routes, patience: Size) -> List
     invariant is_accounted_for(@merges, @depot, [], @logbook)
       and are_bound_for(@destinations, @logbook)
     invariant are_on_tracks(@logbook.legs, @tracks)
-    invariant if (old @logbook).fits(web) and routes.fit(web) { @logbook.fits(web) }
+    invariant if (old @logbook).fits(web, old @now) and routes.fit(web) { @logbook.fits(web, @now) }
     invariant every k: Size { @history(k) == (old self).history(k) + legs_on(k, runs) }
     invariant are_numbered(@merges) and are_after(@merges, @now - 1)
     invariant every k, merge in @merges { link <= k < @tracks.size or merge.is_after(@now) }
@@ -192,8 +201,8 @@ fn send_on(
 ) {
   proved require are_numbered(merges) and is_accounted_for(merges, depot, run.pods(), logbook)
   claim are_numbered(merges) and is_accounted_for(merges, depot, [], logbook)
-  claim every web: Web {
-    if (old logbook).fits(web) and routes.fit(web) { logbook.fits(web) }
+  claim every web: Web, now: Int {
+    if (old logbook).fits(web, now) and routes.fit(web) { logbook.fits(web, now) }
   }
 
   claim logbook.legs == old logbook.legs + run.legs and keeps_destinations(old logbook, logbook)
@@ -206,8 +215,8 @@ fn send_on(
     invariant is_accounted_for(merges, depot, onward + run.pods()[seat..], logbook)
     invariant logbook.legs == old logbook.legs + run.legs[..seat]
       and keeps_destinations(old logbook, logbook)
-    invariant every web: Web {
-      if (old logbook).fits(web) and routes.fit(web) { logbook.fits(web) }
+    invariant every web: Web, now: Int {
+      if (old logbook).fits(web, now) and routes.fit(web) { logbook.fits(web, now) }
     }
 
     invariant every pod in onward {

@@ -25,3 +25,20 @@ proof fn has_no_past(legs: [Leg], id: Size) {
     latest(legs, id) is none and time_stood(legs, id) == 0
   }
 }
+
+// A web may lose whatever no pod is on, or bound for.
+pub proof fn still_fits(logbook: Logbook, now: Int, before: Web, web: Web) {
+  require logbook.fits(before, now)
+  require every leg in logbook.legs {
+    leg.end() < now or web.keeps_link(before, leg.pod.course.link)
+  }
+
+  require every status in logbook.statuses {
+    status.is_parked
+      or (status.pod.due >= now
+        and web.keeps_link(before, status.pod.course.link)
+        and web.keeps_junction(before, status.pod.destination))
+  }
+
+  claim logbook.fits(web, now)
+}

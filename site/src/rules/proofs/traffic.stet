@@ -27,8 +27,7 @@ spec fn keeps_destinations(before: Logbook, logbook: Logbook) -> Bool {
 // No pod vanishes between two links.
 pub proof fn no_pod_is_overdue(traffic: Traffic) {
   claim lead_on(traffic.logbook.legs, traffic.now)
-
-  prove every status in traffic.logbook.statuses {
+  claim every status in traffic.logbook.statuses {
     status.is_parked or status.pod.due > traffic.now
   }
 }
