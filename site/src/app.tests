@@ -277,6 +277,32 @@ test "a stroke is joined where it crosses, and the page says when a piece is lef
   expect bluest_near(tab, 450, 350 + F64(guideways.half_width)) > ground + 20
 }
 
+test "the page says when the map is full, and erasing makes room" {
+  set_time_limit(720s)
+  notice = "This map is full. Erase some guideways to make room."
+  tab = open_world()
+  tab.click("Pause")
+  tab.type("Web", "Blank")
+  wait(1s)
+  tab.click("Show all")
+  wait(3s)
+  for y in 20..480 by 13 { drag(tab, [vec2(300, F32(y)), vec2(850, F32(y))]) }
+  for x in 310..700 by 13 {
+    wait(200ms)
+    if not tab.is_visible(notice) { drag(tab, [vec2(F32(x), 470), vec2(F32(x), 20)]) }
+  }
+
+  expect tab.is_visible(notice)
+
+  wait(20s)
+  tab.click("Erase")
+  drag(tab, [vec2(320, 200), vec2(420, 200)])
+  tab.click("Draw")
+  drag(tab, [vec2(330, 200), vec2(400, 200)])
+  wait(1s)
+  expect tab.count(css(".toast")) == 0
+}
+
 test "a web that's been drawn on isn't thrown away without asking" {
   set_time_limit(720s)
   question = "Throw away your changes?"
