@@ -20,7 +20,7 @@ pub data Passenger { ride: Ride, at: Vec2, waited: Int, is_waiting: Bool }
 
 pub var passenger: Passenger? = none
 
-fn Passenger.find(world: World, id: Size, now: Instant) -> Passenger? {
+pub fn Passenger.find(world: World, id: Size, now: Instant) -> Passenger? {
   ride = try world.fleet.rides[id]
   leg = ride.leg
   since_stopping = world.traffic.now - turn_cells - leg.pod.due - leg.berth

@@ -1,0 +1,43 @@
+import ../map/layouts { Layout }
+import ../picture/motion { Instant }
+import ../world { World, ticks_per_second }
+
+fn passenger_of(world: World, id: Size) -> Passenger? {
+  Passenger.find(world, id, Instant(world.traffic.now))
+}
+
+test "the panel's wait is the average of the cards' waits, at every reading" {
+  set_time_limit(600s)
+  var world = World(Layout.eddies.build())
+  patience = each(0, 30) * ticks_per_second
+  for _ in 0..240 {
+    for _ in 0..15 { world.step(patience) }
+    var pods = 0, waited = 0
+    for id in 0..world.fleet.rides.size {
+      waited += passenger_of(world, id)?.waited else continue
+      pods += 1
+    }
+
+    expect world.fleet.totals.average_wait() == F64(waited) / F64(pods)
+    expect patience > 0 or waited == 0
+  }
+}
+
+test "a pod is joining a new train, then waits for it, and then has its place" {
+  set_time_limit(300s)
+  var world = World(Layout.eddies.build())
+  for _ in 0..1000 { world.step(30 * ticks_per_second) }
+  ride = world.fleet.rides.filter_map(it => it).first_where(it => {
+    is_nearing = it.leg.pod.due + it.leg.berth > world.traffic.now
+    is_nearing and it.train_size == 53 and it.leg.wait > 0 and it.seat == 38
+  }) else panic("no such pod")
+
+  var said = List<Text>()
+  while passenger_of(world, ride.leg.pod.id) is some(passenger) and passenger.ride == ride {
+    if said.last() != describe(passenger) { said.push(describe(passenger)) }
+    world.step(30 * ticks_per_second)
+  }
+
+  expect said
+    == ["Joining a train of 53", "Waiting for a train of 53 to fill", "Number 39 in a train of 53"]
+}
