@@ -133,6 +133,15 @@ pub fn Fleet.advance(edit self) -> List<Size> {
   changes.starting.map(ride => ride.leg.pod.id)
 }
 
+// How long the pods that are out have stood on their trips in all, as far as the picture has got.
+fn Fleet.time_stood(self) -> Int {
+  claim result == @rides.sum(it => it?.leg.stood_by(@now - turn_cells) else 0)
+
+  @totals.waited
+}
+
+pub fn Fleet.average_wait(self) -> F64 { @totals.for_each_pod(@time_stood()) }
+
 fn end_rides(edit rides: List<Ride?>, edit totals: Totals, ids: [Size]) {
   proved require adds_up(totals, rides)
   claim adds_up(totals, rides) and rides.size == old rides.size

@@ -21,6 +21,11 @@ pub spec fn Leg.cell_at(self, tick: Int) -> Int {
   if age < @berth { age } else { max(@berth, age - @wait) }
 }
 
+// How long the pod has stood on its trip by then. In each tick on this link, it moved or it stood.
+pub spec fn Leg.stood_by(self, tick: Int) -> Int {
+  @pod.waited + (tick - @pod.due) - @cell_at(tick)
+}
+
 // Two pods on one link are never in the same place at the same time.
 pub spec fn never_meet(a: Leg, b: Leg) -> Bool {
   every tick: Int {

@@ -1,4 +1,6 @@
+import ../fleet { Ride, turn_cells }
 import ../map/layouts { Layout }
+import ../map/samples { merge_and_fork }
 import ../picture/motion { Instant }
 import ../world { World, ticks_per_second }
 
@@ -40,4 +42,36 @@ test "a pod is joining a new train, then waits for it, and then has its place" {
 
   expect said
     == ["Joining a train of 53", "Waiting for a train of 53 to fill", "Number 39 in a train of 53"]
+}
+
+// The lane and the cell that a pod has got to in the picture.
+fn place_of(ride: Ride, world: World) -> (Int, Int) {
+  (leg, age) = (ride.leg, world.traffic.now - turn_cells - ride.leg.pod.due)
+  if age < leg.berth { (leg.entry_lane, age) } else { (leg.lane, max(leg.berth, age - leg.wait)) }
+}
+
+// The pods that are to leave a link in one train all have the same answer.
+fn train_of(ride: Ride) -> (Size, Size, Int) {
+  (ride.leg.pod.course.link, ride.leg.lane, ride.leg.pod.due + ride.leg.wait - ride.seat)
+}
+
+test "a card gives a pod's number only behind the pod ahead, and only a new train is joined" (
+  patience: u8,
+) {
+  set_time_limit(120s)
+  var world = World(merge_and_fork())
+  for _ in 0..20 {
+    for _ in 0..23 { world.step(patience) }
+    rides = Map.of(world.fleet.rides.filter_map(it => it), it => ((train_of(it), it.seat), it))
+    for (train, seat), ride in rides {
+      said = describe(passenger_of(world, ride.leg.pod.id) else panic("no card"))
+      (lane, cell) = place_of(ride, world)
+      expect said.starts_with("Joining") == (ride.is_new_train and cell < ride.leg.berth)
+      if said.starts_with("Number") {
+        // The pod ahead may be on its next link by now.
+        ahead = rides.get((train, seat - 1)) else continue
+        expect place_of(ahead, world) == (lane, cell + 1)
+      }
+    }
+  }
 }
