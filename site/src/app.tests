@@ -1,7 +1,7 @@
 import shading { Rgb, Vec2, direction, vec2, vec3 }
 import test_tabs { BrowserTab, TestColor, css, open_blank_tab, open_tab, wait }
 import ./camera { Camera }
-import ./fleet { Ride }
+import ./fleet { Ride, turn_cells }
 import ./hand
 import ./map/layouts { Layout }
 import ./picture/districts { district_color }
@@ -166,13 +166,19 @@ test "the dial turns trains into sparks, and the panel says what that costs" {
   expect tab.texts(css(".dial strong")) == ["20 s"]
 
   // The last reading was taken 14 ticks ago.
-  rides = twin_world(25).fleet.rides.filter_map(it => it)
+  world = twin_world(25)
+  rides = world.fleet.rides.filter_map(it => it)
+  stood = rides.sum(it => {
+    since_stopping = world.traffic.now - turn_cells - it.leg.pod.due - it.leg.berth
+    it.leg.pod.waited + min(max(since_stopping, 0), it.leg.wait)
+  })
+
   count = F64(rides.size)
   expect readings(tab) == [
     rides.size.with_commas(),
     (F64(rides.sum(it => it.train_size)) / count).to_fixed(0),
     "{(70 * F64(rides.count(it => it.seat > 0)) / count).to_fixed(0)}%",
-    "{(F64(rides.sum(it => it.leg.pod.waited + it.leg.wait)) / count / 30).to_fixed(1)} s",
+    "{(F64(stood) / count / 30).to_fixed(1)} s",
   ]
   expect rides.count(it => it.train_size >= 30) > rides.size / 2
 
@@ -379,6 +385,33 @@ test "a tap follows a pod to the end of its trip" {
   wait(3s)
   expect tab.is_visible("Your pod has arrived. It waited {waited} s in all.")
   expect tab.count(css(".pod-card")) == 0
+}
+
+test "a followed pod's card says that it's joining, then waiting, and then gives its place" {
+  set_time_limit(720s)
+  tab = open_world()
+  tab.click("Pause")
+  world = twin_world(ticks_in(900ms))
+  ride = world.fleet.rides.filter_map(it => it).first_where(it => {
+    (pose, to_berth) = (pose_of(it, world), -it.since_berth(world.traffic.now))
+    10 < to_berth < 40 and 15 < it.leg.wait < 40 and it.seat > 0 and pose.at.length() < 100
+  }) else panic("no pod is about to wait")
+
+  drag(tab, [spot_of(pose_of(ride, world).at)])
+  wait(400ms)
+  tab.click("Play")
+  var said = List<Text>()
+  for _ in 0..20 {
+    line = tab.texts(css(".pod-card p"))[0]
+    if not said.has(line) and said.size < 3 { said.push(line) }
+    wait(200ms)
+  }
+
+  expect said == [
+    "Joining a train of {ride.train_size}",
+    "Waiting for a train of {ride.train_size} to fill",
+    "Number {ride.seat + 1} in a train of {ride.train_size}",
+  ]
 }
 
 test "a crowd's station lights up, and its pods are white" {

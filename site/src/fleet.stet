@@ -28,8 +28,8 @@ pub data Ride {
 
 pub data Approach { link: Size, lane: Size, seat: Size, train_size: Size }
 
-// Sums over the pods that are out. `waited` includes each one's wait on its present link.
-pub data Totals { pods: Int = 0, followers: Int = 0, train_sizes: Int = 0, waited: Int = 0 }
+// Sums over the pods that are out.
+pub data Totals { pods: Int = 0, followers: Int = 0, train_sizes: Int = 0 }
 
 data Changes { starting: List<Ride> = [], ending: List<Size> = [] }
 
@@ -85,8 +85,6 @@ spec fn adds_up(totals: Totals, rides: [Ride?]) -> Bool {
   totals.pods == rides.count(it => it is not none)
     and totals.followers == rides.count(it => it is some(ride) and ride.seat > 0)
     and totals.train_sizes == rides.sum(it => it?.train_size else 0)
-    and totals.waited
-      == rides.sum(it => if it is some(ride) { ride.leg.pod.waited + ride.leg.wait } else { 0 })
 }
 
 spec fn is_cleared_for(leg: Leg, clear_from: [Tick]) -> Bool {
@@ -96,6 +94,16 @@ spec fn is_cleared_for(leg: Leg, clear_from: [Tick]) -> Bool {
 pub fn Fleet.new() -> Fleet { Fleet {} }
 
 pub fn Ride.is_last(self) -> Bool { @leg.is_last() }
+
+// How many ticks ago the picture showed the pod reach its berth. It's negative until then.
+pub fn Ride.since_berth(self, now: Tick) -> Int { now - turn_cells - @leg.pod.due - @leg.berth }
+
+// How long the pod has stood on this trip, as far as the picture has got.
+pub fn Ride.time_stood(self, now: Tick) -> Int {
+  claim result == @leg.stood_by(now - turn_cells)
+
+  @leg.pod.waited + @since_berth(now).clamp(0, @leg.wait)
+}
 
 pub fn Fleet.schedule(edit self, run: Run) {
   proved require every leg in run.legs { leg.pod.due > @now }
@@ -133,11 +141,10 @@ pub fn Fleet.advance(edit self) -> List<Size> {
   changes.starting.map(ride => ride.leg.pod.id)
 }
 
-// How long the pods that are out have stood on their trips in all, as far as the picture has got.
 fn Fleet.time_stood(self) -> Int {
   claim result == @rides.sum(it => it?.leg.stood_by(@now - turn_cells) else 0)
 
-  @totals.waited
+  @rides.sum(it => it?.time_stood(@now) else 0)
 }
 
 pub fn Fleet.average_wait(self) -> F64 { @totals.for_each_pod(@time_stood()) }
@@ -183,7 +190,6 @@ fn Totals.add(edit self, ride: Ride, sign: Int) {
   @pods += sign
   if ride.seat > 0 { @followers += sign }
   @train_sizes += sign * ride.train_size
-  @waited += sign * (ride.leg.pod.waited + ride.leg.wait)
 }
 
 fn Totals.for_each_pod(self, total: Int) -> F64 { F64(total) / F64(max(@pods, 1)) }
@@ -193,5 +199,3 @@ pub fn Totals.drag_saved(self) -> F64 { @for_each_pod(@followers) * (1 - slipstr
 
 // The length of the train that the average pod is in.
 pub fn Totals.typical_train(self) -> F64 { @for_each_pod(@train_sizes) }
-
-pub fn Totals.average_wait(self) -> F64 { @for_each_pod(@waited) }

@@ -1,7 +1,7 @@
 // Riding along with one pod, which the camera follows until its trip ends.
 import shading { Vec2, rgb, white }
 import widgets/toasts
-import ./fleet { Ride, turn_cells }
+import ./fleet { Ride }
 import ./map/web { closest }
 import ./picture/marks { Mark }
 import ./picture/motion { Instant, Motion }
@@ -15,20 +15,21 @@ const route_color = rgb(0.16, 0.24, 0.45)
 // A tap picks a pod that's within this many CSS pixels.
 const finger_reach: F32 = 40
 
-// `waited` is how many ticks the pod has stood still so far.
-pub data Passenger { ride: Ride, at: Vec2, waited: Int, is_waiting: Bool }
+// `waited` is how many ticks the pod has stood still so far. It's joining until it reaches its
+// place in a new train.
+pub data Passenger { ride: Ride, at: Vec2, waited: Int, is_joining: Bool, is_waiting: Bool }
 
 pub var passenger: Passenger? = none
 
 pub fn Passenger.find(world: World, id: Size, now: Instant) -> Passenger? {
   ride = try world.fleet.rides[id]
-  leg = ride.leg
-  since_stopping = world.traffic.now - turn_cells - leg.pod.due - leg.berth
+  since_berth = ride.since_berth(world.traffic.now)
   Passenger {
     ride,
     at: Motion.of(ride, world.web).pose(now).at,
-    waited: leg.pod.waited + since_stopping.clamp(0, leg.wait),
-    is_waiting: 0 <= since_stopping < leg.wait,
+    waited: ride.time_stood(world.traffic.now),
+    is_joining: ride.is_new_train and since_berth < 0,
+    is_waiting: 0 <= since_berth < ride.leg.wait,
   }
 }
 

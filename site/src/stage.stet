@@ -4,7 +4,7 @@ import gpu
 import graphics
 import router
 import widgets/toasts
-import ./fleet { Totals }
+import ./fleet { Fleet, Totals }
 import ./grip { Request }
 import ./hand
 import ./map/layouts { Layout }
@@ -28,9 +28,12 @@ pub const drawing_zoom: F32 = 1
 const ticks_per_reading = 15
 pub const history_size = 120
 
+// `average_wait` is in ticks.
+pub data Report { totals: Totals = Totals {}, average_wait: F64 = 0 }
+
 pub var has_gpu: Bool? = none
 pub var is_hurrying = false
-pub var history: List<Totals> = []
+pub var history: List<Report> = []
 var is_edited = false
 
 // Whether the web has changes of the viewer's, which would be lost with it.
@@ -136,9 +139,9 @@ fn Stage.hurry(edit self, seconds: F64) -> F64 {
 
 fn show_hurry(is_shown: Bool) { @is_hurrying = is_shown }
 
-fn note_totals(totals: Totals) {
+fn note_totals(fleet: Fleet) {
   if @history.size == history_size { @history.remove(0) }
-  @history.push(totals)
+  @history.push(Report { totals: fleet.totals, average_wait: fleet.average_wait() })
 }
 
 fn Stage.advance(edit self, ticks: F64) {
@@ -157,7 +160,7 @@ fn Stage.tick(edit self) {
 
   moved = @world.step(settings.patience)
   if edit @scene is some(scene) { scene.pods.notice(moved) }
-  if @world.traffic.now % ticks_per_reading == 0 { note_totals(@world.fleet.totals) }
+  if @world.traffic.now % ticks_per_reading == 0 { note_totals(@world.fleet) }
   ride_along.notice_arrival(@world)
 }
 

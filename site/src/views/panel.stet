@@ -1,11 +1,10 @@
 // The title, the dial, and what the dial is doing to the fleet.
-import ../fleet { Totals }
-import ../stage
+import ../stage { Report }
 import ../world { seconds_in }
 import ./dial { Dial }
 
 pub view Panel() {
-  live latest = stage.history.last() else Totals {}
+  live latest = stage.history.last() else Report {}
 
   <section class="panel glass">
     <header>
@@ -18,23 +17,23 @@ pub view Panel() {
     <dl class="readings">
       <Reading
         label="Pods out"
-        figure={@latest.pods.with_commas()}
-        past={stage.history.map(it => F64(it.pods))}
+        figure={@latest.totals.pods.with_commas()}
+        past={stage.history.map(it => F64(it.totals.pods))}
       />
       <Reading
         label="Typical train"
-        figure={@latest.typical_train().to_fixed(0)}
-        past={stage.history.map(it => it.typical_train())}
+        figure={@latest.totals.typical_train().to_fixed(0)}
+        past={stage.history.map(it => it.totals.typical_train())}
       />
       <Reading
         label="Drag saved"
-        figure="{(@latest.drag_saved() * 100).to_fixed(0)}%"
-        past={stage.history.map(it => it.drag_saved())}
+        figure="{(@latest.totals.drag_saved() * 100).to_fixed(0)}%"
+        past={stage.history.map(it => it.totals.drag_saved())}
       />
       <Reading
         label="Wait so far"
-        figure="{seconds_in(@latest.average_wait()).to_fixed(1)} s"
-        past={stage.history.map(it => it.average_wait())}
+        figure="{seconds_in(@latest.average_wait).to_fixed(1)} s"
+        past={stage.history.map(it => it.average_wait)}
       />
     </dl>
   </section>

@@ -27,6 +27,7 @@ pub view PodCard(passenger: Passenger) {
 
 fn describe(passenger: Passenger) -> Text {
   ride = passenger.ride
+  if passenger.is_joining { return "Joining a train of {ride.train_size}" }
   if passenger.is_waiting { return "Waiting for a train of {ride.train_size} to fill" }
   if ride.train_size == 1 { return "Traveling alone" }
   if ride.seat == 0 { return "Leading a train of {ride.train_size}" }

@@ -20,7 +20,7 @@ test "the panel's wait is the average of the cards' waits, at every reading" {
       pods += 1
     }
 
-    expect world.fleet.totals.average_wait() == F64(waited) / F64(pods)
+    expect world.fleet.average_wait() == F64(waited) / F64(pods)
     expect patience > 0 or waited == 0
   }
 }
