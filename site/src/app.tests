@@ -4,6 +4,7 @@ import ./camera { Camera }
 import ./fleet { Ride, turn_cells }
 import ./hand
 import ./map/layouts { Layout }
+import ./map/samples { small_grid }
 import ./picture/districts { district_color }
 import ./picture/guideways
 import ./picture/motion { Instant, Motion, Pose }
@@ -175,7 +176,7 @@ test "the dial turns trains into sparks, and the panel says what that costs" {
 
   count = F64(rides.size)
   expect readings(tab) == [
-    rides.size.with_commas(),
+    "{rides.size.with_commas()} of 50,000",
     (F64(rides.sum(it => it.train_size)) / count).to_fixed(0),
     "{(70 * F64(rides.count(it => it.seat > 0)) / count).to_fixed(0)}%",
     "{(F64(stood) / count / 30).to_fixed(1)} s",
@@ -216,7 +217,28 @@ test "the dial turns by hand, but not across the gap at its bottom" {
 }
 
 fn pods_out(tab: BrowserTab) -> Int {
-  readings(tab)[0].replace(",", "").to_int() else panic("not a number")
+  readings(tab)[0].replace(" of 50,000", "").replace(",", "").to_int() else panic("not a number")
+}
+
+test "the panel says that a small web would get more pods with more guideways" {
+  set_time_limit(720s)
+  advice = "More guideways would bring out more pods."
+  tab = open_world()
+  expect readings(tab)[0].ends_with(" of 50,000") and not tab.is_visible(advice)
+
+  tab.resize(1700, 800)
+  tab.click("Pause")
+  tab.type("Web", "Blank")
+  wait(3s)
+  for line in small_grid() { drag(tab, line.map(place => place + vec2(850, 400))) }
+  tab.click("Fast forward")
+  wait(20s)
+  expect 14_000 < pods_out(tab) < 16_000 and tab.is_visible(advice)
+
+  tab.type("Web", "Eddies")
+  tab.click("Throw away")
+  wait(1s)
+  expect 0 < pods_out(tab) < 30_000 and not tab.is_visible(advice)
 }
 
 // The most blue that there is in a short column of pixels, which is enough to find a thin curb.
