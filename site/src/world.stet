@@ -128,6 +128,9 @@ pub fn World.toggle_festival(edit self, place: Vec2) {
   @demand.festival = if station == @demand.festival { none } else { station }
 }
 
+// Whether the web is too small for the fleet, so that more guideways would bring out more pods.
+pub fn World.is_too_small(self) -> Bool { false }
+
 pub fn World.upkeep(self, link: Size) -> Upkeep {
   // No pod is ever shown on a guideway that has gone.
   claim if result == :gone {

@@ -172,3 +172,32 @@ test "a line that's drawn beyond Eddies gets pods within seconds, though the fle
   expect world.fleet.rides.filter_map(it => it).count(it => it.leg.pod.course.link >= first_link)
     > 20
 }
+
+test "an edited web is too small just when it leaves part of the fleet unused" {
+  set_time_limit(600s)
+  var world = World(Layout.eddies.build())
+  world.erase([Vec2.zero()], each(F32(10), 300, 600, 1000, 3000))
+  for _ in 0..2400 { world.step(600) }
+  expect world.is_too_small() == (world.fleet.totals.pods < 49_000)
+}
+
+test "a long web is too small if its pods would all have to use one guideway" {
+  set_time_limit(300s)
+  var world = World(Layout.blank.build())
+  for y in -1200..=1200 by 200 { world.draw([vec2(-2150, F32(y)), vec2(2150, F32(y))]) }
+  world.draw([vec2(0, -1200), vec2(0, 1200)])
+  for _ in 0..4000 { world.step(0) }
+  expect world.fleet.totals.pods < 40_000 and world.is_too_small()
+}
+
+test "a ready-made web is never too small, even while it fills, and nor is one with a line added" {
+  set_time_limit(600s)
+  var world = World(each(Layout.all.filter(it => it is not :blank)).build())
+  if each(false, true) { world.draw([vec2(-300, 30), vec2(300, 0)]) }
+  for _ in 0..2000 {
+    expect not world.is_too_small()
+    world.step(0)
+  }
+}
+
+test "a blank map is too small" { expect World(Layout.blank.build()).is_too_small() }
