@@ -39,8 +39,10 @@ canvas:focus-visible + .crosshair { display: block; }
 .readings div, .readings dd { display: flex; align-items: center; justify-content: space-between; margin: 0; }
 .readings dt { color: var(--muted-foreground); white-space: nowrap; }
 .readings b { min-width: 60px; font-size: 14px; text-align: right; font-variant-numeric: tabular-nums; }
+.readings small { display: block; font-size: 11px; font-weight: normal; line-height: 1; color: var(--muted-foreground); }
 .readings svg { width: 68px; height: 16px; }
 .readings polyline { fill: none; stroke: #6f9fe8; stroke-width: 1.2; vector-effect: non-scaling-stroke; }
+.advice { margin: 0; font-size: 12px; color: #c3cce6; }
 
 .pod-card { position: fixed; top: 16px; right: 16px; width: 250px; padding: 8px 16px 12px; font-variant-numeric: tabular-nums; }
 .pod-card header { display: flex; align-items: center; justify-content: space-between; margin-right: -8px; }
@@ -65,9 +67,9 @@ main > footer { position: fixed; inset: auto 8px 16px; display: grid; gap: 8px; 
   .zoom { bottom: 72px; }
 }
 
-@media (max-width: 700px), (max-height: 520px) {
+@media (max-width: 700px), (max-height: 570px) {
   .panel { top: 8px; left: 8px; grid-template-columns: auto auto; align-items: center; gap: 4px 14px; width: auto; padding: 8px 12px; }
-  .panel header { grid-column: span 2; }
+  .panel header, .advice { grid-column: span 2; }
   .panel h1 { font-size: 14px; }
   .panel header p, .readings svg { display: none; }
   .dial { width: 104px; }

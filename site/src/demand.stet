@@ -23,8 +23,14 @@ pub const notice_ticks = 200
 // `promised_until` is when a link will have carried all of the pods that it's been promised.
 data Load { opened: Tick, promised_until: F64 = 0 }
 
-// `festival` is a junction that a crowd wants to go to.
-pub type Demand { rng: random.Rng, loads: List<Load> = [], pub festival: Size? = none }
+// `festival` is a junction that a crowd wants to go to. `ran_short` is the last time that a trip was
+// asked for with the whole fleet busy.
+pub type Demand {
+  rng: random.Rng,
+  loads: List<Load> = [],
+  pub festival: Size? = none,
+  pub readonly ran_short: Tick? = none,
+}
 
 pub fn Demand.new(seed: Int) -> Demand { Demand { rng: random.new(seed) } }
 
@@ -37,7 +43,11 @@ pub fn Demand.release_pods(edit self, edit traffic: Traffic, web: Web, routes: R
   @loads.grow_to(web.links.size, Load { opened: traffic.now })
   open_links = routes.networks.sum(network => network.link_count)
   for _ in 0..(open_links + @rng.below(links_per_request)) / links_per_request {
-    if not traffic.can_release(traffic.now + notice_ticks) { return }
+    if not traffic.can_release(traffic.now + notice_ticks) {
+      @ran_short = traffic.now
+      return
+    }
+
     stations = routes.networks[choose_network(edit @rng, routes.networks, open_links)].stations
     origin = stations[@rng.below(stations.size)]
     destination = @choose_destination(stations)

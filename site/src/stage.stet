@@ -33,6 +33,7 @@ pub data Report { totals: Totals = Totals {}, average_wait: F64 = 0 }
 
 pub var has_gpu: Bool? = none
 pub var is_hurrying = false
+pub var is_web_too_small = false
 pub var history: List<Report> = []
 var is_edited = false
 
@@ -85,6 +86,7 @@ pub fn play(canvas: HTMLCanvasElement) {
     @is_edited = stage.world.is_edited
     hurried_ticks = stage.hurry(seconds)
     stage.advance(seconds * ticks_per_second * settings.pace.speed + hurried_ticks)
+    @is_web_too_small = stage.world.is_too_small()
     viewpoint.resize(canvas.client_width, canvas.client_height)
     ride_along.keep_up(stage.world, stage.now())
     viewpoint.glide(seconds)

@@ -14,6 +14,13 @@ pub const ticks_per_second = 30
 // After the web changes, about this many links are searched for new routes in each tick.
 const rerouting_budget = 3000
 
+// A web counts as having room for the whole fleet for this long after it last ran out of pods.
+const shortage_ticks = 5 * ticks_per_second
+
+// Each ready-made web has at least this many cells of link, and takes at most this long to fill.
+const ready_made_cells = 100_000
+const filling_ticks = 60 * ticks_per_second
+
 // An erased guideway is closing while it still has pods on it.
 pub type Upkeep = open | closing | gone
 
@@ -129,7 +136,11 @@ pub fn World.toggle_festival(edit self, place: Vec2) {
 }
 
 // Whether the web is too small for the fleet, so that more guideways would bring out more pods.
-pub fn World.is_too_small(self) -> Bool { false }
+pub fn World.is_too_small(self) -> Bool {
+  is_large = @web.links.sum(link => if link.is_open() { link.cells } else { 0 }) >= ready_made_cells
+  if is_large and (not @is_edited or @traffic.now < filling_ticks) { return false }
+  not (@demand.ran_short is some(tick) and @traffic.now - tick < shortage_ticks)
+}
 
 pub fn World.upkeep(self, link: Size) -> Upkeep {
   // No pod is ever shown on a guideway that has gone.

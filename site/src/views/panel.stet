@@ -1,4 +1,5 @@
 // The title, the dial, and what the dial is doing to the fleet.
+import ../rules/traffic { fleet_size }
 import ../stage { Report }
 import ../world { seconds_in }
 import ./dial { Dial }
@@ -18,6 +19,7 @@ pub view Panel() {
       <Reading
         label="Pods out"
         figure={@latest.totals.pods.with_commas()}
+        out_of={fleet_size}
         past={stage.history.map(it => F64(it.totals.pods))}
       />
       <Reading
@@ -36,17 +38,21 @@ pub view Panel() {
         past={stage.history.map(it => it.average_wait)}
       />
     </dl>
+    if stage.is_web_too_small { <p class="advice">"More guideways would bring out more pods."</p> }
   </section>
 }
 
-view Reading(label: Str, figure: Str, past: [F64]) {
+view Reading(label: Str, figure: Str, past: [F64], out_of: Int? = none) {
   <div>
     <dt>{label}</dt>
     <dd>
       <svg viewBox="0 -1 {stage.history_size} 32" preserveAspectRatio="none" aria-hidden="true">
         <polyline points={sparkline(past)}/>
       </svg>
-      <b>{figure}</b>
+      <b>
+        {figure}
+        if out_of is some(most) { <small>" of {most.with_commas()}"</small> }
+      </b>
     </dd>
   </div>
 }
