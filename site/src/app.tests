@@ -1,6 +1,6 @@
 import shading { Rgb, Vec2, direction, vec2, vec3 }
 import test_tabs { BrowserTab, TestColor, css, open_blank_tab, open_tab, wait }
-import ./camera { Camera }
+import ./camera { Camera, closest_zoom }
 import ./fleet { Ride, turn_cells }
 import ./hand
 import ./map/layouts { Layout }
@@ -68,9 +68,7 @@ fn color_of(tab: BrowserTab, place: Vec2) -> TestColor {
 
 // Whether a pixel is brightly lit in about this hue.
 fn shows(color: TestColor, expected: Rgb) -> Bool {
-  (seen, hue) = (vec3(F32(color.r), F32(color.g), F32(color.b)), expected.to_srgb())
-  seen.length() > 170
-    and seen.normalize_or_zero().dot(vec3(hue.r, hue.g, hue.b).normalize_or_zero()) > 0.98
+  vec3(F32(color.r), F32(color.g), F32(color.b)).length() > 170 and likeness(color, expected) > 0.98
 }
 
 // Takes 50 pods that are in view, and counts those that the page shows in the right place and
@@ -132,6 +130,100 @@ test "zooming in and dragging moves a station with the pointer" {
   draw_frame(tab)
   expect has_ring(tab, vec2(650, 200), district_color(Vec2.zero()))
   expect not has_ring(tab, vec2(450, 300), district_color(Vec2.zero()))
+}
+
+// A pod that's turning at a junction. Those that came by one link and lane are one train.
+data Turner { train: (Size, Size), pose: Pose, color: Rgb }
+
+fn turners_in(world: World) -> List<Turner> {
+  world.fleet.rides.filter_map(shown => {
+    ride = try shown
+    (before, pose) = (try ride.before, pose_of(ride, world))
+    if world.traffic.now - ride.leg.pod.due > 2 * turn_cells or pose.at.length() > 400 {
+      return none
+    }
+
+    color = district_color(world.web.junctions[ride.leg.pod.destination].at)
+    Turner { train: (before.link, before.lane), pose, color }
+  })
+}
+
+// How close a pixel's hue is to a color's. It's 1 if they're the same.
+fn likeness(color: TestColor, expected: Rgb) -> F32 {
+  (seen, hue) = (vec3(F32(color.r), F32(color.g), F32(color.b)), expected.to_srgb())
+  seen.normalize_or_zero().dot(vec3(hue.r, hue.g, hue.b).normalize_or_zero())
+}
+
+fn gap(a: Turner, b: Turner) -> F32 { (a.pose.at - b.pose.at).length() }
+
+// The overlapping pods of the two trains that have the most. Each pair is of unlike colors, and has
+// no third train near it.
+fn longest_crossing(turners: [Turner]) -> List<(Turner, Turner)> {
+  var crossings = Map<((Size, Size), (Size, Size)), List<(Turner, Turner)>>()
+  for a in turners {
+    near = turners.filter(it => it.train != a.train and gap(a, it) < 1.5)
+    b = near.first_where(it => a.train < it.train and gap(a, it) < 0.5) else continue
+    is_unlike =
+      vec3(a.color.r - b.color.r, a.color.g - b.color.g, a.color.b - b.color.b).length() > 0.5
+    if is_unlike and near.all(it => it.train == b.train) {
+      crossings.get_or_insert((a.train, b.train), []).push((a, b))
+    }
+  }
+
+  crossings.values().max_by(pairs => pairs.size) else panic("no trains cross")
+}
+
+// Pans and zooms in from the opening view, and returns the camera that the page then has.
+fn look_closely(tab: BrowserTab, place: Vec2) -> Camera {
+  shift = (place * first_view.zoom).map(shading.round)
+  for _ in 0..4 {
+    drag(tab, [vec2(590, 250), vec2(590, 200), vec2(590, 250) - shift / 4])
+  }
+
+  for _ in 0..4 { tab.click("Zoom in") }
+  wait(4s)
+  Camera { ..first_view, center: shift / first_view.zoom, zoom: closest_zoom }
+}
+
+fn color_seen(tab: BrowserTab, camera: Camera, place: Vec2) -> TestColor {
+  spot = (place - camera.center) * camera.zoom + camera.window / 2
+  tab.color_at(css("canvas"), F64(spot.x), F64(spot.y))
+}
+
+test "where two trains cross, one is on top all the way, and casts its shadow on the other" {
+  set_time_limit(720s)
+  tab = open_world()
+  tab.click("Pause")
+  turners = turners_in(twin_world(ticks_in(900ms)))
+  pairs = longest_crossing(turners)
+  expect pairs.size >= 4
+  camera = look_closely(tab, pairs[0].0.pose.at)
+  draw_frame(tab)
+
+  first_is_on_top = pairs.map(((a, b)) => {
+    seen = color_seen(tab, camera, a.pose.at.mix(b.pose.at, 0.5))
+    likeness(seen, a.color) > likeness(seen, b.color)
+  })
+
+  expect Set.of(first_is_on_top).size == 1
+
+  // The middle of a roof is fully lit, unless the other train is right beside it.
+  (upper, lower) = if first_is_on_top[0] { pairs[0] } else { (pairs[0].1, pairs[0].0) }
+  (above, below) =
+    (turners.filter(it => it.train == upper.train), turners.filter(it => it.train == lower.train))
+  shaded =
+    below.filter(pod => above.all(it => gap(pod, it) > 0.6) and above.any(it => gap(pod, it) < 0.8))
+  expect not shaded.is_empty()
+  for pod in shaded { expect light_on(tab, camera, pod) < 0.85 }
+  for (a, b) in pairs {
+    expect light_on(tab, camera, if first_is_on_top[0] { a } else { b }) > 0.95
+  }
+}
+
+// How bright a pod's roof is, compared with its color.
+fn light_on(tab: BrowserTab, camera: Camera, pod: Turner) -> F32 {
+  (seen, hue) = (color_seen(tab, camera, pod.pose.at - pod.pose.heading * 0.1), pod.color.to_srgb())
+  F32(seen.r + seen.g + seen.b) / 255 / (hue.r + hue.g + hue.b)
 }
 
 test "Show all shows the whole web, even if it's pressed before the GPU has started" {

@@ -23,8 +23,8 @@ pub const notice_ticks = 200
 // `promised_until` is when a link will have carried all of the pods that it's been promised.
 data Load { opened: Tick, promised_until: F64 = 0 }
 
-// `festival` is a junction that a crowd wants to go to. `ran_short` is the last time that a trip was
-// asked for with the whole fleet busy.
+// `festival` is a junction that a crowd wants to go to. `ran_short` is the last time that a trip
+// was asked for with the whole fleet busy.
 pub type Demand {
   rng: random.Rng,
   loads: List<Load> = [],

@@ -38,7 +38,9 @@ pub view Panel() {
         past={stage.history.map(it => it.average_wait)}
       />
     </dl>
-    if stage.is_web_too_small { <p class="advice">"More guideways would bring out more pods."</p> }
+    if stage.is_web_too_small {
+      <p class="advice">"More guideways would bring out more pods."</p>
+    }
   </section>
 }
 
