@@ -40,8 +40,17 @@ pub data Motion {
 }
 
 // `speed` is 1 at full speed. `presence` rises from 0 as the pod leaves a station, and falls as it
-// enters one. `flash` lights it up as its new train sets off.
-pub data Pose { at: Vec2, heading: Vec2, speed: F32, presence: F32, flash: F32, stance: Stance }
+// enters one. `flash` lights it up as its new train sets off. Where pods overlap, the one on the
+// higher `level` is on top.
+pub data Pose {
+  at: Vec2,
+  heading: Vec2,
+  speed: F32,
+  presence: F32,
+  flash: F32,
+  stance: Stance,
+  level: u32,
+}
 
 fn stance(lane: Size, seat: Size, train_size: Size) -> Stance {
   Stance { lane: F32(lane), lead: if seat == 0 { 1 } else { 0 }, train_size: F32(train_size) }
@@ -109,6 +118,7 @@ pub fn Motion.pose(self, now: Instant) -> Pose {
       0
     },
     stance: placed,
+    level: 0,
   }
 }
 

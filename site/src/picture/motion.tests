@@ -1,7 +1,9 @@
+import ../map/layouts { Layout }
 import ../map/samples { merge_and_fork }
 import ../rules/leg { Leg }
 import ../rules/pod { Course, Pod }
 import ../fleet { turn_cells }
+import ../world { World }
 
 // This pod comes off a branch at tick 100, and waits 40 ticks on the trunk, which runs east from
 // the origin.
@@ -32,4 +34,65 @@ test "a pod never jumps, even from one link to the next" {
     expect (here - last).length() < 1.1
     last = here
   }
+}
+
+// A train is known by its link, its lane and when it departs. A pod that has yet to join its first
+// is known by its own number.
+type TrainName = (Int, Int, Int)
+
+fn name_of(ride: Ride) -> TrainName {
+  (ride.leg.pod.course.link, ride.leg.lane, ride.leg.pod.due + ride.leg.wait - ride.seat)
+}
+
+// Where a pod is drawn, the train that it's coupled to, and the one that it last came off a link
+// in.
+data Drawn { pose: Pose, train: TrainName, came_in: TrainName }
+
+fn drawn(ride: Ride, came_in: TrainName, world: World) -> Drawn {
+  past_berth = world.traffic.now - turn_cells - ride.leg.pod.due - ride.leg.berth
+  is_in_place = not ride.is_new_train or F32(past_berth) >= easing
+  pose = Motion.of(ride, world.web).pose(Instant(world.traffic.now))
+  Drawn { pose, train: if is_in_place { name_of(ride) } else { came_in }, came_in }
+}
+
+// Every two pods of different trains that are within most of a cell of each other.
+fn overlaps(pods: [Drawn]) -> List<(Drawn, Drawn)> {
+  sorted = pods.sorted_by(it => (it.pose.at.x * 100).to_int_clamped())
+  var found = List<(Drawn, Drawn)>()
+  for k, a in sorted {
+    for b in sorted[k + 1..] {
+      if b.pose.at.x - a.pose.at.x > 0.7 { break }
+      if a.train == b.train or (a.pose.at - b.pose.at).length() > 0.7 { continue }
+      found.push(if a.train < b.train { (a, b) } else { (b, a) })
+    }
+  }
+
+  found
+}
+
+test "wherever and whenever two trains overlap, the same one is on top" {
+  set_time_limit(600s)
+  (layout, patience) = each((Layout.eddies, 0), (Layout.eddies, 600), (Layout.metropolis, 120))
+  var world = World(layout.build()), names = Map<Size, (TrainName, TrainName)>()
+  var is_first_on_top = Map<(TrainName, TrainName), Bool>()
+  for tick in 0..1200 {
+    for id in world.step(patience) {
+      ride = world.fleet.rides[id] else panic("no ride")
+      came_in: TrainName = if ride.before is none { (-1, id, tick) } else { names[id].1 }
+      names[id] = (came_in, name_of(ride))
+    }
+
+    if tick < 1100 or tick % 5 != 0 { continue }
+    rides = world.fleet.rides.filter_map(it => it)
+    pods = rides.map(it => drawn(it, names[it.leg.pod.id].0, world))
+    for (a, b) in overlaps(pods.filter(it => it.pose.presence > 0)) {
+      // The parts of a train that's splitting may touch, as its pods do on a tight turn.
+      if a.came_in == b.came_in { continue }
+      expect a.pose.level != b.pose.level
+      is_on_top = a.pose.level > b.pose.level
+      expect is_first_on_top.get_or_insert((a.train, b.train), is_on_top) == is_on_top
+    }
+  }
+
+  expect is_first_on_top.size > 500
 }
