@@ -18,7 +18,9 @@ expect turn_cells < turnaround_ticks
 const slipstream_drag = 0.3
 
 // One pod's part in a run. `before` is how it came to this link, unless its trip starts here.
+// Rides are numbered as they're scheduled.
 pub data Ride {
+  number: Size,
   leg: Leg,
   seat: Size,
   train_size: Size,
@@ -26,7 +28,7 @@ pub data Ride {
   before: Approach? = none,
 }
 
-pub data Approach { link: Size, lane: Size, seat: Size, train_size: Size }
+pub data Approach { link: Size, lane: Size, seat: Size, train_size: Size, level: Int }
 
 // Sums over the pods that are out.
 pub data Totals { pods: Int = 0, followers: Int = 0, train_sizes: Int = 0 }
@@ -45,6 +47,7 @@ pub type Fleet {
   pub readonly totals: Totals = Totals {},
   pub readonly runs: ProofOnly<List<Run>> = proof_only([]),
   calendar: Calendar = Map(),
+  ride_count: Size = 0,
 }
   // Each ride is its pod's part in one of the runs, and is under way.
   claim every id, shown in @rides {
@@ -95,6 +98,12 @@ pub fn Fleet.new() -> Fleet { Fleet {} }
 
 pub fn Ride.is_last(self) -> Bool { @leg.is_last() }
 
+// A train that's on a higher level passes over one on a lower. A new train takes its leader's
+// number, and keeps that from link to link, so that it doesn't change places with another.
+pub fn Ride.level(self) -> Int {
+  if @before is some(came) and not @is_new_train { came.level } else { @number - @seat }
+}
+
 // How many ticks ago the picture showed the pod reach its berth. It's negative until then.
 pub fn Ride.since_berth(self, now: Tick) -> Int { now - turn_cells - @leg.pod.due - @leg.berth }
 
@@ -117,7 +126,15 @@ pub fn Fleet.schedule(edit self, run: Run) {
       is_in_calendar(booked, @calendar, @now) and is_cleared_for(booked, @clear_from)
     }
 
-    ride = Ride { leg, seat, train_size: run.legs.size, is_new_train: run.is_new }
+    ride = Ride {
+      number: @ride_count,
+      leg,
+      seat,
+      train_size: run.legs.size,
+      is_new_train: run.is_new,
+    }
+
+    @ride_count += 1
     arrival = leg.pod.due + leg.wait + leg.length + turn_cells
     @clear_from[run.link] = max(@clear_from[run.link], arrival)
     if ride.is_last() {
@@ -178,6 +195,7 @@ fn start_rides(edit rides: List<Ride?>, edit totals: Totals, starting: [Ride]) {
         lane: last.leg.lane,
         seat: last.seat,
         train_size: last.train_size,
+        level: last.level(),
       }
     }
 

@@ -31,6 +31,8 @@ pub data Motion {
   due: u32,
   before: Stance,
   after: Stance,
+  level_before: u32,
+  level_after: u32,
   entry_lane: F32,
   berth: F32,
   wait: F32,
@@ -59,13 +61,15 @@ fn stance(lane: Size, seat: Size, train_size: Size) -> Stance {
 pub fn Motion.of(ride: Ride, web: Web) -> Motion {
   leg = ride.leg
   link = leg.pod.course.link
-  before = ride.before else Approach { link, lane: 0, seat: 0, train_size: 1 }
+  before = ride.before else Approach { link, lane: 0, seat: 0, train_size: 1, level: ride.number }
   Motion {
     from: web.links[before.link].arc,
     arc: web.links[link].arc,
     due: u32.wrap(leg.pod.due),
     before: stance(before.lane, before.seat, before.train_size),
     after: stance(leg.lane, ride.seat, ride.train_size),
+    level_before: u32.wrap(before.level),
+    level_after: u32.wrap(ride.level()),
     entry_lane: F32(leg.entry_lane),
     berth: F32(leg.berth),
     wait: F32(leg.wait),
@@ -118,7 +122,7 @@ pub fn Motion.pose(self, now: Instant) -> Pose {
       0
     },
     stance: placed,
-    level: 0,
+    level: if age < @berth + easing { @level_before } else { @level_after },
   }
 }
 

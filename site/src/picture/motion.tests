@@ -10,8 +10,9 @@ import ../world { World }
 fn on_trunk() -> Motion {
   pod = Pod(0, 4, Course { link: 4, links_left: 2 }, 100)
   leg = Leg { pod, entry_lane: 2, lane: 0, berth: 30, wait: 40, length: 200 }
-  before = Approach { link: 0, lane: 1, seat: 0, train_size: 1 }
-  Motion.of(Ride { leg, seat: 1, train_size: 2, is_new_train: true, before }, merge_and_fork())
+  before = Approach { link: 0, lane: 1, seat: 0, train_size: 1, level: 0 }
+  ride = Ride { number: 2, leg, seat: 1, train_size: 2, is_new_train: true, before }
+  Motion.of(ride, merge_and_fork())
 }
 
 fn pose_at(motion: Motion, tick: Tick) -> Pose { motion.pose(Instant(tick + turn_cells)) }
@@ -86,8 +87,8 @@ test "wherever and whenever two trains overlap, the same one is on top" {
     rides = world.fleet.rides.filter_map(it => it)
     pods = rides.map(it => drawn(it, names[it.leg.pod.id].0, world))
     for (a, b) in overlaps(pods.filter(it => it.pose.presence > 0)) {
-      // The parts of a train that's splitting may touch, as its pods do on a tight turn.
-      if a.came_in == b.came_in { continue }
+      // The pods of one train may touch on a tight turn, as it passes a junction or splits there.
+      if a.came_in == b.came_in or a.came_in == b.train or a.train == b.came_in { continue }
       expect a.pose.level != b.pose.level
       is_on_top = a.pose.level > b.pose.level
       expect is_first_on_top.get_or_insert((a.train, b.train), is_on_top) == is_on_top
