@@ -1,10 +1,10 @@
 // The pods. The GPU is told of each one once for each link, and works out the rest itself.
 import gpu
-import graphics { Blend, RenderPass }
-import shading { Rgb, Rgba, Vec2, sin, vec2, white }
+import graphics { Blend, Depth, Fragment, RenderPass }
+import shading { Rgb, Rgba, Vec2, Vec4, sin, vec2, white }
 import ../rules/traffic { fleet_size }
 import ../world { World }
-import ./figure { Figure }
+import ./figure { Figure, flyover_dot }
 import ./lens { Lens }
 import ./motion { Instant, Motion, Pose }
 import ../fleet { Ride }
@@ -60,13 +60,54 @@ pub fn Pods.move(edit self, world: World, colors: [Rgb], now: Instant, lens: Len
 }
 
 pub fn Pods.draw(self, edit pass: RenderPass, lens: Lens) {
-  @draw_figures(edit pass, lens, :screen, it => it.glow_size(), (it, offset) => it.glow(offset))
+  @draw_figures(
+    edit pass,
+    lens,
+    :screen,
+    :ignore,
+    it => it.glow_size(),
+    (it, offset, _) => it.glow(offset),
+  )
+  if lens.dot < flyover_dot {
+    @draw_flyovers(edit pass, lens)
+  } else {
+    @draw_figures(
+      edit pass,
+      lens,
+      :alpha,
+      :ignore,
+      it => it.body_size(),
+      (it, offset, _) => it.body(offset, lens),
+    )
+  }
+}
+
+// A pod hides those below it only where it's solid, so its faint parts are drawn afterward.
+fn Pods.draw_flyovers(self, edit pass: RenderPass, lens: Lens) {
+  for (depth, is_solid) in [(Depth.test_and_write, true), (Depth.test_only, false)] {
+    @draw_figures(
+      edit pass,
+      lens,
+      :alpha,
+      depth,
+      it => it.body_size(),
+      (it, offset, _) => {
+        color = it.body(offset, lens)
+        if (color.a >= 0.5) == is_solid { color } else { none }
+      },
+    )
+  }
+
+  depths = pass.copy_depths()
   @draw_figures(
     edit pass,
     lens,
     :alpha,
-    it => it.body_size(),
-    (it, offset) => it.body(offset, lens),
+    :ignore,
+    it => it.shadow_size(),
+    (it, offset, pixel) => {
+      it.shadow(offset, lens, depths.load(pixel.column(), pixel.row()).r)
+    },
   )
 }
 
@@ -77,8 +118,9 @@ fn Pods.draw_figures(
   edit pass: RenderPass,
   lens: Lens,
   blend: Blend,
+  depth: Depth,
   size: pure fn(Figure) -> F32,
-  color: pure fn(Figure, Vec2) -> Rgba,
+  color: pure fn(Figure, Vec2, Fragment) -> Rgba?,
 ) {
   pass.draw(
     :triangles,
@@ -89,8 +131,10 @@ fn Pods.draw_figures(
       (id, corner) = (u32(vertex) / 6, u32(vertex) % 3 + u32(vertex) / 3 % 2)
       figure = try @figures.items()[id]
       offset = (vec2(F32(corner % 2), F32(corner / 2)) * 2 - 1) * (size(figure) + lens.pixel)
-      (lens.camera.project(figure.at + offset.rotate(figure.heading)), (id, offset))
+      position = lens.camera.project(figure.at + offset.rotate(figure.heading))
+      (Vec4 { ..position, z: figure.depth }, (id, offset))
     },
-    (_, (id, offset), _) => color(try @figures.items()[id], offset),
+    (pixel, (id, offset), _) => color(try @figures.items()[id], offset, pixel),
+    depth: depth,
   )
 }
