@@ -7,48 +7,52 @@ Fifty thousand passenger pods cross a city at night, each in the color of the di
 - **Tap a pod** to ride along with it, or zoom in on a junction in slow motion to watch a train zip together.
 - **Call a crowd** to a station, and see white trains gather toward it from wherever has a way there.
 
-Press `?` for the keys. Every tool works from the keyboard, at a crosshair in the middle of the map. Nothing is saved, so once you've drawn or erased, the page asks before it changes webs or is left.
+Press `?` for the keys. Every tool works from the keyboard, at a crosshair in the middle of the map. Nothing is saved and there's no undo, so once you've drawn or erased, the page asks before it changes webs or is left.
 
     stet run      # serves it at http://127.0.0.1:8080
     stet prove    # proves the claims
     stet test     # runs the tests, some of them in Chromium
 
-## Questions for the owner
-The first three are ways in which a viewer can see one of the spec's rules broken.
-
-1. **Should turning the dial down cut short the waits that are already agreed?** Now it doesn't, so a pod can wait longer than the dial says. After a turn from 30 s to 0 on Eddies, 11,452 more waits began, and the last ended 11 s later. On one long line a pod stood for 21 s. Ending them would mean unbooking trains and their lanes, which are settled ahead and proved never to change.
-2. **Does "never two in one place" cover junctions and changes of lane?** Now it covers cells of a lane, and pods pass through each other between those. At one moment on Eddies, 260 pairs were drawn within half a cell, 78 of them on one link. A stroke that cut guideways in two added up to 7 pairs for 10 s. The alternative is for pods to give way, which would spend patience on something other than a partner.
-3. **When the web changes, should a train keep its routes or take the new ones?** Now it takes the new ones, so a pod may leave from the middle. With a stroke and an erasure every 7 s on Eddies, up to 976 of 17,927 trains were out of order at some later junction. Keeping the routes would keep the order, but send more pods over erased guideways.
-4. **Should any web get all fifty thousand pods?** Now a grid of five lines each way that fills Blank's opening view gets about 16,500, and one of six each way across the whole map gets them all. More would take more lanes than a deck has.
-5. **Should a drawing be saved, and the eraser have an undo?** Now neither is so.
-6. **Should a full map get room back?** It takes no more strokes once 2,000 guideways have been built, counting those since erased or cut in two. That took 58 long strokes on Metropolis. The only way on is another web.
-7. **Should "Wait so far" leave out a wait that's still to come?** It includes all of each pod's wait on its present link, so it read 9.8 s when pods had stood for 8.9 s.
-
 ## Drawing
-Two open guideways cross only at a junction that they share. Wherever your line crosses a guideway or itself, it's taken through the closest place it can get to on that guideway which has a junction, or has room for one. What's already built never moves. Distances are in cells, and a cell is one pixel in Blank's opening view and 1.5 in Eddies'.
+Two open guideways cross only at a junction that they share. Wherever your line crosses a guideway or itself, it's taken through the closest place it can get to on that guideway which has a junction, or has room for one. Junctions never move, and a stroke that's drawn twice may add a guideway. Distances are in cells, and a cell is one pixel in Blank's opening view and 1.5 in Eddies'.
 
 - **Junctions are at least 50 cells apart.**
 - **A guideway strays less than 75 cells from your line.** A line that goes off the map is moved to its edge first.
+- **A map holds 2,000 open guideways.** A stroke is built from its start until its next piece would go over that, and the page then says so. A piece that cuts guideways in two needs room for up to three. Erasing makes room at once, even while pods are still leaving. An erased guideway is cleared away by later strokes, once no pod's route needs it, so drawing and erasing don't slow the world down.
 - **A piece is left out** if no way is found to build it within those two limits, clear of every guideway that it doesn't join. The rest is built, and the page tells you. A line is built from its start, so its own earlier junctions take up room too. This happens where junctions are crowded, and to a loop or a whole stroke that's too small to hold two.
 
 These get no message: a tap, which draws nothing; a stub at either end of the line that's too short for a junction of its own, which may be dropped; and a part that runs along or close beside a guideway, which uses that guideway. A line that comes within about 20 cells of the web without crossing it joins it too, unless one of its own junctions has taken the room, as at the tip of a sharp hook. Erased guideways that are still emptying aren't joined.
 
 A stroke keeps the tool that it began with. A second finger gives it up, and moves the camera. The eraser reaches 16 pixels, or half of a deck if that's more.
 
+## The panel and the card
+- **Pods out** is how many of the 50,000 are on a trip. A grid of five lines each way that fills Blank's opening view gets about 15,000. The panel says that more guideways would bring out more if the fleet has had pods to spare for 5 s, so a large drawing says so too until it has filled. A ready-made web never does while it's untouched, or in its first minute unless much of it is erased. Blank does.
+- **Wait so far** is the average of what the cards of those pods would say, which is the time that each has stood on this trip.
+- **Typical train** and **Drag saved** count a pod as part of its train for the whole of a link, even before it has joined. That flatters the drag by about three points.
+- **A card** says "Joining" until its pod reaches its place in a new train.
+
+## Flyovers
+Pods never give way. Junctions and changes of lane are flyovers, and from closer than 2.5 pixels to a cell, one train passes over the other and casts a shadow on it. **The train that was made up later is on top.** It keeps its level from link to link, and a pod takes a new train's level once it has slid into its place.
+
+That rule has limits. Parties that are about to become one train may pass on different sides of another. The parts of a train that has split share a level until they couple again, so in the rare case that they meet, neither is on top. And there are about a million levels, which the whole fleet uses up in a few minutes, so for a moment then the older train is on top. From further away pods have no levels, and are drawn larger than life.
+
 ## The rules
 Each guideway is a pair of one-way links, measured in cells that are one pod long. In each tick a pod moves one cell or stands still. A link opens another lane whenever it needs one, so there are no traffic jams, and all standing still counts as waiting. Between trips a pod is underground, and may come up at any station.
 
 These are **proved**, whatever is drawn, erased or dialed:
-- **A pod never waits longer in total than its patience.** It's only given a wait if that and all of its earlier waits on this trip add up to no more than the dial's setting at that moment. Turning the dial down doesn't cancel a wait that's already agreed, and a pod that's over the new setting agrees to no more. Nothing else delays a pod: it starts each link in the tick that it ends the last.
+- **A pod never waits longer in total than its patience.** Its patience is the dial's setting when it agrees to a wait, and that wait and all of its earlier ones on this trip add up to no more. Turning the dial down cancels nothing, and a pod that's over the new setting agrees to no more. Nothing else delays a pod: it starts each link in the tick that it ends the last.
 - **It waits only for a partner that shares its next link.** All of a train's pods take the same link and leave nose to tail in one lane, and one of them doesn't wait at all.
 - **No pod is lost, doubled or sent somewhere else.** Every pod that's been released is held exactly once, with the destination that it was given. It goes from each link to one that adjoins it, and gets off only at that destination. It gets another only for a trip that starts after this one ends.
 - **No two pods are in one place.** No two on a link ever have the same lane and cell in the same tick, and no pod is on two links at once.
 - **Joining pods slot into order by where they'll leave.** Wherever the routes of two of them part, the one that gets off, or whose turn ranks as sharper, is behind. So pods for different exits aren't mixed, at a hub of any size and however far ahead it is. This goes by the routes as they are when the train forms, and pods do follow those at the next junction. If the web is changed after that, or its routes were still catching up with a change, a pod may be rerouted further on and leave from the middle.
+- **Making room takes nothing from under a pod.** No link moves or goes while a pod is on it or has been given it as its next, and nor does a station that a pod is bound for.
+- **The map never has more than 2,000 open guideways.** That's because each piece of a stroke is checked before it's kept.
 - **The picture and the panel read the same pods.** The list that they're made from has just the pods that are on their way, or that arrived too lately for the picture to have caught up, each with the link, lanes, wait and seat that these rules are about. The panel's totals count each of those once.
+- **"Wait so far" counts only time that pods have stood.** Its total is just the ticks in which those pods haven't moved on this trip, as far as the picture has got. Dividing it among them is only tested.
 - **Another web is chosen only if the page knows of no changes, or you've agreed to lose them.** The world notes every change to its web. Passing that on to the page in each frame is only tested.
 
 These are **checked as it runs**, and would stop the world:
-- That a pod that isn't on its last link has a way on, after the routes have changed.
+- That a pod that isn't on its last link has a way on, after the routes have changed or erased guideways have been cleared away.
 - That indexes and sums are in range, wherever that isn't proved.
 
 These are **only tested**:
@@ -56,12 +60,15 @@ These are **only tested**:
 - That turns are ranked by how sharp they really are, which is floating-point geometry. Tests note where pods go at hubs of up to 16 spokes, along a long line and on changing webs, and judge each new train by that.
 - That trips start, and that every pod arrives in the end, even if its guideways are erased. Tests follow every pod cell by cell, and check the rules from outside, while curved strokes, the eraser, the dial and a crowd change things at random. They do that with the whole fleet on Eddies, and with part of it on each other ready-made web and on webs of scribbles.
 - That a web gets about as many pods as it would on a blank map, whatever stands or was erased elsewhere, while the fleet has some to spare.
+- That a stroke is cut short only if it would go over the limit, and that drawing and erasing 100 times leaves the world's lists no more than twice as long. How long a tick then takes was measured by hand, and is about a fifth more at worst.
+- When the panel says that the web is too small, and what a card says.
+- That of two trains that overlap, the same one is always on top, and that its shadow shows.
 - That a pinch or another button never uses a tool, that the pencil and the eraser work at every zoom, that each tool works from the keyboard, and that the browser asks before a reload loses a drawing.
 - That each notch of the dial is the number of seconds that it shows.
 - The rules for drawing, and that drawing never cuts off two stations that were connected. Tests draw and erase at random on every web, and look for crossings by a method of their own. Of 100 straight strokes on each web, tried one at a time, at least 98 have to be built whole.
 - That routes are good ones, the erasing, turning the totals into the panel's figures, and turning the list of pods into the picture. The page's tests look for pods, guideways, stations, the pencil's line, a followed pod's ring and a crowd.
 
-The proofs are about lanes and cells, and not pixels. The picture eases each stop and lane change, and draws pods larger than life from far away. So pods can be drawn over each other where they cross a lane or a junction, and for some seconds on a guideway that a new stroke has just cut in two. The proofs about the dial and about choosing a web rely on Stet's experimental model of a page. The figure of 70% less drag for a follower is made up. The page has only been run on a software GPU.
+The proofs are about lanes and cells, and not pixels. The picture eases each stop and lane change. Pods pass over each other at flyovers, and for some seconds on a guideway that a new stroke has just cut in two, or that's drawn where one is still emptying. The proofs about the dial and about choosing a web rely on Stet's experimental model of a page. The figure of 70% less drag for a follower is made up. The page has only been run on a software GPU.
 
 ## The code
 It's all in site/src.
@@ -71,6 +78,7 @@ It's all in site/src.
 | rules/ | Pods, coupling, splitting and lanes, in whole numbers. Start with traffic.stet. logbook.stet ties each pod's links together for the proofs. |
 | map/ | The web, its routes and connected pieces, the ready-made layouts, and strokes. sketch.stet divides a stroke into stretches, and survey.stet finds room for each. |
 | world.stet | Steps those together with the demand for trips. |
+| room.stet | Clears away erased guideways that no pod needs, so that new ones can take their numbers. |
 | fleet.stet | Keeps each pod's present ride, for the picture and the panel. |
 | picture/ | The shaders. The GPU hears of a pod once for each link, and moves it from there. |
 | stage.stet | Runs the world and draws each frame. |
