@@ -79,6 +79,12 @@ test "the huge grid stops at the limit, and erasing a corner makes room while it
 
   expect world.draw([vec2(-2100, -1400), vec2(-1800, -1400)]) == :whole
   expect open_guideways(world) == erased + 2
+
+  // A pod soon uses it, though the erasing has left over a thousand junctions to be rerouted.
+  link = world.web.link_near(vec2(-2050, -1400), 5) else panic("no guideway")
+  drawn_at = world.traffic.now
+  for _ in 0..20 * ticks_per_second { world.step(patience) }
+  expect world.fleet.clear_from.get(link) is some(tick) and tick > drawn_at
 }
 
 test "with room for ten more guideways, a long scribble is built from its start" {

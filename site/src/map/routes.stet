@@ -82,9 +82,9 @@ pub fn Routes.notice_change(edit self, web: Web) {
     }
   }
 
-  // Those that were already stale go first, or a long run of changes would never get to them. New
-  // junctions are next.
-  @stale = others.sorted_by(id => @signposts[id].next.is_empty()) + @stale
+  // New junctions go first, since no trip can go to one until then. Those that were already stale
+  // are next, or a long run of changes would never get to them.
+  @stale = (others + @stale).sorted_by(id => @signposts[id].next.is_empty())
 }
 
 // Whether there's a way from this link to any junction.
