@@ -26,7 +26,7 @@ These get no message: a tap, which draws nothing; a stub at either end of the li
 A stroke keeps the tool that it began with. A second finger gives it up, and moves the camera. The eraser reaches 16 pixels, or half of a deck if that's more.
 
 ## The panel and the card
-- **Pods out** is how many of the 50,000 are on a trip. A grid of five lines each way that fills Blank's opening view gets about 15,000. The panel says that more guideways would bring out more if the fleet has had pods to spare for 5 s, so a large drawing says so too until it has filled. A ready-made web never does while it's untouched, or in its first minute unless much of it is erased. Blank does.
+- **Pods out** is how many of the 50,000 are on a trip. A grid of five lines each way that fills Blank's opening view gets about 15,000. The panel says that more guideways would bring out more if the fleet has had pods to spare for 5 s, so a large drawing says so too until it has filled. A ready-made web never does while it's untouched, nor in its first minute if it still has 100,000 cells of link. An empty Blank does.
 - **Wait so far** is the average of what the cards of those pods would say, which is the time that each has stood on this trip.
 - **Typical train** and **Drag saved** count a pod as part of its train for the whole of a link, even before it has joined. That flatters the drag by about three points.
 - **A card** says "Joining" until its pod reaches its place in a new train.
@@ -60,7 +60,7 @@ These are **only tested**:
 - That turns are ranked by how sharp they really are, which is floating-point geometry. Tests note where pods go at hubs of up to 16 spokes, along a long line and on changing webs, and judge each new train by that.
 - That trips start, and that every pod arrives in the end, even if its guideways are erased. Tests follow every pod cell by cell, and check the rules from outside, while curved strokes, the eraser, the dial and a crowd change things at random. They do that with the whole fleet on Eddies, and with part of it on each other ready-made web and on webs of scribbles.
 - That a web gets about as many pods as it would on a blank map, whatever stands or was erased elsewhere, while the fleet has some to spare.
-- That a stroke is cut short only if it would go over the limit, and that drawing and erasing 100 times leaves the world's lists no more than twice as long. How long a tick then takes was measured by hand, and is about a fifth more at worst.
+- That a stroke is cut short only if it would go over the limit, and that drawing and erasing 100 times leaves the world's lists no more than twice as long, if the pods get home in between. They stay as long as they've ever had to be. A tick was timed by hand after 100 grids in quick succession, and took at most about half as long again.
 - When the panel says that the web is too small, and what a card says.
 - That of two trains that overlap, the same one is always on top, and that its shadow shows.
 - That a pinch or another button never uses a tool, that the pencil and the eraser work at every zoom, that each tool works from the keyboard, and that the browser asks before a reload loses a drawing.
