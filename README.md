@@ -18,8 +18,8 @@ Two open guideways cross only at a junction that they share. Wherever your line 
 
 - **Junctions are at least 50 cells apart.**
 - **A guideway strays less than 75 cells from your line.** A line that goes off the map is moved to its edge first.
-- **A map holds 2,000 open guideways.** A stroke is built from its start until its next piece would go over that, and the page then says so. A piece that cuts guideways in two needs room for up to three. Erasing makes room at once, even while pods are still leaving. An erased guideway is cleared away by later strokes, once no pod's route needs it, so drawing and erasing don't slow the world down.
 - **A piece is left out** if no way is found to build it within those two limits, clear of every guideway that it doesn't join. The rest is built, and the page tells you. A line is built from its start, so its own earlier junctions take up room too. This happens where junctions are crowded, and to a loop or a whole stroke that's too small to hold two.
+- **A map holds 2,000 open guideways.** A stroke is built from its start until its next piece would go over that, and the page then says so. A piece that cuts guideways in two needs room for up to three. Erasing makes room at once, even while pods are still leaving. An erased guideway is cleared away by later strokes, once no pod's route needs it, so drawing and erasing don't slow the world down.
 
 These get no message: a tap, which draws nothing; a stub at either end of the line that's too short for a junction of its own, which may be dropped; and a part that runs along or close beside a guideway, which uses that guideway. A line that comes within about 20 cells of the web without crossing it joins it too, unless one of its own junctions has taken the room, as at the tip of a sharp hook. Erased guideways that are still emptying aren't joined.
 
@@ -45,7 +45,7 @@ These are **proved**, whatever is drawn, erased or dialed:
 - **No pod is lost, doubled or sent somewhere else.** Every pod that's been released is held exactly once, with the destination that it was given. It goes from each link to one that adjoins it, and gets off only at that destination. It gets another only for a trip that starts after this one ends.
 - **No two pods are in one place.** No two on a link ever have the same lane and cell in the same tick, and no pod is on two links at once.
 - **Joining pods slot into order by where they'll leave.** Wherever the routes of two of them part, the one that gets off, or whose turn ranks as sharper, is behind. So pods for different exits aren't mixed, at a hub of any size and however far ahead it is. This goes by the routes as they are when the train forms, and pods do follow those at the next junction. If the web is changed after that, or its routes were still catching up with a change, a pod may be rerouted further on and leave from the middle.
-- **Making room takes nothing from under a pod.** No link moves or goes while a pod is on it or has been given it as its next, and nor does a station that a pod is bound for.
+- **Making room takes nothing from under a pod.** No link is moved or freed for reuse while a pod is on it or has been given it as its next, and nor is a station that a pod is bound for. Keeping the rest of its route is checked as it runs.
 - **The map never has more than 2,000 open guideways.** That's because each piece of a stroke is checked before it's kept.
 - **The picture and the panel read the same pods.** The list that they're made from has just the pods that are on their way, or that arrived too lately for the picture to have caught up, each with the link, lanes, wait and seat that these rules are about. The panel's totals count each of those once.
 - **"Wait so far" counts only time that pods have stood.** Its total is just the ticks in which those pods haven't moved on this trip, as far as the picture has got. Dividing it among them is only tested.
