@@ -7,7 +7,7 @@ Fifty thousand passenger pods cross a city at night, each in the color of the di
 - **Tap a pod** to ride along with it, or zoom in on a junction in slow motion to watch a train zip together.
 - **Call a crowd** to a station, and see white trains gather toward it from wherever has a way there.
 
-Press `?` for the keys. Every tool works from the keyboard, at a crosshair in the middle of the map. Nothing is saved and there's no undo, so once you've drawn or erased, the page asks before it changes webs or is left.
+Press `?` for the keys. Every tool works from the keyboard, at a crosshair in the middle of the map. What you draw can be undone, is saved in the browser, and can be passed on as a link.
 
     stet run      # serves it at http://127.0.0.1:8080
     stet prove    # proves the claims
@@ -24,6 +24,33 @@ Two open guideways cross only at a junction that they share. Wherever your line 
 These get no message: a tap, which draws nothing; a stub at either end of the line that's too short for a junction of its own, which may be dropped; and a part that runs along or close beside a guideway, which uses that guideway. A line that comes within about 20 cells of the web without crossing it joins it too, unless one of its own junctions has taken the room, as at the tip of a sharp hook. Erased guideways that are still emptying aren't joined.
 
 A stroke keeps the tool that it began with. A second finger gives it up, and moves the camera. The eraser reaches 16 pixels, or half of a deck if that's more.
+
+## Undo and Redo
+A **step** is one pencil stroke or one drag of the eraser, if it changed something. Ctrl+Z undoes one and Ctrl+Shift+Z redoes it, with Cmd on a Mac. The last 100 are kept until another web is opened or the page is left, and a new step clears Redo. Renaming and duplicating keep them. Undo in the middle of an eraser's drag takes back the drag so far.
+
+Time doesn't go back. Guideways that go are closed as if erased, and the dial, the crowd and the view stay.
+
+## Designs
+A **design** is a name and its open guideways. The first step on a ready-made web makes one, such as "Eddies 1", or "My web 1" on Blank. It's saved after every step, undo and redo, and the buttons beside the Web menu rename, duplicate or delete it.
+
+- **A name has 1 to 40 characters** after trimming, and can't be another that's in the menu, even in other capitals.
+- **A numbered name gets the lowest free number,** and is shortened to make room for it. A copy of "Harbor" is "Harbor 1", and a copy of that is "Harbor 2". Duplicating goes on with the copy.
+- **The page opens on the web that was last in use.** A reload keeps to its own tab's.
+- **If a save fails,** the page says so, and asks before it changes webs or is left, until a save succeeds.
+- **A tab never writes over what another has saved.** If the design was changed or deleted there, the next change here is saved under a new name. Deleting it here leaves the other tab's version. The page says so either way.
+
+## Links
+"Copy link" gives an address that holds the web, its name and the dial's setting, after the `#`, so no server sees it. The grid of 70 guideways takes about 1,300 characters, and a full map 35,000 to 65,000. Opening one replaces no design. It becomes a design at the first step or when it's duplicated, numbered if its name is taken.
+
+A link or a saved design is **refused whole**, with a message, if it's damaged or breaks one of these rules. Eddies then opens.
+- It has at most 2,000 guideways, and none is more than 80 cells off the map.
+- Its junctions are 50 cells apart, to the nearest cell.
+- No two of its guideways cross or touch, except within 3 cells of a junction that they share.
+
+## The view
+**Show all** fits the open guideways into the space that's clear of the controls, at no more than 1.5 pixels to a cell, and stops following a pod. On an empty map it shows the whole map. Designs and links open that way. Zooming all the way out ends on the whole map.
+
+A deck has four lanes each way. From closer than 2.5 pixels to a cell, it's widened wherever pods have used more, so **every pod has deck under it**.
 
 ## The panel and the card
 - **Pods out** is how many of the 50,000 are on a trip. A grid of five lines each way that fills Blank's opening view gets about 15,000. The panel says that more guideways would bring out more if the fleet has had pods to spare for 5 s, so a large drawing says so too until it has filled. A ready-made web never does while it's untouched, nor in its first minute if it still has 100,000 cells of link. An empty Blank does.
