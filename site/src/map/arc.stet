@@ -3,7 +3,7 @@
 import shading { Vec2, clamp, direction }
 
 // No arc turns through more than twice this many radians.
-const sharpest_bend: F32 = 2.5
+pub const sharpest_bend: F32 = 2.5
 
 // `heading` is the direction at the middle. `curvature` is in radians for each cell, and is
 // positive for a turn to the right.
@@ -12,9 +12,13 @@ pub data Arc { middle: Vec2, heading: Vec2, curvature: F32, length: F32 }
 // The angle from one direction to another, which is positive for a turn to the right.
 pub fn angle_between(from: Vec2, to: Vec2) -> F32 { from.cross(to).atan2(from.dot(to)) }
 
-// The arc passes through `via`, unless it would have to bend too sharply.
+// The bend that takes an arc through `via`, unless that would be too sharp.
+pub fn bend_through(start: Vec2, via: Vec2, end: Vec2) -> F32 {
+  clamp(angle_between(via - start, end - via), -sharpest_bend, sharpest_bend)
+}
+
 pub fn Arc.through(start: Vec2, via: Vec2, end: Vec2) -> Arc {
-  Arc.bent(start, end, clamp(angle_between(via - start, end - via), -sharpest_bend, sharpest_bend))
+  Arc.bent(start, end, bend_through(start, via, end))
 }
 
 // The arc turns through `bend` radians on each side of its middle.

@@ -1,6 +1,7 @@
 // Small webs and random strokes for tests.
 import random
 import shading { Vec2, direction, vec2 }
+import ./guideway { Guideway }
 import ./web { Web }
 
 // The guideways are straight, and the nth runs forward along link 2n.
@@ -21,6 +22,18 @@ pub fn merge_and_fork() -> Web {
     [vec2(-80, -60), vec2(-80, 60), vec2(0, 0), vec2(200, 0), vec2(300, 0), vec2(280, 60)],
     [(0, 2), (1, 2), (2, 3), (3, 4), (3, 5)],
   )
+}
+
+pub fn straight(from_x: F32, from_y: F32, to_x: F32, to_y: F32) -> Guideway {
+  Guideway(vec2(from_x, from_y), vec2(to_x, to_y), 0)
+}
+
+// Short guideways in rows, no two of which share a junction.
+pub fn rungs(count: Size) -> List<Guideway> {
+  List.filled_by(count, k => {
+    (x, y) = (F32(k % 40 * 105 - 2100), F32(k / 40 * 55 - 1500))
+    straight(x, y, x + 52, y)
+  })
 }
 
 // Strokes are crowded into this many cells around the middle of the map, so that they often cross

@@ -1,6 +1,7 @@
 // The web of guideways. Each guideway is a pair of links, one for each direction.
 import shading { Vec2 }
-import ./arc { Arc, angle_between }
+import ./arc { Arc, angle_between, bend_through }
+import ./guideway as shapes { Guideway, Spot }
 
 // Two guideways between the same junctions have to be this many cells apart at their middles.
 pub const least_gap: F32 = 30
@@ -16,7 +17,15 @@ pub data Junction { at: Vec2, exits: List<Size> = [], is_spare: Bool = false }
 // it, it's `removed` from its junctions. Once the routes have forgotten it too, it's `spare`.
 pub type Condition = open | closed | removed | spare
 
-pub data Link { from: Size, to: Size, arc: Arc, cells: Size, condition: Condition = :open }
+// `guideway` is what the link and its opposite were built from.
+pub data Link {
+  guideway: Guideway,
+  from: Size,
+  to: Size,
+  arc: Arc,
+  cells: Size,
+  condition: Condition = :open,
+}
   where cells > 0
 
 pub fn Link.is_open(self) -> Bool { @condition is :open }
@@ -101,9 +110,35 @@ pub fn Web.add_junction(edit self, at: Vec2) -> Size {
 pub fn Web.connect(edit self, from: Size, via: Vec2, to: Size) {
   require not @junctions[from].is_spare and not @junctions[to].is_spare
 
-  arc = Arc.through(@junctions[from].at, via, @junctions[to].at)
-  if from == to or @has_guideway(from, arc.middle, to) { return }
-  (forward, back) = (Link.along(from, to, arc), Link.along(to, from, arc.reversed()))
+  (start, end) = (@junctions[from].at, @junctions[to].at)
+  guideway = Guideway(start, end, bend_through(start, via, end))
+  if from == to or @has_guideway(from, guideway.arc().middle, to) { return }
+  @add_links(guideway, from, to)
+}
+
+// Builds a guideway, and any junction that it needs.
+pub fn Web.add(edit self, guideway: Guideway) {
+  claim @open_guideways() == (old self).open_guideways() + 1
+
+  from = @junction_at(guideway.from)
+  to = @junction_at(guideway.to)
+  @add_links(guideway, from, to)
+}
+
+fn Web.junction_at(edit self, spot: Spot) -> Size {
+  claim @has_junction(result) and identical(@links, old @links)
+
+  @junctions.find_where(it => Spot.of(it.at) == spot and not it.is_spare)
+    else @add_junction(spot.place())
+}
+
+fn Web.add_links(edit self, guideway: Guideway, from: Size, to: Size) {
+  proved require @has_junction(from) and @has_junction(to)
+
+  arc = guideway.arc()
+  cells = arc.length.round().to_int_clamped(1, 1_000_000)
+  forward = Link { guideway, from, to, arc, cells }
+  back = Link { guideway, from: to, to: from, arc: arc.reversed(), cells }
   id = @links.find_where(it => it.condition is :spare) else @links.size
   prove id % 2 == 0 and opposite(id) == id + 1
   if id < @links.size {
@@ -115,10 +150,6 @@ pub fn Web.connect(edit self, from: Size, via: Vec2, to: Size) {
 
   @junctions[from].exits.push(id)
   @junctions[to].exits.push(opposite(id))
-}
-
-fn Link.along(from: Size, to: Size, arc: Arc) -> Link {
-  Link { from, to, arc, cells: arc.length.round().to_int_clamped(1, 1_000_000) }
 }
 
 pub fn Web.close(edit self, link: Size) {
@@ -170,6 +201,11 @@ fn Web.has_guideway(self, from: Size, near: Vec2, to: Size) -> Bool {
 }
 
 pub fn Web.open_guideways(self) -> Int { @links.count(link => link.is_open()) / 2 }
+
+// The open ones.
+pub fn Web.guideways(self) -> Set<Guideway> {
+  Set.of(@links.filter(link => link.is_open()).map(link => link.guideway))
+}
 
 pub fn Web.is_served(self, junction: Size) -> Bool {
   @junctions[junction].exits.any(link => @links[link].is_open())
