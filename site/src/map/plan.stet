@@ -47,6 +47,11 @@ pub fn Plan.revised(self, guideways: Set<Guideway>) -> Plan? {
   Plan { guideways }
 }
 
+// Leaves out every guideway but these.
+pub fn Plan.keeping(self, kept: Set<Guideway>) -> Plan {
+  Plan { guideways: @guideways.filter(it => kept.has(it)) }
+}
+
 pub fn Plan.build(self) -> Web {
   claim result.open_guideways() == @guideways.size
 

@@ -1,0 +1,74 @@
+// A plan that's being drawn on, and the steps that led to it.
+import shading { Vec2 }
+import extra/undo { History }
+import ./map/plan as plans { Plan }
+import ./map/sketch
+import ./map/web { Web }
+
+const most_steps = 100
+
+// How much of a stroke was built: all of it, all but some piece that had no room for its junctions,
+// or as much of its start as the map had room for.
+pub type Outcome = whole | piece_left_out | map_full
+
+// `settled` is the plan as the last step left it. `rubbed` is the web that the eraser is being
+// dragged over, which saves building it for each move.
+pub type Draft {
+  pub readonly plan: Plan,
+  pub readonly settled: Frozen<Plan>,
+  rubbed: Web? = none,
+  history: History<Frozen<Plan>> = History.new(most_steps),
+}
+
+pub fn Draft.new(plan: Plan) -> Draft { Draft { plan, settled: Frozen.of(plan) } }
+
+pub fn Draft.can_undo(self) -> Bool { @history.can_undo() }
+
+pub fn Draft.can_redo(self) -> Bool { @history.can_redo() }
+
+pub fn Draft.draw(edit self, stroke: [Vec2]) -> ignorable Outcome {
+  var web = @plan.build()
+  outcome: Outcome = (if sketch.draw(edit web, stroke) {
+    :whole
+  } else {
+    :piece_left_out
+  }) catch sketch.MapFull(_) {
+    :map_full
+  }
+
+  // The pencil keeps to the rules by its own method. If it ever slipped, the design couldn't be
+  // opened again.
+  @plan = @plan.revised(web.guideways()) else return :piece_left_out
+  @rubbed = none
+  outcome
+}
+
+pub fn Draft.erase(edit self, stroke: [Vec2], radius: F32) {
+  var web = @rubbed.take() else @plan.build()
+  if sketch.erase(edit web, stroke, radius) { @plan = @plan.keeping(web.guideways()) }
+  @rubbed = web
+}
+
+// Makes one step of all that's been drawn and erased since the last. Returns false, and makes none,
+// if that changed nothing.
+pub fn Draft.end_step(edit self) -> ignorable Bool {
+  @rubbed = none
+  if @plan == @settled.value { return false }
+  @history.record(replace(edit @settled, Frozen.of(@plan)))
+  true
+}
+
+// These return false if there's no step to undo, or to redo.
+pub fn Draft.undo(edit self) -> ignorable Bool {
+  @end_step()
+  if not @history.undo(edit @settled) { return false }
+  @plan = @settled.value
+  true
+}
+
+pub fn Draft.redo(edit self) -> ignorable Bool {
+  @end_step()
+  if not @history.redo(edit @settled) { return false }
+  @plan = @settled.value
+  true
+}
