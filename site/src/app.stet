@@ -5,6 +5,7 @@ import widgets/dialog
 import widgets/toasts { ToastList }
 import widgets/tooltips { Tooltips }
 import ./camera { closest_zoom }
+import ./desk
 import ./hand
 import ./ride_along
 import ./settings
@@ -20,8 +21,8 @@ import ./world { World }
 claim never uses World.step except [stage.Stage.tick]
 
 // The web is replaced only if there's nothing to lose, or the viewer has agreed.
-claim before settings.choose_layout(_) {
-  stage.has_changes() returned false or dialog.confirm returned true
+claim before desk.open(_) {
+  desk.has_changes() returned false or dialog.confirm returned true
 }
 
 view Page() {

@@ -8,7 +8,7 @@ import ./settings { Tool }
 // This is in CSS pixels.
 const eraser_radius: F32 = 16
 
-// Something for the stage to do to the world before its next frame.
+// Something to do to the world or its web.
 pub type Request =
   | pick(place: Vec2)
   | gather(place: Vec2)

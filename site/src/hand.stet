@@ -1,7 +1,8 @@
 // What the pointer, the fingers and the keys do on the canvas.
-import shading { rgb }
+import shading { Vec2, rgb }
 import extra/gestures { Motion }
-import ./grip as grips { Grip, Request, eraser_reach }
+import ./desk
+import ./grip as grips { Grip, eraser_reach }
 import ./picture/marks { Mark }
 import ./ride_along
 import ./settings
@@ -13,32 +14,59 @@ const eraser_color = rgb(1, 0.2, 0.2)
 // With Shift, an arrow moves the view this share of its usual step.
 const fine_step = 0.1
 
+// Something for the stage to do to the world before its next frame.
+pub type Tap = pick(place: Vec2) | gather(place: Vec2)
+
 var grip = Grip()
+var taps: List<Tap> = []
 
 pub live is_anchored = @grip.anchor is not none
 
 task give_up_line {
-  restart on settings.tool, settings.layout
+  restart on settings.tool, desk.openings
 
   @grip.anchor = none
 }
 
-pub fn take_requests() -> List<Request> { @grip.requests.take() }
+pub fn take_taps() -> List<Tap> { @taps.take() }
+
+// A step lasts for as long as the eraser is held down.
+fn pass_on_requests() {
+  for request in @grip.requests.take() {
+    match request {
+      :pick(place) => @taps.push(:pick(place))
+      :gather(place) => @taps.push(:gather(place))
+      :draw(stroke) => desk.draw(stroke)
+      :erase(from, to, radius) => desk.erase(from, to, radius)
+    }
+  }
+
+  if @grip.stroke?.tool != :erase { desk.end_step() }
+}
 
 pub fn press(event: PointerEvent) {
+  desk.end_step()
   @grip.press(event, settings.tool, viewpoint.camera)
   if @grip.stroke?.tool is some(:draw | :erase) { ride_along.get_off() }
 }
 
 pub fn move(event: PointerEvent) {
-  gesture = @grip.move(event, viewpoint.camera) else return
+  motion = @grip.move(event, viewpoint.camera)
+  if not @grip.requests.is_empty() { pass_on_requests() }
+  gesture = motion else return
   if gesture.pointer_count == 1 { ride_along.get_off() }
   viewpoint.move(gesture)
 }
 
-pub fn lift(event: PointerEvent) { @grip.lift(event, viewpoint.camera) }
+pub fn lift(event: PointerEvent) {
+  @grip.lift(event, viewpoint.camera)
+  pass_on_requests()
+}
 
-pub fn cancel(event: PointerEvent) { @grip.cancel(event) }
+pub fn cancel(event: PointerEvent) {
+  @grip.cancel(event)
+  pass_on_requests()
+}
 
 pub fn turn_wheel(event: PointerEvent) {
   event.prevent_default()
@@ -65,6 +93,7 @@ pub fn press_key(event: KeyEvent) {
   if event.key == "Escape" { @grip.anchor = none }
   if event.key == "Enter" and not event.repeat {
     @grip.press_enter(settings.tool, viewpoint.camera)
+    pass_on_requests()
     if @is_anchored { ride_along.get_off() }
   }
 

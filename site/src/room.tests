@@ -2,11 +2,13 @@
 import random
 import shading { Vec2, vec2 }
 import ./demand { notice_ticks }
+import ./draft { Outcome }
+import ./edits { draw, erase }
 import ./map/inspection { guideways_of, unjoined_crossings }
 import ./map/layouts { Layout }
 import ./map/samples { huge_grid, merge_and_fork, random_stroke, small_grid }
 import ./watcher { Watcher }
-import ./world { Outcome, World, ticks_per_second }
+import ./world { World, ticks_per_second }
 
 const patience = 20 * ticks_per_second
 
@@ -34,8 +36,8 @@ test "whatever was drawn and erased before, a drawing is built, and the world is
     var alone = World(Layout.blank.build())
     for _ in 0..1 + rng.below(4) {
       stroke = random_stroke(edit rng)
-      alone.draw(stroke)
-      outcome = world.draw(stroke)
+      draw(edit alone, stroke)
+      outcome = draw(edit world, stroke)
       expect outcome == :piece_left_out
         or (outcome == :whole and stroke.all(it => world.web.link_near(it, 79) is not none))
     }
@@ -49,7 +51,7 @@ test "whatever was drawn and erased before, a drawing is built, and the world is
     expect world.web.links.size <= 2 * links and world.web.junctions.size <= 2 * junctions
 
     for _ in 0..rng.below(20) { world.step(0) }
-    world.erase([Vec2.zero()], 10_000)
+    erase(edit world, [Vec2.zero()], 10_000)
     let_pods_get_home(edit world)
   }
 }
@@ -64,20 +66,20 @@ test "the huge grid stops at the limit, and erasing a corner makes room while it
   set_time_limit(600s)
   var world = World(Layout.blank.build())
   var outcomes = List<Outcome>()
-  for line in huge_grid() { outcomes.push(world.draw(line)) }
+  for line in huge_grid() { outcomes.push(draw(edit world, line)) }
   expect outcomes.last() == :map_full and not outcomes.has(:piece_left_out)
   full = open_guideways(world)
   expect 1997 < full <= 2000
 
   for _ in 0..1400 { world.step(patience) }
-  world.erase([vec2(-2150, -1550)], 720)
+  erase(edit world, [vec2(-2150, -1550)], 720)
   erased = open_guideways(world)
   expect erased <= full - 100
   expect world.fleet.rides.any(
     it => it is some(ride) and world.upkeep(ride.leg.pod.course.link) == :closing
   )
 
-  expect world.draw([vec2(-2100, -1400), vec2(-1800, -1400)]) == :whole
+  expect draw(edit world, [vec2(-2100, -1400), vec2(-1800, -1400)]) == :whole
   expect open_guideways(world) == erased + 2
 
   // A pod soon uses it, though the erasing has left over a thousand junctions to be rerouted.
@@ -90,11 +92,11 @@ test "the huge grid stops at the limit, and erasing a corner makes room while it
 test "with room for ten more guideways, a long scribble is built from its start" {
   set_time_limit(300s)
   var world = World(Layout.blank.build())
-  for line in huge_grid() { world.draw(line) }
+  for line in huge_grid() { draw(edit world, line) }
 
   var x: F32 = -2100
   while open_guideways(world) > 1990 {
-    world.erase([vec2(x, -1500)], 5)
+    erase(edit world, [vec2(x, -1500)], 5)
     x += 105
   }
 
@@ -102,7 +104,7 @@ test "with room for ten more guideways, a long scribble is built from its start"
   scribble =
     List.filled_by(151, k => vec2(F32(2000 - k * 8 - k % 2 * 250), F32(k % 2 * 150 - 1462)))
   expect [scribble[0], scribble[150]].all(end => world.web.link_near(end, 10) is none)
-  expect world.draw(scribble) == :map_full
+  expect draw(edit world, scribble) == :map_full
   expect 1997 < open_guideways(world) <= 2000
   expect world.web.link_near(scribble[0], 10) is not none
   expect world.web.link_near(scribble[150], 10) is none
@@ -110,7 +112,7 @@ test "with room for ten more guideways, a long scribble is built from its start"
 
 // Returns the pods that are out once the grid has filled.
 fn fill_grid(edit world: World) -> Int {
-  for line in small_grid() { expect world.draw(line) == :whole }
+  for line in small_grid() { expect draw(edit world, line) == :whole }
   for _ in 0..2000 { world.step(patience) }
   world.fleet.totals.pods
 }
@@ -121,10 +123,10 @@ test "the 100th grid gets as many pods as the first, from lists that have stoppe
   first = fill_grid(edit world)
   (links, junctions) = (world.web.links.size, world.web.junctions.size)
   for round in 2..=100 {
-    world.erase([Vec2.zero()], 1000)
+    erase(edit world, [Vec2.zero()], 1000)
     let_pods_get_home(edit world)
     if round == 100 { break }
-    for line in small_grid() { world.draw(line) }
+    for line in small_grid() { draw(edit world, line) }
     for _ in 0..10 { world.step(patience) }
   }
 
@@ -136,8 +138,8 @@ test "drawing and erasing while the world is paused doesn't make it grow either"
   var world = World(merge_and_fork())
   for _ in 0..100 { world.step(patience) }
   for _ in 0..100 {
-    world.erase([Vec2.zero()], 1000)
-    world.draw([vec2(100, -100), vec2(100, 100)])
+    erase(edit world, [Vec2.zero()], 1000)
+    draw(edit world, [vec2(100, -100), vec2(100, 100)])
   }
 
   expect world.web.links.size == 12 and world.web.junctions.size == 8
@@ -146,9 +148,9 @@ test "drawing and erasing while the world is paused doesn't make it grow either"
 test "a crowd stays at its erased station, and doesn't move to the next that's built" {
   var world = World(merge_and_fork())
   world.toggle_festival(vec2(300, 0))
-  world.erase([Vec2.zero()], 1000)
+  erase(edit world, [Vec2.zero()], 1000)
   for line in small_grid() {
-    world.draw(line)
+    draw(edit world, line)
     world.step(patience)
   }
 

@@ -1,5 +1,4 @@
 // What the viewer has chosen.
-import ./map/layouts { Layout }
 import ./world { ticks_per_second }
 
 // The dial's settings, in seconds. They're closest at the low end, where a little goes a long way.
@@ -27,7 +26,6 @@ pub table Tool | label: Str | hint: Str {
 
 pub var tool = Tool.look
 pub var notch: Notch = 12
-pub var layout = Layout.eddies
 pub var pace = Pace.normal
 
 pub live patience: Size = notches[@notch]
@@ -35,10 +33,5 @@ pub live patience: Size = notches[@notch]
 pub fn turn_dial(to: Int) { @notch = to.clamp(0, notches.size - 1) }
 
 pub fn choose_tool(chosen: Tool) { @tool = chosen }
-
-pub fn choose_layout(chosen: Layout) {
-  @layout = chosen
-  @tool = if chosen is :blank { :draw } else { :look }
-}
 
 pub fn choose_pace(chosen: Pace) { @pace = chosen }

@@ -2,12 +2,10 @@
 import browser
 import gpu
 import graphics
-import router
-import widgets/toasts
+import ./desk
 import ./fleet { Fleet, Totals }
-import ./grip { Request }
-import ./hand
-import ./map/layouts { Layout }
+import ./hand { Tap }
+import ./map/guideway { Guideway }
 import ./picture/motion { Instant }
 import ./picture/scene { Scene }
 import ./ride_along
@@ -35,16 +33,6 @@ pub var has_gpu: Bool? = none
 pub var is_hurrying = false
 pub var is_web_too_small = false
 pub var history: List<Report> = []
-var is_edited = false
-
-// Whether the web has changes of the viewer's, which would be lost with it.
-pub fn has_changes() -> Bool { @is_edited }
-
-task guard_changes {
-  run while @is_edited
-
-  await router.ask_before_leaving("Leave, and lose what you've drawn?")
-}
 
 // A browser may take its GPU away, as after a long sleep, and then have none for a while.
 task find_gpu {
@@ -59,10 +47,12 @@ task find_gpu {
   }
 }
 
-// `notch` is where the dial was in the last frame, and `unspent` is how much of the next tick has
-// passed. The world outlasts a lost GPU, but its scene doesn't.
+// `opening`, `followed` and `notch` are the web, its guideways and the dial as they were in the
+// last frame, and `unspent` is how much of the next tick has passed. The world outlasts a lost GPU,
+// but its scene doesn't.
 type Stage {
-  layout: Layout,
+  opening: Int,
+  followed: Set<Guideway>,
   notch: settings.Notch,
   world: World,
   scene: Scene? = none,
@@ -71,8 +61,9 @@ type Stage {
 }
 
 pub fn play(canvas: HTMLCanvasElement) {
+  viewpoint.resize(canvas.client_width, canvas.client_height)
   await until @has_gpu == true
-  var stage = Stage(settings.layout)
+  var stage = Stage()
   stage.advance(head_start_ticks)
   var last_frame = await Window.next_frame()
   loop {
@@ -82,8 +73,8 @@ pub fn play(canvas: HTMLCanvasElement) {
     seconds = min(now - last_frame, 250) / 1000
     last_frame = now
     stage.follow_settings()
-    for request in hand.take_requests() { stage.carry_out(request) }
-    @is_edited = stage.world.is_edited
+    stage.follow_plan()
+    for tap in hand.take_taps() { stage.carry_out(tap) }
     hurried_ticks = stage.hurry(seconds)
     stage.advance(seconds * ticks_per_second * settings.pace.speed + hurried_ticks)
     @is_web_too_small = stage.world.is_too_small()
@@ -94,38 +85,46 @@ pub fn play(canvas: HTMLCanvasElement) {
   }
 }
 
-fn Stage.new(layout: Layout) -> Stage {
+fn Stage.new() -> Stage {
   @history.clear()
   ride_along.get_off()
-  Stage { layout, notch: settings.notch, world: World(layout.build()) }
+  web = desk.layout.build()
+  var stage = Stage {
+    opening: desk.openings,
+    followed: web.guideways(),
+    notch: settings.notch,
+    world: World(web),
+  }
+
+  stage.follow_plan()
+  stage
 }
 
 fn Stage.follow_settings(edit self) {
-  if @layout == settings.layout and @notch == settings.notch { return }
-  if @layout != settings.layout {
-    self = Stage(settings.layout)
+  if @opening == desk.openings and @notch == settings.notch { return }
+  if @opening != desk.openings {
+    self = Stage()
     viewpoint.zoom_by(0)
-    if @layout is :blank { viewpoint.zoom_to(drawing_zoom) }
+    if desk.layout is :blank { viewpoint.zoom_to(drawing_zoom) }
   }
 
   @notch = settings.notch
   if not @world.web.links.is_empty() { @ticks_to_hurry = settling_ticks }
 }
 
-fn Stage.carry_out(edit self, request: Request) {
-  match request {
+fn Stage.follow_plan(edit self) {
+  if @followed == desk.draft.plan.guideways { return }
+  @world.follow(desk.draft.plan)
+  @followed = desk.draft.plan.guideways
+}
+
+fn Stage.carry_out(edit self, tap: Tap) {
+  match tap {
     :pick(place) => ride_along.board_near(place, @world, @now())
     :gather(place) => {
       @world.toggle_festival(place)
       @ticks_to_hurry = settling_ticks
     }
-    :draw(stroke) => match @world.draw(stroke) {
-      :whole => {}
-      :piece_left_out =>
-        toasts.show("A piece of your line was left out, as there's no room for its junctions.")
-      :map_full => toasts.show("This map is full. Erase some guideways to make room.")
-    }
-    :erase(from, to, radius) => @world.erase([from, to], radius)
   }
 }
 

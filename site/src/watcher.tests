@@ -1,8 +1,10 @@
 // Checks the rules from outside, by moving each pod a cell at a time.
 import shading { Vec2 }
 import ./demand { notice_ticks }
+import ./edits
 import ./fleet { Ride }
 import ./map/arc { Arc }
+import ./map/plan { Plan }
 import ./outings { Outings }
 import ./picture/motion { Instant, Motion }
 import ./world { World }
@@ -33,12 +35,17 @@ pub type Watcher {
 pub fn Watcher.new(take world: World, patience: Size) -> Watcher { Watcher { world, patience } }
 
 pub fn Watcher.draw(edit self, stroke: [Vec2]) {
-  @world.draw(stroke)
+  edits.draw(edit @world, stroke)
   @outings.note_change(@world.traffic.now)
 }
 
 pub fn Watcher.erase(edit self, place: Vec2, radius: F32) {
-  @world.erase([place], radius)
+  edits.erase(edit @world, [place], radius)
+  @outings.note_change(@world.traffic.now)
+}
+
+pub fn Watcher.follow(edit self, plan: Plan) {
+  @world.follow(plan)
   @outings.note_change(@world.traffic.now)
 }
 

@@ -2,8 +2,8 @@
 import shading { Vec2 }
 import ./demand { Demand }
 import ./fleet { Fleet, legs_of }
+import ./map/plan { Plan }
 import ./map/routes { Routes }
-import ./map/sketch
 import ./map/web { Web, closest, most_guideways, opposite }
 import ./room { make_room, spares_pods }
 import ./rules/leg { never_meet }
@@ -24,13 +24,9 @@ const filling_ticks = 60 * ticks_per_second
 // An erased guideway is closing while it still has pods on it.
 pub type Upkeep = open | closing | gone
 
-// How much of a stroke was built: all of it, all but some piece that had no room for its junctions,
-// or as much of its start as the map had room for.
-pub type Outcome = whole | piece_left_out | map_full
-
 pub fn seconds_in(ticks: F64) -> F64 { ticks / ticks_per_second }
 
-// `is_edited` says that the viewer has drawn on the web, or erased some of it.
+// `is_edited` says that the web isn't just the one that the world began with.
 pub type World {
   pub readonly web: Web,
   pub readonly routes: Routes,
@@ -44,7 +40,7 @@ pub type World {
   // However the web has changed, pods keep to its links, and get off only at their destinations.
   claim @routes.fit(@web) and @traffic.logbook.fits(@web, @traffic.now)
   claim @web.open_guideways() <= most_guideways
-  // Drawing, erasing and calling a crowd leave every pod as it was.
+  // Drawing, erasing, undoing and calling a crowd leave every pod as it was.
   claim every method except [step] {
     identical(@traffic, old @traffic) and identical(@fleet, old @fleet)
   }
@@ -100,24 +96,15 @@ pub fn World.step(edit self, patience: Size) -> ignorable List<Size> {
   @fleet.advance()
 }
 
-pub fn World.draw(edit self, stroke: [Vec2]) -> ignorable Outcome {
-  make_room(edit @web, @routes, @traffic, @fleet, @demand.festival)
-  @demand.forget_spare_links(@web, @traffic.now)
-  outcome: Outcome = (if sketch.draw(edit @web, stroke) {
-    :whole
-  } else {
-    :piece_left_out
-  }) catch sketch.MapFull(_) {
-    :map_full
+// Makes the open guideways just those of the plan. Any other is closed, and its pods get home.
+pub fn World.follow(edit self, plan: Plan) {
+  missing = @web.open_only(plan.guideways)
+  if not missing.is_empty() {
+    make_room(edit @web, @routes, @traffic, @fleet, @demand.festival)
+    @demand.forget_spare_links(@web, @traffic.now)
+    for guideway in missing { @web.add(guideway) }
   }
 
-  @routes.notice_change(@web)
-  @is_edited = true
-  outcome
-}
-
-pub fn World.erase(edit self, stroke: [Vec2], radius: F32) {
-  if not sketch.erase(edit @web, stroke, radius) { return }
   @routes.notice_change(@web)
   @is_edited = true
 }

@@ -1,5 +1,6 @@
 import random
 import shading { direction, vec2 }
+import ./edits { draw, erase }
 import ./map/layouts { Layout }
 import ./map/samples { merge_and_fork, random_place, random_stroke }
 import ./rules/traffic { fleet_size }
@@ -48,7 +49,7 @@ test "pods turn onto a stroke that's drawn across their guideway, and arrive" {
 test "an erased guideway lasts until its pods have left it" {
   var world = World(merge_and_fork())
   for _ in 0..200 { world.step(0) }
-  world.erase([vec2(100, 0)], 5)
+  erase(edit world, [vec2(100, 0)], 5)
   expect world.upkeep(4) == :closing and world.upkeep(0) == :open
   for _ in 0..600 { world.step(0) }
   expect world.upkeep(4) == :gone
@@ -154,8 +155,8 @@ test "the whole fleet keeps the rules on Eddies, under the pencil and with a cro
 test "a line that's drawn where Eddies was erased fills with pods" {
   set_time_limit(120s)
   var world = World(Layout.eddies.build())
-  world.erase([Vec2.zero()], 10_000)
-  world.draw([vec2(-300, 0), vec2(300, 0)])
+  erase(edit world, [Vec2.zero()], 10_000)
+  draw(edit world, [vec2(-300, 0), vec2(300, 0)])
   for _ in 0..1000 { world.step(60) }
   expect world.fleet.totals.pods > 400
 }
@@ -167,7 +168,7 @@ test "a line that's drawn beyond Eddies gets pods within seconds, though the fle
   expect world.traffic.destinations.size == fleet_size
 
   first_link = world.web.links.size
-  world.draw([vec2(1500, 1450), vec2(2100, 1450)])
+  draw(edit world, [vec2(1500, 1450), vec2(2100, 1450)])
   for _ in 0..10 * ticks_per_second { world.step(60) }
   expect world.fleet.rides.filter_map(it => it).count(it => it.leg.pod.course.link >= first_link)
     > 20
@@ -176,7 +177,7 @@ test "a line that's drawn beyond Eddies gets pods within seconds, though the fle
 test "an edited web is too small just when it leaves part of the fleet unused" {
   set_time_limit(600s)
   var world = World(Layout.eddies.build())
-  world.erase([Vec2.zero()], each(F32(10), 300, 600, 1000, 3000))
+  erase(edit world, [Vec2.zero()], each(F32(10), 300, 600, 1000, 3000))
   for _ in 0..2400 { world.step(600) }
   expect world.is_too_small() == (world.fleet.totals.pods < 49_000)
 }
@@ -184,8 +185,8 @@ test "an edited web is too small just when it leaves part of the fleet unused" {
 test "a long web is too small if its pods would all have to use one guideway" {
   set_time_limit(300s)
   var world = World(Layout.blank.build())
-  for y in -1200..=1200 by 200 { world.draw([vec2(-2150, F32(y)), vec2(2150, F32(y))]) }
-  world.draw([vec2(0, -1200), vec2(0, 1200)])
+  for y in -1200..=1200 by 200 { draw(edit world, [vec2(-2150, F32(y)), vec2(2150, F32(y))]) }
+  draw(edit world, [vec2(0, -1200), vec2(0, 1200)])
   for _ in 0..4000 { world.step(0) }
   expect world.fleet.totals.pods < 40_000 and world.is_too_small()
 }
@@ -193,7 +194,7 @@ test "a long web is too small if its pods would all have to use one guideway" {
 test "a ready-made web is never too small, even while it fills, and nor is one with a line added" {
   set_time_limit(600s)
   var world = World(each(Layout.all.filter(it => it is not :blank)).build())
-  if each(false, true) { world.draw([vec2(-300, 30), vec2(300, 0)]) }
+  if each(false, true) { draw(edit world, [vec2(-300, 30), vec2(300, 0)]) }
   for _ in 0..2000 {
     expect not world.is_too_small()
     world.step(0)

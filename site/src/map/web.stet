@@ -25,8 +25,7 @@ pub data Link {
   arc: Arc,
   cells: Size,
   condition: Condition = :open,
-}
-  where cells > 0
+} where cells > 0
 
 pub fn Link.is_open(self) -> Bool { @condition is :open }
 
@@ -157,6 +156,25 @@ pub fn Web.close(edit self, link: Size) {
   claim @open_guideways() <= (old self).open_guideways()
 
   set_condition(edit @links, link, :closed)
+}
+
+// Opens the standing guideways that are wanted, and closes the rest. Returns those that are wanted
+// and aren't standing.
+pub fn Web.open_only(edit self, wanted: Set<Guideway>) -> Set<Guideway> {
+  claim @open_guideways() + result.size == wanted.size
+
+  for link in 0..@links.size by 2 {
+    if @links[link].is_open() { @close(link) }
+  }
+
+  var missing = wanted
+  for link in 0..@links.size by 2 {
+    if @links[link].condition is :closed and missing.swap_remove(@links[link].guideway) {
+      set_condition(edit @links, link, :open)
+    }
+  }
+
+  missing
 }
 
 pub fn Web.remove(edit self, link: Size) {

@@ -1,4 +1,5 @@
 import shading { Camera2d }
+import ../edits { erase }
 import ../map/samples { merge_and_fork }
 
 const wide_lens = Lens {
@@ -17,6 +18,6 @@ test "a pod that runs its whole last link between two frames leaves the picture"
   var world = World(merge_and_fork())
   var pods = Pods.of(world)
   expect figures_after(edit pods, edit world, 100) > 0
-  world.erase([Vec2.zero()], 1000)
+  erase(edit world, [Vec2.zero()], 1000)
   expect figures_after(edit pods, edit world, 1000) == 0
 }

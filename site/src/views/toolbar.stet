@@ -1,9 +1,9 @@
 // The controls along the bottom of the window.
 import icons { Drawing, Icon }
 import widgets/dialog
+import ../desk
 import ../map/layouts { Layout }
 import ../settings { Pace, Tool }
-import ../stage
 import ./help { Help }
 
 table tool_icon(tool: Tool) -> Drawing {
@@ -23,7 +23,7 @@ table pace_look(pace: Pace) -> (Str, Drawing) {
 action change_web(layout: Layout) {
   skip if running
 
-  if stage.has_changes() {
+  if desk.has_changes() {
     is_agreed = await dialog.confirm(
       "Throw away your changes?",
       detail: "What you've drawn and erased will be lost if you go to {layout.label}.",
@@ -34,7 +34,7 @@ action change_web(layout: Layout) {
     if not is_agreed { return }
   }
 
-  settings.choose_layout(layout)
+  desk.open(layout)
 }
 
 pub view Toolbar() {
@@ -46,7 +46,7 @@ pub view Toolbar() {
         </button>
       }
     </div>
-    <select aria-label="Web" value={settings.layout} on.change={change_web(value)}>
+    <select aria-label="Web" value={desk.layout} on.change={change_web(value)}>
       for layout in Layout.all {
         <option value={layout.name}>{layout.label}</option>
       }
