@@ -59,6 +59,7 @@ dialog p { color: inherit; }
 main > footer { position: fixed; inset: auto 8px 16px; display: grid; gap: 8px; justify-items: center; pointer-events: none; }
 .hint { margin: 0; padding: 4px 12px; font-size: 12px; text-align: center; color: #c3cce6; }
 .toolbar { display: flex; flex-wrap: wrap; gap: 8px; align-items: center; justify-content: center; padding: 8px; pointer-events: auto; }
+.toolbar .cluster { display: flex; gap: 2px; align-items: center; }
 .toolbar select { width: auto; border-color: #ffffff26; background-color: transparent; }
 .toolbar .segmented { background: #ffffff0f; }
 .toolbar [aria-pressed="true"] { color: white; background: #2c4a8c; }

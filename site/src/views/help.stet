@@ -2,10 +2,11 @@
 import icons { Icon }
 import widgets/dialog { Dialog }
 import widgets/shortcuts { Command, Listener, Sheet }
+import ../desk
 import ../ride_along
 import ../settings { Tool }
 
-type Action = use_tool(Tool) | turn_dial(Int) | pause | get_off | explain
+type Action = use_tool(Tool) | turn_dial(Int) | undo | redo | pause | get_off | explain
 
 live commands: List<Command<Action>> = [
   Command { id: :turn_dial(-1), label: "Less patience", keys: "[" },
@@ -14,6 +15,8 @@ live commands: List<Command<Action>> = [
   Command { id: :use_tool(:draw), label: "Draw guideways", keys: "d" },
   Command { id: :use_tool(:erase), label: "Erase guideways", keys: "e" },
   Command { id: :use_tool(:crowd), label: "Call a crowd", keys: "c" },
+  Command { id: :undo, label: "Undo", keys: "mod+z" },
+  Command { id: :redo, label: "Redo", keys: "mod+shift+z" },
   Command { id: :pause, label: "Pause or play", keys: "p" },
   Command { id: :get_off, label: "Stop following a pod", keys: "escape" },
   Command { id: :explain, label: "Show this", keys: "?" },
@@ -27,6 +30,8 @@ pub fn press_key(event: KeyEvent) {
   match chosen {
     :use_tool(tool) => settings.choose_tool(tool)
     :turn_dial(notches) => settings.turn_dial(settings.notch + notches)
+    :undo => desk.undo()
+    :redo => desk.redo()
     :pause => settings.choose_pace(if settings.pace is :paused { :normal } else { :paused })
     :get_off => ride_along.get_off()
     :explain => @is_open = true

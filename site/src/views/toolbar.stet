@@ -5,6 +5,7 @@ import ../desk
 import ../map/layouts { Layout }
 import ../settings { Pace, Tool }
 import ./help { Help }
+import ./icon_button { IconButton }
 
 table tool_icon(tool: Tool) -> Drawing {
   :look  => icons.hand
@@ -45,6 +46,20 @@ pub view Toolbar() {
           <Icon name={tool_icon(tool)}/>{tool.label}
         </button>
       }
+    </div>
+    <div class="cluster">
+      <IconButton
+        label="Undo"
+        icon={icons.undo_2}
+        disabled={not desk.draft.can_undo()}
+        on.click={desk.undo()}
+      />
+      <IconButton
+        label="Redo"
+        icon={icons.redo_2}
+        disabled={not desk.draft.can_redo()}
+        on.click={desk.redo()}
+      />
     </div>
     <select aria-label="Web" value={desk.layout} on.change={change_web(value)}>
       for layout in Layout.all {

@@ -1,0 +1,38 @@
+// Works the page in a browser that has no GPU. The world doesn't run there, so that's quick.
+import shading { Vec2, vec2 }
+import test_tabs { BrowserTab, css, open_blank_tab }
+import ./camera { Camera }
+import ./map/samples { small_grid }
+
+// With no frames, the page keeps this view whatever is opened.
+const view = Camera { window: vec2(2200, 1400) }
+
+pub fn open_page(address: Str = "/", browser: Str = "tab") -> BrowserTab {
+  tab = open_blank_tab(browser: browser)
+  tab.resize(2200, 1400)
+  tab.visit(address)
+  tab
+}
+
+pub fn point_at(tab: BrowserTab, place: Vec2) {
+  spot = place * view.zoom + view.window / 2
+  tab.point_at(css("canvas"), F64(spot.x), F64(spot.y))
+}
+
+pub fn drag(tab: BrowserTab, tool: Str, places: [Vec2]) {
+  tab.click(tool)
+  for k, place in places {
+    point_at(tab, place)
+    if k == 0 { tab.pointer_down() }
+  }
+
+  tab.pointer_up()
+}
+
+// Draws a short line, clear of the grid.
+pub fn draw_line(tab: BrowserTab, x: F32) { drag(tab, "Draw", [vec2(x, -430), vec2(x + 100, -430)]) }
+
+pub fn draw_grid(tab: BrowserTab) {
+  tab.type("Web", "Blank")
+  for line in small_grid() { drag(tab, "Draw", line) }
+}
