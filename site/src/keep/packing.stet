@@ -1,0 +1,77 @@
+// The text that a design is saved as, and the text that a link holds. Each is base64 of a version,
+// its contents and a checksum. The guideways keep every bit, so nothing drifts as they're passed
+// on.
+import codec
+import crc
+import ../map/guideway { Guideway, Spot }
+import ../map/plan as plans { Plan }
+import ./names { is_name }
+
+const version: u8 = 1
+const guideway_bytes = 20
+
+// What a link holds. `patience` is in ticks.
+pub data Parcel { name: Text, patience: u16, plan: Plan }
+
+pub fn pack(plan: Plan) -> Text { seal(bytes_of(plan.guideways.keys())) }
+
+// It's none if the text is damaged, or its guideways break a rule.
+pub fn unpack(text: Str) -> Plan? { plan_in(try unseal(text)) }
+
+pub fn Parcel.pack(self) -> Text { pack_link(@name, @patience, @plan.guideways.keys()) }
+
+// This takes any guideways, so that tests can make a link that breaks the rules.
+pub fn pack_link(name: Str, patience: u16, guideways: [Guideway]) -> Text {
+  var bytes = List<u8>()
+  bytes.put_be16(patience)
+  bytes.put_be16(u16(name.size))
+  seal(concat([bytes, name, bytes_of(guideways)]))
+}
+
+pub fn Parcel.unpack(text: Str) -> Parcel? {
+  bytes = try unseal(text)
+  (patience, name_end) = (try bytes.be16(0), 4 + Int(try bytes.be16(2)))
+  if name_end > bytes.size { return none }
+  name = try bytes[4..name_end].utf8()
+  if not is_name(name) { return none }
+  Parcel { name, patience, plan: try plan_in(bytes[name_end..]) }
+}
+
+fn bytes_of(guideways: [Guideway]) -> List<u8> {
+  var bytes = List<u8>()
+  for it in guideways {
+    for word in [it.from.x, it.from.y, it.to.x, it.to.y, it.bend] { bytes.put_be32(word) }
+  }
+
+  bytes
+}
+
+fn plan_in(bytes: [u8]) -> Plan? {
+  if bytes.size % guideway_bytes != 0 { return none }
+  listed = List.filled_by(bytes.size / guideway_bytes, k => guideway_at(bytes, k * guideway_bytes))
+  guideways = Set.of(listed)
+  if guideways.size < listed.size { return none }
+  Plan.of(guideways)
+}
+
+fn guideway_at(bytes: [u8], at: Int) -> Guideway {
+  Guideway {
+    from: Spot { x: bytes.load_be32(at), y: bytes.load_be32(at + 4) },
+    to: Spot { x: bytes.load_be32(at + 8), y: bytes.load_be32(at + 12) },
+    bend: bytes.load_be32(at + 16),
+  }
+}
+
+fn seal(contents: [u8]) -> Text {
+  var bytes: List<u8> = [version]
+  bytes.extend(contents)
+  bytes.put_be32(crc.crc32(0, bytes))
+  codec.base64_url(bytes)
+}
+
+fn unseal(text: Str) -> List<u8>? {
+  bytes = try codec.from_base64_exact(text, codec.base64_url_safe)
+  end = bytes.size - 4
+  if end < 1 or bytes[0] != version or bytes.be32(end) != crc.crc32(0, bytes[..end]) { return none }
+  bytes[1..end]
+}

@@ -1,0 +1,92 @@
+import random
+import shading { vec2 }
+import ../draft { Draft }
+import ../map/layouts { Layout, half_size }
+import ../map/samples { random_stroke, rungs, small_grid, straight }
+
+fn grid() -> Plan {
+  var draft = Draft(Plan())
+  for line in small_grid() { draft.draw(line) }
+  draft.plan
+}
+
+fn survives(parcel: Parcel) -> Bool {
+  var passed = copy parcel
+  for _ in 0..10 { passed = Parcel.unpack(passed.pack()) else return false }
+
+  passed == parcel and unpack(pack(parcel.plan)) == parcel.plan
+}
+
+test "each ready-made web survives being saved, and being linked ten times" {
+  set_time_limit(120s)
+  layout = each(Layout.all)
+  plan = Plan.of(layout.build().guideways()) else panic("it breaks a rule")
+  expect survives(Parcel { name: layout.label, patience: 600, plan })
+}
+
+test "so does a full map of scribbles" {
+  set_time_limit(600s)
+  var draft = Draft(Plan()), rng = random.new(1)
+  while draft.plan.guideways.size < 2000 {
+    (x, y) = rng.float32_pair()
+    draft.draw(random_stroke(edit rng).map(it => it + (vec2(x, y) * 2 - 1) * half_size))
+  }
+
+  parcel = Parcel { name: "Scribbles", patience: 0, plan: draft.plan }
+  expect survives(parcel) and parcel.pack().size < 54_000
+}
+
+test "so does any name" {
+  name: Text = each("Łódź <b>&#", "%41 +/?", "🚃".repeat(40))
+  expect survives(Parcel { name, patience: 120, plan: grid() })
+}
+
+// People have these in their browsers and their mail, so they have to go on opening.
+test "what the first version wrote still opens" {
+  plan = Plan.of(Set.of([Guideway(vec2(-100, 0), vec2(100, 50), 0.5)])) else panic("no plan")
+  expect unpack("AcLIAAAAAAAAQsgAAEJIAAA_AAAA54cLfQ") == plan
+  expect Parcel.unpack("AQB4AAZIYXJib3LCyAAAAAAAAELIAABCSAAAPwAAAJNxkgE")
+    == Parcel { name: "Harbor", patience: 120, plan }
+}
+
+test "a link or a design that's cut short, or has any character changed, is refused" {
+  set_time_limit(120s)
+  (link, design) = (Parcel { name: "Harbor", patience: 120, plan: grid() }.pack(), pack(grid()))
+  for at in 0..link.size {
+    expect Parcel.unpack(link[..at]) is none and Parcel.unpack(changed(link, at)) is none
+  }
+
+  for at in 0..design.size {
+    expect unpack(design[..at]) is none and unpack(changed(design, at)) is none
+  }
+}
+
+fn changed(text: Str, at: Int) -> Text {
+  "{text[..at]}{if text[at] == 'A' { "B" } else { "A" }}{text[at + 1..]}"
+}
+
+test "a well-formed link is refused if its web or its name breaks a rule" {
+  set_time_limit(120s)
+  across = straight(-100, 0, 100, 0)
+  expect Parcel.unpack(pack_link("Rungs", 0, rungs(2000))) is not none
+  broken: List<List<Guideway>> = [
+    rungs(2001),
+    [across, straight(110, 0, 300, 0)],
+    [across, straight(0, -100, 0, 100)],
+    [across, across],
+  ]
+
+  for guideways in broken {
+    expect Parcel.unpack(pack_link("Harbor", 0, guideways)) is none
+  }
+
+  for name in ["", " Harbor", "a".repeat(41)] {
+    expect Parcel.unpack(pack_link(name, 0, [across])) is none
+  }
+}
+
+test "whatever is sealed, it's refused or else it packs the same again" (contents: List<u8>) {
+  text = seal(contents)
+  expect (unpack(text).map(plan => pack(plan)) else text) == text
+  expect (Parcel.unpack(text).map(parcel => parcel.pack()) else text) == text
+}
