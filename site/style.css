@@ -50,7 +50,7 @@ canvas:focus-visible + .crosshair { display: block; }
 .pod-card p { margin: 0; font-size: 13px; }
 .pod-card progress { display: block; width: 100%; margin: 10px 0 4px; }
 
-dialog, .toast, option { background: #111933; }
+dialog, .toast, option, optgroup { background: #111933; }
 dialog p { color: inherit; }
 .toasts { --toasts-inset: 16px 16px auto auto; }
 
@@ -58,9 +58,10 @@ dialog p { color: inherit; }
 
 main > footer { position: fixed; inset: auto 8px 16px; display: grid; gap: 8px; justify-items: center; pointer-events: none; }
 .hint { margin: 0; padding: 4px 12px; font-size: 12px; text-align: center; color: #c3cce6; }
+.hint.unsaved { border-color: #ff8a7a80; color: #ffc9c0; }
 .toolbar { display: flex; flex-wrap: wrap; gap: 8px; align-items: center; justify-content: center; padding: 8px; pointer-events: auto; }
 .toolbar .cluster { display: flex; gap: 2px; align-items: center; }
-.toolbar select { width: auto; border-color: #ffffff26; background-color: transparent; }
+.toolbar select { width: 128px; text-overflow: ellipsis; border-color: #ffffff26; background-color: transparent; }
 .toolbar .segmented { background: #ffffff0f; }
 .toolbar [aria-pressed="true"] { color: white; background: #2c4a8c; }
 

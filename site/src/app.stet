@@ -21,7 +21,7 @@ import ./world { World }
 claim never uses World.step except [stage.Stage.tick]
 
 // The web is replaced only if there's nothing to lose, or the viewer has agreed.
-claim before desk.open(_) {
+claim before desk.replace_web(_, _) {
   desk.has_changes() returned false or dialog.confirm returned true
 }
 
@@ -52,6 +52,11 @@ view Page() {
       />
     </div>
     <footer>
+      if desk.is_unsaved {
+        <p class="hint glass unsaved" role="alert">
+          "This isn't saved, as the browser's storage is full or refused. Copy a link to keep it."
+        </p>
+      }
       <p class="hint glass">
         if hand.is_anchored {
           "Move with the arrows and press Enter again, or Escape to give up."

@@ -328,7 +328,6 @@ test "the panel says that a small web would get more pods with more guideways" {
   expect 14_000 < pods_out(tab) < 16_000 and tab.is_visible(advice)
 
   tab.type("Web", "Eddies")
-  tab.click("Throw away")
   wait(1s)
   expect 0 < pods_out(tab) < 30_000 and not tab.is_visible(advice)
 }
@@ -423,10 +422,11 @@ test "the page says when the map is full, and erasing makes room" {
   expect tab.count(css(".toast")) == 0
 }
 
-test "a web that's been drawn on isn't thrown away without asking" {
+test "a web that couldn't be saved isn't thrown away without asking" {
   set_time_limit(720s)
   question = "Throw away your changes?"
   tab = open_world()
+  tab.set_storage_full(true)
   tab.type("Web", "Blank")
   wait(2s)
   expect not tab.is_visible(question)
@@ -438,7 +438,7 @@ test "a web that's been drawn on isn't thrown away without asking" {
   expect tab.is_visible(question)
   tab.click("Keep them")
   wait(1s)
-  expect tab.value("Web") == "blank" and 0 < pods_out(tab) < 500
+  expect tab.value("Web") == "design/My web 1" and 0 < pods_out(tab) < 500
 
   tab.click("Pause")
   tab.type("Web", "Cobweb")

@@ -1,39 +1,134 @@
-// The web that's open, and each change to it. A change is made here at once, and the world catches
-// up with it in its next frame.
+// The web that's open, and each change to it. A change is made and saved here at once, and the
+// world catches up with it in its next frame.
 import router
 import shading { Vec2 }
+import storage
+import unicode
+import widgets/dialog
 import widgets/toasts
 import ./draft as drafts { Draft }
+import ./keep/names { blank_stem, is_name, numbered }
+import ./keep/packing
+import ./keep/shelf { Saved }
 import ./map/layouts { Layout }
-import ./map/plan { Plan }
+import ./map/plan as plans { Plan }
 import ./settings
 
-pub var layout = Layout.eddies
-pub var draft = Draft(plan_of(:eddies))
+pub type Source = ready_made(Layout) | design(name: Text)
+
+// Its value in the Web menu.
+pub fn Source.choice(self) -> Text {
+  match self {
+    :ready_made(layout) => layout.name
+    :design(name) => "{shelf.prefix}{name}"
+  }
+}
+
+fn Source.of(choice: Str) -> Source? {
+  if choice.strip_prefix(shelf.prefix) is some(name) { return :design(name) }
+  :ready_made(try Layout.from_name(choice))
+}
+
+pub fn Source.name(self) -> Text {
+  match self {
+    :ready_made(layout) => layout.label
+    :design(name) => name
+  }
+}
+
+pub var source = Source.ready_made(:blank)
+pub var draft = Draft(Plan())
 
 // How many webs have been opened.
 pub var openings = 0
-var is_edited = false
+
+// What the shelf has of the open design, and whether the last save failed.
+var saved: Saved? = none
+pub var is_unsaved = false
+
+var shelved_names = shelf.design_names()
+live other_tabs = storage.watch(shelf.prefix, on.outside_change: list_shelf())
+
+// The open design is listed even if it isn't on the shelf.
+pub live designs: List<Source> = {
+  var listed = Set.of(@shelved_names.filter(name => name != @saved?.name or not @is_unsaved))
+  if @source is :design(name) { listed.add(name) }
+  listed.keys().sorted_by(name => unicode.name_key(name)).map(name => Source.design(name))
+}
+
+fn list_shelf() { @shelved_names = shelf.design_names() }
 
 // Whether the web has changes of the viewer's, which would be lost with it.
-pub fn has_changes() -> Bool { @is_edited }
+pub fn has_changes() -> Bool { @is_unsaved }
 
 task guard_changes {
-  run while @is_edited
+  run while @is_unsaved
 
   await router.ask_before_leaving("Leave, and lose what you've drawn?")
 }
 
-fn plan_of(chosen: Layout) -> Plan {
-  Plan.of(chosen.build().guideways()) else panic("a ready-made web breaks a rule")
+task open_last_used {
+  last = shelf.last_used()
+    .filter_map(choice => Source.of(choice))
+    .first_where(it => it is not :design(name) or shelf.find(name) is not none)
+  if not has_changes() { open(last else :ready_made(:eddies)) }
 }
 
-pub fn open(chosen: Layout) {
-  @layout = chosen
-  @draft = Draft(plan_of(chosen))
+pub action choose(choice: Text) {
+  skip if running
+
+  chosen = Source.of(choice) else return
+  if await may_leave_for(chosen.name()) { open(chosen) }
+}
+
+fn may_leave_for(name: Str) -> Bool {
+  if not has_changes() { return true }
+  await dialog.confirm(
+    "Throw away your changes?",
+    detail: "What you've drawn and erased will be lost if you go to {name}.",
+    accept: "Throw away",
+    decline: "Keep them",
+    is_destructive: true,
+  )
+}
+
+fn open(chosen: Source) {
+  match chosen {
+    :ready_made(layout) => open_ready_made(layout)
+    :design(name) => open_design(name)
+  }
+}
+
+fn open_ready_made(layout: Layout) {
+  plan = Plan.of(layout.build().guideways()) else panic("a ready-made web breaks a rule")
+  replace_web(:ready_made(layout), plan)
+}
+
+fn open_design(name: Str) {
+  found = shelf.find(name) else return refuse("“{name}” has been deleted in another tab.")
+  plan = packing.unpack(found.text)
+  if plan is some(sound) and is_name(name) {
+    replace_web(:design(name), sound)
+    @saved = found
+  } else {
+    refuse("“{name}” can't be opened. It's damaged, or breaks the rules for a web.")
+  }
+}
+
+fn refuse(message: Str) {
+  toasts.show(message, kind: :error, duration: 20s)
+  open_ready_made(:eddies)
+}
+
+pub fn replace_web(opened: Source, plan: Plan) {
+  @source = opened
+  @draft = Draft(plan)
+  @saved = none
+  @is_unsaved = false
   @openings += 1
-  @is_edited = false
-  settings.choose_tool(if chosen is :blank { :draw } else { :look })
+  settings.choose_tool(if plan.guideways.is_empty() { :draw } else { :look })
+  shelf.note_use(opened.choice())
+  list_shelf()
 }
 
 pub fn draw(stroke: [Vec2]) {
@@ -48,15 +143,42 @@ pub fn draw(stroke: [Vec2]) {
 pub fn erase(from: Vec2, to: Vec2, radius: F32) { @draft.erase([from, to], radius) }
 
 pub fn end_step() {
-  if @draft.end_step() { @is_edited = true }
+  if @draft.end_step() { save() }
 }
 
 pub fn undo() {
   end_step()
-  @draft.undo()
+  if @draft.undo() { save() }
 }
 
 pub fn redo() {
   end_step()
-  @draft.redo()
+  if @draft.redo() { save() }
+}
+
+// A web that isn't a design yet becomes one.
+fn save() {
+  save_as(match @source {
+    :ready_made(:blank) => numbered(blank_stem, shelf.taken_names())
+    else => @source.name()
+  })
+}
+
+fn save_as(wanted: Str) {
+  before = @source.name()
+  receipt = shelf.save(wanted, packing.pack(@draft.plan), @saved)
+  @source = :design(receipt.name)
+  @saved = receipt.saved
+  @is_unsaved = not receipt.is_saved
+  if receipt.is_saved { shelf.note_use(@source.choice()) }
+  list_shelf()
+
+  if receipt.is_overtaken {
+    outcome = if receipt.is_saved { "has been saved as" } else { "is now called" }
+    toasts.show(
+      "Another tab has changed or deleted “{before}”, so this {outcome} “{receipt.name}”.",
+      kind: :warning,
+      duration: 20s,
+    )
+  }
 }

@@ -1,7 +1,9 @@
 import shading { vec2 }
 import test_tabs { BrowserTab, css }
-import ./map/samples { small_grid }
-import ./pages { drag, draw_grid, draw_line, open_page, point_at }
+import ./map/samples { grid_plan, small_grid }
+import ./pages {
+  chosen, drag, draw_grid, draw_line, menu, open_harbor, open_page, saved_plan, saved_size, toasts,
+}
 
 with test_tabs
 
@@ -44,7 +46,6 @@ test "the keys undo and redo, wherever the focus is" {
 
   // A line that's drawn or erased from the keyboard is a step too.
   tab.type("Web", "Blank")
-  tab.click("Throw away")
   for key in ["enter", "right", "enter"] { tab.press_in(css("canvas"), key) }
   tab.click("Erase")
   for key in ["enter", "down", "enter"] { tab.press_in(css("canvas"), key) }
@@ -65,4 +66,118 @@ test "a drag of the eraser that's cut short is still a step" {
   }
 
   expect tab.is_enabled("Undo")
+}
+
+test "the first step on a ready-made web makes a design, which is saved after every change" {
+  set_time_limit(300s)
+  tab = open_page()
+  drag(tab, "Draw", [vec2(100, 100)])
+  expect chosen(tab) == "Eddies" and menu(tab) == []
+
+  drag(tab, "Draw", [vec2(-500, -100), vec2(500, 150)])
+  expect chosen(tab) == "Eddies 1" and saved_size(tab, "Eddies 1") == 336
+  tab.click("Undo")
+  expect saved_plan(tab, "Eddies 1").guideways == Layout.eddies.build().guideways()
+  tab.click("Redo")
+  expect saved_size(tab, "Eddies 1") == 336
+
+  // Eddies itself hasn't changed, and nothing asks.
+  tab.type("Web", "Eddies")
+  expect tab.is_disabled("Undo")
+  drag(tab, "Erase", [vec2(0, 100), vec2(0, -100)])
+  expect menu(tab) == ["Eddies 1", "Eddies 2"] and saved_size(tab, "Eddies 2") < 330
+  expect saved_size(tab, "Eddies 1") == 336
+}
+
+test "the page opens on the web that was last in use, and nothing asks" {
+  set_time_limit(300s)
+  tab = open_page()
+  draw_grid(tab)
+  grid = saved_plan(tab, "My web 1")
+  expect grid.guideways.size == 70
+
+  tab.reload()
+  expect chosen(tab) == "My web 1" and tab.is_disabled("Undo") and tab.browser_messages() == []
+  draw_line(tab, 0)
+  tab.click("Undo")
+  expect saved_plan(tab, "My web 1") == grid and menu(tab) == ["My web 1"]
+
+  tab.type("Web", "Cobweb")
+  expect chosen(open_page()) == "Cobweb"
+}
+
+test "a change to a design that another tab has changed is saved under a new name" {
+  set_time_limit(300s)
+  first = open_harbor()
+  second = open_page()
+  draw_line(first, 0)
+  draw_line(second, 300)
+  expect toasts(first) == [] and menu(first) == ["Harbor", "Harbor 1"]
+  expect toasts(second)
+    == ["Another tab has changed or deleted “Harbor”, so this has been saved as “Harbor 1”."]
+
+  for tab in [first, second] { tab.reload() }
+  expect chosen(first) == "Harbor" and chosen(second) == "Harbor 1"
+  for (name, x) in [("Harbor", F32(0)), ("Harbor 1", 300)] {
+    guideways = saved_plan(first, name).guideways
+    added = guideways.difference(grid_plan().guideways).keys()
+    expect guideways.size == 71 and added.size == 1 and (added[0].from.place().x - x).abs() < 1
+  }
+}
+
+test "so is a change to one that another tab has deleted, even if this tab didn't hear of it" {
+  set_time_limit(300s)
+  tab = open_harbor()
+  tab.store(:unsent, "design/Harbor", none, is_heard: each(false, true))
+  draw_line(tab, 0)
+  expect menu(tab) == ["Harbor 1"] and saved_size(tab, "Harbor 1") == 71 and toasts(tab).size == 1
+}
+
+test "while saving fails, the page says so, and asks before it changes webs or is left" {
+  set_time_limit(300s)
+  (question, warning) = ("Throw away your changes?", css(".unsaved"))
+  tab = open_harbor()
+  tab.set_storage_full(true)
+  draw_line(tab, 0)
+  expect tab.has_text(warning, "This isn't saved") and saved_plan(tab, "Harbor") == grid_plan()
+
+  tab.type("Web", "Cobweb")
+  expect tab.is_visible(question)
+  tab.click("Keep them")
+  expect chosen(tab) == "Harbor" and tab.is_enabled("Undo")
+
+  // The next save has all that's been drawn.
+  tab.set_storage_full(false)
+  draw_line(tab, 300)
+  expect tab.count(warning) == 0 and saved_size(tab, "Harbor") == 72
+  tab.type("Web", "Blank")
+  expect chosen(tab) == "Blank" and not tab.is_visible(question)
+
+  tab.set_storage_full(true)
+  draw_line(tab, 0)
+  expect chosen(tab) == "My web 1" and tab.count(warning) == 1
+  tab.type("Web", "Harbor")
+  tab.click("Throw away")
+  expect menu(tab) == ["Harbor"] and tab.count(warning) == 0
+
+  draw_line(tab, -300)
+  tab.reload()
+  expect tab.browser_messages() == ["Leave site?"]
+}
+
+test "a damaged design is refused, and the others are unharmed" {
+  set_time_limit(300s)
+  tab = open_harbor()
+  tab.type("Web", "Blank")
+  draw_line(tab, 0)
+  text = tab.stored(:unsent, "design/My web 1") else panic("it isn't saved")
+  tab.store(:unsent, "design/My web 1", each(text[..text.size - 10], "", "\{}"))
+  if each(false, true) {
+    tab.reload()
+  } else {
+    for name in ["Harbor", "My web 1"] { tab.type("Web", name) }
+  }
+
+  expect tab.has_text(css(".toast"), "“My web 1” can't be opened.") and chosen(tab) == "Eddies"
+  expect menu(tab) == ["Harbor", "My web 1"] and saved_plan(tab, "Harbor") == grid_plan()
 }

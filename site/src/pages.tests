@@ -2,7 +2,9 @@
 import shading { Vec2, vec2 }
 import test_tabs { BrowserTab, css, open_blank_tab }
 import ./camera { Camera }
-import ./map/samples { small_grid }
+import ./keep/packing
+import ./map/plan { Plan }
+import ./map/samples { grid_plan, small_grid }
 
 // With no frames, the page keeps this view whatever is opened.
 const view = Camera { window: vec2(2200, 1400) }
@@ -35,4 +37,27 @@ pub fn draw_line(tab: BrowserTab, x: F32) { drag(tab, "Draw", [vec2(x, -430), ve
 pub fn draw_grid(tab: BrowserTab) {
   tab.type("Web", "Blank")
   for line in small_grid() { drag(tab, "Draw", line) }
+}
+
+pub fn menu(tab: BrowserTab) -> List<Text> { tab.texts(css("optgroup option")) }
+
+pub fn chosen(tab: BrowserTab) -> Text { tab.texts(css("option:checked"))[0] }
+
+pub fn toasts(tab: BrowserTab) -> List<Text> {
+  tab.texts(css(".toast")).map(text => text.replace(" ×", ""))
+}
+
+pub fn saved_plan(tab: BrowserTab, name: Str) -> Plan {
+  text = tab.stored(:unsent, "design/{name}") else panic("it isn't saved")
+  packing.unpack(text) else panic("it's damaged")
+}
+
+pub fn saved_size(tab: BrowserTab, name: Str) -> Int { saved_plan(tab, name).guideways.size }
+
+// Saves the grid as Harbor, as if on an earlier visit.
+pub fn open_harbor() -> BrowserTab {
+  tab = open_page()
+  tab.store(:unsent, "design/Harbor", packing.pack(grid_plan()))
+  tab.type("Web", "Harbor")
+  tab
 }

@@ -6,6 +6,7 @@ import ./desk
 import ./fleet { Fleet, Totals }
 import ./hand { Tap }
 import ./map/guideway { Guideway }
+import ./map/web { Web }
 import ./picture/motion { Instant }
 import ./picture/scene { Scene }
 import ./ride_along
@@ -62,7 +63,7 @@ type Stage {
 
 pub fn play(canvas: HTMLCanvasElement) {
   viewpoint.resize(canvas.client_width, canvas.client_height)
-  await until @has_gpu == true
+  await until @has_gpu == true and desk.openings > 0
   var stage = Stage()
   stage.advance(head_start_ticks)
   var last_frame = await Window.next_frame()
@@ -88,7 +89,7 @@ pub fn play(canvas: HTMLCanvasElement) {
 fn Stage.new() -> Stage {
   @history.clear()
   ride_along.get_off()
-  web = desk.layout.build()
+  web = if desk.source is :ready_made(layout) { layout.build() } else { Web() }
   var stage = Stage {
     opening: desk.openings,
     followed: web.guideways(),
@@ -105,7 +106,7 @@ fn Stage.follow_settings(edit self) {
   if @opening != desk.openings {
     self = Stage()
     viewpoint.zoom_by(0)
-    if desk.layout is :blank { viewpoint.zoom_to(drawing_zoom) }
+    if desk.source is :ready_made(:blank) { viewpoint.zoom_to(drawing_zoom) }
   }
 
   @notch = settings.notch

@@ -2,13 +2,7 @@ import random
 import shading { vec2 }
 import ../draft { Draft }
 import ../map/layouts { Layout, half_size }
-import ../map/samples { random_stroke, rungs, small_grid, straight }
-
-fn grid() -> Plan {
-  var draft = Draft(Plan())
-  for line in small_grid() { draft.draw(line) }
-  draft.plan
-}
+import ../map/samples { grid_plan, random_stroke, rungs, straight }
 
 fn survives(parcel: Parcel) -> Bool {
   var passed = copy parcel
@@ -38,7 +32,7 @@ test "so does a full map of scribbles" {
 
 test "so does any name" {
   name: Text = each("Łódź <b>&#", "%41 +/?", "🚃".repeat(40))
-  expect survives(Parcel { name, patience: 120, plan: grid() })
+  expect survives(Parcel { name, patience: 120, plan: grid_plan() })
 }
 
 // People have these in their browsers and their mail, so they have to go on opening.
@@ -51,7 +45,7 @@ test "what the first version wrote still opens" {
 
 test "a link or a design that's cut short, or has any character changed, is refused" {
   set_time_limit(120s)
-  (link, design) = (Parcel { name: "Harbor", patience: 120, plan: grid() }.pack(), pack(grid()))
+  (link, design) = (Parcel { name: "Harbor", patience: 120, plan: grid_plan() }.pack(), pack(grid_plan()))
   for at in 0..link.size {
     expect Parcel.unpack(link[..at]) is none and Parcel.unpack(changed(link, at)) is none
   }

@@ -2,6 +2,8 @@
 import random
 import shading { Vec2, direction, vec2 }
 import ./guideway { Guideway }
+import ./plan { Plan }
+import ./sketch
 import ./web { Web }
 
 // The guideways are straight, and the nth runs forward along link 2n.
@@ -68,6 +70,12 @@ pub fn random_stroke(edit rng: random.Rng) -> List<Vec2> {
 pub fn small_grid() -> List<List<Vec2>> {
   List.filled_by(5, k => line_across(F32(k) * 140 - 280, 500))
     + List.filled_by(5, k => line_down(F32(k) * 200 - 400, 350))
+}
+
+pub fn grid_plan() -> Plan {
+  var web = Web()
+  for line in small_grid() { sketch.draw(edit web, line) }
+  Plan.of(web.guideways()) else panic("the grid breaks a rule")
 }
 
 // A grid of 41 lines each way across the whole map, which would have over 3,000 guideways.

@@ -1,11 +1,10 @@
 // The controls along the bottom of the window.
 import icons { Drawing, Icon }
-import widgets/dialog
 import ../desk
-import ../map/layouts { Layout }
 import ../settings { Pace, Tool }
 import ./help { Help }
 import ./icon_button { IconButton }
+import ./web_menu { WebMenu }
 
 table tool_icon(tool: Tool) -> Drawing {
   :look  => icons.hand
@@ -19,23 +18,6 @@ table pace_look(pace: Pace) -> (Str, Drawing) {
   :slow   => ("Slow motion", icons.snail)
   :normal => ("Play", icons.play)
   :fast   => ("Fast forward", icons.fast_forward)
-}
-
-action change_web(layout: Layout) {
-  skip if running
-
-  if desk.has_changes() {
-    is_agreed = await dialog.confirm(
-      "Throw away your changes?",
-      detail: "What you've drawn and erased will be lost if you go to {layout.label}.",
-      accept: "Throw away",
-      decline: "Keep them",
-      is_destructive: true,
-    )
-    if not is_agreed { return }
-  }
-
-  desk.open(layout)
 }
 
 pub view Toolbar() {
@@ -61,11 +43,7 @@ pub view Toolbar() {
         on.click={desk.redo()}
       />
     </div>
-    <select aria-label="Web" value={desk.layout} on.change={change_web(value)}>
-      for layout in Layout.all {
-        <option value={layout.name}>{layout.label}</option>
-      }
-    </select>
+    <WebMenu/>
     <div class="segmented" role="group" aria-label="Pace">
       for pace in Pace.all {
         (label, icon) = pace_look(pace)
