@@ -25,6 +25,9 @@ claim before desk.replace_web(_, _) {
   desk.has_changes() returned false or dialog.confirm returned true
 }
 
+// Nor is a design deleted without asking.
+claim before desk.discard(_) { dialog.confirm returned true }
+
 view Page() {
   <main class="dark" on.keydown={help.press_key(event)}>
     <canvas

@@ -7,7 +7,7 @@ import unicode
 import widgets/dialog
 import widgets/toasts
 import ./draft as drafts { Draft }
-import ./keep/names { blank_stem, is_name, numbered }
+import ./keep/names { blank_stem, is_name, is_taken, longest_name, numbered }
 import ./keep/packing
 import ./keep/shelf { Saved }
 import ./map/layouts { Layout }
@@ -111,8 +111,18 @@ fn open_design(name: Str) {
     replace_web(:design(name), sound)
     @saved = found
   } else {
-    refuse("“{name}” can't be opened. It's damaged, or breaks the rules for a web.")
+    open_ready_made(:eddies)
+    report_damage(found)
   }
+}
+
+// A design that can't be opened has no other way off the menu.
+action report_damage(damaged: Saved) {
+  restart if running
+
+  message = "“{damaged.name}” can't be opened. It's damaged, or breaks the rules for a web."
+  if not await toasts.show_with_button(message, "Delete it", kind: :error, duration: 20s) { return }
+  if await agrees_to_delete(damaged.name) { discard(damaged) }
 }
 
 fn refuse(message: Str) {
@@ -181,4 +191,57 @@ fn save_as(wanted: Str) {
       duration: 20s,
     )
   }
+}
+
+// Returns what's wrong with the name, if it's refused.
+pub fn rename(typed: Str) -> Text? {
+  name = unicode.trim(typed)
+  if name == @source.name() { return none }
+  if not is_name(name) { return "A name has 1 to {longest_name} characters." }
+
+  // Its own name may be given other capitals.
+  if is_taken(name, shelf.taken_names(besides: @saved?.name)) {
+    return "There's already a web called “{name}”."
+  }
+
+  save_as(name)
+  none
+}
+
+// The copy is the one that's then open, and the pods run on.
+pub fn duplicate() {
+  if @source is :design(name) {
+    copy_name = numbered(name, shelf.taken_names() + [name])
+    @saved = none
+    save_as(copy_name)
+  } else {
+    save()
+  }
+}
+
+pub action delete() {
+  skip if running
+
+  opening = @openings
+  if not await agrees_to_delete(@source.name()) or @openings != opening { return }
+  if @saved is some(it) { discard(it) }
+  open_ready_made(:eddies)
+}
+
+fn agrees_to_delete(name: Str) -> Bool {
+  await dialog.confirm(
+    "Delete “{name}”?",
+    detail: "This can't be undone.",
+    accept: "Delete",
+    decline: "Keep it",
+    is_destructive: true,
+  )
+}
+
+pub fn discard(design: Saved) {
+  if not shelf.remove(design) {
+    toasts.show("“{design.name}” has been kept, since another tab has changed it.", kind: :warning)
+  }
+
+  list_shelf()
 }

@@ -61,3 +61,14 @@ pub fn open_harbor() -> BrowserTab {
   tab.type("Web", "Harbor")
   tab
 }
+
+pub fn pick(tab: BrowserTab, item: Str) {
+  tab.click("Rename, duplicate or delete")
+  tab.click(item)
+}
+
+pub fn rename_to(tab: BrowserTab, name: Str) {
+  pick(tab, "Rename")
+  tab.type("Name", name)
+  tab.click("Save")
+}

@@ -43,7 +43,7 @@ pub view Toolbar() {
         on.click={desk.redo()}
       />
     </div>
-    <WebMenu/>
+    <div class="cluster"><WebMenu/></div>
     <div class="segmented" role="group" aria-label="Pace">
       for pace in Pace.all {
         (label, icon) = pace_look(pace)

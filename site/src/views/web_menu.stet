@@ -1,8 +1,14 @@
-// The list of webs.
+// The list of webs, and what can be done with the one that's open.
+import icons { Icon }
+import widgets/dialog { Dialog }
+import widgets/menus { Menu, MenuItem }
 import ../desk
 import ../map/layouts { Layout }
 
 pub view WebMenu() {
+  var is_renaming = false
+  live is_design = desk.source is :design(_)
+
   <select aria-label="Web" value={desk.source.choice()} on.change={desk.choose(value)}>
     for layout in Layout.all {
       <option value={layout.name}>{layout.label}</option>
@@ -15,4 +21,36 @@ pub view WebMenu() {
       </optgroup>
     }
   </select>
+  <Menu class="ghost icon" aria-label="Rename, duplicate or delete" data-tip="Rename, duplicate or delete">
+    view label() { <Icon name={icons.ellipsis}/> }
+    <MenuItem disabled={not @is_design} on.click={@is_renaming = true}>"Rename"</MenuItem>
+    <MenuItem on.click={desk.duplicate()}>"Duplicate"</MenuItem>
+    <MenuItem disabled={not @is_design} on.click={desk.delete()}>"Delete"</MenuItem>
+  </Menu>
+  if @is_renaming and @is_design { <RenameDialog on.close={@is_renaming = false}/> }
+}
+
+view RenameDialog(on.close) {
+  var typed = desk.source.name()
+  var problem: Text? = none
+
+  fn rename() {
+    @problem = desk.rename(@typed)
+    if @problem is none { on.close() }
+  }
+
+  <Dialog aria-label="Rename this design" on.close={on.close()}>
+    <form on.submit={rename()}>
+      <h2>"Rename this design"</h2>
+      <label>
+        "Name"
+        <input autofocus autocomplete="off" aria-invalid={@problem is not none} value={edit @typed}/>
+      </label>
+      if @problem is some(problem) { <p class="danger" role="alert">{problem}</p> }
+      <footer>
+        <button type="button" on.click={on.close()}>"Cancel"</button>
+        <button class="primary">"Save"</button>
+      </footer>
+    </form>
+  </Dialog>
 }
