@@ -40,7 +40,7 @@ A **design** is a name and its open guideways. The first step on a ready-made we
 - **A tab never writes over what another has saved.** If the design was changed or deleted there, the next change here is saved under a new name. Deleting it here leaves the other tab's version. The page says so either way.
 
 ## Links
-"Copy link" gives an address that holds the web, its name and the dial's setting, after the `#`, so no server sees it. The grid of 70 guideways takes about 1,300 characters, and a full map 35,000 to 65,000. Opening one replaces no design. It becomes a design at the first step or when it's duplicated, numbered if its name is taken.
+"Copy link" gives an address that holds the web, its name and the dial's setting, after the `#`, so no server sees it. The grid of 70 guideways takes about 1,900 characters, and a full map 53,000. Opening one replaces no design. It becomes a design at the first step or when it's duplicated, numbered if its name is taken.
 
 A link or a saved design is **refused whole**, with a message, if it's damaged or breaks one of these rules. Eddies then opens.
 - It has at most 2,000 guideways, and none is more than 80 cells off the map.

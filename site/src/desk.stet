@@ -1,5 +1,6 @@
 // The web that's open, and each change to it. A change is made and saved here at once, and the
 // world catches up with it in its next frame.
+import browser
 import router
 import shading { Vec2 }
 import storage
@@ -8,19 +9,21 @@ import widgets/dialog
 import widgets/toasts
 import ./draft as drafts { Draft }
 import ./keep/names { blank_stem, is_name, is_taken, longest_name, numbered }
-import ./keep/packing
+import ./keep/packing { Parcel }
 import ./keep/shelf { Saved }
 import ./map/layouts { Layout }
 import ./map/plan as plans { Plan }
-import ./settings
+import ./settings { notches }
 
-pub type Source = ready_made(Layout) | design(name: Text)
+// A linked web isn't saved. It's in the address until it becomes a design.
+pub type Source = ready_made(Layout) | design(name: Text) | linked(name: Text)
 
 // Its value in the Web menu.
 pub fn Source.choice(self) -> Text {
   match self {
     :ready_made(layout) => layout.name
     :design(name) => "{shelf.prefix}{name}"
+    :linked(_) => "link"
   }
 }
 
@@ -32,7 +35,7 @@ fn Source.of(choice: Str) -> Source? {
 pub fn Source.name(self) -> Text {
   match self {
     :ready_made(layout) => layout.label
-    :design(name) => name
+    :design(name) | :linked(name) => name
   }
 }
 
@@ -67,7 +70,39 @@ task guard_changes {
   await router.ask_before_leaving("Leave, and lose what you've drawn?")
 }
 
-task open_last_used {
+task follow_address {
+  restart on router.fragment()
+
+  if not router.fragment().is_empty() {
+    await open_link(router.fragment())
+  } else if @openings == 0 {
+    open_last_used()
+  }
+}
+
+fn open_link(text: Str) {
+  if Parcel.unpack(text) is some(parcel) and notches.find(parcel.patience) is some(notch) {
+    if not await may_leave_for(parcel.name) { return forget_link() }
+    replace_web(:linked(parcel.name), parcel.plan)
+    settings.turn_dial(notch)
+  } else {
+    report("This link can't be opened. It's damaged, or breaks the rules for a web.")
+    if await may_leave_for(Layout.eddies.label) { open_ready_made(:eddies) } else { forget_link() }
+  }
+}
+
+// An address that holds the web, its name and the dial's setting.
+pub fn link() -> Text {
+  parcel = Parcel { name: @source.name(), patience: u16(settings.patience), plan: @draft.plan }
+  "{window.origin}{router.url.cut('#').0}#{parcel.pack()}"
+}
+
+fn forget_link() {
+  (address, fragment) = router.url.cut('#')
+  if fragment is not none and Href.on_this_site(address) is some(bare) { router.replace(bare) }
+}
+
+fn open_last_used() {
   last = shelf.last_used()
     .filter_map(choice => Source.of(choice))
     .first_where(it => it is not :design(name) or shelf.find(name) is not none)
@@ -96,6 +131,7 @@ fn open(chosen: Source) {
   match chosen {
     :ready_made(layout) => open_ready_made(layout)
     :design(name) => open_design(name)
+    :linked(_) => {}
   }
 }
 
@@ -105,7 +141,11 @@ fn open_ready_made(layout: Layout) {
 }
 
 fn open_design(name: Str) {
-  found = shelf.find(name) else return refuse("“{name}” has been deleted in another tab.")
+  found = shelf.find(name) else {
+    report("“{name}” has been deleted in another tab.")
+    return open_ready_made(:eddies)
+  }
+
   plan = packing.unpack(found.text)
   if plan is some(sound) and is_name(name) {
     replace_web(:design(name), sound)
@@ -125,10 +165,7 @@ action report_damage(damaged: Saved) {
   if await agrees_to_delete(damaged.name) { discard(damaged) }
 }
 
-fn refuse(message: Str) {
-  toasts.show(message, kind: :error, duration: 20s)
-  open_ready_made(:eddies)
-}
+fn report(problem: Str) { toasts.show(problem, kind: :error, duration: 20s) }
 
 pub fn replace_web(opened: Source, plan: Plan) {
   @source = opened
@@ -137,8 +174,14 @@ pub fn replace_web(opened: Source, plan: Plan) {
   @is_unsaved = false
   @openings += 1
   settings.choose_tool(if plan.guideways.is_empty() { :draw } else { :look })
-  shelf.note_use(opened.choice())
+  if opened is not :linked(_) { note_use() }
   list_shelf()
+}
+
+// A reload will show the web that's open.
+fn note_use() {
+  shelf.note_use(@source.choice())
+  forget_link()
 }
 
 pub fn draw(stroke: [Vec2]) {
@@ -180,7 +223,7 @@ fn save_as(wanted: Str) {
   @source = :design(receipt.name)
   @saved = receipt.saved
   @is_unsaved = not receipt.is_saved
-  if receipt.is_saved { shelf.note_use(@source.choice()) }
+  if receipt.is_saved { note_use() }
   list_shelf()
 
   if receipt.is_overtaken {

@@ -2,6 +2,7 @@
 import icons { Drawing, Icon }
 import ../desk
 import ../settings { Pace, Tool }
+import ./copy_link { CopyLink }
 import ./help { Help }
 import ./icon_button { IconButton }
 import ./web_menu { WebMenu }
@@ -43,7 +44,7 @@ pub view Toolbar() {
         on.click={desk.redo()}
       />
     </div>
-    <div class="cluster"><WebMenu/></div>
+    <div class="cluster"><WebMenu/><CopyLink/></div>
     <div class="segmented" role="group" aria-label="Pace">
       for pace in Pace.all {
         (label, icon) = pace_look(pace)

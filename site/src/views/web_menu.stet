@@ -13,6 +13,9 @@ pub view WebMenu() {
     for layout in Layout.all {
       <option value={layout.name}>{layout.label}</option>
     }
+    if desk.source is :linked(name) {
+      <option value={desk.source.choice()}>"{name} (link)"</option>
+    }
     if not desk.designs.is_empty() {
       <optgroup label="Your designs">
         for design in desk.designs key design.choice() {
