@@ -67,6 +67,13 @@ pub fn Demand.forget_spare_links(edit self, web: Web, now: Tick) {
   }
 }
 
+// A closed link that's opened again now counts as new, though its promises stand.
+pub fn Demand.renew_closed_links(edit self, web: Web, now: Tick) {
+  for link, edit load in @loads {
+    if web.links[link].condition is :closed { load.opened = now }
+  }
+}
+
 // Each network is asked for trips in proportion to its links.
 fn choose_network(edit rng: random.Rng, networks: [Network], open_links: Int) -> Size {
   if networks.size == 1 { return 0 }

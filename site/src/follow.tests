@@ -86,6 +86,14 @@ test "an erased grid comes back and fills again, whether its pods are leaving or
   expect draft.undo()
   world.follow(draft.plan)
   expect sight_of(world.web) == grid and grid.links.size == 2 * 70
+
+  // It has pods on it at once, as there are on a guideway that's just been drawn.
+  var has_moved = false
+  for _ in 0..ticks_per_second {
+    if not world.step(patience).is_empty() { has_moved = true }
+  }
+
+  expect has_moved
   for _ in 0..2000 { world.step(patience) }
   expect 14_000 < world.fleet.totals.pods < 16_000
 }

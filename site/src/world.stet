@@ -98,6 +98,7 @@ pub fn World.step(edit self, patience: Size) -> ignorable List<Size> {
 
 // Makes the open guideways just those of the plan. Any other is closed, and its pods get home.
 pub fn World.follow(edit self, plan: Plan) {
+  @demand.renew_closed_links(@web, @traffic.now)
   missing = @web.open_only(plan.guideways)
   if not missing.is_empty() {
     make_room(edit @web, @routes, @traffic, @fleet, @demand.festival)
