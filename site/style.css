@@ -54,7 +54,8 @@ dialog, .toast, option, optgroup { background: #111933; }
 dialog p { color: inherit; }
 .toasts { --toasts-inset: 16px 16px auto auto; }
 
-.zoom { position: fixed; right: 8px; bottom: 8px; }
+.zoom { position: absolute; right: 0; bottom: -8px; }
+.zoom, .pod-card { pointer-events: auto; }
 
 main > footer { position: fixed; inset: auto 8px 16px; display: grid; gap: 8px; justify-items: center; pointer-events: none; }
 .hint { margin: 0; padding: 4px 12px; font-size: 12px; text-align: center; color: #c3cce6; }
@@ -65,8 +66,13 @@ main > footer { position: fixed; inset: auto 8px 16px; display: grid; gap: 8px; 
 .toolbar .segmented { background: #ffffff0f; }
 .toolbar [aria-pressed="true"] { color: white; background: #2c4a8c; }
 
-@media (max-width: 960px) {
-  .zoom { bottom: 72px; }
+/* The zoom buttons go beside the hint, and then above it, as the toolbar takes their room. */
+@media (max-width: 1080px) {
+  .zoom { bottom: 56px; }
+}
+
+@media (max-width: 860px) {
+  .zoom { bottom: 100%; }
 }
 
 @media (max-width: 700px), (max-height: 570px) {
@@ -79,8 +85,9 @@ main > footer { position: fixed; inset: auto 8px 16px; display: grid; gap: 8px; 
   .dial small { font-size: 10px; }
   .readings { gap: 1px; }
   main > footer { bottom: 8px; }
-  .toolbar { gap: 6px; padding: 6px; }
+  .toolbar { gap: 6px 3px; padding: 6px; }
+  .toolbar .cluster { gap: 0; }
   .toolbar .segmented button { padding-inline: 8px; }
-  .zoom { bottom: 150px; }
-  .pod-card { top: auto; right: auto; bottom: 162px; left: 8px; width: 232px; }
+  .toolbar select { width: 116px; }
+  .pod-card { position: absolute; inset: auto auto calc(100% + 8px) 0; width: 232px; }
 }

@@ -28,6 +28,12 @@ claim before desk.replace_web(_, _) {
 // Nor is a design deleted without asking.
 claim before desk.discard(_) { dialog.confirm returned true }
 
+// The camera would otherwise stay with a pod that's being followed.
+fn show_all() {
+  ride_along.get_off()
+  viewpoint.show_all(desk.draft.plan)
+}
+
 view Page() {
   <main class="dark" on.keydown={help.press_key(event)}>
     <canvas
@@ -46,15 +52,15 @@ view Page() {
     ></canvas>
     <div class="crosshair"></div>
     <Panel/>
-    if ride_along.passenger is some(passenger) { <PodCard passenger={passenger}/> }
-    <div class="zoom">
-      <Buttons
-        can_zoom_in={viewpoint.goal.zoom < closest_zoom}
-        can_zoom_out={viewpoint.goal.zoom > viewpoint.goal.farthest_zoom()}
-        on.zoom={viewpoint.zoom_by(value)}
-      />
-    </div>
     <footer>
+      if ride_along.passenger is some(passenger) { <PodCard passenger={passenger}/> }
+      <div class="zoom">
+        <Buttons
+          can_zoom_in={viewpoint.goal.zoom < closest_zoom}
+          can_zoom_out={viewpoint.can_zoom_out}
+          on.zoom={if value == 0 { show_all() } else { viewpoint.zoom_by(value) }}
+        />
+      </div>
       if desk.is_unsaved {
         <p class="hint glass unsaved" role="alert">
           "This isn't saved, as the browser's storage is full or refused. Copy a link to keep it."

@@ -3,8 +3,10 @@ import test_tabs { BrowserTab, TestColor, css, open_blank_tab, open_tab, wait }
 import ./camera { Camera, closest_zoom }
 import ./fleet { Ride, turn_cells }
 import ./hand
+import ./keep/packing { Parcel }
 import ./map/layouts { Layout }
-import ./map/samples { small_grid }
+import ./map/samples { grid_plan, small_grid }
+import ./pages { pick }
 import ./picture/districts { district_color }
 import ./picture/guideways
 import ./picture/motion { Instant, Motion, Pose }
@@ -19,12 +21,12 @@ const first_patience = 20 * ticks_per_second
 const first_view = Camera { window: vec2(900, 600) }
 
 // Drawing is slow without a real GPU, so it's off until `draw_frame`.
-fn open_world() -> BrowserTab {
+fn open_world(address: Str = "/", width: Int = 900, height: Int = 600) -> BrowserTab {
   tab = open_blank_tab()
   tab.add_gpu()
-  tab.resize(900, 600)
+  tab.resize(width, height)
   tab.set_frame_rate(5)
-  tab.visit("/")
+  tab.visit(address)
   tab.set_gpu_drawing(false)
   wait(900ms)
   tab
@@ -240,8 +242,8 @@ test "Show all shows the whole web, even if it's pressed before the GPU has star
   wait(5s)
   draw_frame(tab)
 
-  // Eddies reaches about 280 pixels to the right of the middle.
-  expect lit_spots(tab, 600) >= 3 and lit_spots(tab, 770) == 0
+  // Eddies fills the width that's left beside the panel.
+  expect lit_spots(tab, 310) >= 3 and lit_spots(tab, 750) >= 3 and lit_spots(tab, 160) == 0
 }
 
 // Counts the bright pixels in a row of 40 spots, which starts at `left`, halfway down the window.
@@ -249,6 +251,63 @@ fn lit_spots(tab: BrowserTab, left: Int) -> Int {
   List
     .filled_by(40, k => tab.color_at(css("canvas"), F64(left + 3 * k), 300))
     .count(color => color.r + color.g + color.b > 200)
+}
+
+// Whether a guideway's curbs are on both sides of a spot, and so its deck runs across through it.
+fn has_deck_across(tab: BrowserTab, spot: Vec2, zoom: F32) -> Bool {
+  [-1.0, 1.0].all(side => {
+    y = F64(spot.y) + side * F64(guideways.half_width * zoom)
+    bluest_near(tab, F64(spot.x), y) > bluest_near(tab, F64(spot.x), y + side * 12) + 8
+  })
+}
+
+// In a window of 1280 by 800, the grid is 712 cells high with its decks, and has 667 pixels between
+// the top and the hint. So it's about 940 pixels wide, and is centered to the right of the panel.
+fn shows_grid_fitted(tab: BrowserTab) -> Bool {
+  (panel, hint) = (tab.bounding_box(css(".panel")), tab.bounding_box(css(".hint")))
+  middle = vec2(F32(panel.x + panel.width + 1280), F32(hint.y)) / 2
+  zoom = F32(hint.y - 32) / (700 + 2 * guideways.half_width)
+  expect 1000 * zoom > 700 and F64(middle.x - 500 * zoom) > panel.x + panel.width
+  draw_frame(tab)
+  [vec2(-490, -280), vec2(490, -280), vec2(-490, 280), vec2(490, 280)].all(
+    corner => has_deck_across(tab, middle + corner * zoom, zoom)
+  )
+}
+
+test "a link opens running and fitted to the window, and Show all fits it again" {
+  set_time_limit(720s)
+  link = Parcel { name: "Harbor", patience: 120, plan: grid_plan() }.pack()
+  tab = open_world("/#{link}", width: 1280, height: 800)
+  tab.click("Pause")
+  expect pods_out(tab) > 5000 and shows_grid_fitted(tab)
+
+  while tab.is_enabled("Zoom out") { tab.click("Zoom out") }
+  wait(3s)
+  expect not shows_grid_fitted(tab)
+  tab.click("Show all")
+  wait(3s)
+  expect shows_grid_fitted(tab)
+
+  // A design opens that way too.
+  drag(tab, [vec2(600, 400), vec2(700, 450), vec2(900, 500)])
+  pick(tab, "Duplicate")
+  tab.type("Web", "Blank")
+  wait(1s)
+  tab.type("Web", "Harbor")
+  wait(3s)
+  expect shows_grid_fitted(tab)
+}
+
+test "the pods run on through the first step, Undo and Redo" {
+  set_time_limit(720s)
+  tab = open_world()
+  tab.click("Draw")
+  drag(tab, [vec2(300, 150), vec2(800, 400)])
+  for button in ["Undo", "Redo"] {
+    wait(600ms)
+    expect pods_out(tab) > 44_000 and tab.value("Web") == "design/Eddies 1"
+    tab.click(button)
+  }
 }
 
 fn readings(tab: BrowserTab) -> List<Text> { tab.texts(css(".panel dd")) }
@@ -368,6 +427,11 @@ test "pods come to a guideway that's drawn, and leave one that's erased" {
   wait(6s)
   draw_frame(tab)
   expect bluest_near(tab, 520, curb) == ground and pods_out(tab) == 0
+
+  tab.click("Undo")
+  wait(1s)
+  draw_frame(tab)
+  expect bluest_near(tab, 520, curb) > ground + 20 and pods_out(tab) > 5
 }
 
 test "a stroke is joined where it crosses, and the page says when a piece is left out" {
@@ -616,4 +680,19 @@ test "the controls fit on a phone, and leave room for the world" {
   (panel, toolbar) = (tab.bounding_box(css(".panel")), tab.bounding_box(css(".toolbar")))
   expect panel.x + panel.width <= 360 and toolbar.x >= 0 and toolbar.x + toolbar.width <= 360
   expect toolbar.y - (panel.y + panel.height) > 440
+}
+
+test "no control covers another or leaves the window, at any width" {
+  set_time_limit(120s)
+  tab = open_tab("/")
+  for (width, height) in [
+    (320, 640), (360, 740), (600, 900), (740, 360), (768, 1024), (861, 600), (1081, 700),
+  ] {
+    tab.resize(width, height)
+    boxes = tab.bounding_boxes(css(".panel, .hint, .toolbar, .zoom > *"))
+    for k, box in boxes {
+      expect box.x >= 0 and box.x + box.width <= F64(width) and box.y + box.height <= F64(height)
+      expect boxes.count(it => it.overlaps(box)) == 1
+    }
+  }
 }

@@ -6,6 +6,22 @@ import ./picture/lens { Lens }
 
 pub const closest_zoom: F32 = 24
 
+// A drawing that's fitted to the window is shown no closer than this, and with this many CSS pixels
+// round it.
+const closest_fit: F32 = 1.5
+const fit_margin: F32 = 16
+
+pub data Area { low: Vec2, high: Vec2 }
+
+fn Area.size(self) -> Vec2 { @high - @low }
+
+fn Area.middle(self) -> Vec2 { @low.mix(@high, 0.5) }
+
+fn Area.overlaps(self, other: Area) -> Bool {
+  shared = Area { low: @low.max(other.low), high: @high.min(other.high) }.size()
+  shared.x > 0 and shared.y > 0
+}
+
 // `window` is in CSS pixels, and `zoom` is how many of those a cell covers.
 pub data Camera { center: Vec2 = Vec2.zero(), zoom: F32 = 1.5, window: Vec2 = vec2(1, 1) }
 
@@ -15,6 +31,7 @@ pub fn Camera.farthest_zoom(self) -> F32 {
 }
 
 pub fn Camera.resize(edit self, window: Vec2) {
+  if window == @window { return }
   @window = window
   @zoom = max(@zoom, @farthest_zoom())
 }
@@ -27,13 +44,49 @@ pub fn Camera.place_under(self, x: F64, y: F64) -> Vec2 {
 // Pans and zooms so that what was under the gesture stays under it, without leaving the map.
 pub fn Camera.follow(edit self, gesture: Motion) {
   held = @place_under(gesture.x - gesture.dx, gesture.y - gesture.dy)
+  (wanted, reach) = (@zoom * F32(gesture.scale), half_size.max(@center.abs()))
   @zoom = @zoom_times(gesture.scale)
-  @center += held - @place_under(gesture.x, gesture.y)
-  @center = @center.max(half_size * -1).min(half_size)
+  shift = held - @place_under(gesture.x, gesture.y)
+
+  // Zooming out beyond the limit brings the map to the middle, where all of it shows.
+  @center = (@center * min(wanted / @zoom, 1) + shift).max(reach * -1).min(reach)
 }
 
+// A fitted view may be further out than `farthest_zoom`, to keep clear of the controls.
 pub fn Camera.zoom_times(self, factor: F64) -> F32 {
-  clamp(@zoom * F32(factor), @farthest_zoom(), closest_zoom)
+  clamp(@zoom * F32(factor), min(@farthest_zoom(), @zoom), closest_zoom)
+}
+
+// Shows an area of the world as large as it can be while it's clear of the controls, which are
+// areas of the window.
+pub fn Camera.fit(edit self, drawing: Area, controls: [Area]) {
+  space = clear_spaces(@window, controls).max_by(it => {
+    (zoom_to_fit(drawing, it).ordered_bits(), (it.size().x * it.size().y).to_int_clamped())
+  }) else Area { low: Vec2.zero(), high: @window }
+
+  @zoom = zoom_to_fit(drawing, space)
+  @center = drawing.middle() + (@window / 2 - space.middle()) / @zoom
+}
+
+fn zoom_to_fit(drawing: Area, space: Area) -> F32 {
+  room = space.size() / drawing.size()
+  min(min(room.x, room.y), closest_fit)
+}
+
+// Each side of a space lies along the window's edge or a control's.
+fn clear_spaces(window: Vec2, controls: [Area]) -> List<Area> {
+  lows = corners([Vec2.zero()] + controls.map(it => it.high)).map(it => it + fit_margin)
+  highs = corners([window] + controls.map(it => it.low)).map(it => it - fit_margin)
+  lows
+    .flat_map(low => highs.map(high => Area { low, high: high.min(window - fit_margin) }))
+    .filter(space => {
+      space.size().x > 0 and space.size().y > 0 and not controls.any(it => it.overlaps(space))
+    })
+}
+
+// Each place that's level with one of these, and straight above or below another.
+fn corners(places: [Vec2]) -> List<Vec2> {
+  places.flat_map(one => places.map(other => vec2(one.x, other.y)))
 }
 
 // Goes a share of the way to another view.

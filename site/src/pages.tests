@@ -32,7 +32,9 @@ pub fn drag(tab: BrowserTab, tool: Str, places: [Vec2]) {
 }
 
 // Draws a short line, clear of the grid.
-pub fn draw_line(tab: BrowserTab, x: F32) { drag(tab, "Draw", [vec2(x, -430), vec2(x + 100, -430)]) }
+pub fn draw_line(tab: BrowserTab, x: F32) {
+  drag(tab, "Draw", [vec2(x, -430), vec2(x + 100, -430)])
+}
 
 pub fn draw_grid(tab: BrowserTab) {
   tab.type("Web", "Blank")

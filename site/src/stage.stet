@@ -64,6 +64,14 @@ type Stage {
 pub fn play(canvas: HTMLCanvasElement) {
   viewpoint.resize(canvas.client_width, canvas.client_height)
   await until @has_gpu == true and desk.openings > 0
+  viewpoint.resize(canvas.client_width, canvas.client_height)
+
+  // A page that opens on a ready-made web starts close up, among its trains.
+  if not (desk.source is :ready_made(layout) and layout != :blank) {
+    show_new_web()
+    viewpoint.jump()
+  }
+
   var stage = Stage()
   stage.advance(head_start_ticks)
   var last_frame = await Window.next_frame()
@@ -105,12 +113,17 @@ fn Stage.follow_settings(edit self) {
   if @opening == desk.openings and @notch == settings.notch { return }
   if @opening != desk.openings {
     self = Stage()
-    viewpoint.zoom_by(0)
-    if desk.source is :ready_made(:blank) { viewpoint.zoom_to(drawing_zoom) }
+    show_new_web()
   }
 
   @notch = settings.notch
   if not @world.web.links.is_empty() { @ticks_to_hurry = settling_ticks }
+}
+
+fn show_new_web() {
+  if desk.source is not :ready_made(_) { return viewpoint.show_all(desk.draft.plan) }
+  viewpoint.show_map()
+  if desk.source is :ready_made(:blank) { viewpoint.zoom_to(drawing_zoom) }
 }
 
 fn Stage.follow_plan(edit self) {

@@ -1,7 +1,14 @@
 // The page's camera, which a gesture moves at once and anything else moves smoothly.
+import browser
 import shading { Vec2, exp, vec2 }
 import extra/gestures { Motion }
-import ./camera as cameras { Camera }
+import ./camera as cameras { Area, Camera }
+import ./map/plan { Plan }
+import ./picture/guideways { half_width }
+
+// The panel grows by up to this many CSS pixels when it gives advice, as it soon will for a small
+// web.
+const advice_height: F32 = 48
 
 pub var camera = Camera {}
 pub var goal = Camera {}
@@ -21,11 +28,40 @@ pub fn track(from: Vec2, to: Vec2) {
 
 pub fn zoom_to(zoom: F32) { @goal.zoom = zoom }
 
-// A factor of 0 shows the whole map.
 pub fn zoom_by(factor: F64) {
   @goal.zoom = @goal.zoom_times(factor)
-  if factor == 0 { look_at(Vec2.zero()) }
+  if @goal.zoom <= @goal.farthest_zoom() and factor < 1 { look_at(Vec2.zero()) }
 }
+
+pub live can_zoom_out = @goal.zoom > @goal.farthest_zoom() or @goal.center != Vec2.zero()
+
+pub fn show_map() {
+  zoom_to(@goal.farthest_zoom())
+  look_at(Vec2.zero())
+}
+
+// Fits a plan's decks into the space that's clear of the controls.
+pub fn show_all(plan: Plan) {
+  (low, high) = plan.bounds() else return show_map()
+  @goal.fit(Area { low: low - half_width, high: high + half_width }, controls())
+}
+
+fn controls() -> List<Area> {
+  growth: F32 = if document.query_selector(".advice") is none { advice_height } else { 0 }
+  areas_of(".panel").map(it => Area { ..it, high: it.high + vec2(0, growth) })
+    + areas_of(".hint, .toolbar, .zoom > *")
+}
+
+fn areas_of(selector: Str) -> List<Area> {
+  document.query_selector_all(selector).map(element => {
+    box = element.get_bounding_client_rect()
+    low = vec2(F32(box.x), F32(box.y))
+    Area { low, high: low + vec2(F32(box.width), F32(box.height)) }
+  })
+}
+
+// Goes at once to where it was gliding.
+pub fn jump() { @camera = @goal }
 
 pub fn resize(width: Int, height: Int) {
   window = vec2(F32(max(width, 1)), F32(max(height, 1)))

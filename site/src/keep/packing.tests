@@ -45,7 +45,8 @@ test "what the first version wrote still opens" {
 
 test "a link or a design that's cut short, or has any character changed, is refused" {
   set_time_limit(120s)
-  (link, design) = (Parcel { name: "Harbor", patience: 120, plan: grid_plan() }.pack(), pack(grid_plan()))
+  (link, design) =
+    (Parcel { name: "Harbor", patience: 120, plan: grid_plan() }.pack(), pack(grid_plan()))
   for at in 0..link.size {
     expect Parcel.unpack(link[..at]) is none and Parcel.unpack(changed(link, at)) is none
   }

@@ -25,7 +25,9 @@ pub fn taken_names(besides: Str? = none) -> List<Text> {
   Layout.all.map(it => Text(it.label)) + design_names().filter(name => name != besides)
 }
 
-pub fn find(name: Str) -> Saved? { Saved { name, text: try Storage.get(area, "{prefix}{name}") } }
+pub fn find(name: Str) -> Saved? {
+  Saved { name, text: try Storage.get(area, "{prefix}{name}") }
+}
 
 pub fn holds(saved: Saved) -> Bool { find(saved.name) == saved }
 

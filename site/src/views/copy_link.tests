@@ -1,7 +1,5 @@
 import test_tabs { BrowserTab, css }
 import ../keep/packing { Parcel, pack_link }
-import ../map/layouts { Layout }
-import ../map/plan { Plan }
 import ../map/samples { grid_plan, rungs, straight }
 import ../pages {
   chosen, draw_line, menu, open_harbor, open_page, pick, rename_to, saved_plan, saved_size, toasts,

@@ -24,7 +24,11 @@ pub view WebMenu() {
       </optgroup>
     }
   </select>
-  <Menu class="ghost icon" aria-label="Rename, duplicate or delete" data-tip="Rename, duplicate or delete">
+  <Menu
+    class="ghost icon"
+    aria-label="Rename, duplicate or delete"
+    data-tip="Rename, duplicate or delete"
+  >
     view label() { <Icon name={icons.ellipsis}/> }
     <MenuItem disabled={not @is_design} on.click={@is_renaming = true}>"Rename"</MenuItem>
     <MenuItem on.click={desk.duplicate()}>"Duplicate"</MenuItem>
@@ -47,7 +51,12 @@ view RenameDialog(on.close) {
       <h2>"Rename this design"</h2>
       <label>
         "Name"
-        <input autofocus autocomplete="off" aria-invalid={@problem is not none} value={edit @typed}/>
+        <input
+          autofocus
+          autocomplete="off"
+          aria-invalid={@problem is not none}
+          value={edit @typed}
+        />
       </label>
       if @problem is some(problem) { <p class="danger" role="alert">{problem}</p> }
       <footer>
