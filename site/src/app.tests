@@ -10,6 +10,7 @@ import ./pages { pick }
 import ./picture/districts { district_color }
 import ./picture/guideways
 import ./picture/motion { Instant, Motion, Pose }
+import ./picture/path { lane_offset }
 import ./ride_along
 import ./settings { Tool }
 import ./stage { head_start_ticks }
@@ -226,6 +227,33 @@ test "where two trains cross, one is on top all the way, and casts its shadow on
 fn light_on(tab: BrowserTab, camera: Camera, pod: Turner) -> F32 {
   (seen, hue) = (color_seen(tab, camera, pod.pose.at - pod.pose.heading * 0.1), pod.color.to_srgb())
   F32(seen.r + seen.g + seen.b) / 255 / (hue.r + hue.g + hue.b)
+}
+
+// A spot on a link's outermost lane, between its rail and its curb, just ahead of a train that's
+// in it. It's beyond the ordinary deck, and too far from any pod to be lit by one.
+fn ahead_in_outer_lane(world: World) -> Vec2 {
+  rides = world.fleet.rides.filter_map(it => it)
+  places = rides.map(it => pose_of(it, world).at)
+  for ride in rides.sorted_by(it => -Int(it.leg.lane)) {
+    (pose, arc) = (pose_of(ride, world), world.web.links[ride.leg.pod.course.link].arc)
+    along = arc.nearest(pose.at) + 7
+    if ride.seat > 0 or pose.stance.lane < 5 or pose.at.length() > 400 { continue }
+    spot = arc.point(along, lane_offset(pose.stance.lane) + 0.45)
+    if 40 < along < arc.length - 40 and places.all(it => (it - spot).length() > 5) { return spot }
+  }
+
+  panic("no train is in an outer lane")
+}
+
+test "from close up, a train in the outermost lane has deck under it, and no roof" {
+  set_time_limit(720s)
+  tab = open_world()
+  tab.click("Pause")
+  spot = ahead_in_outer_lane(twin_world(ticks_in(900ms)))
+  camera = look_closely(tab, spot)
+  draw_frame(tab)
+  (seen, deck) = (color_seen(tab, camera, spot), guideways.deck.to_srgb() * 255)
+  expect (vec3(F32(seen.r), F32(seen.g), F32(seen.b)) - vec3(deck.r, deck.g, deck.b)).length() < 2
 }
 
 test "Show all shows the whole web, even if it's pressed before the GPU has started" {

@@ -174,7 +174,7 @@ fn Stage.tick(edit self) {
   }
 
   moved = @world.step(settings.patience)
-  if edit @scene is some(scene) { scene.pods.notice(moved) }
+  if edit @scene is some(scene) { scene.notice(@world, moved) }
   if @world.traffic.now % ticks_per_reading == 0 { note_totals(@world.fleet) }
   ride_along.notice_arrival(@world)
 }

@@ -8,6 +8,7 @@ import ../world { Upkeep, World }
 import ./districts { district_color }
 import ./ground
 import ./guideways { Guideways }
+import ./lanes_used { LanesUsed }
 import ./lens { Lens }
 import ./marks { Mark }
 import ./motion { Instant }
@@ -23,10 +24,20 @@ type Scenery {
   guideways: Guideways,
 }
 
-pub type Scene { scenery: Scenery, pub pods: Pods }
+pub type Scene { scenery: Scenery, pods: Pods, lanes_used: LanesUsed }
 
 pub fn Scene.of(world: World) -> Scene {
-  Scene { scenery: Scenery.of(world.web, upkeep_of(world)), pods: Pods.of(world) }
+  Scene {
+    scenery: Scenery.of(world.web, upkeep_of(world)),
+    pods: Pods.of(world),
+    lanes_used: LanesUsed.of(world),
+  }
+}
+
+// Call this with the pods that come to a new link in each tick.
+pub fn Scene.notice(edit self, world: World, ids: [Size]) {
+  @pods.notice(ids)
+  @lanes_used.notice(world, ids)
 }
 
 fn upkeep_of(world: World) -> List<Upkeep> {
@@ -49,6 +60,7 @@ fn Scene.update(edit self, world: World, now: Instant, lens: Lens) {
     @scenery = Scenery.of(world.web, upkeep)
   }
 
+  @lanes_used.forget_erased(world)
   @pods.move(world, @scenery.colors, now, lens)
 }
 
@@ -66,7 +78,7 @@ pub fn Scene.draw(
   frame.render_to_screen(black, (edit pass) => {
     pass.camera = lens.camera
     ground.draw(edit pass, city, lens)
-    @scenery.guideways.draw(edit pass, lens)
+    @scenery.guideways.draw(edit pass, lens, @lanes_used, world.web)
     stations.draw(edit pass, @scenery.stations, lens)
     if world.demand.festival is some(junction) {
       stations.draw_festival(edit pass, world.web.junctions[junction].at, now.phase(64), lens)
