@@ -7,6 +7,7 @@ import widgets/tooltips { Tooltips }
 import ./camera { closest_zoom }
 import ./desk
 import ./hand
+import ./keep/shelf
 import ./ride_along
 import ./settings
 import ./stage
@@ -25,7 +26,10 @@ claim before desk.replace_web(_, _) {
   desk.has_changes() returned false or dialog.confirm returned true
 }
 
-// Nor is a design deleted without asking.
+// Only the shelf writes to the browser's storage, and it's proved to leave other tabs' work alone.
+claim never uses Storage.set except [shelf.save, shelf.remove, shelf.note_use]
+
+// A design is deleted only if the viewer has agreed.
 claim before desk.discard(_) { dialog.confirm returned true }
 
 // The camera would otherwise stay with a pod that's being followed.

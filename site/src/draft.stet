@@ -19,6 +19,7 @@ pub type Draft {
   rubbed: Web? = none,
   history: History<Frozen<Plan>> = History.new(most_steps),
 }
+  claim @history.max_steps == most_steps
 
 pub fn Draft.new(plan: Plan) -> Draft { Draft { plan, settled: Frozen.of(plan) } }
 
@@ -71,4 +72,26 @@ pub fn Draft.redo(edit self) -> ignorable Bool {
   if not @history.redo(edit @settled) { return false }
   @plan = @settled.value
   true
+}
+
+// Whatever was drawn or erased in a step, Undo brings back the plan from before it, and Redo the
+// one from after.
+pub proof fn steps_come_back(draft: Draft) {
+  require draft.plan != draft.settled.value
+  claim identical(undone(draft).plan, draft.settled.value)
+  claim identical(redone(undone(draft)).plan, draft.plan)
+
+  proof maps_go_by_entries()
+}
+
+spec fn undone(draft: Draft) -> Draft {
+  var changed = draft
+  changed.undo()
+  changed
+}
+
+spec fn redone(draft: Draft) -> Draft {
+  var changed = draft
+  changed.redo()
+  changed
 }

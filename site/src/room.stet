@@ -1,5 +1,6 @@
 // Clears away erased guideways once nothing needs them, so that new ones can take their numbers.
 import ./fleet { Fleet, legs_of, turn_cells }
+import ./map/guideway { Guideway }
 import ./map/routes { Routes }
 import ./map/web { Web, opposite }
 import ./rules/logbook { still_fits }
@@ -65,6 +66,7 @@ pub fn make_room(edit web: Web, routes: Routes, traffic: Traffic, fleet: Fleet, 
   claim routes.signposts_fit(web) and traffic.logbook.fits(web, traffic.now)
   claim spares_pods(old web, web, traffic)
   claim web.open_guideways() == (old web).open_guideways()
+  claim every guideway: Guideway { web.has_open(guideway) == (old web).has_open(guideway) }
 
   var needs = Needs.of(web, routes, fleet, traffic.expected_pods())
   if festival is some(junction) { needs.junctions[junction] = true }
@@ -77,6 +79,7 @@ fn clear_away(edit web: Web, needs: Needs, routes: Routes) {
   proved require routes.signposts_fit(web)
   claim needs.are_met(old web, web) and routes.signposts_fit(web)
   claim web.open_guideways() == (old web).open_guideways()
+  claim every guideway: Guideway { web.has_open(guideway) == (old web).has_open(guideway) }
 
   for link in 0..web.links.size by 2 {
     invariant needs.are_met(old web, web) and routes.signposts_fit(web)

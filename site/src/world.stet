@@ -2,6 +2,7 @@
 import shading { Vec2 }
 import ./demand { Demand }
 import ./fleet { Fleet, legs_of }
+import ./map/guideway { Guideway }
 import ./map/plan { Plan }
 import ./map/routes { Routes }
 import ./map/web { Web, closest, most_guideways, opposite }
@@ -98,12 +99,15 @@ pub fn World.step(edit self, patience: Size) -> ignorable List<Size> {
 
 // Makes the open guideways just those of the plan. Any other is closed, and its pods get home.
 pub fn World.follow(edit self, plan: Plan) {
+  claim every guideway: Guideway { @web.has_open(guideway) == plan.guideways.has(guideway) }
+  claim @web.open_guideways() == plan.guideways.size
+
   @demand.renew_closed_links(@web, @traffic.now)
   missing = @web.open_only(plan.guideways)
   if not missing.is_empty() {
     make_room(edit @web, @routes, @traffic, @fleet, @demand.festival)
     @demand.forget_spare_links(@web, @traffic.now)
-    for guideway in missing { @web.add(guideway) }
+    @web.add_all(missing)
   }
 
   @routes.notice_change(@web)

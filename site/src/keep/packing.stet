@@ -4,7 +4,7 @@
 import codec
 import crc
 import ../map/guideway { Guideway, Spot }
-import ../map/plan as plans { Plan }
+import ../map/plan as plans { Plan, keep_the_rules }
 import ./names { is_name }
 
 const version: u8 = 1
@@ -37,9 +37,18 @@ pub fn Parcel.unpack(text: Str) -> Parcel? {
   Parcel { name, patience, plan: try plan_in(bytes[name_end..]) }
 }
 
+spec fn lists(bytes: [u8], guideways: [Guideway]) -> Bool {
+  bytes.size == guideways.size * guideway_bytes
+    and every k, guideway in guideways { guideway_at(bytes, k * guideway_bytes) == guideway }
+}
+
 fn bytes_of(guideways: [Guideway]) -> List<u8> {
+  claim lists(result, guideways)
+
   var bytes = List<u8>()
-  for it in guideways {
+  for done, it in guideways {
+    invariant lists(bytes, guideways[..done])
+
     for word in [it.from.x, it.from.y, it.to.x, it.to.y, it.bend] { bytes.put_be32(word) }
   }
 
@@ -47,10 +56,24 @@ fn bytes_of(guideways: [Guideway]) -> List<u8> {
 }
 
 fn plan_in(bytes: [u8]) -> Plan? {
+  claim every plan: Plan {
+    if lists(bytes, plan.guideways.keys()) { result == plan }
+  }
+
   if bytes.size % guideway_bytes != 0 { return none }
   listed = List.filled_by(bytes.size / guideway_bytes, k => guideway_at(bytes, k * guideway_bytes))
   guideways = Set.of(listed)
   if guideways.size < listed.size { return none }
+  prove every plan: Plan {
+    if lists(bytes, plan.guideways.keys()) { listed == plan.guideways.keys() }
+  }
+
+  prove every plan: Plan {
+    if lists(bytes, plan.guideways.keys()) {
+      guideways == plan.guideways and keep_the_rules(guideways)
+    }
+  }
+
   Plan.of(guideways)
 }
 
@@ -63,9 +86,12 @@ fn guideway_at(bytes: [u8], at: Int) -> Guideway {
 }
 
 fn seal(contents: [u8]) -> Text {
+  claim unseal(result) == some(contents)
+
   var bytes: List<u8> = [version]
   bytes.extend(contents)
   bytes.put_be32(crc.crc32(0, bytes))
+  proof codec.base64_round_trip(bytes, codec.base64_url_safe)
   codec.base64_url(bytes)
 }
 
@@ -74,4 +100,11 @@ fn unseal(text: Str) -> List<u8>? {
   end = bytes.size - 4
   if end < 1 or bytes[0] != version or bytes.be32(end) != crc.crc32(0, bytes[..end]) { return none }
   bytes[1..end]
+}
+
+// Every plan opens again as it was, from a saved design and from a link.
+pub proof fn opens_again(parcel: Parcel) {
+  require is_name(parcel.name)
+  claim if unpack(pack(parcel.plan)) returns opened { opened == parcel.plan }
+  claim if Parcel.unpack(parcel.pack()) returns opened { opened == parcel }
 }

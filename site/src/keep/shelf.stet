@@ -31,13 +31,27 @@ pub fn find(name: Str) -> Saved? {
 
 pub fn holds(saved: Saved) -> Bool { find(saved.name) == saved }
 
-// Saves a design in place of `before`. Its name is numbered if it's taken, as it is when another
-// tab has changed `before`.
-pub fn save(wanted: Str, text: Str, before: Saved?) -> Receipt {
-  own: Saved? = if before is some(it) and holds(it) { it } else { none }
-  is_overtaken = own != before
+// Saves a design in place of `earlier`. Its name is numbered if it's taken, as it is when another
+// tab has changed `earlier`.
+pub fn save(wanted: Str, text: Str, earlier: Saved?) -> Receipt {
+  // It writes only to a free name, or over the very text that this tab had there.
+  claim before Storage.set_if_unchanged(_, key, replaced, written) {
+    written == text
+      and (replaced is none
+        or (earlier is some(it) and key == "{prefix}{it.name}" and replaced == it.text))
+  }
+
+  // A design's old name goes only once it's been saved under the new one.
+  claim before remove(removed) {
+    removed == earlier and Storage.set_if_unchanged returned true
+  }
+
+  claim if result.is_saved { Storage.set_if_unchanged returned true }
+
+  own: Saved? = if earlier is some(it) and holds(it) { it } else { none }
+  is_overtaken = own != earlier
   var taken = taken_names(besides: own?.name)
-  if is_overtaken and before is some(it) { taken.push(it.name) }
+  if is_overtaken and earlier is some(it) { taken.push(it.name) }
   name: Text = if is_taken(wanted, taken) { numbered(wanted, taken) } else { wanted }
 
   replaced: Text? = if own?.name == name { own?.text } else { none }
@@ -51,6 +65,10 @@ pub fn save(wanted: Str, text: Str, before: Saved?) -> Receipt {
 
 // Returns false if the design is still there, as it is if another tab has changed it.
 pub fn remove(saved: Saved) -> Bool {
+  claim before Storage.set(_, key, _) {
+    key == "{prefix}{saved.name}" and holds(saved) returned true
+  }
+
   if holds(saved) { _ = Storage.set(area, "{prefix}{saved.name}", none) }
   find(saved.name) is none
 }

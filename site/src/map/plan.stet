@@ -29,7 +29,7 @@ pub fn Plan.new() -> Plan { Plan {} }
 
 pub fn Plan.of(guideways: Set<Guideway>) -> Plan? {
   claim (result is not none) == keep_the_rules(guideways)
-  claim if result is some(plan) { plan.guideways == guideways }
+  claim if result is some(plan) { identical(plan.guideways, guideways) }
 
   Plan().revised(guideways)
 }
@@ -38,7 +38,7 @@ pub fn Plan.of(guideways: Set<Guideway>) -> Plan? {
 // plan lacks, so a small change is quick.
 pub fn Plan.revised(self, guideways: Set<Guideway>) -> Plan? {
   claim (result is not none) == keep_the_rules(guideways)
-  claim if result is some(plan) { plan.guideways == guideways }
+  claim if result is some(plan) { identical(plan.guideways, guideways) }
 
   if guideways.size > most_guideways { return none }
   added = guideways.filter(it => not @guideways.has(it))
@@ -56,7 +56,7 @@ pub fn Plan.build(self) -> Web {
   claim result.open_guideways() == @guideways.size
 
   var web = Web()
-  for guideway in @guideways { web.add(guideway) }
+  web.add_all(@guideways)
   web
 }
 

@@ -38,6 +38,7 @@ pub type Web { pub readonly junctions: List<Junction> = [], pub readonly links: 
     @links.get(opposite(id)) is some(back)
       and back.to == link.from
       and back.condition == link.condition
+      and back.guideway == link.guideway
   }
   claim every id, junction in @junctions {
     every exit in junction.exits {
@@ -54,6 +55,10 @@ pub spec fn Web.has_link(self, link: Size) -> Bool {
 
 pub spec fn Web.has_junction(self, junction: Size) -> Bool {
   junction < @junctions.size and not @junctions[junction].is_spare
+}
+
+pub spec fn Web.has_open(self, guideway: Guideway) -> Bool {
+  any link in @links { link.is_open() and link.guideway == guideway }
 }
 
 // If there was such a link before, it's still there, and hasn't moved.
@@ -115,9 +120,21 @@ pub fn Web.connect(edit self, from: Size, via: Vec2, to: Size) {
   @add_links(guideway, from, to)
 }
 
+pub fn Web.add_all(edit self, guideways: Set<Guideway>) {
+  claim @open_guideways() == (old self).open_guideways() + guideways.size
+  claim every other: Guideway {
+    @has_open(other) == (guideways.has(other) or (old self).has_open(other))
+  }
+
+  for guideway in guideways { @add(guideway) }
+}
+
 // Builds a guideway, and any junction that it needs.
 pub fn Web.add(edit self, guideway: Guideway) {
   claim @open_guideways() == (old self).open_guideways() + 1
+  claim every other: Guideway {
+    @has_open(other) == (other == guideway or (old self).has_open(other))
+  }
 
   from = @junction_at(guideway.from)
   to = @junction_at(guideway.to)
@@ -162,19 +179,39 @@ pub fn Web.close(edit self, link: Size) {
 // and aren't standing.
 pub fn Web.open_only(edit self, wanted: Set<Guideway>) -> Set<Guideway> {
   claim @open_guideways() + result.size == wanted.size
+  claim every guideway: Guideway {
+    wanted.has(guideway) == (@has_open(guideway) or result.has(guideway))
+  }
 
   for link in 0..@links.size by 2 {
+    invariant every earlier in 0..min(link, @links.size) { not @links[earlier].is_open() }
+
     if @links[link].is_open() { @close(link) }
   }
 
   var missing = wanted
   for link in 0..@links.size by 2 {
+    invariant @open_guideways() + missing.size == wanted.size
+    invariant every guideway: Guideway {
+      wanted.has(guideway) == (@has_open(guideway) or missing.has(guideway))
+    }
+
     if @links[link].condition is :closed and missing.swap_remove(@links[link].guideway) {
-      set_condition(edit @links, link, :open)
+      @reopen(link)
     }
   }
 
   missing
+}
+
+fn Web.reopen(edit self, link: Size) {
+  require @links[link].condition is :closed
+  claim @open_guideways() == (old self).open_guideways() + 1
+  claim every other: Guideway {
+    @has_open(other) == (other == @links[link].guideway or (old self).has_open(other))
+  }
+
+  set_condition(edit @links, link, :open)
 }
 
 pub fn Web.remove(edit self, link: Size) {
