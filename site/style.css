@@ -50,7 +50,7 @@ canvas:focus-visible + .crosshair { display: block; }
 .pod-card p { margin: 0; font-size: 13px; }
 .pod-card progress { display: block; width: 100%; margin: 10px 0 4px; }
 
-dialog, .toast, option, optgroup { background: #111933; }
+dialog, .toast, option, optgroup, .floating-panel[role="menu"] { background: #111933; }
 dialog p { color: inherit; }
 .toasts { --toasts-inset: 16px 16px auto auto; }
 
@@ -87,7 +87,7 @@ main > footer { position: fixed; inset: auto 8px 16px; display: grid; gap: 8px; 
   main > footer { bottom: 8px; }
   .toolbar { gap: 6px 3px; padding: 6px; }
   .toolbar .cluster { gap: 0; }
-  .toolbar .segmented button { padding-inline: 8px; }
+  .toolbar .segmented button { padding-inline: 6px; }
   .toolbar select { width: 116px; }
   .pod-card { position: absolute; inset: auto auto calc(100% + 8px) 0; width: 232px; }
 }

@@ -700,6 +700,12 @@ test "every tool can be used with the keys alone" {
       }
     }
   }
+
+  // On a phone, the card is clear of the controls.
+  tab.resize(360, 740)
+  card = tab.bounding_box(css(".pod-card"))
+  expect not tab.bounding_boxes(css(".panel, .hint, .toolbar, .zoom > *"))
+    .any(it => it.overlaps(card))
 }
 
 test "the controls fit on a phone, and leave room for the world" {
@@ -723,4 +729,10 @@ test "no control covers another or leaves the window, at any width" {
       expect boxes.count(it => it.overlaps(box)) == 1
     }
   }
+}
+
+test "on a phone that's on its side, the toolbar is one row" {
+  tab = open_tab("/")
+  tab.resize(740, 360)
+  expect tab.bounding_box(css(".toolbar")).height < 60
 }

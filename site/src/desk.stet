@@ -85,6 +85,7 @@ fn open_link(text: Str) {
     if not await may_leave_for(parcel.name) { return forget_link() }
     replace_web(:linked(parcel.name), parcel.plan)
     settings.turn_dial(notch)
+    if settings.pace is :paused { settings.choose_pace(:normal) }
   } else {
     report("This link can't be opened. It's damaged, or breaks the rules for a web.")
     if await may_leave_for(Layout.eddies.label) { open_ready_made(:eddies) } else { forget_link() }

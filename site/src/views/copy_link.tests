@@ -48,9 +48,11 @@ test "a link replaces no design, and is numbered at the first step if its name i
   rename_to(tab, "Harbor")
   own = saved_plan(tab, "Harbor")
 
-  // It's opened in a new tab, or pasted into this one.
+  // It's opened in a new tab, or pasted into this one, and either way it runs.
+  tab.click("Pause")
   if each(false, true) { tab = open_page(harbor_link()) } else { tab.visit(harbor_link()) }
   expect chosen(tab) == "Harbor (link)" and menu(tab) == ["Harbor"]
+  expect tab.attribute("Play", "aria-pressed") == "true"
   draw_line(tab, 300)
   expect chosen(tab) == "Harbor 1" and tab.address() == "/"
 

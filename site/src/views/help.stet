@@ -63,6 +63,10 @@ pub view Help() {
         "Patience is the most that a pod will wait in a whole trip. Zoom in on a junction in slow motion to see a train zip together."
       </p>
       <p>
+        "What you draw is saved in this browser, and listed in the Web menu. To pass it on, or to keep it "
+        "somewhere else, copy its link."
+      </p>
+      <p>
         "With the map in focus, the arrows move it, in small steps with Shift, and + and - zoom. "
         "Enter uses the tool at the crosshair. To draw or erase, press it at each end of a line."
       </p>
