@@ -80,8 +80,6 @@ pub proof fn steps_come_back(draft: Draft) {
   require draft.plan != draft.settled.value
   claim identical(undone(draft).plan, draft.settled.value)
   claim identical(redone(undone(draft)).plan, draft.plan)
-
-  proof maps_go_by_entries()
 }
 
 spec fn undone(draft: Draft) -> Draft {

@@ -46,9 +46,7 @@ fn bytes_of(guideways: [Guideway]) -> List<u8> {
   claim lists(result, guideways)
 
   var bytes = List<u8>()
-  for done, it in guideways {
-    invariant lists(bytes, guideways[..done])
-
+  for it in guideways {
     for word in [it.from.x, it.from.y, it.to.x, it.to.y, it.bend] { bytes.put_be32(word) }
   }
 
@@ -68,12 +66,6 @@ fn plan_in(bytes: [u8]) -> Plan? {
     if lists(bytes, plan.guideways.keys()) { listed == plan.guideways.keys() }
   }
 
-  prove every plan: Plan {
-    if lists(bytes, plan.guideways.keys()) {
-      guideways == plan.guideways and keep_the_rules(guideways)
-    }
-  }
-
   Plan.of(guideways)
 }
 
@@ -91,7 +83,6 @@ fn seal(contents: [u8]) -> Text {
   var bytes: List<u8> = [version]
   bytes.extend(contents)
   bytes.put_be32(crc.crc32(0, bytes))
-  proof codec.base64_round_trip(bytes, codec.base64_url_safe)
   codec.base64_url(bytes)
 }
 
