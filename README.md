@@ -21,9 +21,9 @@ Two open guideways cross only at a junction that they share. Wherever your line 
 - **A piece is left out** if no way is found to build it within those two limits, clear of every guideway that it doesn't join. The rest is built, and the page tells you. A line is built from its start, so its own earlier junctions take up room too. This happens where junctions are crowded, and to a loop or a whole stroke that's too small to hold two.
 - **A map holds 2,000 open guideways.** A stroke is built from its start until its next piece would go over that, and the page then says so. A piece that cuts guideways in two needs room for up to three. Erasing makes room at once, even while pods are still leaving. An erased guideway is cleared away by later strokes, once no pod's route needs it, so drawing and erasing don't slow the world down.
 
-These get no message: a tap, which draws nothing; a stub at either end of the line that's too short for a junction of its own, which may be dropped; and a part that runs along or close beside a guideway, which uses that guideway. A line that comes within about 20 cells of the web without crossing it joins it too, unless one of its own junctions has taken the room, as at the tip of a sharp hook. Erased guideways that are still emptying aren't joined.
+These get no message: a tap, which draws nothing; a stub at either end of the line that's too short for a junction of its own, which may be dropped; and a part that runs along or close beside a guideway, which uses that guideway. A line that comes within about 20 cells of the web without crossing it joins it too, unless one of its own junctions has taken the room, as at the tip of a sharp hook. Erased guideways that are still emptying aren't joined, though a guideway or a junction that comes back in just the same place is used again.
 
-A stroke keeps the tool that it began with. A second finger gives it up, and moves the camera. The eraser reaches 16 pixels, or half of a deck if that's more.
+A stroke keeps the tool that it began with. A second finger gives it up, and moves the camera. The eraser reaches 16 pixels, or half of an ordinary deck if that's more.
 
 ## Undo and Redo
 A **step** is one pencil stroke or one drag of the eraser, if it changed something. Ctrl+Z undoes one and Ctrl+Shift+Z redoes it, with Cmd on a Mac. The last 100 are kept until another web is opened or the page is left, and a new step clears Redo. Renaming and duplicating keep them. Undo in the middle of an eraser's drag takes back the drag so far.
@@ -40,17 +40,19 @@ A **design** is a name and its open guideways. The first step on a ready-made we
 - **A tab never writes over what another has saved.** If the design was changed or deleted there, the next change here is saved under a new name. Deleting it here leaves the other tab's version. The page says so either way.
 
 ## Links
-"Copy link" gives an address that holds the web, its name and the dial's setting, after the `#`, so no server sees it. The grid of 70 guideways takes about 1,900 characters, and a full map 53,000. Opening one replaces no design. It becomes a design at the first step or when it's duplicated, numbered if its name is taken.
+"Copy link" gives an address that holds the web, its name and the dial's setting, after the `#`, so no server sees it. The grid of 70 guideways takes about 1,900 characters, and a full map 53,000. Opening one replaces no design. It becomes a design at the first step or when it's duplicated, numbered if its name is taken. Links and designs keep every bit of each guideway, so nothing drifts as they're passed on.
 
-A link or a saved design is **refused whole**, with a message, if it's damaged or breaks one of these rules. Eddies then opens.
+A link or a saved design is **refused whole**, with a message, if it's damaged or breaks one of these rules. Eddies then opens. A refused design stays in the menu, and its message offers to delete it.
 - It has at most 2,000 guideways, and none is more than 80 cells off the map.
 - Its junctions are 50 cells apart, to the nearest cell.
 - No two of its guideways cross or touch, except within 3 cells of a junction that they share.
 
+Each stroke is checked by the same rules, and would be left out whole if it broke one. No test has seen that happen.
+
 ## The view
 **Show all** fits the open guideways into the space that's clear of the controls, at no more than 1.5 pixels to a cell, and stops following a pod. On an empty map it shows the whole map. Designs and links open that way. Zooming all the way out ends on the whole map.
 
-A deck has four lanes each way. From closer than 2.5 pixels to a cell, it's widened wherever pods have used more, so **every pod has deck under it**.
+An ordinary deck has four lanes each way. From closer than 2.5 pixels to a cell, it's widened wherever pods have used more, so **every pod has deck under it**.
 
 ## The panel and the card
 - **Pods out** is how many of the 50,000 are on a trip. A grid of five lines each way that fills Blank's opening view gets about 15,000. The panel says that more guideways would bring out more if the fleet has had pods to spare for 5 s, so a large drawing says so too until it has filled. A ready-made web never does while it's untouched, nor in its first minute if it still has 100,000 cells of link. An empty Blank does.
@@ -73,10 +75,13 @@ These are **proved**, whatever is drawn, erased or dialed:
 - **No two pods are in one place.** No two on a link ever have the same lane and cell in the same tick, and no pod is on two links at once.
 - **Joining pods slot into order by where they'll leave.** Wherever the routes of two of them part, the one that gets off, or whose turn ranks as sharper, is behind. So pods for different exits aren't mixed, at a hub of any size and however far ahead it is. This goes by the routes as they are when the train forms, and pods do follow those at the next junction. If the web is changed after that, or its routes were still catching up with a change, a pod may be rerouted further on and leave from the middle.
 - **Making room takes nothing from under a pod.** No link is moved or freed for reuse while a pod is on it or has been given it as its next, and nor is a station that a pod is bound for. Keeping the rest of its route is checked as it runs.
-- **The map never has more than 2,000 open guideways.** That's because each piece of a stroke is checked before it's kept.
+- **The map never has more than 2,000 open guideways.** That's because each stroke, link and saved design is checked before it's used.
+- **Undo after a step brings back just the guideways from before it, and Redo then those from after.** When the world is given a set of guideways, it opens just those, each once, and leaves every pod as it was. Longer runs of Undo and Redo, where the stations stand, and passing the guideways to the world in each frame are only tested.
+- **The text of a saved design or a link reads back as the same guideways,** and a link's as the same name and patience, if the name is one that's allowed. Nothing that's opened or drawn breaks the rules under Links, because they're checked on every call. That the check finds every crossing is only tested.
+- **A save writes only to a free name, or over the very text that this tab had there.** A design is removed only if this tab has just found it unchanged, and when it's renamed, only once the new name is saved. The page deletes one only after you've agreed. A browser has no lock, so two tabs that save within a few milliseconds could still miss each other.
 - **The picture and the panel read the same pods.** The list that they're made from has just the pods that are on their way, or that arrived too lately for the picture to have caught up, each with the link, lanes, wait and seat that these rules are about. The panel's totals count each of those once.
 - **"Wait so far" counts only time that pods have stood.** Its total is just the ticks in which those pods haven't moved on this trip, as far as the picture has got. Dividing it among them is only tested.
-- **Another web is chosen only if the page knows of no changes, or you've agreed to lose them.** The world notes every change to its web. Passing that on to the page in each frame is only tested.
+- **Another web is opened only if the page knows of no unsaved changes, or you've agreed to lose them.** That every step is saved, and that a failed save is noted, are only tested.
 
 These are **checked as it runs**, and would stop the world:
 - That a pod that isn't on its last link has a way on, after the routes have changed or erased guideways have been cleared away.
@@ -90,12 +95,15 @@ These are **only tested**:
 - That a stroke is cut short only if it would go over the limit, and that drawing and erasing 100 times leaves the world's lists no more than twice as long, if the pods get home in between. They stay as long as they've ever had to be. A tick was timed by hand after 100 grids in quick succession, and took at most about half as long again.
 - When the panel says that the web is too small, and what a card says.
 - That of two trains that overlap, the same one is always on top, and that its shadow shows.
-- That a pinch or another button never uses a tool, that the pencil and the eraser work at every zoom, that each tool works from the keyboard, and that the browser asks before a reload loses a drawing.
+- That a pinch or another button never uses a tool, that the pencil and the eraser work at every zoom, that each tool works from the keyboard, and that the browser asks before a reload loses a drawing that isn't saved.
+- That pods get home through 200 quick turns of Undo and Redo with the whole fleet out, and that a full map comes back with no crossings.
+- Names and their numbers, which web the page opens on, what two tabs say, and that a link or a design with any character changed or cut off is refused. Showing the link when the browser won't copy it, and getting designs back after a crash, aren't tested.
+- That Show all keeps clear of the controls, and that every pod has deck under it from close up.
 - That each notch of the dial is the number of seconds that it shows.
 - The rules for drawing, and that drawing never cuts off two stations that were connected. Tests draw and erase at random on every web, and look for crossings by a method of their own. Of 100 straight strokes on each web, tried one at a time, at least 98 have to be built whole.
 - That routes are good ones, the erasing, turning the totals into the panel's figures, and turning the list of pods into the picture. The page's tests look for pods, guideways, stations, the pencil's line, a followed pod's ring and a crowd.
 
-The proofs are about lanes and cells, and not pixels. The picture eases each stop and lane change. Pods pass over each other at flyovers, and for some seconds on a guideway that a new stroke has just cut in two, or that's drawn where one is still emptying. The proofs about the dial and about choosing a web rely on Stet's experimental model of a page. The figure of 70% less drag for a follower is made up. The page has only been run on a software GPU.
+The proofs are about lanes and cells, and not pixels. The picture eases each stop and lane change. Pods pass over each other at flyovers, and for some seconds on a guideway that a new stroke has just cut in two, or that's drawn where one is still emptying. The proofs about the dial, about opening a web and about deleting one rely on Stet's experimental model of a page. The figure of 70% less drag for a follower is made up. The page has only been run on a software GPU.
 
 ## The code
 It's all in site/src.
@@ -103,8 +111,11 @@ It's all in site/src.
 | | |
 |-|-|
 | rules/ | Pods, coupling, splitting and lanes, in whole numbers. Start with traffic.stet. logbook.stet ties each pod's links together for the proofs. |
-| map/ | The web, its routes and connected pieces, the ready-made layouts, and strokes. sketch.stet divides a stroke into stretches, and survey.stet finds room for each. |
-| world.stet | Steps those together with the demand for trips. |
+| map/ | The web, its routes and connected pieces, the ready-made layouts, and strokes. plan.stet has a web's open guideways as a plain value. sketch.stet divides a stroke into stretches, and survey.stet finds room for each. |
+| draft.stet | Draws on a plan, and undoes and redoes its steps. |
+| keep/ | Names, the text of designs and links, and the browser's storage. |
+| desk.stet | The web that's open. Each change is made and saved here at once. |
+| world.stet | Steps the pods and the web together with the demand for trips, and follows the desk's plan. |
 | room.stet | Clears away erased guideways that no pod needs, so that new ones can take their numbers. |
 | fleet.stet | Keeps each pod's present ride, for the picture and the panel. |
 | picture/ | The shaders. The GPU hears of a pod once for each link, and moves it from there. |
@@ -112,4 +123,4 @@ It's all in site/src.
 | grip.stet | Turns the pointers and the Enter key into things to do to the world. |
 | app.stet, views/ | The page and its controls. |
 
-The page uses Stet's look, icons, dialog, toasts, tooltips, shortcuts and gestures, and the buttons of extra/zoomable. It leaves `Zoomable` itself, which scales an element, because this canvas is drawn afresh at each zoom.
+The page uses Stet's look, icons, dialog, menus, toasts, tooltips, shortcuts and gestures, extra/undo, and the buttons of extra/zoomable. It leaves `Zoomable` itself, which scales an element, because this canvas is drawn afresh at each zoom. The Web menu is the browser's own `<select>`, since its options are plain text. It uses `Storage` and not `storage.slot` or `storage.records`, because a save has to know at once whether it failed, and must not win over another tab's.
