@@ -3,6 +3,7 @@
 Fifty thousand passenger pods cross a city at night, each in the color of the district that it's going to. A pod that rides behind another meets much less drag, so pods linger at merges for company, slot into order by where they'll turn off, and peel apart at forks. It's written in Stet, and drawn in the browser by WebGPU.
 
 - **Turn the dial** to set everyone's patience, from scattered sparks to long striped trains. The panel shows the drag that's saved and the waiting that it costs.
+- **Set the longest train** to see how much of the saving is left with short ones, and watch the long ones break up.
 - **Draw and erase** guideways, on one of five ready-made webs or on a blank map. A web gets as much of the fleet as it has room for, and separate pieces share it by their size.
 - **Tap a pod** to ride along with it, or zoom in on a junction in slow motion to watch a train zip together.
 - **Call a crowd** to a station, and see white trains gather toward it from wherever has a way there.
@@ -12,6 +13,14 @@ Press `?` for the keys. Every tool works from the keyboard, at a crosshair in th
     stet run      # serves it at http://127.0.0.1:8080
     stet prove    # proves the claims
     stet test     # runs the tests, some of them in Chromium
+
+## The longest train
+The limit is 2, 4, 8, 16, 40 or 160 pods, and starts at 160. **No train is made up with more,** and a short link may allow fewer.
+
+- **A train that's over the limit comes apart** at the first junction where its way on isn't already settled. That's settled when its first pod gets there, or earlier if a train ahead has agreed to wait for it.
+- **It's cut from the front into full trains, and what's left over is last.** So at a limit of 8, twenty pods that all go the same way become 8, 8 and 4, however short the link is. The 4 may couple with others. Each part goes by the limit as it is when that part gets to the junction.
+- **No pod stops to open a gap.** The parts take different lanes wherever they'd have fewer than 3 clear cells between them, and each has its own leader.
+- **It's kept as the dial's setting is.** It stays when another web is opened, goes back to 160 on a reload, isn't a step, and isn't saved in a design. The pods run on, and the world hurries ahead after a change.
 
 ## Drawing
 Two open guideways cross only at a junction that they share. Wherever your line crosses a guideway or itself, it's taken through the closest place it can get to on that guideway which has a junction, or has room for one. Junctions never move, and a stroke that's drawn twice may add a guideway. Distances are in cells, and a cell is one pixel in Blank's opening view and 1.5 in Eddies'.
@@ -28,7 +37,7 @@ A stroke keeps the tool that it began with. A second finger gives it up, and mov
 ## Undo and Redo
 A **step** is one pencil stroke or one drag of the eraser, if it changed something. Ctrl+Z undoes one and Ctrl+Shift+Z redoes it, with Cmd on a Mac. The last 100 are kept until another web is opened or the page is left, and a new step clears Redo. Renaming and duplicating keep them. Undo in the middle of an eraser's drag takes back the drag so far.
 
-Time doesn't go back. Guideways that go are closed as if erased, and the dial, the crowd and the view stay.
+Time doesn't go back. Guideways that go are closed as if erased, and the dial, the longest train, the crowd and the view stay.
 
 ## Designs
 A **design** is a name and its open guideways. The first step on a ready-made web makes one, such as "Eddies 1", or "My web 1" on Blank. It's saved after every step, undo and redo, and the buttons beside the Web menu rename, duplicate or delete it.
@@ -40,9 +49,10 @@ A **design** is a name and its open guideways. The first step on a ready-made we
 - **A tab never writes over what another has saved.** If the design was changed or deleted there, the next change here is saved under a new name. Deleting it here leaves the other tab's version. The page says so either way.
 
 ## Links
-"Copy link" gives an address that holds the web, its name and the dial's setting, after the `#`, so no server sees it. The grid of 70 guideways takes about 1,900 characters, and a full map 53,000. Opening one replaces no design. It becomes a design at the first step or when it's duplicated, numbered if its name is taken. Links and designs keep every bit of each guideway, so nothing drifts as they're passed on.
+"Copy link" gives an address that holds the web, its name, the dial's setting and the longest train, after the `#`, so no server sees it. A link from before there was a choice sets the longest train to 160, as it then was. The grid of 70 guideways takes about 1,900 characters, and a full map 53,000. Opening one replaces no design. It becomes a design at the first step or when it's duplicated, numbered if its name is taken. Links and designs keep every bit of each guideway, so nothing drifts as they're passed on.
 
 A link or a saved design is **refused whole**, with a message, if it's damaged or breaks one of these rules. Eddies then opens. A refused design stays in the menu, and its message offers to delete it.
+- A link's patience and longest train are among the page's choices.
 - It has at most 2,000 guideways, and none is more than 80 cells off the map.
 - Its junctions are 50 cells apart, to the nearest cell.
 - No two of its guideways cross or touch, except within 3 cells of a junction that they share.
