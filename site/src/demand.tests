@@ -2,6 +2,7 @@ import shading { vec2 }
 import ./map/samples { merge_and_fork, random_stroke }
 import ./map/sketch
 import ./rules/leg { Leg }
+import ./rules/traffic { usual_limit }
 
 fn legs_after(web: Web, ticks: Int, festival: Size? = none) -> List<Leg> {
   routes = Routes.of(web)
@@ -9,7 +10,7 @@ fn legs_after(web: Web, ticks: Int, festival: Size? = none) -> List<Leg> {
   demand.festival = festival
   for _ in 0..ticks {
     demand.release_pods(edit traffic, web, routes)
-    for run in traffic.step(web, routes, 0) { legs.extend(run.legs) }
+    for run in traffic.step(web, routes, 0, usual_limit) { legs.extend(run.legs) }
   }
 
   legs

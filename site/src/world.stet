@@ -8,7 +8,8 @@ import ./map/routes { Routes }
 import ./map/web { Web, closest, most_guideways, opposite }
 import ./room { make_room, spares_pods }
 import ./rules/leg { never_meet }
-import ./rules/traffic { Traffic, no_pod_is_overdue, no_two_legs_meet, suits }
+import ./rules/party { Limit }
+import ./rules/traffic { Traffic, no_pod_is_overdue, no_two_legs_meet, suits, usual_limit }
 
 pub const ticks_per_second = 30
 
@@ -71,22 +72,22 @@ pub fn World.new(take web: Web) -> World {
 }
 
 // Moves on by one tick, and returns the pods that came to a new link. `patience` is in ticks.
-pub fn World.step(edit self, patience: Size) -> ignorable List<Size> {
+pub fn World.step(edit self, patience: Size, limit: Limit = usual_limit) -> ignorable List<Size> {
   claim @traffic.now == old @traffic.now + 1
   claim every leg in legs_of(@fleet.runs) { leg.pod.due != @traffic.now or result.has(leg.pod.id) }
 
-  // Each new run keeps to that patience, and is in the order that its routes give.
+  // Each new run keeps to that patience and that limit, and is in the order that its routes give.
   claim every k, run in @fleet.runs {
     if k < old @fleet.runs.size {
       identical(run, old @fleet.runs[k])
     } else {
-      suits(run, @traffic.now, @web, @routes, patience)
+      suits(run, @traffic.now, @web, @routes, patience, limit)
     }
   }
 
   @routes.refresh(@web, 1 + rerouting_budget / max(@routes.link_count, 1))
   @demand.release_pods(edit @traffic, @web, @routes)
-  runs = @traffic.step(@web, @routes, patience)
+  runs = @traffic.step(@web, @routes, patience, limit)
   for done, run in runs {
     invariant @fleet.now == old @fleet.now and @fleet.runs == old @fleet.runs + runs[..done]
 

@@ -2,7 +2,7 @@
 // never lingers in the mere hope of company.
 import ../map/routes { Routes }
 import ./order { is_in_leaving_order }
-import ./party { Party }
+import ./party { Limit, Party }
 import ./pod { Pod, Tick, tally }
 import ./train { Train }
 
@@ -54,9 +54,17 @@ pub fn Merge.is_due(self, now: Tick) -> Bool {
 }
 
 // Makes a train of the first party, and adds each later one that all can wait for, until it's full.
-pub fn Merge.form_train(edit self, routes: Routes, patience: Size, most_pods: Int) -> Train {
+// A party that's over the limit leaves the rest of its pods for the next train. The link has `room`
+// for that many to stand, which doesn't matter to a party that goes straight through.
+pub fn Merge.form_train(
+  edit self,
+  routes: Routes,
+  patience: Size,
+  limit: Limit,
+  room: Int,
+) -> Train {
   claim result.patience == patience and result.link == @link == old @link
-  claim result.party_count == 1 or result.riders.size <= most_pods
+  claim result.riders.size <= limit and (result.party_count == 1 or result.riders.size <= room)
   claim every tick: Tick {
     if (old self).is_after(tick) {
       @is_after(tick) and every pod in result.pods() { pod.due > tick }
@@ -68,9 +76,12 @@ pub fn Merge.form_train(edit self, routes: Routes, patience: Size, most_pods: In
     @tally(pod) + tally(result.pods(), pod) == (old self).tally(pod)
   }
 
-  var train = Train.of(@parties.remove(0), patience), next = 0
+  var first = @parties.remove(0)
+  if first.pods.size > limit { @announce(first.cut_to(limit)) }
+
+  var train = Train.of(first, patience), next = 0
   while next < @parties.size {
-    if train.riders.size + @parties[next].pods.size > most_pods { break }
+    if train.riders.size + @parties[next].pods.size > min(limit, room) { break }
     if train.leaves_before(@parties[next].due) { break }
     if train.couple(@parties[next], routes) { @parties.remove(next) } else { next += 1 }
   }

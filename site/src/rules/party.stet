@@ -1,5 +1,8 @@
-// Splitting: how a train peels apart at a fork.
+// Splitting: how a train peels apart at a fork, or is cut because it's too long.
 import ./pod { Pod, Tick }
+
+// The most pods that a train may have.
+pub type Limit = Size where it >= 1
 
 // Pods that come to a link together, already nose to tail.
 pub type Party { pub readonly link: Size, pub readonly due: Tick, pub readonly pods: List<Pod> }
@@ -10,6 +13,16 @@ pub fn Party.of(pod: Pod) -> Party {
   claim result.pods == [pod]
 
   Party { link: pod.course.link, due: pod.due, pods: [pod] }
+}
+
+// Keeps as many pods from the front as the limit allows, and returns those behind them.
+pub fn Party.cut_to(edit self, limit: Limit) -> Party {
+  proved require @pods.size > limit
+  claim @pods == (old @pods)[..limit] and result.pods == (old @pods)[limit..]
+
+  rest = Party { link: @link, due: @due + limit, pods: @pods[limit..] }
+  @pods.truncate(limit)
+  rest
 }
 
 // Whether a pod is right behind this party, and going the same way.

@@ -5,7 +5,7 @@ import ./leg { Leg, never_meet }
 import ./logbook { Logbook, lead_on, starts_well, time_stood, turnaround_ticks }
 import ./merge { Merge }
 import ./order { is_in_leaving_order }
-import ./party { Party, split }
+import ./party { Limit, Party, split }
 import ./pod { Course, Pod, Tick, tally }
 import ./run { Run }
 import ./track { Track, last_berth }
@@ -13,7 +13,7 @@ import ./track { Track, last_berth }
 part proofs/traffic
 
 pub const fleet_size = 50_000
-pub const longest_train = 160
+pub const usual_limit: Limit = 160
 
 // There's a merge and a track for each link, and a destination for each pod that has been built.
 // A pod is listed in the depot once its last run is settled, and is due there when that ends.
@@ -133,9 +133,17 @@ spec fn legs_on(link: Size, runs: [Run]) -> [Leg] {
 }
 
 // A run is settled before any of its pods has come to the link, and takes each the whole way. It
-// goes by the patience and the routes of the moment.
-pub spec fn suits(run: Run, now: Tick, web: Web, routes: Routes, patience: Size) -> Bool {
+// goes by the patience, the limit and the routes of the moment.
+pub spec fn suits(
+  run: Run,
+  now: Tick,
+  web: Web,
+  routes: Routes,
+  patience: Size,
+  limit: Limit,
+) -> Bool {
   run.patience == patience
+    and run.legs.size <= limit
     and (not run.is_new or is_in_leaving_order(routes, run.link, run.pods()))
     and every leg in run.legs {
       leg.pod.due >= now and leg.length == web.links.get(run.link)?.cells
@@ -143,10 +151,16 @@ pub spec fn suits(run: Run, now: Tick, web: Web, routes: Routes, patience: Size)
 }
 
 // Moves on by one tick, and returns the runs that were settled in it.
-pub fn Traffic.step(edit self, web: Web, routes: Routes, patience: Size) -> List<Run> {
+pub fn Traffic.step(
+  edit self,
+  web: Web,
+  routes: Routes,
+  patience: Size,
+  limit: Limit,
+) -> List<Run> {
   claim @destinations == old @destinations and @now == old @now + 1
   claim if (old @logbook).fits(web, old @now) and routes.fit(web) { @logbook.fits(web, @now) }
-  claim every run in result { suits(run, @now, web, routes, patience) }
+  claim every run in result { suits(run, @now, web, routes, patience, limit) }
   claim @logbook.legs == old @logbook.legs + result.flat_map(run => run.legs)
 
   // Counting every leg of its trip, no pod is made to wait longer than its patience.
@@ -164,7 +178,7 @@ pub fn Traffic.step(edit self, web: Web, routes: Routes, patience: Size) -> List
   @tracks.grow_to(@merges.size, Track())
   var runs = List<Run>(), link: Size = 0
   while link < @tracks.size {
-    invariant every run in runs { suits(run, @now, web, routes, patience) }
+    invariant every run in runs { suits(run, @now, web, routes, patience, limit) }
     invariant @logbook.legs == old @logbook.legs + runs.flat_map(run => run.legs)
     invariant is_accounted_for(@merges, @depot, [], @logbook)
       and are_bound_for(@destinations, @logbook)
@@ -182,7 +196,7 @@ pub fn Traffic.step(edit self, web: Web, routes: Routes, patience: Size) -> List
     length = web.links[link].cells
 
     // A standing train has to be clear of the junctions at both ends.
-    train = @merges[link].form_train(routes, patience, min(length - 2 * last_berth, longest_train))
+    train = @merges[link].form_train(routes, patience, limit, length - 2 * last_berth)
     run = Run(train, edit @tracks[link], length)
     send_on(edit @merges, edit @depot, edit @logbook, run, routes)
     runs.push(run)
