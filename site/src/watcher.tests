@@ -7,6 +7,8 @@ import ./map/arc { Arc }
 import ./map/plan { Plan }
 import ./outings { Outings }
 import ./picture/motion { Instant, Motion }
+import ./rules/party { Limit }
+import ./rules/traffic { usual_limit }
 import ./world { World }
 
 // What someone who watches one pod, tick by tick, has seen of its trip. `goal` is where its
@@ -26,6 +28,7 @@ pub data Sighting {
 pub type Watcher {
   pub readonly world: World,
   pub patience: Size,
+  pub limit: Limit = usual_limit,
   pub readonly seen: List<Sighting?> = [],
   last_taken: List<List<List<Int>>> = [],
   most_patience: Size = 0,
@@ -55,7 +58,7 @@ pub fn Watcher.watch(edit self, ticks: Int) {
   @most_patience = max(@most_patience, @patience)
   @last_taken.grow_to(@world.web.links.size, [])
   for _ in 0..ticks {
-    for id in @world.step(@patience) {
+    for id in @world.step(@patience, @limit) {
       @outings.note_ride(@world.fleet.rides[id] else panic("no ride"), @world.web)
     }
 

@@ -6,7 +6,7 @@ import ./map/samples { merge_and_fork, random_place, random_stroke }
 import ./rules/traffic { fleet_size }
 import ./watcher { Watcher }
 
-type Meddling = turn_dial(u8) | draw(i8, i8, i8, i8) | erase(i8, i8) | call_crowd(i8, i8)
+type Meddling = turn_dial(u8) | set_limit(u8) | draw(i8, i8, i8, i8) | erase(i8, i8) | call_crowd(i8, i8)
 
 fn place(x: i8, y: i8) -> Vec2 { vec2(F32(x) * 2 + 100, F32(y)) }
 
@@ -17,6 +17,7 @@ test "whatever the viewer does, every pod keeps the rules and arrives" (steps: [
     watcher.watch(50)
     match step {
       :turn_dial(patience) => watcher.patience = patience
+      :set_limit(pods) => watcher.limit = 1 + pods % 16
       :draw(a, b, c, d) => watcher.draw([place(a, b), place(c, d)])
       :erase(x, y) => watcher.erase(place(x, y), 50)
       :call_crowd(x, y) => watcher.call_crowd(place(x, y))
@@ -135,6 +136,20 @@ test "every pod keeps the rules on a web of scribbles, with a crowd" {
   var watcher = Watcher(World(Layout.blank.build()), 60), rng = random.new(each(0..20))
   for _ in 0..3 { watcher.draw(random_stroke(edit rng)) }
   expect play(edit watcher, edit rng, rounds: 8) > 100
+}
+
+test "every pod keeps the rules while the limit goes up and down, under the pencil" {
+  set_time_limit(300s)
+  var watcher = Watcher(World(Layout.blank.build()), 600), rng = random.new(each(0..5))
+  for _ in 0..3 { watcher.draw(random_stroke(edit rng)) }
+  watcher.watch(600)
+  for _ in 0..12 {
+    watcher.limit = [2, 4, 8, 16, 40, 160][rng.below(6)]
+    watcher.watch(1 + rng.below(15) * rng.below(30))
+    meddle(edit watcher, edit rng)
+  }
+
+  expect watcher.finish(within: 8000) > 100
 }
 
 test "every pod keeps the rules on each ready-made web, under the pencil and with a crowd" {

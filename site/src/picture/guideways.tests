@@ -3,6 +3,8 @@ import shading { Camera2d, vec2 }
 import ../edits { draw, erase }
 import ../map/layouts { Layout }
 import ../map/samples { merge_and_fork, random_place, random_stroke }
+import ../rules/party { Limit }
+import ../rules/traffic { usual_limit }
 import ../world { World }
 import ./motion { Instant, Motion }
 
@@ -60,9 +62,15 @@ fn expect_deck_under_pods(used: LanesUsed, world: World) -> Int {
   outer
 }
 
-fn run(edit world: World, edit used: LanesUsed, ticks: Int, patience: Size) {
+fn run(
+  edit world: World,
+  edit used: LanesUsed,
+  ticks: Int,
+  patience: Size,
+  limit: Limit = usual_limit,
+) {
   for _ in 0..ticks {
-    moved = world.step(patience)
+    moved = world.step(patience, limit)
     used.notice(world, moved)
     used.forget_erased(world)
   }
@@ -85,6 +93,16 @@ test "every pod has deck under it, in any lane, on a turn and on a guideway that
   }
 
   expect outer > 100
+}
+
+test "every pod has deck under it at a limit of 2, from the start or as long trains break up" {
+  set_time_limit(600s)
+  var world = World(Layout.eddies.build()), used = LanesUsed.of(world)
+  run(edit world, edit used, 1100, 600, each(Limit(2), usual_limit))
+  for ticks in [100, 300, 2100] {
+    run(edit world, edit used, ticks, 600, 2)
+    expect expect_deck_under_pods(used, world) > 100
+  }
 }
 
 test "an erased web leaves no deck behind once its pods are home" {
