@@ -35,6 +35,11 @@ canvas:focus-visible + .crosshair { display: block; }
 .dial strong { font-size: 26px; }
 .dial small { font-size: 12px; color: var(--muted-foreground); }
 
+.limit { display: grid; gap: 2px; margin-top: -11px; font-size: 12px; }
+.limit span { color: var(--muted-foreground); white-space: nowrap; }
+.limit .segmented { display: flex; padding: 0; }
+.limit button { flex: 1; min-width: 0; height: 26px; min-height: 0; padding: 0; font-size: 12px; }
+
 .readings { display: grid; grid-template-columns: 1fr; gap: 5px; margin: 0; font-size: 12px; }
 .readings div, .readings dd { display: flex; align-items: center; justify-content: space-between; margin: 0; }
 .readings dt { color: var(--muted-foreground); white-space: nowrap; }
@@ -63,8 +68,8 @@ main > footer { position: fixed; inset: auto 8px 16px; display: grid; gap: 8px; 
 .toolbar { display: flex; flex-wrap: wrap; gap: 8px; align-items: center; justify-content: center; padding: 8px; pointer-events: auto; }
 .toolbar .cluster { display: flex; gap: 2px; align-items: center; }
 .toolbar select { width: 128px; text-overflow: ellipsis; border-color: #ffffff26; background-color: transparent; }
-.toolbar .segmented { background: #ffffff0f; }
-.toolbar [aria-pressed="true"] { color: white; background: #2c4a8c; }
+.toolbar .segmented, .limit .segmented { background: #ffffff0f; }
+.toolbar [aria-pressed="true"], .limit [aria-pressed="true"] { color: white; background: #2c4a8c; }
 
 /* The zoom buttons go beside the hint, and then above it, as the toolbar takes their room. */
 @media (max-width: 1080px) {
@@ -75,14 +80,21 @@ main > footer { position: fixed; inset: auto 8px 16px; display: grid; gap: 8px; 
   .zoom { bottom: 100%; }
 }
 
+/* A smaller dial keeps the panel clear of the toolbar. */
+@media (max-height: 700px) {
+  .dial { width: 118px; }
+  .dial strong { font-size: 20px; }
+}
+
 @media (max-width: 700px), (max-height: 570px) {
   .panel { top: 8px; left: 8px; grid-template-columns: auto auto; align-items: center; gap: 4px 14px; width: auto; padding: 8px 12px; }
   .panel header, .advice { grid-column: span 2; }
   .panel h1 { font-size: 14px; }
   .panel header p, .readings svg { display: none; }
-  .dial { width: 104px; }
+  .dial { width: 92px; }
   .dial strong { font-size: 16px; }
   .dial small { font-size: 10px; }
+  .limit { grid-area: 3 / span 2; grid-template-columns: auto 168px; gap: 8px; align-items: center; margin: -2px 0; }
   .readings { gap: 1px; }
   main > footer { bottom: 8px; }
   .toolbar { gap: 6px 3px; padding: 6px; }
@@ -90,4 +102,9 @@ main > footer { position: fixed; inset: auto 8px 16px; display: grid; gap: 8px; 
   .toolbar .segmented button { padding-inline: 6px; }
   .toolbar select { width: 116px; }
   .pod-card { position: absolute; inset: auto auto calc(100% + 8px) 0; width: 232px; }
+}
+
+/* On a phone that's on its side, the card would cover the foot of the panel. */
+@media (min-width: 540px) and (max-height: 570px) {
+  .pod-card { position: fixed; inset: 8px 8px auto auto; }
 }

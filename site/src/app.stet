@@ -18,7 +18,7 @@ import ./views/pod_card { PodCard }
 import ./views/toolbar { Toolbar }
 import ./world { World }
 
-// The world only moves on by way of the stage, which is proved to go by the dial.
+// The world only moves on by way of the stage, which is proved to go by the dial and the limit.
 claim never uses World.step except [stage.Stage.tick]
 
 // The web is replaced only if there's nothing to lose, or the viewer has agreed.

@@ -6,7 +6,7 @@ import ./hand
 import ./keep/packing { Parcel }
 import ./map/layouts { Layout }
 import ./map/samples { grid_plan, small_grid }
-import ./pages { pick }
+import ./pages { chosen, chosen_limit, menu, pick }
 import ./picture/districts { district_color }
 import ./picture/guideways
 import ./picture/motion { Instant, Motion, Pose }
@@ -374,6 +374,74 @@ test "the dial turns trains into sparks, and the panel says what that costs" {
   paused = readings(tab)
   wait(3s)
   expect readings(tab) == paused
+}
+
+test "the limit stays when the web changes, and trains grow and break up under it as they run" {
+  set_time_limit(720s)
+  tab = open_world()
+  expect chosen_limit(tab) == ["160"]
+  tab.type("Web", "Blank")
+  tab.click("8 pods")
+  tab.type("Web", "Eddies")
+  tab.click("Fast forward")
+  wait(15s)
+  expect chosen_limit(tab) == ["8"] and readings(tab)[1..3] == ["7", "60%"]
+  expect not tab.screen().contains("Hurrying")
+
+  tab.click("40 pods")
+  wait(400ms)
+  expect tab.has_text(css(".hint"), "Hurrying") and pods_out(tab) > 47_000
+  wait(10s)
+  expect readings(tab)[1].to_int() is some(typical) and 25 < typical <= 40
+
+  tab.click("2 pods")
+  wait(400ms)
+  expect tab.has_text(css(".hint"), "Hurrying") and pods_out(tab) > 47_000
+  wait(10s)
+  expect readings(tab)[1] == "2"
+  expect tab.is_disabled("Undo") and chosen(tab) == "Eddies" and menu(tab) == []
+}
+
+test "each limit can be chosen with the keys alone, and the help explains them" {
+  tab = open_tab("/")
+  tab.type("Web", "Blank")
+  tab.focus("Patience")
+  for k, limit in ["2", "4", "8", "16", "40", "160"] {
+    tab.press("tab")
+    tab.press(if k % 2 == 0 { "enter" } else { "space" })
+    expect chosen_limit(tab) == [limit]
+  }
+
+  expect tab.is_disabled("Undo") and chosen(tab) == "Blank"
+  tab.press("?")
+  expect tab.has_text(css("dialog"), "Longest train is the most pods that a train may have.")
+}
+
+test "the longest train is in view and clear of the other controls, the card and Show all's grid" {
+  set_time_limit(720s)
+  link = Parcel { name: "Harbor", patience: 120, plan: grid_plan() }.pack()
+  (width, height) = each((1280, 800), (390, 800), (800, 390))
+  tab = open_world("/#{link}", width: width, height: height)
+  tab.click("Pause")
+
+  // From this far out, a pod is within reach of the crosshair.
+  press_keys(tab, "- - - enter")
+  wait(400ms)
+  box = tab.bounding_box(css(".limit"))
+  expect box.x >= 0 and box.x + box.width <= F64(width) and box.y + box.height <= F64(height)
+  others = tab.bounding_boxes(css(".dial, .readings, .hint, .toolbar, .zoom > *, .pod-card"))
+  expect others.size == 6 and not others.any(it => it.overlaps(box))
+  expect tab.bounding_boxes(css(".limit button")).all(it => it.width >= 24 and it.height >= 24)
+
+  // The eraser finds nothing under the control, though it does in the middle of the window.
+  tab.click("Show all")
+  wait(3s)
+  tab.click("Erase")
+  y = F32(box.y + box.height / 2)
+  drag(tab, [vec2(2, y), vec2(F32(box.x + box.width), y)])
+  expect tab.is_disabled("Undo")
+  drag(tab, [vec2(2, F32(height / 2 + 50)), vec2(F32(width - 2), F32(height / 2))])
+  expect tab.is_enabled("Undo")
 }
 
 test "each notch of the dial says how many seconds it gives" {

@@ -38,7 +38,7 @@ test "the keys undo and redo, wherever the focus is" {
   set_time_limit(300s)
   tab = open_page()
   drag(tab, "Draw", [vec2(-500, -100), vec2(500, 150)])
-  for target in [css("canvas"), "Web", "Patience", "Erase"] {
+  for target in [css("canvas"), "Web", "Patience", "8 pods", "Erase"] {
     tab.press_in(target, "ctrl+z")
     expect tab.is_disabled("Undo") and tab.is_enabled("Redo")
     tab.press_in(target, "ctrl+shift+z")

@@ -45,6 +45,8 @@ pub fn menu(tab: BrowserTab) -> List<Text> { tab.texts(css("optgroup option")) }
 
 pub fn chosen(tab: BrowserTab) -> Text { tab.texts(css("option:checked"))[0] }
 
+pub fn chosen_limit(tab: BrowserTab) -> List<Text> { tab.texts(css(".limit [aria-pressed=true]")) }
+
 pub fn toasts(tab: BrowserTab) -> List<Text> {
   tab.texts(css(".toast")).map(text => text.replace(" ×", ""))
 }

@@ -1,4 +1,6 @@
 // What the viewer has chosen.
+import ./rules/party { Limit }
+import ./rules/traffic { usual_limit }
 import ./world { ticks_per_second }
 
 // The dial's settings, in seconds. They're closest at the low end, where a little goes a long way.
@@ -9,6 +11,9 @@ pub const notches: List<Size> =
   notch_seconds.map(seconds => (seconds * ticks_per_second).round().to_int_clamped(0, 1_000_000))
 
 pub type Notch = Int where 0 <= it < notches.size
+
+// The choices for the longest train.
+pub const limits: List<Limit> = [2, 4, 8, 16, 40, usual_limit]
 
 pub table Pace | speed: F64 {
   paused       | 0
@@ -26,11 +31,14 @@ pub table Tool | label: Str | hint: Str {
 
 pub var tool = Tool.look
 pub var notch: Notch = 12
+pub var limit = usual_limit
 pub var pace = Pace.normal
 
 pub live patience: Size = notches[@notch]
 
 pub fn turn_dial(to: Int) { @notch = to.clamp(0, notches.size - 1) }
+
+pub fn choose_limit(chosen: Limit) { @limit = chosen }
 
 pub fn choose_tool(chosen: Tool) { @tool = chosen }
 

@@ -10,6 +10,7 @@ import ./map/web { Web }
 import ./picture/motion { Instant }
 import ./picture/scene { Scene }
 import ./ride_along
+import ./rules/party { Limit }
 import ./settings
 import ./viewpoint
 import ./world { World, ticks_per_second }
@@ -48,13 +49,14 @@ task find_gpu {
   }
 }
 
-// `opening`, `followed` and `notch` are the web, its guideways and the dial as they were in the
-// last frame, and `unspent` is how much of the next tick has passed. The world outlasts a lost GPU,
-// but its scene doesn't.
+// `opening`, `followed`, `notch` and `limit` are the web, its guideways, the dial and the longest
+// train as they were in the last frame, and `unspent` is how much of the next tick has passed. The
+// world outlasts a lost GPU, but its scene doesn't.
 type Stage {
   opening: Int,
   followed: Set<Guideway>,
   notch: settings.Notch,
+  limit: Limit,
   world: World,
   scene: Scene? = none,
   unspent: F64 = 0,
@@ -102,6 +104,7 @@ fn Stage.new() -> Stage {
     opening: desk.openings,
     followed: web.guideways(),
     notch: settings.notch,
+    limit: settings.limit,
     world: World(web),
   }
 
@@ -110,13 +113,14 @@ fn Stage.new() -> Stage {
 }
 
 fn Stage.follow_settings(edit self) {
-  if @opening == desk.openings and @notch == settings.notch { return }
+  if @opening == desk.openings and @notch == settings.notch and @limit == settings.limit { return }
   if @opening != desk.openings {
     self = Stage()
     show_new_web()
   }
 
   @notch = settings.notch
+  @limit = settings.limit
   if not @world.web.links.is_empty() { @ticks_to_hurry = settling_ticks }
 }
 
@@ -173,7 +177,12 @@ fn Stage.tick(edit self) {
     k < old @world.fleet.runs.size or run.patience == old settings.patience
   }
 
-  moved = @world.step(settings.patience)
+  // Nor does it have more pods than the longest train that's chosen at that moment.
+  claim every k, run in @world.fleet.runs {
+    k < old @world.fleet.runs.size or run.legs.size <= old settings.limit
+  }
+
+  moved = @world.step(settings.patience, settings.limit)
   if edit @scene is some(scene) { scene.notice(@world, moved) }
   if @world.traffic.now % ticks_per_reading == 0 { note_totals(@world.fleet) }
   ride_along.notice_arrival(@world)

@@ -6,7 +6,12 @@ import ./map/samples { merge_and_fork, random_place, random_stroke }
 import ./rules/traffic { fleet_size }
 import ./watcher { Watcher }
 
-type Meddling = turn_dial(u8) | set_limit(u8) | draw(i8, i8, i8, i8) | erase(i8, i8) | call_crowd(i8, i8)
+type Meddling =
+  | turn_dial(u8)
+  | set_limit(u8)
+  | draw(i8, i8, i8, i8)
+  | erase(i8, i8)
+  | call_crowd(i8, i8)
 
 fn place(x: i8, y: i8) -> Vec2 { vec2(F32(x) * 2 + 100, F32(y)) }
 

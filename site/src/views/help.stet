@@ -63,6 +63,11 @@ pub view Help() {
         "Patience is the most that a pod will wait in a whole trip. Zoom in on a junction in slow motion to see a train zip together."
       </p>
       <p>
+        "Longest train is the most pods that a train may have. Turn it down, and longer ones come apart at "
+        "the next junctions, each part with a leader that meets the full drag. Turn it up, and they grow "
+        "again as they meet. To choose it with the keys, Tab to a number and press Enter."
+      </p>
+      <p>
         "What you draw is saved in this browser, and listed in the Web menu. To pass it on, or to keep it "
         "somewhere else, copy its link."
       </p>

@@ -1,5 +1,6 @@
-// The title, the dial, and what the dial is doing to the fleet.
+// The title, the dial, the longest train, and what those are doing to the fleet.
 import ../rules/traffic { fleet_size }
+import ../settings
 import ../stage { Report }
 import ../world { seconds_in }
 import ./dial { Dial }
@@ -15,6 +16,7 @@ pub view Panel() {
       </p>
     </header>
     <Dial/>
+    <LongestTrain/>
     <dl class="readings">
       <Reading
         label="Pods out"
@@ -42,6 +44,23 @@ pub view Panel() {
       <p class="advice">"More guideways would bring out more pods."</p>
     }
   </section>
+}
+
+view LongestTrain() {
+  <div class="limit" role="group" aria-labelledby="limit-label">
+    <span id="limit-label">"Longest train"</span>
+    <div class="segmented">
+      for limit in settings.limits {
+        <button
+          aria-label="{limit} pods"
+          aria-pressed={settings.limit == limit}
+          on.click={settings.choose_limit(limit)}
+        >
+          "{limit}"
+        </button>
+      }
+    </div>
+  </div>
 }
 
 view Reading(label: Str, figure: Str, past: [F64], out_of: Int? = none) {
