@@ -304,7 +304,7 @@ fn shows_grid_fitted(tab: BrowserTab) -> Bool {
 
 test "a link opens running and fitted to the window, and Show all fits it again" {
   set_time_limit(720s)
-  link = Parcel { name: "Harbor", patience: 120, plan: grid_plan() }.pack()
+  link = Parcel { name: "Harbor", patience: 120, limit: 160, plan: grid_plan() }.pack()
   tab = open_world("/#{link}", width: 1280, height: 800)
   tab.click("Pause")
   expect pods_out(tab) > 5000 and shows_grid_fitted(tab)
@@ -324,6 +324,21 @@ test "a link opens running and fitted to the window, and Show all fits it again"
   tab.type("Web", "Harbor")
   wait(3s)
   expect shows_grid_fitted(tab)
+}
+
+test "a link's limit holds from the first frame, through the head start" {
+  set_time_limit(720s)
+  link = Parcel { name: "Harbor", patience: 120, limit: 16, plan: grid_plan() }.pack()
+  tab = open_world("/#{link}")
+
+  // The last reading was taken 14 ticks ago.
+  var world = World(Layout.blank.build())
+  world.follow(grid_plan())
+  for _ in 0..head_start_ticks + 25 { world.step(120, 16) }
+  totals = world.fleet.totals
+  expect pods_out(tab) == totals.pods and readings(tab)[1] == totals.typical_train().to_fixed(0)
+  expect world.fleet.rides.filter_map(it => it?.train_size).max() == 16
+  expect not tab.screen().contains("Hurrying")
 }
 
 test "the pods run on through the first step, Undo and Redo" {
@@ -419,7 +434,7 @@ test "each limit can be chosen with the keys alone, and the help explains them" 
 
 test "the longest train is in view and clear of the other controls, the card and Show all's grid" {
   set_time_limit(720s)
-  link = Parcel { name: "Harbor", patience: 120, plan: grid_plan() }.pack()
+  link = Parcel { name: "Harbor", patience: 120, limit: 160, plan: grid_plan() }.pack()
   (width, height) = each((1280, 800), (390, 800), (800, 390))
   tab = open_world("/#{link}", width: width, height: height)
   tab.click("Pause")

@@ -13,7 +13,7 @@ import ./keep/packing { Parcel }
 import ./keep/shelf { Saved }
 import ./map/layouts { Layout }
 import ./map/plan as plans { Plan }
-import ./settings { notches }
+import ./settings { limits, notches }
 
 // A linked web isn't saved. It's in the address until it becomes a design.
 pub type Source = ready_made(Layout) | design(name: Text) | linked(name: Text)
@@ -81,10 +81,13 @@ task follow_address {
 }
 
 fn open_link(text: Str) {
-  if Parcel.unpack(text) is some(parcel) and notches.find(parcel.patience) is some(notch) {
+  if Parcel.unpack(text) is some(parcel)
+      and notches.find(parcel.patience) is some(notch)
+      and limits.first_where(it => it == parcel.limit) is some(limit) {
     if not await may_leave_for(parcel.name) { return forget_link() }
     replace_web(:linked(parcel.name), parcel.plan)
     settings.turn_dial(notch)
+    settings.choose_limit(limit)
     if settings.pace is :paused { settings.choose_pace(:normal) }
   } else {
     report("This link can't be opened. It's damaged, or breaks the rules for a web.")
@@ -92,9 +95,15 @@ fn open_link(text: Str) {
   }
 }
 
-// An address that holds the web, its name and the dial's setting.
+// An address that holds the web, its name, the dial's setting and the longest train.
 pub fn link() -> Text {
-  parcel = Parcel { name: @source.name(), patience: u16(settings.patience), plan: @draft.plan }
+  parcel = Parcel {
+    name: @source.name(),
+    patience: u16(settings.patience),
+    limit: u16(settings.limit),
+    plan: @draft.plan,
+  }
+
   "{window.origin}{router.url.cut('#').0}#{parcel.pack()}"
 }
 

@@ -5,36 +5,46 @@ import codec
 import crc
 import ../map/guideway { Guideway, Spot }
 import ../map/plan as plans { Plan, keep_the_rules }
+import ../rules/traffic { usual_limit }
 import ./names { is_name }
 
-const version: u8 = 1
+// A link's second version starts with the longest train, and goes on as its first did.
+const first_version: u8 = 1
+const link_version: u8 = 2
 const guideway_bytes = 20
 
-// What a link holds. `patience` is in ticks.
-pub data Parcel { name: Text, patience: u16, plan: Plan }
+// What a link holds. `patience` is in ticks, and `limit` is the longest train.
+pub data Parcel { name: Text, patience: u16, limit: u16, plan: Plan }
 
-pub fn pack(plan: Plan) -> Text { seal(bytes_of(plan.guideways.keys())) }
+pub fn pack(plan: Plan) -> Text { seal(first_version, bytes_of(plan.guideways.keys())) }
 
 // It's none if the text is damaged, or its guideways break a rule.
-pub fn unpack(text: Str) -> Plan? { plan_in(try unseal(text)) }
+pub fn unpack(text: Str) -> Plan? { plan_in(try unseal(first_version, text)) }
 
-pub fn Parcel.pack(self) -> Text { pack_link(@name, @patience, @plan.guideways.keys()) }
+pub fn Parcel.pack(self) -> Text { pack_link(@name, @patience, @limit, @plan.guideways.keys()) }
 
 // This takes any guideways, so that tests can make a link that breaks the rules.
-pub fn pack_link(name: Str, patience: u16, guideways: [Guideway]) -> Text {
+pub fn pack_link(name: Str, patience: u16, limit: u16, guideways: [Guideway]) -> Text {
   var bytes = List<u8>()
+  bytes.put_be16(limit)
   bytes.put_be16(patience)
   bytes.put_be16(u16(name.size))
-  seal(concat([bytes, name, bytes_of(guideways)]))
+  seal(link_version, concat([bytes, name, bytes_of(guideways)]))
 }
 
 pub fn Parcel.unpack(text: Str) -> Parcel? {
-  bytes = try unseal(text)
+  bytes = unseal(link_version, text)
+    else return parcel_in(try unseal(first_version, text), u16(usual_limit))
+  limit = try bytes.be16(0)
+  parcel_in(bytes[2..], limit)
+}
+
+fn parcel_in(bytes: [u8], limit: u16) -> Parcel? {
   (patience, name_end) = (try bytes.be16(0), 4 + Int(try bytes.be16(2)))
   if name_end > bytes.size { return none }
   name = try bytes[4..name_end].utf8()
   if not is_name(name) { return none }
-  Parcel { name, patience, plan: try plan_in(bytes[name_end..]) }
+  Parcel { name, patience, limit, plan: try plan_in(bytes[name_end..]) }
 }
 
 spec fn lists(bytes: [u8], guideways: [Guideway]) -> Bool {
@@ -77,8 +87,8 @@ fn guideway_at(bytes: [u8], at: Int) -> Guideway {
   }
 }
 
-fn seal(contents: [u8]) -> Text {
-  claim unseal(result) == some(contents)
+fn seal(version: u8, contents: [u8]) -> Text {
+  claim unseal(version, result) == some(contents)
 
   var bytes: List<u8> = [version]
   bytes.extend(contents)
@@ -86,7 +96,7 @@ fn seal(contents: [u8]) -> Text {
   codec.base64_url(bytes)
 }
 
-fn unseal(text: Str) -> List<u8>? {
+fn unseal(version: u8, text: Str) -> List<u8>? {
   bytes = try codec.from_base64_exact(text, codec.base64_url_safe)
   end = bytes.size - 4
   if end < 1 or bytes[0] != version or bytes.be32(end) != crc.crc32(0, bytes[..end]) { return none }

@@ -15,7 +15,7 @@ test "each ready-made web survives being saved, and being linked ten times" {
   set_time_limit(120s)
   layout = each(Layout.all)
   plan = Plan.of(layout.build().guideways()) else panic("it breaks a rule")
-  expect survives(Parcel { name: layout.label, patience: 600, plan })
+  expect survives(Parcel { name: layout.label, patience: 600, limit: 160, plan })
 }
 
 test "so does a full map of scribbles" {
@@ -26,13 +26,17 @@ test "so does a full map of scribbles" {
     draft.draw(random_stroke(edit rng).map(it => it + (vec2(x, y) * 2 - 1) * half_size))
   }
 
-  parcel = Parcel { name: "Scribbles", patience: 0, plan: draft.plan }
+  parcel = Parcel { name: "Scribbles", patience: 0, limit: 160, plan: draft.plan }
   expect survives(parcel) and parcel.pack().size < 54_000
+}
+
+test "so does any limit" (limit: u16) {
+  expect survives(Parcel { name: "Harbor", patience: 120, limit, plan: Plan() })
 }
 
 test "so does any name" {
   name: Text = each("Łódź <b>&#", "%41 +/?", "🚃".repeat(40))
-  expect survives(Parcel { name, patience: 120, plan: grid_plan() })
+  expect survives(Parcel { name, patience: 120, limit: 160, plan: grid_plan() })
 }
 
 // People have these in their browsers and their mail, so they have to go on opening.
@@ -40,13 +44,22 @@ test "what the first version wrote still opens" {
   plan = Plan.of(Set.of([Guideway(vec2(-100, 0), vec2(100, 50), 0.5)])) else panic("no plan")
   expect unpack("AcLIAAAAAAAAQsgAAEJIAAA_AAAA54cLfQ") == plan
   expect Parcel.unpack("AQB4AAZIYXJib3LCyAAAAAAAAELIAABCSAAAPwAAAJNxkgE")
-    == Parcel { name: "Harbor", patience: 120, plan }
+    == Parcel { name: "Harbor", patience: 120, limit: 160, plan }
+}
+
+test "a link that holds the longest train opens, and a design is written as it always was" {
+  plan = Plan.of(Set.of([Guideway(vec2(-100, 0), vec2(100, 50), 0.5)])) else panic("no plan")
+  expect pack(plan) == "AcLIAAAAAAAAQsgAAEJIAAA_AAAA54cLfQ"
+  expect Parcel.unpack("AgAQAHgABkhhcmJvcsLIAAAAAAAAQsgAAEJIAAA_AAAADXhAGw")
+    == Parcel { name: "Harbor", patience: 120, limit: 16, plan }
 }
 
 test "a link or a design that's cut short, or has any character changed, is refused" {
   set_time_limit(120s)
-  (link, design) =
-    (Parcel { name: "Harbor", patience: 120, plan: grid_plan() }.pack(), pack(grid_plan()))
+  (link, design) = (
+    Parcel { name: "Harbor", patience: 120, limit: 160, plan: grid_plan() }.pack(),
+    pack(grid_plan()),
+  )
   for at in 0..link.size {
     expect Parcel.unpack(link[..at]) is none and Parcel.unpack(changed(link, at)) is none
   }
@@ -63,7 +76,7 @@ fn changed(text: Str, at: Int) -> Text {
 test "a well-formed link is refused if its web or its name breaks a rule" {
   set_time_limit(120s)
   across = straight(-100, 0, 100, 0)
-  expect Parcel.unpack(pack_link("Rungs", 0, rungs(2000))) is not none
+  expect Parcel.unpack(pack_link("Rungs", 0, 160, rungs(2000))) is not none
   broken: List<List<Guideway>> = [
     rungs(2001),
     [across, straight(110, 0, 300, 0)],
@@ -72,16 +85,20 @@ test "a well-formed link is refused if its web or its name breaks a rule" {
   ]
 
   for guideways in broken {
-    expect Parcel.unpack(pack_link("Harbor", 0, guideways)) is none
+    expect Parcel.unpack(pack_link("Harbor", 0, 160, guideways)) is none
   }
 
   for name in ["", " Harbor", "a".repeat(41)] {
-    expect Parcel.unpack(pack_link(name, 0, [across])) is none
+    expect Parcel.unpack(pack_link(name, 0, 160, [across])) is none
   }
 }
 
 test "whatever is sealed, it's refused or else it packs the same again" (contents: List<u8>) {
-  text = seal(contents)
-  expect (unpack(text).map(plan => pack(plan)) else text) == text
-  expect (Parcel.unpack(text).map(parcel => parcel.pack()) else text) == text
+  (design, link) = (seal(first_version, contents), seal(link_version, contents))
+  expect (unpack(design).map(plan => pack(plan)) else design) == design
+  expect (Parcel.unpack(link).map(parcel => parcel.pack()) else link) == link
+
+  // A link of the first version is packed again as one of the second, with a limit of 160.
+  renewed = seal(link_version, concat([[0, 160], contents]))
+  expect (Parcel.unpack(design).map(parcel => parcel.pack()) else renewed) == renewed
 }

@@ -13,7 +13,7 @@ pub view CopyLink() {
 
     link = desk.link()
     if await Clipboard.write(link) {
-      toasts.show("Link copied. It holds this web, its name and the dial's setting.")
+      toasts.show("Link copied. It holds this web, its name, the patience and the longest train.")
     } else {
       @uncopied = link
     }

@@ -2,7 +2,8 @@ import test_tabs { BrowserTab, css }
 import ../keep/packing { Parcel, pack_link }
 import ../map/samples { grid_plan, rungs, straight }
 import ../pages {
-  chosen, draw_line, menu, open_harbor, open_page, pick, rename_to, saved_plan, saved_size, toasts,
+  chosen, chosen_limit, draw_grid, draw_line, menu, open_harbor, open_page, pick, rename_to,
+  saved_plan, saved_size, toasts,
 }
 
 with test_tabs
@@ -19,7 +20,7 @@ fn copy_link(tab: BrowserTab) -> Text {
 fn contents(address: Str) -> Parcel { Parcel.unpack(address[2..]) else panic("it's damaged") }
 
 fn harbor_link() -> Text {
-  "/#{Parcel { name: "Harbor", patience: 120, plan: grid_plan() }.pack()}"
+  "/#{Parcel { name: "Harbor", patience: 120, limit: 160, plan: grid_plan() }.pack()}"
 }
 
 test "a link opens the same web at the same patience, in a browser with nothing saved" {
@@ -38,6 +39,28 @@ test "a link opens the same web at the same patience, in a browser with nothing 
   pick(other, "Duplicate")
   other.reload()
   expect chosen(other) == "Harbor" and saved_plan(other, "Harbor") == grid_plan()
+}
+
+test "a link holds the longest train, and a design doesn't" {
+  set_time_limit(300s)
+  tab = open_page()
+  tab.click("16 pods")
+  tab.type("Patience", "6")
+  draw_grid(tab)
+
+  other = open_page(copy_link(tab), browser: "other")
+  expect chosen_limit(other) == ["16"] and other.texts(css(".dial strong")) == ["4 s"]
+  pick(other, "Duplicate")
+  other.reload()
+  expect chosen(other) == "My web 1" and saved_size(other, "My web 1") == 70
+  expect chosen_limit(other) == ["160"] and other.texts(css(".dial strong")) == ["20 s"]
+}
+
+test "a link from before the longest train could be chosen sets it to 160" {
+  tab = open_page()
+  tab.click("4 pods")
+  tab.visit("/#AQB4AAZIYXJib3LCyAAAAAAAAELIAABCSAAAPwAAAJNxkgE")
+  expect chosen(tab) == "Harbor (link)" and chosen_limit(tab) == ["160"]
 }
 
 test "a link replaces no design, and is numbered at the first step if its name is taken" {
@@ -85,10 +108,13 @@ test "a link that's damaged or breaks a rule is refused, and the designs are as 
   refused: List<Text> = [
     link[..link.size - 10],
     "{link[..middle]}{if link[middle] == 'A' { "B" } else { "A" }}{link[middle + 1..]}",
-    "/#{pack_link("Harbor", 120, rungs(2001))}",
-    "/#{pack_link("Harbor", 120, [across, straight(110, 0, 300, 0)])}",
-    "/#{pack_link("Harbor", 120, [across, straight(0, -100, 0, 100)])}",
-    "/#{pack_link("Harbor", 121, [across])}",
+    "/#{pack_link("Harbor", 120, 160, rungs(2001))}",
+    "/#{pack_link("Harbor", 120, 160, [across, straight(110, 0, 300, 0)])}",
+    "/#{pack_link("Harbor", 120, 160, [across, straight(0, -100, 0, 100)])}",
+    "/#{pack_link("Harbor", 121, 160, [across])}",
+    "/#{pack_link("Harbor", 121, 16, [across])}",
+    "/#{pack_link("Harbor", 120, 0, [across])}",
+    "/#{pack_link("Harbor", 120, 17, [across])}",
   ]
 
   for address in refused {
@@ -96,6 +122,7 @@ test "a link that's damaged or breaks a rule is refused, and the designs are as 
     expect toasts(opened)
       == ["This link can't be opened. It's damaged, or breaks the rules for a web."]
     expect chosen(opened) == "Eddies" and opened.texts(css(".dial strong")) == ["20 s"]
+    expect chosen_limit(opened) == ["160"]
     expect menu(opened) == ["Harbor"] and saved_plan(opened, "Harbor") == grid_plan()
     opened.close()
   }
@@ -111,9 +138,10 @@ test "with the storage full, a stroke is built, linked and undone, and another l
   draw_line(tab, 0)
   expect contents(copy_link(tab)).plan.guideways.size == 71
 
+  tab.click("8 pods")
   tab.visit(harbor_link())
   tab.click("Keep them")
-  expect chosen(tab) == "Harbor" and tab.address() == "/"
+  expect chosen(tab) == "Harbor" and tab.address() == "/" and chosen_limit(tab) == ["8"]
   tab.click("Undo")
   expect contents(copy_link(tab)).plan == grid_plan()
 }
