@@ -6,7 +6,7 @@
 import ./pod { Tick }
 
 // Pods that aren't coupled leave this many cells between them.
-const headway = 3
+pub const headway = 3
 
 pub type Lanes { free_from: List<Tick> = [] }
 
@@ -27,6 +27,7 @@ pub spec fn Lanes.follows(self, before: Lanes) -> Bool {
 pub fn Lanes.reserve(edit self, first: Tick, last: Tick, behind: Size? = none) -> Size {
   proved require first <= last
   claim not (old self).is_taken(result, first) and @is_taken(result, last)
+  claim result == behind or not (old self).is_taken(result, first - headway)
   claim @follows(old self)
 
   found: Size? = if behind is some(lane) and @free_from.get(lane) == first {

@@ -33,6 +33,13 @@ pub spec fn never_meet(a: Leg, b: Leg) -> Bool {
   }
 }
 
+// Whenever two pods on one link are in the same lane, there are this many clear cells between them.
+pub spec fn keep_apart(a: Leg, b: Leg, cells: Int) -> Bool {
+  every tick: Int {
+    a.lane_at(tick) != b.lane_at(tick) or (a.cell_at(tick) - b.cell_at(tick)).abs() > cells
+  }
+}
+
 pub spec fn none_meet(legs: [Leg]) -> Bool {
   every later in 0..legs.size {
     every earlier in 0..later { never_meet(legs[earlier], legs[later]) }

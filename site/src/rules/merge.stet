@@ -76,6 +76,15 @@ pub fn Merge.form_train(
     @tally(pod) + tally(result.pods(), pod) == (old self).tally(pod)
   }
 
+  // The first party is cut only if it's over the limit, and then into a full train and one party.
+  spec first_pods = old @parties[0].pods
+  claim if first_pods.size > limit {
+    result.pods() == first_pods[..limit]
+      and any rest in @parties { rest.pods == first_pods[limit..] }
+  } else {
+    every pod: Pod { tally(result.pods(), pod) >= tally(first_pods, pod) }
+  }
+
   var first = @parties.remove(0)
   if first.pods.size > limit { @announce(first.cut_to(limit)) }
 

@@ -1,6 +1,6 @@
 // One link's track, which finds room for each train.
-import ./lanes { Lanes }
-import ./leg { Leg, never_meet, none_meet }
+import ./lanes { Lanes, headway }
+import ./leg { Leg, keep_apart, never_meet, none_meet }
 import ./train { Train }
 
 // A train forms with its last pod in this cell, which is just clear of the merge.
@@ -19,7 +19,8 @@ spec fn is_reserved(leg: Leg, lanes: Lanes) -> Bool {
 }
 
 spec fn is_vacant(leg: Leg, lanes: Lanes) -> Bool {
-  not lanes.is_taken(leg.entry_lane, leg.pod.due) and not lanes.is_taken(leg.lane, leg.pod.due)
+  clear_from = leg.pod.due - headway
+  not lanes.is_taken(leg.entry_lane, clear_from) and not lanes.is_taken(leg.lane, clear_from)
 }
 
 pub fn Track.new() -> Track { Track {} }
@@ -34,6 +35,11 @@ pub fn Track.carry(edit self, train: Train, length: Size) -> List<Leg> {
       and leg.lane == result[0].lane
       and leg.berth < last_berth + result.size
       and leg.length == length
+  }
+
+  // It's plainly a separate train from every other on this link.
+  claim every leg in result {
+    every other in old @history { keep_apart(other, leg, 3) }
   }
 
   legs = plan_legs(edit @lanes, train, length)
@@ -71,7 +77,7 @@ fn admit(edit lanes: Lanes, train: Train) -> List<Size> {
   spec riders = train.riders
   claim result.size == riders.size and lanes.follows(old lanes)
   claim every seat, lane in result {
-    not (old lanes).is_taken(lane, riders[seat].pod.due)
+    not (old lanes).is_taken(lane, riders[seat].pod.due - headway)
       and lanes.is_taken(lane, riders[seat].pod.due)
   }
 
@@ -87,10 +93,11 @@ fn admit(edit lanes: Lanes, train: Train) -> List<Size> {
   for done, seat in seats {
     invariant entry_lanes.size == riders.size and lanes.follows(old lanes)
     invariant every k in 0..done {
-      not (old lanes).is_taken(entry_lanes[seats[k]], riders[seats[k]].pod.due)
+      not (old lanes).is_taken(entry_lanes[seats[k]], riders[seats[k]].pod.due - headway)
         and lanes.is_taken(entry_lanes[seats[k]], riders[seats[k]].pod.due)
     }
 
+    invariant behind is none or (done > 0 and behind == entry_lanes[seats[done - 1]])
     invariant every j in 0..done {
       every k in 0..done {
         seats[j] == seats[k]
