@@ -65,29 +65,31 @@ Each stroke is checked by the same rules, and would be left out whole if it brok
 An ordinary deck has four lanes each way. From closer than 2.5 pixels to a cell, it's widened wherever pods have used more, so **every pod has deck under it**.
 
 ## The panel and the card
-- **Pods out** is how many of the 50,000 are on a trip. A grid of five lines each way that fills Blank's opening view gets about 15,000. The panel says that more guideways would bring out more if the fleet has had pods to spare for 5 s, so a large drawing says so too until it has filled. A ready-made web never does while it's untouched, nor in its first minute if it still has 100,000 cells of link. An empty Blank does.
+- **Pods out** is how many of the 50,000 are on a trip. A grid of five lines each way that fills Blank's opening view gets about 15,000, or fewer if they wait less, as they do for short trains. The panel says that more guideways would bring out more if the fleet has had pods to spare for 5 s, so a large drawing says so too until it has filled. A ready-made web never does while it's untouched, nor in its first minute if it still has 100,000 cells of link. An empty Blank does.
 - **Wait so far** is the average of what the cards of those pods would say, which is the time that each has stood on this trip.
-- **Typical train** and **Drag saved** count a pod as part of its train for the whole of a link, even before it has joined. That flatters the drag by about three points.
+- **Typical train** and **Drag saved** count a pod as part of its train for the whole of a link, even before it has joined. That flatters the drag by about three points, at the opening settings.
 - **A card** says "Joining" until its pod reaches its place in a new train.
 
 ## Flyovers
 Pods never give way. Junctions and changes of lane are flyovers, and from closer than 2.5 pixels to a cell, one train passes over the other and casts a shadow on it. **The train that was made up later is on top.** It keeps its level from link to link, and a pod takes a new train's level once it has slid into its place.
 
-That rule has limits. Parties that are about to become one train may pass on different sides of another. The parts of a train that has split share a level until they couple again, so in the rare case that they meet, neither is on top. And there are about a million levels, which the whole fleet uses up in a few minutes, so for a moment then the older train is on top. From further away pods have no levels, and are drawn larger than life.
+That rule has limits. Parties that are about to become one train may pass on different sides of another. The parts of a train that has split share a level until they couple again, so in the rare case that they meet, neither is on top. That goes for a train that was over the limit too: in the half minute after going from 160 to 2 on Eddies, it was about one overlap in 200. And there are about a million levels, which the whole fleet uses up in a few minutes, so for a moment then the older train is on top. From further away pods have no levels, and are drawn larger than life.
 
 ## The rules
 Each guideway is a pair of one-way links, measured in cells that are one pod long. In each tick a pod moves one cell or stands still. A link opens another lane whenever it needs one, so there are no traffic jams, and all standing still counts as waiting. Between trips a pod is underground, and may come up at any station.
 
-These are **proved**, whatever is drawn, erased or dialed:
+These are **proved**, whatever is drawn, erased, dialed or chosen as the longest train:
 - **A pod never waits longer in total than its patience.** Its patience is the dial's setting when it agrees to a wait, and that wait and all of its earlier ones on this trip add up to no more. Turning the dial down cancels nothing, and a pod that's over the new setting agrees to no more. Nothing else delays a pod: it starts each link in the tick that it ends the last.
 - **It waits only for a partner that shares its next link.** All of a train's pods take the same link and leave nose to tail in one lane, and one of them doesn't wait at all.
+- **No train sets out along a link with more pods than the limit allowed when its way along that link was settled.** Pods that come to a junction together and go the same way are cut only if they're over the limit. Then the front ones leave as a full train, and the rest stay together to be settled next. That this adds up to as few trains as the limit allows is only tested.
+- **A train has 3 clear cells between it and any other in its lane** of a link, at every tick.
 - **No pod is lost, doubled or sent somewhere else.** Every pod that's been released is held exactly once, with the destination that it was given. It goes from each link to one that adjoins it, and gets off only at that destination. It gets another only for a trip that starts after this one ends.
 - **No two pods are in one place.** No two on a link ever have the same lane and cell in the same tick, and no pod is on two links at once.
 - **Joining pods slot into order by where they'll leave.** Wherever the routes of two of them part, the one that gets off, or whose turn ranks as sharper, is behind. So pods for different exits aren't mixed, at a hub of any size and however far ahead it is. This goes by the routes as they are when the train forms, and pods do follow those at the next junction. If the web is changed after that, or its routes were still catching up with a change, a pod may be rerouted further on and leave from the middle.
 - **Making room takes nothing from under a pod.** No link is moved or freed for reuse while a pod is on it or has been given it as its next, and nor is a station that a pod is bound for. Keeping the rest of its route is checked as it runs.
 - **The map never has more than 2,000 open guideways.** That's because each stroke, link and saved design is checked before it's used.
 - **Undo after a step brings back just the guideways from before it, and Redo then those from after.** When the world is given a set of guideways, it opens just those, each once, and leaves every pod as it was. Longer runs of Undo and Redo, where the stations stand, and passing the guideways to the world in each frame are only tested.
-- **The text of a saved design or a link reads back as the same guideways,** and a link's as the same name and patience, if the name is one that's allowed. Nothing that's opened or drawn breaks the rules under Links, because they're checked on every call. That the check finds every crossing is only tested.
+- **The text of a saved design or a link reads back as the same guideways,** and a link's as the same name, patience and longest train, if the name is one that's allowed. Nothing that's opened or drawn breaks the rules under Links, because they're checked on every call. That the check finds every crossing is only tested.
 - **A save writes only to a free name, or over the very text that this tab had there.** A design is removed only if this tab has just found it unchanged, and when it's renamed, only once the new name is saved. The page deletes one only after you've agreed. A browser has no lock, so two tabs that save within a few milliseconds could still miss each other.
 - **The picture and the panel read the same pods.** The list that they're made from has just the pods that are on their way, or that arrived too lately for the picture to have caught up, each with the link, lanes, wait and seat that these rules are about. The panel's totals count each of those once.
 - **"Wait so far" counts only time that pods have stood.** Its total is just the ticks in which those pods haven't moved on this trip, as far as the picture has got. Dividing it among them is only tested.
@@ -110,10 +112,12 @@ These are **only tested**:
 - Names and their numbers, which web the page opens on, what two tabs say, and that a link or a design with any character changed or cut off is refused. Showing the link when the browser won't copy it, and getting designs back after a crash, aren't tested.
 - That Show all keeps clear of the controls, and that every pod has deck under it from close up.
 - That each notch of the dial is the number of seconds that it shows.
+- That at a limit of 160 pods travel as they did before there was a choice. Two minutes of every ride on three webs are compared with a hash from that program.
+- The savings at limits of 2, 8, 16 and 160, that trains grow again, that each button and each link sets the limit that it names, that a link of the first version opens, and that the control works by the keys and is clear of the others.
 - The rules for drawing, and that drawing never cuts off two stations that were connected. Tests draw and erase at random on every web, and look for crossings by a method of their own. Of 100 straight strokes on each web, tried one at a time, at least 98 have to be built whole.
 - That routes are good ones, the erasing, turning the totals into the panel's figures, and turning the list of pods into the picture. The page's tests look for pods, guideways, stations, the pencil's line, a followed pod's ring and a crowd.
 
-The proofs are about lanes and cells, and not pixels. The picture eases each stop and lane change. Pods pass over each other at flyovers, and for some seconds on a guideway that a new stroke has just cut in two, or that's drawn where one is still emptying. The proofs about the dial, about opening a web and about deleting one rely on Stet's experimental model of a page. The figure of 70% less drag for a follower is made up. The page has only been run on a software GPU.
+The proofs are about lanes and cells, and not pixels. The picture eases each stop and lane change. Pods pass over each other at flyovers, and for some seconds on a guideway that a new stroke has just cut in two, or that's drawn where one is still emptying. The proofs about the dial and the limit, about opening a web and about deleting one rely on Stet's experimental model of a page. The figure of 70% less drag for a follower is made up. The page has only been run on a software GPU.
 
 ## The code
 It's all in site/src.
@@ -133,4 +137,4 @@ It's all in site/src.
 | grip.stet | Turns the pointers and the Enter key into things to do to the world. |
 | app.stet, views/ | The page and its controls. |
 
-The page uses Stet's look, icons, dialog, menus, toasts, tooltips, shortcuts and gestures, extra/undo, and the buttons of extra/zoomable. It leaves `Zoomable` itself, which scales an element, because this canvas is drawn afresh at each zoom. The Web menu is the browser's own `<select>`, since its options are plain text. It uses `Storage` and not `storage.slot` or `storage.records`, because a save has to know at once whether it failed, and must not win over another tab's.
+The page uses Stet's look, icons, dialog, menus, toasts, tooltips, shortcuts and gestures, extra/undo, and the buttons of extra/zoomable. It leaves `Zoomable` itself, which scales an element, because this canvas is drawn afresh at each zoom. The Web menu is the browser's own `<select>`, since its options are plain text, and Longest train is the look's segmented buttons. It uses `Storage` and not `storage.slot` or `storage.records`, because a save has to know at once whether it failed, and must not win over another tab's.
