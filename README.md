@@ -18,7 +18,7 @@ Press `?` for the keys. Every tool works from the keyboard, at a crosshair in th
 The limit is 2, 4, 8, 16, 40 or 160 pods, and starts at 160. **No train is made up with more,** and a short link may allow fewer.
 
 - **A train that's over the limit comes apart** at the first junction where its way on isn't already settled. That's settled when its first pod gets there, or earlier if a train ahead has agreed to wait for it.
-- **It's cut from the front into full trains, and what's left over is last.** So at a limit of 8, twenty pods that all go the same way become 8, 8 and 4, however short the link is. The 4 may couple with others. Each part goes by the limit as it is when that part gets to the junction.
+- **It's cut from the front into full trains, and what's left over is last.** So at a limit of 8, twenty pods that all go the same way become 8, 8 and 4, however short the link is. The 4 may couple with others. Each part goes by the limit as it is when that part's own way is settled.
 - **No pod stops to open a gap.** The parts take different lanes wherever they'd have fewer than 3 clear cells between them, and each has its own leader.
 - **It's kept as the dial's setting is.** It stays when another web is opened, goes back to 160 on a reload, isn't a step, and isn't saved in a design. The pods run on, and the world hurries ahead after a change.
 
@@ -81,7 +81,7 @@ Each guideway is a pair of one-way links, measured in cells that are one pod lon
 These are **proved**, whatever is drawn, erased, dialed or chosen as the longest train:
 - **A pod never waits longer in total than its patience.** Its patience is the dial's setting when it agrees to a wait, and that wait and all of its earlier ones on this trip add up to no more. Turning the dial down cancels nothing, and a pod that's over the new setting agrees to no more. Nothing else delays a pod: it starts each link in the tick that it ends the last.
 - **It waits only for a partner that shares its next link.** All of a train's pods take the same link and leave nose to tail in one lane, and one of them doesn't wait at all.
-- **No train sets out along a link with more pods than the limit allowed when its way along that link was settled.** Pods that come to a junction together and go the same way are cut only if they're over the limit. Then the front ones leave as a full train, and the rest stay together to be settled next. That this adds up to as few trains as the limit allows is only tested.
+- **No train sets out along a link with more pods than the limit allowed when its way along that link was settled.** A merge cuts a line of pods only if it's over the limit that the merge is given. Then the front ones leave as a full train, and the rest stay together. That it's given no lower a limit than you chose, and that this adds up to as few trains as the limit allows, are only tested.
 - **A train has 3 clear cells between it and any other in its lane** of a link, at every tick.
 - **No pod is lost, doubled or sent somewhere else.** Every pod that's been released is held exactly once, with the destination that it was given. It goes from each link to one that adjoins it, and gets off only at that destination. It gets another only for a trip that starts after this one ends.
 - **No two pods are in one place.** No two on a link ever have the same lane and cell in the same tick, and no pod is on two links at once.
