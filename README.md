@@ -78,22 +78,28 @@ That rule has limits. Parties that are about to become one train may pass on dif
 ## The rules
 Each guideway is a pair of one-way links, measured in cells that are one pod long. In each tick a pod moves one cell or stands still. A link opens another lane whenever it needs one, so there are no traffic jams, and all standing still counts as waiting. Between trips a pod is underground, and may come up at any station.
 
-These are **proved**, whatever is drawn, erased, dialed or chosen as the longest train:
-- **A pod never waits longer in total than its patience.** Its patience is the dial's setting when it agrees to a wait, and that wait and all of its earlier ones on this trip add up to no more. Turning the dial down cancels nothing, and a pod that's over the new setting agrees to no more. Nothing else delays a pod: it starts each link in the tick that it ends the last.
+These are **proved** about pods, whatever is drawn, erased, dialed or chosen as the longest train:
+- **A pod never waits longer in total than its patience.** It agrees to a wait only if all of its waits on this trip then add up to no more than the dial's setting. Turning the dial down cancels no wait that's been agreed. Nothing else delays a pod.
 - **It waits only for a partner that shares its next link.** All of a train's pods take the same link and leave nose to tail in one lane, and one of them doesn't wait at all.
-- **No train sets out along a link with more pods than the limit allowed when its way along that link was settled.** A merge cuts a line of pods only if it's over the limit that the merge is given. Then the front ones leave as a full train, and the rest stay together. That it's given no lower a limit than you chose, and that this adds up to as few trains as the limit allows, are only tested.
-- **A train has 3 clear cells between it and any other in its lane** of a link, at every tick.
-- **No pod is lost, doubled or sent somewhere else.** Every pod that's been released is held exactly once, with the destination that it was given. It goes from each link to one that adjoins it, and gets off only at that destination. It gets another only for a trip that starts after this one ends.
-- **No two pods are in one place.** No two on a link ever have the same lane and cell in the same tick, and no pod is on two links at once.
-- **Joining pods slot into order by where they'll leave.** Wherever the routes of two of them part, the one that gets off, or whose turn ranks as sharper, is behind. So pods for different exits aren't mixed, at a hub of any size and however far ahead it is. This goes by the routes as they are when the train forms, and pods do follow those at the next junction. If the web is changed after that, or its routes were still catching up with a change, a pod may be rerouted further on and leave from the middle.
-- **Making room takes nothing from under a pod.** No link is moved or freed for reuse while a pod is on it or has been given it as its next, and nor is a station that a pod is bound for. Keeping the rest of its route is checked as it runs.
-- **The map never has more than 2,000 open guideways.** That's because each stroke, link and saved design is checked before it's used.
-- **Undo after a step brings back just the guideways from before it, and Redo then those from after.** When the world is given a set of guideways, it opens just those, each once, and leaves every pod as it was. Longer runs of Undo and Redo, where the stations stand, and passing the guideways to the world in each frame are only tested.
-- **The text of a saved design or a link reads back as the same guideways,** and a link's as the same name, patience and longest train, if the name is one that's allowed. Nothing that's opened or drawn breaks the rules under Links, because they're checked on every call. That the check finds every crossing is only tested.
-- **A save writes only to a free name, or over the very text that this tab had there.** A design is removed only if this tab has just found it unchanged, and when it's renamed, only once the new name is saved. The page deletes one only after you've agreed. A browser has no lock, so two tabs that save within a few milliseconds could still miss each other.
-- **The picture and the panel read the same pods.** The list that they're made from has just the pods that are on their way, or that arrived too lately for the picture to have caught up, each with the link, lanes, wait and seat that these rules are about. The panel's totals count each of those once.
-- **"Wait so far" counts only time that pods have stood.** Its total is just the ticks in which those pods haven't moved on this trip, as far as the picture has got. Dividing it among them is only tested.
-- **Another web is opened only if the page knows of no unsaved changes, or you've agreed to lose them.** That every step is saved, and that a failed save is noted, are only tested.
+- **No train sets out along a link with more pods than the limit,** as the limit was when its way along that link was settled. A train that's too long is cut into a full train at the front and the rest behind. That no train is held to a lower limit than you chose, and that a long one becomes as few trains as it can, are only tested.
+- **A train has at least 3 clear cells between it and any other in its lane** of a link.
+- **No pod is lost, doubled or sent somewhere else.** It goes from each link to one that adjoins it, and gets off only at its destination. It's given a new destination only for a later trip.
+- **No two pods are in one place.** No two on a link ever have the same lane and cell at the same time, and no pod is on two links at once.
+- **Joining pods slot into order by where they'll leave.** Wherever two of them will part, the one that gets off, or whose turn ranks as sharper, is behind. So pods for different exits aren't mixed. This goes by the routes as they are when the train forms, and holds at the next junction. After a change to the web, a pod may be rerouted further on and leave from the middle.
+- **Erasing takes nothing from under a pod.** The link that it's on, the one that it's been given next and the station that it's bound for all stay where they are. Keeping the rest of its route is checked as it runs.
+- **The list of pods behind the picture and the panel is right.** It has just the pods that are on their way or have only just arrived, each with its link, lanes, wait and seat. The panel's totals count each of them once.
+- **"Wait so far" counts only time that those pods have stood** on this trip. Dividing the total among them is only tested.
+
+These are **proved** about what you draw, as far as each one says:
+- **The map never has more than 2,000 open guideways.** Each stroke, link and saved design is checked against that and the other rules for a web, under Links, before it's used. That the check notices every crossing, every pair of junctions that are too close and every guideway that's off the map is only tested.
+- **The world opens just the guideways that it's given,** each once, and that leaves every pod as it was. Where the stations stand is only tested.
+- **Undo brings back just the guideways from before a step, and Redo then those from after.** That's proved only for a step that hasn't ended yet. The page always ends a step before it undoes it, so Undo and Redo as you use them are only tested.
+- **A saved design or a link reads back as the same guideways,** and a link as the same name, patience and longest train too, if the name is one that's allowed.
+- **A save writes only to a free name, or over the very text that this tab had there.** A browser has no lock, so two tabs that save within a few milliseconds could still miss each other.
+- **A design is deleted only after you've agreed,** and a renamed one loses its old name only once the new one is saved. Either way, the page first checks that no other tab has changed it. That this check notices a change is only tested.
+- **Another web is opened only if the page knows of no unsaved changes, or you've agreed to lose them.** That it knows when a save has failed is only tested.
+
+That the page hands the web you see to the world, to "Copy link" and to a save after every step is only tested.
 
 These are **checked as it runs**, and would stop the world:
 - That a pod that isn't on its last link has a way on, after the routes have changed or erased guideways have been cleared away.
