@@ -30,3 +30,44 @@ Two bugs, both in the page. I found none in how pods travel or in the longest tr
 - **The page, in Chromium with no GPU.** Odd names, damaged links, Back and Forward, refused storage, a refused clipboard, crashes, a drag that ends on the panel, the limit by the keys, and about 40 sizes of window.
 - **The picture, on a software GPU.** Trains breaking up, riding along, and losing the GPU. I didn't try a real GPU, a real touch screen or another browser.
 - **The claims.** In a scratch copy I made three slips at once, and all 261 claims were still proved: Undo did nothing once a step had ended, a design counted as unchanged whatever its text, and the spacing between two guideways' junctions wasn't checked. The committed code has none of these slips.
+
+## 2027-01-08, at c2ca128
+Four more bugs, none of which loses a saved design. This review looked where the last didn't: at the routes that pods take, the page while its world runs, the keys, and phones. The two bugs above are still open.
+
+### Bugs
+**1. Pods take the long way round, and a shortcut between two stations never gets one.**
+- **Input.** On Blank, in its opening view, draw a half circle 170 pixels across. Then join its ends with a straight line, and let it run.
+- **Right answer.** Pods between those two stations take the straight guideway, which is 170 cells long, rather than the curve, which is 264. README.md says that routes are good ones, and the panel says that more guideways would bring out more pods.
+- **What it did.** In two minutes, 1,714 trips took the curve and none took the straight line. It was still empty after a reload.
+- Untouched Eddies has it too. Trips between the stations at (1342, -50) and (1372, 56) go 418 cells round, though a guideway of 114 cells joins them, which is 14 s in place of 4 s. About 2% of the trips on Eddies, and up to 6% on webs of scribbles, are over a quarter longer than they'd be if they set out along another guideway.
+- A cure would change how pods travel on Eddies at a limit of 160, which the last ticket held fixed and a test pins down.
+
+**2. After the Web menu is used, the keys for the tools open other webs.**
+- **Input.** Choose a design from the Web menu, and press E to erase.
+- **Right answer.** The eraser is chosen and the design stays open. The help lists E as "Erase guideways".
+- **What it did.** Eddies opened, and the tool was Look. In the same way C opens Cobweb, and D opens a design called "Downtown" if there is one. Otherwise D does nothing.
+- It's enough to open the menu and close it with Escape. I did that after drawing on "Harbor", and pressed D. Downtown opened, and when I went back to Harbor, its steps could no longer be undone.
+
+**3. On a phone, a pod's card hides the pod that you're riding with.**
+- **Input.** With a touch screen (Chromium's emulation), in a window of 390 by 664, tap a pod.
+- **Right answer.** The pod and its ring can be seen, as they can at 390 by 800. Watching it is the point of riding along.
+- **What it did.** The camera kept the pod in the middle of the window, under the card, with only the top of its ring showing. The card covers the middle at 375 by 667 and 360 by 640 too, and at a width of 390 for every height that I tried from 560 to 680.
+
+**4. "Rename this design" opens unasked.** This one is small.
+- **Input.** Choose Rename on a design. With its dialog open, paste a link into the address bar. Then draw a line.
+- **Right answer.** The line is drawn, and no dialog opens.
+- **What it did.** The dialog went when the link opened. It came back after the stroke, now for the new design, and took the focus.
+
+### For the owner to decide
+- **A web that's chosen while paused has no pods.** The panel says 0 pods out, and after Play it fills without hurrying. A link starts a paused page, but the Web menu doesn't.
+- **Some guideways are never used.** In ten minutes, five of Eddies' 330 carried no pod. Each is the longer of two between the same stations. Half of a ring that's 170 cells across stays empty too, though both halves are about as long.
+- **A pinch can erase.** With the eraser chosen, if the first finger slides 12 pixels on a guideway before the second lands, the guideway goes and the design is saved without it. At 9 pixels it stays. README.md says that a second finger gives a stroke up, and that a pinch never uses a tool.
+- **A right click turns the dial.**
+
+### What I tried
+- **Routes.** Every trip for five minutes on each ready-made web, the grid and six webs of scribbles, compared with the other ways out of its station.
+- **Long runs and crowds.** An hour of Eddies at 30 s, in which the pods out, the trains and the lanes stayed steady. A crowd at the middle and at the edge of each ready-made web and the grid. Erasing a line right across Eddies under the whole fleet, and bridging it.
+- **The page with its world running,** in Chromium on a software GPU. About 1,000 random actions, such as strokes, Undo, riding along, crowds, the pace, links, the keys and resizing down to one pixel. Nothing panicked or stopped. Also a window 8,600 device pixels wide, forced colors, and the card in 15 sizes of window, with and without touch.
+- **The largest input, running.** Links to a grid of 1,934 guideways and to one winding line of 1,975 each had pods within 9 s. A drag of the eraser, an Undo and a stroke on each took a few seconds at most.
+- **Storage that's really full,** with 101 copies of that grid. A duplicate and a rename failed and said so, and the next step was saved once another tab had made room. Renames and deletions held after a restart. Coming Back to the page after another tab had changed its design lost neither version.
+- I didn't try a real GPU, a real touch screen or another browser.
