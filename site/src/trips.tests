@@ -1,10 +1,13 @@
 // Which way pods really go, from the station where they come up to the one where they get off.
+import random
 import shading { Vec2, direction, vec2 }
+import ./demand { notice_ticks }
 import ./draft { Draft }
 import ./edits { draw, erase }
 import ./keep/packing { Parcel }
 import ./map/layouts { Layout }
 import ./map/plan { Plan }
+import ./map/samples { random_place, random_stroke }
 import ./map/web { Web }
 import ./world { World, ticks_per_second }
 
@@ -104,4 +107,86 @@ test "on Eddies, trips between two stations take the guideway of 114 cells that 
   expect lengths_between(vec2(1342, -50), vec2(1372, 56), trips, world.web) == [114]
   expect world.fleet.totals.pods > 49_000
   expect (world.fleet.totals.drag_saved() * 100).to_fixed(0) == "68"
+}
+
+// What README.md says that a turn counts for, in cells.
+fn allowance(web: Web, from: Size, onto: Size) -> Int {
+  (40 * web.turn_angle(from, onto).powi(2)).floor().to_int() else panic("not an angle")
+}
+
+fn cost_of(links: [Size], web: Web) -> Int {
+  var cost = 0
+  for k, link in links {
+    cost += web.links[link].cells + if k == 0 { 0 } else { allowance(web, links[k - 1], link) }
+  }
+
+  cost
+}
+
+// The least that an open way from a station costs, up to the far end of each link that it can get
+// to. This tries every turn again and again, until none helps.
+fn least_costs(origin: Size, web: Web) -> Map<Size, Int> {
+  open_exits = web.junctions.map(it => it.exits.filter(exit => web.links[exit].is_open()))
+  var costs = Map.of(open_exits[origin], link => (link, Int(web.links[link].cells)))
+  loop {
+    before = copy costs
+    for link, so_far in before {
+      for exit in open_exits[web.links[link].to] {
+        cost = so_far + allowance(web, link, exit) + web.links[exit].cells
+        costs[exit] = min(cost, costs.get(exit) else cost)
+      }
+    }
+
+    if costs == before { return costs }
+  }
+}
+
+fn expect_best_ways(trips: [Trip], web: Web) {
+  var least = Map<(Size, Size), Int>()
+  for origin in Set.of(trips.map(trip => trip.from)) {
+    for link, cost in least_costs(origin, web) {
+      ends = (origin, web.links[link].to)
+      least[ends] = min(cost, least.get(ends) else cost)
+    }
+  }
+
+  for trip in trips {
+    expect trip.links.all(link => web.links[link].is_open())
+    expect cost_of(trip.links, web) == least[(trip.from, trip.to)]
+  }
+}
+
+type Change = draw | erase | undo | run(ticks: u8)
+
+test "however a web came to be, no new trip has a better way once the routes have caught up" (
+  changes: [Change; 12],
+  seed: u32,
+) {
+  set_time_limit(300s)
+  var world = World(Web()), draft = Draft(Plan()), rng = random.new(seed)
+  for change in changes {
+    match change {
+      :draw => draft.draw(random_stroke(edit rng))
+      :erase => draft.erase([random_place(edit rng), random_place(edit rng)], 16)
+      :undo => draft.undo()
+      :run(ticks) => trips_in(edit world, ticks)
+    }
+
+    draft.end_step()
+    world.follow(draft.plan)
+  }
+
+  // New routes are found for at least one junction in each tick, and then trips are booked ahead.
+  trips_in(edit world, world.web.junctions.size + notice_ticks)
+  trips = trips_in(edit world, 600)
+  expect trips.is_empty() == draft.plan.guideways.is_empty()
+  expect_best_ways(trips, world.web)
+}
+
+test "no trip on a ready-made web has a better way" {
+  set_time_limit(600s)
+  var world = World(each(Layout.all.filter(it => it is not :blank)).build())
+  trips = trips_in(edit world, 1500)
+  expect trips.size > 10_000
+  expect_best_ways(trips, world.web)
 }
