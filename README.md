@@ -22,6 +22,11 @@ The limit is 2, 4, 8, 16, 40 or 160 pods, and starts at 160. **No train is made 
 - **No pod stops to open a gap.** The parts take different lanes wherever they'd have fewer than 3 clear cells between them, and each has its own leader.
 - **It's kept as the dial's setting is.** It stays when another web is opened, goes back to 160 on a reload, isn't a step, and isn't saved in a design. The pods run on, and the world hurries ahead after a change.
 
+## Routes
+**A trip takes the shortest open way between its stations,** whatever order the web was drawn in. Each turn at a junction counts as 40 cells for each square radian, rounded down. That's 24 cells for 45°, 98 for a right angle and 394 for turning back. Setting out and getting off count as no turn.
+
+Of equal ways one is used, and a guideway that's on no best way stays empty. A trip whose best way is full doesn't start. After a change, the routes catch up a few stations at a time, which takes about a second on Eddies, and at most a tick for each station. A trip is booked on its first link up to 7 s before it starts.
+
 ## Drawing
 Two open guideways cross only at a junction that they share. Wherever your line crosses a guideway or itself, it's taken through the closest place it can get to on that guideway which has a junction, or has room for one. Junctions never move, and a stroke that's drawn twice may add a guideway. Distances are in cells, and a cell is one pixel in Blank's opening view and 1.5 in Eddies'.
 
@@ -118,10 +123,10 @@ These are **only tested**:
 - Names and their numbers, which web the page opens on, what two tabs say, and that a link or a design with any character changed or cut off is refused. Showing the link when the browser won't copy it, and getting designs back after a crash, aren't tested.
 - That Show all keeps clear of the controls, and that every pod has deck under it from close up.
 - That each notch of the dial is the number of seconds that it shows.
-- That at a limit of 160 pods travel as they did before there was a choice. Two minutes of every ride on three webs are compared with a hash from that program.
+- That no new trip has a better way than the one it takes, once the routes have caught up. Tests follow trips on each ready-made web, and on webs that are drawn, erased and undone at random, and compare them with a plain search.
 - The savings at limits of 2, 8, 16 and 160, that trains grow again, that each button and each link sets the limit that it names, that a link of the first version opens, and that the control works by the keys and is clear of the others.
 - The rules for drawing, and that drawing never cuts off two stations that were connected. Tests draw and erase at random on every web, and look for crossings by a method of their own. Of 100 straight strokes on each web, tried one at a time, at least 98 have to be built whole.
-- That routes are good ones, the erasing, turning the totals into the panel's figures, and turning the list of pods into the picture. The page's tests look for pods, guideways, stations, the pencil's line, a followed pod's ring and a crowd.
+- The erasing, turning the totals into the panel's figures, and turning the list of pods into the picture. The page's tests look for pods, guideways, stations, the pencil's line, a followed pod's ring and a crowd.
 
 The proofs are about lanes and cells, and not pixels. The picture eases each stop and lane change. Pods pass over each other at flyovers, and for some seconds on a guideway that a new stroke has just cut in two, or that's drawn where one is still emptying. The proofs about the dial and the limit, about opening a web and about deleting one rely on Stet's experimental model of a page. The figure of 70% less drag for a follower is made up. The page has only been run on a software GPU.
 

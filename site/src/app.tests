@@ -196,8 +196,9 @@ fn color_seen(tab: BrowserTab, camera: Camera, place: Vec2) -> TestColor {
 test "where two trains cross, one is on top all the way, and casts its shadow on the other" {
   set_time_limit(720s)
   tab = open_world()
+  wait(800ms)
   tab.click("Pause")
-  turners = turners_in(twin_world(ticks_in(900ms)))
+  turners = turners_in(twin_world(ticks_in(1700ms)))
   pairs = longest_crossing(turners)
   expect pairs.size >= 4
   camera = look_closely(tab, pairs[0].0.pose.at)
@@ -248,8 +249,9 @@ fn ahead_in_outer_lane(world: World) -> Vec2 {
 test "from close up, a train in the outermost lane has deck under it, and no roof" {
   set_time_limit(720s)
   tab = open_world()
+  wait(4600ms)
   tab.click("Pause")
-  spot = ahead_in_outer_lane(twin_world(ticks_in(900ms)))
+  spot = ahead_in_outer_lane(twin_world(ticks_in(5500ms)))
   camera = look_closely(tab, spot)
   draw_frame(tab)
   (seen, deck) = (color_seen(tab, camera, spot), guideways.deck.to_srgb() * 255)
@@ -383,7 +385,7 @@ test "the dial turns trains into sparks, and the panel says what that costs" {
   expect tab.has_text(css(".hint"), "Hurrying")
   wait(14s)
   expect not tab.screen().contains("Hurrying")
-  expect readings(tab)[1..] == ["2", "15%", "0.0 s"]
+  expect readings(tab)[1..] == ["2", "16%", "0.0 s"]
 
   tab.click("Pause")
   paused = readings(tab)

@@ -4,7 +4,7 @@ import random
 import ./map/networks { Network }
 import ./map/routes { Routes, leads_to_a_junction }
 import ./map/web { Web }
-import ./rules/pod { Course, Tick }
+import ./rules/pod { Tick }
 import ./rules/traffic { Traffic }
 
 // In the long run a link is promised at most one pod for each `ticks_per_pod`, though its promises
@@ -52,7 +52,7 @@ pub fn Demand.release_pods(edit self, edit traffic: Traffic, web: Web, routes: R
     origin = stations[@rng.below(stations.size)]
     destination = @choose_destination(stations)
     if origin == destination { continue }
-    course = first_course(web, routes, origin, destination) else continue
+    course = routes.course_from(web, origin, destination) else continue
     if @promise(web, routes.path(course.link, destination), traffic.now) {
       proof leads_to_a_junction(routes, web, course.link, destination)
       traffic.release(course, destination, @start_time(course.link, traffic))
@@ -100,13 +100,6 @@ fn Demand.start_time(self, link: Size, traffic: Traffic) -> Tick {
   age: Size = traffic.now - @loads[link].opened
   soon = traffic.now + min(1 + age / 2, notice_ticks)
   if traffic.can_release(soon) { soon } else { traffic.now + notice_ticks }
-}
-
-fn first_course(web: Web, routes: Routes, origin: Size, destination: Size) -> Course? {
-  web.junctions[origin].exits
-    .filter(link => web.links[link].is_open())
-    .filter_map(link => routes.course_along(link, destination))
-    .min_by(course => course.links_left)
 }
 
 // Promises one more pod to each link of a path, unless one of them is closed or full.

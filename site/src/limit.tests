@@ -9,31 +9,6 @@ import ./world { World, seconds_in, ticks_per_second }
 const patience = 20 * ticks_per_second
 const two_minutes = 120 * ticks_per_second
 
-// A hash of the link, lanes, time, wait and seat of every ride that starts in two minutes.
-fn fingerprint(layout: Layout, dial: Size) -> Int {
-  var world = World(layout.build()), hash = 0
-  for _ in 0..two_minutes {
-    for id in world.step(dial) {
-      ride = world.fleet.rides[id] else panic("no ride")
-      (leg, pod) = (ride.leg, ride.leg.pod)
-      place: List<Int> = [id, pod.course.link, pod.due, leg.entry_lane, leg.lane, leg.berth]
-      for number in place + [leg.wait, ride.seat, ride.train_size, ride.level()] {
-        hash = (hash * 1_000_003 + number) % 1_000_000_007
-      }
-    }
-  }
-
-  hash
-}
-
-// These were taken from the program as it was before the limit could be chosen.
-test "at 160, pods travel exactly as they always have" {
-  set_time_limit(600s)
-  expect fingerprint(:eddies, patience) == 403593000
-  expect fingerprint(:metropolis, 30 * ticks_per_second) == 127939909
-  expect fingerprint(:cobweb, 0) == 221907152
-}
-
 // Returns the size of the longest train that any pod's card would have spoken of.
 fn run_two_minutes(edit world: World, limit: Limit) -> Int {
   var longest = 0
@@ -52,12 +27,11 @@ fn figures(world: World) -> Text {
   "{totals.typical_train().to_fixed(0)}, {(totals.drag_saved() * 100).to_fixed(0)}%, {wait.to_fixed(1)} s"
 }
 
-// The ticket's round figures have "about 54" for the 53, and "about 1.7 s" for the 1.6 s.
 test "two minutes on Eddies show how much of the saving is left at each limit" {
   set_time_limit(600s)
   (limit, longest, expected) = each(
-    (Limit(160), 135, "53, 68%, 6.0 s"),
-    (Limit(16), 16, "14, 65%, 1.6 s"),
+    (Limit(160), 138, "54, 68%, 6.1 s"),
+    (Limit(16), 16, "14, 65%, 1.5 s"),
     (Limit(2), 2, "2, 32%, 0.1 s"),
   )
 
@@ -68,7 +42,7 @@ test "two minutes on Eddies show how much of the saving is left at each limit" {
 test "trains that were held to 8 grow again when the limit goes up to 40" {
   set_time_limit(600s)
   var world = World(Layout.eddies.build())
-  expect run_two_minutes(edit world, 8) == 8 and figures(world) == "7, 60%, 0.7 s"
+  expect run_two_minutes(edit world, 8) == 8 and figures(world) == "7, 60%, 0.6 s"
   expect run_two_minutes(edit world, 40) == 40 and world.fleet.totals.typical_train() > 25
 }
 

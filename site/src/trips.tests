@@ -45,6 +45,11 @@ fn lengths_between(one: Vec2, other: Vec2, trips: [Trip], web: Web) -> List<Int>
   Set.of(between.map(trip => trip.links.sum(link => Int(web.links[link].cells)))).keys().sorted()
 }
 
+// How long the guideway at a place is. The pencil may put its ends a few cells from the stroke's.
+fn length_at(place: Vec2, web: Web) -> Int {
+  web.links[web.link_near(place, 10) else panic("no guideway")].cells
+}
+
 // A half circle, and a straight line between its ends.
 fn bow(radius: F32) -> List<List<Vec2>> {
   curve = List.filled_by(41, k => direction(F32(k) * -3.14159 / 40) * radius)
@@ -81,12 +86,13 @@ test "trips take a shortcut whenever it was drawn, and the curve once it's erase
   set_time_limit(120s)
   (east, west) = (vec2(85, 0), vec2(-85, 0))
   var world = open_world(each(bow(85), bow(85).reversed()), each(Opening.all))
+  (line, curve) = (length_at(Vec2.zero(), world.web), length_at(vec2(0, -85), world.web))
   trips = trips_in(edit world, two_minutes)
-  expect trips.size > 1000 and lengths_between(east, west, trips, world.web) == [170]
+  expect trips.size > 1000 and lengths_between(east, west, trips, world.web) == [line]
 
   erase(edit world, [Vec2.zero()], 16)
   trips_in(edit world, 20 * ticks_per_second)
-  expect lengths_between(east, west, trips_in(edit world, 600), world.web) == [264]
+  expect lengths_between(east, west, trips_in(edit world, 600), world.web) == [curve]
 }
 
 test "a curve that has a station on it is taken only to get there" {
@@ -96,8 +102,9 @@ test "a curve that has a station on it is taken only to get there" {
   trips = trips_in(edit world, two_minutes)
   expect world.web.junction_near(Vec2.zero(), 20) is not none
   expect lengths_between(east, west, trips, world.web) == [300]
-  expect lengths_between(east, top, trips, world.web) == [234]
-  expect lengths_between(west, top, trips, world.web) == [234]
+  for (end, halfway) in [(east, vec2(106, -106)), (west, vec2(-106, -106))] {
+    expect lengths_between(end, top, trips, world.web) == [length_at(halfway, world.web)]
+  }
 }
 
 test "on Eddies, trips between two stations take the guideway of 114 cells that joins them" {

@@ -1,18 +1,25 @@
 // The best way from every link to every junction.
 import ../rules/pod { Course }
 import ./networks { Network, networks_of }
-import ./web { Web, opposite }
+import ./web { Link, Web, opposite }
 
 // Costs are in cells. A turn costs this much for each square radian, which keeps routes flowing.
 const turn_cost: F32 = 40
-const closed_cost = 100_000
+
+// A closed link costs more than all of a map's open ones together.
+const closed_cost = 10_000_000_000
+const no_way_cost = 100_000 * closed_cost
+
+fn link_cost(link: Link) -> Int {
+  if link.is_open() { link.cells } else { closed_cost }
+}
 
 // A turn onto a link from the link `from`.
 data Turn { from: Size, cost: Size }
 
 // The ways to one junction. Each list has an item for each link, and `links_left` is 0 if there's
-// no way from that link.
-type Signposts { next: List<u32>, links_left: List<u32> }
+// no way from that link. `is_start` marks the best of each junction's exits to set out along.
+type Signposts { next: List<u32>, links_left: List<u32>, is_start: List<Bool> }
   claim @next.size == @links_left.size
   // Each link on a way brings a pod one closer to its end, so no way goes round in a circle.
   claim every link, left in @links_left { left <= 1 or @links_left.get(@next[link]) == left - 1 }
@@ -70,7 +77,7 @@ pub fn Routes.notice_change(edit self, web: Web) {
     web.junctions[web.links[link].to].exits.sorted_by(exit => web.turn_angle(link, exit))
   })
 
-  no_ways = Signposts { next: [], links_left: [] }
+  no_ways = Signposts { next: [], links_left: [], is_start: [] }
   @signposts.grow_to(web.junctions.size, no_ways)
   @stale.retain(id => not web.junctions[id].exits.is_empty())
   var others = List<Size>()
@@ -140,6 +147,13 @@ pub fn Routes.course_along(self, link: Size, destination: Size) -> Course? {
   Course { link, links_left }
 }
 
+// The course of a pod that sets out from a station, by the best way that's known.
+pub fn Routes.course_from(self, web: Web, origin: Size, destination: Size) -> Course? {
+  signposts = try @signposts.get(destination)
+  start = web.junctions[origin].exits.first_where(exit => signposts.is_start.get(exit) == true)
+  @course_along(try start, destination)
+}
+
 // The course from the far end of this link, or none if the trip ends there.
 pub fn Routes.course_after(self, link: Size, destination: Size) -> Course? {
   // Pods go the way that their train was sorted by.
@@ -184,7 +198,7 @@ fn search(web: Web, turns: [List<Turn>], destination: Size) -> Signposts {
   claim if are_real(turns, web) { lead_to(destination, result.next, result.links_left, web) }
 
   var next = List<u32>.filled(web.links.size, 0), links_left = List<u32>.filled(web.links.size, 0)
-  var costs = List.filled(web.links.size, closed_cost * closed_cost), leads = Heap<Lead>()
+  var costs = List.filled(web.links.size, no_way_cost), leads = Heap<Lead>()
   for link in web.junctions[destination].exits.map(opposite) {
     (costs[link], links_left[link]) = (0, 1)
     leads.push(Lead { link, cost: 0 }, is_cheaper)
@@ -198,13 +212,13 @@ fn search(web: Web, turns: [List<Turn>], destination: Size) -> Signposts {
 
     spec reached = lead.cost
     if lead.cost > costs[lead.link] { continue }
-    link = web.links[lead.link]
+    onward = lead.cost + link_cost(web.links[lead.link])
     for turn in turns[lead.link] {
       invariant is_frontier(leads, links_left, costs, reached)
         and counts_down(next, links_left, costs, reached)
       invariant costs[lead.link] <= reached and links_left[lead.link] > 0
 
-      cost = lead.cost + turn.cost + (if link.is_open() { link.cells } else { closed_cost })
+      cost = turn.cost + onward
       if cost >= costs[turn.from] { continue }
       costs[turn.from] = cost
       next[turn.from] = u32(lead.link)
@@ -213,7 +227,18 @@ fn search(web: Web, turns: [List<Turn>], destination: Size) -> Signposts {
     }
   }
 
-  Signposts { next, links_left }
+  Signposts { next, links_left, is_start: mark_starts(web, costs) }
+}
+
+// A pod makes no turn as it sets out, so only a link's own cost is added to that from its far end.
+fn mark_starts(web: Web, costs: [Int]) -> List<Bool> {
+  var is_start = List.filled(web.links.size, false)
+  for junction in web.junctions {
+    best = junction.exits.min_by(exit => link_cost(web.links[exit]) + costs[exit]) else continue
+    is_start[best] = true
+  }
+
+  is_start
 }
 
 spec fn is_frontier(leads: Heap<Lead>, links_left: [u32], costs: [Int], reached: Int) -> Bool {
