@@ -5,6 +5,8 @@ import ../pages { chosen, draw_line, open_harbor, pick, saved_size }
 
 with test_tabs
 
+const tool_keys = [("e", "Erase"), ("d", "Draw"), ("c", "Crowd"), ("l", "Look")]
+
 // The tool and the pace.
 fn pressed(tab: BrowserTab) -> List<Text> {
   ["Tool", "Pace"].map(group => tab.name_of(css("[aria-label={group}] [aria-pressed=true]")))
@@ -21,7 +23,7 @@ test "the keys pick tools after the Web menu has been opened and closed, and the
   draw_line(tab, 0)
   tab.click("Web")
   tab.press("escape")
-  for (key, tool) in [("e", "Erase"), ("d", "Draw"), ("c", "Crowd"), ("l", "Look")] {
+  for (key, tool) in tool_keys {
     tab.press(key)
     expect chosen(tab) == "Harbor" and pressed(tab) == [tool, "Play"] and tab.is_focused("Web")
   }
@@ -48,4 +50,47 @@ test "E picks the eraser straight after a web is chosen, by the mouse or by the 
 
   tab.press("e")
   expect chosen(tab) == "Downtown" and pressed(tab) == ["Erase", "Play"]
+}
+
+test "whichever control has the focus, each key in the help does its job" {
+  set_time_limit(600s)
+  tab = open_harbor()
+  draw_line(tab, 0)
+  tab.focus(css("canvas"))
+  var controls = List<Text>()
+  while controls.last() != "How it works" {
+    controls.push(tab.name_of(css(":focus")))
+    for (key, tool) in tool_keys {
+      tab.press(key)
+      expect pressed(tab) == [tool, "Play"]
+    }
+
+    for (key, pace, dial) in [
+      ("p", "Pause", "20 s"), ("[", "Pause", "15 s"), ("p", "Play", "15 s"),
+    ] {
+      tab.press(key)
+      expect pressed(tab)[1] == pace and tab.texts(css(".dial strong")) == [dial]
+    }
+
+    for key in ["]", "?"] { tab.press(key) }
+    expect tab.is_visible("Pause or play") and tab.texts(css(".dial strong")) == ["20 s"]
+    tab.click("Close")
+    expect chosen(tab) == "Harbor" and tab.is_enabled("Undo")
+    tab.press("tab")
+  }
+
+  expect controls.has("Patience") and controls.has("Web")
+}
+
+test "no character changes the web while the menu is closed, whatever the designs are called" {
+  set_time_limit(600s)
+  tab = open_harbor()
+  characters = List.filled_by(94, k => "{Char(u8(33 + k))}").filter(it => it != "?") + ["é", "ж"]
+  for character in characters { add_design(tab, "{character} line") }
+  for character in characters {
+    // A list forgets what's been typed in it when it loses the focus.
+    tab.focus(css("canvas"))
+    tab.press_in("Web", character)
+    expect tab.value("Web") == "design/Harbor"
+  }
 }
