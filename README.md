@@ -49,6 +49,7 @@ A **design** is a name and its open guideways. The first step on a ready-made we
 
 - **A name has 1 to 40 characters** after trimming, and can't be another that's in the menu, even in other capitals.
 - **A numbered name gets the lowest free number,** and is shortened to make room for it. A copy of "Harbor" is "Harbor 1", and a copy of that is "Harbor 2". Duplicating goes on with the copy.
+- **No letter changes the web while the menu's list is closed,** and the keys in the help work there as they do elsewhere. The arrows, Home and End choose a web, and so do letters once Space has opened the list.
 - **The page opens on the web that was last in use.** A reload keeps to its own tab's.
 - **If a save fails,** the page says so, and asks before it changes webs or is left, until a save succeeds.
 - **A tab never writes over what another has saved.** If the design was changed or deleted there, the next change here is saved under a new name. Deleting it here leaves the other tab's version. The page says so either way.
@@ -119,6 +120,7 @@ These are **only tested**:
 - When the panel says that the web is too small, and what a card says.
 - That of two trains that overlap, the same one is always on top, and that its shadow shows.
 - That a pinch or another button never uses a tool, that the pencil and the eraser work at every zoom, that each tool works from the keyboard, and that the browser asks before a reload loses a drawing that isn't saved.
+- That the keys for the tools, the dial, Pause and the help work on every control, and that no character changes the web while its menu is closed.
 - That pods get home through 200 quick turns of Undo and Redo with the whole fleet out, and that a full map comes back with no crossings.
 - Names and their numbers, which web the page opens on, what two tabs say, and that a link or a design with any character changed or cut off is refused. Showing the link when the browser won't copy it, and getting designs back after a crash, aren't tested.
 - That Show all keeps clear of the controls, and that every pod has deck under it from close up.

@@ -610,8 +610,7 @@ test "a web that couldn't be saved isn't thrown away without asking" {
   drag(tab, [vec2(400, 200), vec2(640, 200)])
   wait(1s)
 
-  // The eraser's key is also how this list jumps to Eddies.
-  tab.press_in("Web", "e")
+  tab.press_in("Web", "home")
   expect tab.is_visible(question)
   tab.click("Keep them")
   wait(1s)

@@ -69,7 +69,7 @@ pub view Help() {
       </p>
       <p>
         "What you draw is saved in this browser, and listed in the Web menu. To pass it on, or to keep it "
-        "somewhere else, copy its link."
+        "somewhere else, copy its link. To choose a web with the keys, Tab to the menu and press Space or the arrows."
       </p>
       <p>
         "With the map in focus, the arrows move it, in small steps with Shift, and + and - zoom. "

@@ -4,12 +4,27 @@ import widgets/dialog { Dialog }
 import widgets/menus { Menu, MenuItem }
 import ../desk
 import ../map/layouts { Layout }
+import ./help
+
+// A closed <select> would jump to the web that starts with a character, and the shortcuts would
+// leave the key to it. An open one's keys don't come here, and Space opens it.
+fn press_key(event: KeyEvent) {
+  is_typing = event.in_text_field and event.key.char_count() == 1 and event.key != " "
+  if not is_typing or not event.target_is_self { return }
+  help.press_key(KeyEvent { ..event, in_text_field: false })
+  event.prevent_default()
+}
 
 pub view WebMenu() {
   var is_renaming = false
   live is_design = desk.source is :design(_)
 
-  <select aria-label="Web" value={desk.source.choice()} on.change={desk.choose(value)}>
+  <select
+    aria-label="Web"
+    value={desk.source.choice()}
+    on.change={desk.choose(value)}
+    on.keydown={press_key(event)}
+  >
     for layout in Layout.all {
       <option value={layout.name}>{layout.label}</option>
     }
