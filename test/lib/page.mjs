@@ -6,8 +6,26 @@ function catchLinks() {
   navigator.clipboard.writeText = async (text) => void (window.copied = text);
 }
 
-export async function openPage() {
-  const browser = await startBrowser(`(${catchLinks})()`);
+// Each database takes a second longer to open.
+function slowDisk() {
+  const open = indexedDB.open.bind(indexedDB);
+  indexedDB.open = (...values) => {
+    const request = open(...values);
+    request.addEventListener("success", (event) => {
+      event.stopImmediatePropagation();
+      setTimeout(() => request.dispatchEvent(new Event("success")), 1000);
+    }, { once: true });
+    return request;
+  };
+}
+
+// A browser that restores its tabs gives each the `session` storage that had reached the disk.
+export async function openPage({ isDiskSlow = false, session = {} } = {}) {
+  const browser = await startBrowser(`
+    (${catchLinks})();
+    if (${isDiskSlow}) (${slowDisk})();
+    Object.assign(sessionStorage, ${JSON.stringify(session)});
+  `);
   const { run, send } = browser;
 
   async function until(condition, ...values) {
@@ -49,6 +67,7 @@ export async function openPage() {
     kill: browser.kill,
     click,
     pick,
+    session: () => run(() => ({ ...sessionStorage })),
 
     // Each of the rows from 0 to 7 has room for a line of 140 cells.
     async dragAlong(tool, row) {
