@@ -12,7 +12,7 @@ Press `?` for the keys. Every tool works from the keyboard, at a crosshair in th
 
     stet run      # serves it at http://127.0.0.1:8080
     stet prove    # proves the claims
-    stet test     # runs the tests, some of them in Chromium
+    stet test     # runs the tests, some of them in Chromium; --scripts adds the crashes
 
 ## The longest train
 The limit is 2, 4, 8, 16, 40 or 160 pods, and starts at 160. **No train is made up with more,** and a short link may allow fewer.
@@ -51,6 +51,7 @@ A **design** is a name and its open guideways. The first step on a ready-made we
 - **A numbered name gets the lowest free number,** and is shortened to make room for it. A copy of "Harbor" is "Harbor 1", and a copy of that is "Harbor 2". Duplicating goes on with the copy.
 - **No letter changes the web while the menu's list is closed,** and the keys in the help work there as they do elsewhere. The arrows, Home and End choose a web, and so do letters once Space has opened the list.
 - **The page opens on the web that was last in use.** A reload keeps to its own tab's.
+- **After a crash,** it opens on that web with every step that was saved, though a step takes a moment to reach the disk. The page takes no input until it has looked for what a crash took, which is usually within a tenth of a second.
 - **If a save fails,** the page says so, and asks before it changes webs or is left, until a save succeeds.
 - **A tab never writes over what another has saved.** If the design was changed or deleted there, the next change here is saved under a new name. Deleting it here leaves the other tab's version. The page says so either way.
 
@@ -122,7 +123,8 @@ These are **only tested**:
 - That a pinch or another button never uses a tool, that the pencil and the eraser work at every zoom, that each tool works from the keyboard, and that the browser asks before a reload loses a drawing that isn't saved.
 - That the keys for the tools, the dial, Pause and the help work on every control, and that no character changes the web while its menu is closed.
 - That pods get home through 200 quick turns of Undo and Redo with the whole fleet out, and that a full map comes back with no crossings.
-- Names and their numbers, which web the page opens on, what two tabs say, and that a link or a design with any character changed or cut off is refused. Showing the link when the browser won't copy it, and getting designs back after a crash, aren't tested.
+- Names and their numbers, which web the page opens on, what two tabs say, and that a link or a design with any character changed or cut off is refused. Showing the link when the browser won't copy it isn't tested.
+- That the page comes back as it was left after a crash. The scripts in test/ kill Chromium after each kind of change. The page waits for Stet to put its storage back by reading a file, and Stet's guides don't promise that order, so only those scripts would notice if it changed.
 - That Show all keeps clear of the controls, and that every pod has deck under it from close up.
 - That each notch of the dial is the number of seconds that it shows.
 - That no new trip has a better way than the one it takes, once the routes have caught up. Tests follow trips on each ready-made web, and on webs that are drawn, erased and undone at random, and compare them with a plain search.

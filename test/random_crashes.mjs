@@ -28,8 +28,7 @@ const actions = {
     await page.choose(designs[below(designs.length)]);
   },
   async delete(page) {
-    await page.pick("Delete");
-    await page.click("Delete");
+    await page.delete();
     await page.choose("Blank");
     await draw(page);
   },
@@ -43,13 +42,13 @@ await actions.begin(page);
 for (const [round, last] of names.entries()) {
   const session = await page.session();
   const done = [...Array.from({ length: 3 }, () => names[below(names.length - 1)]), last];
+  const opening = { isDiskSlow: round % 3 === 2, session: round % 2 === 0 ? session : {} };
+  console.log(`${done.join(", ")}, a crash, and then ${JSON.stringify(opening)}`);
   for (const name of done) await actions[name](page);
   await sleep(2000);
   const left = await page.state();
   await page.kill();
 
-  const opening = { isDiskSlow: round % 3 === 2, session: round % 2 === 0 ? session : {} };
-  console.log(`killed after ${done.join(", ")}, and opened with ${JSON.stringify(opening)}`);
   page = await openPage(opening);
   assert.deepEqual(await page.state(), { ...left, messages: [] });
 }

@@ -39,7 +39,8 @@ fn show_all() {
 }
 
 view Page() {
-  <main class="dark" on.keydown={help.press_key(event)}>
+  // A step that's made before the first web opens could be saved over what a crash had taken.
+  <main class="dark" inert={desk.openings == 0} on.keydown={help.press_key(event)}>
     <canvas
       class="tool-{settings.tool.name}"
       role="img"

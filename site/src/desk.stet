@@ -73,6 +73,7 @@ task guard_changes {
 task follow_address {
   restart on router.fragment()
 
+  if @openings == 0 { await shelf.wait_until_whole() }
   if not router.fragment().is_empty() {
     await open_link(router.fragment())
   } else if @openings == 0 {

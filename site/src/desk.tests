@@ -107,6 +107,15 @@ test "the page opens on the web that was last in use, and nothing asks" {
   expect chosen(open_page()) == "Cobweb"
 }
 
+test "a reload keeps to its own tab's web, whichever tab was used last" {
+  set_time_limit(300s)
+  first = open_harbor()
+  second = open_page()
+  second.type("Web", "Cobweb")
+  for tab in each([first, second, first], [second, second, first]) { tab.reload() }
+  expect chosen(first) == "Harbor" and chosen(second) == "Cobweb"
+}
+
 test "a change to a design that another tab has changed is saved under a new name" {
   set_time_limit(300s)
   first = open_harbor()

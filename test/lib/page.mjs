@@ -45,14 +45,18 @@ export async function openPage({ isDiskSlow = false, session = {} } = {}) {
     await mouse("mouseReleased", spots.at(-1));
   }
 
-  function pressButton(label) {
-    const button = [...document.querySelectorAll("button")]
-      .findLast((it) => (it.ariaLabel ?? it.textContent) === label && it.checkVisibility());
-    button?.click();
-    return button !== undefined;
+  // A button's middle, once it's there and nothing covers it.
+  function findButton(label) {
+    for (const button of document.querySelectorAll("button")) {
+      if ((button.ariaLabel ?? button.textContent) !== label) continue;
+      const { x, y, width, height } = button.getBoundingClientRect();
+      const middle = [x + width / 2, y + height / 2];
+      if (button.contains(document.elementFromPoint(...middle))) return middle;
+    }
   }
 
-  const click = (label) => until(pressButton, label);
+  const click = async (label) => drag(await until(findButton, label));
+  const untilOpen = (web) => until((it) => document.querySelector("option:checked").text === it, web);
 
   async function pick(item) {
     await click("Rename, duplicate or delete");
@@ -81,7 +85,13 @@ export async function openPage({ isDiskSlow = false, session = {} } = {}) {
         menu.value = [...menu.options].find((it) => it.text === name).value;
         menu.dispatchEvent(new Event("change", { bubbles: true }));
       }, name);
-      await until((name) => document.querySelector("option:checked").text === name, name);
+      await untilOpen(name);
+    },
+
+    async delete() {
+      await pick("Delete");
+      await click("Delete");
+      await untilOpen("Eddies");
     },
 
     async rename(name) {

@@ -1,5 +1,6 @@
 // The designs that are saved in the browser. Each has a key of its own, so damage to one leaves the
 // others alone.
+import codec
 import page
 import ./names { is_taken, numbered }
 import ../map/layouts { Layout }
@@ -9,12 +10,20 @@ const area = page.StorageArea.unsent
 pub const prefix = "design/"
 const last_key = "last web"
 
+// This key says which tab noted the last web.
+const tab_key = "last tab"
+var this_tab = codec.hex(Random.bytes(8))
+
 // A design's text, as this tab last read or wrote it. Another tab may have changed it since.
 pub data Saved { name: Text, text: Text }
 
 // What came of a save. `saved` is what this tab now has on the shelf, which is out of date unless
 // `is_saved`. `is_overtaken` says that another tab had changed or deleted what it had.
 pub data Receipt { name: Text, saved: Saved?, is_saved: Bool, is_overtaken: Bool }
+
+// After a crash the shelf is out of date, until what was lost has been read back from a file, a
+// moment after the page opens. A tab's files are read in turn, so this waits behind that one.
+pub fn wait_until_whole() { _ = await Storage.get_file(last_key) }
 
 pub fn design_names() -> List<Text> {
   Storage.keys(area).filter_map(key => key.strip_prefix(prefix).map(name => Text(name)))
@@ -73,13 +82,18 @@ pub fn remove(saved: Saved) -> Bool {
   find(saved.name) is none
 }
 
-// The web that was last in use in this tab, and then in any.
+// The web that was last in use in this tab, and then in any. If this tab was the last to note one,
+// that's its latest, since a tab that's restored after a crash may have lost its own note.
 pub fn last_used() -> List<Text> {
-  [Storage.get(:session, last_key), Storage.get(area, last_key)].filter_map(it => it)
+  (own, latest) = (Storage.get(:session, last_key), Storage.get(area, last_key))
+  was_last = Storage.get(:session, tab_key) is some(tab) and Storage.get(area, tab_key) == tab
+  [if was_last { latest } else { own }, latest].filter_map(it => it)
 }
 
 // Nothing that was drawn is lost if this fails.
 pub fn note_use(choice: Str) {
   _ = Storage.set(:session, last_key, choice)
-  _ = Storage.set(area, last_key, choice)
+  _ = Storage.set(:session, tab_key, @this_tab)
+  is_noted = Storage.set(area, last_key, choice)
+  _ = Storage.set(area, tab_key, if is_noted { @this_tab } else { none })
 }
