@@ -1,3 +1,4 @@
+import random
 import test_tabs { BoundingBox, BrowserTab, css, open_blank_tab, wait }
 import ./keep/packing { Parcel }
 import ./map/plan { Plan }
@@ -32,30 +33,41 @@ fn tap_pod(tab: BrowserTab, width: Int, height: Int) {
   wait(400ms)
 }
 
-// Those of a row or a column of pixels that are white, as only the ring is.
-fn whites(tab: BrowserTab, places: [Int], pixel_at: fn(Int) -> (Int, Int)) -> List<Int> {
-  places.filter(place => {
-    (x, y) = pixel_at(place)
-    color = tab.color_at(css("canvas"), F64(x), F64(y))
-    min(color.r, min(color.g, color.b)) > 170
-  })
+fn is_white(tab: BrowserTab, x: Int, y: Int) -> Bool {
+  color = tab.color_at(css("canvas"), F64(x), F64(y))
+  min(color.r, min(color.g, color.b)) > 150
 }
 
-// Looks for the ring in the picture, whatever is over it, from the middle row outward.
-fn find_ring(tab: BrowserTab, width: Int, height: Int) -> BoundingBox {
-  tab.set_gpu_drawing(true)
-  wait(200ms)
-  tab.set_gpu_drawing(false)
-  for row in List.filled_by(height / 16, k => 16 * k).sorted_by(y => (y - height / 2).abs()) {
-    across = whites(tab, List.filled_by(width / 2, k => 2 * k), x => (x, row))
-    [left, .., right] = across else continue
-    column = List.filled_by(height, y => y).filter(y => (y - row).abs() < 60)
-    [top, .., bottom] = whites(tab, column, y => ((left + right) / 2, y)) else break
-    size = F64(bottom - top + 1)
-    return BoundingBox { x: (F64(left + right) - size) / 2, y: F64(top), width: size, height: size }
+// The box round the white shape that has this pixel, or none if the pixel isn't white.
+fn white_shape(tab: BrowserTab, start: (Int, Int), width: Int, height: Int) -> BoundingBox? {
+  var tried = Set<(Int, Int)>(), ahead: List<(Int, Int)> = [start]
+  var columns = List<Int>(), rows = List<Int>()
+  while ahead.pop() is some((x, y)) {
+    if not (0 <= x < width and 0 <= y < height) or tried.has((x, y)) { continue }
+    tried.add((x, y))
+    if not is_white(tab, x, y) { continue }
+    columns.push(x)
+    rows.push(y)
+    ahead.extend([(x - 1, y), (x + 1, y), (x, y - 1), (x, y + 1)])
   }
 
-  panic("there's no whole ring")
+  (x, y) = (F64(try columns.min()), F64(try rows.min()))
+  BoundingBox { x, y, width: F64(try columns.max()) + 1 - x, height: F64(try rows.max()) + 1 - y }
+}
+
+// Looks for the ring in the picture, whatever is over it, from the middle outward. A spark is white
+// too, but is much smaller.
+fn find_ring(tab: BrowserTab, width: Int, height: Int) -> BoundingBox {
+  pixels = List
+    .filled_by(height / 10, row => List.filled_by(width / 2, k => (2 * k, 10 * row)))
+    .flat_map(row => row)
+    .sorted_by(((x, y)) => (2 * x - width).pow(2) + (2 * y - height).pow(2))
+  for pixel in pixels {
+    shape = white_shape(tab, pixel, width, height) else continue
+    if min(shape.width, shape.height) >= F64(2 * ring_radius) { return shape }
+  }
+
+  panic("there's no ring")
 }
 
 fn is_inside(box: BoundingBox, width: Int, height: Int) -> Bool {
@@ -74,8 +86,13 @@ fn expect_clear_card(tab: BrowserTab, width: Int, height: Int) {
 // Lets the camera catch up first.
 fn expect_clear_ring(tab: BrowserTab, width: Int, height: Int) {
   wait(2s)
+  tab.set_gpu_drawing(true)
+  wait(200ms)
   ring = find_ring(tab, width, height)
-  expect ring.height >= F64(2 * ring_radius) and is_inside(ring, width, height)
+  tab.set_gpu_drawing(false)
+
+  // One that the window cut off would reach its edge.
+  expect ring.x > 0 and ring.y > 0 and is_inside(ring, width - 1, height - 1)
   expect tab.bounding_boxes(css("{controls}, .pod-card")).filter(it => it.overlaps(ring)) == []
 }
 
@@ -90,4 +107,44 @@ test "on a phone, a pod's whole ring can be seen, and so can its card and every 
   expect boxes.all(
     box => is_inside(box, width, height) and boxes.count(it => it.overlaps(box)) == 1
   )
+}
+
+// From a small phone with its browser's bars showing, either way up, to a desktop.
+fn random_window(edit rng: random.Rng) -> (Int, Int) {
+  match rng.below(3) {
+    0 => (320 + rng.below(220), 568 + rng.below(300))
+    1 => (568 + rng.below(400), 320 + rng.below(250))
+    else => (540 + rng.below(700), 540 + rng.below(400))
+  }
+}
+
+test "in any window and at any zoom, the ring is clear of the card and the controls" {
+  set_time_limit(720s)
+  has_touch = each(true, false)
+  tab = open_line(has_touch)
+  tap_pod(tab, 800, 600)
+  var rng = random.new(Int(has_touch))
+  for button in ["Zoom out", "Zoom in", "Zoom in", "Zoom in"] {
+    tab.press_in(button, "enter")
+    for _ in 0..2 {
+      (width, height) = random_window(edit rng)
+      tab.resize(width, height)
+      expect_clear_ring(tab, width, height)
+    }
+  }
+}
+
+test "in any window and with any hint, the card covers no control" {
+  set_time_limit(720s)
+  tab = open_line(has_touch: each(true, false))
+  tap_pod(tab, 800, 600)
+  var rng = random.new(1)
+  for key in ["l", "d", "e", "c"] {
+    tab.press(key)
+    for (width, height) in List.filled_by(40, _ => random_window(edit rng))
+        + [(320, 568), (568, 320)] {
+      tab.resize(width, height)
+      expect_clear_card(tab, width, height)
+    }
+  }
 }
