@@ -69,6 +69,8 @@ Each stroke is checked by the same rules, and would be left out whole if it brok
 ## The view
 **Show all** fits the open guideways into the space that's clear of the controls, at no more than 1.5 pixels to a cell, and stops following a pod. On an empty map it shows the whole map. Designs and links open that way. Zooming all the way out ends on the whole map.
 
+**A pod that you're riding with** is kept in the middle of the window. If the card or a control comes within 40 pixels of that, as on a phone, it's kept in the middle of the roomiest clear space instead.
+
 An ordinary deck has four lanes each way. From closer than 2.5 pixels to a cell, it's widened wherever pods have used more, so **every pod has deck under it**.
 
 ## The panel and the card
@@ -126,6 +128,7 @@ These are **only tested**:
 - Names and their numbers, which web the page opens on, what two tabs say, and that a link or a design with any character changed or cut off is refused. Showing the link when the browser won't copy it isn't tested.
 - That the page comes back as it was left after a crash. The scripts in test/ kill Chromium after each kind of change. The page waits for Stet to put its storage back by reading a file, and Stet's guides don't promise that order, so only those scripts would notice if it changed.
 - That Show all keeps clear of the controls, and that every pod has deck under it from close up.
+- That a followed pod's ring is clear of the card and the controls, and that the card covers no control, in windows from 320 by 568 and 568 by 320 up. In smaller ones there may be no room.
 - That each notch of the dial is the number of seconds that it shows.
 - That no new trip has a better way than the one it takes, once the routes have caught up. Tests follow trips on each ready-made web, and on webs that are drawn, erased and undone at random, and compare them with a plain search.
 - The savings at limits of 2, 8, 16 and 160, that trains grow again, that each button and each link sets the limit that it names, that a link of the first version opens, and that the control works by the keys and is clear of the others.

@@ -101,7 +101,10 @@ main > footer { position: fixed; inset: auto 8px 16px; display: grid; gap: 8px; 
   .toolbar .cluster { gap: 0; }
   .toolbar .segmented button { padding-inline: 6px; }
   .toolbar select { width: 116px; }
-  .pod-card { position: absolute; inset: auto auto calc(100% + 8px) 0; width: 232px; }
+  /* The card is short, and leaves 120px beside it for the zoom buttons. */
+  .pod-card { position: absolute; inset: auto auto calc(100% + 8px) 0; width: min(232px, 100% - 120px); padding: 0 12px 6px; }
+  .pod-card p { line-height: 1.25; }
+  .pod-card progress { margin: 4px 0; }
 }
 
 /* On a phone that's on its side, the card would cover the foot of the panel. */

@@ -65,7 +65,25 @@ pub fn Camera.fit(edit self, drawing: Area, controls: [Area]) {
   }) else Area { low: Vec2.zero(), high: @window }
 
   @zoom = zoom_to_fit(drawing, space)
-  @center = drawing.middle() + (@window / 2 - space.middle()) / @zoom
+  @show_at(drawing.middle(), space.middle())
+}
+
+// Where in the window to keep something that reaches this many CSS pixels from its middle. That's
+// the window's own middle if it's clear of the controls, and otherwise where there's most room.
+pub fn Camera.clear_spot(self, reach: F32, controls: [Area]) -> Vec2 {
+  middle = @window / 2
+  needed = Area { low: middle - (reach + fit_margin), high: middle + (reach + fit_margin) }
+  if not controls.any(it => it.overlaps(needed)) { return middle }
+  roomiest = clear_spaces(@window, controls).max_by(it => {
+    (min(it.size().x, it.size().y).ordered_bits(), max(it.size().x, it.size().y).ordered_bits())
+  })
+
+  roomiest?.middle() else middle
+}
+
+// Pans so that a place in the world is drawn at a spot in the window.
+pub fn Camera.show_at(edit self, place: Vec2, spot: Vec2) {
+  @center = place + (@window / 2 - spot) / @zoom
 }
 
 fn zoom_to_fit(drawing: Area, space: Area) -> F32 {

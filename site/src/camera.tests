@@ -79,3 +79,12 @@ test "a window that the controls cover is used whole" {
   ])
   expect camera.zoom == 0.5 and camera.center == Vec2.zero()
 }
+
+test "something that's followed stays in the middle, unless a control is near it" {
+  expect start.clear_spot(24, [panel, toolbar]) == vec2(400, 300)
+
+  // The most room is above this card, between the panel and the window's edge.
+  card = Area { low: vec2(300, 320), high: vec2(600, 450) }
+  expect start.clear_spot(24, [panel, toolbar, card]) == vec2(536, 160)
+  expect start.clear_spot(24, [Area { low: Vec2.zero(), high: start.window }]) == vec2(400, 300)
+}

@@ -1,6 +1,7 @@
 // Riding along with one pod, which the camera follows until its trip ends.
 import shading { Vec2, rgb, white }
 import widgets/toasts
+import ./camera { closest_zoom }
 import ./fleet { Ride }
 import ./map/web { closest }
 import ./picture/marks { Mark }
@@ -39,9 +40,7 @@ pub fn board_near(place: Vec2, world: World, now: Instant) {
   })
 
   @passenger = if nearest is some(id) { Passenger.find(world, id, now) } else { none }
-  boarded = @passenger else return
-  viewpoint.look_at(boarded.at)
-  viewpoint.zoom_to(max(viewpoint.goal.zoom, riding_zoom))
+  if @passenger is not none { viewpoint.zoom_to(max(viewpoint.goal.zoom, riding_zoom)) }
 }
 
 pub fn get_off() { @passenger = none }
@@ -58,15 +57,21 @@ pub fn notice_arrival(world: World) {
 pub fn keep_up(world: World, now: Instant) {
   before = @passenger else return
   @passenger = Passenger.find(world, before.ride.leg.pod.id, now)
-  if @passenger is some(moved) { viewpoint.track(before.at, moved.at) }
+  moved = @passenger else return
+
+  // There's room for the largest ring, so that zooming doesn't move the pod.
+  viewpoint.track(before.at, moved.at, ring_pixels(closest_zoom))
 }
+
+// The ring's radius in CSS pixels. From close up it's a cell, so as to go round the pod.
+fn ring_pixels(zoom: F32) -> F32 { max(ring_radius, zoom) }
 
 // A ring round the pod, and a line along the rest of its route.
 pub fn overlay(world: World) -> List<Mark> {
   followed = @passenger else return []
   pod = followed.ride.leg.pod
   var shown: List<Mark> = [
-    marks.ring(followed.at, max(ring_radius / viewpoint.camera.zoom, 1), white),
+    marks.ring(followed.at, ring_pixels(viewpoint.camera.zoom) / viewpoint.camera.zoom, white),
     marks.ring(world.web.junctions[pod.destination].at, 14, route_color),
   ]
 

@@ -10,6 +10,8 @@ import ./picture/guideways { half_width }
 // web.
 const advice_height: F32 = 48
 
+const footer_controls = ".hint, .toolbar, .zoom > *"
+
 pub var camera = Camera {}
 pub var goal = Camera {}
 
@@ -18,12 +20,13 @@ pub fn move(gesture: Motion) {
   @goal = @camera
 }
 
-pub fn look_at(center: Vec2) { @goal.center = center }
+fn look_at(center: Vec2) { @goal.center = center }
 
-// Moves with something that's being looked at, so that the camera doesn't trail behind it.
-pub fn track(from: Vec2, to: Vec2) {
+// Moves with something that's being looked at, so that the camera doesn't trail behind it. The card
+// and the controls are kept more than `reach` CSS pixels from it.
+pub fn track(from: Vec2, to: Vec2, reach: F32) {
   @camera.center += to - from
-  look_at(to)
+  @goal.show_at(to, @goal.clear_spot(reach, areas_of(".panel, .pod-card, {footer_controls}")))
 }
 
 pub fn zoom_to(zoom: F32) { @goal.zoom = zoom }
@@ -49,7 +52,7 @@ pub fn show_all(plan: Plan) {
 fn controls() -> List<Area> {
   growth: F32 = if document.query_selector(".advice") is none { advice_height } else { 0 }
   areas_of(".panel").map(it => Area { ..it, high: it.high + vec2(0, growth) })
-    + areas_of(".hint, .toolbar, .zoom > *")
+    + areas_of(footer_controls)
 }
 
 fn areas_of(selector: Str) -> List<Area> {
