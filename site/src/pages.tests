@@ -16,9 +16,15 @@ pub fn open_page(address: Str = "/", browser: Str = "tab") -> BrowserTab {
   tab
 }
 
-pub fn point_at(tab: BrowserTab, place: Vec2) {
+// Where a place in the world is in the window.
+pub fn spot_of(place: Vec2) -> (F64, F64) {
   spot = place * view.zoom + view.window / 2
-  tab.point_at(css("canvas"), F64(spot.x), F64(spot.y))
+  (F64(spot.x), F64(spot.y))
+}
+
+pub fn point_at(tab: BrowserTab, place: Vec2) {
+  (x, y) = spot_of(place)
+  tab.point_at(css("canvas"), x, y)
 }
 
 pub fn drag(tab: BrowserTab, tool: Str, places: [Vec2]) {
