@@ -1,3 +1,4 @@
+import random
 import shading { Vec2, vec2 }
 import test_tabs { BrowserTab, css }
 import ./map/layouts { Layout }
@@ -64,4 +65,43 @@ test "a pinch on Eddies makes no design, and a drag of one finger erases as one 
   expect saved_size(tab, "Eddies 1") < 330
   tab.click("Undo")
   expect saved_size(tab, "Eddies 1") == 330 and tab.is_disabled("Undo")
+}
+
+// Puts a finger on the map, or now and then on the panel. Returns whether it's on the map.
+fn land(tab: BrowserTab, finger: Int, edit rng: random.Rng) -> Bool {
+  if rng.chance(0.25) {
+    tab.finger_down(css(".panel h1"), F64(20 * finger), 10, finger: finger)
+    return false
+  }
+
+  tab.finger_down(map, F64(500 + rng.below(1200)), F64(300 + rng.below(300)), finger: finger)
+  true
+}
+
+test "whatever the tool, a touch of several fingers changes no web, no step and nothing that's saved" {
+  set_time_limit(600s)
+  var rng = random.new(each(0..4))
+  tab = open_harbor()
+  for x in [F32(0), 300] { draw_line(tab, x) }
+  tab.click("Undo")
+  (link, saved) = (link_of(tab), saved_plan(tab, "Harbor"))
+  for tool in ["Erase", "Erase", "Draw", "Erase", "Crowd", "Erase", "Look", "Erase"] {
+    tab.click(tool)
+    var fingers = List.filled_by(2 + rng.below(2), k => k + 1)
+    for finger in fingers {
+      if land(tab, finger, edit rng) and rng.chance(0.8) {
+        tab.finger_move(map, F64(500 + rng.below(1200)), F64(300 + rng.below(800)), finger: finger)
+      }
+    }
+
+    rng.shuffle(edit fingers)
+    if rng.chance(0.2) {
+      tab.cancel_touch()
+    } else {
+      for finger in fingers { tab.finger_up(finger: finger) }
+    }
+
+    expect link_of(tab) == link and menu(tab) == ["Harbor"] and saved_plan(tab, "Harbor") == saved
+    expect tab.is_enabled("Undo") and tab.is_enabled("Redo")
+  }
 }
