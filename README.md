@@ -37,7 +37,7 @@ Two open guideways cross only at a junction that they share. Wherever your line 
 
 These get no message: a tap, which draws nothing; a stub at either end of the line that's too short for a junction of its own, which may be dropped; and a part that runs along or close beside a guideway, which uses that guideway. A line that comes within about 20 cells of the web without crossing it joins it too, unless one of its own junctions has taken the room, as at the tip of a sharp hook. Erased guideways that are still emptying aren't joined, though a guideway or a junction that comes back in just the same place is used again.
 
-A stroke keeps the tool that it began with. A second finger gives it up, and moves the camera. The eraser reaches 16 pixels, or half of an ordinary deck if that's more.
+A stroke keeps the tool that it began with. **A second finger gives it up,** however far the first has gone, and even if one of them is on a control. What it erased comes back, no step is made, Redo is kept, and nothing is saved. Two fingers on the map move the camera. A drag of the eraser that the browser interrupts is still a step. The eraser reaches 16 pixels, or half of an ordinary deck if that's more.
 
 ## Undo and Redo
 A **step** is one pencil stroke or one drag of the eraser, if it changed something. Ctrl+Z undoes one and Ctrl+Shift+Z redoes it, with Cmd on a Mac. The last 100 are kept until another web is opened or the page is left, and a new step clears Redo. Renaming and duplicating keep them. Undo in the middle of an eraser's drag takes back the drag so far.
@@ -103,6 +103,7 @@ These are **proved** about what you draw, as far as each one says:
 - **The map never has more than 2,000 open guideways.** Each stroke, link and saved design is checked against that and the other rules for a web, under Links, before it's used. That the check notices every crossing, every pair of junctions that are too close and every guideway that's off the map is only tested.
 - **The world opens just the guideways that it's given,** each once, and that leaves every pod as it was. Where the stations stand is only tested.
 - **Undo brings back just the guideways from before a step, and Redo then those from after.** That's proved only for a step that hasn't ended yet. The page always ends a step before it undoes it, so Undo and Redo as you use them are only tested.
+- **Giving up a step brings back the guideways from before it,** and leaves the steps to undo and redo as they were. That a second finger gives one up is only tested.
 - **A saved design or a link reads back as the same guideways,** and a link as the same name, patience and longest train too, if the name is one that's allowed.
 - **A save writes only to a free name, or over the very text that this tab had there.** A browser has no lock, so two tabs that save within a few milliseconds could still miss each other.
 - **A design is deleted only after you've agreed,** and a renamed one loses its old name only once the new one is saved. Either way, the page first checks that no other tab has changed it. That this check notices a change is only tested.
@@ -122,7 +123,7 @@ These are **only tested**:
 - That a stroke is cut short only if it would go over the limit, and that drawing and erasing 100 times leaves the world's lists no more than twice as long, if the pods get home in between. They stay as long as they've ever had to be. A tick was timed by hand after 100 grids in quick succession, and took at most about half as long again.
 - When the panel says that the web is too small, and what a card says.
 - That of two trains that overlap, the same one is always on top, and that its shadow shows.
-- That a pinch or another button never uses a tool, that the pencil and the eraser work at every zoom, that each tool works from the keyboard, and that the browser asks before a reload loses a drawing that isn't saved.
+- That a pinch never changes a web, that another button never uses a tool, that the pencil and the eraser work at every zoom, that each tool works from the keyboard, and that the browser asks before a reload loses a drawing that isn't saved.
 - That the keys for the tools, the dial, Pause and the help work on every control, and that no character changes the web while its menu is closed.
 - That pods get home through 200 quick turns of Undo and Redo with the whole fleet out, and that a full map comes back with no crossings.
 - Names and their numbers, which web the page opens on, what two tabs say, and that a link or a design with any character changed or cut off is refused. Showing the link when the browser won't copy it isn't tested.

@@ -210,6 +210,8 @@ pub fn end_step() {
   if @draft.end_step() { save() }
 }
 
+pub fn give_up_step() { @draft.give_up_step() }
+
 pub fn undo() {
   end_step()
   if @draft.undo() { save() }
@@ -228,9 +230,10 @@ fn save() {
   })
 }
 
+// A drag that's under way is left out, since it may yet be given up.
 fn save_as(wanted: Str) {
   before = @source.name()
-  receipt = shelf.save(wanted, packing.pack(@draft.plan), @saved)
+  receipt = shelf.save(wanted, packing.pack(@draft.settled.value), @saved)
   @source = :design(receipt.name)
   @saved = receipt.saved
   @is_unsaved = not receipt.is_saved

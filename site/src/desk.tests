@@ -60,12 +60,7 @@ test "a drag of the eraser that's cut short is still a step" {
   tab.finger_down(css("canvas"), 900, 500)
   tab.finger_move(css("canvas"), 1300, 900)
   expect tab.is_disabled("Undo")
-  if each(false, true) {
-    tab.cancel_touch()
-  } else {
-    tab.finger_down(css("canvas"), 500, 500, finger: 2)
-  }
-
+  tab.cancel_touch()
   expect tab.is_enabled("Undo")
 }
 

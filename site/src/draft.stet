@@ -59,6 +59,15 @@ pub fn Draft.end_step(edit self) -> ignorable Bool {
   true
 }
 
+// Takes back all that's been drawn and erased since the last step.
+pub fn Draft.give_up_step(edit self) {
+  claim identical(@plan, old @settled.value)
+  claim identical(@settled, old @settled) and identical(@history, old @history)
+
+  @plan = @settled.value
+  @rubbed = none
+}
+
 // These return false if there's no step to undo, or to redo.
 pub fn Draft.undo(edit self) -> ignorable Bool {
   @end_step()

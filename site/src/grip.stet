@@ -72,6 +72,8 @@ pub fn Grip.cancel(edit self, event: PointerEvent) {
   @stroke = none
 }
 
+pub fn Grip.give_up_stroke(edit self) { @stroke = none }
+
 // Uses a tool in the middle of the view. The pencil and the eraser take one press for each end of
 // a straight line.
 pub fn Grip.press_enter(edit self, tool: Tool, camera: Camera) {

@@ -1,4 +1,5 @@
 // What the pointer, the fingers and the keys do on the canvas.
+import browser
 import shading { Vec2, rgb }
 import extra/gestures { Motion }
 import ./desk
@@ -45,9 +46,16 @@ fn pass_on_requests() {
 }
 
 pub fn press(event: PointerEvent) {
-  desk.end_step()
   @grip.press(event, settings.tool, viewpoint.camera)
+  if @grip.stroke is none { desk.give_up_step() } else { desk.end_step() }
   if @grip.stroke?.tool is some(:draw | :erase) { ride_along.get_off() }
+}
+
+// Call this for a press anywhere on the page, since either finger of a pinch may land on a control.
+pub fn notice_second_finger(event: PointerEvent) {
+  if browser.event_of(event.handle)?.as<browser.PointerEvent>()?.is_primary != false { return }
+  @grip.give_up_stroke()
+  desk.give_up_step()
 }
 
 pub fn move(event: PointerEvent) {

@@ -67,6 +67,17 @@ test "a pinch on Eddies makes no design, and a drag of one finger erases as one 
   expect saved_size(tab, "Eddies 1") == 330 and tab.is_disabled("Undo")
 }
 
+test "a design that's duplicated in the middle of a pinch is saved whole" {
+  set_time_limit(300s)
+  tab = open_harbor()
+  tab.click("Erase")
+  (x, y) = slide_from(tab, vec2(100, -140), 200)
+  tab.press_in("Rename, duplicate or delete", "enter")
+  for key in ["down", "enter"] { tab.press(key) }
+  tab.finger_down(map, x, y + 20, finger: 2)
+  expect saved_plan(tab, "Harbor 1") == saved_plan(tab, "Harbor")
+}
+
 // Puts a finger on the map, or now and then on the panel. Returns whether it's on the map.
 fn land(tab: BrowserTab, finger: Int, edit rng: random.Rng) -> Bool {
   if rng.chance(0.25) {
