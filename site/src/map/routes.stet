@@ -17,9 +17,9 @@ fn link_cost(link: Link) -> Int {
 // A turn onto a link from the link `from`.
 data Turn { from: Size, cost: Size }
 
-// The ways to one junction. Each list has an item for each link, and `links_left` is 0 if there's
-// no way from that link. `is_start` marks the best of each junction's exits to set out along.
-type Signposts { next: List<u32>, links_left: List<u32>, is_start: List<Bool> }
+// The ways to one junction. `next` and `links_left` have an item for each link, and `links_left` is
+// 0 if there's no way from that link. `starts` has each junction's best exit to set out along.
+type Signposts { next: List<u32>, links_left: List<u32>, starts: List<u32> }
   claim @next.size == @links_left.size
   // Each link on a way brings a pod one closer to its end, so no way goes round in a circle.
   claim every link, left in @links_left { left <= 1 or @links_left.get(@next[link]) == left - 1 }
@@ -77,7 +77,7 @@ pub fn Routes.notice_change(edit self, web: Web) {
     web.junctions[web.links[link].to].exits.sorted_by(exit => web.turn_angle(link, exit))
   })
 
-  no_ways = Signposts { next: [], links_left: [], is_start: [] }
+  no_ways = Signposts { next: [], links_left: [], starts: [] }
   @signposts.grow_to(web.junctions.size, no_ways)
   @stale.retain(id => not web.junctions[id].exits.is_empty())
   var others = List<Size>()
@@ -149,9 +149,11 @@ pub fn Routes.course_along(self, link: Size, destination: Size) -> Course? {
 
 // The course of a pod that sets out from a station, by the best way that's known.
 pub fn Routes.course_from(self, web: Web, origin: Size, destination: Size) -> Course? {
-  signposts = try @signposts.get(destination)
-  start = web.junctions[origin].exits.first_where(exit => signposts.is_start.get(exit) == true)
-  @course_along(try start, destination)
+  start = Size(try @signposts.get(destination)?.starts.get(origin))
+
+  // The station may have been built, or lost that exit, since these ways were found.
+  if not web.junctions[origin].exits.has(start) { return none }
+  @course_along(start, destination)
 }
 
 // The course from the far end of this link, or none if the trip ends there.
@@ -227,18 +229,15 @@ fn search(web: Web, turns: [List<Turn>], destination: Size) -> Signposts {
     }
   }
 
-  Signposts { next, links_left, is_start: mark_starts(web, costs) }
+  Signposts { next, links_left, starts: best_exits(web, costs) }
 }
 
 // A pod makes no turn as it sets out, so only a link's own cost is added to that from its far end.
-fn mark_starts(web: Web, costs: [Int]) -> List<Bool> {
-  var is_start = List.filled(web.links.size, false)
-  for junction in web.junctions {
-    best = junction.exits.min_by(exit => link_cost(web.links[exit]) + costs[exit]) else continue
-    is_start[best] = true
-  }
-
-  is_start
+// A junction that has no exits gets 0.
+fn best_exits(web: Web, costs: [Int]) -> List<u32> {
+  web.junctions.map(junction => {
+    u32(junction.exits.min_by(exit => link_cost(web.links[exit]) + costs[exit]) else 0)
+  })
 }
 
 spec fn is_frontier(leads: Heap<Lead>, links_left: [u32], costs: [Int], reached: Int) -> Bool {
