@@ -129,7 +129,7 @@ These are **only tested**:
 - Names and their numbers, which web the page opens on, what two tabs say, and that a link or a design with any character changed or cut off is refused. Showing the link when the browser won't copy it isn't tested.
 - That the page comes back as it was left after a crash. The scripts in test/ kill Chromium after each kind of change. The page waits for Stet to put its storage back by reading a file, and Stet's guides don't promise that order, so only those scripts would notice if it changed.
 - That Show all keeps clear of the controls, and that every pod has deck under it from close up.
-- That a followed pod's ring is clear of the card and the controls, and that the card covers no control, in windows from 320 by 568 and 568 by 320 up. In smaller ones there may be no room.
+- That a followed pod's ring is clear of the card and the controls, and that the card covers no control, in windows of random sizes from 320 by 568 and 568 by 320 up. In smaller ones there may be no room.
 - That each notch of the dial is the number of seconds that it shows.
 - That no new trip has a better way than the one it takes, once the routes have caught up. Tests follow trips on each ready-made web, and on webs that are drawn, erased and undone at random, and compare them with a plain search.
 - The savings at limits of 2, 8, 16 and 160, that trains grow again, that each button and each link sets the limit that it names, that a link of the first version opens, and that the control works by the keys and is clear of the others.
@@ -139,7 +139,7 @@ These are **only tested**:
 The proofs are about lanes and cells, and not pixels. The picture eases each stop and lane change. Pods pass over each other at flyovers, and for some seconds on a guideway that a new stroke has just cut in two, or that's drawn where one is still emptying. The proofs about the dial and the limit, about opening a web and about deleting one rely on Stet's experimental model of a page. The figure of 70% less drag for a follower is made up. The page has only been run on a software GPU.
 
 ## The code
-It's all in site/src.
+It's all in site/src, apart from the scripts in test/ that crash a browser.
 
 | | |
 |-|-|

@@ -40,7 +40,12 @@ fn show_all() {
 
 view Page() {
   // A step that's made before the first web opens could be saved over what a crash had taken.
-  <main class="dark" inert={desk.openings == 0} on.keydown={help.press_key(event)} on.pointerdown={hand.notice_second_finger(event)}>
+  <main
+    class="dark"
+    inert={desk.openings == 0}
+    on.keydown={help.press_key(event)}
+    on.pointerdown={hand.notice_second_finger(event)}
+  >
     <canvas
       class="tool-{settings.tool.name}"
       role="img"

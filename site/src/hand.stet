@@ -45,6 +45,7 @@ fn pass_on_requests() {
   if @grip.stroke?.tool != :erase { desk.end_step() }
 }
 
+// A press that begins no stroke, such as a second finger's, gives up any that was under way.
 pub fn press(event: PointerEvent) {
   @grip.press(event, settings.tool, viewpoint.camera)
   if @grip.stroke is none { desk.give_up_step() } else { desk.end_step() }
