@@ -1,12 +1,15 @@
 import shading { Rgb, Vec2, direction, vec2, vec3 }
-import test_tabs { BrowserTab, TestColor, css, open_blank_tab, open_tab, wait }
+import test_tabs { BrowserTab, TestColor, css, open_tab, wait }
 import ./camera { Camera, closest_zoom }
 import ./fleet { Ride, turn_cells }
 import ./hand
-import ./keep/packing { Parcel }
 import ./map/layouts { Layout }
 import ./map/samples { grid_plan, small_grid }
-import ./pages { chosen, chosen_limit, menu, pick }
+import ./controls { expect_card_clear, expect_clear, expect_controls_clear, footer_controls }
+import ./pages {
+  chosen, chosen_limit, drag, draw_frame, first_view, harbor_link, menu, open_with_gpu, pick,
+  pods_out, press_keys, readings, spot_of,
+}
 import ./picture/districts { district_color }
 import ./picture/guideways
 import ./picture/motion { Instant, Motion, Pose }
@@ -19,34 +22,6 @@ import ./world { World, ticks_per_second }
 with test_tabs
 
 const first_patience = 20 * ticks_per_second
-const first_view = Camera { window: vec2(900, 600) }
-
-// Drawing is slow without a real GPU, so it's off until `draw_frame`.
-fn open_world(address: Str = "/", width: Int = 900, height: Int = 600) -> BrowserTab {
-  tab = open_blank_tab()
-  tab.add_gpu()
-  tab.resize(width, height)
-  tab.set_frame_rate(5)
-  tab.visit(address)
-  tab.set_gpu_drawing(false)
-  wait(900ms)
-  tab
-}
-
-fn draw_frame(tab: BrowserTab) {
-  tab.set_gpu_drawing(true)
-  wait(400ms)
-  tab.set_gpu_drawing(false)
-}
-
-fn drag(tab: BrowserTab, spots: [Vec2]) {
-  for k, spot in spots {
-    tab.point_at(css("canvas"), F64(spot.x), F64(spot.y))
-    if k == 0 { tab.pointer_down() }
-  }
-
-  tab.pointer_up()
-}
 
 fn ticks_in(time: Duration) -> Int { time.ms() * ticks_per_second / 1000 }
 
@@ -61,11 +36,8 @@ fn pose_of(ride: Ride, world: World) -> Pose {
   Motion.of(ride, world.web).pose(Instant(world.traffic.now))
 }
 
-// Where a place in the world is in the window, as long as the camera hasn't moved.
-fn spot_of(place: Vec2) -> Vec2 { place * first_view.zoom + first_view.window / 2 }
-
-fn color_of(tab: BrowserTab, place: Vec2) -> TestColor {
-  spot = spot_of(place)
+fn color_of(tab: BrowserTab, place: Vec2, camera: Camera = first_view) -> TestColor {
+  spot = spot_of(place, camera)
   tab.color_at(css("canvas"), F64(spot.x), F64(spot.y))
 }
 
@@ -99,7 +71,7 @@ test "a browser with no GPU is told so" {
 
 test "it opens with pods on the guideways, and draws them again after losing the GPU" {
   set_time_limit(720s)
-  tab = open_world()
+  tab = open_with_gpu()
   draw_frame(tab)
 
   var world = twin_world(ticks_in(1300ms))
@@ -125,7 +97,7 @@ fn has_ring(tab: BrowserTab, center: Vec2, color: Rgb) -> Bool {
 
 test "zooming in and dragging moves a station with the pointer" {
   set_time_limit(720s)
-  tab = open_world()
+  tab = open_with_gpu()
   tab.click("Pause")
   for _ in 0..3 { tab.click("Zoom in") }
   wait(2s)
@@ -188,14 +160,9 @@ fn look_closely(tab: BrowserTab, place: Vec2) -> Camera {
   Camera { ..first_view, center: shift / first_view.zoom, zoom: closest_zoom }
 }
 
-fn color_seen(tab: BrowserTab, camera: Camera, place: Vec2) -> TestColor {
-  spot = (place - camera.center) * camera.zoom + camera.window / 2
-  tab.color_at(css("canvas"), F64(spot.x), F64(spot.y))
-}
-
 test "where two trains cross, one is on top all the way, and casts its shadow on the other" {
   set_time_limit(720s)
-  tab = open_world()
+  tab = open_with_gpu()
   wait(800ms)
   tab.click("Pause")
   turners = turners_in(twin_world(ticks_in(1700ms)))
@@ -205,7 +172,7 @@ test "where two trains cross, one is on top all the way, and casts its shadow on
   draw_frame(tab)
 
   first_is_on_top = pairs.map(((a, b)) => {
-    seen = color_seen(tab, camera, a.pose.at.mix(b.pose.at, 0.5))
+    seen = color_of(tab, a.pose.at.mix(b.pose.at, 0.5), camera)
     likeness(seen, a.color) > likeness(seen, b.color)
   })
 
@@ -226,11 +193,11 @@ test "where two trains cross, one is on top all the way, and casts its shadow on
 
 // How bright a pod's roof is, compared with its color.
 fn light_on(tab: BrowserTab, camera: Camera, pod: Turner) -> F32 {
-  (seen, hue) = (color_seen(tab, camera, pod.pose.at - pod.pose.heading * 0.1), pod.color.to_srgb())
+  (seen, hue) = (color_of(tab, pod.pose.at - pod.pose.heading * 0.1, camera), pod.color.to_srgb())
   F32(seen.r + seen.g + seen.b) / 255 / (hue.r + hue.g + hue.b)
 }
 
-// A spot on a link's outermost lane, between its rail and its curb, just ahead of a train that's
+// A place on a link's outermost lane, between its rail and its curb, just ahead of a train that's
 // in it. It's beyond the ordinary deck, and too far from any pod to be lit by one.
 fn ahead_in_outer_lane(world: World) -> Vec2 {
   rides = world.fleet.rides.filter_map(it => it)
@@ -239,8 +206,8 @@ fn ahead_in_outer_lane(world: World) -> Vec2 {
     (pose, arc) = (pose_of(ride, world), world.web.links[ride.leg.pod.course.link].arc)
     along = arc.nearest(pose.at) + 7
     if ride.seat > 0 or pose.stance.lane < 5 or pose.at.length() > 400 { continue }
-    spot = arc.point(along, lane_offset(pose.stance.lane) + 0.45)
-    if 40 < along < arc.length - 40 and places.all(it => (it - spot).length() > 5) { return spot }
+    place = arc.point(along, lane_offset(pose.stance.lane) + 0.45)
+    if 40 < along < arc.length - 40 and places.all(it => (it - place).length() > 5) { return place }
   }
 
   panic("no train is in an outer lane")
@@ -248,27 +215,22 @@ fn ahead_in_outer_lane(world: World) -> Vec2 {
 
 test "from close up, a train in the outermost lane has deck under it, and no roof" {
   set_time_limit(720s)
-  tab = open_world()
+  tab = open_with_gpu()
   wait(4600ms)
   tab.click("Pause")
-  spot = ahead_in_outer_lane(twin_world(ticks_in(5500ms)))
-  camera = look_closely(tab, spot)
+  place = ahead_in_outer_lane(twin_world(ticks_in(5500ms)))
+  camera = look_closely(tab, place)
   draw_frame(tab)
-  (seen, deck) = (color_seen(tab, camera, spot), guideways.deck.to_srgb() * 255)
+  (seen, deck) = (color_of(tab, place, camera), guideways.deck.to_srgb() * 255)
   expect (vec3(F32(seen.r), F32(seen.g), F32(seen.b)) - vec3(deck.r, deck.g, deck.b)).length() < 2
 }
 
 test "Show all shows the whole web, even if it's pressed before the GPU has started" {
   set_time_limit(720s)
-  tab = open_blank_tab()
-  tab.add_gpu()
-  tab.resize(900, 600)
-  tab.set_frame_rate(5)
-  tab.lose_gpu(missing_for: 1s)
-  tab.visit("/")
-  tab.set_gpu_drawing(false)
+  tab = open_with_gpu(is_gpu_late: true)
   tab.click("Pause")
   tab.click("Show all")
+  expect tab.is_visible("This page needs WebGPU.")
   wait(5s)
   draw_frame(tab)
 
@@ -306,8 +268,7 @@ fn shows_grid_fitted(tab: BrowserTab) -> Bool {
 
 test "a link opens running and fitted to the window, and Show all fits it again" {
   set_time_limit(720s)
-  link = Parcel { name: "Harbor", patience: 120, limit: 160, plan: grid_plan() }.pack()
-  tab = open_world("/#{link}", width: 1280, height: 800)
+  tab = open_with_gpu(harbor_link(), width: 1280, height: 800)
   tab.click("Pause")
   expect pods_out(tab) > 5000 and shows_grid_fitted(tab)
 
@@ -330,8 +291,7 @@ test "a link opens running and fitted to the window, and Show all fits it again"
 
 test "a link's limit holds from the first frame, through the head start" {
   set_time_limit(720s)
-  link = Parcel { name: "Harbor", patience: 120, limit: 16, plan: grid_plan() }.pack()
-  tab = open_world("/#{link}")
+  tab = open_with_gpu(harbor_link(limit: 16))
 
   // The last reading was taken 14 ticks ago.
   var world = World(Layout.blank.build())
@@ -345,7 +305,7 @@ test "a link's limit holds from the first frame, through the head start" {
 
 test "the pods run on through the first step, Undo and Redo" {
   set_time_limit(720s)
-  tab = open_world()
+  tab = open_with_gpu()
   tab.click("Draw")
   drag(tab, [vec2(300, 150), vec2(800, 400)])
   for button in ["Undo", "Redo"] {
@@ -355,11 +315,9 @@ test "the pods run on through the first step, Undo and Redo" {
   }
 }
 
-fn readings(tab: BrowserTab) -> List<Text> { tab.texts(css(".panel dd")) }
-
 test "the dial turns trains into sparks, and the panel says what that costs" {
   set_time_limit(720s)
-  tab = open_world()
+  tab = open_with_gpu()
   expect tab.texts(css(".dial strong")) == ["20 s"]
 
   // The last reading was taken 14 ticks ago.
@@ -395,7 +353,7 @@ test "the dial turns trains into sparks, and the panel says what that costs" {
 
 test "the limit stays when the web changes, and trains grow and break up under it as they run" {
   set_time_limit(720s)
-  tab = open_world()
+  tab = open_with_gpu()
   expect chosen_limit(tab) == ["160"]
   tab.type("Web", "Blank")
   tab.click("8 pods")
@@ -436,18 +394,17 @@ test "each limit can be chosen with the keys alone, and the help explains them" 
 
 test "the longest train is in view and clear of the other controls, the card and Show all's grid" {
   set_time_limit(720s)
-  link = Parcel { name: "Harbor", patience: 120, limit: 160, plan: grid_plan() }.pack()
   (width, height) = each((1280, 800), (390, 800), (800, 390))
-  tab = open_world("/#{link}", width: width, height: height)
+  tab = open_with_gpu(harbor_link(), width: width, height: height)
   tab.click("Pause")
 
   // From this far out, a pod is within reach of the crosshair.
   press_keys(tab, "- - - enter")
   wait(400ms)
   box = tab.bounding_box(css(".limit"))
-  expect box.x >= 0 and box.x + box.width <= F64(width) and box.y + box.height <= F64(height)
-  others = tab.bounding_boxes(css(".dial, .readings, .hint, .toolbar, .zoom > *, .pod-card"))
-  expect others.size == 6 and not others.any(it => it.overlaps(box))
+  others = tab.bounding_boxes(css(".dial, .readings, .pod-card, {footer_controls}"))
+  expect others.size == 6
+  expect_clear(box, others, width, height)
   expect tab.bounding_boxes(css(".limit button")).all(it => it.width >= 24 and it.height >= 24)
 
   // The eraser finds nothing under the control, though it does in the middle of the window.
@@ -480,14 +437,10 @@ test "the dial turns by hand, but not across the gap at its bottom" {
   expect tab.texts(css(".dial strong")) == ["30 s"]
 }
 
-fn pods_out(tab: BrowserTab) -> Int {
-  readings(tab)[0].replace(" of 50,000", "").replace(",", "").to_int() else panic("not a number")
-}
-
 test "the panel says that a small web would get more pods with more guideways" {
   set_time_limit(720s)
   advice = "More guideways would bring out more pods."
-  tab = open_world()
+  tab = open_with_gpu()
   expect readings(tab)[0].ends_with(" of 50,000") and not tab.is_visible(advice)
 
   tab.resize(1700, 800)
@@ -511,7 +464,7 @@ fn bluest_near(tab: BrowserTab, x: F64, y: F64) -> Int {
 
 test "pods come to a guideway that's drawn, and leave one that's erased" {
   set_time_limit(720s)
-  tab = open_world()
+  tab = open_with_gpu()
   tab.type("Web", "Blank")
   tab.click("Pause")
   wait(2s)
@@ -550,7 +503,7 @@ test "pods come to a guideway that's drawn, and leave one that's erased" {
 test "a stroke is joined where it crosses, and the page says when a piece is left out" {
   set_time_limit(720s)
   notice = "A piece of your line was left out, as there's no room for its junctions."
-  tab = open_world()
+  tab = open_with_gpu()
   tab.type("Web", "Blank")
   tab.click("Pause")
   wait(2s)
@@ -576,7 +529,7 @@ test "a stroke is joined where it crosses, and the page says when a piece is lef
 test "the page says when the map is full, and erasing makes room" {
   set_time_limit(720s)
   notice = "This map is full. Erase some guideways to make room."
-  tab = open_world()
+  tab = open_with_gpu()
   tab.click("Pause")
   tab.type("Web", "Blank")
   wait(1s)
@@ -602,7 +555,7 @@ test "the page says when the map is full, and erasing makes room" {
 test "a web that couldn't be saved isn't thrown away without asking" {
   set_time_limit(720s)
   question = "Throw away your changes?"
-  tab = open_world()
+  tab = open_with_gpu()
   tab.set_storage_full(true)
   tab.type("Web", "Blank")
   wait(2s)
@@ -643,7 +596,7 @@ fn ground_color(tab: BrowserTab, k: Int) -> TestColor {
 
 test "a tap follows a pod to the end of its trip" {
   set_time_limit(720s)
-  tab = open_world()
+  tab = open_with_gpu()
   tab.click("Pause")
   world = twin_world(ticks_in(900ms))
   ride = world.fleet.rides.filter_map(it => it).first_where(it => {
@@ -652,7 +605,7 @@ test "a tap follows a pod to the end of its trip" {
     it.is_last() and it.seat > 0 and is_under_way and pose.presence == 1 and pose.at.length() < 100
   }) else panic("no pod is about to arrive")
 
-  spot = spot_of(pose_of(ride, world).at)
+  spot = spot_of(pose_of(ride, world).at, first_view)
   drag(tab, [spot])
   wait(2s)
   draw_frame(tab)
@@ -679,7 +632,7 @@ test "a tap follows a pod to the end of its trip" {
 
 test "a followed pod's card says that it's joining, then waiting, and then gives its place" {
   set_time_limit(720s)
-  tab = open_world()
+  tab = open_with_gpu()
   tab.click("Pause")
   world = twin_world(ticks_in(900ms))
   ride = world.fleet.rides.filter_map(it => it).first_where(it => {
@@ -687,7 +640,7 @@ test "a followed pod's card says that it's joining, then waiting, and then gives
     10 < to_berth < 40 and 15 < it.leg.wait < 40 and it.seat > 0 and pose.at.length() < 100
   }) else panic("no pod is about to wait")
 
-  drag(tab, [spot_of(pose_of(ride, world).at)])
+  drag(tab, [spot_of(pose_of(ride, world).at, first_view)])
   wait(400ms)
   tab.click("Play")
   var said = List<Text>()
@@ -706,7 +659,7 @@ test "a followed pod's card says that it's joining, then waiting, and then gives
 
 test "a crowd's station lights up, and its pods are white" {
   set_time_limit(720s)
-  tab = open_world()
+  tab = open_with_gpu()
   tab.type("Patience", "14")
   tab.type("Web", "Blank")
   wait(2s)
@@ -741,13 +694,9 @@ test "the keys turn the dial, change the tool and open the help" {
   expect not tab.is_visible("Pause or play")
 }
 
-fn press_keys(tab: BrowserTab, keys: Str) {
-  for key in keys.split(' ') { tab.press_in(css("canvas"), key) }
-}
-
 test "every tool can be used with the keys alone" {
   set_time_limit(720s)
-  tab = open_world()
+  tab = open_with_gpu()
   tab.type("Patience", "0")
   tab.type("Web", "Blank")
   wait(3s)
@@ -787,31 +736,25 @@ test "every tool can be used with the keys alone" {
 
   // On a phone, the card is clear of the controls.
   tab.resize(360, 740)
-  card = tab.bounding_box(css(".pod-card"))
-  expect not tab.bounding_boxes(css(".panel, .hint, .toolbar, .zoom > *"))
-    .any(it => it.overlaps(card))
+  expect_card_clear(tab, 360, 740)
 }
 
 test "the controls fit on a phone, and leave room for the world" {
   tab = open_tab("/")
   tab.resize(360, 740)
   (panel, toolbar) = (tab.bounding_box(css(".panel")), tab.bounding_box(css(".toolbar")))
-  expect panel.x + panel.width <= 360 and toolbar.x >= 0 and toolbar.x + toolbar.width <= 360
+  expect_controls_clear(tab, 360, 740)
   expect toolbar.y - (panel.y + panel.height) > 440
 }
 
-test "no control covers another or leaves the window, at any width" {
+test "with a mouse, no control covers another or leaves the window, in seven sizes of window" {
   set_time_limit(120s)
   tab = open_tab("/")
   for (width, height) in [
     (320, 640), (360, 740), (600, 900), (740, 360), (768, 1024), (861, 600), (1081, 700),
   ] {
     tab.resize(width, height)
-    boxes = tab.bounding_boxes(css(".panel, .hint, .toolbar, .zoom > *"))
-    for k, box in boxes {
-      expect box.x >= 0 and box.x + box.width <= F64(width) and box.y + box.height <= F64(height)
-      expect boxes.count(it => it.overlaps(box)) == 1
-    }
+    expect_controls_clear(tab, width, height)
   }
 }
 

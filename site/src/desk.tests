@@ -2,8 +2,8 @@ import shading { vec2 }
 import test_tabs { BrowserTab, css, role }
 import ./map/samples { grid_plan, small_grid }
 import ./pages {
-  chosen, drag, draw_grid, draw_line, menu, open_harbor, open_page, pick, rename_to, saved_plan,
-  saved_size, toasts,
+  chosen, draw_grid, draw_line, menu, open_harbor, open_page, pick, rename_to, saved_plan,
+  saved_size, toasts, use_tool, press_keys,
 }
 
 with test_tabs
@@ -24,9 +24,9 @@ test "each stroke and each drag of the eraser is one step, unless it changed not
   tab = open_page()
   expect tab.is_disabled("Undo") and tab.is_disabled("Redo")
   draw_grid(tab)
-  drag(tab, "Erase", small_grid().flat_map(line => line))
-  drag(tab, "Draw", [vec2(100, 100)])
-  drag(tab, "Erase", [vec2(100, 100), vec2(300, 100)])
+  use_tool(tab, "Erase", small_grid().flat_map(line => line))
+  use_tool(tab, "Draw", [vec2(100, 100)])
+  use_tool(tab, "Erase", [vec2(100, 100), vec2(300, 100)])
   expect exhaust(tab, "Undo") == 11
 
   for _ in 0..3 { tab.click("Redo") }
@@ -37,7 +37,7 @@ test "each stroke and each drag of the eraser is one step, unless it changed not
 test "the keys undo and redo, wherever the focus is" {
   set_time_limit(300s)
   tab = open_page()
-  drag(tab, "Draw", [vec2(-500, -100), vec2(500, 150)])
+  use_tool(tab, "Draw", [vec2(-500, -100), vec2(500, 150)])
   for target in [css("canvas"), "Web", "Patience", "8 pods", "Erase"] {
     tab.press_in(target, "ctrl+z")
     expect tab.is_disabled("Undo") and tab.is_enabled("Redo")
@@ -47,9 +47,9 @@ test "the keys undo and redo, wherever the focus is" {
 
   // A line that's drawn or erased from the keyboard is a step too.
   tab.type("Web", "Blank")
-  for key in ["enter", "right", "enter"] { tab.press_in(css("canvas"), key) }
+  press_keys(tab, "enter right enter")
   tab.click("Erase")
-  for key in ["enter", "down", "enter"] { tab.press_in(css("canvas"), key) }
+  press_keys(tab, "enter down enter")
   expect exhaust(tab, "Undo") == 2
 }
 
@@ -67,10 +67,10 @@ test "a drag of the eraser that's cut short is still a step" {
 test "the first step on a ready-made web makes a design, which is saved after every change" {
   set_time_limit(300s)
   tab = open_page()
-  drag(tab, "Draw", [vec2(100, 100)])
+  use_tool(tab, "Draw", [vec2(100, 100)])
   expect chosen(tab) == "Eddies" and menu(tab) == []
 
-  drag(tab, "Draw", [vec2(-500, -100), vec2(500, 150)])
+  use_tool(tab, "Draw", [vec2(-500, -100), vec2(500, 150)])
   expect chosen(tab) == "Eddies 1" and saved_size(tab, "Eddies 1") == 336
   tab.click("Undo")
   expect saved_plan(tab, "Eddies 1").guideways == Layout.eddies.build().guideways()
@@ -80,7 +80,7 @@ test "the first step on a ready-made web makes a design, which is saved after ev
   // Eddies itself hasn't changed, and nothing asks.
   tab.type("Web", "Eddies")
   expect tab.is_disabled("Undo")
-  drag(tab, "Erase", [vec2(0, 100), vec2(0, -100)])
+  use_tool(tab, "Erase", [vec2(0, 100), vec2(0, -100)])
   expect menu(tab) == ["Eddies 1", "Eddies 2"] and saved_size(tab, "Eddies 2") < 330
   expect saved_size(tab, "Eddies 1") == 336
 }

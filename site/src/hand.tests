@@ -2,7 +2,9 @@ import random
 import shading { Vec2, vec2 }
 import test_tabs { BrowserTab, css }
 import ./map/layouts { Layout }
-import ./pages { chosen, draw_line, menu, open_harbor, open_page, saved_plan, saved_size, spot_of }
+import ./pages {
+  chosen, draw_line, menu, open_harbor, open_page, saved_plan, saved_size, spot_of, still_view,
+}
 
 with test_tabs
 
@@ -15,7 +17,8 @@ fn link_of(tab: BrowserTab) -> Text? {
 
 // Puts a finger on a place, and slides it this many pixels to the right.
 fn slide_from(tab: BrowserTab, place: Vec2, pixels: F64) -> ignorable (F64, F64) {
-  (x, y) = spot_of(place)
+  spot = spot_of(place, still_view)
+  (x, y) = (F64(spot.x), F64(spot.y))
   tab.finger_down(map, x, y)
   tab.finger_move(map, x + pixels, y)
   (x + pixels, y)

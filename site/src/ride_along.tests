@@ -1,23 +1,18 @@
 import random
-import test_tabs { BoundingBox, BrowserTab, css, open_blank_tab, wait }
+import test_tabs { BoundingBox, BrowserTab, css, wait }
+import ./controls { controls, expect_card_clear, expect_clear, expect_controls_clear }
 import ./keep/packing { Parcel }
 import ./map/plan { Plan }
 import ./map/samples { straight }
+import ./pages { open_with_gpu }
 
 with test_tabs
-
-const controls = ".panel, .hint, .toolbar, .zoom > *"
 
 // Opens one guideway, stops its pods, and drags it to the middle of the window.
 fn open_line(has_touch: Bool = true) -> BrowserTab {
   plan = Plan.of(Set.of([straight(-80, 0, 80, 0)])) else panic("it breaks a rule")
-  tab = open_blank_tab()
-  tab.add_gpu()
-  if has_touch { tab.add_touch_screen() }
-  tab.set_frame_rate(5)
-  tab.visit("/#{Parcel { name: "Line", patience: 120, limit: 160, plan }.pack()}")
-  tab.set_gpu_drawing(false)
-  wait(900ms)
+  link = Parcel { name: "Line", patience: 120, limit: 160, plan }.pack()
+  tab = open_with_gpu("/#{link}", width: 1280, height: 800, has_touch: has_touch)
   tab.click("Pause")
   tab.finger_down(css("canvas"), 776, 345)
   tab.finger_move(css("canvas"), 640, 400)
@@ -70,21 +65,8 @@ fn find_ring(tab: BrowserTab, width: Int, height: Int) -> BoundingBox {
   panic("there's no ring")
 }
 
-fn is_inside(box: BoundingBox, width: Int, height: Int) -> Bool {
-  box.x >= 0
-    and box.y >= 0
-    and box.x + box.width <= F64(width)
-    and box.y + box.height <= F64(height)
-}
-
-fn expect_clear_card(tab: BrowserTab, width: Int, height: Int) {
-  card = tab.bounding_box(css(".pod-card"))
-  expect is_inside(card, width, height)
-  expect tab.bounding_boxes(css(controls)).filter(it => it.overlaps(card)) == []
-}
-
 // Lets the camera catch up first.
-fn expect_clear_ring(tab: BrowserTab, width: Int, height: Int) {
+fn expect_ring_clear(tab: BrowserTab, width: Int, height: Int) {
   wait(2s)
   tab.set_gpu_drawing(true)
   wait(200ms)
@@ -92,8 +74,8 @@ fn expect_clear_ring(tab: BrowserTab, width: Int, height: Int) {
   tab.set_gpu_drawing(false)
 
   // One that the window cut off would reach its edge.
-  expect ring.x > 0 and ring.y > 0 and is_inside(ring, width - 1, height - 1)
-  expect tab.bounding_boxes(css("{controls}, .pod-card")).filter(it => it.overlaps(ring)) == []
+  expect ring.x > 0 and ring.y > 0
+  expect_clear(ring, tab.bounding_boxes(css("{controls}, .pod-card")), width - 1, height - 1)
 }
 
 test "on a phone, a pod's whole ring can be seen, and so can its card and every control" {
@@ -101,12 +83,9 @@ test "on a phone, a pod's whole ring can be seen, and so can its card and every 
   (width, height) = each((390, 664), (375, 667), (360, 640), (390, 800), (667, 375))
   tab = open_line()
   tap_pod(tab, width, height)
-  expect_clear_ring(tab, width, height)
-  expect_clear_card(tab, width, height)
-  boxes = tab.bounding_boxes(css(controls))
-  expect boxes.all(
-    box => is_inside(box, width, height) and boxes.count(it => it.overlaps(box)) == 1
-  )
+  expect_ring_clear(tab, width, height)
+  expect_card_clear(tab, width, height)
+  expect_controls_clear(tab, width, height)
 }
 
 // From a small phone with its browser's bars showing, either way up, to a desktop.
@@ -129,7 +108,7 @@ test "in any window and at any zoom, the ring is clear of the card and the contr
     for _ in 0..2 {
       (width, height) = random_window(edit rng)
       tab.resize(width, height)
-      expect_clear_ring(tab, width, height)
+      expect_ring_clear(tab, width, height)
     }
   }
 }
@@ -144,7 +123,7 @@ test "in any window and with any hint, the card covers no control" {
     for (width, height) in List.filled_by(40, _ => random_window(edit rng))
         + [(320, 568), (568, 320)] {
       tab.resize(width, height)
-      expect_clear_card(tab, width, height)
+      expect_card_clear(tab, width, height)
     }
   }
 }

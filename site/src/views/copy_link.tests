@@ -2,8 +2,8 @@ import test_tabs { BrowserTab, css }
 import ../keep/packing { Parcel, pack_link }
 import ../map/samples { grid_plan, rungs, straight }
 import ../pages {
-  chosen, chosen_limit, draw_grid, draw_line, menu, open_harbor, open_page, pick, rename_to,
-  saved_plan, saved_size, toasts,
+  chosen, chosen_limit, draw_grid, draw_line, harbor_link, menu, open_harbor, open_page, pick,
+  rename_to, saved_plan, saved_size, toasts,
 }
 
 with test_tabs
@@ -18,10 +18,6 @@ fn copy_link(tab: BrowserTab) -> Text {
 }
 
 fn contents(address: Str) -> Parcel { Parcel.unpack(address[2..]) else panic("it's damaged") }
-
-fn harbor_link() -> Text {
-  "/#{Parcel { name: "Harbor", patience: 120, limit: 160, plan: grid_plan() }.pack()}"
-}
 
 test "a link opens the same web at the same patience, in a browser with nothing saved" {
   set_time_limit(300s)
