@@ -1,12 +1,81 @@
 import random
-import test_tabs { BoundingBox, BrowserTab, css, wait }
+import test_tabs { BoundingBox, BrowserTab, TestColor, css, wait }
 import ./controls { controls, expect_card_clear, expect_clear, expect_controls_clear }
 import ./keep/packing { Parcel }
 import ./map/plan { Plan }
 import ./map/samples { straight }
-import ./pages { open_with_gpu }
+import ./pages { drag, draw_frame, first_view, open_with_gpu, spot_of }
+import ./pixels { shows }
+import ./twin { pose_of, ticks_in, twin_world }
 
 with test_tabs
+
+fn ground_color(tab: BrowserTab, k: Int) -> TestColor {
+  tab.color_at(css("canvas"), F64(20 + 40 * k), 30)
+}
+
+test "a tap follows a pod to the end of its trip" {
+  set_time_limit(720s)
+  tab = open_with_gpu()
+  tab.click("Pause")
+  world = twin_world(ticks_in(900ms))
+  ride = world.fleet.rides.filter_map(it => it).first_where(it => {
+    pose = pose_of(it, world)
+    is_under_way = world.traffic.now > it.leg.pod.due + it.leg.berth + it.leg.wait + 40
+    it.is_last() and it.seat > 0 and is_under_way and pose.presence == 1 and pose.at.length() < 100
+  }) else panic("no pod is about to arrive")
+
+  spot = spot_of(pose_of(ride, world).at, first_view)
+  drag(tab, [spot])
+  wait(2s)
+  draw_frame(tab)
+  waited = (F64(ride.leg.pod.waited + ride.leg.wait) / 30).to_fixed(1)
+  expect tab.texts(css(".pod-card h2, .pod-card p")) == [
+    "Pod {(ride.leg.pod.id + 1).with_commas()}",
+    "Number {ride.seat + 1} in a train of {ride.train_size}",
+    "1 junction to go",
+    "Waited {waited} s of 20 s",
+  ]
+  expect shows(tab.color_at(css("canvas"), 450 + F64(ring_radius), 300), shading.white)
+
+  // The camera goes with the pod, so the ground slides by.
+  ground = List.filled_by(20, k => ground_color(tab, k))
+  tab.click("Slow motion")
+  draw_frame(tab)
+  expect List.filled_by(20, k => k).count(k => ground[k] != ground_color(tab, k)) >= 5
+
+  tab.click("Fast forward")
+  wait(3s)
+  expect tab.is_visible("Your pod has arrived. It waited {waited} s in all.")
+  expect tab.count(css(".pod-card")) == 0
+}
+
+test "a followed pod's card says that it's joining, then waiting, and then gives its place" {
+  set_time_limit(720s)
+  tab = open_with_gpu()
+  tab.click("Pause")
+  world = twin_world(ticks_in(900ms))
+  ride = world.fleet.rides.filter_map(it => it).first_where(it => {
+    (pose, to_berth) = (pose_of(it, world), -it.since_berth(world.traffic.now))
+    10 < to_berth < 40 and 15 < it.leg.wait < 40 and it.seat > 0 and pose.at.length() < 100
+  }) else panic("no pod is about to wait")
+
+  drag(tab, [spot_of(pose_of(ride, world).at, first_view)])
+  wait(400ms)
+  tab.click("Play")
+  var said = List<Text>()
+  for _ in 0..20 {
+    line = tab.texts(css(".pod-card p"))[0]
+    if not said.has(line) and said.size < 3 { said.push(line) }
+    wait(200ms)
+  }
+
+  expect said == [
+    "Joining a train of {ride.train_size}",
+    "Waiting for a train of {ride.train_size} to fill",
+    "Number {ride.seat + 1} in a train of {ride.train_size}",
+  ]
+}
 
 // Opens one guideway, stops its pods, and drags it to the middle of the window.
 fn open_line(has_touch: Bool = true) -> BrowserTab {

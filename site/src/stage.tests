@@ -1,0 +1,39 @@
+// How the page runs its world.
+import shading { vec2 }
+import test_tabs { open_tab, wait }
+import ./map/samples { grid_plan }
+import ./pages { drag, harbor_link, open_with_gpu, pods_out, readings }
+
+with test_tabs
+
+test "a browser with no GPU is told so" {
+  tab = open_tab("/")
+  wait(50ms)
+  expect tab.is_visible("This page needs WebGPU.")
+}
+
+test "a link's limit holds from the first frame, through the head start" {
+  set_time_limit(720s)
+  tab = open_with_gpu(harbor_link(limit: 16))
+
+  // The last reading was taken 14 ticks ago.
+  var world = World(Web())
+  world.follow(grid_plan())
+  for _ in 0..head_start_ticks + 25 { world.step(120, 16) }
+  totals = world.fleet.totals
+  expect pods_out(tab) == totals.pods and readings(tab)[1] == totals.typical_train().to_fixed(0)
+  expect world.fleet.rides.filter_map(it => it?.train_size).max() == 16
+  expect not tab.screen().contains("Hurrying")
+}
+
+test "the pods run on through the first step, Undo and Redo" {
+  set_time_limit(720s)
+  tab = open_with_gpu()
+  tab.click("Draw")
+  drag(tab, [vec2(300, 150), vec2(800, 400)])
+  for button in ["Undo", "Redo"] {
+    wait(600ms)
+    expect pods_out(tab) > 44_000 and tab.value("Web") == "design/Eddies 1"
+    tab.click(button)
+  }
+}
