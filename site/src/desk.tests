@@ -2,8 +2,8 @@ import shading { vec2 }
 import test_tabs { BrowserTab, css, role }
 import ./map/samples { grid_plan, small_grid }
 import ./pages {
-  chosen, draw_grid, draw_line, menu, open_harbor, open_page, pick, rename_to, saved_plan,
-  saved_size, toasts, use_tool, press_keys,
+  chosen, draw_grid, draw_line, menu, open_harbor, open_page, pick, press_keys, rename_to,
+  saved_plan, saved_size, spot_of, still_view, toasts, use_tool,
 }
 
 with test_tabs
@@ -51,6 +51,27 @@ test "the keys undo and redo, wherever the focus is" {
   tab.click("Erase")
   press_keys(tab, "enter down enter")
   expect exhaust(tab, "Undo") == 2
+}
+
+test "Undo in the middle of a drag takes back the drag so far, and Redo there saves it" {
+  set_time_limit(300s)
+  tab = open_harbor()
+  draw_line(tab, 0)
+  tab.click("Undo")
+  tab.click("Erase")
+  spot = spot_of(vec2(100, -140), still_view)
+  tab.finger_down(css("canvas"), F64(spot.x), F64(spot.y))
+  tab.finger_move(css("canvas"), F64(spot.x) + 20, F64(spot.y))
+  if each(false, true) {
+    tab.press("ctrl+z")
+    expect saved_size(tab, "Harbor") == 70 and tab.is_disabled("Undo")
+  }
+
+  // The drag has taken the line's place as the step to redo.
+  tab.press("ctrl+shift+z")
+  expect saved_size(tab, "Harbor") == 69 and tab.is_disabled("Redo")
+  tab.finger_up()
+  expect exhaust(tab, "Undo") == 1
 }
 
 test "a drag of the eraser that's cut short is still a step" {
@@ -240,6 +261,37 @@ test "a duplicate is drawn on without changing the original" {
   pick(tab, "Duplicate")
   expect chosen(tab) == "Harbor 2"
   expect menu(tab).map(name => saved_size(tab, name)) == [70, 71, 71]
+}
+
+// Duplicates Eddies and then Blank, with no designs to begin with.
+fn duplicate_ready_made_webs() -> BrowserTab {
+  tab = open_page()
+  pick(tab, "Duplicate")
+  expect chosen(tab) == "Eddies 1" and saved_size(tab, "Eddies 1") == 330
+  expect tab.is_disabled("Undo")
+
+  tab.type("Web", "Blank")
+  pick(tab, "Duplicate")
+  expect chosen(tab) == "My web 1" and saved_size(tab, "My web 1") == 0
+  tab
+}
+
+test "a duplicate of a ready-made web is a design with no steps, even if it's empty" {
+  set_time_limit(300s)
+  tab = duplicate_ready_made_webs()
+  tab.reload()
+  expect chosen(tab) == "My web 1" and tab.attribute("Draw", "aria-pressed") == "true"
+  expect menu(tab) == ["Eddies 1", "My web 1"]
+}
+
+test "choosing a design that another tab has deleted says so, and opens Eddies" {
+  set_time_limit(300s)
+  tab = duplicate_ready_made_webs()
+  tab.type("Web", "Cobweb")
+  tab.store(:unsent, "design/Eddies 1", none, is_heard: false)
+  tab.type("Web", "Eddies 1")
+  expect toasts(tab) == ["“Eddies 1” has been deleted in another tab."]
+  expect chosen(tab) == "Eddies" and menu(tab) == ["My web 1"]
 }
 
 test "renaming or deleting a design leaves what another tab has made of it" {

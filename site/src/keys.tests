@@ -1,8 +1,11 @@
 // Working the page with the keys alone.
 import shading { vec2 }
-import test_tabs { css, open_tab, wait }
+import test_tabs { BrowserTab, css, open_tab, wait }
 import ./controls { expect_card_clear }
-import ./pages { chosen, chosen_limit, drag, draw_frame, open_with_gpu, pods_out, press_keys }
+import ./map/samples { straight }
+import ./pages {
+  chosen, chosen_limit, drag, draw_frame, open_with_gpu, pods_out, press_keys, saved_plan,
+}
 import ./settings { Tool }
 
 with test_tabs
@@ -78,4 +81,32 @@ test "every tool can be used with the keys alone" {
   // On a phone, the card is clear of the controls.
   tab.resize(360, 740)
   expect_card_clear(tab, 360, 740)
+}
+
+// Opens Blank, lets the view come to rest, and draws a line from the middle with these keys.
+fn draw_with_keys(keys: Str) -> BrowserTab {
+  tab = open_with_gpu()
+  tab.type("Web", "Blank")
+  wait(5s)
+  press_keys(tab, "enter {keys} enter")
+  tab
+}
+
+test "Enter, Right and Enter build a straight guideway, and ten fine steps build the same one" {
+  set_time_limit(720s)
+  tab = draw_with_keys(each("right", List.filled(10, "shift+right").join(" ")))
+  expect saved_plan(tab, "My web 1").guideways.keys() == [straight(0, 0, 88, 0)]
+}
+
+test "choosing another web gives up a line that was begun with the keys" {
+  set_time_limit(720s)
+  begun = "Move with the arrows and press Enter again, or Escape to give up."
+  tab = draw_with_keys("right")
+  press_keys(tab, "down enter left")
+  expect tab.texts(css(".hint")) == [begun]
+
+  tab.type("Web", "Blank")
+  expect tab.texts(css(".hint")) == ["Drag to draw a guideway. It joins any that it crosses."]
+  press_keys(tab, "enter")
+  expect tab.texts(css(".hint")) == [begun] and chosen(tab) == "Blank" and tab.is_disabled("Undo")
 }

@@ -4,7 +4,7 @@ import ./controls { controls, expect_card_clear, expect_clear, expect_controls_c
 import ./keep/packing { Parcel }
 import ./map/plan { Plan }
 import ./map/samples { straight }
-import ./pages { drag, draw_frame, first_view, open_with_gpu, spot_of }
+import ./pages { drag, draw_frame, first_view, open_with_gpu, press_keys, spot_of }
 import ./pixels { shows }
 import ./twin { pose_of, ticks_in, twin_world }
 
@@ -75,6 +75,32 @@ test "a followed pod's card says that it's joining, then waiting, and then gives
     "Waiting for a train of {ride.train_size} to fill",
     "Number {ride.seat + 1} in a train of {ride.train_size}",
   ]
+}
+
+test "a ride lasts through zooming, and ends with Escape, its button, panning or Show all" {
+  set_time_limit(720s)
+  card = css(".pod-card")
+  tab = open_with_gpu()
+  tab.click("Pause")
+  press_keys(tab, "enter")
+  wait(400ms)
+  expect tab.count(card) == 1
+
+  tab.click("Zoom in")
+  tab.scroll_by(css("canvas"), 0, 100)
+  press_keys(tab, "-")
+  wait(400ms)
+  expect tab.count(card) == 1
+
+  for ending in ["escape", "Stop following", "shift+right", "Show all"] {
+    expect tab.count(card) == 1
+    if ending is "escape" | "shift+right" { press_keys(tab, ending) } else { tab.click(ending) }
+    wait(200ms)
+    expect tab.count(card) == 0
+
+    press_keys(tab, "enter")
+    wait(400ms)
+  }
 }
 
 // Opens one guideway, stops its pods, and drags it to the middle of the window.

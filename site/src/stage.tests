@@ -1,6 +1,6 @@
 // How the page runs its world.
 import shading { vec2 }
-import test_tabs { open_tab, wait }
+import test_tabs { css, open_tab, wait }
 import ./map/samples { grid_plan }
 import ./pages { drag, harbor_link, open_with_gpu, pods_out, readings }
 
@@ -36,4 +36,23 @@ test "the pods run on through the first step, Undo and Redo" {
     expect pods_out(tab) > 44_000 and tab.value("Web") == "design/Eddies 1"
     tab.click(button)
   }
+}
+
+test "a change in slow motion isn't hurried, even after Play, but the next one is" {
+  set_time_limit(720s)
+  hurrying = "Hurrying ahead while the pods settle…"
+  tab = open_with_gpu()
+  tab.click("Slow motion")
+  tab.type("Patience", "6")
+  tab.click("8 pods")
+  wait(400ms)
+  expect tab.texts(css(".dial strong")) == ["4 s"] and not tab.is_visible(hurrying)
+
+  tab.click("Play")
+  wait(400ms)
+  expect not tab.is_visible(hurrying)
+
+  tab.type("Patience", "7")
+  wait(400ms)
+  expect tab.texts(css(".dial strong")) == ["6 s"] and tab.is_visible(hurrying)
 }

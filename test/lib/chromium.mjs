@@ -1,4 +1,4 @@
-// Runs the built site in a Chromium that can be killed and started again, as a test's tab can't.
+// Runs the built site in a Chromium that can be killed or refuse to copy, as a test's tab can't.
 import { spawn } from "node:child_process";
 import { once } from "node:events";
 import { mkdtempSync, rmSync } from "node:fs";

@@ -2,8 +2,12 @@
 import { setTimeout as sleep } from "node:timers/promises";
 import { startBrowser } from "./chromium.mjs";
 
-function catchLinks() {
-  navigator.clipboard.writeText = async (text) => void (window.copied = text);
+// `window.copied` is the last link that the page asked to copy.
+function catchLinks(canCopy) {
+  navigator.clipboard.writeText = async (text) => {
+    window.copied = text;
+    if (!canCopy) throw new DOMException("Write permission denied.", "NotAllowedError");
+  };
 }
 
 // Each database takes a second longer to open.
@@ -20,9 +24,9 @@ function slowDisk() {
 }
 
 // A browser that restores its tabs gives each the `session` storage that had reached the disk.
-export async function openPage({ isDiskSlow = false, session = {} } = {}) {
+export async function openPage({ isDiskSlow = false, session = {}, canCopy = true } = {}) {
   const browser = await startBrowser(`
-    (${catchLinks})();
+    (${catchLinks})(${canCopy});
     if (${isDiskSlow}) (${slowDisk})();
     Object.assign(sessionStorage, ${JSON.stringify(session)});
   `);
@@ -69,6 +73,9 @@ export async function openPage({ isDiskSlow = false, session = {} } = {}) {
   return {
     quit: browser.quit,
     kill: browser.kill,
+    run,
+    until,
+    untilOpen,
     click,
     pick,
     session: () => run(() => ({ ...sessionStorage })),
