@@ -1,19 +1,11 @@
 import random
 import shading { vec2 }
+import ./edits { draft_of, draw_step }
 import ./map/layouts { Layout }
 import ./map/samples { random_place, random_stroke, small_grid }
 
-fn draft_of(layout: Layout) -> Draft {
-  Draft(Plan.of(layout.build().guideways()) else panic("it breaks a rule"))
-}
-
-fn draw_step(edit draft: Draft, stroke: [Vec2]) -> ignorable Bool {
-  draft.draw(stroke)
-  draft.end_step()
-}
-
 test "undoing a line across Eddies makes whole the two guideways that it cut" {
-  var draft = draft_of(:eddies)
+  var draft = draft_of(Layout.eddies.build())
   eddies = copy draft.plan
   expect eddies.guideways.size == 330 and not draft.can_undo() and not draft.can_redo()
 
@@ -27,7 +19,7 @@ test "undoing a line across Eddies makes whole the two guideways that it cut" {
 }
 
 test "a drag of the eraser is one step, and a stroke that changes nothing is none" {
-  var draft = draft_of(:blank)
+  var draft = Draft(Plan())
   for line in small_grid() { expect draw_step(edit draft, line) }
   grid = copy draft.plan
   expect grid.guideways.size == 70
@@ -50,7 +42,7 @@ test "a drag of the eraser is one step, and a stroke that changes nothing is non
 }
 
 test "the last 100 steps are kept" {
-  var draft = draft_of(:blank)
+  var draft = Draft(Plan())
   for k in 0..105 {
     start = vec2(F32(k % 10 * 200 - 1000), F32(k / 10 * 100))
     draw_step(edit draft, [start, start + vec2(100, 0)])
@@ -61,7 +53,7 @@ test "the last 100 steps are kept" {
 }
 
 test "an undo in the middle of a drag takes back the drag so far" {
-  var draft = draft_of(:blank)
+  var draft = Draft(Plan())
   for line in small_grid() { draw_step(edit draft, line) }
   draft.erase(small_grid()[0], 16)
   expect draft.undo() and draft.plan.guideways.size == 70
@@ -78,7 +70,7 @@ test "Undo and Redo move along a plain list of the plans that there have been" (
   seed: u32,
 ) {
   set_time_limit(120s)
-  var draft = draft_of(:blank), rng = random.new(seed), plans: List<Plan> = [Plan()], place = 0
+  var draft = Draft(Plan()), rng = random.new(seed), plans: List<Plan> = [Plan()], place = 0
   for move in moves {
     match move {
       :draw => draft.draw(random_stroke(edit rng))

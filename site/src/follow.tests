@@ -1,9 +1,7 @@
 // What Undo and Redo do to a world that's running.
 import random
 import shading { Vec2, vec2 }
-import ./demand { notice_ticks }
-import ./draft { Draft }
-import ./edits { draft_of }
+import ./edits { draft_of, draw_step }
 import ./map/arc { Arc }
 import ./map/inspection { guideways_of, unjoined_crossings }
 import ./map/layouts { Layout }
@@ -12,8 +10,7 @@ import ./map/web { Web }
 import ./rules/traffic { fleet_size }
 import ./watcher { Watcher }
 import ./world { World, ticks_per_second }
-
-const patience = 20 * ticks_per_second
+import ./worlds { let_pods_get_home, usual_patience }
 
 // What someone would see of a web: each open link with the places that it joins, and the stations.
 data Sight { links: List<(Vec2, Arc, Vec2)>, stations: List<Vec2> }
@@ -32,20 +29,10 @@ fn sight_of(web: Web) -> Sight {
 
 fn order_of(place: Vec2) -> (u32, u32) { (place.x.bits(), place.y.bits()) }
 
-fn draw_step(edit draft: Draft, edit world: World, stroke: [Vec2]) {
-  draft.draw(stroke)
-  draft.end_step()
-  world.follow(draft.plan)
-}
-
-fn let_pods_get_home(edit world: World) {
-  for _ in 0..notice_ticks { world.step(patience) }
-  while world.fleet.totals.pods > 0 { world.step(patience) }
-}
-
 test "after 200 quick turns of Undo and Redo with the whole fleet out, every pod arrives" {
   set_time_limit(900s)
-  var watcher = Watcher(World(Layout.eddies.build()), patience), draft = draft_of(watcher.world)
+  var watcher = Watcher(World(Layout.eddies.build()), usual_patience)
+  var draft = draft_of(watcher.world.web)
   watcher.watch(1200)
   expect watcher.world.traffic.destinations.size == fleet_size
 
@@ -74,14 +61,18 @@ test "after 200 quick turns of Undo and Redo with the whole fleet out, every pod
 
 test "an erased grid comes back and fills again, whether its pods are leaving or long gone" {
   set_time_limit(300s)
-  var world = World(Layout.blank.build()), draft = draft_of(world)
-  for line in small_grid() { draw_step(edit draft, edit world, line) }
+  var world = World(Layout.blank.build()), draft = draft_of(world.web)
+  for line in small_grid() {
+    draw_step(edit draft, line)
+    world.follow(draft.plan)
+  }
+
   grid = sight_of(world.web)
-  for _ in 0..600 { world.step(patience) }
+  for _ in 0..600 { world.step(usual_patience) }
 
   draft.erase([Vec2.zero()], 1000)
   world.follow(draft.plan)
-  if each(false, true) { let_pods_get_home(edit world) } else { world.step(patience) }
+  if each(false, true) { let_pods_get_home(edit world) } else { world.step(usual_patience) }
 
   expect draft.undo()
   world.follow(draft.plan)
@@ -90,24 +81,24 @@ test "an erased grid comes back and fills again, whether its pods are leaving or
   // It has pods on it at once, as there are on a guideway that's just been drawn.
   var has_moved = false
   for _ in 0..ticks_per_second {
-    if not world.step(patience).is_empty() { has_moved = true }
+    if not world.step(usual_patience).is_empty() { has_moved = true }
   }
 
   expect has_moved
-  for _ in 0..2000 { world.step(patience) }
+  for _ in 0..2000 { world.step(usual_patience) }
   expect 14_000 < world.fleet.totals.pods < 16_000
 }
 
 test "a full map comes back, though other guideways have taken the room that was erased" {
   set_time_limit(900s)
-  var world = World(Layout.blank.build()), draft = draft_of(world)
+  var world = World(Layout.blank.build()), draft = draft_of(world.web)
   for line in huge_grid() { draft.draw(line) }
   for x in [1500, 1600] { draft.draw([vec2(F32(x), -1500), vec2(F32(x), -1425)]) }
   draft.end_step()
   world.follow(draft.plan)
   full = sight_of(world.web)
   expect guideways_of(world.web).size == 2000
-  for _ in 0..300 { world.step(patience) }
+  for _ in 0..300 { world.step(usual_patience) }
 
   draft.erase([vec2(-2150, -1550)], 720)
   draft.end_step()
@@ -119,19 +110,19 @@ test "a full map comes back, though other guideways have taken the room that was
     draft.draw(random_stroke(edit rng).map(it => it + vec2(-1800, -1200)))
     steps += Int(draft.end_step())
     world.follow(draft.plan)
-    for _ in 0..10 { world.step(patience) }
+    for _ in 0..10 { world.step(usual_patience) }
   }
 
   // No pod is left on a guideway that was erased.
   while any link in 0..world.web.links.size { world.upkeep(link) == :closing } {
-    world.step(patience)
+    world.step(usual_patience)
   }
 
   for _ in 0..steps {
     expect draft.undo()
     world.follow(draft.plan)
     expect guideways_of(world.web).size <= 2000 and unjoined_crossings(world.web) == []
-    world.step(patience)
+    world.step(usual_patience)
   }
 
   expect sight_of(world.web) == full
@@ -140,7 +131,7 @@ test "a full map comes back, though other guideways have taken the room that was
 test "however steps are undone and redone, the web is as it was, and every pod keeps the rules" {
   set_time_limit(600s)
   var watcher = Watcher(World(Layout.blank.build()), 60), rng = random.new(each(0..10))
-  var draft = draft_of(watcher.world)
+  var draft = draft_of(watcher.world.web)
   var sights: List<Sight> = [sight_of(watcher.world.web)]
   var place = 0
   for _ in 0..60 {
@@ -165,13 +156,15 @@ test "however steps are undone and redone, the web is as it was, and every pod k
 }
 
 test "a crowd that was at an erased station gathers there again once that's undone" {
-  var world = World(Layout.blank.build()), draft = draft_of(world)
-  draw_step(edit draft, edit world, [vec2(0, 0), vec2(200, 0)])
+  var world = World(Layout.blank.build()), draft = draft_of(world.web)
+  draw_step(edit draft, [vec2(0, 0), vec2(200, 0)])
+  world.follow(draft.plan)
   world.toggle_festival(vec2(200, 0))
   draft.erase([Vec2.zero()], 10)
   draft.end_step()
   world.follow(draft.plan)
-  draw_step(edit draft, edit world, [vec2(0, 300), vec2(200, 300)])
+  draw_step(edit draft, [vec2(0, 300), vec2(200, 300)])
+  world.follow(draft.plan)
   expect draft.undo() and draft.undo()
   world.follow(draft.plan)
   expect world.demand.festival == world.web.junction_near(vec2(200, 0), 1)

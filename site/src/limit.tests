@@ -1,19 +1,16 @@
 // What the limit on a train's length does to a whole world.
-import ./fleet { Ride }
 import ./map/layouts { Layout }
 import ./map/samples { grid_plan }
 import ./rules/party { Limit }
 import ./watcher { Watcher }
-import ./world { World, seconds_in, ticks_per_second }
-
-const patience = 20 * ticks_per_second
-const two_minutes = 120 * ticks_per_second
+import ./world { World, seconds_in }
+import ./worlds { train_of, two_minutes, usual_patience }
 
 // Returns the size of the longest train that any pod's card would have spoken of.
 fn run_two_minutes(edit world: World, limit: Limit) -> Int {
   var longest = 0
   for _ in 0..two_minutes {
-    for id in world.step(patience, limit) {
+    for id in world.step(usual_patience, limit) {
       longest = max(longest, world.fleet.rides[id]?.train_size else panic("no ride"))
     }
   }
@@ -46,11 +43,6 @@ test "trains that were held to 8 grow again when the limit goes up to 40" {
   expect run_two_minutes(edit world, 40) == 40 and world.fleet.totals.typical_train() > 25
 }
 
-// A train is known by its link, its lane and when it departs.
-fn train_of(ride: Ride) -> (Size, Size, Int) {
-  (ride.leg.pod.course.link, ride.leg.lane, ride.leg.pod.due + ride.leg.wait - ride.seat)
-}
-
 // No pod has another train's in the three cells ahead of it.
 fn expect_clear_cells(watcher: Watcher) {
   trains = Map.of(watcher.seen.filter_map(it => it), it => {
@@ -67,7 +59,7 @@ fn expect_clear_cells(watcher: Watcher) {
 
 test "when the limit goes down, the grid's long trains break up into separate ones" {
   set_time_limit(900s)
-  var watcher = Watcher(World(Layout.blank.build()), patience)
+  var watcher = Watcher(World(Layout.blank.build()), usual_patience)
   watcher.follow(grid_plan())
   watcher.watch(1100)
   expect watcher.world.fleet.totals.typical_train() > 30

@@ -3,6 +3,7 @@ import ./fleet { Ride }
 import ./map/web { Web }
 import ./rules/pod { Tick }
 import ./world { World }
+import ./worlds { TrainName, train_of }
 
 // A pod came to a link at the tick `due`, and turned through `angle` to get onto it.
 data Turn { link: Size, due: Tick, angle: F32 }
@@ -13,12 +14,11 @@ type Outing = List<Turn>
 // A pod's place in a new train. The train's link is the one at `stage` in the pod's outing.
 data Seat { number: Size, outing: Size, stage: Size }
 
-// A train is known by its link, its lane and when it departs. `changes` has the ticks at which the
-// web changed.
+// `changes` has the ticks at which the web changed.
 pub type Outings {
   all: List<Outing> = [],
   latest: Map<Size, Size> = Map(),
-  trains: Map<(Size, Size, Tick), List<Seat>> = Map(),
+  trains: Map<TrainName, List<Seat>> = Map(),
   changes: List<Tick> = [],
 }
 
@@ -27,7 +27,7 @@ pub fn Outings.new() -> Outings { Outings {} }
 pub fn Outings.note_change(edit self, now: Tick) { @changes.push(now) }
 
 pub fn Outings.note_ride(edit self, ride: Ride, web: Web) {
-  (leg, pod) = (ride.leg, ride.leg.pod)
+  pod = ride.leg.pod
   if ride.before is none {
     @latest[pod.id] = @all.size
     @all.push([])
@@ -35,8 +35,7 @@ pub fn Outings.note_ride(edit self, ride: Ride, web: Web) {
 
   outing = @latest[pod.id]
   if ride.is_new_train {
-    train = (pod.course.link, leg.lane, pod.due + leg.wait - ride.seat)
-    @trains.get_or_insert(train, [])
+    @trains.get_or_insert(train_of(ride), [])
       .push(Seat { number: ride.seat, outing, stage: @all[outing].size })
   }
 

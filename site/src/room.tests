@@ -1,7 +1,6 @@
 // How much a map holds, and how erasing makes room on it.
 import random
 import shading { Vec2, vec2 }
-import ./demand { notice_ticks }
 import ./draft { Outcome }
 import ./edits { draw, erase }
 import ./map/inspection { guideways_of, unjoined_crossings }
@@ -9,8 +8,7 @@ import ./map/layouts { Layout }
 import ./map/samples { huge_grid, merge_and_fork, random_stroke, small_grid }
 import ./watcher { Watcher }
 import ./world { World, ticks_per_second }
-
-const patience = 20 * ticks_per_second
+import ./worlds { let_pods_get_home, usual_patience }
 
 fn open_guideways(world: World) -> Int { guideways_of(world.web).size }
 
@@ -56,12 +54,6 @@ test "whatever was drawn and erased before, a drawing is built, and the world is
   }
 }
 
-fn let_pods_get_home(edit world: World) {
-  for _ in 0..notice_ticks { world.step(patience) }
-  while world.fleet.totals.pods > 0 { world.step(patience) }
-  for _ in 0..turn_cells { world.step(patience) }
-}
-
 test "the huge grid stops at the limit, and erasing a corner makes room while its pods leave" {
   set_time_limit(600s)
   var world = World(Layout.blank.build())
@@ -71,7 +63,7 @@ test "the huge grid stops at the limit, and erasing a corner makes room while it
   full = open_guideways(world)
   expect 1997 < full <= 2000
 
-  for _ in 0..1400 { world.step(patience) }
+  for _ in 0..1400 { world.step(usual_patience) }
   erase(edit world, [vec2(-2150, -1550)], 720)
   erased = open_guideways(world)
   expect erased <= full - 100
@@ -85,7 +77,7 @@ test "the huge grid stops at the limit, and erasing a corner makes room while it
   // A pod soon uses it, though the erasing has left over a thousand junctions to be rerouted.
   link = world.web.link_near(vec2(-2050, -1400), 5) else panic("no guideway")
   drawn_at = world.traffic.now
-  for _ in 0..20 * ticks_per_second { world.step(patience) }
+  for _ in 0..20 * ticks_per_second { world.step(usual_patience) }
   expect world.fleet.clear_from.get(link) is some(tick) and tick > drawn_at
 }
 
@@ -113,7 +105,7 @@ test "with room for ten more guideways, a long scribble is built from its start"
 // Returns the pods that are out once the grid has filled.
 fn fill_grid(edit world: World) -> Int {
   for line in small_grid() { expect draw(edit world, line) == :whole }
-  for _ in 0..2000 { world.step(patience) }
+  for _ in 0..2000 { world.step(usual_patience) }
   world.fleet.totals.pods
 }
 
@@ -127,7 +119,7 @@ test "the 100th grid gets as many pods as the first, from lists that have stoppe
     let_pods_get_home(edit world)
     if round == 100 { break }
     for line in small_grid() { draw(edit world, line) }
-    for _ in 0..10 { world.step(patience) }
+    for _ in 0..10 { world.step(usual_patience) }
   }
 
   expect (fill_grid(edit world) - first).abs() < first / 20
@@ -136,7 +128,7 @@ test "the 100th grid gets as many pods as the first, from lists that have stoppe
 
 test "drawing and erasing while the world is paused doesn't make it grow either" {
   var world = World(merge_and_fork())
-  for _ in 0..100 { world.step(patience) }
+  for _ in 0..100 { world.step(usual_patience) }
   for _ in 0..100 {
     erase(edit world, [Vec2.zero()], 1000)
     draw(edit world, [vec2(100, -100), vec2(100, 100)])
@@ -151,7 +143,7 @@ test "a crowd stays at its erased station, and doesn't move to the next that's b
   erase(edit world, [Vec2.zero()], 1000)
   for line in small_grid() {
     draw(edit world, line)
-    world.step(patience)
+    world.step(usual_patience)
   }
 
   expect world.demand.festival.map(it => world.web.junctions[it].at) == vec2(300, 0)

@@ -10,9 +10,7 @@ import ./map/plan { Plan }
 import ./map/samples { random_place, random_stroke }
 import ./map/web { Web }
 import ./world { World, ticks_per_second }
-
-const patience = 20 * ticks_per_second
-const two_minutes = 120 * ticks_per_second
+import ./worlds { two_minutes, usual_patience }
 
 data Trip { from: Size, to: Size, links: List<Size> }
 
@@ -20,7 +18,7 @@ data Trip { from: Size, to: Size, links: List<Size> }
 fn trips_in(edit world: World, ticks: Int) -> ignorable List<Trip> {
   var trips = List<Trip>(), under_way = Map<Size, List<Size>>()
   for _ in 0..ticks {
-    for id in world.step(patience) {
+    for id in world.step(usual_patience) {
       ride = world.fleet.rides[id] else panic("no ride")
       if ride.before is none { under_way[id] = [] }
       if not under_way.has(id) { continue }
@@ -64,7 +62,8 @@ fn plan_of(strokes: [List<Vec2>]) -> Plan {
 
 type Opening = drawn | reloaded | linked
 
-fn open_world(strokes: [List<Vec2>], opening: Opening) -> World {
+// A world with these strokes on it, whose routes have caught up.
+fn world_with(strokes: [List<Vec2>], opening: Opening) -> World {
   var world = World(Web())
   match opening {
     :drawn => for stroke in strokes {
@@ -85,7 +84,7 @@ fn open_world(strokes: [List<Vec2>], opening: Opening) -> World {
 test "trips take a shortcut whenever it was drawn, and the curve once it's erased" {
   set_time_limit(120s)
   (east, west) = (vec2(85, 0), vec2(-85, 0))
-  var world = open_world(each(bow(85), bow(85).reversed()), each(Opening.all))
+  var world = world_with(each(bow(85), bow(85).reversed()), each(Opening.all))
   (line, curve) = (length_at(Vec2.zero(), world.web), length_at(vec2(0, -85), world.web))
   trips = trips_in(edit world, two_minutes)
   expect trips.size > 1000 and lengths_between(east, west, trips, world.web) == [line]
@@ -98,7 +97,7 @@ test "trips take a shortcut whenever it was drawn, and the curve once it's erase
 test "a curve that has a station on it is taken only to get there" {
   set_time_limit(120s)
   (east, top, west) = (vec2(150, 0), vec2(0, -150), vec2(-150, 0))
-  var world = open_world(each(bow(150), bow(150).reversed()), each(Opening.all))
+  var world = world_with(each(bow(150), bow(150).reversed()), each(Opening.all))
   trips = trips_in(edit world, two_minutes)
   expect world.web.junction_near(Vec2.zero(), 20) is not none
   expect lengths_between(east, west, trips, world.web) == [300]

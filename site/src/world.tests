@@ -5,6 +5,7 @@ import ./map/layouts { Layout }
 import ./map/samples { merge_and_fork, random_place, random_stroke }
 import ./rules/traffic { fleet_size }
 import ./watcher { Watcher }
+import ./worlds { usual_patience }
 
 type Meddling =
   | turn_dial(u8)
@@ -166,7 +167,7 @@ test "every pod keeps the rules on each ready-made web, under the pencil and wit
 
 test "the whole fleet keeps the rules on Eddies, under the pencil and with a crowd" {
   set_time_limit(600s)
-  var watcher = Watcher(World(Layout.eddies.build()), 20 * ticks_per_second), rng = random.new(1)
+  var watcher = Watcher(World(Layout.eddies.build()), usual_patience), rng = random.new(1)
   watcher.watch(1200)
   expect watcher.world.traffic.destinations.size == fleet_size
   expect play(edit watcher, edit rng, rounds: 4) > 10_000

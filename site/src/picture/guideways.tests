@@ -1,18 +1,12 @@
 import random
-import shading { Camera2d, vec2 }
 import ../edits { draw, erase }
 import ../map/layouts { Layout }
 import ../map/samples { merge_and_fork, random_place, random_stroke }
 import ../rules/party { Limit }
 import ../rules/traffic { usual_limit }
 import ../world { World }
+import ./lens { wide_lens }
 import ./motion { Instant, Motion }
-
-const wide_lens = Lens {
-  camera: Camera2d { top_left: vec2(-1e5, -1e5), size: vec2(2e5, 2e5) },
-  pixel: 1,
-  dot: 1,
-}
 
 fn all_shoulders(used: LanesUsed, world: World) -> List<Strip> {
   shoulders(used, world.web, wide_lens, true) + shoulders(used, world.web, wide_lens, false)

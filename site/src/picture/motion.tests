@@ -1,9 +1,10 @@
+import ../fleet { turn_cells }
 import ../map/layouts { Layout }
 import ../map/samples { merge_and_fork }
 import ../rules/leg { Leg }
 import ../rules/pod { Course, Pod }
-import ../fleet { turn_cells }
 import ../world { World }
+import ../worlds { TrainName, train_of }
 
 // This pod comes off a branch at tick 100, and waits 40 ticks on the trunk, which runs east from
 // the origin.
@@ -37,14 +38,6 @@ test "a pod never jumps, even from one link to the next" {
   }
 }
 
-// A train is known by its link, its lane and when it departs. A pod that has yet to join its first
-// is known by its own number.
-type TrainName = (Int, Int, Int)
-
-fn name_of(ride: Ride) -> TrainName {
-  (ride.leg.pod.course.link, ride.leg.lane, ride.leg.pod.due + ride.leg.wait - ride.seat)
-}
-
 // Where a pod is drawn, the train that it's coupled to, and the one that it last came off a link
 // in.
 data Drawn { pose: Pose, train: TrainName, came_in: TrainName }
@@ -53,7 +46,7 @@ fn drawn(ride: Ride, came_in: TrainName, world: World) -> Drawn {
   past_berth = world.traffic.now - turn_cells - ride.leg.pod.due - ride.leg.berth
   is_in_place = not ride.is_new_train or F32(past_berth) >= easing
   pose = Motion.of(ride, world.web).pose(Instant(world.traffic.now))
-  Drawn { pose, train: if is_in_place { name_of(ride) } else { came_in }, came_in }
+  Drawn { pose, train: if is_in_place { train_of(ride) } else { came_in }, came_in }
 }
 
 // Every two pods of different trains that are within most of a cell of each other.
@@ -79,8 +72,10 @@ test "wherever and whenever two trains overlap, the same one is on top" {
   for tick in 0..1200 {
     for id in world.step(patience) {
       ride = world.fleet.rides[id] else panic("no ride")
+
+      // A pod that has yet to join its first train is known by its own number.
       came_in: TrainName = if ride.before is none { (-1, id, tick) } else { names[id].1 }
-      names[id] = (came_in, name_of(ride))
+      names[id] = (came_in, train_of(ride))
     }
 
     if tick < 1100 or tick % 5 != 0 { continue }

@@ -1,12 +1,6 @@
-import shading { Camera2d }
 import ../edits { erase }
 import ../map/samples { merge_and_fork }
-
-const wide_lens = Lens {
-  camera: Camera2d { top_left: vec2(-1e5, -1e5), size: vec2(2e5, 2e5) },
-  pixel: 1,
-  dot: 1,
-}
+import ./lens { wide_lens }
 
 fn figures_after(edit pods: Pods, edit world: World, ticks: Int) -> Int {
   for _ in 0..ticks { pods.notice(world.step(0)) }

@@ -5,8 +5,9 @@ import ../camera { Camera, closest_zoom }
 import ../fleet { turn_cells }
 import ../pages { drag, draw_frame, first_view, open_with_gpu }
 import ../pixels { color_of, likeness, shows }
-import ../twin { first_patience, pose_of, ticks_in, twin_world }
+import ../twin { pose_of, ticks_in, twin_world }
 import ../world { World }
+import ../worlds { usual_patience }
 import ./districts { district_color }
 import ./guideways
 import ./motion { Pose }
@@ -47,7 +48,7 @@ test "it opens with pods on the guideways, and draws them again after losing the
   wait(3s)
   draw_frame(tab)
   expect pods_seen(tab, world) < 15
-  for _ in 0..ticks_in(3400ms) { world.step(first_patience) }
+  for _ in 0..ticks_in(3400ms) { world.step(usual_patience) }
   expect pods_seen(tab, world) >= 25
 }
 

@@ -3,6 +3,7 @@ import ../map/layouts { Layout }
 import ../map/samples { merge_and_fork }
 import ../picture/motion { Instant }
 import ../world { World, ticks_per_second }
+import ../worlds { train_of }
 
 fn passenger_of(world: World, id: Size) -> Passenger? {
   Passenger.find(world, id, Instant(world.traffic.now))
@@ -48,11 +49,6 @@ test "a pod is joining a new train, then waits for it, and then has its place" {
 fn place_of(ride: Ride, world: World) -> (Int, Int) {
   (leg, age) = (ride.leg, world.traffic.now - turn_cells - ride.leg.pod.due)
   if age < leg.berth { (leg.entry_lane, age) } else { (leg.lane, max(leg.berth, age - leg.wait)) }
-}
-
-// The pods that are to leave a link in one train all have the same answer.
-fn train_of(ride: Ride) -> (Size, Size, Int) {
-  (ride.leg.pod.course.link, ride.leg.lane, ride.leg.pod.due + ride.leg.wait - ride.seat)
 }
 
 test "a card gives a pod's number only behind the pod ahead, and only a new train is joined" (
