@@ -15,7 +15,8 @@ const backlog_ticks = 120.0
 // In each tick, one trip is asked for on each this many open links.
 const links_per_request = 4
 
-const festival_share = 0.4
+// This share of the trips that can reach a crowd's station go there.
+const crowd_share = 0.4
 
 // A trip is booked this long before it starts, so that a train that's forming knows to wait for it.
 pub const notice_ticks = 200
@@ -23,12 +24,12 @@ pub const notice_ticks = 200
 // `promised_until` is when a link will have carried all of the pods that it's been promised.
 data Load { opened: Tick, promised_until: F64 = 0 }
 
-// `festival` is a junction that a crowd wants to go to. `ran_short` is the last time that a trip
+// `crowd` is the station that a crowd has been called to. `ran_short` is the last time that a trip
 // was asked for with the whole fleet busy.
 pub type Demand {
   rng: random.Rng,
   loads: List<Load> = [],
-  pub festival: Size? = none,
+  pub crowd: Size? = none,
   pub readonly ran_short: Tick? = none,
 }
 
@@ -87,7 +88,7 @@ fn choose_network(edit rng: random.Rng, networks: [Network], open_links: Int) ->
 }
 
 fn Demand.choose_destination(edit self, stations: [Size]) -> Size {
-  if @festival is some(junction) and @rng.chance(festival_share) and stations.has(junction) {
+  if @crowd is some(junction) and @rng.chance(crowd_share) and stations.has(junction) {
     return junction
   }
 

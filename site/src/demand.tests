@@ -4,10 +4,10 @@ import ./map/sketch
 import ./rules/leg { Leg }
 import ./rules/traffic { usual_limit }
 
-fn legs_after(web: Web, ticks: Int, festival: Size? = none) -> List<Leg> {
+fn legs_after(web: Web, ticks: Int, crowd: Size? = none) -> List<Leg> {
   routes = Routes.of(web)
   var traffic = Traffic(), demand = Demand(1), legs = List<Leg>()
-  demand.festival = festival
+  demand.crowd = crowd
   for _ in 0..ticks {
     demand.release_pods(edit traffic, web, routes)
     for run in traffic.step(web, routes, 0, usual_limit) { legs.extend(run.legs) }
@@ -43,14 +43,14 @@ test "a web gets as many pods as on a blank map, whatever else stands or stood e
   var alone = Web(), rng = random.new(seed)
   while alone.links.is_empty() { sketch.draw(edit alone, random_stroke(edit rng)) }
 
-  var web = copy alone, festival: Size? = none
+  var web = copy alone, crowd: Size? = none
   for k, other in others {
     start = vec2(F32(k) * 300 - 1200, -1500)
-    if other.has_crowd { festival = web.junctions.size }
+    if other.has_crowd { crowd = web.junctions.size }
     expect sketch.draw(edit web, [start, start + vec2(100, 0)])
     if other.is_erased { expect sketch.erase(edit web, [start], 5) }
   }
 
-  legs = legs_after(web, 600, festival).count(leg => leg.pod.course.link < alone.links.size)
+  legs = legs_after(web, 600, crowd).count(leg => leg.pod.course.link < alone.links.size)
   expect F64(legs) > 0.7 * F64(legs_after(alone, 600).size)
 }

@@ -159,7 +159,7 @@ test "a crowd that was at an erased station gathers there again once that's undo
   var world = World(Layout.blank.build()), draft = draft_of(world.web)
   draw_step(edit draft, [vec2(0, 0), vec2(200, 0)])
   world.follow(draft.plan)
-  world.toggle_festival(vec2(200, 0))
+  world.toggle_crowd(vec2(200, 0))
   draft.erase([Vec2.zero()], 10)
   draft.end_step()
   world.follow(draft.plan)
@@ -167,5 +167,5 @@ test "a crowd that was at an erased station gathers there again once that's undo
   world.follow(draft.plan)
   expect draft.undo() and draft.undo()
   world.follow(draft.plan)
-  expect world.demand.festival == world.web.junction_near(vec2(200, 0), 1)
+  expect world.demand.crowd == world.web.junction_near(vec2(200, 0), 1)
 }

@@ -11,7 +11,7 @@ const eraser_radius: F32 = 16
 // Something to do to the world or its web.
 pub type Request =
   | pick(place: Vec2)
-  | gather(place: Vec2)
+  | toggle_crowd(place: Vec2)
   | draw(stroke: List<Vec2>)
   | erase(from: Vec2, to: Vec2, radius: F32)
 
@@ -62,7 +62,7 @@ pub fn Grip.lift(edit self, event: PointerEvent, camera: Camera) {
   match stroke.tool {
     :draw => if not is_tap { @requests.push(:draw(stroke.points)) }
     :look => if is_tap { @requests.push(:pick(place)) }
-    :crowd => if is_tap { @requests.push(:gather(place)) }
+    :crowd => if is_tap { @requests.push(:toggle_crowd(place)) }
     :erase => if is_tap { @requests.push(:erase(place, place, eraser_reach(camera))) }
   }
 }
@@ -80,7 +80,7 @@ pub fn Grip.press_enter(edit self, tool: Tool, camera: Camera) {
   place = camera.center
   match (tool, @anchor.take()) {
     (:look, _) => @requests.push(:pick(place))
-    (:crowd, _) => @requests.push(:gather(place))
+    (:crowd, _) => @requests.push(:toggle_crowd(place))
     (:draw, some(start)) => @requests.push(:draw([start, place]))
     (:erase, some(start)) => @requests.push(:erase(start, place, eraser_reach(camera)))
     (_, none) => @anchor = place

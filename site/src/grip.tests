@@ -24,7 +24,7 @@ fn drag(tool: Tool, spots: [PointerEvent], camera: Camera = plain_view) -> List<
 test "a tap picks a pod, calls a crowd or erases" {
   place = vec2(10, 20)
   expect drag(:look, [at(10, 20)]) == [:pick(place)]
-  expect drag(:crowd, [at(10, 20)]) == [:gather(place)]
+  expect drag(:crowd, [at(10, 20)]) == [:toggle_crowd(place)]
   expect drag(:erase, [at(10, 20)]) == [:erase(place, place, 16)]
 }
 
@@ -54,10 +54,10 @@ type Finger = Int where 0 <= it < 2
 type Touch = press_or_lift(Finger, is_main_button: Bool) | slide(Finger, i8, i8) | choose(Tool)
 
 table tool_for(request: Request) -> Tool {
-  :pick(_)   => :look
-  :gather(_) => :crowd
-  :draw(_)   => :draw
-  :erase(..) => :erase
+  :pick(_)         => :look
+  :toggle_crowd(_) => :crowd
+  :draw(_)         => :draw
+  :erase(..)       => :erase
 }
 
 test "only a drag or a tap of one pointer's main button uses a tool, and the one it began with" (

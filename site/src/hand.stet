@@ -16,7 +16,7 @@ const eraser_color = rgb(1, 0.2, 0.2)
 const fine_step = 0.1
 
 // Something for the stage to do to the world before its next frame.
-pub type Tap = pick(place: Vec2) | gather(place: Vec2)
+pub type Tap = pick(place: Vec2) | toggle_crowd(place: Vec2)
 
 var grip = Grip()
 var taps: List<Tap> = []
@@ -36,7 +36,7 @@ fn pass_on_requests() {
   for request in @grip.requests.take() {
     match request {
       :pick(place) => @taps.push(:pick(place))
-      :gather(place) => @taps.push(:gather(place))
+      :toggle_crowd(place) => @taps.push(:toggle_crowd(place))
       :draw(stroke) => desk.draw(stroke)
       :erase(from, to, radius) => desk.erase(from, to, radius)
     }

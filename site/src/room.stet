@@ -59,8 +59,8 @@ fn Needs.of(web: Web, routes: Routes, fleet: Fleet, pods: [Pod]) -> Needs {
   Needs { links, junctions }
 }
 
-// The routes have to be told of this change. A festival keeps its junction, even if that's erased.
-pub fn make_room(edit web: Web, routes: Routes, traffic: Traffic, fleet: Fleet, festival: Size?) {
+// The routes have to be told of this change. A crowd keeps its station, even if that's erased.
+pub fn make_room(edit web: Web, routes: Routes, traffic: Traffic, fleet: Fleet, crowd: Size?) {
   proved require fleet.now == traffic.now and legs_of(fleet.runs) == traffic.logbook.legs
   proved require routes.fit(web) and traffic.logbook.fits(web, traffic.now)
   claim routes.signposts_fit(web) and traffic.logbook.fits(web, traffic.now)
@@ -69,7 +69,7 @@ pub fn make_room(edit web: Web, routes: Routes, traffic: Traffic, fleet: Fleet, 
   claim every guideway: Guideway { web.has_open(guideway) == (old web).has_open(guideway) }
 
   var needs = Needs.of(web, routes, fleet, traffic.expected_pods())
-  if festival is some(junction) { needs.junctions[junction] = true }
+  if crowd is some(junction) { needs.junctions[junction] = true }
   clear_away(edit web, needs, routes)
   proof no_pod_is_overdue(traffic)
   proof still_fits(traffic.logbook, traffic.now, old web, web)

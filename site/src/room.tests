@@ -139,12 +139,12 @@ test "drawing and erasing while the world is paused doesn't make it grow either"
 
 test "a crowd stays at its erased station, and doesn't move to the next that's built" {
   var world = World(merge_and_fork())
-  world.toggle_festival(vec2(300, 0))
+  world.toggle_crowd(vec2(300, 0))
   erase(edit world, [Vec2.zero()], 1000)
   for line in small_grid() {
     draw(edit world, line)
     world.step(usual_patience)
   }
 
-  expect world.demand.festival.map(it => world.web.junctions[it].at) == vec2(300, 0)
+  expect world.demand.crowd.map(it => world.web.junctions[it].at) == vec2(300, 0)
 }

@@ -139,8 +139,8 @@ fn Stage.follow_plan(edit self) {
 fn Stage.carry_out(edit self, tap: Tap) {
   match tap {
     :pick(place) => ride_along.board_near(place, @world, @now())
-    :gather(place) => {
-      @world.toggle_festival(place)
+    :toggle_crowd(place) => {
+      @world.toggle_crowd(place)
       @ticks_to_hurry = settling_ticks
     }
   }

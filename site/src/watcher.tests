@@ -52,7 +52,7 @@ pub fn Watcher.follow(edit self, plan: Plan) {
   @outings.note_change(@world.traffic.now)
 }
 
-pub fn Watcher.call_crowd(edit self, place: Vec2) { @world.toggle_festival(place) }
+pub fn Watcher.toggle_crowd(edit self, place: Vec2) { @world.toggle_crowd(place) }
 
 pub fn Watcher.watch(edit self, ticks: Int) {
   @most_patience = max(@most_patience, @patience)

@@ -106,7 +106,7 @@ pub fn World.follow(edit self, plan: Plan) {
   @demand.renew_closed_links(@web, @traffic.now)
   missing = @web.open_only(plan.guideways)
   if not missing.is_empty() {
-    make_room(edit @web, @routes, @traffic, @fleet, @demand.festival)
+    make_room(edit @web, @routes, @traffic, @fleet, @demand.crowd)
     @demand.forget_spare_links(@web, @traffic.now)
     @web.add_all(missing)
   }
@@ -115,17 +115,17 @@ pub fn World.follow(edit self, plan: Plan) {
   @is_edited = true
 }
 
-// Starts a festival at the closest station, or ends the one that's there.
-pub fn World.toggle_festival(edit self, place: Vec2) {
+// Calls a crowd to the closest station, or ends the one that's there.
+pub fn World.toggle_crowd(edit self, place: Vec2) {
   station = closest(@web.junctions.size, 1e6, id => {
-    if @web.is_served(id) or @demand.festival == id {
+    if @web.is_served(id) or @demand.crowd == id {
       (@web.junctions[id].at - place).length()
     } else {
       none
     }
   })
 
-  @demand.festival = if station == @demand.festival { none } else { station }
+  @demand.crowd = if station == @demand.crowd { none } else { station }
 }
 
 // Whether the web is too small for the fleet, so that more guideways would bring out more pods.

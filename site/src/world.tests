@@ -12,7 +12,7 @@ type Meddling =
   | set_limit(u8)
   | draw(i8, i8, i8, i8)
   | erase(i8, i8)
-  | call_crowd(i8, i8)
+  | toggle_crowd(i8, i8)
 
 fn place(x: i8, y: i8) -> Vec2 { vec2(F32(x) * 2 + 100, F32(y)) }
 
@@ -26,7 +26,7 @@ test "whatever the viewer does, every pod keeps the rules and arrives" (steps: [
       :set_limit(pods) => watcher.limit = 1 + pods % 16
       :draw(a, b, c, d) => watcher.draw([place(a, b), place(c, d)])
       :erase(x, y) => watcher.erase(place(x, y), 50)
-      :call_crowd(x, y) => watcher.call_crowd(place(x, y))
+      :toggle_crowd(x, y) => watcher.toggle_crowd(place(x, y))
     }
   }
 
@@ -69,15 +69,15 @@ test "the whole fleet goes out, and no more" {
   expect world.traffic.destinations.size == fleet_size and world.fleet.totals.pods > 47_000
 }
 
-test "a festival draws more than its share of trips, until it's ended" {
+test "a crowd draws more than its share of trips, until it's ended" {
   var world = World(merge_and_fork())
-  world.toggle_festival(vec2(310, -20))
+  world.toggle_crowd(vec2(310, -20))
   for _ in 0..100 { world.step(0) }
   trips = world.traffic.destinations
   expect trips.count(it => it == 4) > 2 * trips.count(it => it == 5)
 
-  world.toggle_festival(vec2(300, 0))
-  expect world.demand.festival is none
+  world.toggle_crowd(vec2(300, 0))
+  expect world.demand.crowd is none
 }
 
 test "pods for different exits of a big hub aren't mixed together" {
@@ -121,14 +121,14 @@ fn meddle(edit watcher: Watcher, edit rng: random.Rng) {
   watcher.draw(random_stroke(edit rng))
   watcher.erase(random_place(edit rng), 30)
   if rng.chance(0.5) { watcher.patience = rng.below(31) * rng.below(31) }
-  if rng.chance(0.3) { watcher.call_crowd(random_place(edit rng)) }
+  if rng.chance(0.3) { watcher.toggle_crowd(random_place(edit rng)) }
 }
 
 // Calls a crowd, meddles this many times at uneven intervals, and lets every pod arrive. Returns
 // how many trains coupled.
 fn play(edit watcher: Watcher, edit rng: random.Rng, rounds: Int) -> Int {
-  watcher.call_crowd(random_place(edit rng))
-  expect watcher.world.demand.festival is not none
+  watcher.toggle_crowd(random_place(edit rng))
+  expect watcher.world.demand.crowd is not none
   for _ in 0..rounds {
     watcher.watch(1 + rng.below(150))
     meddle(edit watcher, edit rng)

@@ -8,18 +8,21 @@ import ../map/plan as plans { Plan, keep_the_rules }
 import ../rules/traffic { usual_limit }
 import ./names { is_name }
 
-// A link's second version starts with the longest train, and goes on as its first did.
-const first_version: u8 = 1
+const design_version: u8 = 1
+
+// A link starts with the longest train, and goes on as an old one did. Old ones are only read.
 const link_version: u8 = 2
+const old_link_version: u8 = 1
+
 const guideway_bytes = 20
 
 // What a link holds. `patience` is in ticks, and `limit` is the longest train.
 pub data Parcel { name: Text, patience: u16, limit: u16, plan: Plan }
 
-pub fn pack(plan: Plan) -> Text { seal(first_version, bytes_of(plan.guideways.keys())) }
+pub fn pack(plan: Plan) -> Text { seal(design_version, bytes_of(plan.guideways.keys())) }
 
 // It's none if the text is damaged, or its guideways break a rule.
-pub fn unpack(text: Str) -> Plan? { plan_in(try unseal(first_version, text)) }
+pub fn unpack(text: Str) -> Plan? { plan_in(try unseal(design_version, text)) }
 
 pub fn Parcel.pack(self) -> Text { pack_link(@name, @patience, @limit, @plan.guideways.keys()) }
 
@@ -34,7 +37,7 @@ pub fn pack_link(name: Str, patience: u16, limit: u16, guideways: [Guideway]) ->
 
 pub fn Parcel.unpack(text: Str) -> Parcel? {
   bytes = unseal(link_version, text)
-    else return parcel_in(try unseal(first_version, text), u16(usual_limit))
+    else return parcel_in(try unseal(old_link_version, text), u16(usual_limit))
   limit = try bytes.be16(0)
   parcel_in(bytes[2..], limit)
 }

@@ -94,11 +94,12 @@ test "a well-formed link is refused if its web or its name breaks a rule" {
 }
 
 test "whatever is sealed, it's refused or else it packs the same again" (contents: List<u8>) {
-  (design, link) = (seal(first_version, contents), seal(link_version, contents))
+  (design, link) = (seal(design_version, contents), seal(link_version, contents))
   expect (unpack(design).map(plan => pack(plan)) else design) == design
   expect (Parcel.unpack(link).map(parcel => parcel.pack()) else link) == link
 
-  // A link of the first version is packed again as one of the second, with a limit of 160.
+  // An old link is packed again as a new one, with a limit of 160.
+  old_link = seal(old_link_version, contents)
   renewed = seal(link_version, concat([[0, 160], contents]))
-  expect (Parcel.unpack(design).map(parcel => parcel.pack()) else renewed) == renewed
+  expect (Parcel.unpack(old_link).map(parcel => parcel.pack()) else renewed) == renewed
 }

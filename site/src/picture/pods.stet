@@ -13,7 +13,7 @@ data Sprite { motion: Motion, color: Rgb }
 
 fn Sprite.of(ride: Ride, world: World, colors: [Rgb]) -> Sprite {
   destination = ride.leg.pod.destination
-  color = if world.demand.festival == destination { white } else { colors[destination] }
+  color = if world.demand.crowd == destination { white } else { colors[destination] }
   Sprite { motion: Motion.of(ride, world.web), color }
 }
 

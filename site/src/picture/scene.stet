@@ -80,8 +80,8 @@ pub fn Scene.draw(
     ground.draw(edit pass, city, lens)
     @scenery.guideways.draw(edit pass, lens, @lanes_used, world.web)
     stations.draw(edit pass, @scenery.stations, lens)
-    if world.demand.festival is some(junction) {
-      stations.draw_festival(edit pass, world.web.junctions[junction].at, now.phase(64), lens)
+    if world.demand.crowd is some(junction) {
+      stations.draw_crowd(edit pass, world.web.junctions[junction].at, now.phase(64), lens)
     }
 
     @pods.draw(edit pass, lens)

@@ -184,6 +184,6 @@ test "a crowd's station lights up, and its pods are white" {
   draw_frame(tab)
   expect tab.color_at(css("canvas"), 645, 200).g > 120
 
-  // Pods keep to the right, so those that are bound for the festival are on the lower side.
+  // Pods keep to the right, so those that are bound for the crowd's station are on the lower side.
   expect white_spots(tab, 201) >= 10 and white_spots(tab, 195) == 0
 }

@@ -32,8 +32,8 @@ pub fn draw(edit pass: RenderPass, stations: gpu.Buffer<Station>, lens: Lens) {
   )
 }
 
-// Rings close in on a festival, as its crowd does. `beat` goes from 0 to 1, over and over.
-pub fn draw_festival(edit pass: RenderPass, place: Vec2, beat: F32, lens: Lens) {
+// Rings close in on a crowd's station, as its pods do. `beat` goes from 0 to 1, over and over.
+pub fn draw_crowd(edit pass: RenderPass, place: Vec2, beat: F32, lens: Lens) {
   reach = 50 + 25 * lens.dot
   pass.draw_quads(
     gpu.Buffer.of([place]),
