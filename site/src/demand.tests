@@ -41,13 +41,15 @@ test "a web gets as many pods as on a blank map, whatever else stands or stood e
 ) {
   set_time_limit(120s)
   var alone = Web(), rng = random.new(seed)
-  while alone.links.is_empty() { sketch.draw(edit alone, random_stroke(edit rng)) }
+  while alone.links.is_empty() {
+    expect sketch.draw(edit alone, random_stroke(edit rng)) != :map_full
+  }
 
   var web = copy alone, crowd: Size? = none
   for k, other in others {
     start = vec2(F32(k) * 300 - 1200, -1500)
     if other.has_crowd { crowd = web.junctions.size }
-    expect sketch.draw(edit web, [start, start + vec2(100, 0)])
+    expect sketch.draw(edit web, [start, start + vec2(100, 0)]) == :whole
     if other.is_erased { expect sketch.erase(edit web, [start], 5) }
   }
 

@@ -2,14 +2,10 @@
 import shading { Vec2 }
 import extra/undo { History }
 import ./map/plan as plans { Plan }
-import ./map/sketch
+import ./map/sketch { Outcome }
 import ./map/web { Web }
 
 const most_steps = 100
-
-// How much of a stroke was built: all of it, all but some piece that had no room for its junctions,
-// or as much of its start as the map had room for.
-pub type Outcome = whole | piece_left_out | map_full
 
 // `settled` is the plan as the last step left it. `rubbed` is the web that the eraser is being
 // dragged over, which saves building it for each move.
@@ -29,13 +25,7 @@ pub fn Draft.can_redo(self) -> Bool { @history.can_redo() }
 
 pub fn Draft.draw(edit self, stroke: [Vec2]) -> ignorable Outcome {
   var web = @plan.build()
-  outcome: Outcome = (if sketch.draw(edit web, stroke) {
-    :whole
-  } else {
-    :piece_left_out
-  }) catch sketch.MapFull(_) {
-    :map_full
-  }
+  outcome = sketch.draw(edit web, stroke)
 
   // The pencil keeps to the rules by its own method. If it ever slipped, the design couldn't be
   // opened again.

@@ -1,7 +1,8 @@
 // Changes a web as the page does, by way of a draft.
 import shading { Vec2 }
-import ./draft { Draft, Outcome }
+import ./draft { Draft }
 import ./map/plan { Plan }
+import ./map/sketch { Outcome }
 import ./map/web { Web }
 import ./world { World }
 

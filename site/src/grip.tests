@@ -1,7 +1,7 @@
 import shading { vec2 }
 import ./camera { closest_zoom }
 import ./map/samples { sample_web }
-import ./map/sketch
+import ./map/sketch { Outcome }
 import ./map/web { Web }
 import ./picture/guideways { half_width }
 
@@ -91,15 +91,15 @@ test "only a drag or a tap of one pointer's main button uses a tool, and the one
   }
 }
 
-// Carries out a drag. Returns false if the page would say that a piece of the line was left out.
-fn drag_on(edit web: Web, tool: Tool, spots: [PointerEvent], zoom: F32) -> Bool {
-  var is_whole = true
+// Carries out a drag. The page has nothing to say if its outcome is whole.
+fn drag_on(edit web: Web, tool: Tool, spots: [PointerEvent], zoom: F32) -> Outcome {
+  var outcome = Outcome.whole
   for request in drag(tool, spots, Camera { zoom, window: vec2(800, 600) }) {
-    if request is :draw(stroke) { is_whole = sketch.draw(edit web, stroke) }
+    if request is :draw(stroke) { outcome = sketch.draw(edit web, stroke) }
     if request is :erase(from, to, radius) { _ = sketch.erase(edit web, [from, to], radius) }
   }
 
-  is_whole
+  outcome
 }
 
 // It runs across the middle of the window.
@@ -107,7 +107,7 @@ fn one_guideway() -> Web { sample_web([vec2(-100, 0), vec2(100, 0)], [(0, 1)]) }
 
 test "from close up, a line across half the window is too small to build, and the page is told" {
   var web = Web()
-  expect not drag_on(edit web, :draw, [at(200, 300), at(600, 300)], closest_zoom)
+  expect drag_on(edit web, :draw, [at(200, 300), at(600, 300)], closest_zoom) == :piece_left_out
 }
 
 test "from close up, a drag along a guideway's inner lane erases it" {
@@ -121,10 +121,10 @@ const zooms: List<F32> = [0.2, 0.5, 1, 2, 6, 12, closest_zoom]
 test "at any zoom, a drag of the pencil is built or reported, and a tap is neither" (length: u8) {
   zoom = each(zooms)
   var web = Web()
-  expect drag_on(edit web, :draw, [at(200, 300), at(201, 301)], zoom) and web == Web()
+  expect drag_on(edit web, :draw, [at(200, 300), at(201, 301)], zoom) == :whole and web == Web()
 
-  is_whole = drag_on(edit web, :draw, [at(200, 300), at(220 + 2 * F64(length), 300)], zoom)
-  expect is_whole == not web.links.is_empty()
+  outcome = drag_on(edit web, :draw, [at(200, 300), at(220 + 2 * F64(length), 300)], zoom)
+  expect outcome == if web.links.is_empty() { :piece_left_out } else { :whole }
 }
 
 test "at any zoom, the eraser works anywhere on a guideway's deck, and not far beside it" {

@@ -1,11 +1,11 @@
 // How much a map holds, and how erasing makes room on it.
 import random
 import shading { Vec2, vec2 }
-import ./draft { Outcome }
 import ./edits { draw, erase }
 import ./map/inspection { guideways_of, unjoined_crossings }
 import ./map/layouts { Layout }
 import ./map/samples { huge_grid, merge_and_fork, random_stroke, small_grid }
+import ./map/sketch { Outcome }
 import ./watcher { Watcher }
 import ./world { World, ticks_per_second }
 import ./worlds { let_pods_get_home, usual_patience }

@@ -84,7 +84,7 @@ test "whatever the pencil and the eraser leave keeps the rules" (layout: Layout,
 
     // Half of the strokes run off a corner of the map.
     corner = half_size * F32(rng.below(2))
-    sketch.draw(edit web, random_stroke(edit rng).map(it => it + corner))
+    expect sketch.draw(edit web, random_stroke(edit rng).map(it => it + corner)) != :map_full
   }
 
   expect Plan.of(web.guideways())?.guideways.size == guideways_of(web).size

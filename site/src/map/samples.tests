@@ -74,7 +74,7 @@ pub fn small_grid() -> List<List<Vec2>> {
 
 pub fn grid_plan() -> Plan {
   var web = Web()
-  for line in small_grid() { sketch.draw(edit web, line) }
+  for line in small_grid() { expect sketch.draw(edit web, line) == :whole }
   Plan.of(web.guideways()) else panic("the grid breaks a rule")
 }
 

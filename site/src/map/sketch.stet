@@ -18,17 +18,19 @@ data Loop { start: Int, end: Int }
 // A site that a stroke was taken through, on the way to its stop at `position`.
 data Visit { position: Int, site: Vec2 }
 
-// The stroke has been built from its start, up to a piece that would take the map over its limit.
-pub data MapFull {}
+// How much of a stroke was built: all of it, all but some piece that had no room for its junctions,
+// or as much of its start as the map had room for.
+pub type Outcome = whole | piece_left_out | map_full
 
-// Returns false if some piece of the stroke had no room for its junctions, and so was left out.
-pub fn draw(edit web: Web, stroke: [Vec2], limit: Int = most_guideways) -> ignorable Bool {
+pub fn draw(edit web: Web, stroke: [Vec2], limit: Int = most_guideways) -> Outcome {
   claim web.extends(old web)
   claim if (old web).open_guideways() <= limit { web.open_guideways() <= limit }
 
   points = trace_evenly(stroke.map(place => place.max(half_size * -1).min(half_size)))
   length = F32(points.size) * step
-  if length < shortest_guideway + 2 * step { return is_covered(web, points, tolerance) }
+  if length < shortest_guideway + 2 * step {
+    return if is_covered(web, points, tolerance) { :whole } else { :piece_left_out }
+  }
 
   (crossings, loops) = (crossings_of(web, points), loops_in(points))
   wanted = meetings(web, points)
@@ -42,19 +44,20 @@ pub fn draw(edit web: Web, stroke: [Vec2], limit: Int = most_guideways) -> ignor
     if position != stops.last() { add_stops(edit stops, points, position) }
   }
 
-  (visits, is_unbroken) = build(edit web, points, stops, limit)
-  is_unbroken
-    and is_covered(web, points, leeway)
+  (visits, outcome) = build(edit web, points, stops, limit)
+  if outcome is not :whole { return outcome }
+  is_whole = is_covered(web, points, leeway)
     and crossings.all(it => visits.any(visit => it.guideway.distance_to(visit.site) < hair))
     and not loops.any(it => has_collapsed(web, points, visits, it.start, it.end))
     and not has_collapsed(web, points, visits, 0, points.size - 1)
+  if is_whole { :whole } else { :piece_left_out }
 }
 
 // Builds from stop to stop, so each stretch meets the stroke's earlier ones like any other
-// guideway. Also says whether there was a way along every stretch.
-fn build(edit web: Web, points: [Vec2], stops: [Int], limit: Int) -> (List<Visit>, Bool) {
+// guideway. The outcome is whole if there was a way, and room, for every stretch.
+fn build(edit web: Web, points: [Vec2], stops: [Int], limit: Int) -> (List<Visit>, Outcome) {
   start = Survey.of(web, points[..1], 0).goals()[0]
-  var visits: List<Visit> = [Visit { position: 0, site: start }], is_unbroken = true
+  var visits: List<Visit> = [Visit { position: 0, site: start }], outcome = Outcome.whole
   for k in 1..stops.size {
     (position, line) = (stops[k], points[stops[k - 1]..=stops[k]])
     ground = Survey.of(web, line, bend_of(line))
@@ -65,24 +68,29 @@ fn build(edit web: Web, points: [Vec2], stops: [Int], limit: Int) -> (List<Visit
     if is_loose_end and (goal - here).length() < shortest_guideway {
       visits[0].site = goal
     } else if ground.find_way(here) is some(way) {
-      for span in way.spans { add_span(edit web, span, limit) }
+      for span in way.spans {
+        if not add_span(edit web, span, limit) { return (visits, :map_full) }
+      }
+
       visits.append(way.sites[1..].map(site => Visit { position, site }))
     } else {
-      is_unbroken = false
+      outcome = :piece_left_out
       visits.push(Visit { position, site: goal })
     }
   }
 
-  (visits, is_unbroken)
+  (visits, outcome)
 }
 
-// A span adds a guideway, and another for each one that it cuts in two. It's all built, or none is.
-fn add_span(edit web: Web, span: Span, limit: Int) {
+// A span adds a guideway, and another for each one that it cuts in two. Returns false, and builds
+// none of it, if that would go over the limit.
+fn add_span(edit web: Web, span: Span, limit: Int) -> Bool {
   var larger = web
   (from, to) = (junction_at(edit larger, span.from), junction_at(edit larger, span.to))
   larger.connect(from, span.via, to)
-  if larger.open_guideways() > limit { fail MapFull {} }
+  if larger.open_guideways() > limit { return false }
   web = larger
+  true
 }
 
 // Whether part of a stroke was too small to get away from one site, and so has no guideway.
