@@ -44,7 +44,7 @@ view Page() {
     class="dark"
     inert={desk.openings == 0}
     on.keydown={help.press_key(event)}
-    on.pointerdown={hand.notice_second_finger(event)}
+    on.pointerdown={hand.press_anywhere(event)}
   >
     <canvas
       class="tool-{settings.tool.name}"

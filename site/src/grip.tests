@@ -12,19 +12,32 @@ fn at(x: F64, y: F64, id: Int = 1, button: Int = 0) -> PointerEvent {
   PointerEvent { x, y, id, button }
 }
 
+table tool_for(request: Request) -> Tool? {
+  :tap(:pick(_))             => :look
+  :tap(:toggle_crowd(_))     => :crowd
+  :draw(_)                   => :draw
+  :erase(..)                 => :erase
+  :end_step or :give_up_step => none
+}
+
+// Leaves out the requests that are only about steps.
+fn tool_uses(requests: [Request]) -> List<Request> {
+  requests.filter(it => tool_for(it) is not none)
+}
+
 // What comes of pressing at the first of these spots, moving through the rest, and lifting.
 fn drag(tool: Tool, spots: [PointerEvent], camera: Camera = plain_view) -> List<Request> {
   var grip = Grip()
   grip.press(spots[0], tool, camera)
   for spot in spots[1..] { _ = grip.move(spot, camera) }
   grip.lift(spots[spots.size - 1], camera)
-  grip.requests
+  tool_uses(grip.requests)
 }
 
 test "a tap picks a pod, calls a crowd or erases" {
   place = vec2(10, 20)
-  expect drag(:look, [at(10, 20)]) == [:pick(place)]
-  expect drag(:crowd, [at(10, 20)]) == [:toggle_crowd(place)]
+  expect drag(:look, [at(10, 20)]) == [:tap(:pick(place))]
+  expect drag(:crowd, [at(10, 20)]) == [:tap(:toggle_crowd(place))]
   expect drag(:erase, [at(10, 20)]) == [:erase(place, place, 16)]
 }
 
@@ -43,22 +56,41 @@ test "pinching to zoom with the eraser chosen erases nothing" {
   expect grip.move(at(300, 100, id: 2), plain_view) is not none
   grip.lift(at(300, 100, id: 2), plain_view)
   grip.lift(at(100, 100), plain_view)
-  expect grip.requests == []
+  expect tool_uses(grip.requests) == []
 }
 
 test "a click of the right button calls no crowd" {
   expect drag(:crowd, [at(10, 20, button: 2)]) == []
 }
 
+type Ending = lift | interruption | finger_on_map | finger_on_control | other_button
+
+test "a drag of the eraser is one step, unless a second finger or another button gives it up" {
+  var grip = Grip()
+  grip.press(at(10, 20), :erase, plain_view)
+  expect grip.requests.take() == [:end_step]
+
+  grip.press_anywhere(false)
+  _ = grip.move(at(90, 20), plain_view)
+  grip.press_enter(:erase, plain_view)
+  expect grip.requests.take() == [:erase(vec2(10, 20), vec2(90, 20), 16)]
+
+  ending = each(Ending.all)
+  match ending {
+    :lift => grip.lift(at(90, 20), plain_view)
+    :interruption => grip.cancel(at(90, 20))
+    :finger_on_map => grip.press(at(0, 0, id: 2), :erase, plain_view)
+    :finger_on_control => grip.press_anywhere(true)
+    :other_button => grip.press(at(90, 20, button: 2), :erase, plain_view)
+  }
+
+  expect grip.requests
+    == if ending is :lift | :interruption { [:end_step] } else { [:give_up_step] }
+  expect grip.stroke is none
+}
+
 type Finger = Int where 0 <= it < 2
 type Touch = press_or_lift(Finger, is_main_button: Bool) | slide(Finger, i8, i8) | choose(Tool)
-
-table tool_for(request: Request) -> Tool {
-  :pick(_)         => :look
-  :toggle_crowd(_) => :crowd
-  :draw(_)         => :draw
-  :erase(..)       => :erase
-}
 
 test "only a drag or a tap of one pointer's main button uses a tool, and the one it began with" (
   first_tool: Tool,
@@ -83,11 +115,11 @@ test "only a drag or a tap of one pointer's main button uses a tool, and the one
         grip.press(event, tool, plain_view)
 
         // It's too soon to tell this from the start of a pinch.
-        expect grip.requests == []
+        expect tool_uses(grip.requests) == []
       }
     }
 
-    expect grip.requests.take().all(request => tool_for(request) == in_use)
+    expect tool_uses(grip.requests.take()).all(request => tool_for(request) == in_use)
   }
 }
 

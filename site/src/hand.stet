@@ -1,9 +1,9 @@
-// What the pointer, the fingers and the keys do on the canvas.
+// Gives the canvas's events to the grip and the camera, and carries out what the grip asks for.
 import browser
 import shading { Vec2, rgb }
 import extra/gestures { Motion }
 import ./desk
-import ./grip as grips { Grip, eraser_reach }
+import ./grip as grips { Grip, Tap, eraser_reach }
 import ./picture/marks { Mark }
 import ./ride_along
 import ./settings
@@ -14,9 +14,6 @@ const eraser_color = rgb(1, 0.2, 0.2)
 
 // With Shift, an arrow moves the view this share of its usual step.
 const fine_step = 0.1
-
-// Something for the stage to do to the world before its next frame.
-pub type Tap = pick(place: Vec2) | toggle_crowd(place: Vec2)
 
 var grip = Grip()
 var taps: List<Tap> = []
@@ -31,37 +28,33 @@ task give_up_line {
 
 pub fn take_taps() -> List<Tap> { @taps.take() }
 
-// A step lasts for as long as the eraser is held down.
 fn pass_on_requests() {
   for request in @grip.requests.take() {
     match request {
-      :pick(place) => @taps.push(:pick(place))
-      :toggle_crowd(place) => @taps.push(:toggle_crowd(place))
+      :tap(tap) => @taps.push(tap)
       :draw(stroke) => desk.draw(stroke)
       :erase(from, to, radius) => desk.erase(from, to, radius)
+      :end_step => desk.end_step()
+      :give_up_step => desk.give_up_step()
     }
   }
-
-  if @grip.stroke?.tool != :erase { desk.end_step() }
 }
 
-// A press that begins no stroke, such as a second finger's, gives up any that was under way.
 pub fn press(event: PointerEvent) {
   @grip.press(event, settings.tool, viewpoint.camera)
-  if @grip.stroke is none { desk.give_up_step() } else { desk.end_step() }
+  pass_on_requests()
   if @grip.stroke?.tool is some(:draw | :erase) { ride_along.get_off() }
 }
 
-// Call this for a press anywhere on the page, since either finger of a pinch may land on a control.
-pub fn notice_second_finger(event: PointerEvent) {
-  if browser.event_of(event.handle)?.as<browser.PointerEvent>()?.is_primary != false { return }
-  @grip.give_up_stroke()
-  desk.give_up_step()
+pub fn press_anywhere(event: PointerEvent) {
+  is_primary = browser.event_of(event.handle)?.as<browser.PointerEvent>()?.is_primary
+  @grip.press_anywhere(is_primary == false)
+  pass_on_requests()
 }
 
 pub fn move(event: PointerEvent) {
   motion = @grip.move(event, viewpoint.camera)
-  if not @grip.requests.is_empty() { pass_on_requests() }
+  pass_on_requests()
   gesture = motion else return
   if gesture.pointer_count == 1 { ride_along.get_off() }
   viewpoint.move(gesture)

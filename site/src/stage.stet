@@ -4,7 +4,8 @@ import gpu
 import graphics
 import ./desk
 import ./fleet { Fleet, Totals }
-import ./hand { Tap }
+import ./grip { Tap }
+import ./hand
 import ./map/guideway { Guideway }
 import ./map/web { Web }
 import ./picture/motion { Instant }
