@@ -212,6 +212,8 @@ pub fn end_step() {
 
 pub fn give_up_step() { @draft.give_up_step() }
 
+// The draft would end a drag's step itself, but wouldn't say so. It's ended here first so that it's
+// saved like any other, as it has to be when Redo then finds nothing to redo.
 pub fn undo() {
   end_step()
   if @draft.undo() { save() }

@@ -58,7 +58,8 @@ pub fn Draft.give_up_step(edit self) {
   @rubbed = none
 }
 
-// These return false if there's no step to undo, or to redo.
+// These return false if there's no step to undo, or to redo. They end any step that's under way,
+// since the history holds only whole ones, and what had been drawn would otherwise be lost.
 pub fn Draft.undo(edit self) -> ignorable Bool {
   @end_step()
   if not @history.undo(edit @settled) { return false }
@@ -73,12 +74,20 @@ pub fn Draft.redo(edit self) -> ignorable Bool {
   true
 }
 
-// Whatever was drawn or erased in a step, Undo brings back the plan from before it, and Redo the
-// one from after.
+// Undo brings back the plan from before the latest step, and Redo then the one from after, whether
+// or not that step has been ended. This says nothing of undoing further back.
 pub proof fn steps_come_back(draft: Draft) {
   require draft.plan != draft.settled.value
   claim identical(undone(draft).plan, draft.settled.value)
   claim identical(redone(undone(draft)).plan, draft.plan)
+  claim identical(undone(ended(draft)).plan, draft.settled.value)
+  claim identical(redone(undone(ended(draft))).plan, draft.plan)
+}
+
+spec fn ended(draft: Draft) -> Draft {
+  var changed = draft
+  changed.end_step()
+  changed
 }
 
 spec fn undone(draft: Draft) -> Draft {
