@@ -8,11 +8,11 @@ import ./camera { closest_zoom }
 import ./desk
 import ./hand
 import ./keep/shelf
+import ./keys
 import ./ride_along
 import ./settings
 import ./stage
 import ./viewpoint
-import ./views/help
 import ./views/panel { Panel }
 import ./views/pod_card { PodCard }
 import ./views/toolbar { Toolbar }
@@ -43,7 +43,7 @@ view Page() {
   <main
     class="dark"
     inert={desk.openings == 0}
-    on.keydown={help.press_key(event)}
+    on.keydown={keys.press(event)}
     on.pointerdown={hand.press_anywhere(event)}
   >
     <canvas

@@ -6,7 +6,6 @@ import ./map/samples { straight }
 import ./pages {
   chosen, chosen_limit, drag, draw_frame, open_with_gpu, pods_out, press_keys, saved_plan,
 }
-import ./settings { Tool }
 
 with test_tabs
 

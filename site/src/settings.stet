@@ -33,6 +33,7 @@ pub var tool = Tool.look
 pub var notch: Notch = 12
 pub var limit = usual_limit
 pub var pace = Pace.normal
+pub var is_help_shown = false
 
 pub live patience: Size = notches[@notch]
 
@@ -43,3 +44,5 @@ pub fn choose_limit(chosen: Limit) { @limit = chosen }
 pub fn choose_tool(chosen: Tool) { @tool = chosen }
 
 pub fn choose_pace(chosen: Pace) { @pace = chosen }
+
+pub fn show_help(is_shown: Bool) { @is_help_shown = is_shown }

@@ -1,54 +1,21 @@
-// The keyboard's shortcuts, and a dialog that explains them and the picture.
+// A dialog that explains the picture and the keys, and the button that opens it.
 import icons { Icon }
 import widgets/dialog { Dialog }
-import widgets/shortcuts { Command, Listener, Sheet }
-import ../desk
-import ../ride_along
-import ../settings { Tool }
-
-type Action = use_tool(Tool) | turn_dial(Int) | undo | redo | pause | get_off | explain
-
-live commands: List<Command<Action>> = [
-  Command { id: :turn_dial(-1), label: "Less patience", keys: "[" },
-  Command { id: :turn_dial(1), label: "More patience", keys: "]" },
-  Command { id: :use_tool(:look), label: "Look around", keys: "l" },
-  Command { id: :use_tool(:draw), label: "Draw guideways", keys: "d" },
-  Command { id: :use_tool(:erase), label: "Erase guideways", keys: "e" },
-  Command { id: :use_tool(:crowd), label: "Call a crowd", keys: "c" },
-  Command { id: :undo, label: "Undo", keys: "mod+z" },
-  Command { id: :redo, label: "Redo", keys: "mod+shift+z" },
-  Command { id: :pause, label: "Pause or play", keys: "p" },
-  Command { id: :get_off, label: "Stop following a pod", keys: "escape" },
-  Command { id: :explain, label: "Show this", keys: "?" },
-]
-
-var listener = Listener()
-var is_open = false
-
-pub fn press_key(event: KeyEvent) {
-  chosen = @listener.press(event, @commands) else return
-  match chosen {
-    :use_tool(tool) => settings.choose_tool(tool)
-    :turn_dial(notches) => settings.turn_dial(settings.notch + notches)
-    :undo => desk.undo()
-    :redo => desk.redo()
-    :pause => settings.choose_pace(if settings.pace is :paused { :normal } else { :paused })
-    :get_off => ride_along.get_off()
-    :explain => @is_open = true
-  }
-}
+import widgets/shortcuts { Sheet }
+import ../keys
+import ../settings
 
 pub view Help() {
   <button
     class="ghost icon"
     aria-label="How it works"
     data-tip="How it works"
-    on.click={@is_open = true}
+    on.click={settings.show_help(true)}
   >
     <Icon name={icons.info}/>
   </button>
-  if @is_open {
-    <Dialog aria-label="About this world" on.close={@is_open = false}>
+  if settings.is_help_shown {
+    <Dialog aria-label="About this world" on.close={settings.show_help(false)}>
       // The focus would start on Close, and scroll past the top in a short window.
       <h2 tabindex="-1" autofocus>"About this world"</h2>
       <p>
@@ -75,8 +42,8 @@ pub view Help() {
         "With the map in focus, the arrows move it, in small steps with Shift, and + and - zoom. "
         "Enter uses the tool at the crosshair. To draw or erase, press it at each end of a line."
       </p>
-      <Sheet commands={@commands}/>
-      <footer><button on.click={@is_open = false}>"Close"</button></footer>
+      <Sheet commands={keys.commands}/>
+      <footer><button on.click={settings.show_help(false)}>"Close"</button></footer>
     </Dialog>
   }
 }

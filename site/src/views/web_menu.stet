@@ -3,15 +3,15 @@ import icons { Icon }
 import widgets/dialog { Dialog }
 import widgets/menus { Menu, MenuItem }
 import ../desk
+import ../keys
 import ../map/layouts { Layout }
-import ./help
 
 // A closed <select> would jump to the web that starts with a character, and the shortcuts would
 // leave the key to it. An open one's keys don't come here, and Space opens it.
 fn press_key(event: KeyEvent) {
   is_typing = event.in_text_field and event.key.char_count() == 1 and event.key != " "
   if not is_typing or not event.target_is_self { return }
-  help.press_key(KeyEvent { ..event, in_text_field: false })
+  keys.press(KeyEvent { ..event, in_text_field: false })
   event.prevent_default()
 }
 
