@@ -6,6 +6,7 @@ import widgets/toasts { ToastList }
 import widgets/tooltips { Tooltips }
 import ./camera { closest_zoom }
 import ./desk
+import ./device
 import ./hand
 import ./keep/shelf
 import ./keys
@@ -87,7 +88,7 @@ view Page() {
       </p>
       <Toolbar/>
     </footer>
-    if stage.has_gpu == false {
+    if device.has_gpu == false {
       <p class="notice glass" role="alert">"This page needs WebGPU."</p>
     }
     <dialog.ConfirmDialog/>

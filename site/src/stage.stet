@@ -1,15 +1,15 @@
 // Runs the world, and draws it on each frame.
 import browser
-import gpu
 import graphics
 import ./desk
-import ./fleet { Fleet, Totals }
+import ./device
 import ./grip { Tap }
 import ./hand
 import ./map/guideway { Guideway }
 import ./map/web { Web }
 import ./picture/motion { Instant }
 import ./picture/scene { Scene }
+import ./readings
 import ./ride_along
 import ./rules/party { Limit }
 import ./settings
@@ -23,32 +23,7 @@ pub const head_start_ticks = 1100
 const settling_ticks = 1200.0
 const most_hurried_ticks_per_second = 240.0
 
-pub const drawing_zoom: F32 = 1
-
-// The fleet's totals are noted this often, and this many are kept.
-const ticks_per_reading = 15
-pub const history_size = 120
-
-// `average_wait` is in ticks.
-pub data Report { totals: Totals = Totals {}, average_wait: F64 = 0 }
-
-pub var has_gpu: Bool? = none
 pub var is_hurrying = false
-pub var is_web_too_small = false
-pub var history: List<Report> = []
-
-// A browser may take its GPU away, as after a long sleep, and then have none for a while.
-task find_gpu {
-  loop {
-    @has_gpu = await gpu.start()
-    if @has_gpu == true {
-      await gpu.lost()
-      @has_gpu = none
-    }
-
-    await sleep(2s)
-  }
-}
 
 // `opening`, `followed`, `notch` and `limit` are the web, its guideways, the dial and the longest
 // train as they were in the last frame, and `unspent` is how much of the next tick has passed. The
@@ -66,14 +41,9 @@ type Stage {
 
 pub fn play(canvas: HTMLCanvasElement) {
   viewpoint.resize(canvas.client_width, canvas.client_height)
-  await until @has_gpu == true and desk.openings > 0
+  await until device.has_gpu == true and desk.openings > 0
   viewpoint.resize(canvas.client_width, canvas.client_height)
-
-  // A page that opens on a ready-made web starts close up, among its trains.
-  if not (desk.source is :ready_made(layout) and layout != :blank) {
-    show_new_web()
-    viewpoint.jump()
-  }
+  viewpoint.show_opened(desk.source, desk.draft.plan, is_first: true)
 
   var stage = Stage()
   stage.advance(head_start_ticks)
@@ -89,16 +59,16 @@ pub fn play(canvas: HTMLCanvasElement) {
     for tap in hand.take_taps() { stage.carry_out(tap) }
     hurried_ticks = stage.hurry(seconds)
     stage.advance(seconds * ticks_per_second * settings.pace.speed + hurried_ticks)
-    @is_web_too_small = stage.world.is_too_small()
+    readings.notice_frame(stage.world)
     viewpoint.resize(canvas.client_width, canvas.client_height)
     ride_along.keep_up(stage.world, stage.now())
     viewpoint.glide(seconds)
-    if @has_gpu == true { stage.draw(canvas) } else { stage.scene = none }
+    if device.has_gpu == true { stage.draw(canvas) } else { stage.scene = none }
   }
 }
 
 fn Stage.new() -> Stage {
-  @history.clear()
+  readings.clear_history()
   ride_along.get_off()
   web = if desk.source is :ready_made(layout) { layout.build() } else { Web() }
   var stage = Stage {
@@ -117,18 +87,12 @@ fn Stage.follow_settings(edit self) {
   if @opening == desk.openings and @notch == settings.notch and @limit == settings.limit { return }
   if @opening != desk.openings {
     self = Stage()
-    show_new_web()
+    viewpoint.show_opened(desk.source, desk.draft.plan)
   }
 
   @notch = settings.notch
   @limit = settings.limit
   if not @world.web.links.is_empty() { @ticks_to_hurry = settling_ticks }
-}
-
-fn show_new_web() {
-  if desk.source is not :ready_made(_) { return viewpoint.show_all(desk.draft.plan) }
-  viewpoint.show_map()
-  if desk.source is :ready_made(:blank) { viewpoint.zoom_to(drawing_zoom) }
 }
 
 fn Stage.follow_plan(edit self) {
@@ -159,11 +123,6 @@ fn Stage.hurry(edit self, seconds: F64) -> F64 {
 
 fn show_hurry(is_shown: Bool) { @is_hurrying = is_shown }
 
-fn note_totals(fleet: Fleet) {
-  if @history.size == history_size { @history.remove(0) }
-  @history.push(Report { totals: fleet.totals, average_wait: fleet.average_wait() })
-}
-
 fn Stage.advance(edit self, ticks: F64) {
   @unspent += ticks
   while @unspent >= 1 {
@@ -185,7 +144,7 @@ fn Stage.tick(edit self) {
 
   moved = @world.step(settings.patience, settings.limit)
   if edit @scene is some(scene) { scene.notice(@world, moved) }
-  if @world.traffic.now % ticks_per_reading == 0 { note_totals(@world.fleet) }
+  readings.notice_tick(@world)
   ride_along.notice_arrival(@world)
 }
 

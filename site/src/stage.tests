@@ -2,7 +2,7 @@
 import shading { vec2 }
 import test_tabs { css, open_tab, wait }
 import ./map/samples { grid_plan }
-import ./pages { drag, harbor_link, open_with_gpu, pods_out, readings }
+import ./pages { drag, harbor_link, open_with_gpu, panel_figures, pods_out }
 
 with test_tabs
 
@@ -21,7 +21,8 @@ test "a link's limit holds from the first frame, through the head start" {
   world.follow(grid_plan())
   for _ in 0..head_start_ticks + 25 { world.step(120, 16) }
   totals = world.fleet.totals
-  expect pods_out(tab) == totals.pods and readings(tab)[1] == totals.typical_train().to_fixed(0)
+  expect pods_out(tab) == totals.pods
+    and panel_figures(tab)[1] == totals.typical_train().to_fixed(0)
   expect world.fleet.rides.filter_map(it => it?.train_size).max() == 16
   expect not tab.screen().contains("Hurrying")
 }

@@ -3,12 +3,16 @@ import browser
 import shading { Vec2, exp, vec2 }
 import extra/gestures { Motion }
 import ./camera as cameras { Area, Camera }
+import ./desk { Source }
 import ./map/plan { Plan }
 import ./picture/guideways { half_width }
 
 // The panel grows by up to this many CSS pixels when it gives advice, as it soon will for a small
 // web.
 const advice_height: F32 = 48
+
+// Blank opens with a cell to each pixel.
+const drawing_zoom: F32 = 1
 
 const footer_controls = ".hint, .toolbar, .zoom > *"
 
@@ -38,7 +42,23 @@ pub fn zoom_by(factor: F64) {
 
 pub live can_zoom_out = @goal.zoom > @goal.farthest_zoom() or @goal.center != Vec2.zero()
 
-pub fn show_map() {
+// Chooses the view that a web opens with. The page's first web doesn't glide to it.
+pub fn show_opened(source: Source, plan: Plan, is_first: Bool = false) {
+  match source {
+    :ready_made(:blank) => {
+      show_map()
+      zoom_to(drawing_zoom)
+    }
+    // The camera starts close up, among the trains, and is left there.
+    :ready_made(_) if is_first => return
+    :ready_made(_) => show_map()
+    :design(_) | :linked(_) => show_all(plan)
+  }
+
+  if is_first { @camera = @goal }
+}
+
+fn show_map() {
   zoom_to(@goal.farthest_zoom())
   look_at(Vec2.zero())
 }
@@ -62,9 +82,6 @@ fn areas_of(selector: Str) -> List<Area> {
     Area { low, high: low + vec2(F32(box.width), F32(box.height)) }
   })
 }
-
-// Goes at once to where it was gliding.
-pub fn jump() { @camera = @goal }
 
 pub fn resize(width: Int, height: Int) {
   window = vec2(F32(max(width, 1)), F32(max(height, 1)))

@@ -1,12 +1,12 @@
 // The title, the dial, the longest train, and what those are doing to the fleet.
+import ../readings { Report }
 import ../rules/traffic { fleet_size }
 import ../settings
-import ../stage { Report }
 import ../world { seconds_in }
 import ./dial { Dial }
 
 pub view Panel() {
-  live latest = stage.history.last() else Report {}
+  live latest = readings.history.last() else Report {}
 
   <section class="panel glass">
     <header>
@@ -22,25 +22,25 @@ pub view Panel() {
         label="Pods out"
         figure={@latest.totals.pods.with_commas()}
         out_of={fleet_size}
-        past={stage.history.map(it => F64(it.totals.pods))}
+        past={readings.history.map(it => F64(it.totals.pods))}
       />
       <Reading
         label="Typical train"
         figure={@latest.totals.typical_train().to_fixed(0)}
-        past={stage.history.map(it => it.totals.typical_train())}
+        past={readings.history.map(it => it.totals.typical_train())}
       />
       <Reading
         label="Drag saved"
         figure="{(@latest.totals.drag_saved() * 100).to_fixed(0)}%"
-        past={stage.history.map(it => it.totals.drag_saved())}
+        past={readings.history.map(it => it.totals.drag_saved())}
       />
       <Reading
         label="Wait so far"
         figure="{seconds_in(@latest.average_wait).to_fixed(1)} s"
-        past={stage.history.map(it => it.average_wait)}
+        past={readings.history.map(it => it.average_wait)}
       />
     </dl>
-    if stage.is_web_too_small {
+    if readings.is_web_too_small {
       <p class="advice">"More guideways would bring out more pods."</p>
     }
   </section>
@@ -67,7 +67,7 @@ view Reading(label: Str, figure: Str, past: [F64], out_of: Int? = none) {
   <div>
     <dt>{label}</dt>
     <dd>
-      <svg viewBox="0 -1 {stage.history_size} 32" preserveAspectRatio="none" aria-hidden="true">
+      <svg viewBox="0 -1 {readings.history_size} 32" preserveAspectRatio="none" aria-hidden="true">
         <polyline points={sparkline(past)}/>
       </svg>
       <b>
@@ -83,7 +83,9 @@ fn sparkline(values: [F64]) -> Text {
   var highest = 0.01, points = ""
   for value in values { highest = max(highest, value) }
   for k, value in values {
-    points.add("{stage.history_size - values.size + k},{(30 - 30 * value / highest).to_fixed(1)} ")
+    points.add(
+      "{readings.history_size - values.size + k},{(30 - 30 * value / highest).to_fixed(1)} "
+    )
   }
 
   points

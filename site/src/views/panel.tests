@@ -3,7 +3,7 @@ import shading { vec2 }
 import test_tabs { css, wait }
 import ../fleet { turn_cells }
 import ../map/samples { small_grid }
-import ../pages { chosen, chosen_limit, drag, menu, open_with_gpu, pods_out, readings }
+import ../pages { chosen, chosen_limit, drag, menu, open_with_gpu, panel_figures, pods_out }
 import ../twin { twin_world }
 
 with test_tabs
@@ -22,7 +22,7 @@ test "the dial turns trains into sparks, and the panel says what that costs" {
   })
 
   count = F64(rides.size)
-  expect readings(tab) == [
+  expect panel_figures(tab) == [
     "{rides.size.with_commas()} of 50,000",
     (F64(rides.sum(it => it.train_size)) / count).to_fixed(0),
     "{(70 * F64(rides.count(it => it.seat > 0)) / count).to_fixed(0)}%",
@@ -36,12 +36,12 @@ test "the dial turns trains into sparks, and the panel says what that costs" {
   expect tab.has_text(css(".hint"), "Hurrying")
   wait(14s)
   expect not tab.screen().contains("Hurrying")
-  expect readings(tab)[1..] == ["2", "16%", "0.0 s"]
+  expect panel_figures(tab)[1..] == ["2", "16%", "0.0 s"]
 
   tab.click("Pause")
-  paused = readings(tab)
+  paused = panel_figures(tab)
   wait(3s)
-  expect readings(tab) == paused
+  expect panel_figures(tab) == paused
 }
 
 test "the limit stays when the web changes, and trains grow and break up under it as they run" {
@@ -53,20 +53,20 @@ test "the limit stays when the web changes, and trains grow and break up under i
   tab.type("Web", "Eddies")
   tab.click("Fast forward")
   wait(15s)
-  expect chosen_limit(tab) == ["8"] and readings(tab)[1..3] == ["7", "60%"]
+  expect chosen_limit(tab) == ["8"] and panel_figures(tab)[1..3] == ["7", "60%"]
   expect not tab.screen().contains("Hurrying")
 
   tab.click("40 pods")
   wait(400ms)
   expect tab.has_text(css(".hint"), "Hurrying") and pods_out(tab) > 47_000
   wait(10s)
-  expect readings(tab)[1].to_int() is some(typical) and 25 < typical <= 40
+  expect panel_figures(tab)[1].to_int() is some(typical) and 25 < typical <= 40
 
   tab.click("2 pods")
   wait(400ms)
   expect tab.has_text(css(".hint"), "Hurrying") and pods_out(tab) > 47_000
   wait(10s)
-  expect readings(tab)[1] == "2"
+  expect panel_figures(tab)[1] == "2"
   expect tab.is_disabled("Undo") and chosen(tab) == "Eddies" and menu(tab) == []
 }
 
@@ -74,7 +74,7 @@ test "the panel says that a small web would get more pods with more guideways" {
   set_time_limit(720s)
   advice = "More guideways would bring out more pods."
   tab = open_with_gpu()
-  expect readings(tab)[0].ends_with(" of 50,000") and not tab.is_visible(advice)
+  expect panel_figures(tab)[0].ends_with(" of 50,000") and not tab.is_visible(advice)
 
   tab.resize(1700, 800)
   tab.click("Pause")
