@@ -13,21 +13,17 @@ import ./readings
 import ./ride_along
 import ./rules/party { Limit }
 import ./settings
+import ./tempo { Tempo }
 import ./viewpoint
-import ./world { World, ticks_per_second }
+import ./world { World }
 
 // The world has run this long before its first frame, so that it opens with trains on it.
 pub const head_start_ticks = 1100
 
-// A change takes about a trip's time to show, so the world then hurries through this many ticks.
-const settling_ticks = 1200.0
-const most_hurried_ticks_per_second = 240.0
-
 pub var is_hurrying = false
 
 // `opening`, `followed`, `notch` and `limit` are the web, its guideways, the dial and the longest
-// train as they were in the last frame, and `unspent` is how much of the next tick has passed. The
-// world outlasts a lost GPU, but its scene doesn't.
+// train as they were in the last frame. The world outlasts a lost GPU, but its scene doesn't.
 type Stage {
   opening: Int,
   followed: Set<Guideway>,
@@ -35,18 +31,16 @@ type Stage {
   limit: Limit,
   world: World,
   scene: Scene? = none,
-  unspent: F64 = 0,
-  ticks_to_hurry: F64 = 0,
+  tempo: Tempo = Tempo(),
 }
 
 pub fn play(canvas: HTMLCanvasElement) {
   viewpoint.resize(canvas.client_width, canvas.client_height)
   await until device.has_gpu == true and desk.openings > 0
   viewpoint.resize(canvas.client_width, canvas.client_height)
-  viewpoint.show_opened(desk.source, desk.draft.plan, is_first: true)
 
-  var stage = Stage()
-  stage.advance(head_start_ticks)
+  var stage = start_web(is_first: true)
+  for _ in 0..head_start_ticks { stage.tick() }
   var last_frame = await Window.next_frame()
   loop {
     now = await Window.next_frame()
@@ -54,11 +48,12 @@ pub fn play(canvas: HTMLCanvasElement) {
     // A hidden tab gets no frames, so the gap is limited.
     seconds = min(now - last_frame, 250) / 1000
     last_frame = now
+    if stage.opening != desk.openings { stage = start_web() }
     stage.follow_settings()
     stage.follow_plan()
     for tap in hand.take_taps() { stage.carry_out(tap) }
-    hurried_ticks = stage.hurry(seconds)
-    stage.advance(seconds * ticks_per_second * settings.pace.speed + hurried_ticks)
+    for _ in 0..stage.tempo.pass(seconds, settings.pace.speed) { stage.tick() }
+    @is_hurrying = stage.tempo.is_hurrying()
     readings.notice_frame(stage.world)
     viewpoint.resize(canvas.client_width, canvas.client_height)
     ride_along.keep_up(stage.world, stage.now())
@@ -67,9 +62,21 @@ pub fn play(canvas: HTMLCanvasElement) {
   }
 }
 
-fn Stage.new() -> Stage {
+// Starts the page afresh on the web that's open. Only the first has a head start, so any other is
+// hurried.
+fn start_web(is_first: Bool = false) -> Stage {
   readings.clear_history()
   ride_along.get_off()
+  viewpoint.show_opened(desk.source, desk.draft.plan, is_first)
+  var stage = Stage()
+  if not is_first { stage.hurry_to_settle() }
+  stage
+}
+
+fn Stage.new() -> Stage {
+  // The desk's plan won't do for a ready-made web. A plan doesn't keep the numbers of the
+  // junctions, by which trips are drawn, and a world that's given one counts as edited and finds
+  // its routes only a few at a time.
   web = if desk.source is :ready_made(layout) { layout.build() } else { Web() }
   var stage = Stage {
     opening: desk.openings,
@@ -84,15 +91,15 @@ fn Stage.new() -> Stage {
 }
 
 fn Stage.follow_settings(edit self) {
-  if @opening == desk.openings and @notch == settings.notch and @limit == settings.limit { return }
-  if @opening != desk.openings {
-    self = Stage()
-    viewpoint.show_opened(desk.source, desk.draft.plan)
-  }
-
+  if @notch == settings.notch and @limit == settings.limit { return }
   @notch = settings.notch
   @limit = settings.limit
-  if not @world.web.links.is_empty() { @ticks_to_hurry = settling_ticks }
+  @hurry_to_settle()
+}
+
+// A blank map has nothing to settle.
+fn Stage.hurry_to_settle(edit self) {
+  if not @world.web.links.is_empty() { @tempo.hurry() }
 }
 
 fn Stage.follow_plan(edit self) {
@@ -106,28 +113,8 @@ fn Stage.carry_out(edit self, tap: Tap) {
     :pick(place) => ride_along.board_near(place, @world, @now())
     :toggle_crowd(place) => {
       @world.toggle_crowd(place)
-      @ticks_to_hurry = settling_ticks
+      @tempo.hurry()
     }
-  }
-}
-
-// The extra ticks for this frame, which tail off gently. Someone who has slowed the world down
-// doesn't want it hurried.
-fn Stage.hurry(edit self, seconds: F64) -> F64 {
-  if settings.pace.speed < 1 or @ticks_to_hurry < 1 { @ticks_to_hurry = 0 }
-  ticks = min(@ticks_to_hurry * 1.5, most_hurried_ticks_per_second) * seconds
-  @ticks_to_hurry -= ticks
-  show_hurry(@ticks_to_hurry > 10)
-  ticks
-}
-
-fn show_hurry(is_shown: Bool) { @is_hurrying = is_shown }
-
-fn Stage.advance(edit self, ticks: F64) {
-  @unspent += ticks
-  while @unspent >= 1 {
-    @tick()
-    @unspent -= 1
   }
 }
 
@@ -148,7 +135,7 @@ fn Stage.tick(edit self) {
   ride_along.notice_arrival(@world)
 }
 
-fn Stage.now(self) -> Instant { Instant(@world.traffic.now, F32(@unspent)) }
+fn Stage.now(self) -> Instant { Instant(@world.traffic.now, F32(@tempo.unspent)) }
 
 fn Stage.draw(edit self, canvas: HTMLCanvasElement) {
   graphics.resize_to_display(canvas)
