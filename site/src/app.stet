@@ -24,7 +24,7 @@ claim never uses World.step except [stage.Stage.tick]
 
 // The web is replaced only if there's nothing to lose, or the viewer has agreed.
 claim before desk.replace_web(_, _) {
-  desk.has_changes() returned false or dialog.confirm returned true
+  desk.has_unsaved_changes() returned false or dialog.confirm returned true
 }
 
 // Only the shelf writes to the browser's storage, and it's proved to leave other tabs' work alone.

@@ -125,5 +125,6 @@ pub fn rename_to(tab: BrowserTab, name: Str) {
 pub fn panel_figures(tab: BrowserTab) -> List<Text> { tab.texts(css(".panel dd")) }
 
 pub fn pods_out(tab: BrowserTab) -> Int {
-  panel_figures(tab)[0].replace(" of 50,000", "").replace(",", "").to_int() else panic("not a number")
+  panel_figures(tab)[0].replace(" of 50,000", "").replace(",", "").to_int()
+    else panic("not a number")
 }
